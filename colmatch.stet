@@ -1,0 +1,3 @@
+// Proposes which fields of two nested schemas correspond.
+
+pub module
