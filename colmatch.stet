@@ -2,6 +2,8 @@
 
 pub module
 
+import ./core/decisions
+import ./core/pairing
 import ./core/schema
 
 pub type Kind = schema.Kind
@@ -10,3 +12,5 @@ pub type FieldId = schema.FieldId
 pub type Node = schema.Node
 pub type Schema = schema.Schema
 pub type PathError = schema.PathError
+pub type Pair = pairing.Pair
+pub type Refusal = decisions.Refusal
