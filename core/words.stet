@@ -1,0 +1,106 @@
+// Splits a name into words, and says how alike two words are.
+
+import text_search
+import unicode
+import ./scores { Score, full }
+
+type CharClass = upper | lower | digit | mark | separator
+
+fn class_of(c: Char) -> CharClass {
+  if unicode.is_upper(c) { return :upper }
+  if unicode.is_letter(c) { return :lower }
+  if unicode.is_digit(c) { return :digit }
+  is_mark = unicode.category(c) is :nonspacing_mark | :spacing_mark | :enclosing_mark
+  if is_mark { :mark } else { :separator }
+}
+
+// Whether a character begins a word, given the classes of the ones around it.
+table starts_word(before: CharClass, current: CharClass, after: CharClass) -> Bool {
+  :separator | _      | _      => true
+  _          | :mark  | _      => false
+  :digit     | :digit | _      => false
+  :digit     | _      | _      => true
+  _          | :digit | _      => true
+  :lower     | :upper | _      => true
+  :upper     | :upper | :lower => true
+  _          | _      | _      => false
+}
+
+// Returns a name's words in lower case and without accents, so that "ZIPCode2" and "zip_code_2"
+// have the same ones. A name with no letters or digits, such as "#", is a word by itself.
+pub fn split(name: Str) -> List<Text> {
+  chars = unicode.nfkc(name).char_list()
+  var words = List<Text>(), before = CharClass.separator
+  for at, c in chars {
+    current = class_of(c)
+    if current is not :separator {
+      if starts_word(before, current, class_after(chars, at)) { words.push("") }
+      words[words.size - 1].push_char(c)
+    }
+
+    before = current
+  }
+
+  if words.is_empty() { words = unicode.words(name).map(symbols => copy symbols) }
+  words.map(word => text_search.fold(word))
+}
+
+// The "s" of "IDs" is a plural, and doesn't make "Ds" a word.
+fn class_after(chars: [Char], at: Size) -> CharClass {
+  next = chars.get(at + 1) else return :separator
+  ends_word = not (chars.get(at + 2) is some(c) and class_of(c) is :lower)
+  if next == 's' and ends_word { :separator } else { class_of(next) }
+}
+
+pub fn likeness(a: [Char], b: [Char]) -> Score {
+  if a.size <= b.size { likeness_by_size(a, b) } else { likeness_by_size(b, a) }
+}
+
+fn likeness_by_size(short: [Char], long: [Char]) -> Score {
+  if short == long { return full }
+
+  // Numbers that are nearly the same, such as those of "q100" and "q1000", mean different things.
+  if short.size < 2 or short[0] != long[0] or unicode.is_digit(short[0]) { return 0 }
+  if is_plural(short, long) { return 950 }
+  if short.size >= 3 and long[..short.size] == short { return 800 }
+  if short.size >= 5 and is_one_edit_apart(short, long) { return 800 }
+  if short.size >= 3 and is_contraction(short, long) { return 700 }
+  0
+}
+
+fn is_plural(short: [Char], long: [Char]) -> Bool {
+  stem = shared_prefix(short, long)
+  match (short[stem..], long[stem..]) {
+    ([], ['s']) | ([], ['e', 's']) | (['y'], ['i', 'e', 's']) => true
+    else => false
+  }
+}
+
+// Whether one letter was added, changed, or swapped with the next.
+fn is_one_edit_apart(short: [Char], long: [Char]) -> Bool {
+  if long.size > short.size + 1 { return false }
+  stem = shared_prefix(short, long)
+  match (short[stem..], long[stem..]) {
+    (rest, [_, ..]) if short.size < long.size => rest == long[stem + 1..]
+    ([a, b, ..], [c, d, ..]) if a == d and b == c => short[stem + 2..] == long[stem + 2..]
+    else => short[stem + 1..] == long[stem + 1..]
+  }
+}
+
+// Whether `short` is `long` without its vowels and perhaps other letters, as "qty" is of
+// "quantity".
+fn is_contraction(short: [Char], long: [Char]) -> Bool {
+  if short[1..].any(c => c is 'a' | 'e' | 'i' | 'o' | 'u') { return false }
+  var found = 0
+  for c in long {
+    if short.get(found) == c { found += 1 }
+  }
+
+  found == short.size
+}
+
+fn shared_prefix(a: [Char], b: [Char]) -> Size {
+  var size = 0
+  while size < a.size and size < b.size and a[size] == b[size] { size += 1 }
+  size
+}

@@ -1,0 +1,37 @@
+test "every usual way to write a name has the same words" {
+  name = each("zip code 2", "ZIPCode2", "zipCode2", "ZIP_CODE_2", " Zip-Code (2) ", "zip.code.2")
+  expect split(name) == ["zip", "code", "2"]
+}
+
+expect split("userIDs") == ["user", "ids"]
+expect split("XMLAsset") == ["xml", "asset"]
+expect split("Prénom") == ["prenom"] and split("Pre\u{301}nom") == ["prenom"]
+expect split("ДатаРождения") == ["дата", "рождения"]
+expect split("顧客_名前") == ["顧客", "名前"]
+expect split("जन्म तिथि").size == 2
+expect split("\u{feff}id") == ["id"]
+expect split(" # ") == ["#"]
+expect split(" ") == []
+
+fn alike(a: Str, b: Str) -> Int { likeness(a.char_list(), b.char_list()) }
+
+test "plurals, abbreviations and typing slips are alike" {
+  expect alike("city", "city") == 1000
+  expect alike("id", "ids") == 950 and alike("cities", "city") == 950
+  expect alike("cust", "customer") == 800
+  expect alike("address", each("adress", "addrses", "addrass", "addresx")) == 800
+  expect alike("qty", "quantity") == 700
+}
+
+test "short words and numbers that only look close aren't alike" {
+  expect alike("date", "data") == 0 and alike("id", "idea") == 0
+  expect alike("100", "1000") == 0 and alike("cat", "contact") == 0
+  expect alike("billing", "shipping") == 0
+}
+
+test "any two names can be compared, in either order" (a: Text, b: Text) {
+  expect alike(a, b) == alike(b, a)
+  for word in split(a) {
+    for other in split(b) { expect alike(word, other) == alike(other, word) }
+  }
+}
