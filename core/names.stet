@@ -1,0 +1,102 @@
+// Compares the wording of every source field with that of every target field.
+
+import ./schema { FieldId, Schema }
+import ./scores { Grid, Score, full, scaled }
+import ./words
+
+// The most that two names can score if they aren't the same name, so that the same one stands out.
+const reworded: Score = 900
+
+type WordId = Size
+
+type Name {
+  // The words run together, which makes "firstname" the same name as "first_name".
+  letters: Text,
+  words: List<WordId>,
+}
+
+// The names of one schema, and the distinct words in them.
+type Wording { names: List<Name>, vocabulary: List<List<Char>> }
+
+fn Wording.new(schema: Schema) -> Wording {
+  var names = List<Name>(), ids = Map<Text, WordId>()
+  for field in schema.fields {
+    parts = words.split(field.name)
+    var name = Name { letters: parts.join(""), words: [] }
+    for word in parts { name.words.push(ids.get_or_insert(word, ids.size)) }
+    names.push(name)
+  }
+
+  Wording { names, vocabulary: ids.map((word, _) => word.char_list()) }
+}
+
+// For each field of one schema and each word of the other, how well the word is echoed in the
+// field's own name, and in the names of its ancestors.
+type Echoes { in_name: Grid, in_ancestors: Grid }
+
+fn Echoes.new(schema: Schema, own: Wording, other: Wording) -> Echoes {
+  width = other.vocabulary.size
+  likeness = Grid.filled_by(own.vocabulary.size, width, (a, b) => {
+    words.likeness(own.vocabulary[a], other.vocabulary[b])
+  })
+
+  var in_name = Grid(own.names.size, width), in_ancestors = Grid(own.names.size, width)
+  for id, field in schema.fields {
+    for word in 0..width {
+      var best: Score = 0
+      for own_word in own.names[id].words { best = max(best, likeness.at(own_word, word)) }
+      in_name.put(id, word, best)
+
+      // A parent's number is lower than its child's, so its rows are finished.
+      if field.parent is some(parent) {
+        in_ancestors.put(id, word, max(in_name.at(parent, word), in_ancestors.at(parent, word)))
+      }
+    }
+  }
+
+  Echoes { in_name, in_ancestors }
+}
+
+// How much of a name there was to find in another, how much was found, and how much is in words
+// that have no echo at all.
+type Coverage { wanted: Int = 0, found: Int = 0, missed: Int = 0 }
+
+// A word that names one of the field's ancestors isn't missed. That's how "billing_city" comes to
+// match the "city" inside "billing", while "billing_zip" gains nothing.
+fn Echoes.coverage(self, field: FieldId, name: Name) -> Coverage {
+  var coverage = Coverage {}
+  for word in name.words {
+    found = @in_name.at(field, word)
+    wanted = max(found, full - @in_ancestors.at(field, word))
+    coverage.wanted += wanted
+    coverage.found += found
+    if found == 0 { coverage.missed += wanted }
+  }
+
+  coverage
+}
+
+// A word that only one name adds, as in "email" and "email address", costs less than words that
+// disagree, as in "first name" and "last name".
+fn shared_wording(a: Coverage, b: Coverage) -> Score {
+  if a.found == 0 or b.found == 0 { return 0 }
+  overlap = (a.found + b.found) * full / (a.wanted + b.wanted)
+  disagreement = min(a.missed * full / a.wanted, b.missed * full / b.wanted)
+  scaled(overlap, full - disagreement)
+}
+
+// Returns a row for each source field, with a column for each target field.
+pub fn compare(source: Schema, target: Schema) -> Grid {
+  source_wording = Wording(source)
+  target_wording = Wording(target)
+  in_source = Echoes(source, source_wording, target_wording)
+  in_target = Echoes(target, target_wording, source_wording)
+
+  Grid.filled_by(source.fields.size, target.fields.size, (source_id, target_id) => {
+    a = source_wording.names[source_id]
+    b = target_wording.names[target_id]
+    if a.letters == b.letters and not a.letters.is_empty() { return full }
+    shared = shared_wording(in_target.coverage(target_id, a), in_source.coverage(source_id, b))
+    scaled(shared, reworded)
+  })
+}

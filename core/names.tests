@@ -1,0 +1,44 @@
+import ./schema { Field }
+
+fn score(a: Str, b: Str) -> Int {
+  compare(Schema([Field { name: a }]), Schema([Field { name: b }])).at(0, 0)
+}
+
+test "only the same name gets the full score" {
+  expect score("first_name", each("FirstName", "firstname", "FIRST NAME")) == 1000
+  expect score("first_name", "name_first") == 900
+  expect score("cust_addr", "customer_address") == 720
+}
+
+test "an added word costs less than a word that disagrees" {
+  expect score("email", "email_address") == 599
+  expect score("first_name", "last_name") == 225
+  expect score("email", "weight") == 0
+}
+
+test "blank names have nothing in common" { expect score("", each("", " ", "id")) == 0 }
+
+test "a flat name matches the nested field that its words lead to" {
+  flat = Schema([Field { name: "order_billing_city" }])
+  address: List<Field> = [Field { name: "city" }, Field { name: "zip" }]
+  nested = Schema([
+    Field {
+      name: "order",
+      children: [
+        Field { name: "billing", children: address },
+        Field { name: "shipping", children: address },
+      ],
+    },
+  ])
+
+  grid = compare(flat, nested)
+  expect grid.at(0, nested.find(["order", "billing", "city"])) == 900
+  expect grid.at(0, nested.find(["order", "shipping", "city"])) == 599
+  expect grid.at(0, nested.find(["order", "billing", "zip"])) == 0
+}
+
+test "names score the same from either side" (a: List<Field>, b: List<Field>) {
+  forward = compare(Schema(a), Schema(b))
+  backward = compare(Schema(b), Schema(a))
+  expect forward == Grid.filled_by(forward.rows, forward.columns, (x, y) => backward.at(y, x))
+}
