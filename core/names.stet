@@ -2,6 +2,7 @@
 
 import ./schema { FieldId, Schema }
 import ./scores { Grid, Score, full, scaled }
+import ./synonyms { Synonyms }
 import ./words
 
 // The most that two names can score if they aren't the same name, so that the same one stands out.
@@ -12,18 +13,20 @@ type WordId = Size
 type Name {
   // The words run together, which makes "firstname" the same name as "first_name".
   letters: Text,
+
+  // The words, after synonyms have been replaced.
   words: List<WordId>,
 }
 
 // The names of one schema, and the distinct words in them.
 type Wording { names: List<Name>, vocabulary: List<List<Char>> }
 
-fn Wording.new(schema: Schema) -> Wording {
+fn Wording.new(schema: Schema, synonyms: Synonyms) -> Wording {
   var names = List<Name>(), ids = Map<Text, WordId>()
   for field in schema.fields {
     parts = words.split(field.name)
     var name = Name { letters: parts.join(""), words: [] }
-    for word in parts { name.words.push(ids.get_or_insert(word, ids.size)) }
+    for word in synonyms.rewrite(parts) { name.words.push(ids.get_or_insert(word, ids.size)) }
     names.push(name)
   }
 
@@ -86,9 +89,9 @@ fn shared_wording(a: Coverage, b: Coverage) -> Score {
 }
 
 // Returns a row for each source field, with a column for each target field.
-pub fn compare(source: Schema, target: Schema) -> Grid {
-  source_wording = Wording(source)
-  target_wording = Wording(target)
+pub fn compare(source: Schema, target: Schema, synonyms: Synonyms) -> Grid {
+  source_wording = Wording(source, synonyms)
+  target_wording = Wording(target, synonyms)
   in_source = Echoes(source, source_wording, target_wording)
   in_target = Echoes(target, target_wording, source_wording)
 

@@ -1,7 +1,7 @@
 import ./schema { Field }
 
-fn score(a: Str, b: Str) -> Int {
-  compare(Schema([Field { name: a }]), Schema([Field { name: b }])).at(0, 0)
+fn score(a: Str, b: Str, groups: List<List<Text>> = []) -> Int {
+  compare(Schema([Field { name: a }]), Schema([Field { name: b }]), Synonyms(groups)).at(0, 0)
 }
 
 test "only the same name gets the full score" {
@@ -14,6 +14,11 @@ test "an added word costs less than a word that disagrees" {
   expect score("email", "email_address") == 599
   expect score("first_name", "last_name") == 225
   expect score("email", "weight") == 0
+}
+
+test "a synonym scores a little less than the name itself" {
+  expect score("Surname", "last_name", [["last name", "surname"]]) == 900
+  expect score("Surname", "last_name") == 0
 }
 
 test "blank names have nothing in common" { expect score("", each("", " ", "id")) == 0 }
@@ -31,14 +36,14 @@ test "a flat name matches the nested field that its words lead to" {
     },
   ])
 
-  grid = compare(flat, nested)
+  grid = compare(flat, nested, Synonyms([]))
   expect grid.at(0, nested.find(["order", "billing", "city"])) == 900
   expect grid.at(0, nested.find(["order", "shipping", "city"])) == 599
   expect grid.at(0, nested.find(["order", "billing", "zip"])) == 0
 }
 
 test "names score the same from either side" (a: List<Field>, b: List<Field>) {
-  forward = compare(Schema(a), Schema(b))
-  backward = compare(Schema(b), Schema(a))
+  forward = compare(Schema(a), Schema(b), Synonyms([]))
+  backward = compare(Schema(b), Schema(a), Synonyms([]))
   expect forward == Grid.filled_by(forward.rows, forward.columns, (x, y) => backward.at(y, x))
 }
