@@ -1,0 +1,136 @@
+// Compares the samples of every source field with those of every target field.
+
+import ./patterns { Format }
+import ./schema { FieldId, Schema }
+import ./scores { Grid, Score, full }
+
+// What two fields score if all of their samples have the same format, and what's added if they
+// also have the same shapes, and the same values. A rare format says a lot, and a common one
+// little.
+type Worth { format: Score, shape: Score, value: Score } where format + shape + value <= full
+
+table worth_of(format: Format) -> Worth {
+  :email or :url or :ip_address => Worth { format: 750, shape: 0, value: 250 }
+  :uuid                         => Worth { format: 600, shape: 0, value: 400 }
+  :phone                        => Worth { format: 650, shape: 100, value: 250 }
+  :date or :time                => Worth { format: 550, shape: 100, value: 350 }
+  :boolean                      => Worth { format: 400, shape: 0, value: 50 }
+  :code                         => Worth { format: 250, shape: 400, value: 350 }
+  :number                       => Worth { format: 250, shape: 150, value: 500 }
+  :text                         => Worth { format: 250, shape: 100, value: 650 }
+}
+
+// Unrelated fields share numbers such as 1 and 12 all the time, so those prove nothing.
+fn value_worth(format: Format, value: Str) -> Score {
+  if format is :number and value.size <= 2 { 0 } else { worth_of(format).value }
+}
+
+// Something that two fields' samples can have in common.
+type Feature = format(Format) | shape(Format, Text) | value(Format, Text)
+
+// A pattern is counted for each sample that has it, and a value just once.
+type Profile { counts: Map<Feature, Int>, samples: Int = 0, distinct: Int = 0 }
+
+fn Profile.new(samples: [Text]) -> Profile {
+  var profile = Profile { counts: Map() }
+  for sample in samples {
+    value = patterns.normalize(sample) else continue
+    format = patterns.format_of(value)
+    profile.samples += 1
+    profile.counts.increment(:format(format))
+    profile.counts.increment(:shape(format, patterns.shape_of(sample, format)))
+
+    feature = Feature.value(format, value)
+    if not profile.counts.has(feature) {
+      profile.counts[feature] = 1
+      profile.distinct += 1
+    }
+  }
+
+  profile
+}
+
+type Holder { field: FieldId, count: Int }
+
+// Lists the fields that have each feature, so that pairs with nothing in common cost nothing.
+fn holders_of(profiles: [Profile]) -> Map<Feature, List<Holder>> {
+  var holders = Map<Feature, List<Holder>>()
+  for field, profile in profiles {
+    for feature, count in profile.counts {
+      holders.get_or_insert(feature, []).push(Holder { field, count })
+    }
+  }
+
+  holders
+}
+
+// What two fields have in common, weighted by its worth and not yet divided by their sizes.
+type Overlap { patterns: Int = 0, values: Int = 0 }
+
+fn overlaps_with(
+  source: Profile,
+  targets: [Profile],
+  holders: Map<Feature, List<Holder>>,
+) -> List<Overlap> {
+  var overlaps = List.filled(targets.size, Overlap {})
+  for feature, count in source.counts {
+    worth = match feature {
+      :format(format) => worth_of(format).format
+      :shape(format, _) => worth_of(format).shape
+      :value(format, value) => value_worth(format, value)
+    }
+
+    for holder in holders.get(feature) else continue {
+      edit overlap = overlaps[holder.field]
+      if feature is :value(_, _) {
+        overlap.values += worth
+      } else {
+        // This is the smaller of the two fields' shares, over a common denominator.
+        overlap.patterns += worth
+          * min(count * targets[holder.field].samples, holder.count * source.samples)
+      }
+    }
+  }
+
+  overlaps
+}
+
+// Values are a share of the smaller set, so that a few examples can match a long column.
+fn Overlap.score(self, a: Profile, b: Profile) -> Score {
+  if a.samples == 0 or b.samples == 0 { return 0 }
+  total = @patterns / (a.samples * b.samples) + @values / min(a.distinct, b.distinct)
+
+  // In a field of mixed formats, one format can supply the patterns and another the values, and
+  // the two can add up to more than either format's total.
+  min(total, full)
+}
+
+pub type Comparison { scores: Grid, source_has_values: List<Bool>, target_has_values: List<Bool> }
+
+// Returns none if either field has no values to go by.
+pub fn Comparison.at(self, source: FieldId, target: FieldId) -> Score? {
+  if @source_has_values[source] and @target_has_values[target] {
+    @scores.at(source, target)
+  } else {
+    none
+  }
+}
+
+pub fn compare(source: Schema, target: Schema) -> Comparison {
+  sources = source.fields.map(field => Profile(field.samples))
+  targets = target.fields.map(field => Profile(field.samples))
+  holders = holders_of(targets)
+
+  var scores = Grid(sources.size, targets.size)
+  for row, profile in sources {
+    for column, overlap in overlaps_with(profile, targets, holders) {
+      scores.put(row, column, overlap.score(profile, targets[column]))
+    }
+  }
+
+  Comparison {
+    scores,
+    source_has_values: sources.map(profile => profile.samples > 0),
+    target_has_values: targets.map(profile => profile.samples > 0),
+  }
+}
