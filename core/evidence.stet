@@ -1,0 +1,72 @@
+// What's known for and against one pair of fields, and the score that it adds up to.
+
+import ./schema { Kind }
+import ./scores { Score, full, scaled }
+
+// A part is none where there's nothing to compare.
+pub data Evidence {
+  // How alike the names are.
+  name: Score,
+  // How well the kinds suit each other.
+  kind: Score,
+  // How alike the samples are, if both fields have some.
+  values: Score? = none,
+  // How well the children pair up, if either field has some.
+  children: Score? = none,
+  // The score of the two parents, if both fields have one.
+  parent: Score? = none,
+  // How well the siblings would pair up without these two, if both fields have some.
+  siblings: Score? = none,
+}
+
+// Files often give every field as text, so that suits any kind of plain value.
+pub table kind_likeness(a: Kind, b: Kind) -> Score {
+  :unknown             | _                    => 950
+  _                    | :unknown             => 950
+  :record or :list     | :record or :list     => if a == b { full } else { 900 }
+  :record or :list     | _                    => 600
+  _                    | :record or :list     => 600
+  :text                | _                    => if a == b { full } else { 950 }
+  _                    | :text                => 950
+  :integer or :decimal | :integer or :decimal => if a == b { full } else { 950 }
+  :date or :timestamp  | :date or :timestamp  => if a == b { full } else { 950 }
+  _                    | _                    => if a == b { full } else { 600 }
+}
+
+// These stand in for missing evidence. They're below what agreement scores, and above a mismatch.
+const unknown_content: Score = 250
+const unknown_context: Score = 500
+
+// Raising any part never lowers the score. The flooding depends on that in order to settle.
+pub fn Evidence.score(self) -> Score {
+  own = scaled(own_likeness(@name, @content()), @kind)
+
+  // Relatives can take away up to two fifths, but can't make strangers alike.
+  scaled(own, 600 + scaled(@context(), 400))
+}
+
+// What the two fields hold, whether that's values or other fields.
+fn Evidence.content(self) -> Score {
+  match (@values, @children) {
+    (some(values), some(children)) => max(values, children)
+    (some(only), none) | (none, some(only)) => only
+    (none, none) => unknown_content
+  }
+}
+
+fn Evidence.context(self) -> Score {
+  match (@parent, @siblings) {
+    (some(parent), some(siblings)) => (parent + siblings) / 2
+    (some(only), none) | (none, some(only)) => only
+    (none, none) => unknown_context
+  }
+}
+
+// Where the names agree, the content only has to not contradict them. Where they don't, it has to
+// make the case by itself.
+fn own_likeness(name: Score, content: Score) -> Score {
+  doubt = full - content
+  if_names_agree = full - scaled(scaled(doubt, doubt), 350)
+  if_names_differ = scaled(content, 850)
+  (name * if_names_agree + (full - name) * if_names_differ) / full
+}
