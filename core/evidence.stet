@@ -37,6 +37,9 @@ pub table kind_likeness(a: Kind, b: Kind) -> Score {
 const unknown_content: Score = 250
 const unknown_context: Score = 500
 
+// Children's scores have been discounted once already, so this much counts as the same content.
+const good_children: Score = 800
+
 // Raising any part never lowers the score. The flooding depends on that in order to settle.
 pub fn Evidence.score(self) -> Score {
   own = scaled(own_likeness(@name, @content()), @kind)
@@ -47,11 +50,8 @@ pub fn Evidence.score(self) -> Score {
 
 // What the two fields hold, whether that's values or other fields.
 fn Evidence.content(self) -> Score {
-  match (@values, @children) {
-    (some(values), some(children)) => max(values, children)
-    (some(only), none) | (none, some(only)) => only
-    (none, none) => unknown_content
-  }
+  children = @children else return @values else unknown_content
+  max(@values else 0, min(children, good_children) * full / good_children)
 }
 
 fn Evidence.context(self) -> Score {

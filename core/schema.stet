@@ -78,6 +78,16 @@ fn Schema.add(edit self, field: Field, parent: FieldId?) -> FieldId {
   id
 }
 
+pub fn Schema.has_siblings(self, id: FieldId) -> Bool {
+  require id < @fields.size
+
+  if @fields[id].parent is some(parent) {
+    @fields[parent].children.size > 1
+  } else {
+    @top_level.size > 1
+  }
+}
+
 // Returns the names that lead from the top level down to a field.
 pub fn Schema.path(self, id: FieldId) -> List<Text> {
   require id < @fields.size

@@ -1,0 +1,184 @@
+// Lets likeness spread between parents, children and siblings until it settles.
+//
+// This is similarity flooding (Melnik, Garcia-Molina and Rahm, 2002) with two changes. A field
+// passes on only its best score, so that a large family doesn't drown one good match. And scores
+// aren't normalized, so that they can be held to a threshold. They start at 0, and since better
+// evidence never lowers a score, each round can only raise them. The first round that raises none
+// is the last.
+
+import ./decisions { Decisions }
+import ./evidence { Evidence, kind_likeness }
+import ./names
+import ./pairing { Pair }
+import ./schema { FieldId, Schema }
+import ./scores { Grid, Score, full }
+import ./synonyms { Synonyms }
+import ./values
+
+// Two schemas, and the evidence about their fields that no decision can change.
+pub type Clues {
+  pub readonly source: Schema,
+  pub readonly target: Schema,
+  names: Grid,
+  values: values.Comparison,
+}
+
+pub fn Clues.new(take source: Schema, take target: Schema, synonyms: Synonyms) -> Clues {
+  Clues {
+    names: names.compare(source, target, synonyms),
+    values: values.compare(source, target),
+    source,
+    target,
+  }
+}
+
+// The score of every pair, and what its children and siblings last passed to it.
+pub type Flood { pub readonly scores: Grid, children: Grid, siblings: Grid }
+
+// A confirmed pair is held at the full score, and one that's been ruled out at 0.
+pub fn settle(clues: Clues, decisions: Decisions) -> Flood {
+  blank = Grid(clues.source.fields.size, clues.target.fields.size)
+  var flood = Flood { scores: blank, children: blank, siblings: blank }
+
+  var open_targets = List.filled(blank.rows, List<FieldId>())
+  for source, partner in decisions.confirmed.target_of {
+    if partner is some(target) { flood.scores.put(source, target, full) }
+    for target in 0..blank.columns {
+      if decisions.is_open(Pair { source, target }) { open_targets[source].push(target) }
+    }
+  }
+
+  source_families = families_of(clues.source, decisions.confirmed.target_of)
+  target_families = families_of(clues.target, decisions.confirmed.source_of)
+  loop {
+    for sources in source_families {
+      for targets in target_families { flood.spread(sources, targets) }
+    }
+
+    if not flood.raise_scores(clues, open_targets) { return flood }
+  }
+}
+
+pub fn Flood.evidence(self, clues: Clues, pair: Pair) -> Evidence {
+  source = clues.source.fields[pair.source]
+  target = clues.target.fields[pair.target]
+  has_children = not source.children.is_empty() or not target.children.is_empty()
+  has_siblings = clues.source.has_siblings(pair.source) and clues.target.has_siblings(pair.target)
+  Evidence {
+    name: clues.names.at(pair.source, pair.target),
+    kind: kind_likeness(source.kind, target.kind),
+    values: clues.values.at(pair.source, pair.target),
+    children: if has_children { @children.at(pair.source, pair.target) } else { none },
+    parent: if (source.parent, target.parent) is (some(a), some(b)) {
+      @scores.at(a, b)
+    } else {
+      none
+    },
+    siblings: if has_siblings { @siblings.at(pair.source, pair.target) } else { none },
+  }
+}
+
+// Returns whether any score rose.
+fn Flood.raise_scores(edit self, clues: Clues, open_targets: [List<FieldId>]) -> Bool {
+  var has_risen = false
+  for source, targets in open_targets {
+    for target in targets {
+      score = @evidence(clues, Pair { source, target }).score()
+      if score > @scores.at(source, target) {
+        @scores.put(source, target, score)
+        has_risen = true
+      }
+    }
+  }
+
+  has_risen
+}
+
+// The children of one field, or the fields of the top level.
+type Family { parent: FieldId?, members: List<FieldId>, weights: List<Int> }
+
+// A confirmed field weighs as much as its whole family otherwise would, so that one confirmation
+// can settle where its siblings go.
+fn families_of(schema: Schema, partners: [FieldId?]) -> List<Family> {
+  var families: List<Family> = [Family { parent: none, members: schema.top_level, weights: [] }]
+  for id, field in schema.fields {
+    families.push(Family { parent: id, members: field.children, weights: [] })
+  }
+
+  families.retain(family => not family.members.is_empty())
+  for edit family in families {
+    family.weights =
+      family.members.map(id => if partners[id] is none { 1 } else { family.members.size })
+  }
+
+  families
+}
+
+// Works out how well two families pair up, for their parents, and how well they would without each
+// pair of their members, for that pair. Each is the mean of the view from either side.
+fn Flood.spread(edit self, sources: Family, targets: Family) {
+  var source_bests = List.filled(sources.members.size, Best {})
+  var target_bests = List.filled(targets.members.size, Best {})
+  for row, source in sources.members {
+    for column, target in targets.members {
+      score = @scores.at(source, target)
+      source_bests[row].offer(score, column)
+      target_bests[column].offer(score, row)
+    }
+  }
+
+  forward = Fit(source_bests, sources.weights, targets.members.size)
+  backward = Fit(target_bests, targets.weights, sources.members.size)
+  if (sources.parent, targets.parent) is (some(source), some(target)) {
+    @children.put(source, target, (forward.mean() + backward.mean()) / 2)
+  }
+
+  if sources.members.size == 1 or targets.members.size == 1 { return }
+  for row, source in sources.members {
+    for column, target in targets.members {
+      both = forward.mean_without(row, column) + backward.mean_without(column, row)
+      @siblings.put(source, target, both / 2)
+    }
+  }
+}
+
+// A member's highest score in the other family, where that is, and its next highest.
+type Best { score: Score = 0, at: Size = 0, second: Score = 0 }
+
+fn Best.offer(edit self, score: Score, at: Size) {
+  if score > @score {
+    self = Best { score, at, second: @score }
+  } else if score > @second {
+    @second = score
+  }
+}
+
+// How well the members of one family are matched in another.
+type Fit {
+  bests: [Best],
+  weights: [Int],
+  total: Int = 0,
+  total_weight: Int = 0,
+  // What the total would lose without each member of the other family.
+  losses: List<Int>,
+}
+
+fn Fit.new(bests: [Best], weights: [Int], other_count: Size) -> Fit {
+  var fit = Fit { bests, weights, losses: List.filled(other_count, 0) }
+  for member, best in bests {
+    fit.total += weights[member] * best.score
+    fit.total_weight += weights[member]
+    fit.losses[best.at] += weights[member] * (best.score - best.second)
+  }
+
+  fit
+}
+
+fn Fit.mean(self) -> Score { @total / @total_weight }
+
+// The mean if one member of each family were taken away.
+fn Fit.mean_without(self, member: Size, other: Size) -> Score {
+  best = @bests[member]
+  own = @weights[member] * if best.at == other { best.second } else { best.score }
+  (@total - @losses[other] - own) / (@total_weight - @weights[member])
+}

@@ -1,0 +1,134 @@
+import ./schema { Field }
+import ./sketches { Sketches, fields_of }
+
+fn clues_for(source: [Field], target: [Field]) -> Clues {
+  Clues(Schema(source), Schema(target), Synonyms([]))
+}
+
+fn undecided(clues: Clues) -> Decisions {
+  Decisions(
+    clues.source.fields.map(field => field.kind),
+    clues.target.fields.map(field => field.kind),
+    [(:date, :boolean)],
+  )
+}
+
+fn group(name: Str, children: [Str]) -> Field {
+  Field { name, children: children.map(child => Field { name: child }) }
+}
+
+test "likeness rises from children, and comes down from parents" {
+  clues = clues_for([group("a", ["id", "city"])], [group("b", ["id", "city"]), group("c", ["x"])])
+  scores = settle(clues, undecided(clues)).scores
+  expect scores.at(0, 0) > 400 and scores.at(0, 3) < 150
+
+  twins = clues_for([group("a", ["id"])], [group("a", ["id"]), group("b", ["id"])])
+  twin_scores = settle(twins, undecided(twins)).scores
+  expect twin_scores.at(1, 1) > twin_scores.at(1, 3) + 50
+}
+
+test "likeness crosses between siblings" {
+  clues = clues_for(
+    [Field { name: "id" }, Field { name: "city" }],
+    [group("a", ["id", "city"]), group("b", ["id", "price"])],
+  )
+
+  scores = settle(clues, undecided(clues)).scores
+  expect scores.at(0, 1) > scores.at(0, 4) + 50
+}
+
+// The rest is a plain model, which works out each pair's evidence afresh from the last round.
+
+// The weighted mean of the best score that each of `own` has among `others`.
+fn plain_fit(
+  own: [FieldId],
+  others: [FieldId],
+  weight: fn(FieldId) -> Int,
+  score: fn(FieldId, FieldId) -> Score,
+) -> Int {
+  own.sum(a => weight(a) * (others.map(b => score(a, b)).max() else 0)) / own.sum(a => weight(a))
+}
+
+fn family(schema: Schema, id: FieldId) -> List<FieldId> {
+  List<FieldId>
+    .filled_by(schema.fields.size, other => other)
+    .filter(other => schema.fields[other].parent == schema.fields[id].parent)
+}
+
+fn plain_pairing(
+  clues: Clues,
+  decisions: Decisions,
+  last: Grid,
+  a: [FieldId],
+  b: [FieldId],
+) -> Score? {
+  if a.is_empty() or b.is_empty() { return none }
+  forward = plain_fit(
+    a,
+    b,
+    id => if decisions.confirmed.target_of[id] is none { 1 } else { family(clues.source, id).size },
+    (source, target) => last.at(source, target),
+  )
+
+  backward = plain_fit(
+    b,
+    a,
+    id => if decisions.confirmed.source_of[id] is none { 1 } else { family(clues.target, id).size },
+    (target, source) => last.at(source, target),
+  )
+
+  (forward + backward) / 2
+}
+
+fn plain_evidence(clues: Clues, decisions: Decisions, last: Grid, pair: Pair) -> Evidence {
+  a = clues.source.fields[pair.source]
+  b = clues.target.fields[pair.target]
+  var evidence = Evidence {
+    name: clues.names.at(pair.source, pair.target),
+    kind: kind_likeness(a.kind, b.kind),
+    values: clues.values.at(pair.source, pair.target),
+  }
+
+  if a.children.size + b.children.size > 0 {
+    evidence.children = plain_pairing(clues, decisions, last, a.children, b.children) else 0
+  }
+
+  if a.parent is some(x) and b.parent is some(y) { evidence.parent = last.at(x, y) }
+  sources = family(clues.source, pair.source).filter(id => id != pair.source)
+  targets = family(clues.target, pair.target).filter(id => id != pair.target)
+  evidence.siblings = plain_pairing(clues, decisions, last, sources, targets)
+  evidence
+}
+
+fn plain_scores(clues: Clues, decisions: Decisions) -> Grid {
+  var last = Grid(clues.source.fields.size, clues.target.fields.size)
+  loop {
+    next = Grid.filled_by(last.rows, last.columns, (source, target) => {
+      pair = Pair { source, target }
+      if decisions.confirmed.has(pair) { return 1000 }
+      if decisions.is_open(pair) { plain_evidence(clues, decisions, last, pair).score() } else { 0 }
+    })
+
+    if next == last { return last }
+    last = next
+  }
+}
+
+test "it settles where a plain model does" (a: Sketches, b: Sketches, picks: List<(u8, u8, Bool)>) {
+  clues = clues_for(fields_of(a), fields_of(b))
+  var decisions = undecided(clues)
+  for (source, target, is_right) in picks.first_items(3) {
+    pair = Pair { source: source % 9, target: target % 9 }
+    if not decisions.is_open(pair) { continue }
+    if is_right { decisions.confirm(pair) } else { decisions.reject(pair) }
+  }
+
+  flood = settle(clues, decisions)
+  expect flood.scores == plain_scores(clues, decisions)
+  for source in 0..a.size {
+    for target in 0..b.size {
+      pair = Pair { source, target }
+      expect flood.evidence(clues, pair) == plain_evidence(clues, decisions, flood.scores, pair)
+    }
+  }
+}
