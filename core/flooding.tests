@@ -6,11 +6,7 @@ fn clues_for(source: [Field], target: [Field]) -> Clues {
 }
 
 fn undecided(clues: Clues) -> Decisions {
-  Decisions(
-    clues.source.fields.map(field => field.kind),
-    clues.target.fields.map(field => field.kind),
-    [(:date, :boolean)],
-  )
+  Decisions(clues.source.kinds(), clues.target.kinds(), [(:date, :boolean)])
 }
 
 fn group(name: Str, children: [Str]) -> Field {

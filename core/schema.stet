@@ -78,6 +78,8 @@ fn Schema.add(edit self, field: Field, parent: FieldId?) -> FieldId {
   id
 }
 
+pub fn Schema.kinds(self) -> List<Kind> { @fields.map(field => field.kind) }
+
 pub fn Schema.has_siblings(self, id: FieldId) -> Bool {
   require id < @fields.size
 

@@ -1,0 +1,105 @@
+import colmatch { Field, Matcher, Options }
+import ./helpers { column, columns, ids, mapping, record }
+
+test "names alone are enough" {
+  matcher = Matcher(
+    columns(["Surname", "Given Name", "E-Mail", "qty", "cust_no", "Favourite colour"]),
+    columns(["first_name", "last_name", "email", "customerNumber", "quantity", "weight"]),
+  )
+
+  expect mapping(matcher) == [
+    "Surname > last_name",
+    "Given Name > first_name",
+    "E-Mail > email",
+    "qty > quantity",
+    "cust_no > customerNumber",
+  ]
+
+  proposal = matcher.propose()
+  expect ids(proposal.unmatched_sources) == [5] and ids(proposal.unmatched_targets) == [5]
+}
+
+test "samples alone are enough, if they're distinctive" {
+  matcher = Matcher(
+    [
+      column("", ["2026-03-01", "2026-04-12"]),
+      column("", ["ann@example.com"]),
+      column("", ["Oslo", "Lima", "Bern"]),
+      column("", ["12", "7"]),
+    ],
+    [
+      column("email", ["bo@example.org"]),
+      column("city", ["Lima", "Oslo"]),
+      column("age", ["41", "7"], :integer),
+      column("joined", ["1999-12-31"], :date),
+    ],
+  )
+
+  expect mapping(matcher) == [" > joined", " > email", " > city"]
+}
+
+test "groups with unlike names are matched by what's in them, and sort out their ids" {
+  matcher = Matcher(
+    [record("buyer", columns(["id", "email", "phone"])), record("item", columns(["id", "price"]))],
+    [
+      record("product", columns(["price", "id"])),
+      record("person", columns(["phone", "id", "email"])),
+    ],
+  )
+
+  expect mapping(matcher) == [
+    "buyer > person",
+    "buyer.id > person.id",
+    "buyer.email > person.email",
+    "buyer.phone > person.phone",
+    "item > product",
+    "item.id > product.id",
+    "item.price > product.price",
+  ]
+}
+
+test "a flat file is matched to a nested schema" {
+  address = columns(["city", "postcode"])
+  matcher = Matcher(columns(["Ship To Town", "Ship To ZIP", "Billing City", "Billing ZIP"]), [
+    record("billing", address),
+    record("shipping", address),
+  ])
+
+  expect mapping(matcher) == [
+    "Ship To Town > shipping.city",
+    "Ship To ZIP > shipping.postcode",
+    "Billing City > billing.city",
+    "Billing ZIP > billing.postcode",
+  ]
+}
+
+test "a match says what its evidence is" {
+  source = [record("user", [column("mail", ["ann@example.com"])])]
+  [parents, found] = Matcher(source, [record("user", [column("email", ["bo@example.org"])])])
+      .propose().matches
+    else panic("both fields are matched")
+
+  expect found.evidence.name == 900 and found.evidence.values == 750
+  expect found.evidence.parent == parents.score and parents.evidence.children == found.score
+  expect found.evidence.siblings is none and found.evidence.children is none
+}
+
+test "incompatible kinds aren't paired, even with the same name" {
+  source = [column("active", [], :date)]
+  target = [column("active", [], :boolean)]
+  expect mapping(Matcher(source, target, Options { threshold: 0 })) == ["active > active"]
+
+  options = Options { threshold: 0, incompatible: [(:boolean, :date)] }
+  expect mapping(Matcher(source, target, options)) == []
+}
+
+test "the caller can add synonyms" {
+  options = Options { synonyms: colmatch.english_synonyms + [["postcode", "PLZ"]] }
+  expect mapping(Matcher(columns(["PLZ"]), columns(["zip"]), options)) == ["PLZ > zip"]
+}
+
+test "a schema can be empty" {
+  expect ids(Matcher(columns(["id"]), []).propose().unmatched_sources) == [0]
+  expect ids(Matcher([], columns(["id"])).propose().unmatched_targets) == [0]
+  expect mapping(Matcher([], [])) == []
+}
