@@ -25,6 +25,7 @@ pub type Evidence = evidence.Evidence
 pub type Proposal = proposal.Proposal
 pub type Match = proposal.Match
 pub type Status = proposal.Status
+pub type Candidate = proposal.Candidate
 pub type Unmatched = proposal.Unmatched
 
 pub data Options {
@@ -34,6 +35,8 @@ pub data Options {
   synonyms: List<List<Text>> = english_synonyms,
   // The lowest score that's convincing.
   threshold: Score = 400,
+  // How many runners-up are listed for each field.
+  runners_up: Size = 3,
 }
 
 pub const english_synonyms: List<List<Text>> = synonyms.english
@@ -48,7 +51,7 @@ pub fn Matcher.new(source: [Field], target: [Field], options: Options = Options 
   Matcher {
     decisions: Decisions(clues.source.kinds(), clues.target.kinds(), options.incompatible),
     clues: Frozen.of(clues),
-    cutoffs: Cutoffs { threshold: options.threshold },
+    cutoffs: Cutoffs { threshold: options.threshold, runners_up: options.runners_up },
   }
 }
 
