@@ -27,6 +27,7 @@ pub type Match = proposal.Match
 pub type Status = proposal.Status
 pub type Candidate = proposal.Candidate
 pub type Unmatched = proposal.Unmatched
+pub type Reason = proposal.Reason
 
 pub data Options {
   // Kinds that are never paired, in either order.
@@ -35,6 +36,8 @@ pub data Options {
   synonyms: List<List<Text>> = english_synonyms,
   // The lowest score that's convincing.
   threshold: Score = 400,
+  // Scores that differ by this much or less are too close to call.
+  margin: Score = 50,
   // How many runners-up are listed for each field.
   runners_up: Size = 3,
 }
@@ -51,7 +54,11 @@ pub fn Matcher.new(source: [Field], target: [Field], options: Options = Options 
   Matcher {
     decisions: Decisions(clues.source.kinds(), clues.target.kinds(), options.incompatible),
     clues: Frozen.of(clues),
-    cutoffs: Cutoffs { threshold: options.threshold, runners_up: options.runners_up },
+    cutoffs: Cutoffs {
+      threshold: options.threshold,
+      margin: options.margin,
+      runners_up: options.runners_up,
+    },
   }
 }
 

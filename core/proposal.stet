@@ -27,15 +27,21 @@ pub data Match {
   other_sources: List<Candidate>,
 }
 
-pub type Status = confirmed | clear
+// A match is ambiguous if either field has another candidate that scores within the margin of it,
+// or higher.
+pub type Status = confirmed | clear | ambiguous
 
 // A pair that wasn't chosen, and that the user could confirm.
 pub data Candidate { pair: Pair, score: Score, evidence: Evidence }
 
 // `nearest` has the field's best candidates, best first.
-pub data Unmatched { field: FieldId, nearest: List<Candidate> }
+pub data Unmatched { field: FieldId, reason: Reason, nearest: List<Candidate> }
 
-pub data Cutoffs { threshold: Score, runners_up: Size }
+// `unconvincing` means that no candidate reached the threshold. Otherwise those that did went to
+// other fields, and it's `ambiguous` if the best two are too close to call, or else `outbid`.
+pub type Reason = unconvincing | outbid | ambiguous
+
+pub data Cutoffs { threshold: Score, margin: Score, runners_up: Size }
 
 // All that a proposal is made from.
 pub data Findings { clues: read Clues, flood: Flood, decisions: read Decisions, cutoffs: Cutoffs }
@@ -63,7 +69,7 @@ fn Findings.match_of(self, pair: Pair) -> Match {
   other_sources = @ranked(:target(pair.target)).filter(other => other != pair)
   Match {
     pair,
-    status: if @decisions.confirmed.has(pair) { :confirmed } else { :clear },
+    status: @status(pair, other_targets, other_sources),
     score: @score(pair),
     evidence: @flood.evidence(@clues, pair),
     other_targets: @shortlist(other_targets),
@@ -71,15 +77,32 @@ fn Findings.match_of(self, pair: Pair) -> Match {
   }
 }
 
+fn Findings.status(self, pair: Pair, other_targets: [Pair], other_sources: [Pair]) -> Status {
+  if @decisions.confirmed.has(pair) { return :confirmed }
+  is_close = @is_challenged(pair, other_targets) or @is_challenged(pair, other_sources)
+  if is_close { :ambiguous } else { :clear }
+}
+
 fn Findings.unmatched(self, partners: [FieldId?], end: fn(FieldId) -> End) -> List<Unmatched> {
   var unmatched = List<Unmatched>()
   for field, partner in partners {
-    if partner is none {
-      unmatched.push(Unmatched { field, nearest: @shortlist(@ranked(end(field))) })
-    }
+    if partner is not none { continue }
+    ranked = @ranked(end(field))
+    unmatched.push(Unmatched { field, reason: @reason(ranked), nearest: @shortlist(ranked) })
   }
 
   unmatched
+}
+
+fn Findings.reason(self, ranked: [Pair]) -> Reason {
+  best = ranked.first() else return :unconvincing
+  if @score(best) < @cutoffs.threshold { return :unconvincing }
+  if @is_challenged(best, ranked[1..]) { :ambiguous } else { :outbid }
+}
+
+// This looks at all the others, so that the number of runners-up that are listed doesn't matter.
+fn Findings.is_challenged(self, pair: Pair, others: [Pair]) -> Bool {
+  others.any(other => @score(pair) - @score(other) <= @cutoffs.margin)
 }
 
 fn Findings.score(self, pair: Pair) -> Score { @flood.scores.at(pair.source, pair.target) }
