@@ -13,7 +13,7 @@ pub data Evidence {
   values: Score? = none,
   // How well the children pair up, if either field has some.
   children: Score? = none,
-  // The score of the two parents, if both fields have one.
+  // The score of the two parents, if both fields have one, or 1000 if both are at the top level.
   parent: Score? = none,
   // How well the siblings would pair up without these two, if both fields have some.
   siblings: Score? = none,
@@ -63,10 +63,10 @@ fn Evidence.context(self) -> Score {
 }
 
 // Where the names agree, the content only has to not contradict them. Where they don't, it has to
-// make the case by itself.
+// make the case by itself, and a common pattern hardly helps.
 fn own_likeness(name: Score, content: Score) -> Score {
   doubt = full - content
   if_names_agree = full - scaled(scaled(doubt, doubt), 350)
-  if_names_differ = scaled(content, 850)
+  if_names_differ = scaled(content, 450 + scaled(content, 450))
   (name * if_names_agree + (full - name) * if_names_differ) / full
 }

@@ -69,10 +69,11 @@ pub fn Flood.evidence(self, clues: Clues, pair: Pair) -> Evidence {
     kind: kind_likeness(source.kind, target.kind),
     values: clues.values.at(pair.source, pair.target),
     children: if has_children { @children.at(pair.source, pair.target) } else { none },
-    parent: if (source.parent, target.parent) is (some(a), some(b)) {
-      @scores.at(a, b)
-    } else {
-      none
+    parent: match (source.parent, target.parent) {
+      (some(a), some(b)) => @scores.at(a, b)
+      // The two schemas are known to correspond, as if they'd been confirmed.
+      (none, none) => full
+      else => none
     },
     siblings: if has_siblings { @siblings.at(pair.source, pair.target) } else { none },
   }

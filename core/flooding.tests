@@ -90,6 +90,7 @@ fn plain_evidence(clues: Clues, decisions: Decisions, last: Grid, pair: Pair) ->
   }
 
   if a.parent is some(x) and b.parent is some(y) { evidence.parent = last.at(x, y) }
+  if a.parent is none and b.parent is none { evidence.parent = 1000 }
   sources = family(clues.source, pair.source).filter(id => id != pair.source)
   targets = family(clues.target, pair.target).filter(id => id != pair.target)
   evidence.siblings = plain_pairing(clues, decisions, last, sources, targets)

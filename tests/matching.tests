@@ -73,6 +73,22 @@ test "a flat file is matched to a nested schema" {
   ]
 }
 
+test "a top-level match doesn't depend on its siblings being at the top level too" {
+  var matcher = Matcher(columns(["total amount", "name", "email", "phone", "city"]), [
+    column("total"),
+    record("customer", columns(["name", "email", "phone", "city"])),
+  ])
+
+  matcher.confirm(matcher.pair(["phone"], ["customer", "phone"]))
+  expect mapping(matcher).has("total amount > total")
+}
+
+test "a shared word and a common pattern don't add up to a match" {
+  rest = columns(["id", "email"])
+  matcher = Matcher(rest + [column("first name", ["Ann"])], rest + [column("last name", ["Lee"])])
+  expect mapping(matcher) == ["id > id", "email > email"]
+}
+
 test "a match says what its evidence is" {
   source = [record("user", [column("mail", ["ann@example.com"])])]
   [parents, found] = Matcher(source, [record("user", [column("email", ["bo@example.org"])])])

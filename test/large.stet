@@ -1,0 +1,70 @@
+// Matches schemas far larger than a wizard meets, in the shapes that cost the most, and checks the
+// answers. It prints how long each took.
+
+import colmatch { Field, Matcher, Proposal }
+import random
+
+data WrongAnswer { shape: Text }
+
+fn word(edit rng: random.Rng) -> Text {
+  var word = ""
+  for _ in 0..7 { word.push(u8(Int('a') + rng.below(26))) }
+  word
+}
+
+fn columns(count: Size, samples: Size, edit rng: random.Rng) -> List<Field> {
+  List.filled_by(count, _ => Field {
+    name: "{word(edit rng)}_{word(edit rng)}",
+    samples: List.filled_by(samples, _ => word(edit rng)),
+  })
+}
+
+fn chain(depth: Size) -> List<Field> {
+  var fields = List<Field>()
+  for _ in 0..depth { fields = [Field { name: "level", children: fields }] }
+  fields
+}
+
+fn check(shape: Str, source: [Field], target: [Field], is_right: fn(Matcher, Proposal) -> Bool) {
+  start = Clock.monotonic()
+  matcher = Matcher(source, target)
+  compared = Clock.monotonic()
+  proposal = matcher.propose()
+  proposing = Clock.monotonic() - compared
+  Console.print("{shape}: new {(compared - start).ms()} ms, propose {proposing.ms()} ms")
+
+  is_complete = proposal.matches.size == matcher.source().fields.size
+  if not is_complete or not is_right(matcher, proposal) { fail WrongAnswer { shape } }
+}
+
+fn has_same_paths(matcher: Matcher, proposal: Proposal) -> Bool {
+  proposal.matches.all(found => {
+    matcher.source().path(found.pair.source) == matcher.target().path(found.pair.target)
+  })
+}
+
+fn main() {
+  var rng = random.new(1)
+
+  usual = columns(200, 100, edit rng)
+  check("200 columns of 100 samples", usual, usual.reversed(), has_same_paths)
+
+  wide = columns(2000, 20, edit rng)
+  check("2,000 columns", wide, wide.reversed(), has_same_paths)
+
+  groups =
+    List.filled_by(100, _ => Field { name: word(edit rng), children: columns(19, 5, edit rng) })
+  check("2,000 fields in 100 groups", groups, groups.reversed(), has_same_paths)
+
+  long = columns(10, 100_000, edit rng)
+  check("a million samples", long, long.reversed(), has_same_paths)
+
+  check("500 levels", chain(500), chain(500), has_same_paths)
+
+  same = List.filled(2000, Field { name: "answer", samples: ["yes", "no"] })
+  check("2,000 identical columns", same, same, (_, proposal) => {
+    proposal.matches.all(
+      found => found.pair.source == found.pair.target and found.status is :ambiguous
+    )
+  })
+}
