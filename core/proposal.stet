@@ -45,19 +45,93 @@ pub data Cutoffs { threshold: Score, margin: Score, runners_up: Size }
 
 // All that a proposal is made from.
 pub data Findings { clues: read Clues, flood: Flood, decisions: read Decisions, cutoffs: Cutoffs }
+  where flood.scores.rows == decisions.source_kinds.size
+    and flood.scores.columns == decisions.target_kinds.size
 
 pub fn Findings.proposal(self) -> Proposal {
+  claim result.is_one_to_one()
+  claim result.accounts_for(@decisions.source_kinds.size, @decisions.target_kinds.size)
+  claim every pair: Pair {
+    if @decisions.confirmed.has(pair) { result.has(pair) }
+  }
+
+  claim every found in result.matches {
+    @decisions.confirmed.has(found.pair)
+      or @decisions.is_open(found.pair) and found.score >= @cutoffs.threshold
+  }
+
+  claim every found in result.matches { @describes(found) }
+  claim every left in result.unmatched_sources { @are_open(left.nearest) }
+  claim every left in result.unmatched_targets { @are_open(left.nearest) }
+  claim every pair: Pair {
+    if @decisions.is_open(pair) and @score(pair) >= @cutoffs.threshold {
+      any found in result.matches {
+        share_a_field(found.pair, pair) and found.score >= @score(pair)
+      }
+    }
+  }
+
   mapping = selection.select(@flood.scores, @decisions, @cutoffs.threshold)
+  matches = @matches(mapping)
+  prove every id, partner in mapping.target_of {
+    if partner is some(target) {
+      mapping.has(Pair { source: id, target })
+        and any found in matches { found.pair == Pair { source: id, target } }
+    }
+  }
+
+  prove every id, partner in mapping.source_of {
+    if partner is some(source) {
+      mapping.has(Pair { source, target: id })
+        and any found in matches { found.pair == Pair { source, target: id } }
+    }
+  }
+
+  prove every id, partner in mapping.target_of {
+    (partner is not none) == any found in matches { found.pair.source == id }
+  }
+
+  prove every id, partner in mapping.source_of {
+    (partner is not none) == any found in matches { found.pair.target == id }
+  }
+
   Proposal {
-    matches: @matches(mapping),
+    matches,
     unmatched_sources: @unmatched(mapping.target_of, id => :source(id)),
     unmatched_targets: @unmatched(mapping.source_of, id => :target(id)),
   }
 }
 
 fn Findings.matches(self, mapping: Pairing) -> List<Match> {
+  proved require mapping.target_of.size == @flood.scores.rows
+  proved require mapping.source_of.size == @flood.scores.columns
+  claim every found in result { mapping.has(found.pair) and @describes(found) }
+  claim every pair: Pair {
+    if mapping.has(pair) {
+      any found in result { found.pair == pair }
+    }
+  }
+
+  claim every i, found in result {
+    every j in 0..i { result[j].pair.source < found.pair.source }
+  }
+
   var matches = List<Match>()
   for source, partner in mapping.target_of {
+    invariant every found in matches {
+      found.pair.source < source and mapping.has(found.pair) and @describes(found)
+    }
+
+    invariant every pair: Pair {
+      if pair.source < source and mapping.has(pair) {
+        any found in matches { found.pair == pair }
+      }
+    }
+
+    invariant every i, found in matches {
+      every j in 0..i { matches[j].pair.source < found.pair.source }
+    }
+
     if partner is some(target) { matches.push(@match_of(Pair { source, target })) }
   }
 
@@ -65,6 +139,8 @@ fn Findings.matches(self, mapping: Pairing) -> List<Match> {
 }
 
 fn Findings.match_of(self, pair: Pair) -> Match {
+  claim result.pair == pair and @describes(result)
+
   other_targets = @ranked(:source(pair.source)).filter(other => other != pair)
   other_sources = @ranked(:target(pair.target)).filter(other => other != pair)
   Match {
@@ -84,8 +160,25 @@ fn Findings.status(self, pair: Pair, other_targets: [Pair], other_sources: [Pair
 }
 
 fn Findings.unmatched(self, partners: [FieldId?], end: fn(FieldId) -> End) -> List<Unmatched> {
+  claim every field: FieldId {
+    (any left in result { left.field == field })
+      == (field < partners.size and partners[field] is none)
+  }
+
+  claim every left in result { @are_open(left.nearest) }
+
   var unmatched = List<Unmatched>()
   for field, partner in partners {
+    invariant every left in unmatched {
+      left.field < field and partners[left.field] is none and @are_open(left.nearest)
+    }
+
+    invariant every done in 0..field {
+      if partners[done] is none {
+        any left in unmatched { left.field == done }
+      }
+    }
+
     if partner is not none { continue }
     ranked = @ranked(end(field))
     unmatched.push(Unmatched { field, reason: @reason(ranked), nearest: @shortlist(ranked) })
@@ -112,7 +205,57 @@ fn Findings.ranked(self, field: End) -> List<Pair> {
 }
 
 fn Findings.shortlist(self, ranked: [Pair]) -> List<Candidate> {
+  claim every candidate in result { ranked.has(candidate.pair) }
+
   ranked.first_items(@cutoffs.runners_up).map(pair => {
     Candidate { pair, score: @score(pair), evidence: @flood.evidence(@clues, pair) }
   })
+}
+
+// The claims are written in these terms.
+
+pub spec fn share_a_field(a: Pair, b: Pair) -> Bool { a.source == b.source or a.target == b.target }
+
+pub spec fn Proposal.has(self, pair: Pair) -> Bool {
+  any found in @matches { found.pair == pair }
+}
+
+pub spec fn Proposal.is_one_to_one(self) -> Bool {
+  every i, found in @matches {
+    every j in 0..i { not share_a_field(@matches[j].pair, found.pair) }
+  }
+}
+
+// Whether every field is either mapped or listed as unmatched, and not both.
+pub spec fn Proposal.accounts_for(self, source_count: Int, target_count: Int) -> Bool {
+  (every id in 0..source_count {
+    (any found in @matches { found.pair.source == id })
+      != (any left in @unmatched_sources { left.field == id })
+  })
+    and every id in 0..target_count {
+      (any found in @matches { found.pair.target == id })
+        != (any left in @unmatched_targets { left.field == id })
+    }
+}
+
+pub spec fn Findings.are_open(self, candidates: [Candidate]) -> Bool {
+  every candidate in candidates { @decisions.is_open(candidate.pair) }
+}
+
+// Whether a match has the right score and status, and only runners-up that could be confirmed.
+pub spec fn Findings.describes(self, found: Match) -> Bool {
+  found.score == @score(found.pair)
+    and @are_open(found.other_targets)
+    and @are_open(found.other_sources)
+    and (found.status is :confirmed) == @decisions.confirmed.has(found.pair)
+    and (found.status is :confirmed or (found.status is :ambiguous) == @has_close_rival(found.pair))
+}
+
+pub spec fn Findings.has_close_rival(self, pair: Pair) -> Bool {
+  any rival: Pair {
+    rival != pair
+      and share_a_field(rival, pair)
+      and @decisions.is_open(rival)
+      and @score(rival) + @cutoffs.margin >= @score(pair)
+  }
 }

@@ -13,6 +13,7 @@ pub fn scaled(score: Score, share: Score) -> Score { score * share / full }
 type Cell = u16 where it <= full
 
 pub type Grid { pub readonly rows: Size, pub readonly columns: Size, cells: List<Cell> }
+  claim @cells.size == @rows * @columns
 
 pub fn Grid.new(rows: Size, columns: Size) -> Grid {
   Grid { rows, columns, cells: List<Cell>.filled(rows * columns, 0) }
@@ -29,6 +30,7 @@ pub fn Grid.filled_by(rows: Size, columns: Size, score: fn(Size, Size) -> Score)
 
 pub fn Grid.at(self, row: Size, column: Size) -> Score {
   require row < @rows and column < @columns
+  claim never panics
 
   @cells[row * @columns + column]
 }

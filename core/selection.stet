@@ -99,7 +99,9 @@ fn contenders(scores: Grid, decisions: Decisions, threshold: Score) -> List<Pair
   pairs
 }
 
-pub fn is_convincing(scores: Grid, decisions: Decisions, threshold: Score, pair: Pair) -> Bool {
+fn is_convincing(scores: Grid, decisions: Decisions, threshold: Score, pair: Pair) -> Bool {
+  claim never panics
+
   pair.source < scores.rows
     and pair.target < scores.columns
     and scores.at(pair.source, pair.target) >= threshold
@@ -107,7 +109,7 @@ pub fn is_convincing(scores: Grid, decisions: Decisions, threshold: Score, pair:
 }
 
 // Whether one of a pair's fields is mapped with at least this score.
-pub spec fn is_served(mapping: Pairing, scores: Grid, pair: Pair, score: Int) -> Bool {
+spec fn is_served(mapping: Pairing, scores: Grid, pair: Pair, score: Int) -> Bool {
   (mapping.target_of[pair.source] is some(target) and scores.at(pair.source, target) >= score)
     or (mapping.source_of[pair.target] is some(source) and scores.at(source, pair.target) >= score)
 }
