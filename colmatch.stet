@@ -47,9 +47,29 @@ pub const english_synonyms: List<List<Text>> = synonyms.english
 // Two schemas, and the user's decisions about them. Copies share the costly part, so to offer undo,
 // keep a copy from before each decision.
 pub type Matcher { clues: Frozen<Clues>, decisions: Decisions, cutoffs: Cutoffs }
+  claim @decisions.source_kinds == @clues.source.kinds()
+  claim @decisions.target_kinds == @clues.target.kinds()
+  claim every pub method {
+    every pair: Pair {
+      (if (old self).is_confirmed(pair) { @is_confirmed(pair) })
+        and (if (old self).is_rejected(pair) { @is_rejected(pair) })
+    }
+  }
+
+  claim every pub method {
+    @decisions.incompatible == old @decisions.incompatible
+      and @cutoffs == old @cutoffs
+      and identical(@clues, old @clues)
+  }
 
 // Takes the top-level fields of each schema, and compares all their names and samples.
 pub fn Matcher.new(source: [Field], target: [Field], options: Options = Options {}) -> Matcher {
+  claim result.decisions.incompatible == options.incompatible
+  claim result.cutoffs.threshold == options.threshold and result.cutoffs.margin == options.margin
+  claim every pair: Pair {
+    not result.is_confirmed(pair) and not result.is_rejected(pair)
+  }
+
   clues = Clues(Schema(source), Schema(target), Synonyms(options.synonyms))
   Matcher {
     decisions: Decisions(clues.source.kinds(), clues.target.kinds(), options.incompatible),
@@ -71,14 +91,71 @@ pub fn Matcher.pair(self, source: [Str], target: [Str]) -> Pair fails PathError 
   Pair { source: @source().find(source), target: @target().find(target) }
 }
 
+pub fn Matcher.is_confirmed(self, pair: Pair) -> Bool { @decisions.confirmed.has(pair) }
+
+pub fn Matcher.is_rejected(self, pair: Pair) -> Bool { @decisions.rejected.has(pair) }
+
 // Puts a pair in every later proposal. A refusal changes nothing.
-pub fn Matcher.confirm(edit self, pair: Pair) fails Refusal { @decisions.confirm(pair) }
+pub fn Matcher.confirm(edit self, pair: Pair) fails Refusal {
+  claim succeeds == ((old @decisions).is_open(pair) or (old self).is_confirmed(pair))
+  claim every other: Pair {
+    @is_confirmed(other) == ((old self).is_confirmed(other) or succeeds and other == pair)
+      and @is_rejected(other) == (old self).is_rejected(other)
+  }
+
+  @decisions.confirm(pair)
+}
 
 // Keeps a pair out of every later proposal. A refusal changes nothing.
-pub fn Matcher.reject(edit self, pair: Pair) fails Refusal { @decisions.reject(pair) }
+pub fn Matcher.reject(edit self, pair: Pair) fails Refusal {
+  claim succeeds == (@decisions.confirmed.covers(pair) and not @is_confirmed(pair))
+  claim every other: Pair {
+    @is_rejected(other) == ((old self).is_rejected(other) or succeeds and other == pair)
+      and @is_confirmed(other) == (old self).is_confirmed(other)
+  }
+
+  @decisions.reject(pair)
+}
 
 // Works out the mapping afresh, so it doesn't matter in what order the decisions were taken.
 pub fn Matcher.propose(self) -> Proposal {
+  claim result.is_one_to_one()
+  claim result.accounts_for(@source().fields.size, @target().fields.size)
+  claim every pair: Pair {
+    if @is_confirmed(pair) { result.has(pair) }
+  }
+
+  claim every found in result.matches {
+    @may_show(found.pair) and @may_offer(found.other_targets) and @may_offer(found.other_sources)
+  }
+
+  claim every left in result.unmatched_sources { @may_offer(left.nearest) }
+  claim every left in result.unmatched_targets { @may_offer(left.nearest) }
+
+  // These hold whatever scores the flooding finds.
+  spec findings = @findings()
+  claim every found in result.matches { findings.describes(found) }
+  claim findings.takes_the_best(result)
+
+  @findings().proposal()
+}
+
+fn Matcher.findings(self) -> Findings {
+  claim identical(result.decisions, @decisions) and result.cutoffs == @cutoffs
+
   flood = flooding.settle(@clues, @decisions)
-  Findings { clues: @clues, flood, decisions: @decisions, cutoffs: @cutoffs }.proposal()
+  Findings { clues: @clues, flood, decisions: @decisions, cutoffs: @cutoffs }
+}
+
+// Whether a pair's fields exist, it wasn't rejected, and no declaration is against their kinds.
+spec fn Matcher.may_show(self, pair: Pair) -> Bool {
+  source = @source().fields.get(pair.source) else return false
+  target = @target().fields.get(pair.target) else return false
+  not @is_rejected(pair) and every kinds in @decisions.incompatible {
+    kinds != (source.kind, target.kind) and kinds != (target.kind, source.kind)
+  }
+}
+
+spec fn Matcher.may_offer(self, candidates: [Candidate]) -> Bool {
+  every candidate in candidates { @may_show(candidate.pair) }
 }

@@ -55,21 +55,10 @@ pub fn Findings.proposal(self) -> Proposal {
     if @decisions.confirmed.has(pair) { result.has(pair) }
   }
 
-  claim every found in result.matches {
-    @decisions.confirmed.has(found.pair)
-      or @decisions.is_open(found.pair) and found.score >= @cutoffs.threshold
-  }
-
   claim every found in result.matches { @describes(found) }
   claim every left in result.unmatched_sources { @are_open(left.nearest) }
   claim every left in result.unmatched_targets { @are_open(left.nearest) }
-  claim every pair: Pair {
-    if @decisions.is_open(pair) and @score(pair) >= @cutoffs.threshold {
-      any found in result.matches {
-        share_a_field(found.pair, pair) and found.score >= @score(pair)
-      }
-    }
-  }
+  claim @takes_the_best(result)
 
   mapping = selection.select(@flood.scores, @decisions, @cutoffs.threshold)
   matches = @matches(mapping)
@@ -214,7 +203,7 @@ fn Findings.shortlist(self, ranked: [Pair]) -> List<Candidate> {
 
 // The claims are written in these terms.
 
-pub spec fn share_a_field(a: Pair, b: Pair) -> Bool { a.source == b.source or a.target == b.target }
+spec fn share_a_field(a: Pair, b: Pair) -> Bool { a.source == b.source or a.target == b.target }
 
 pub spec fn Proposal.has(self, pair: Pair) -> Bool {
   any found in @matches { found.pair == pair }
@@ -238,7 +227,23 @@ pub spec fn Proposal.accounts_for(self, source_count: Int, target_count: Int) ->
     }
 }
 
-pub spec fn Findings.are_open(self, candidates: [Candidate]) -> Bool {
+// Whether each match is confirmed or convincing, and a convincing pair is only left out where one
+// of its fields has a match that's at least as good.
+pub spec fn Findings.takes_the_best(self, proposal: Proposal) -> Bool {
+  (every found in proposal.matches {
+    @decisions.confirmed.has(found.pair)
+      or @decisions.is_open(found.pair) and found.score >= @cutoffs.threshold
+  })
+    and every pair: Pair {
+      if @decisions.is_open(pair) and @score(pair) >= @cutoffs.threshold {
+        any found in proposal.matches {
+          share_a_field(found.pair, pair) and found.score >= @score(pair)
+        }
+      }
+    }
+}
+
+spec fn Findings.are_open(self, candidates: [Candidate]) -> Bool {
   every candidate in candidates { @decisions.is_open(candidate.pair) }
 }
 
@@ -251,7 +256,7 @@ pub spec fn Findings.describes(self, found: Match) -> Bool {
     and (found.status is :confirmed or (found.status is :ambiguous) == @has_close_rival(found.pair))
 }
 
-pub spec fn Findings.has_close_rival(self, pair: Pair) -> Bool {
+spec fn Findings.has_close_rival(self, pair: Pair) -> Bool {
   any rival: Pair {
     rival != pair
       and share_a_field(rival, pair)
