@@ -90,6 +90,13 @@ fn shared_wording(a: Coverage, b: Coverage) -> Score {
 
 // Returns a row for each source field, with a column for each target field.
 pub fn compare(source: Schema, target: Schema, synonyms: Synonyms) -> Grid {
+  // Replacing a word loses its likeness to its own abbreviations, so both readings are tried.
+  literal = compare_with(source, target, Synonyms([]))
+  rewritten = compare_with(source, target, synonyms)
+  Grid.filled_by(literal.rows, literal.columns, (a, b) => max(literal.at(a, b), rewritten.at(a, b)))
+}
+
+fn compare_with(source: Schema, target: Schema, synonyms: Synonyms) -> Grid {
   source_wording = Wording(source, synonyms)
   target_wording = Wording(target, synonyms)
   in_source = Echoes(source, source_wording, target_wording)

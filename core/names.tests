@@ -21,6 +21,12 @@ test "a synonym scores a little less than the name itself" {
   expect score("Surname", "last_name") == 0
 }
 
+test "having a synonym doesn't hide a word's own plural or abbreviation" {
+  groups: List<List<Text>> = [["customer", "client"], ["shipping", "delivery"]]
+  expect score("clients", "client") == 855 and score("clients", "client", groups) == 900
+  expect score("deliv_date", "delivery_date", groups) == score("deliv_date", "delivery_date")
+}
+
 test "blank names have nothing in common" { expect score("", each("", " ", "id")) == 0 }
 
 test "a flat name matches the nested field that its words lead to" {

@@ -20,7 +20,7 @@ pub const english: List<List<Text>> = [
   ["number", "no", "nr", "num"],
   ["id", "identifier"],
   ["url", "link", "website"],
-  ["note", "notes", "comment", "comments", "remarks"],
+  ["note", "comment", "remark"],
 ]
 
 pub type Synonyms {
@@ -44,15 +44,19 @@ pub fn Synonyms.new(groups: [List<Text>]) -> Synonyms {
   synonyms
 }
 
-// Replaces each phrase among a name's words, from the left, and taking the longest that fits.
+// Replaces each phrase or its plural among a name's words, from the left, taking the longest that
+// fits.
 pub fn Synonyms.rewrite(self, name: [Text]) -> List<Text> {
   var rewritten = List<Text>(), at = 0
   while at < name.size {
     var meaning: List<Text> = [name[at]], used = 1, key = ""
     for index, word in name[at..] {
       key.add(word)
-      if key.size > @longest_key { break }
-      if @meanings.get(key) is some(found) { (meaning, used) = (found, index + 1) }
+      singular = key.trim_suffix("s")
+      if singular.size > @longest_key { break }
+      if (@meanings.get(key) else @meanings.get(singular)) is some(found) {
+        (meaning, used) = (found, index + 1)
+      }
     }
 
     rewritten.append(meaning)

@@ -9,6 +9,7 @@ test "a phrase is found however it's spaced" {
 
 expect rewritten("E-Mail Address 2", english) == "email 2"
 expect rewritten("surname", english) == "last name"
+expect rewritten("Clients", english) == "customer"
 expect rewritten("zipper", english) == "zipper"
 
 test "a later group takes a phrase from an earlier one" {
