@@ -63,9 +63,10 @@ fn likeness_by_size(short: [Char], long: [Char]) -> Score {
   if short.size < 2 or short[0] != long[0] or unicode.is_digit(short[0]) { return 0 }
   if is_plural(short, long) { return 950 }
   if short.size >= 3 and long[..short.size] == short { return 800 }
-  if short.size >= 5 and is_one_edit_apart(short, long) { return 800 }
   if short.size >= 3 and is_contraction(short, long) { return 700 }
-  0
+
+  // This may be a slip of the finger, or another word altogether, as "county" is to "country".
+  if short.size >= 5 and is_one_edit_apart(short, long) { 600 } else { 0 }
 }
 
 fn is_plural(short: [Char], long: [Char]) -> Bool {

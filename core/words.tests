@@ -19,7 +19,7 @@ test "plurals, abbreviations and typing slips are alike" {
   expect alike("city", "city") == 1000
   expect alike("id", "ids") == 950 and alike("cities", "city") == 950
   expect alike("cust", "customer") == 800
-  expect alike("address", each("adress", "addrses", "addrass", "addresx")) == 800
+  expect alike("address", each("adress", "addrses", "addrass", "addresx")) == 600
   expect alike("qty", "quantity") == 700
 }
 

@@ -89,6 +89,13 @@ test "a shared word and a common pattern don't add up to a match" {
   expect mapping(matcher) == ["id > id", "email > email"]
 }
 
+test "a misspelled name matches, but not ahead of one that has the right word" {
+  expect mapping(Matcher(columns(["adress"]), columns(["address"]))) == ["adress > address"]
+
+  matcher = Matcher(columns(["country"]), columns(["county", "country_code"]))
+  expect mapping(matcher) == ["country > country_code"]
+}
+
 test "a match says what its evidence is" {
   source = [record("user", [column("mail", ["ann@example.com"])])]
   [parents, found] = Matcher(source, [record("user", [column("email", ["bo@example.org"])])])
