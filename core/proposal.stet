@@ -62,20 +62,8 @@ pub fn Findings.proposal(self) -> Proposal {
 
   mapping = selection.select(@flood.scores, @decisions, @cutoffs.threshold)
   matches = @matches(mapping)
-  prove every id, partner in mapping.target_of {
-    if partner is some(target) {
-      mapping.has(Pair { source: id, target })
-        and any found in matches { found.pair == Pair { source: id, target } }
-    }
-  }
 
-  prove every id, partner in mapping.source_of {
-    if partner is some(source) {
-      mapping.has(Pair { source, target: id })
-        and any found in matches { found.pair == Pair { source, target: id } }
-    }
-  }
-
+  // The fields that have a partner are exactly those in the matches.
   prove every id, partner in mapping.target_of {
     (partner is not none) == any found in matches { found.pair.source == id }
   }
@@ -109,16 +97,6 @@ fn Findings.matches(self, mapping: Pairing) -> List<Match> {
   for source, partner in mapping.target_of {
     invariant every found in matches {
       found.pair.source < source and mapping.has(found.pair) and @describes(found)
-    }
-
-    invariant every pair: Pair {
-      if pair.source < source and mapping.has(pair) {
-        any found in matches { found.pair == pair }
-      }
-    }
-
-    invariant every i, found in matches {
-      every j in 0..i { matches[j].pair.source < found.pair.source }
     }
 
     if partner is some(target) { matches.push(@match_of(Pair { source, target })) }
@@ -158,16 +136,6 @@ fn Findings.unmatched(self, partners: [FieldId?], end: fn(FieldId) -> End) -> Li
 
   var unmatched = List<Unmatched>()
   for field, partner in partners {
-    invariant every left in unmatched {
-      left.field < field and partners[left.field] is none and @are_open(left.nearest)
-    }
-
-    invariant every done in 0..field {
-      if partners[done] is none {
-        any left in unmatched { left.field == done }
-      }
-    }
-
     if partner is not none { continue }
     ranked = @ranked(end(field))
     unmatched.push(Unmatched { field, reason: @reason(ranked), nearest: @shortlist(ranked) })

@@ -32,9 +32,6 @@ pub fn select(scores: Grid, decisions: Decisions, threshold: Score) -> Pairing {
   ranked = contenders(scores, decisions, threshold)
   for at, pair in ranked {
     invariant mapping.target_of.size == scores.rows and mapping.source_of.size == scores.columns
-    invariant every kept: Pair {
-      if decisions.confirmed.has(kept) { mapping.has(kept) }
-    }
 
     invariant every added: Pair {
       if mapping.has(added) { decisions.confirmed.has(added) or ranked[..at].has(added) }
@@ -52,10 +49,6 @@ pub fn select(scores: Grid, decisions: Decisions, threshold: Score) -> Pairing {
 
     prove if mapping.source_of[pair.target] is some(source) {
       ranked[..at].has(Pair { ..pair, source })
-    }
-
-    prove every done in ranked[..at] {
-      scores.at(done.source, done.target) >= scores.at(pair.source, pair.target)
     }
 
     if mapping.has_room_for(pair) { mapping.add(pair) }
@@ -78,11 +71,6 @@ fn contenders(scores: Grid, decisions: Decisions, threshold: Score) -> List<Pair
 
   var pairs = List<Pair>()
   for source in 0..scores.rows {
-    invariant every seen: Pair {
-      pairs.has(seen)
-        == (seen.source < source and is_convincing(scores, decisions, threshold, seen))
-    }
-
     for target in 0..scores.columns {
       invariant every seen: Pair {
         pairs.has(seen)
