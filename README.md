@@ -1,2 +1,93 @@
 # colmatch
-Proposes which fields of two nested schemas correspond. SPEC.md describes it, and NOTES.md has its rules.
+Proposes which fields of two nested schemas correspond, for an import wizard. It compares names and sample values, lets likeness spread between parents, children and siblings until it settles, and revises its proposal as the user confirms and rejects pairs. It uses no files, clock or network, and the same input always gives the same answer.
+
+Add it with `stet add PATH/TO/THIS/FOLDER local/colmatch`.
+
+```stet
+import local/colmatch { Field, Matcher, Options }
+
+fn main() {
+  incoming: List<Field> = [
+    Field { name: "Surname", samples: ["Lee", "Berg"] },
+    Field { name: "Contact", samples: ["ann@example.com"] },
+    Field { name: "Tel 1", samples: ["+47 555 01 001"] },
+    Field { name: "Tel 2", samples: ["+47 555 01 002"] },
+  ]
+
+  customer: List<Field> = [
+    Field { name: "last_name", kind: :text },
+    Field { name: "email", kind: :text, samples: ["eva@example.net"] },
+    Field { name: "phone", kind: :text, samples: ["+46 555 01 004"] },
+  ]
+
+  wanted: List<Field> = [Field { name: "customer", kind: :record, children: customer }]
+  var matcher = Matcher(incoming, wanted, Options { incompatible: [(:unknown, :record)] })
+  show(matcher)
+
+  matcher.confirm(matcher.pair(["Tel 2"], ["customer", "phone"]))
+  show(matcher)
+}
+
+fn show(matcher: Matcher) {
+  for found in matcher.propose().matches {
+    from = matcher.source().label(found.pair.source)
+    to = matcher.target().label(found.pair.target)
+
+    // Ask the user about an ambiguous match before you import anything by it.
+    Console.print("{from} -> {to} ({found.status})")
+  }
+}
+```
+```text
+Surname -> customer.last_name (clear)
+Contact -> customer.email (clear)
+Tel 1 -> customer.phone (ambiguous)
+Surname -> customer.last_name (clear)
+Contact -> customer.email (clear)
+Tel 2 -> customer.phone (confirmed)
+```
+demo/main.stet is a longer example, which shows evidence, runners-up and unmatched fields.
+
+## Calls
+| Call | What it does |
+|-|-|
+| `Matcher(source, target, options)` | Takes each schema's top-level fields, and compares their names and samples once. |
+| `propose()` | Returns a `Proposal` that respects every decision so far. |
+| `confirm(pair)`, `reject(pair)` | Records a decision. It fails with a `Refusal`, and changes nothing, if it contradicts an earlier one, names a field that doesn't exist, or confirms incompatible kinds. |
+| `is_confirmed(pair)`, `is_rejected(pair)` | Says what's been decided. |
+| `pair(source_path, target_path)` | Finds a `Pair` by names. It fails if a path leads to no field or to several. |
+| `source()`, `target()` | Returns a `Schema`, with `fields[id]`, `path(id)`, `label(id)` and `find(path)`. |
+
+A `Field` has a `name`, and may have a `kind`, `samples` and `children`. The kinds are `text`, `integer`, `decimal`, `boolean`, `date`, `time`, `timestamp`, `binary`, `record`, `list` and `unknown`. Fields are numbered from 0, each before its children, and `Pair { source, target }` holds two such ids, so blank and repeated names are fine. Decisions are final: for undo, keep a copy of the matcher, which is cheap.
+
+| Option | Default | Meaning |
+|-|-|-|
+| `incompatible` | none | Pairs of kinds that are never matched, in either order |
+| `synonyms` | `english_synonyms` | Groups of phrases that mean the same. Add yours with `english_synonyms + [["postcode", "PLZ"]]` |
+| `threshold` | 400 | The lowest score that's convincing |
+| `margin` | 50 | Scores that differ by this much or less are too close to call |
+| `runners_up` | 3 | How many other candidates are listed for each field |
+
+## A proposal
+Scores run from 0 to 1000. They rank guesses, and aren't probabilities. A field's *candidates* are the pairs with it that the user could still confirm.
+- `matches` each have a `pair`, a `score`, `evidence`, a `status`, and runners-up in `other_targets` and `other_sources`. The status is `confirmed`, `clear`, or `ambiguous` if either field has another candidate that scores within the margin, or higher.
+- `unmatched_sources` and `unmatched_targets` each have a `field`, its `nearest` candidates and a `reason`. That's `unconvincing` if no candidate reached the threshold. Otherwise other fields took those that did, and it's `ambiguous` if the best two are too close to call, or else `outbid`.
+- `evidence` scores the `name`, `kind`, `values`, `children`, `parent` and `siblings`. A part is none where there was nothing to compare.
+
+Names are compared by their words, allowing for case, accents, plurals, abbreviations, typing slips and synonyms, and `billing_city` matches the `city` inside `billing`. Samples are compared by format (such as e-mail address, date or phone number), by shape (such as `AAA-9999`) and by shared values. The plurals, month names and default synonyms are English.
+
+Time and memory grow with the number of source fields times the number of target fields. With 200 a side, a proposal takes 10 to 20 ms, and with 2,000 a second or two. Names cost in the same way by their distinct words, and schemas that are hundreds of levels deep can take seconds.
+
+## What's proved
+These hold for every proposal that's returned, after any decisions, whatever the scores are:
+- No field is mapped twice, and each one is either mapped or listed as unmatched.
+- A confirmed pair is in every later proposal. A rejected pair is never again a match or a runner-up. A decision is accepted unless one of the reasons above applies.
+- No match or runner-up has kinds that were declared incompatible. That the numbered schema has the kinds and fields that you passed in is only tested.
+- A match that isn't confirmed reaches the threshold, and is marked ambiguous exactly when one of its fields has another candidate within the margin, or higher.
+- A candidate that reaches the threshold is left out only if one of its fields has a match that's at least as good.
+
+## What's only tested
+- The scores: how names and samples are compared, and that the flooding ends, where a plain model of it does. The weights were set by hand on small examples, and not on a corpus.
+- That the best runners-up are listed, in order, with the right evidence, and the reason that's given for an unmatched field.
+- That clear matches don't depend on the order of the fields, or proposals on the order of decisions.
+- That nothing panics. Indexes and sums that aren't proved are checked at run time, and passing `path` or `label` an id that isn't in the schema is a panic.
