@@ -51,6 +51,12 @@ pub fn Decisions.new(
 pub fn Decisions.kinds_clash(self, pair: Pair) -> Bool {
   require pair.source < @source_kinds.size and pair.target < @target_kinds.size
 
+  // Other claims call this, and would all still hold if it refused kinds that nobody declared.
+  claim result == any (a, b) in @incompatible {
+    a == @source_kinds[pair.source] and b == @target_kinds[pair.target]
+      or b == @source_kinds[pair.source] and a == @target_kinds[pair.target]
+  }
+
   source = @source_kinds[pair.source]
   target = @target_kinds[pair.target]
   @incompatible.has((source, target)) or @incompatible.has((target, source))
