@@ -76,3 +76,85 @@ test "confirming a group doesn't fence its fields in" {
   expect leaves(matcher)
     == moved("billing", "billing.address", :clear) + ["billing.email > email (clear)"]
 }
+
+// The rest draws whole families of such schemas.
+
+type Level = address | details | data_block
+type Levels = List<Level> where it.size <= 6
+type Town = unknown | oslo | lima
+
+type Envelope = reply | order
+type Envelopes = List<Envelope> where it.size <= 2
+
+// How one schema lays out a group: the levels around its fields, and what lies beside those.
+type Layout { levels: Levels, town: Town, has_extra: Bool, comes_first: Bool }
+
+// The levels around all three groups, and the layout of each.
+type Plan { outer: Envelopes, groups: [Layout; 3] }
+
+fn Layout.group(self, name: Str, extra: Str) -> Field {
+  group =
+    place(name, @levels.map(level => level.name), if @town is :unknown { [] } else { [@town.name] })
+  if @has_extra { record(name, [column(extra)] + group.children) } else { group }
+}
+
+fn Plan.fields(self, names: [Str], extra: Str) -> List<Field> {
+  var groups = List<Field>()
+  for at, layout in @groups {
+    groups.insert(if layout.comes_first { 0 } else { groups.size }, layout.group(names[at], extra))
+  }
+
+  wrapped(@outer.map(level => level.name), groups)
+}
+
+fn Plan.path(self, name: Str) -> List<Str> { @outer.map(level => level.name) + [name] }
+
+// The label of the group that the street and the city lie in.
+fn Plan.holder(self, at: Size, name: Str) -> Text {
+  (@path(name) + @groups[at].levels.map(level => level.name)).join(".")
+}
+
+test "fields go under the group that was confirmed for theirs" (
+  a: Plan,
+  b: Plan,
+  asked: [Bool; 3],
+) {
+  sources: List<Str> = ["billing", "shipping", "home"]
+  targets: List<Str> = each(["x", "y", "z"], ["shipping", "home", "billing"])
+  var matcher = Matcher(a.fields(sources, "weight"), b.fields(targets, "colour"))
+  for at, is_confirmed in asked {
+    if is_confirmed {
+      matcher.confirm(matcher.pair(a.path(sources[at]), b.path(targets[at])))
+    }
+  }
+
+  found = leaves(matcher)
+  for at, is_confirmed in asked {
+    if not is_confirmed { continue }
+    for line in moved(a.holder(at, sources[at]), b.holder(at, targets[at]), :clear) {
+      expect found.has(line)
+    }
+  }
+}
+
+test "fields go under the group that's named like theirs" (a: Plan, b: Plan) {
+  sources: List<Str> = ["billing", "shipping", "home"]
+  targets: List<Str> = each(
+    ["billing", "shipping", "home"],
+    ["Bill To", "Delivery", "Homes"],
+    ["billing_info", "shipping_info", "home_info"],
+  )
+
+  found = mapping(Matcher(a.fields(sources, "weight"), b.fields(targets, "colour")))
+  for at in 0..3 {
+    for field in ["street", "city"] {
+      expect found.has("{a.holder(at, sources[at])}.{field} > {b.holder(at, targets[at])}.{field}")
+    }
+
+    // The group itself may go to any level of its namesake, but not to another group.
+    from = a.path(sources[at]).join(".")
+    for other in targets.filter(name => name != targets[at]) {
+      expect not found.any(line => line.starts_with("{from} > {b.path(other).join(".")}"))
+    }
+  }
+}
