@@ -3,9 +3,10 @@
 
 pub module
 
+import ./core/clues { Clues }
 import ./core/decisions { Decisions }
 import ./core/evidence
-import ./core/flooding { Clues }
+import ./core/flooding
 import ./core/pairing
 import ./core/proposal { Cutoffs, Findings }
 import ./core/schema

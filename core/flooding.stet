@@ -6,31 +6,12 @@
 // evidence never lowers a score, each round can only raise them. The first round that raises none
 // is the last.
 
+import ./clues { Clues }
 import ./decisions { Decisions }
 import ./evidence { Evidence, kind_likeness }
-import ./names
 import ./pairing { Pair }
 import ./schema { FieldId, Schema }
 import ./scores { Grid, Score, full }
-import ./synonyms { Synonyms }
-import ./values
-
-// Two schemas, and the evidence about their fields that no decision can change.
-pub type Clues {
-  pub readonly source: Schema,
-  pub readonly target: Schema,
-  names: Grid,
-  values: values.Comparison,
-}
-
-pub fn Clues.new(take source: Schema, take target: Schema, synonyms: Synonyms) -> Clues {
-  Clues {
-    names: names.compare(source, target, synonyms),
-    values: values.compare(source, target),
-    source,
-    target,
-  }
-}
 
 // The score of every pair, and what its children and siblings last passed to it.
 pub type Flood { pub readonly scores: Grid, children: Grid, siblings: Grid }

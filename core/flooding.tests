@@ -1,5 +1,6 @@
 import ./schema { Field }
 import ./sketches { Sketches, fields_of }
+import ./synonyms { Synonyms }
 
 fn clues_for(source: [Field], target: [Field]) -> Clues {
   Clues(Schema(source), Schema(target), Synonyms([]))

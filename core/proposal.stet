@@ -1,8 +1,9 @@
 // Turns settled scores into what the caller is shown.
 
+import ./clues { Clues }
 import ./decisions { Decisions }
 import ./evidence { Evidence }
-import ./flooding { Clues, Flood }
+import ./flooding { Flood }
 import ./pairing { Pair, Pairing }
 import ./rivals { End }
 import ./schema { FieldId }
