@@ -145,7 +145,8 @@ fn Matcher.findings(self) -> Findings {
   claim identical(result.decisions, @decisions) and result.cutoffs == @cutoffs
 
   flood = flooding.settle(@clues, @decisions)
-  Findings { clues: @clues, flood, decisions: @decisions, cutoffs: @cutoffs }
+  held = flood.placement.hold_back(flood.scores, @cutoffs.margin)
+  Findings { clues: @clues, flood, scores: held, decisions: @decisions, cutoffs: @cutoffs }
 }
 
 // Whether a pair's fields exist, it wasn't rejected, and no declaration is against their kinds.

@@ -17,24 +17,29 @@ pub data Evidence {
   parent: Score? = none,
   // How well the siblings would pair up without these two, if both fields have some.
   siblings: Score? = none,
+  // The score that the pair is held down to, if a like candidate is to be preferred.
+  ceiling: Score? = none,
 }
+
+// What kinds score if one can hardly hold the other's values.
+pub const unsuited: Score = 600
 
 // Files often give every field as text, so that suits any kind of plain value.
 pub table kind_likeness(a: Kind, b: Kind) -> Score {
   :unknown             | _                    => 950
   _                    | :unknown             => 950
   :record or :list     | :record or :list     => if a == b { full } else { 900 }
-  :record or :list     | _                    => 600
-  _                    | :record or :list     => 600
+  :record or :list     | _                    => unsuited
+  _                    | :record or :list     => unsuited
   :text                | _                    => if a == b { full } else { 950 }
   _                    | :text                => 950
   :integer or :decimal | :integer or :decimal => if a == b { full } else { 950 }
   :date or :timestamp  | :date or :timestamp  => if a == b { full } else { 950 }
-  _                    | _                    => if a == b { full } else { 600 }
+  _                    | _                    => if a == b { full } else { unsuited }
 }
 
 // These stand in for missing evidence. They're below what agreement scores, and above a mismatch.
-const unknown_content: Score = 250
+pub const unknown_content: Score = 250
 const unknown_context: Score = 500
 
 // Children's scores have been discounted once already, so this much counts as the same content.
@@ -45,7 +50,7 @@ pub fn Evidence.score(self) -> Score {
   own = scaled(own_likeness(@name, @content()), @kind)
 
   // Relatives can take away up to two fifths, but can't make strangers alike.
-  scaled(own, 600 + scaled(@context(), 400))
+  min(scaled(own, 600 + scaled(@context(), 400)), @ceiling else full)
 }
 
 // What the two fields hold, whether that's values or other fields.

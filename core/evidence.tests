@@ -26,6 +26,7 @@ test "better evidence never lowers a score" (evidence: Evidence, floor: Score) {
     Evidence { ..evidence, children: raised(evidence.children, floor) },
     Evidence { ..evidence, parent: raised(evidence.parent, floor) },
     Evidence { ..evidence, siblings: raised(evidence.siblings, floor) },
+    Evidence { ..evidence, ceiling: raised(evidence.ceiling, floor) },
   )
 
   expect better.score() >= evidence.score()

@@ -10,16 +10,23 @@ import ./clues { Clues }
 import ./decisions { Decisions }
 import ./evidence { Evidence, kind_likeness }
 import ./pairing { Pair }
+import ./placement { Placement }
 import ./schema { FieldId, Schema }
 import ./scores { Grid, Score, full }
 
 // The score of every pair, and what its children and siblings last passed to it.
-pub type Flood { pub readonly scores: Grid, children: Grid, siblings: Grid }
+pub type Flood {
+  pub readonly scores: Grid,
+  children: Grid,
+  siblings: Grid,
+  pub readonly placement: Placement,
+}
 
 // A confirmed pair is held at the full score, and one that's been ruled out at 0.
 pub fn settle(clues: Clues, decisions: Decisions) -> Flood {
   blank = Grid(clues.source.fields.size, clues.target.fields.size)
-  var flood = Flood { scores: blank, children: blank, siblings: blank }
+  placement = Placement(clues, decisions)
+  var flood = Flood { scores: blank, children: blank, siblings: blank, placement }
 
   var open_targets = List.filled(blank.rows, List<FieldId>())
   for source, partner in decisions.confirmed.target_of {
@@ -103,6 +110,8 @@ fn Flood.spread(edit self, sources: Family, targets: Family) {
   var target_bests = List.filled(targets.members.size, Best {})
   for row, source in sources.members {
     for column, target in targets.members {
+      // Otherwise two groups would look alike for the sake of fields that belong elsewhere.
+      if @placement.is_outranked(source, target) { continue }
       score = @scores.at(source, target)
       source_bests[row].offer(score, column)
       target_bests[column].offer(score, row)

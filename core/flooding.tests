@@ -55,7 +55,7 @@ fn family(schema: Schema, id: FieldId) -> List<FieldId> {
 fn plain_pairing(
   clues: Clues,
   decisions: Decisions,
-  last: Grid,
+  passed_on: Grid,
   a: [FieldId],
   b: [FieldId],
 ) -> Score? {
@@ -64,20 +64,30 @@ fn plain_pairing(
     a,
     b,
     id => if decisions.confirmed.target_of[id] is none { 1 } else { family(clues.source, id).size },
-    (source, target) => last.at(source, target),
+    (source, target) => passed_on.at(source, target),
   )
 
   backward = plain_fit(
     b,
     a,
     id => if decisions.confirmed.source_of[id] is none { 1 } else { family(clues.target, id).size },
-    (target, source) => last.at(source, target),
+    (target, source) => passed_on.at(source, target),
   )
 
   (forward + backward) / 2
 }
 
-fn plain_evidence(clues: Clues, decisions: Decisions, last: Grid, pair: Pair) -> Evidence {
+fn plain_evidence(
+  clues: Clues,
+  decisions: Decisions,
+  placement: Placement,
+  last: Grid,
+  pair: Pair,
+) -> Evidence {
+  passed_on = Grid.filled_by(last.rows, last.columns, (source, target) => {
+    if placement.is_outranked(source, target) { 0 } else { last.at(source, target) }
+  })
+
   a = clues.source.fields[pair.source]
   b = clues.target.fields[pair.target]
   var evidence = Evidence {
@@ -87,24 +97,28 @@ fn plain_evidence(clues: Clues, decisions: Decisions, last: Grid, pair: Pair) ->
   }
 
   if a.children.size + b.children.size > 0 {
-    evidence.children = plain_pairing(clues, decisions, last, a.children, b.children) else 0
+    evidence.children = plain_pairing(clues, decisions, passed_on, a.children, b.children) else 0
   }
 
   if a.parent is some(x) and b.parent is some(y) { evidence.parent = last.at(x, y) }
   if a.parent is none and b.parent is none { evidence.parent = 1000 }
   sources = family(clues.source, pair.source).filter(id => id != pair.source)
   targets = family(clues.target, pair.target).filter(id => id != pair.target)
-  evidence.siblings = plain_pairing(clues, decisions, last, sources, targets)
+  evidence.siblings = plain_pairing(clues, decisions, passed_on, sources, targets)
   evidence
 }
 
-fn plain_scores(clues: Clues, decisions: Decisions) -> Grid {
+fn plain_scores(clues: Clues, decisions: Decisions, placement: Placement) -> Grid {
   var last = Grid(clues.source.fields.size, clues.target.fields.size)
   loop {
     next = Grid.filled_by(last.rows, last.columns, (source, target) => {
       pair = Pair { source, target }
       if decisions.confirmed.has(pair) { return 1000 }
-      if decisions.is_open(pair) { plain_evidence(clues, decisions, last, pair).score() } else { 0 }
+      if decisions.is_open(pair) {
+        plain_evidence(clues, decisions, placement, last, pair).score()
+      } else {
+        0
+      }
     })
 
     if next == last { return last }
@@ -122,11 +136,12 @@ test "it settles where a plain model does" (a: Sketches, b: Sketches, picks: Lis
   }
 
   flood = settle(clues, decisions)
-  expect flood.scores == plain_scores(clues, decisions)
+  expect flood.scores == plain_scores(clues, decisions, flood.placement)
   for source in 0..a.size {
     for target in 0..b.size {
       pair = Pair { source, target }
-      expect flood.evidence(clues, pair) == plain_evidence(clues, decisions, flood.scores, pair)
+      expect flood.evidence(clues, pair)
+        == plain_evidence(clues, decisions, flood.placement, flood.scores, pair)
     }
   }
 }

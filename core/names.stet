@@ -8,6 +8,9 @@ import ./words
 // The most that two names can score if they aren't the same name, so that the same one stands out.
 const reworded: Score = 900
 
+// Names agree if they score this much, as they do if half the words of one are all of the other's.
+pub const agreeing: Score = 450
+
 type WordId = Size
 
 type Name {

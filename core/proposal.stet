@@ -7,7 +7,7 @@ import ./flooding { Flood }
 import ./pairing { Pair, Pairing }
 import ./rivals { End }
 import ./schema { FieldId }
-import ./scores { Score }
+import ./scores { Grid, Score }
 import ./selection
 
 // Each list is in the order of its fields, and the matches in the order of their sources.
@@ -44,10 +44,14 @@ pub type Reason = unconvincing | outbid | ambiguous
 
 pub data Cutoffs { threshold: Score, margin: Score, runners_up: Size }
 
-// All that a proposal is made from.
-pub data Findings { clues: read Clues, flood: Flood, decisions: read Decisions, cutoffs: Cutoffs }
-  where flood.scores.rows == decisions.source_kinds.size
-    and flood.scores.columns == decisions.target_kinds.size
+// All that a proposal is made from. The scores are the flood's, after some have been held back.
+pub data Findings {
+  clues: read Clues,
+  flood: Flood,
+  scores: Grid,
+  decisions: read Decisions,
+  cutoffs: Cutoffs,
+} where scores.rows == decisions.source_kinds.size and scores.columns == decisions.target_kinds.size
 
 pub fn Findings.proposal(self) -> Proposal {
   claim result.is_one_to_one()
@@ -61,7 +65,7 @@ pub fn Findings.proposal(self) -> Proposal {
   claim every left in result.unmatched_targets { @are_open(left.nearest) }
   claim @takes_the_best(result)
 
-  mapping = selection.select(@flood.scores, @decisions, @cutoffs.threshold)
+  mapping = selection.select(@scores, @decisions, @cutoffs.threshold)
   matches = @matches(mapping)
 
   // The fields that have a partner are exactly those in the matches.
@@ -81,8 +85,8 @@ pub fn Findings.proposal(self) -> Proposal {
 }
 
 fn Findings.matches(self, mapping: Pairing) -> List<Match> {
-  proved require mapping.target_of.size == @flood.scores.rows
-  proved require mapping.source_of.size == @flood.scores.columns
+  proved require mapping.target_of.size == @scores.rows
+  proved require mapping.source_of.size == @scores.columns
   claim every found in result { mapping.has(found.pair) and @describes(found) }
   claim every pair: Pair {
     if mapping.has(pair) {
@@ -115,7 +119,7 @@ fn Findings.match_of(self, pair: Pair) -> Match {
     pair,
     status: @status(pair, other_targets, other_sources),
     score: @score(pair),
-    evidence: @flood.evidence(@clues, pair),
+    evidence: @evidence(pair),
     other_targets: @shortlist(other_targets),
     other_sources: @shortlist(other_sources),
   }
@@ -156,17 +160,20 @@ fn Findings.is_challenged(self, pair: Pair, others: [Pair]) -> Bool {
   others.any(other => @score(pair) - @score(other) <= @cutoffs.margin)
 }
 
-fn Findings.score(self, pair: Pair) -> Score { @flood.scores.at(pair.source, pair.target) }
+fn Findings.score(self, pair: Pair) -> Score { @scores.at(pair.source, pair.target) }
 
-fn Findings.ranked(self, field: End) -> List<Pair> {
-  rivals.ranked(@flood.scores, @decisions, field)
+fn Findings.evidence(self, pair: Pair) -> Evidence {
+  is_held = @score(pair) < @flood.scores.at(pair.source, pair.target)
+  Evidence { ..@flood.evidence(@clues, pair), ceiling: if is_held { @score(pair) } else { none } }
 }
+
+fn Findings.ranked(self, field: End) -> List<Pair> { rivals.ranked(@scores, @decisions, field) }
 
 fn Findings.shortlist(self, ranked: [Pair]) -> List<Candidate> {
   claim every candidate in result { ranked.has(candidate.pair) }
 
   ranked.first_items(@cutoffs.runners_up).map(pair => {
-    Candidate { pair, score: @score(pair), evidence: @flood.evidence(@clues, pair) }
+    Candidate { pair, score: @score(pair), evidence: @evidence(pair) }
   })
 }
 

@@ -1,6 +1,6 @@
 // Fields that are alike but for the groups that they lie in.
 
-import colmatch { Field, Matcher, Status }
+import colmatch { Field, Matcher, Options, Status }
 import ./helpers { column, columns, leaves, mapping, record, wrapped }
 
 // A group with a street and a city, inside these extra levels.
@@ -75,6 +75,46 @@ test "confirming a group doesn't fence its fields in" {
   confirm_groups(edit matcher, [("billing", "billing")])
   expect leaves(matcher)
     == moved("billing", "billing.address", :clear) + ["billing.email > email (clear)"]
+}
+
+test "a confirmation reaches down through any number of levels" {
+  levels = List<Str>.filled(40, "level")
+  var matcher = Matcher([place("a", levels)], [place("x", levels), place("y", levels)])
+  confirm_groups(edit matcher, [("a", "y")])
+  path = levels.join(".")
+  expect leaves(matcher) == moved("a.{path}", "y.{path}", :clear)
+}
+
+test "the nearest confirmed group counts" {
+  var matcher = Matcher([record("a", [place("b")])], [place("x"), record("y", [place("c", ["d"])])])
+  confirm_groups(edit matcher, [("a", "x")])
+  matcher.confirm(matcher.pair(["a", "b"], ["y", "c"]))
+  expect leaves(matcher) == moved("a.b", "y.c.d", :clear)
+}
+
+test "a field goes outside if its twin inside is rejected, or holds something else" {
+  emails = column("contact", ["ann@example.com"])
+  inside = each(emails, column("contact", ["+47 555 01 001"]))
+  var matcher = Matcher([record("a", [emails])], [record("x", wrapped(["w"], [inside])), emails])
+  confirm_groups(edit matcher, [("a", "x")])
+  if inside == emails {
+    matcher.reject(matcher.pair(["a", "contact"], ["x", "w", "contact"]))
+  }
+
+  expect mapping(matcher).has("a.contact > contact")
+}
+
+test "a twin outside is held just out of reach, and is still a second choice" {
+  city = column("city", ["Oslo"])
+  var matcher = Matcher(
+    [record("a", [city, city])],
+    [record("x", [column("city")]), city],
+    Options { margin: 300 },
+  )
+  confirm_groups(edit matcher, [("a", "x")])
+  [_, inside, outside] = matcher.propose().matches else panic("all three are matched")
+  expect inside.pair.target == 1 and inside.evidence.ceiling is none
+  expect outside.score == inside.score - 301 and outside.evidence.ceiling == outside.score
 }
 
 // The rest draws whole families of such schemas.

@@ -1,0 +1,92 @@
+// Decides between twins by where they lie.
+//
+// The flooding can't be left to do this. What a group passes down fades at each level, and a sample
+// or a sibling can outweigh it. So pairs are ranked by their groups, before and apart from any
+// score, and one that's outranked by a twin is held below it.
+
+import ./clues { Clues }
+import ./decisions { Decisions }
+import ./groups { Groups }
+import ./pairing { Pair }
+import ./schema { FieldId }
+import ./scores { Grid, Score }
+import ./twins { Contest }
+
+pub type Placement {
+  // The rank of each pair, and the highest among its twins.
+  pub readonly ranks: Grid,
+  twin_ranks: Grid,
+  contests: List<Contest>,
+}
+
+// Staying in the confirmed groups counts for most. A pair has one rank, whichever of its fields is
+// asked, so pairs can't outrank each other in a circle.
+table rank_of(source_is_home: Bool, target_is_home: Bool, is_misplaced: Bool) -> Score {
+  true  | true  | false => top_rank
+  true  | true  | true  => 4
+  false | false | false => 1
+  false | false | true  => 0
+  _     | _     | false => 3
+  _     | _     | true  => 2
+}
+
+const top_rank = 5
+
+pub fn Placement.new(clues: Clues, decisions: Decisions) -> Placement {
+  sources = Groups(:source, clues, decisions)
+  targets = Groups(:target, clues, decisions)
+  var ranks = Grid.filled_by(clues.names.rows, clues.names.columns, (source, target) => {
+    rank_of(sources.is_home(source, target), targets.is_home(target, source), false)
+  })
+
+  contests = twins.contests(clues, decisions)
+  for contest in contests {
+    groups = if contest.side is :source { sources } else { targets }
+    for twin in groups.misplaced(contest.field, contest.twins) {
+      Pair { source, target } = contest.pair(twin)
+      rank = rank_of(sources.is_home(source, target), targets.is_home(target, source), true)
+      ranks.put(source, target, rank)
+    }
+  }
+
+  var twin_ranks = Grid(ranks.rows, ranks.columns)
+  for contest in contests {
+    pairs = contest.pairs()
+    highest = pairs.map(pair => ranks.at(pair.source, pair.target)).max() else continue
+    for pair in pairs {
+      twin_ranks.put(
+        pair.source,
+        pair.target,
+        max(highest, twin_ranks.at(pair.source, pair.target)),
+      )
+    }
+  }
+
+  Placement { ranks, twin_ranks, contests }
+}
+
+pub fn Placement.is_outranked(self, source: FieldId, target: FieldId) -> Bool {
+  @ranks.at(source, target) < @twin_ranks.at(source, target)
+}
+
+// Returns the scores with each pair more than the margin below every twin that outranks it, or at
+// 0. It's lowered no further, so it can still be a field's second choice.
+pub fn Placement.hold_back(self, flooded: Grid, margin: Score) -> Grid {
+  var scores = flooded
+
+  // The higher ranks go first, since the lower ones have to stay below where those end up.
+  for rank in reverse 0..top_rank {
+    for contest in @contests {
+      pairs = contest.pairs()
+      betters = pairs.filter(pair => @ranks.at(pair.source, pair.target) > rank)
+      lowest = betters.map(pair => scores.at(pair.source, pair.target)).min() else continue
+      for pair in pairs {
+        if @ranks.at(pair.source, pair.target) != rank { continue }
+        held = min(scores.at(pair.source, pair.target), max(lowest - margin - 1, 0))
+        scores.put(pair.source, pair.target, held)
+      }
+    }
+  }
+
+  scores
+}

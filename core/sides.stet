@@ -1,0 +1,24 @@
+// Lets a rule be written once, for a field of either schema and its candidates in the other.
+
+import ./clues { Clues }
+import ./pairing { Pair }
+import ./schema { FieldId, Schema }
+
+pub type Side = source | target
+
+pub fn Side.other(self) -> Side {
+  if self is :source { :target } else { :source }
+}
+
+pub fn Side.schema(self, clues: Clues) -> read Schema {
+  if self is :source { clues.source } else { clues.target }
+}
+
+// The pair of a field on this side and one on the other.
+pub fn Side.pair(self, own: FieldId, other: FieldId) -> Pair {
+  if self is :source {
+    Pair { source: own, target: other }
+  } else {
+    Pair { source: other, target: own }
+  }
+}
