@@ -117,6 +117,42 @@ test "a twin outside is held just out of reach, and is still a second choice" {
   expect outside.score == inside.score - 301 and outside.evidence.ceiling == outside.score
 }
 
+test "an extra level isn't taken for the level of that name in another group" {
+  matcher = Matcher(
+    [place("shipping", ["address"])],
+    [each(place("billing", ["address"]), place("billing_address")), place("shipping")],
+  )
+
+  expect leaves(matcher) == moved("shipping.address", "shipping", :clear)
+}
+
+test "a group keeps its fields when it's moved inside one that stood beside it" {
+  customer = record("customer", columns(["id", "name"]))
+  matcher = Matcher(
+    [record("order", columns(["id", "name", "total"])), customer],
+    [record("order", [column("total"), customer])],
+  )
+
+  expect leaves(matcher).has("customer.id > order.customer.id (clear)")
+}
+
+test "half a name doesn't draw fields away from the group that has more of them" {
+  order = columns(["id", "total", "date"])
+  matcher = Matcher(
+    [record("order", order)],
+    [record("order_items", columns(["id", "quantity"])), record("purchase", order)],
+  )
+
+  expect leaves(matcher).has("order.id > purchase.id (clear)")
+}
+
+test "groups that were rejected don't correspond, whatever their names" {
+  var matcher =
+    Matcher([place("billing")], [place("x", ["address"]), place("billing", ["address"])])
+  matcher.reject(matcher.pair(["billing"], ["billing"]))
+  expect leaves(matcher) == moved("billing", "x.address", :ambiguous)
+}
+
 // The rest draws whole families of such schemas.
 
 type Level = address | details | data_block
