@@ -14,6 +14,7 @@ pub data Evidence {
   // How well the children pair up, if either field has some.
   children: Score? = none,
   // The score of the two parents, if both fields have one, or 1000 if both are at the top level.
+  // Across extra levels, it's at least how well the groups around those correspond.
   parent: Score? = none,
   // How well the siblings would pair up without these two, if both fields have some.
   siblings: Score? = none,

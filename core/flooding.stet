@@ -58,12 +58,23 @@ pub fn Flood.evidence(self, clues: Clues, pair: Pair) -> Evidence {
     values: clues.values.at(pair.source, pair.target),
     children: if has_children { @children.at(pair.source, pair.target) } else { none },
     parent: match (source.parent, target.parent) {
-      (some(a), some(b)) => @scores.at(a, b)
+      (some(a), some(b)) => @parent_score(pair, a, b)
       // The two schemas are known to correspond, as if they'd been confirmed.
       (none, none) => full
       else => none
     },
     siblings: if has_siblings { @siblings.at(pair.source, pair.target) } else { none },
+  }
+}
+
+// A field in an extra level counts as lying in the group around that, unless it has a better twin.
+fn Flood.parent_score(self, pair: Pair, source_parent: FieldId, target_parent: FieldId) -> Score {
+  direct = @scores.at(source_parent, target_parent)
+  bridged = @placement.bridges.at(source_parent, target_parent)
+  if bridged > direct and not @placement.is_outranked(pair.source, pair.target) {
+    bridged
+  } else {
+    direct
   }
 }
 

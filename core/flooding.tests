@@ -100,7 +100,16 @@ fn plain_evidence(
     evidence.children = plain_pairing(clues, decisions, passed_on, a.children, b.children) else 0
   }
 
-  if a.parent is some(x) and b.parent is some(y) { evidence.parent = last.at(x, y) }
+  if a.parent is some(x) and b.parent is some(y) {
+    bridged = if placement.is_outranked(pair.source, pair.target) {
+      0
+    } else {
+      placement.bridges.at(x, y)
+    }
+
+    evidence.parent = max(last.at(x, y), bridged)
+  }
+
   if a.parent is none and b.parent is none { evidence.parent = 1000 }
   sources = family(clues.source, pair.source).filter(id => id != pair.source)
   targets = family(clues.target, pair.target).filter(id => id != pair.target)

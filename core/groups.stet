@@ -3,6 +3,7 @@
 import ./clues { Clues }
 import ./decisions { Decisions }
 import ./names
+import ./pairing { Pair }
 import ./schema { FieldId, Schema }
 import ./scores { Grid, Score, full }
 import ./sides { Side }
@@ -22,6 +23,8 @@ pub type Groups {
   likeness: Grid,
   // For each of this side's groups, the highest likeness among each other field's ancestors.
   above: Grid,
+  // Whether each field corresponds to any of the other side's groups.
+  has_counterpart: List<Bool>,
 }
 
 pub fn Groups.new(side: Side, clues: Clues, decisions: Decisions) -> Groups {
@@ -34,7 +37,16 @@ pub fn Groups.new(side: Side, clues: Clues, decisions: Decisions) -> Groups {
   }
 
   blank = Grid(own.fields.size, other.fields.size)
-  var groups = Groups { side, clues, other: Spans(other), homes: [], likeness: blank, above: blank }
+  var groups = Groups {
+    side,
+    clues,
+    other: Spans(other),
+    homes: [],
+    likeness: blank,
+    above: blank,
+    has_counterpart: List.filled(own.fields.size, false),
+  }
+
   held = fields_held(side, clues)
 
   // For each group, its counterparts, or else those of its nearest ancestor that has any.
@@ -70,6 +82,7 @@ pub fn Groups.new(side: Side, clues: Clues, decisions: Decisions) -> Groups {
       if likeness > 0 { counterparts.push(candidate) }
     }
 
+    groups.has_counterpart[id] = not counterparts.is_empty()
     leads[id] = if counterparts.is_empty() { outer } else { counterparts }
   }
 
@@ -166,7 +179,35 @@ pub fn Groups.misplaced(self, field: FieldId, twins: [FieldId]) -> List<FieldId>
     next = own.fields[group].parent
   }
 
+  // Last, a twin that's directly in the counterpart of the field's group beats one further down.
+  if own.fields[field].parent is some(group) {
+    other = @side.other().schema(@clues)
+    sieve.keep_highest(twin => {
+      is_direct =
+        other.fields[twin].parent is some(parent) and @likeness.at(group, parent) >= same_name
+      if is_direct { 1 } else { 0 }
+    })
+  }
+
   sieve.dropped
+}
+
+// An extra level is a group with no counterpart, inside one that has one. For each of this side's
+// groups and each extra level inside its counterpart, raises their pair to the two groups'
+// likeness.
+pub fn Groups.bridge(self, opposite: Groups, edit bridges: Grid) {
+  other = @side.other().schema(@clues)
+  for group, has_counterpart in @has_counterpart {
+    if not has_counterpart { continue }
+    var reach = List<Score>()
+    for level, node in other.fields {
+      reach.push(@likeness.at(group, level))
+      if reach[level] > 0 or opposite.has_counterpart[level] { continue }
+      reach[level] = reach[node.parent else continue]
+      Pair { source, target } = @side.pair(group, level)
+      bridges.put(source, target, max(reach[level], bridges.at(source, target)))
+    }
+  }
 }
 
 type Sieve { kept: List<FieldId>, dropped: List<FieldId> }

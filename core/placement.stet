@@ -17,6 +17,8 @@ pub type Placement {
   pub readonly ranks: Grid,
   twin_ranks: Grid,
   contests: List<Contest>,
+  // For a group and an extra level inside its counterpart, how well the two groups correspond.
+  pub readonly bridges: Grid,
 }
 
 // Staying in the confirmed groups counts for most. A pair has one rank, whichever of its fields is
@@ -62,7 +64,10 @@ pub fn Placement.new(clues: Clues, decisions: Decisions) -> Placement {
     }
   }
 
-  Placement { ranks, twin_ranks, contests }
+  var bridges = Grid(ranks.rows, ranks.columns)
+  sources.bridge(targets, edit bridges)
+  targets.bridge(sources, edit bridges)
+  Placement { ranks, twin_ranks, contests, bridges }
 }
 
 pub fn Placement.is_outranked(self, source: FieldId, target: FieldId) -> Bool {

@@ -153,6 +153,41 @@ test "groups that were rejected don't correspond, whatever their names" {
   expect leaves(matcher) == moved("billing", "x.address", :ambiguous)
 }
 
+test "an extra level doesn't weaken a match that's barely convincing" {
+  flat = [record("order", columns(["qty", "weight"]))]
+  deep = [record("order", wrapped(["line", "details"], columns(["quantity", "colour"])))]
+  var forward = Matcher(flat, deep), backward = Matcher(deep, flat)
+  if each(false, true) {
+    confirm_groups(edit forward, [("order", "order")])
+    confirm_groups(edit backward, [("order", "order")])
+  }
+
+  expect leaves(forward) == ["order.qty > order.line.details.quantity (clear)"]
+  expect leaves(backward) == ["order.line.details.quantity > order.qty (clear)"]
+}
+
+test "a field stays at its own level if it has a twin there" {
+  id = column("id")
+  var matcher = Matcher(
+    [record("order", [id, record("buyer", [id])])],
+    [record("order", [record("person", [id]), id])],
+  )
+
+  if each(false, true) { confirm_groups(edit matcher, [("order", "order")]) }
+  expect leaves(matcher)
+    == ["order.id > order.id (clear)", "order.buyer.id > order.person.id (clear)"]
+}
+
+test "a level that has a counterpart isn't an extra one" {
+  var matcher = Matcher(
+    [record("order", [record("customer", columns(["name", "email"]))])],
+    [record("order", [column("name"), record("customer", columns(["full name", "email"]))])],
+  )
+
+  confirm_groups(edit matcher, [("order", "order")])
+  expect mapping(matcher).has("order.customer.name > order.customer.full name")
+}
+
 // The rest draws whole families of such schemas.
 
 type Level = address | details | data_block
