@@ -1,7 +1,7 @@
 // Names that are alike but for their signs.
 
-import colmatch { Matcher }
-import ./helpers { columns, leaves }
+import colmatch { Field, Matcher, Options, Pair, Score }
+import ./helpers { column, columns, leaves, record }
 
 test "a rate isn't swapped with an amount" {
   matcher = Matcher(
@@ -33,4 +33,121 @@ test "a sign alone doesn't stop a match, and other punctuation makes no differen
     "First Name* > first_name (clear)",
     "e-mail > email (clear)",
   ]
+}
+
+// The rest draws whole families of such names.
+
+table Sign    | text: Str {
+  nothing     | ""
+  percent     | "%"
+  hash        | "#"
+  plus        | "+"
+  two_pluses  | "++"
+  dollar      | "$"
+  euro        | "€"
+  yen_percent | "¥%"
+}
+
+// The same name, a synonym, an abbreviation, half of it, another name, and none.
+table Stem | text: Str {
+  same     | "phone"
+  synonym  | "tel"
+  short    | "phon"
+  longer   | "home phone"
+  unlike   | "weight"
+  blank    | ""
+}
+
+type Style = suffix | bracketed | prefix
+type Content = nothing | phones | words
+
+// A column. Its style changes only the case, the spaces and the punctuation of its name.
+type Column { stem: Stem, sign: Sign, style: Style, content: Content }
+type Columns = List<Column> where it.size <= 6
+
+fn Column.field(self) -> Field {
+  name = match @style {
+    :suffix => "{@stem.text} {@sign.text}"
+    :bracketed => "{@stem.text.upper_ascii()}_({@sign.text})"
+    :prefix => "{@sign.text}{@stem.text}*"
+  }
+
+  match @content {
+    :nothing => column(name)
+    :phones => column(name, ["+47 555 01 001"])
+    :words => column(name, ["none given"])
+  }
+}
+
+// Whether `other` is like this column but for its sign, and has the sign that's wanted.
+fn Column.gives_way_to(self, other: Column, wanted: Sign) -> Bool {
+  other.stem == @stem and other.content == @content and other.sign == wanted and @sign != wanted
+}
+
+test "no field gets other signs while an equal candidate with its own is free" (
+  drawn: Columns,
+  twins: List<(u8, Sign, Style)>,
+  sources: Columns,
+  rejections: List<(u8, u8)>,
+  threshold: Score,
+) {
+  if drawn.is_empty() or sources.is_empty() { return }
+  var targets: List<Column> = drawn
+  for (at, sign, style) in twins.first_items(6) {
+    targets.insert(at % 2 * targets.size, Column { ..drawn[at % drawn.size], sign, style })
+  }
+
+  is_mirrored = each(false, true)
+  a = sources.map(each => each.field())
+  b = targets.map(each => each.field())
+  options = Options { threshold: each(0, 400, threshold) }
+  var matcher = if is_mirrored { Matcher(b, a, options) } else { Matcher(a, b, options) }
+  for (source, target) in rejections.first_items(4) {
+    matcher.reject(turned(Pair { source: source % a.size, target: target % b.size }, is_mirrored))
+  }
+
+  pairs = matcher.propose().matches.map(found => turned(found.pair, is_mirrored))
+  for pair in pairs {
+    for target, other in targets {
+      is_free = not pairs.any(taken => taken.target == target)
+        and not matcher.is_rejected(turned(Pair { ..pair, target }, is_mirrored))
+
+      expect not (is_free and targets[pair.target].gives_way_to(other, sources[pair.source].sign))
+    }
+  }
+}
+
+fn turned(pair: Pair, is_mirrored: Bool) -> Pair {
+  if is_mirrored { Pair { source: pair.target, target: pair.source } } else { pair }
+}
+
+test "a convincing candidate with a field's own signs is its clear match" (
+  source: Column,
+  target: Column,
+  margin: u8,
+) {
+  if source.sign == target.sign { return }
+  right = Column { ..target, sign: source.sign }.field()
+  options = Options { margin: each(50, margin) }
+  alone = Matcher([source.field()], [right], options).propose().matches
+
+  // Side by side, or in two groups that nothing else tells apart.
+  targets = each([target.field(), right], [record("x", [target.field()]), record("y", [right])])
+  matcher = Matcher([source.field()], targets, options)
+  for found in matcher.propose().matches {
+    expect found.pair.target == matcher.target().fields.size - 1 and found.status == :clear
+  }
+
+  if targets[1] == right { expect matcher.propose().matches.size == alone.size }
+}
+
+test "with no better candidate, a sign changes no score" (source: Column, target: Column) {
+  // A name that's only a sign is a word by itself.
+  if source.stem is :blank or target.stem is :blank { return }
+  signed = Matcher([source.field()], [target.field()])
+  bare = Matcher(
+    [Column { ..source, sign: :nothing }.field()],
+    [Column { ..target, sign: :nothing }.field()],
+  )
+  expect signed.propose() == bare.propose()
 }
