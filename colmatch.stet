@@ -8,6 +8,7 @@ import ./core/decisions { Decisions }
 import ./core/evidence
 import ./core/flooding
 import ./core/pairing
+import ./core/precedence
 import ./core/proposal { Cutoffs, Findings }
 import ./core/schema
 import ./core/scores
@@ -145,8 +146,16 @@ fn Matcher.findings(self) -> Findings {
   claim identical(result.decisions, @decisions) and result.cutoffs == @cutoffs
 
   flood = flooding.settle(@clues, @decisions)
-  held = flood.placement.hold_back(flood.scores, @cutoffs.margin)
-  Findings { clues: @clues, flood, scores: held, decisions: @decisions, cutoffs: @cutoffs }
+  held = precedence.hold_back(@clues, flood, @cutoffs.threshold, @cutoffs.margin)
+  tie_breaks = precedence.tie_breaks(@clues, flood)
+  Findings {
+    clues: @clues,
+    flood,
+    scores: held,
+    tie_breaks,
+    decisions: @decisions,
+    cutoffs: @cutoffs,
+  }
 }
 
 // Whether a pair's fields exist, it wasn't rejected, and no declaration is against their kinds.

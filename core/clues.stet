@@ -1,23 +1,33 @@
 // Two schemas, and the evidence about their fields that no decision can change.
 
 import ./names
+import ./pairing { Pair }
 import ./schema { Schema }
 import ./scores { Grid }
 import ./synonyms { Synonyms }
 import ./values
+import ./words
 
 pub type Clues {
   pub readonly source: Schema,
   pub readonly target: Schema,
   pub readonly names: Grid,
   pub readonly values: values.Comparison,
+  source_signs: List<Text>,
+  target_signs: List<Text>,
 }
 
 pub fn Clues.new(take source: Schema, take target: Schema, synonyms: Synonyms) -> Clues {
   Clues {
     names: names.compare(source, target, synonyms),
     values: values.compare(source, target),
+    source_signs: source.fields.map(field => words.signs(field.name)),
+    target_signs: target.fields.map(field => words.signs(field.name)),
     source,
     target,
   }
+}
+
+pub fn Clues.has_same_signs(self, pair: Pair) -> Bool {
+  @source_signs[pair.source] == @target_signs[pair.target]
 }

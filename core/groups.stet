@@ -101,6 +101,9 @@ fn Groups.likeness_by_name(
   name = @name(group, candidate)
   if name < names.agreeing { return 0 }
 
+  // Of two groups whose names are alike but for their signs, the one with the same has the lead.
+  likeness = if @clues.has_same_signs(@side.pair(group, candidate)) { name } else { name - 1 }
+
   // "order" doesn't mean "order_items" if more of its fields are in "purchase".
   if name < same_name {
     for rival, count in held {
@@ -108,7 +111,7 @@ fn Groups.likeness_by_name(
     }
   }
 
-  if outer.any(lead => @other.covers(lead, candidate)) { return name }
+  if outer.any(lead => @other.covers(lead, candidate)) { return likeness }
 
   // "shipping.address" doesn't mean "billing.address" if its fields are in "shipping" as well. But
   // "order.customer" does mean a "customer" that's beside "order", and in no rival of it.
@@ -118,7 +121,7 @@ fn Groups.likeness_by_name(
     held[lead] >= held[candidate] and not (is_beside and name >= same_name)
   })
 
-  if is_taken { 0 } else { name }
+  if is_taken { 0 } else { likeness }
 }
 
 fn Groups.name(self, own: FieldId, other: FieldId) -> Score {

@@ -2,7 +2,7 @@
 //
 // The flooding can't be left to do this. What a group passes down fades at each level, and a sample
 // or a sibling can outweigh it. So pairs are ranked by their groups, before and apart from any
-// score, and one that's outranked by a twin is held below it.
+// score, and precedence.stet holds one that's outranked by a twin below it.
 
 import ./clues { Clues }
 import ./decisions { Decisions }
@@ -16,7 +16,7 @@ pub type Placement {
   // The rank of each pair, and the highest among its twins.
   pub readonly ranks: Grid,
   twin_ranks: Grid,
-  contests: List<Contest>,
+  pub readonly contests: List<Contest>,
   // For a group and an extra level inside its counterpart, how well the two groups correspond.
   pub readonly bridges: Grid,
 }
@@ -32,7 +32,7 @@ table rank_of(source_is_home: Bool, target_is_home: Bool, is_misplaced: Bool) ->
   _     | _     | true  => 2
 }
 
-const top_rank = 5
+pub const top_rank = 5
 
 pub fn Placement.new(clues: Clues, decisions: Decisions) -> Placement {
   sources = Groups(:source, clues, decisions)
@@ -72,26 +72,4 @@ pub fn Placement.new(clues: Clues, decisions: Decisions) -> Placement {
 
 pub fn Placement.is_outranked(self, source: FieldId, target: FieldId) -> Bool {
   @ranks.at(source, target) < @twin_ranks.at(source, target)
-}
-
-// Returns the scores with each pair more than the margin below every twin that outranks it, or at
-// 0. It's lowered no further, so it can still be a field's second choice.
-pub fn Placement.hold_back(self, flooded: Grid, margin: Score) -> Grid {
-  var scores = flooded
-
-  // The higher ranks go first, since the lower ones have to stay below where those end up.
-  for rank in reverse 0..top_rank {
-    for contest in @contests {
-      pairs = contest.pairs()
-      betters = pairs.filter(pair => @ranks.at(pair.source, pair.target) > rank)
-      lowest = betters.map(pair => scores.at(pair.source, pair.target)).min() else continue
-      for pair in pairs {
-        if @ranks.at(pair.source, pair.target) != rank { continue }
-        held = min(scores.at(pair.source, pair.target), max(lowest - margin - 1, 0))
-        scores.put(pair.source, pair.target, held)
-      }
-    }
-  }
-
-  scores
 }

@@ -49,6 +49,7 @@ pub data Findings {
   clues: read Clues,
   flood: Flood,
   scores: Grid,
+  tie_breaks: Grid,
   decisions: read Decisions,
   cutoffs: Cutoffs,
 } where scores.rows == decisions.source_kinds.size and scores.columns == decisions.target_kinds.size
@@ -65,7 +66,7 @@ pub fn Findings.proposal(self) -> Proposal {
   claim every left in result.unmatched_targets { @are_open(left.nearest) }
   claim @takes_the_best(result)
 
-  mapping = selection.select(@scores, @decisions, @cutoffs.threshold)
+  mapping = selection.select(@scores, @tie_breaks, @decisions, @cutoffs.threshold)
   matches = @matches(mapping)
 
   // The fields that have a partner are exactly those in the matches.

@@ -6,8 +6,8 @@ import ./scores { Grid, Score }
 
 // Adds convincing pairs to the confirmed ones, best first, skipping those whose fields are taken.
 // Maximizing the total instead could break up a plain match to make two doubtful ones. Ties go to
-// the fields that come first, so identical columns are paired in order.
-pub fn select(scores: Grid, decisions: Decisions, threshold: Score) -> Pairing {
+// the higher tie break, and then to the fields that come first, so identical columns pair in order.
+pub fn select(scores: Grid, tie_breaks: Grid, decisions: Decisions, threshold: Score) -> Pairing {
   require scores.rows == decisions.source_kinds.size
   require scores.columns == decisions.target_kinds.size
   claim result.target_of.size == scores.rows and result.source_of.size == scores.columns
@@ -29,7 +29,7 @@ pub fn select(scores: Grid, decisions: Decisions, threshold: Score) -> Pairing {
   }
 
   var mapping = decisions.confirmed
-  ranked = contenders(scores, decisions, threshold)
+  ranked = contenders(scores, tie_breaks, decisions, threshold)
   for at, pair in ranked {
     invariant mapping.target_of.size == scores.rows and mapping.source_of.size == scores.columns
 
@@ -58,7 +58,12 @@ pub fn select(scores: Grid, decisions: Decisions, threshold: Score) -> Pairing {
 }
 
 // Returns the convincing pairs, best first.
-fn contenders(scores: Grid, decisions: Decisions, threshold: Score) -> List<Pair> {
+fn contenders(
+  scores: Grid,
+  tie_breaks: Grid,
+  decisions: Decisions,
+  threshold: Score,
+) -> List<Pair> {
   claim every pair: Pair {
     result.has(pair) == is_convincing(scores, decisions, threshold, pair)
   }
@@ -83,6 +88,7 @@ fn contenders(scores: Grid, decisions: Decisions, threshold: Score) -> List<Pair
     }
   }
 
+  pairs.sort_by_int(pair => -tie_breaks.at(pair.source, pair.target))
   pairs.sort_by_int(pair => -scores.at(pair.source, pair.target))
   pairs
 }

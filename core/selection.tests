@@ -7,7 +7,7 @@ fn undecided(rows: Size, columns: Size) -> Decisions {
 fn grid(rows: [[Score; 2]; 2]) -> Grid { Grid.filled_by(2, 2, (row, column) => rows[row][column]) }
 
 fn targets(rows: [[Score; 2]; 2], decisions: Decisions) -> List<FieldId?> {
-  select(grid(rows), decisions, 400).target_of
+  select(grid(rows), Grid(2, 2), decisions, 400).target_of
 }
 
 test "a plain match isn't broken up to make two doubtful ones" {
@@ -23,8 +23,15 @@ test "a score at the threshold is convincing, and one below it isn't" {
 }
 
 test "identical columns are paired in order" {
-  mapping = select(Grid.filled_by(300, 300, (_, _) => 700), undecided(300, 300), 400)
+  mapping =
+    select(Grid.filled_by(300, 300, (_, _) => 700), Grid(300, 300), undecided(300, 300), 400)
   expect mapping.target_of == List<FieldId?>.filled_by(300, id => id)
+}
+
+test "a tie break only decides between equal scores" {
+  crossed = grid([[0, 9], [9, 0]])
+  expect select(grid([[500, 500], [500, 500]]), crossed, undecided(2, 2), 400).target_of == [1, 0]
+  expect select(grid([[501, 500], [500, 500]]), crossed, undecided(2, 2), 400).target_of == [0, 1]
 }
 
 test "decisions outrank scores" {

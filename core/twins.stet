@@ -1,4 +1,4 @@
-// Finds the candidates of a field that are alike but for the groups that they lie in.
+// Finds the candidates of a field that are alike but for their groups, or their signs.
 
 import ./clues { Clues }
 import ./decisions { Decisions }
@@ -20,12 +20,16 @@ pub fn Contest.pairs(self) -> List<Pair> { @twins.map(twin => @pair(twin)) }
 pub fn contests(clues: Clues, decisions: Decisions) -> List<Contest> {
   var contests = List<Contest>()
   for side in Side.all {
-    for namesakes in namesakes_in(side.other().schema(clues)) {
+    other = side.other().schema(clues)
+    for namesakes in namesakes_in(other) {
+      has_letters = words.letters(other.fields[namesakes[0]].name) != ""
       for field in 0..side.schema(clues).fields.size {
         var by_appeal = Map<Appeal, List<FieldId>>()
         for twin in namesakes {
           pair = side.pair(field, twin)
-          if decisions.is_open(pair) { by_appeal.get_or_insert(Appeal(clues, pair), []).push(twin) }
+          if decisions.is_open(pair) {
+            by_appeal.get_or_insert(Appeal(clues, pair, has_letters), []).push(twin)
+          }
         }
 
         for _, twins in by_appeal {
@@ -38,20 +42,20 @@ pub fn contests(clues: Clues, decisions: Decisions) -> List<Contest> {
   contests
 }
 
-// Returns the sets of fields that have the same name, and whose descendants do too. A set that's
-// all in one group is left out, since no group can tell its fields apart.
+// Returns the sets of fields that have the same name but for its signs, and whose descendants do
+// too. A set that's all in one group and has the same signs is left out, as nothing can split it.
 fn namesakes_in(schema: Schema) -> List<List<FieldId>> {
   var numbers = Map<(Text, List<Size>), Size>()
   var number_of = List<Size>.filled(schema.fields.size, 0)
   for id, field in reverse schema.fields {
-    outline =
-      (words.split(field.name).join(""), field.children.map(child => number_of[child]).sorted())
+    outline = (words.letters(field.name), field.children.map(child => number_of[child]).sorted())
     number_of[id] = numbers.get_or_insert(outline, numbers.size)
   }
 
   var sets = List.filled(numbers.size, List<FieldId>())
   for id, number in number_of { sets[number].push(id) }
-  sets.filter(set => set.any(id => schema.fields[id].parent != schema.fields[set[0]].parent))
+  traits = schema.fields.map(field => (field.parent, words.signs(field.name)))
+  sets.filter(set => set.any(id => traits[id] != traits[set[0]]))
 }
 
 // What a candidate has going for it by itself. Namesakes are twins if they have the same.
@@ -59,9 +63,13 @@ type Appeal { names_agree: Bool, kinds_suit: Bool, values: Score }
 
 // Where the names agree, samples only matter if they contradict them. A billing city can well have
 // the same sample as a shipping city.
-fn Appeal.new(clues: Clues, pair: Pair) -> Appeal {
-  names_agree = clues.names.at(pair.source, pair.target) >= names.agreeing
+fn Appeal.new(clues: Clues, pair: Pair, has_letters: Bool) -> Appeal {
   values = clues.values.at(pair.source, pair.target) else unknown_content
+
+  // Names such as "#" and "%" differ only by their signs, so the same good samples make them twins.
+  names_agree = clues.names.at(pair.source, pair.target) >= names.agreeing
+    and (has_letters or values < names.agreeing)
+
   kind = kind_likeness(clues.source.fields[pair.source].kind, clues.target.fields[pair.target].kind)
   Appeal {
     names_agree,

@@ -27,7 +27,7 @@ table starts_word(before: CharClass, current: CharClass, after: CharClass) -> Bo
 }
 
 // Returns a name's words in lower case and without accents, so that "ZIPCode2" and "zip_code_2"
-// have the same ones. A name with no letters or digits, such as "#", is a word by itself.
+// have the same ones. A name with no letters or digits is a word by itself, or its signs are.
 pub fn split(name: Str) -> List<Text> {
   chars = unicode.nfkc(name).char_list()
   var words = List<Text>(), before = CharClass.separator
@@ -41,8 +41,25 @@ pub fn split(name: Str) -> List<Text> {
     before = current
   }
 
+  if words.is_empty() and signs(name) != "" { return [signs(name)] }
   if words.is_empty() { words = unicode.words(name).map(symbols => copy symbols) }
   words.map(word => text_search.fold(word))
+}
+
+// Returns the signs in a name, in an order that doesn't depend on where they stand.
+pub fn signs(name: Str) -> Text {
+  var signs = ""
+  for c in unicode.nfkc(name).char_list().sorted() {
+    if c is '%' | '#' | '+' or unicode.category(c) is :currency_symbol { signs.push_char(c) }
+  }
+
+  signs
+}
+
+// Returns what's left of a name without its case, accents, spaces, punctuation and signs.
+pub fn letters(name: Str) -> Text {
+  has_any = unicode.nfkc(name).char_list().any(c => class_of(c) is not :separator)
+  if has_any { split(name).join("") } else { "" }
 }
 
 // The "s" of "IDs" is a plural, and doesn't make "Ds" a word.

@@ -12,6 +12,15 @@ expect split("जन्म तिथि").size == 2
 expect split("\u{feff}id") == ["id"]
 expect split(" # ") == ["#"]
 expect split(" ") == []
+expect split("(%)") == ["%"] and split("*") == ["*"]
+
+test "the signs of a name are counted, wherever they stand" {
+  expect signs(each("+ Rate %", "rate_%+", "Rate (％＋)")) == "%+"
+  expect signs("C++") == "++" and signs("C#") == "#" and signs("₹ or £") == "£₹"
+  expect signs("a-b_c.d*e/f&g?") == ""
+}
+
+expect letters("Unit-Price ($)") == "unitprice" and letters("#") == ""
 
 fn alike(a: Str, b: Str) -> Int { likeness(a.char_list(), b.char_list()) }
 

@@ -1,7 +1,7 @@
 // Names that are alike but for their signs.
 
 import colmatch { Field, Matcher, Options, Pair, Score }
-import ./helpers { column, columns, leaves, record }
+import ./helpers { column, columns, leaves, mapping, record, wrapped }
 
 test "a rate isn't swapped with an amount" {
   matcher = Matcher(
@@ -33,6 +33,53 @@ test "a sign alone doesn't stop a match, and other punctuation makes no differen
     "First Name* > first_name (clear)",
     "e-mail > email (clear)",
   ]
+}
+
+test "a field's own signs outweigh a shared sample" {
+  matcher = Matcher(
+    [column("Discount %", ["12.5"])],
+    [column("Discount $", ["12.5"]), column("Discount %", ["7"])],
+  )
+
+  expect leaves(matcher) == ["Discount % > Discount % (clear)"]
+}
+
+test "a name that's only a sign wins over another sign, even by a wide margin" {
+  numbers = ["1001", "1002"]
+  matcher = Matcher(
+    [column("#", numbers)],
+    [column("%", numbers), column("(#)", numbers)],
+    Options { margin: 200 },
+  )
+  expect leaves(matcher) == ["# > (#) (clear)"]
+}
+
+test "a name with other signs is still a second choice" {
+  matcher = Matcher(columns(["Discount %", "Discount %"]), columns(["Discount $", "Discount %"]))
+  expect mapping(matcher) == ["Discount % > Discount %", "Discount % > Discount $"]
+}
+
+test "the signs of groups say where their fields go" {
+  quarters = columns(["q1", "q2"])
+  matcher = Matcher(
+    [record("Growth %", quarters)],
+    [record("Growth $", quarters), record("Growth %", wrapped(each([], ["2026"]), quarters))],
+  )
+
+  expect mapping(matcher).size == 3 and mapping(matcher).all(line => not line.contains("$"))
+}
+
+test "a sign doesn't pull a field out of its group" {
+  group = each("buyer", "person")
+  matcher = Matcher(
+    [record("buyer", columns(["name", "email", "phone"]))],
+    [
+      record("warehouse", columns(["code", "phone"])),
+      record(group, columns(["name", "email", "phone #"])),
+    ],
+  )
+
+  expect leaves(matcher).has("buyer.phone > {group}.phone # (clear)")
 }
 
 // The rest draws whole families of such names.

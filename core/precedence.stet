@@ -1,0 +1,96 @@
+// Holds a pair below the twins that take precedence over it, first by their groups and then by
+// their signs. A pair with no such twin keeps its score, so neither a confirmed group nor a sign
+// can stop a match that has no better rival.
+
+import ./clues { Clues }
+import ./evidence { Evidence }
+import ./flooding { Flood }
+import ./pairing { Pair }
+import ./placement { top_rank }
+import ./schema { FieldId }
+import ./scores { Grid, Score, full }
+import ./twins { Contest }
+
+// Returns the flood's scores, with each pair more than the margin below those twins, or at 0. It's
+// lowered no further, so it can still be a field's second choice.
+pub fn hold_back(clues: Clues, flood: Flood, threshold: Score, margin: Score) -> Grid {
+  var holding = Holding { clues, flood, threshold, margin, scores: flood.scores }
+
+  // The higher ranks go first, since the lower ones have to stay below where those end up.
+  for rank in reverse 0..=top_rank {
+    for contest in flood.placement.contests { holding.by_groups(contest, rank) }
+    for contest in flood.placement.contests { holding.by_signs(contest, rank) }
+  }
+
+  holding.scores
+}
+
+// Returns which of two pairs goes first if their scores are equal, as they may be at 0.
+pub fn tie_breaks(clues: Clues, flood: Flood) -> Grid {
+  ranks = flood.placement.ranks
+  Grid.filled_by(ranks.rows, ranks.columns, (source, target) => {
+    2 * ranks.at(source, target) + if clues.has_same_signs(Pair { source, target }) { 1 } else { 0 }
+  })
+}
+
+type Holding { clues: read Clues, flood: read Flood, threshold: Score, margin: Score, scores: Grid }
+
+fn Holding.by_groups(edit self, contest: Contest, rank: Int) {
+  var lowest: Score? = none
+  for twin in contest.twins {
+    pair = contest.pair(twin)
+    if @rank(pair) > rank { lowest = min(@score(pair), lowest else full) }
+  }
+
+  limit = lowest else return
+  for twin in contest.twins {
+    if @rank(contest.pair(twin)) == rank { @hold_below(contest.pair(twin), limit) }
+  }
+}
+
+fn Holding.by_signs(edit self, contest: Contest, rank: Int) {
+  if contest.twins.all(twin => @clues.has_same_signs(contest.pair(twin))) { return }
+  peers = contest.twins.filter(twin => @rank(contest.pair(twin)) == rank)
+
+  // Identical columns make one entry here, however many there are.
+  var rivals = Set<Standing>()
+  for twin in peers {
+    if @clues.has_same_signs(contest.pair(twin)) { rivals.add(@standing(contest, twin)) }
+  }
+
+  for twin in peers {
+    if @clues.has_same_signs(contest.pair(twin)) { continue }
+    standing = @standing(contest, twin)
+    for rival in rivals {
+      if rival.wins_by_signs(standing, @threshold) { @hold_below(contest.pair(twin), rival.held) }
+    }
+  }
+}
+
+// A twin's group, and its score without relatives, after the flooding, and as it's held now.
+type Standing { group: FieldId?, alone: Score, flooded: Score, held: Score }
+
+// Whether a twin with the field's own signs wins over one with others. In another group it has to
+// score as well, or a sign would pull a field out of the group that its siblings went to.
+fn Standing.wins_by_signs(self, other: Standing, threshold: Score) -> Bool {
+  if @flooded >= other.flooded { return true }
+  @group == other.group and (@held >= threshold or @alone >= other.alone)
+}
+
+fn Holding.standing(self, contest: Contest, twin: FieldId) -> Standing {
+  pair = contest.pair(twin)
+  Standing {
+    group: contest.side.other().schema(@clues).fields[twin].parent,
+    alone: Evidence { ..@flood.evidence(@clues, pair), parent: none, siblings: none }.score(),
+    flooded: @flood.scores.at(pair.source, pair.target),
+    held: @score(pair),
+  }
+}
+
+fn Holding.hold_below(edit self, pair: Pair, score: Score) {
+  @scores.put(pair.source, pair.target, min(@score(pair), max(score - @margin - 1, 0)))
+}
+
+fn Holding.score(self, pair: Pair) -> Score { @scores.at(pair.source, pair.target) }
+
+fn Holding.rank(self, pair: Pair) -> Score { @flood.placement.ranks.at(pair.source, pair.target) }
