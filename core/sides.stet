@@ -1,7 +1,7 @@
 // Lets a rule be written once, for a field of either schema and its candidates in the other.
 
 import ./clues { Clues }
-import ./pairing { Pair }
+import ./pairing { Pair, Pairing }
 import ./schema { FieldId, Schema }
 
 pub type Side = source | target
@@ -21,4 +21,9 @@ pub fn Side.pair(self, own: FieldId, other: FieldId) -> Pair {
   } else {
     Pair { source: other, target: own }
   }
+}
+
+// The partner of each field on this side.
+pub fn Side.partners(self, pairing: Pairing) -> [FieldId?] {
+  if self is :source { pairing.target_of } else { pairing.source_of }
 }

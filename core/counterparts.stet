@@ -1,0 +1,120 @@
+// Says which groups of the two schemas correspond, because they were confirmed or by their names. A
+// group is a field with children.
+
+import ./clues { Clues }
+import ./decisions { Decisions }
+import ./names
+import ./schema { FieldId }
+import ./scores { Grid, Score, full }
+import ./sides { Side }
+import ./spans { Spans }
+
+// Names that score this much are the same name, or its synonym or plural. Those that merely agree,
+// as "order" and "order_items" do, may mean different things.
+pub const same_name: Score = 850
+
+pub data Counterparts {
+  // How well each of one side's groups corresponds to each of the other's, or 0 if it doesn't.
+  likeness: Grid,
+  // Whether each of that side's fields corresponds to any group.
+  has_any: List<Bool>,
+}
+
+pub fn Counterparts.new(side: Side, clues: Clues, decisions: Decisions) -> Counterparts {
+  own = side.schema(clues)
+  other = side.other().schema(clues)
+  spans = Spans(other)
+  held = fields_held(side, clues)
+  var found = Counterparts {
+    likeness: Grid(own.fields.size, other.fields.size),
+    has_any: List.filled(own.fields.size, false),
+  }
+
+  // For each group, its counterparts, or else those of its nearest ancestor that has any.
+  var leads = List.filled(own.fields.size, List<FieldId>())
+  for group, field in own.fields {
+    if field.children.is_empty() { continue }
+    outer = if field.parent is some(parent) { leads[parent] } else { [] }
+    search = Search { spans, held: held[group], outer }
+
+    var counterparts = List<FieldId>()
+    for candidate, node in other.fields {
+      pair = side.pair(group, candidate)
+      if node.children.is_empty() or decisions.rejected.has(pair) { continue }
+
+      var likeness = full
+      if not decisions.confirmed.has(pair) {
+        name = clues.names.at(pair.source, pair.target)
+        if name < names.agreeing or not decisions.confirmed.has_room_for(pair) { continue }
+        if search.is_stray(candidate, node.parent, name) { continue }
+        if name < same_name and search.has_fuller_rival(candidate) { continue }
+
+        // Of two names that are alike but for their signs, the one with the same has the lead.
+        likeness = if clues.has_same_signs(pair) { name } else { name - 1 }
+      }
+
+      found.likeness.put(group, candidate, likeness)
+      counterparts.push(candidate)
+    }
+
+    found.has_any[group] = not counterparts.is_empty()
+    leads[group] = if counterparts.is_empty() { outer } else { counterparts }
+  }
+
+  found
+}
+
+// The search for one group's counterparts. `held` says how many of its fields each candidate holds,
+// and `outer` has the counterparts of the group around it.
+type Search { spans: read Spans, held: [Size], outer: [FieldId] }
+
+// "order" doesn't mean "order_items" if more of its fields are in "purchase".
+fn Search.has_fuller_rival(self, candidate: FieldId) -> Bool {
+  for rival, count in @held {
+    if count > @held[candidate] and not @spans.covers(rival, candidate) { return true }
+  }
+
+  false
+}
+
+// "shipping.address" doesn't mean "billing.address" if its fields are in "shipping" as well. But
+// "order.customer" does mean a "customer" that's beside "order", and in no rival of it.
+fn Search.is_stray(self, candidate: FieldId, parent: FieldId?, name: Score) -> Bool {
+  if @outer.any(lead => @spans.covers(lead, candidate)) { return false }
+  @outer.any(lead => {
+    is_beside = parent is not some(shared) or @spans.covers(shared, lead)
+    @held[lead] >= @held[candidate] and not (is_beside and name >= same_name)
+  })
+}
+
+// For each group on this side and each on the other, counts the plain fields under the first whose
+// names agree with one under the second.
+fn fields_held(side: Side, clues: Clues) -> List<List<Size>> {
+  own = side.schema(clues)
+  other = side.other().schema(clues)
+  var held = own.fields.map(
+    field => List<Size>.filled(if field.children.is_empty() { 0 } else { other.fields.size }, 0)
+  )
+  for id, field in reverse own.fields {
+    parent = field.parent else continue
+    counts = if field.children.is_empty() { holders_of(id, side, clues) } else { held[id] }
+    for group, count in counts { held[parent][group] += count }
+  }
+
+  held
+}
+
+// Has a 1 for each group of the other schema that holds a name that agrees with this field's.
+fn holders_of(field: FieldId, side: Side, clues: Clues) -> List<Size> {
+  other = side.other().schema(clues)
+  var holds = List<Size>.filled(other.fields.size, 0)
+  for id, node in reverse other.fields {
+    parent = node.parent else continue
+    pair = side.pair(field, id)
+    if holds[id] == 1 or clues.names.at(pair.source, pair.target) >= names.agreeing {
+      holds[parent] = 1
+    }
+  }
+
+  holds
+}
