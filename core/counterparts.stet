@@ -4,6 +4,7 @@
 import ./clues { Clues }
 import ./decisions { Decisions }
 import ./names
+import ./pairing { Pair }
 import ./schema { FieldId }
 import ./scores { Grid, Score, full }
 import ./sides { Side }
@@ -18,6 +19,8 @@ pub data Counterparts {
   likeness: Grid,
   // Whether each of that side's fields corresponds to any group.
   has_any: List<Bool>,
+  // The pairs of groups whose names agree, but whose fields belong elsewhere.
+  strays: List<Pair> = [],
 }
 
 pub fn Counterparts.new(side: Side, clues: Clues, decisions: Decisions) -> Counterparts {
@@ -46,7 +49,11 @@ pub fn Counterparts.new(side: Side, clues: Clues, decisions: Decisions) -> Count
       if not decisions.confirmed.has(pair) {
         name = clues.names.at(pair.source, pair.target)
         if name < names.agreeing or not decisions.confirmed.has_room_for(pair) { continue }
-        if search.is_stray(candidate, node.parent, name) { continue }
+        if search.is_stray(candidate, node.parent, name) {
+          found.strays.push(pair)
+          continue
+        }
+
         if name < same_name and search.has_fuller_rival(candidate) { continue }
 
         // Of two names that are alike but for their signs, the one with the same has the lead.

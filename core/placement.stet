@@ -13,7 +13,8 @@ import ./scores { Grid, Score }
 import ./twins { Contest }
 
 pub type Placement {
-  // The rank of each pair, and the highest among its twins.
+  // The rank of each pair, and the highest among its twins. A stray pair of groups counts as having
+  // a twin that outranks any.
   pub readonly ranks: Grid,
   twin_ranks: Grid,
   pub readonly contests: List<Contest>,
@@ -62,6 +63,10 @@ pub fn Placement.new(clues: Clues, decisions: Decisions) -> Placement {
         max(highest, twin_ranks.at(pair.source, pair.target)),
       )
     }
+  }
+
+  for pair in sources.counterparts.strays + targets.counterparts.strays {
+    twin_ranks.put(pair.source, pair.target, top_rank + 1)
   }
 
   var bridges = Grid(ranks.rows, ranks.columns)

@@ -126,6 +126,17 @@ test "an extra level isn't taken for the level of that name in another group" {
   expect leaves(matcher) == moved("shipping.address", "shipping", :clear)
 }
 
+test "extra levels of the same name don't make two groups alike" {
+  levels: List<Str> = ["details", "address"]
+  found = mapping(
+    Matcher(
+      [place("billing"), place("shipping", levels)],
+      [place("billing", levels), place("shipping")],
+    )
+  )
+  expect not found.has("shipping > billing")
+}
+
 test "a group keeps its fields when it's moved inside one that stood beside it" {
   customer = record("customer", columns(["id", "name"]))
   matcher = Matcher(
