@@ -145,9 +145,9 @@ fn Flood.spread(edit self, sources: Family, targets: Family) {
 }
 
 // A member's highest score in the other family, where that is, and its next highest.
-type Best { score: Score = 0, at: Size = 0, second: Score = 0 }
+pub data Best { score: Score = 0, at: Size = 0, second: Score = 0 }
 
-fn Best.offer(edit self, score: Score, at: Size) {
+pub fn Best.offer(edit self, score: Score, at: Size) {
   if score > @score {
     self = Best { score, at, second: @score }
   } else if score > @second {

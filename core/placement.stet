@@ -13,10 +13,9 @@ import ./scores { Grid, Score }
 import ./twins { Contest }
 
 pub type Placement {
-  // The rank of each pair, and the highest among its twins. A stray pair of groups counts as having
-  // a twin that outranks any.
   pub readonly ranks: Grid,
-  twin_ranks: Grid,
+  // Has a 1 for each pair that's outranked.
+  outranked: Grid,
   pub readonly contests: List<Contest>,
   // For a group and an extra level inside its counterpart, how well the two groups correspond.
   pub readonly bridges: Grid,
@@ -35,6 +34,8 @@ table rank_of(source_is_home: Bool, target_is_home: Bool, is_misplaced: Bool) ->
 
 pub const top_rank = 5
 
+fn is_well_placed(rank: Score) -> Bool { rank is 1 | 3 | 5 }
+
 pub fn Placement.new(clues: Clues, decisions: Decisions) -> Placement {
   sources = Groups(:source, clues, decisions)
   targets = Groups(:target, clues, decisions)
@@ -52,29 +53,28 @@ pub fn Placement.new(clues: Clues, decisions: Decisions) -> Placement {
     }
   }
 
-  var twin_ranks = Grid(ranks.rows, ranks.columns)
+  var outranked = Grid(ranks.rows, ranks.columns)
   for contest in contests {
     pairs = contest.pairs()
-    highest = pairs.map(pair => ranks.at(pair.source, pair.target)).max() else continue
+    highest = pairs.map(pair => ranks.at(pair.source, pair.target)).filter(is_well_placed).max()
+      else continue
     for pair in pairs {
-      twin_ranks.put(
-        pair.source,
-        pair.target,
-        max(highest, twin_ranks.at(pair.source, pair.target)),
-      )
+      if ranks.at(pair.source, pair.target) < highest { outranked.put(pair.source, pair.target, 1) }
     }
   }
 
   for pair in sources.counterparts.strays + targets.counterparts.strays {
-    twin_ranks.put(pair.source, pair.target, top_rank + 1)
+    outranked.put(pair.source, pair.target, 1)
   }
 
   var bridges = Grid(ranks.rows, ranks.columns)
   sources.bridge(targets, edit bridges)
   targets.bridge(sources, edit bridges)
-  Placement { ranks, twin_ranks, contests, bridges }
+  Placement { ranks, outranked, contests, bridges }
 }
 
+// Whether a pair has a well-placed twin of higher rank, or is a stray pair of groups. A misplaced
+// twin doesn't count here, since another field is likely to take it.
 pub fn Placement.is_outranked(self, source: FieldId, target: FieldId) -> Bool {
-  @ranks.at(source, target) < @twin_ranks.at(source, target)
+  @outranked.at(source, target) == 1
 }

@@ -4,22 +4,34 @@
 
 import ./clues { Clues }
 import ./evidence { Evidence }
-import ./flooding { Flood }
+import ./flooding { Best, Flood }
 import ./pairing { Pair }
 import ./placement { top_rank }
 import ./schema { FieldId }
 import ./scores { Grid, Score, full }
+import ./sides { Side }
 import ./twins { Contest }
 
 // Returns the flood's scores, with each pair more than the margin below those twins, or at 0. It's
 // lowered no further, so it can still be a field's second choice.
 pub fn hold_back(clues: Clues, flood: Flood, threshold: Score, margin: Score) -> Grid {
+  contests = flood.placement.contests
+  if contests.is_empty() { return flood.scores }
   var holding = Holding { clues, flood, threshold, margin, scores: flood.scores }
 
   // The higher ranks go first, since the lower ones have to stay below where those end up.
   for rank in reverse 0..=top_rank {
-    for contest in flood.placement.contests { holding.by_groups(contest, rank) }
-    for contest in flood.placement.contests { holding.by_signs(contest, rank) }
+    for_targets = holding.bids(:source, rank)
+    for_sources = holding.bids(:target, rank)
+    for contest in contests {
+      holding.by_groups(
+        contest,
+        rank,
+        if contest.side is :source { for_targets } else { for_sources },
+      )
+    }
+
+    for contest in contests { holding.by_signs(contest, rank) }
   }
 
   holding.scores
@@ -35,16 +47,33 @@ pub fn tie_breaks(clues: Clues, flood: Flood) -> Grid {
 
 type Holding { clues: read Clues, flood: read Flood, threshold: Score, margin: Score, scores: Grid }
 
-fn Holding.by_groups(edit self, contest: Contest, rank: Int) {
-  var lowest: Score? = none
-  for twin in contest.twins {
-    pair = contest.pair(twin)
-    if @rank(pair) > rank { lowest = min(@score(pair), lowest else full) }
+// For each field of the other side, the highest score of a pair above this rank in which it's the
+// one best candidate. No pair that scores less can get that field.
+fn Holding.bids(self, side: Side, rank: Int) -> List<Score> {
+  var bids = List<Score>.filled(side.other().schema(@clues).fields.size, 0)
+  for field in 0..side.schema(@clues).fields.size {
+    var best = Best {}
+    for other in 0..bids.size { best.offer(@score(side.pair(field, other)), other) }
+    if best.score > best.second and @rank(side.pair(field, best.at)) > rank {
+      bids[best.at] = max(bids[best.at], best.score)
+    }
   }
 
-  limit = lowest else return
+  bids
+}
+
+// A twin that's sure to go to another field holds nothing back.
+fn Holding.by_groups(edit self, contest: Contest, rank: Int, bids: [Score]) {
+  var ceiling: Int = full
   for twin in contest.twins {
-    if @rank(contest.pair(twin)) == rank { @hold_below(contest.pair(twin), limit) }
+    pair = contest.pair(twin)
+    if @rank(pair) > rank and @score(pair) >= bids[twin] {
+      ceiling = min(ceiling, @score(pair) - @margin - 1)
+    }
+  }
+
+  for twin in contest.twins {
+    if @rank(contest.pair(twin)) == rank { @hold(contest.pair(twin), ceiling) }
   }
 }
 
@@ -62,7 +91,9 @@ fn Holding.by_signs(edit self, contest: Contest, rank: Int) {
     if @clues.has_same_signs(contest.pair(twin)) { continue }
     standing = @standing(contest, twin)
     for rival in rivals {
-      if rival.wins_by_signs(standing, @threshold) { @hold_below(contest.pair(twin), rival.held) }
+      if rival.wins_by_signs(standing, @threshold) {
+        @hold(contest.pair(twin), rival.held - @margin - 1)
+      }
     }
   }
 }
@@ -87,8 +118,8 @@ fn Holding.standing(self, contest: Contest, twin: FieldId) -> Standing {
   }
 }
 
-fn Holding.hold_below(edit self, pair: Pair, score: Score) {
-  @scores.put(pair.source, pair.target, min(@score(pair), max(score - @margin - 1, 0)))
+fn Holding.hold(edit self, pair: Pair, ceiling: Int) {
+  if ceiling < @score(pair) { @scores.put(pair.source, pair.target, max(ceiling, 0)) }
 }
 
 fn Holding.score(self, pair: Pair) -> Score { @scores.at(pair.source, pair.target) }

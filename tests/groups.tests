@@ -147,6 +147,18 @@ test "a group keeps its fields when it's moved inside one that stood beside it" 
   expect leaves(matcher).has("customer.id > order.customer.id (clear)")
 }
 
+test "confirming a group doesn't break up one that was moved out of it" {
+  customer = record("customer", columns(["id", "name"]))
+  var matcher = Matcher(
+    [record("order", [column("id"), customer])],
+    [record("order", columns(["id"])), customer],
+  )
+
+  confirm_groups(edit matcher, [("order", "order")])
+  expect mapping(matcher).has("order.customer > customer")
+  expect leaves(matcher).has("order.customer.id > customer.id (clear)")
+}
+
 test "half a name doesn't draw fields away from the group that has more of them" {
   order = columns(["id", "total", "date"])
   matcher = Matcher(
