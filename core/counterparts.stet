@@ -23,7 +23,12 @@ pub data Counterparts {
   strays: List<Pair> = [],
 }
 
-pub fn Counterparts.new(side: Side, clues: Clues, decisions: Decisions) -> Counterparts {
+pub fn Counterparts.new(
+  side: Side,
+  clues: Clues,
+  decisions: Decisions,
+  overruled: Set<Pair>,
+) -> Counterparts {
   own = side.schema(clues)
   other = side.other().schema(clues)
   spans = Spans(other)
@@ -49,6 +54,7 @@ pub fn Counterparts.new(side: Side, clues: Clues, decisions: Decisions) -> Count
       if not decisions.confirmed.has(pair) {
         name = clues.names.at(pair.source, pair.target)
         if name < names.agreeing or not decisions.confirmed.has_room_for(pair) { continue }
+        if overruled.has(pair) { continue }
         if search.is_stray(candidate, node.parent, name) {
           found.strays.push(pair)
           continue
@@ -69,6 +75,30 @@ pub fn Counterparts.new(side: Side, clues: Clues, decisions: Decisions) -> Count
   }
 
   found
+}
+
+// Returns the pairs of groups whose names the user has overruled, by confirming that a field of one
+// goes outside the other, although that holds a name that's as good.
+pub fn overruled(clues: Clues, decisions: Decisions) -> Set<Pair> {
+  var pairs = Set<Pair>()
+  for side in Side.all {
+    own = side.schema(clues)
+    spans = Spans(side.other().schema(clues))
+    for field, confirmed in side.partners(decisions.confirmed) {
+      partner = confirmed else continue
+      least = max(side.name_likeness(clues, field, partner), names.agreeing)
+      for candidate, holds in holders_of(field, least, side, clues) {
+        if holds == 0 or spans.covers(candidate, partner) { continue }
+        var next = own.fields[field].parent
+        while next is some(group) {
+          pairs.add(side.pair(group, candidate))
+          next = own.fields[group].parent
+        }
+      }
+    }
+  }
+
+  pairs
 }
 
 // The search for one group's counterparts. `held` says how many of its fields each candidate holds,
@@ -104,23 +134,25 @@ fn fields_held(side: Side, clues: Clues) -> List<List<Size>> {
   )
   for id, field in reverse own.fields {
     parent = field.parent else continue
-    counts = if field.children.is_empty() { holders_of(id, side, clues) } else { held[id] }
+    counts = if field.children.is_empty() {
+      holders_of(id, names.agreeing, side, clues)
+    } else {
+      held[id]
+    }
+
     for group, count in counts { held[parent][group] += count }
   }
 
   held
 }
 
-// Has a 1 for each group of the other schema that holds a name that agrees with this field's.
-fn holders_of(field: FieldId, side: Side, clues: Clues) -> List<Size> {
+// Has a 1 for each group of the other schema that holds a name at least this like the field's.
+fn holders_of(field: FieldId, least: Score, side: Side, clues: Clues) -> List<Size> {
   other = side.other().schema(clues)
   var holds = List<Size>.filled(other.fields.size, 0)
   for id, node in reverse other.fields {
     parent = node.parent else continue
-    pair = side.pair(field, id)
-    if holds[id] == 1 or clues.names.at(pair.source, pair.target) >= names.agreeing {
-      holds[parent] = 1
-    }
+    if holds[id] == 1 or side.name_likeness(clues, field, id) >= least { holds[parent] = 1 }
   }
 
   holds

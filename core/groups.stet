@@ -22,7 +22,7 @@ pub type Groups {
   above: Grid,
 }
 
-pub fn Groups.new(side: Side, clues: Clues, decisions: Decisions) -> Groups {
+pub fn Groups.new(side: Side, clues: Clues, decisions: Decisions, overruled: Set<Pair>) -> Groups {
   own = side.schema(clues)
   other = side.other().schema(clues)
   partners = side.partners(decisions.confirmed)
@@ -31,7 +31,7 @@ pub fn Groups.new(side: Side, clues: Clues, decisions: Decisions) -> Groups {
     if field.parent is some(parent) { homes[id] = partners[parent] else homes[parent] }
   }
 
-  found = Counterparts(side, clues, decisions)
+  found = Counterparts(side, clues, decisions, overruled)
   var above = Grid(own.fields.size, other.fields.size)
   for group, has_any in found.has_any {
     if not has_any { continue }
@@ -56,10 +56,7 @@ pub fn Groups.misplaced(self, field: FieldId, twins: [FieldId]) -> List<FieldId>
   sieve.keep_highest(twin => if @is_home(field, twin) { 1 } else { 0 })
 
   // A name such as "billing_city" says for itself which group it means.
-  sieve.keep_highest(twin => {
-    pair = @side.pair(field, twin)
-    @clues.names.at(pair.source, pair.target)
-  })
+  sieve.keep_highest(twin => @side.name_likeness(@clues, field, twin))
 
   own = @side.schema(@clues)
   var next = own.fields[field].parent

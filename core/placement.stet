@@ -5,6 +5,7 @@
 // score, and precedence.stet holds one that's outranked by a twin below it.
 
 import ./clues { Clues }
+import ./counterparts
 import ./decisions { Decisions }
 import ./groups { Groups }
 import ./pairing { Pair }
@@ -37,8 +38,9 @@ pub const top_rank = 5
 fn is_well_placed(rank: Score) -> Bool { rank is 1 | 3 | 5 }
 
 pub fn Placement.new(clues: Clues, decisions: Decisions) -> Placement {
-  sources = Groups(:source, clues, decisions)
-  targets = Groups(:target, clues, decisions)
+  overruled = counterparts.overruled(clues, decisions)
+  sources = Groups(:source, clues, decisions, overruled)
+  targets = Groups(:target, clues, decisions, overruled)
   var ranks = Grid.filled_by(clues.names.rows, clues.names.columns, (source, target) => {
     rank_of(sources.is_home(source, target), targets.is_home(target, source), false)
   })

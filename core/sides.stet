@@ -3,6 +3,7 @@
 import ./clues { Clues }
 import ./pairing { Pair, Pairing }
 import ./schema { FieldId, Schema }
+import ./scores { Score }
 
 pub type Side = source | target
 
@@ -26,4 +27,10 @@ pub fn Side.pair(self, own: FieldId, other: FieldId) -> Pair {
 // The partner of each field on this side.
 pub fn Side.partners(self, pairing: Pairing) -> [FieldId?] {
   if self is :source { pairing.target_of } else { pairing.source_of }
+}
+
+// How alike the names of a field on this side and one on the other are.
+pub fn Side.name_likeness(self, clues: Clues, own: FieldId, other: FieldId) -> Score {
+  pair = @pair(own, other)
+  clues.names.at(pair.source, pair.target)
 }

@@ -169,6 +169,24 @@ test "half a name doesn't draw fields away from the group that has more of them"
   expect leaves(matcher).has("order.id > purchase.id (clear)")
 }
 
+test "confirming one field across two groups overrules their names" {
+  groups = [place("billing"), place("shipping")]
+  var matcher = Matcher(groups, groups)
+  matcher.confirm(matcher.pair(["billing", "city"], ["shipping", "city"]))
+  expect mapping(matcher).has("billing.street > shipping.street")
+  expect mapping(matcher).has("shipping.street > billing.street")
+}
+
+test "confirming a field that has no counterpart inside leaves the others there" {
+  var matcher = Matcher(
+    [record("shipping", columns(["street", "city", "email"]))],
+    [place("billing"), place("shipping", ["address"]), record("contact", columns(["email"]))],
+  )
+
+  matcher.confirm(matcher.pair(["shipping", "email"], ["contact", "email"]))
+  expect leaves(matcher).first_items(2) == moved("shipping", "shipping.address", :clear)
+}
+
 test "groups that were rejected don't correspond, whatever their names" {
   var matcher =
     Matcher([place("billing")], [place("x", ["address"]), place("billing", ["address"])])
