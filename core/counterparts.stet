@@ -108,7 +108,8 @@ type Search { spans: read Spans, held: [Size], outer: [FieldId] }
 // "order" doesn't mean "order_items" if more of its fields are in "purchase".
 fn Search.has_fuller_rival(self, candidate: FieldId) -> Bool {
   for rival, count in @held {
-    if count > @held[candidate] and not @spans.covers(rival, candidate) { return true }
+    elsewhere = if @spans.covers(rival, candidate) { count - @held[candidate] } else { count }
+    if elsewhere > @held[candidate] { return true }
   }
 
   false

@@ -167,6 +167,13 @@ test "half a name doesn't draw fields away from the group that has more of them"
   )
 
   expect leaves(matcher).has("order.id > purchase.id (clear)")
+
+  nested = Matcher(
+    [record("order", order)],
+    [record("purchase", order + [record("order_items", columns(["id", "quantity"]))])],
+  )
+
+  expect mapping(nested).has("order.id > purchase.id")
 }
 
 test "confirming one field across two groups overrules their names" {
