@@ -78,21 +78,27 @@ pub fn Groups.misplaced(self, field: FieldId, twins: [FieldId]) -> List<FieldId>
   sieve.dropped
 }
 
-// An extra level is a group with no counterpart, inside one that has one. This pairs each of this
-// side's groups with the extra levels inside its counterpart, at the likeness of the two groups.
-pub fn Groups.bridge(self, opposite: Groups, edit bridges: Grid) {
+// An extra level is a group with no counterpart, inside one that has one. Returns how well each of
+// this side's groups corresponds to the group around each of the other's extra levels.
+pub fn Groups.bridges(self, opposite: Groups) -> Grid {
+  Counterparts { likeness, has_any, .. } = @counterparts
   other = @side.other().schema(@clues)
-  for group, has_any in @counterparts.has_any {
-    if not has_any { continue }
-    var reach = List<Score>()
+  var bridges = Grid(likeness.rows, likeness.columns)
+  for group, field in @side.schema(@clues).fields {
+    if field.children.is_empty() { continue }
     for level, node in other.fields {
-      reach.push(@counterparts.likeness.at(group, level))
-      if reach[level] > 0 or opposite.counterparts.has_any[level] { continue }
-      reach[level] = reach[node.parent else continue]
-      Pair { source, target } = @side.pair(group, level)
-      bridges.put(source, target, max(reach[level], bridges.at(source, target)))
+      around = node.parent else continue
+      if opposite.counterparts.has_any[level] or likeness.at(group, level) > 0 { continue }
+      if has_any[group] {
+        bridges.put(group, level, max(likeness.at(group, around), bridges.at(group, around)))
+      } else if field.parent is some(parent) {
+        // Two extra levels may be unrelated groups, so they get half as much.
+        bridges.put(group, level, bridges.at(parent, level) / if has_any[parent] { 2 } else { 1 })
+      }
     }
   }
+
+  bridges
 }
 
 type Sieve { kept: List<FieldId>, dropped: List<FieldId> }

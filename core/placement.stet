@@ -69,9 +69,12 @@ pub fn Placement.new(clues: Clues, decisions: Decisions) -> Placement {
     outranked.put(pair.source, pair.target, 1)
   }
 
-  var bridges = Grid(ranks.rows, ranks.columns)
-  sources.bridge(targets, edit bridges)
-  targets.bridge(sources, edit bridges)
+  forward = sources.bridges(targets)
+  backward = targets.bridges(sources)
+  bridges = Grid.filled_by(ranks.rows, ranks.columns, (source, target) => {
+    max(forward.at(source, target), backward.at(target, source))
+  })
+
   Placement { ranks, outranked, contests, bridges }
 }
 

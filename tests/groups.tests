@@ -214,6 +214,17 @@ test "an extra level doesn't weaken a match that's barely convincing" {
   expect leaves(backward) == ["order.line.details.quantity > order.qty (clear)"]
 }
 
+test "a weak match survives unlike extra levels on both sides" {
+  phone = columns(["phone_no"])
+  var matcher = Matcher(
+    [record("a", wrapped(["contact", "home"], columns(["phone"])))],
+    [record("x", wrapped(["home"], phone)), record("y", wrapped(["details"], phone))],
+  )
+
+  confirm_groups(edit matcher, [("a", "y")])
+  expect leaves(matcher) == ["a.contact.home.phone > y.details.phone_no (clear)"]
+}
+
 test "a field stays at its own level if it has a twin there" {
   id = column("id")
   var matcher = Matcher(
