@@ -56,6 +56,23 @@ fn main() {
     List.filled_by(100, _ => Field { name: word(edit rng), children: columns(19, 5, edit rng) })
   check("2,000 fields in 100 groups", groups, groups.reversed(), has_same_paths)
 
+  // Every field has 340 twins, in groups that only their names tell apart.
+  rates = columns(5, 0, edit rng).flat_map(field => {
+    [Field { name: "{field.name} %" }, Field { name: "{field.name} $" }]
+  })
+
+  flat = List.filled_by(170, _ => Field { name: word(edit rng), children: rates })
+  wrapped = flat.reversed().map(group => {
+    Field { ..group, children: [Field { name: "details", children: rates.reversed() }] }
+  })
+
+  check("2,000 twins in 170 groups", flat, wrapped, (matcher, proposal) => {
+    proposal.matches.all(found => {
+      to = matcher.target().path(found.pair.target).filter(name => name != "details")
+      matcher.source().path(found.pair.source) == to
+    })
+  })
+
   long = columns(10, 100_000, edit rng)
   check("a million samples", long, long.reversed(), has_same_paths)
 
