@@ -2,7 +2,16 @@
 
 import ./schema { Field, Kind }
 
-pub type Word = id | name | city | billing | billing_city | blank
+pub table Word | text: Str {
+  id           | "id"
+  signed_id    | "id #"
+  person       | "name"
+  city         | "city"
+  billing      | "billing"
+  billing_city | "billing_city"
+  blank        | ""
+}
+
 pub type Samples = nothing | emails | cities | numbers
 pub type FewKinds = text | date | boolean | unknown
 
@@ -18,7 +27,7 @@ pub fn fields_of(sketches: [Sketch]) -> List<Field> {
     rest = sketches[at + 1..]
     below = rest[..rest.find_where(other => other.depth <= sketch.depth) else rest.size]
     fields.push(Field {
-      name: if sketch.word is :blank { "" } else { sketch.word.name },
+      name: sketch.word.text,
       kind: Kind.from_name(sketch.kind.name) else panic("each of the few kinds is a kind"),
       samples: samples_of(sketch.samples),
       children: fields_of(below),
