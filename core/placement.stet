@@ -69,11 +69,14 @@ pub fn Placement.new(clues: Clues, decisions: Decisions) -> Placement {
     outranked.put(pair.source, pair.target, 1)
   }
 
-  forward = sources.bridges(targets)
+  var bridges = sources.bridges(targets)
   backward = targets.bridges(sources)
-  bridges = Grid.filled_by(ranks.rows, ranks.columns, (source, target) => {
-    max(forward.at(source, target), backward.at(target, source))
-  })
+  for target, field in clues.target.fields {
+    if field.children.is_empty() { continue }
+    for source in 0..bridges.rows {
+      bridges.put(source, target, max(bridges.at(source, target), backward.at(target, source)))
+    }
+  }
 
   Placement { ranks, outranked, contests, bridges }
 }

@@ -2,7 +2,7 @@
 
 import ./decisions { Decisions }
 import ./pairing { Pair, Pairing }
-import ./scores { Grid, Score }
+import ./scores { Grid, Score, full }
 
 // Adds convincing pairs to the confirmed ones, best first, skipping those whose fields are taken.
 // Maximizing the total instead could break up a plain match to make two doubtful ones. Ties go to
@@ -64,6 +64,7 @@ fn contenders(
   decisions: Decisions,
   threshold: Score,
 ) -> List<Pair> {
+  require tie_breaks.rows == scores.rows and tie_breaks.columns == scores.columns
   claim every pair: Pair {
     result.has(pair) == is_convincing(scores, decisions, threshold, pair)
   }
@@ -88,9 +89,20 @@ fn contenders(
     }
   }
 
-  pairs.sort_by_int(pair => -tie_breaks.at(pair.source, pair.target))
-  pairs.sort_by_int(pair => -scores.at(pair.source, pair.target))
+  pairs.sort_by_int(pair => -priority(scores, tie_breaks, pair))
+  prove every i, better in pairs {
+    every worse in pairs[i..] {
+      priority(scores, tie_breaks, better) >= priority(scores, tie_breaks, worse)
+    }
+  }
+
   pairs
+}
+
+fn priority(scores: Grid, tie_breaks: Grid, pair: Pair) -> Int {
+  claim result / (full + 1) == scores.at(pair.source, pair.target)
+
+  scores.at(pair.source, pair.target) * (full + 1) + tie_breaks.at(pair.source, pair.target)
 }
 
 fn is_convincing(scores: Grid, decisions: Decisions, threshold: Score, pair: Pair) -> Bool {
