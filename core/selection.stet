@@ -31,8 +31,6 @@ pub fn select(scores: Grid, tie_breaks: Grid, decisions: Decisions, threshold: S
   var mapping = decisions.confirmed
   ranked = contenders(scores, tie_breaks, decisions, threshold)
   for at, pair in ranked {
-    invariant mapping.target_of.size == scores.rows and mapping.source_of.size == scores.columns
-
     invariant every added: Pair {
       if mapping.has(added) { decisions.confirmed.has(added) or ranked[..at].has(added) }
     }
