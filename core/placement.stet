@@ -55,6 +55,16 @@ pub fn Placement.new(clues: Clues, decisions: Decisions) -> Placement {
     }
   }
 
+  strays = sources.counterparts.strays + targets.counterparts.strays
+  Placement {
+    outranked: outranked_pairs(ranks, contests, strays),
+    bridges: bridges_between(clues, sources, targets),
+    ranks,
+    contests,
+  }
+}
+
+fn outranked_pairs(ranks: Grid, contests: [Contest], strays: [Pair]) -> Grid {
   var outranked = Grid(ranks.rows, ranks.columns)
   for contest in contests {
     pairs = contest.pairs()
@@ -65,10 +75,13 @@ pub fn Placement.new(clues: Clues, decisions: Decisions) -> Placement {
     }
   }
 
-  for pair in sources.counterparts.strays + targets.counterparts.strays {
-    outranked.put(pair.source, pair.target, 1)
-  }
+  for pair in strays { outranked.put(pair.source, pair.target, 1) }
 
+  outranked
+}
+
+// Takes the better of what each side finds.
+fn bridges_between(clues: Clues, sources: Groups, targets: Groups) -> Grid {
   var bridges = sources.bridges(targets)
   backward = targets.bridges(sources)
   for target, field in clues.target.fields {
@@ -78,7 +91,7 @@ pub fn Placement.new(clues: Clues, decisions: Decisions) -> Placement {
     }
   }
 
-  Placement { ranks, outranked, contests, bridges }
+  bridges
 }
 
 // Whether a pair has a well-placed twin of higher rank, or is a stray pair of groups. A misplaced
