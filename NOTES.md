@@ -29,7 +29,7 @@
 - Unlike kinds that weren't declared incompatible only lower a score. Text and unknown suit any plain value.
 - Relatives strengthen or weaken a likeness, but a pair with none of its own gains nothing from its parents or siblings. The order of siblings isn't evidence.
 - Candidates count as alike if they have the same name but for its signs, and kinds that suit the field equally. Where that name agrees with the field's, samples don't outweigh a group or a sign, unless they contradict the name.
-- The candidate that loses on its group or its signs is held more than the margin below the winner, so the margin can change its score. It's still a second choice.
+- A candidate that loses on a confirmed group or on its signs is held more than the margin below the winner, so the margin can change its score. One that loses on the names of its groups is only held below it, so the match may be ambiguous. Either is still a second choice.
 - The nearest confirmed group counts first, and then groups that correspond by name, from the nearest outward. A candidate that's directly in the corresponding group beats a like one further down.
 - Two groups stop corresponding by name if I reject them, or confirm a field of one outside the other although that holds as good a name.
 - Signs are counted, so `C+` and `C++` differ, but where they stand in a name doesn't matter. Between candidates in different groups, a sign only helps one that already scores as well.

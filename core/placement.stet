@@ -35,6 +35,9 @@ table rank_of(source_is_home: Bool, target_is_home: Bool, is_misplaced: Bool) ->
 
 pub const top_rank = 5
 
+// How many of a pair's two fields stay in the group that was confirmed for theirs.
+pub fn homes_kept(rank: Score) -> Int { rank / 2 }
+
 fn is_well_placed(rank: Score) -> Bool { rank is 1 | 3 | 5 }
 
 pub fn Placement.new(clues: Clues, decisions: Decisions) -> Placement {

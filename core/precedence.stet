@@ -6,14 +6,14 @@ import ./clues { Clues }
 import ./evidence { Evidence }
 import ./flooding { Best, Flood }
 import ./pairing { Pair }
-import ./placement { top_rank }
+import ./placement { homes_kept, top_rank }
 import ./schema { FieldId }
 import ./scores { Grid, Score, full }
 import ./sides { Side }
 import ./twins { Contest }
 
-// Returns the flood's scores, with each pair more than the margin below those twins, or at 0. It's
-// lowered no further, so it can still be a field's second choice.
+// Returns the flood's scores, with each pair below those twins, or at 0. It's lowered no further
+// than it has to be, so it can still be a field's second choice.
 pub fn hold_back(clues: Clues, flood: Flood, threshold: Score, margin: Score) -> Grid {
   contests = flood.placement.contests
   if contests.is_empty() { return flood.scores }
@@ -49,7 +49,7 @@ type Holding { clues: read Clues, flood: read Flood, threshold: Score, margin: S
 
 // For each field of the other side, the highest score of a pair above this rank in which it's the
 // one best candidate. No pair that scores less can get that field.
-fn Holding.bids(self, side: Side, rank: Int) -> List<Score> {
+fn Holding.bids(self, side: Side, rank: Score) -> List<Score> {
   var bids = List<Score>.filled(side.other().schema(@clues).fields.size, 0)
   for field in 0..side.schema(@clues).fields.size {
     var best = Best {}
@@ -63,13 +63,15 @@ fn Holding.bids(self, side: Side, rank: Int) -> List<Score> {
 }
 
 // A twin that's sure to go to another field holds nothing back.
-fn Holding.by_groups(edit self, contest: Contest, rank: Int, bids: [Score]) {
+fn Holding.by_groups(edit self, contest: Contest, rank: Score, bids: [Score]) {
   var ceiling: Int = full
   for twin in contest.twins {
     pair = contest.pair(twin)
-    if @rank(pair) > rank and @score(pair) >= bids[twin] {
-      ceiling = min(ceiling, @score(pair) - @margin - 1)
-    }
+    if @rank(pair) <= rank or @score(pair) < bids[twin] { continue }
+
+    // The names of groups settle the choice, but only a confirmation puts it beyond doubt.
+    lead = if homes_kept(@rank(pair)) > homes_kept(rank) { @margin } else { 0 }
+    ceiling = min(ceiling, @score(pair) - lead - 1)
   }
 
   for twin in contest.twins {
@@ -77,23 +79,24 @@ fn Holding.by_groups(edit self, contest: Contest, rank: Int, bids: [Score]) {
   }
 }
 
-fn Holding.by_signs(edit self, contest: Contest, rank: Int) {
-  if contest.twins.all(twin => @clues.has_same_signs(contest.pair(twin))) { return }
-  peers = contest.twins.filter(twin => @rank(contest.pair(twin)) == rank)
+fn Holding.by_signs(edit self, contest: Contest, rank: Score) {
+  if not contest.pairs().any(pair => @rank(pair) == rank and not @clues.has_same_signs(pair)) {
+    return
+  }
 
   // Identical columns make one entry here, however many there are.
   var rivals = Set<Standing>()
-  for twin in peers {
-    if @clues.has_same_signs(contest.pair(twin)) { rivals.add(@standing(contest, twin)) }
+  for twin in contest.twins {
+    pair = contest.pair(twin)
+    if @rank(pair) >= rank and @clues.has_same_signs(pair) { rivals.add(@standing(contest, twin)) }
   }
 
-  for twin in peers {
-    if @clues.has_same_signs(contest.pair(twin)) { continue }
+  for twin in contest.twins {
+    pair = contest.pair(twin)
+    if @rank(pair) != rank or @clues.has_same_signs(pair) { continue }
     standing = @standing(contest, twin)
     for rival in rivals {
-      if rival.wins_by_signs(standing, @threshold) {
-        @hold(contest.pair(twin), rival.held - @margin - 1)
-      }
+      if rival.wins_by_signs(standing, @threshold) { @hold(pair, rival.held - @margin - 1) }
     }
   }
 }

@@ -159,6 +159,16 @@ test "confirming a group doesn't break up one that was moved out of it" {
   expect leaves(matcher).has("order.customer.id > customer.id (clear)")
 }
 
+test "names alone don't make it clear that a field should leave its siblings" {
+  product = columns(["id", "name", "price", "weight", "colour"])
+  matcher = Matcher(
+    [record("order", [column("total"), record("item", product)])],
+    [record("order", columns(["id", "total"])), record("product", product)],
+  )
+
+  expect leaves(matcher).has("order.item.id > order.id (ambiguous)")
+}
+
 test "half a name doesn't draw fields away from the group that has more of them" {
   order = columns(["id", "total", "date"])
   matcher = Matcher(
