@@ -5,7 +5,7 @@
 - **May a user confirm a pair whose kinds are incompatible?** The two rules would collide, so the confirmation is refused.
 - **Is an ambiguous field still mapped?** Yes, to its best free candidate, and marked, so that a wizard has something to show while it asks.
 - **Which counts for more, a group or a sign?** The group, if it was confirmed or corresponds by name. `billing.total %` goes to `billing.total $`, and not to `shipping.total %`.
-- **Which groups correspond by their names?** Those with the same name, a synonym or a plural. Part of a name, as in `billing` and `billing_details`, is enough unless another group holds more of the fields. Names that disagree, as `billing_info` and `billing_details` do, aren't.
+- **Which groups correspond by their names?** Those with the same name, a synonym or a plural. Part of a name, as in `billing` and `billing_details`, is enough unless another group holds more of the fields. Names that partly disagree, as `billing_info` and `billing_details` do, only break a tie.
 - **Is a group that has no counterpart an extra level, or one that was moved and renamed?** It's taken for an extra level. So `order.item.id` goes to a free `order.id`, and not to `product.id`, until `item` is confirmed as `product`.
 
 ## Rules that must always hold
@@ -20,7 +20,7 @@
 9. A field never goes to a name with other signs while an otherwise equal candidate with its own signs is free.
 
 ## Other rules
-- Pairs are taken best first, so a plain match is never broken up to make two doubtful ones. Ties go to the better group, then to the same signs, and then to the fields that come first.
+- Pairs are taken best first, so a plain match is never broken up to make two doubtful ones. Ties go to the better group, then to the same signs, then to groups whose names share a word, and then to the fields that come first.
 - Repeating a decision succeeds, and changes nothing.
 - A confirmed match scores 1000 and has no runners-up, and its fields aren't offered to others.
 - Runners-up are listed however low they score, and may be fields that the proposal maps elsewhere.

@@ -5,6 +5,7 @@
 import ./clues { Clues }
 import ./evidence { Evidence }
 import ./flooding { Best, Flood }
+import ./names
 import ./pairing { Pair }
 import ./placement { homes_kept, top_rank }
 import ./schema { FieldId }
@@ -37,12 +38,34 @@ pub fn hold_back(clues: Clues, flood: Flood, threshold: Score, margin: Score) ->
   holding.scores
 }
 
-// Returns which of two pairs goes first if their scores are equal, as they may be at 0.
+// Returns which of two pairs goes first if their scores are equal, as they may be at 0. That's by
+// rank, then by signs, and then by a hint in the names of their groups.
 pub fn tie_breaks(clues: Clues, flood: Flood) -> Grid {
   ranks = flood.placement.ranks
+  hints = hints_in(clues)
   Grid.filled_by(ranks.rows, ranks.columns, (source, target) => {
-    2 * ranks.at(source, target) + if clues.has_same_signs(Pair { source, target }) { 1 } else { 0 }
+    signs = if clues.has_same_signs(Pair { source, target }) { 50 } else { 0 }
+    100 * ranks.at(source, target) + signs + 50 * hints.at(source, target) / names.agreeing
   })
+}
+
+// For each pair, the best likeness of name among its groups that falls short of agreeing, as that
+// of "billing_info" and "billing_details" does. A field that's a group counts as one of its own.
+fn hints_in(clues: Clues) -> Grid {
+  var hints = Grid(clues.names.rows, clues.names.columns)
+  for source, a in clues.source.fields {
+    if a.parent is none and a.children.is_empty() { continue }
+    for target, b in clues.target.fields {
+      name = clues.names.at(source, target)
+      are_groups = not a.children.is_empty() and not b.children.is_empty()
+      var hint = if are_groups and name < names.agreeing { name } else { 0 }
+      if a.parent is some(parent) { hint = max(hint, hints.at(parent, target)) }
+      if b.parent is some(parent) { hint = max(hint, hints.at(source, parent)) }
+      hints.put(source, target, hint)
+    }
+  }
+
+  hints
 }
 
 type Holding { clues: read Clues, flood: read Flood, threshold: Score, margin: Score, scores: Grid }

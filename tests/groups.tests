@@ -169,6 +169,18 @@ test "names alone don't make it clear that a field should leave its siblings" {
   expect leaves(matcher).has("order.item.id > order.id (ambiguous)")
 }
 
+test "a word that groups share breaks a tie, but leaves it ambiguous" {
+  matcher = Matcher(
+    [place("billing_info"), place("shipping_info")],
+    [place("shipping_details", ["address"]), place("billing_details", ["address"])],
+  )
+
+  expect mapping(matcher).has("billing_info > billing_details.address")
+  expect leaves(matcher)
+    == moved("billing_info", "billing_details.address", :ambiguous)
+      + moved("shipping_info", "shipping_details.address", :ambiguous)
+}
+
 test "half a name doesn't draw fields away from the group that has more of them" {
   order = columns(["id", "total", "date"])
   matcher = Matcher(
