@@ -13,6 +13,26 @@ pub fn wrapped(levels: [Str], fields: [Field]) -> List<Field> {
   if levels.is_empty() { copy fields } else { [record(levels[0], wrapped(levels[1..], fields))] }
 }
 
+// Reads fields that are written as `a, b{c, d}`, where b is a record and the others are text.
+pub fn schema(text: Str) -> List<Field> {
+  var open: List<Field> = [record("", [])], name = ""
+  for c in "{text},".chars {
+    if c == '{' {
+      open.push(record(name.trim(), []))
+    } else if c is ',' | '}' {
+      if not name.is_blank() { open[open.size - 1].children.push(column(name.trim())) }
+      if c == '}' {
+        closed = open.remove(open.size - 1)
+        open[open.size - 1].children.push(closed)
+      }
+    }
+
+    if c is '{' | ',' | '}' { name.clear() } else { name.push_char(c) }
+  }
+
+  open[0].children
+}
+
 // Returns the proposed matches, each as "source > target".
 pub fn mapping(matcher: Matcher) -> List<Text> {
   matcher.propose().matches.map(found => {
@@ -28,6 +48,19 @@ pub fn leaves(matcher: Matcher) -> List<Text> {
     .map(found => {
       "{source.label(found.pair.source)} > {matcher.target().label(found.pair.target)} ({found.status})"
     })
+}
+
+// Expects just these clear matches of plain fields, from either side, after confirming these
+// top-level groups as their namesakes.
+pub fn expect_clear(a: Str, b: Str, pairs: [(Str, Str)], confirmed: [Str] = []) {
+  var forward = Matcher(schema(a), schema(b)), backward = Matcher(schema(b), schema(a))
+  for group in confirmed {
+    forward.confirm(forward.pair([group], [group]))
+    backward.confirm(backward.pair([group], [group]))
+  }
+
+  expect leaves(forward).sorted() == pairs.map(((x, y)) => "{x} > {y} (clear)").sorted()
+  expect leaves(backward).sorted() == pairs.map(((x, y)) => "{y} > {x} (clear)").sorted()
 }
 
 pub fn ids(unmatched: [Unmatched]) -> List<Int> { unmatched.map(each => Int(each.field)) }
