@@ -1,7 +1,7 @@
 // A field's bare name, beside one that spells out its group as well.
 
-import colmatch { Matcher }
-import ./helpers { expect_clear, leaves, mapping, schema }
+import colmatch { Field, Matcher, Options, Pair, Score }
+import ./helpers { column, expect_clear, mapping, record, schema, turned, wrapped }
 
 const nested = `date, customer{id, name}`
 const table_row = "id, date, customer_id, customer_name"
@@ -44,4 +44,136 @@ test "the bare name is matched once the fuller one is rejected" {
   var matcher = Matcher(schema(nested), schema(table_row))
   matcher.reject(matcher.pair(["customer", "id"], ["customer_id"]))
   expect mapping(matcher).has("customer.id > id")
+}
+
+// The rest draws whole families of such schemas.
+
+// A group's name, and other ways to write it.
+table Owner | text: Str  | synonym: Str | short: Str {
+  customer  | "customer" | "client"     | "cust"
+  supplier  | "supplier" | "vendor"     | "suppl"
+}
+
+table Stem | text: Str   | synonym: Str {
+  id       | "id"        | "identifier"
+  phone    | "phone"     | "tel"
+  surname  | "last name" | "surname"
+}
+
+type Style = snake | shouted | suffix | plural | other_group | other_field | short | run_together
+
+fn Style.name(self, owner: Owner, stem: Stem) -> Text {
+  match self {
+    :snake => "{owner.text}_{stem.text}"
+    :shouted => "{owner.text} {stem.text}".upper_ascii()
+    :suffix => "{stem.text} ({owner.text})"
+    :plural => "{owner.text}s.{stem.text}"
+    :other_group => "{owner.synonym}_{stem.text}"
+    :other_field => "{owner.text}_{stem.synonym}"
+    :short => "{owner.short}_{stem.text}"
+    :run_together => "{owner.text}{stem.text}".replace(" ", "")
+  }
+}
+
+// None of these corresponds to an owner.
+type Place = top | order | archive
+
+// A field of the nested schema, which may have no owner.
+type Nested { owner: Owner?, stem: Stem, place: Place, has_level: Bool }
+type Nesteds = List<Nested> where it.size <= 5
+
+// A column of the flat schema, whose name is bare if it has no owner.
+type Flat { owner: Owner?, stem: Stem, place: Place, style: Style }
+type Flats = List<Flat> where it.size <= 6
+
+fn Nested.path(self) -> List<Str> {
+  var path = List<Str>()
+  if @place is not :top { path.push(@place.name) }
+  if @owner is some(owner) { path.push(owner.text) }
+  if @has_level and @owner is not none { path.push("details") }
+  path + [@stem.text]
+}
+
+fn Flat.path(self) -> List<Text> {
+  name = if @owner is some(owner) { @style.name(owner, @stem) } else { copy @stem.text }
+  if @place is :top { [name] } else { [@place.name, name] }
+}
+
+// Adds the field with this path, unless it's there.
+fn add_path(edit fields: List<Field>, path: [Text], samples: [Str]) {
+  if not fields.any(field => field.name == path[0]) {
+    fields.push(if path.size == 1 { column(path[0], samples) } else { record(path[0], []) })
+  }
+
+  edit field = fields.first_where(each => each.name == path[0]) else panic("it's just been added")
+  if path.size > 1 { add_path(edit field.children, path[1..], samples) }
+}
+
+test "no field gets its bare name while one that spells out its group is free beside it" (
+  drawn_fields: Nesteds,
+  drawn_columns: Flats,
+  first: (Owner, Nested, Flat),
+  answers: List<(u8, u8, Bool)>,
+  cutoffs: (Score, Score),
+) {
+  // One field is sure to have both names, at either end of the columns.
+  (owner, own, spelled) = first
+  fields = drawn_fields + [Nested { ..own, owner }]
+  bare = Flat { ..spelled, owner: none, stem: own.stem }
+  ends: List<Flat> = each([bare, Flat { ..bare, owner }], [Flat { ..bare, owner }, bare])
+  flats = ends[..1] + drawn_columns + ends[1..]
+
+  samples: List<Str> = if answers.size % 3 == 1 { ["1001", "1002"] } else { [] }
+  var a = List<Field>(), b = List<Field>()
+  for field in fields {
+    add_path(edit a, field.path().map(name => copy name), samples)
+  }
+
+  for flat in flats { add_path(edit b, flat.path(), samples) }
+
+  is_mirrored = each(false, true)
+  options = each(Options {}, Options { threshold: cutoffs.0, margin: cutoffs.1 })
+  var matcher = if is_mirrored { Matcher(b, a, options) } else { Matcher(a, b, options) }
+  pair_of = fields.map(field => flats.map(flat => {
+    path = flat.path()
+    names: List<Str> = path.map(name => name[..])
+    if is_mirrored { matcher.pair(names, field.path()) } else { matcher.pair(field.path(), names) }
+  }))
+
+  for (field, flat, is_right) in answers.first_items(2) {
+    pair = pair_of[field % fields.size][flat % flats.size]
+    if is_right {
+      matcher.confirm(pair) catch _ {}
+    } else {
+      matcher.reject(pair) catch _ {}
+    }
+  }
+
+  matches = matcher.propose().matches
+  for row, field in fields {
+    for x, plain in flats {
+      for y, fuller in flats {
+        are_rivals = plain.owner is none
+          and field.owner is not none
+          and fuller.owner == field.owner
+          and plain.stem == field.stem
+          and fuller.stem == field.stem
+          and plain.place == fuller.place
+        if not are_rivals or matcher.is_rejected(pair_of[row][y]) { continue }
+
+        // Only a group's own name counts when it's run together with the field's.
+        if fuller.style is :run_together and field.has_level { continue }
+
+        wanted = turned(pair_of[row][y], is_mirrored).target
+        is_free = not matches.any(found => turned(found.pair, is_mirrored).target == wanted)
+        for found in matches.filter(found => found.status is not :confirmed) {
+          expect not (found.pair == pair_of[row][x] and is_free)
+          if found.pair != pair_of[row][y] { continue }
+          for rival in found.other_targets + found.other_sources {
+            expect rival.pair != pair_of[row][x] or rival.score < found.score - options.margin
+          }
+        }
+      }
+    }
+  }
 }

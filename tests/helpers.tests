@@ -1,4 +1,4 @@
-import colmatch { Field, Kind, Matcher, Unmatched }
+import colmatch { Field, Kind, Matcher, Pair, Unmatched }
 
 pub fn column(name: Str, samples: [Str] = [], kind: Kind = :text) -> Field {
   Field { name, kind, samples: samples.map(sample => copy sample) }
@@ -61,6 +61,10 @@ pub fn expect_clear(a: Str, b: Str, pairs: [(Str, Str)], confirmed: [Str] = []) 
 
   expect leaves(forward).sorted() == pairs.map(((x, y)) => "{x} > {y} (clear)").sorted()
   expect leaves(backward).sorted() == pairs.map(((x, y)) => "{y} > {x} (clear)").sorted()
+}
+
+pub fn turned(pair: Pair, is_mirrored: Bool) -> Pair {
+  if is_mirrored { Pair { source: pair.target, target: pair.source } } else { pair }
 }
 
 pub fn ids(unmatched: [Unmatched]) -> List<Int> { unmatched.map(each => Int(each.field)) }

@@ -1,7 +1,7 @@
 // Names that are alike but for their signs.
 
 import colmatch { Field, Matcher, Options, Pair, Score }
-import ./helpers { column, columns, leaves, mapping, record, wrapped }
+import ./helpers { column, columns, leaves, mapping, record, turned, wrapped }
 
 test "a rate isn't swapped with an amount" {
   matcher = Matcher(
@@ -162,10 +162,6 @@ test "no field gets other signs while an equal candidate with its own is free" (
       expect not (is_free and targets[pair.target].gives_way_to(other, sources[pair.source].sign))
     }
   }
-}
-
-fn turned(pair: Pair, is_mirrored: Bool) -> Pair {
-  if is_mirrored { Pair { source: pair.target, target: pair.source } } else { pair }
 }
 
 test "a convincing candidate with a field's own signs is its clear match" (
