@@ -7,6 +7,8 @@
 - **Which counts for more, a group or a sign?** The group, if it was confirmed or corresponds by name. `billing.total %` goes to `billing.total $`, and not to `shipping.total %`.
 - **Which groups correspond by their names?** Those with the same name, a synonym or a plural. Part of a name, as in `billing` and `billing_details`, is enough unless another group holds more of the fields. Names that partly disagree, as `billing_info` and `billing_details` do, only break a tie.
 - **Is a group that has no counterpart an extra level, or one that was moved and renamed?** It's taken for an extra level. So `order.item.id` goes to a free `order.id`, and not to `product.id`, until `item` is confirmed as `product`.
+- **What spells out a group?** All of the group's name, before or after the field's, or its synonym, plural or abbreviation. `order_id` doesn't spell out `order_item`, so nor does `billing_city` spell out `billing_address`, and those are left to the scores.
+- **Does the name of a group further out count?** Yes, so `customer.details.id` goes to `customer_id`. But a nearer group's name beats it, and it doesn't count where a field nearer to that group has the name: `order_id` means `order.id`, and not `order.item.id`.
 
 ## Rules that must always hold
 1. No field, of either schema, is mapped twice.
@@ -18,6 +20,7 @@
 7. Nothing unconvincing is proposed, and no convincing pair is passed over for worse ones.
 8. Where a field's candidates differ only in the group that they lie in, it goes under the group that I confirmed for its own, however deep they lie and in whatever order the fields come.
 9. A field never goes to a name with other signs while an otherwise equal candidate with its own signs is free.
+10. A field never goes to its bare name while an otherwise equal name that spells out its group stands free beside it, unless the two lie under a group that corresponds to its own.
 
 ## Other rules
 - Pairs are taken best first, so a plain match is never broken up to make two doubtful ones. Ties go to the better group, then to the same signs, then to groups whose names share a word, and then to the fields that come first.
@@ -29,9 +32,11 @@
 - Unlike kinds that weren't declared incompatible only lower a score. Text and unknown suit any plain value.
 - Relatives strengthen or weaken a likeness, but a pair with none of its own gains nothing from its parents or siblings. The order of siblings isn't evidence.
 - Candidates count as alike if they have the same name but for its signs, and kinds that suit the field equally. Where that name agrees with the field's, samples don't outweigh a group or a sign, unless they contradict the name.
-- A candidate that loses on a confirmed group or on its signs is held more than the margin below the winner, so the margin can change its score. One that loses on the names of its groups is only held below it, so the match may be ambiguous. Either is still a second choice.
+- A candidate that loses on a confirmed group, to a fuller name or on its signs is held more than the margin below the winner, so the margin can change its score. One that loses on the names of its groups is only held below it, so the match may be ambiguous. Either is still a second choice.
 - The nearest confirmed group counts first, and then groups that correspond by name, from the nearest outward. A candidate that's directly in the corresponding group beats a like one further down.
 - Two groups stop corresponding by name if I reject them, or confirm a field of one outside the other although that holds as good a name.
+- A fuller name counts as otherwise equal if its kind, its signs and its samples suit the field as well as the bare name's do, and any children have the same names. Here too, samples only count if they contradict the name.
+- A name that's run together with that of the field's own group, as `customerid` is, matches the field.
 - Signs are counted, so `C+` and `C++` differ, but where they stand in a name doesn't matter. Between candidates in different groups, a sign only helps one that already scores as well.
 - A blank name matches nothing by its wording, not even another blank one.
 - Samples that are blank, `null`, `n/a`, `nan` or `-` are ignored. Shared numbers of one or two characters aren't evidence.

@@ -4,6 +4,7 @@ import ./names
 import ./pairing { Pair }
 import ./schema { Schema }
 import ./scores { Grid }
+import ./spelling { Variants }
 import ./synonyms { Synonyms }
 import ./values
 import ./words
@@ -13,6 +14,9 @@ pub type Clues {
   pub readonly target: Schema,
   pub readonly names: Grid,
   pub readonly values: values.Comparison,
+  // For each group, the fields of the other schema that differ by spelling it out.
+  pub readonly source_variants: List<List<Variants>>,
+  pub readonly target_variants: List<List<Variants>>,
   source_signs: List<Text>,
   target_signs: List<Text>,
 }
@@ -21,6 +25,8 @@ pub fn Clues.new(take source: Schema, take target: Schema, synonyms: Synonyms) -
   Clues {
     names: names.compare(source, target, synonyms),
     values: values.compare(source, target),
+    source_variants: spelling.variants(source, target, synonyms),
+    target_variants: spelling.variants(target, source, synonyms),
     source_signs: source.fields.map(field => words.signs(field.name)),
     target_signs: target.fields.map(field => words.signs(field.name)),
     source,

@@ -5,6 +5,7 @@ import ./clues { Clues }
 import ./decisions { Decisions }
 import ./names
 import ./pairing { Pair }
+import ./preferences { Preference }
 import ./schema { FieldId }
 import ./scores { Grid, Score, full }
 import ./sides { Side }
@@ -75,6 +76,16 @@ pub fn Counterparts.new(
   }
 
   found
+}
+
+// Where a group goes to a fuller name, its fields have to go there too.
+pub fn Counterparts.follow(edit self, preference: Preference) {
+  Preference { field, fuller, barer, .. } = preference
+  least =
+    fuller.map(group => @likeness.at(field, group)).filter(score => score > 0).min() else return
+  for group in barer {
+    @likeness.put(field, group, min(@likeness.at(field, group), least - 1))
+  }
 }
 
 // Returns the pairs of groups whose names the user has overruled, by confirming that a field of one

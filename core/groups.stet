@@ -4,6 +4,7 @@ import ./clues { Clues }
 import ./counterparts { Counterparts, same_name }
 import ./decisions { Decisions }
 import ./pairing { Pair }
+import ./preferences { Preference }
 import ./schema { FieldId }
 import ./scores { Grid, Score }
 import ./sides { Side }
@@ -20,6 +21,7 @@ pub type Groups {
   // For each of this side's groups, its highest likeness to an ancestor of each of the other's
   // fields.
   above: Grid,
+  pub readonly preferences: List<Preference>,
 }
 
 pub fn Groups.new(side: Side, clues: Clues, decisions: Decisions, overruled: Set<Pair>) -> Groups {
@@ -31,17 +33,32 @@ pub fn Groups.new(side: Side, clues: Clues, decisions: Decisions, overruled: Set
     if field.parent is some(parent) { homes[id] = partners[parent] else homes[parent] }
   }
 
-  found = Counterparts(side, clues, decisions, overruled)
+  var found = Counterparts(side, clues, decisions, overruled)
   var above = Grid(own.fields.size, other.fields.size)
-  for group, has_any in found.has_any {
-    if not has_any { continue }
-    for id, field in other.fields {
-      parent = field.parent else continue
-      above.put(group, id, max(found.likeness.at(group, parent), above.at(group, parent)))
+  var preferred = List<Preference>()
+  for field in 0..own.fields.size {
+    // A field comes after its groups, so their rows are finished.
+    for preference in preferences.of_field(side, field, clues, decisions, above) {
+      found.follow(preference)
+      preferred.push(preference)
+    }
+
+    if not found.has_any[field] { continue }
+    for id, node in other.fields {
+      parent = node.parent else continue
+      above.put(field, id, max(found.likeness.at(field, parent), above.at(field, parent)))
     }
   }
 
-  Groups { side, clues, spans: Spans(other), counterparts: found, homes, above }
+  Groups {
+    side,
+    clues,
+    spans: Spans(other),
+    counterparts: found,
+    homes,
+    above,
+    preferences: preferred,
+  }
 }
 
 // Whether a candidate lies under the group that was confirmed for a field's own.

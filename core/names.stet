@@ -11,11 +11,17 @@ const reworded: Score = 900
 // Names agree if they score this much, as they do if half the words of one are all of the other's.
 pub const agreeing: Score = 450
 
+// A field is like-named if it has more than half of the name, as an abbreviation does.
+pub const like: Score = 600
+
 type WordId = Size
 
 type Name {
   // The words run together, which makes "firstname" the same name as "first_name".
   letters: Text,
+
+  // The same, after those of the field's group, as in "customerid".
+  with_group: Text,
 
   // The words, after synonyms have been replaced.
   words: List<WordId>,
@@ -28,7 +34,9 @@ fn Wording.new(schema: Schema, synonyms: Synonyms) -> Wording {
   var names = List<Name>(), ids = Map<Text, WordId>()
   for field in schema.fields {
     parts = words.split(field.name)
-    var name = Name { letters: parts.join(""), words: [] }
+    letters = parts.join("")
+    group = if field.parent is some(parent) { names[parent].letters } else { "" }
+    var name = Name { letters, with_group: group + letters, words: [] }
     for word in synonyms.rewrite(parts) { name.words.push(ids.get_or_insert(word, ids.size)) }
     names.push(name)
   }
@@ -108,7 +116,9 @@ fn compare_with(source: Schema, target: Schema, synonyms: Synonyms) -> Grid {
   Grid.filled_by(source.fields.size, target.fields.size, (source_id, target_id) => {
     a = source_wording.names[source_id]
     b = target_wording.names[target_id]
-    if a.letters == b.letters and not a.letters.is_empty() { return full }
+    if a.letters.is_empty() or b.letters.is_empty() { return 0 }
+    if a.letters == b.letters { return full }
+    if a.letters == b.with_group or a.with_group == b.letters { return reworded }
     shared = shared_wording(in_target.coverage(target_id, a), in_source.coverage(source_id, b))
     scaled(shared, reworded)
   })

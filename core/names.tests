@@ -48,6 +48,11 @@ test "a flat name matches the nested field that its words lead to" {
   expect grid.at(0, nested.find(["order", "billing", "zip"])) == 0
 }
 
+test "a name may be run together with its group's" {
+  nested = Schema([Field { name: "customer", children: [Field { name: "id" }] }])
+  expect compare(Schema([Field { name: "CUSTOMERID" }]), nested, Synonyms([])).at(0, 1) == 900
+}
+
 test "names score the same from either side" (a: List<Field>, b: List<Field>) {
   forward = compare(Schema(a), Schema(b), Synonyms([]))
   backward = compare(Schema(b), Schema(a), Synonyms([]))

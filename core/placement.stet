@@ -9,6 +9,7 @@ import ./counterparts
 import ./decisions { Decisions }
 import ./groups { Groups }
 import ./pairing { Pair }
+import ./preferences { Preference }
 import ./schema { FieldId }
 import ./scores { Grid, Score }
 import ./twins { Contest }
@@ -18,6 +19,7 @@ pub type Placement {
   // Has a 1 for each pair that's outranked.
   outranked: Grid,
   pub readonly contests: List<Contest>,
+  pub readonly preferences: List<Preference>,
   // For a group and an extra level inside its counterpart, how well the two groups correspond.
   pub readonly bridges: Grid,
 }
@@ -64,6 +66,7 @@ pub fn Placement.new(clues: Clues, decisions: Decisions) -> Placement {
     bridges: bridges_between(clues, sources, targets),
     ranks,
     contests,
+    preferences: sources.preferences + targets.preferences,
   }
 }
 

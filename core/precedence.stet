@@ -1,6 +1,6 @@
-// Holds a pair below the twins that take precedence over it, first by their groups and then by
-// their signs. A pair with no such twin keeps its score, so neither a confirmed group nor a sign
-// can stop a match that has no better rival.
+// Holds a pair below the rivals that take precedence over it: a fuller name beside it, or a twin
+// with a better group or signs. A pair with no such rival keeps its score, so none of these can
+// stop a match that has no better one.
 
 import ./clues { Clues }
 import ./evidence { Evidence }
@@ -13,40 +13,46 @@ import ./scores { Grid, Score, full }
 import ./sides { Side }
 import ./twins { Contest }
 
-// Returns the flood's scores, with each pair below those twins, or at 0. It's lowered no further
+// Returns the flood's scores, with each pair below those rivals, or at 0. It's lowered no further
 // than it has to be, so it can still be a field's second choice.
 pub fn hold_back(clues: Clues, flood: Flood, threshold: Score, margin: Score) -> Grid {
-  contests = flood.placement.contests
-  if contests.is_empty() { return flood.scores }
   var holding = Holding { clues, flood, threshold, margin, scores: flood.scores }
+  holding.by_fuller_names()
 
-  // The higher ranks go first, since the lower ones have to stay below where those end up.
-  for rank in reverse 0..=top_rank {
-    for_targets = holding.bids(:source, rank)
-    for_sources = holding.bids(:target, rank)
-    for contest in contests {
-      holding.by_groups(
-        contest,
-        rank,
-        if contest.side is :source { for_targets } else { for_sources },
-      )
-    }
-
-    for contest in contests { holding.by_signs(contest, rank) }
+  // Each rule can lower a pair that the other holds something below. Scores only fall, so this
+  // ends.
+  loop {
+    holding.by_twins()
+    before = copy holding.scores
+    holding.by_fuller_names()
+    if holding.scores == before { return before }
   }
-
-  holding.scores
 }
 
 // Returns which of two pairs goes first if their scores are equal, as they may be at 0. That's by
-// rank, then by signs, and then by a hint in the names of their groups.
+// rank, then by signs, and then by a hint in the names of their groups. A fuller name goes before
+// the bare one in any case.
 pub fn tie_breaks(clues: Clues, flood: Flood) -> Grid {
   ranks = flood.placement.ranks
   hints = hints_in(clues)
-  Grid.filled_by(ranks.rows, ranks.columns, (source, target) => {
+  var order = Grid.filled_by(ranks.rows, ranks.columns, (source, target) => {
     signs = if clues.has_same_signs(Pair { source, target }) { 50 } else { 0 }
     100 * ranks.at(source, target) + signs + 50 * hints.at(source, target) / names.agreeing
   })
+
+  for preference in flood.placement.preferences {
+    last = preference.pairs(preference.barer).map(pair => order.at(pair.source, pair.target)).max()
+      else continue
+    for pair in preference.pairs(preference.fuller) {
+      order.put(
+        pair.source,
+        pair.target,
+        max(order.at(pair.source, pair.target), min(last + 1, full)),
+      )
+    }
+  }
+
+  order
 }
 
 // For each pair, the best likeness of name among its groups that falls short of agreeing, as that
@@ -72,7 +78,7 @@ type Holding { clues: read Clues, flood: read Flood, threshold: Score, margin: S
 
 // For each field of the other side, the highest score of a pair above this rank in which it's the
 // one best candidate. No pair that scores less can get that field.
-fn Holding.bids(self, side: Side, rank: Score) -> List<Score> {
+fn Holding.bids(self, side: Side, rank: Int = -1) -> List<Score> {
   var bids = List<Score>.filled(side.other().schema(@clues).fields.size, 0)
   for field in 0..side.schema(@clues).fields.size {
     var best = Best {}
@@ -83,6 +89,41 @@ fn Holding.bids(self, side: Side, rank: Score) -> List<Score> {
   }
 
   bids
+}
+
+// A fuller name that's sure to go to another field holds nothing back.
+fn Holding.by_fuller_names(edit self) {
+  if @flood.placement.preferences.is_empty() { return }
+  for side in Side.all {
+    bids = @bids(side)
+    for preference in @flood.placement.preferences {
+      if preference.side != side { continue }
+      var ceiling: Int = full
+      for fuller in preference.fuller {
+        score = @score(side.pair(preference.field, fuller))
+        is_taken = bids[fuller] > score and bids[fuller] >= @threshold
+        if not is_taken { ceiling = min(ceiling, score - @margin - 1) }
+      }
+
+      for pair in preference.pairs(preference.barer) { @hold(pair, ceiling) }
+    }
+  }
+}
+
+fn Holding.by_twins(edit self) {
+  contests = @flood.placement.contests
+  if contests.is_empty() { return }
+
+  // The higher ranks go first, since the lower ones have to stay below where those end up.
+  for rank in reverse 0..=top_rank {
+    for_targets = @bids(:source, rank)
+    for_sources = @bids(:target, rank)
+    for contest in contests {
+      @by_groups(contest, rank, if contest.side is :source { for_targets } else { for_sources })
+    }
+
+    for contest in contests { @by_signs(contest, rank) }
+  }
 }
 
 // A twin that's sure to go to another field holds nothing back.

@@ -4,6 +4,7 @@ import ./clues { Clues }
 import ./pairing { Pair, Pairing }
 import ./schema { FieldId, Schema }
 import ./scores { Score }
+import ./spelling { Variants }
 
 pub type Side = source | target
 
@@ -13,6 +14,10 @@ pub fn Side.other(self) -> Side {
 
 pub fn Side.schema(self, clues: Clues) -> read Schema {
   if self is :source { clues.source } else { clues.target }
+}
+
+pub fn Side.variants(self, clues: Clues) -> [List<Variants>] {
+  if self is :source { clues.source_variants } else { clues.target_variants }
 }
 
 // The pair of a field on this side and one on the other.

@@ -45,6 +45,14 @@ pub fn contests(clues: Clues, decisions: Decisions) -> List<Contest> {
 // Returns the sets of fields that have the same name but for its signs, and whose descendants do
 // too. A set that's all in one group and has the same signs is left out, as nothing can split it.
 fn namesakes_in(schema: Schema) -> List<List<FieldId>> {
+  var sets = List.filled(schema.fields.size, List<FieldId>())
+  for id, number in outlines(schema) { sets[number].push(id) }
+  traits = schema.fields.map(field => (field.parent, words.signs(field.name)))
+  sets.filter(set => set.any(id => traits[id] != traits[set[0]]))
+}
+
+// Numbers the fields, so that namesakes have the same number.
+pub fn outlines(schema: Schema) -> List<Size> {
   var numbers = Map<(Text, List<Size>), Size>()
   var number_of = List<Size>.filled(schema.fields.size, 0)
   for id, field in reverse schema.fields {
@@ -52,18 +60,15 @@ fn namesakes_in(schema: Schema) -> List<List<FieldId>> {
     number_of[id] = numbers.get_or_insert(outline, numbers.size)
   }
 
-  var sets = List.filled(numbers.size, List<FieldId>())
-  for id, number in number_of { sets[number].push(id) }
-  traits = schema.fields.map(field => (field.parent, words.signs(field.name)))
-  sets.filter(set => set.any(id => traits[id] != traits[set[0]]))
+  number_of
 }
 
 // What a candidate has going for it by itself. Namesakes are twins if they have the same.
-type Appeal { names_agree: Bool, kinds_suit: Bool, values: Score }
+pub data Appeal { names_agree: Bool, kinds_suit: Bool, values: Score }
 
 // Where the names agree, samples only matter if they contradict them. A billing city can well have
 // the same sample as a shipping city.
-fn Appeal.new(clues: Clues, pair: Pair, has_letters: Bool) -> Appeal {
+pub fn Appeal.new(clues: Clues, pair: Pair, has_letters: Bool) -> Appeal {
   values = clues.values.at(pair.source, pair.target) else unknown_content
 
   // Names such as "#" and "%" differ only by their signs, so the same good samples make them twins.

@@ -69,6 +69,9 @@ fn class_after(chars: [Char], at: Size) -> CharClass {
   if next == 's' and ends_word { :separator } else { class_of(next) }
 }
 
+// Words that score less than this aren't the same word, even in short.
+pub const contracted: Score = 700
+
 pub fn likeness(a: [Char], b: [Char]) -> Score {
   if a.size <= b.size { likeness_by_size(a, b) } else { likeness_by_size(b, a) }
 }
@@ -80,7 +83,7 @@ fn likeness_by_size(short: [Char], long: [Char]) -> Score {
   if short.size < 2 or short[0] != long[0] or unicode.is_digit(short[0]) { return 0 }
   if is_plural(short, long) { return 950 }
   if short.size >= 3 and long[..short.size] == short { return 800 }
-  if short.size >= 3 and is_contraction(short, long) { return 700 }
+  if short.size >= 3 and is_contraction(short, long) { return contracted }
 
   // This may be a slip of the finger, or another word altogether, as "county" is to "country".
   if short.size >= 5 and is_one_edit_apart(short, long) { 600 } else { 0 }

@@ -46,6 +46,44 @@ test "the bare name is matched once the fuller one is rejected" {
   expect mapping(matcher).has("customer.id > id")
 }
 
+test "a name means the nearest group that it can" {
+  expect mapping(Matcher(schema(`order{id, customer{id}}`), schema("id, order_id, customer_id")))
+    == ["order.id > order_id", "order.customer.id > customer_id"]
+
+  expect mapping(Matcher(schema(`order{id, item{id, quantity}}`), schema("order_id, id, quantity")))
+    == ["order.id > order_id", "order.item.id > id", "order.item.quantity > quantity"]
+}
+
+test "a fuller name that another field is sure to take holds nothing back" {
+  matcher = Matcher(schema(`customer_id, customer{id, age}`), schema("id, customer_id"))
+  expect mapping(matcher) == ["customer_id > customer_id", "customer.id > id"]
+  expect matcher.propose().matches.all(found => found.evidence.ceiling is none)
+}
+
+test "a name that only looks like the group's, or holds something else, isn't preferred" {
+  other = each(
+    column("county_code", ["NO"]),
+    column("country_dial_code", ["NO"]),
+    column("country_code", ["ann@example.com"]),
+    column("country_code %", ["NO"]),
+    column("country_code", ["NO"], :list),
+  )
+
+  code = column("code", ["NO"])
+  expect mapping(Matcher([record("country", [code])], [other, code])).has("country.code > code")
+}
+
+test "a group takes its fields along to its fuller name" {
+  expect_clear(
+    `customer{address{street, city}}`,
+    `address{street, city}, customer_address{street, city}`,
+    [
+      ("customer.address.street", "customer_address.street"),
+      ("customer.address.city", "customer_address.city"),
+    ],
+  )
+}
+
 // The rest draws whole families of such schemas.
 
 // A group's name, and other ways to write it.
@@ -151,6 +189,9 @@ test "no field gets its bare name while one that spells out its group is free be
 
   matches = matcher.propose().matches
   for row, field in fields {
+    // The owner's name means the field that's directly in it, if there's one.
+    if field.has_level and fields.has(Nested { ..field, has_level: false }) { continue }
+
     for x, plain in flats {
       for y, fuller in flats {
         are_rivals = plain.owner is none
@@ -169,8 +210,11 @@ test "no field gets its bare name while one that spells out its group is free be
         for found in matches.filter(found => found.status is not :confirmed) {
           expect not (found.pair == pair_of[row][x] and is_free)
           if found.pair != pair_of[row][y] { continue }
+
+          // Nothing scores less than 0, however wide the margin is.
+          most = max(found.score - options.margin - 1, 0)
           for rival in found.other_targets + found.other_sources {
-            expect rival.pair != pair_of[row][x] or rival.score < found.score - options.margin
+            expect rival.pair != pair_of[row][x] or rival.score <= most
           }
         }
       }
