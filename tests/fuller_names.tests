@@ -7,7 +7,7 @@ const nested = `date, customer{id, name}`
 const table_row = "id, date, customer_id, customer_name"
 
 test "the customer's id isn't imported as the row's own" {
-  pairs: List<(Str, Str)> = [
+  pairs: List<(Text, Text)> = [
     ("date", "date"),
     ("customer.id", "customer_id"),
     ("customer.name", "customer_name"),

@@ -52,7 +52,7 @@ pub fn leaves(matcher: Matcher) -> List<Text> {
 
 // Expects just these clear matches of plain fields, from either side, after confirming these
 // top-level groups as their namesakes.
-pub fn expect_clear(a: Str, b: Str, pairs: [(Str, Str)], confirmed: [Str] = []) {
+pub fn expect_clear(a: Str, b: Str, pairs: [(Text, Text)], confirmed: [Str] = []) {
   var forward = Matcher(schema(a), schema(b)), backward = Matcher(schema(b), schema(a))
   for group in confirmed {
     forward.confirm(forward.pair([group], [group]))
