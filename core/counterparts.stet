@@ -1,5 +1,5 @@
-// Says which groups of the two schemas correspond, because they were confirmed or by their names. A
-// group is a field with children.
+// Says which groups of the two schemas correspond, because they were confirmed, by their names or
+// because one has moved. A group is a field with children.
 
 import ./clues { Clues }
 import ./decisions { Decisions }
@@ -20,6 +20,10 @@ pub data Counterparts {
   likeness: Grid,
   // Whether each of that side's fields corresponds to any group.
   has_any: List<Bool>,
+  // Whether each is a group that has no counterpart, and wasn't confirmed as a plain field either.
+  is_lone: List<Bool>,
+  // For each group, its counterparts, or else those of its nearest ancestor that has any.
+  leads: List<List<FieldId>>,
   // The pairs of groups whose names agree, but whose fields belong elsewhere.
   strays: List<Pair> = [],
 }
@@ -29,6 +33,7 @@ pub fn Counterparts.new(
   clues: Clues,
   decisions: Decisions,
   overruled: Set<Pair>,
+  moved: Set<Pair> = Set(),
 ) -> Counterparts {
   own = side.schema(clues)
   other = side.other().schema(clues)
@@ -37,13 +42,13 @@ pub fn Counterparts.new(
   var found = Counterparts {
     likeness: Grid(own.fields.size, other.fields.size),
     has_any: List.filled(own.fields.size, false),
+    is_lone: List.filled(own.fields.size, false),
+    leads: List.filled(own.fields.size, List<FieldId>()),
   }
 
-  // For each group, its counterparts, or else those of its nearest ancestor that has any.
-  var leads = List.filled(own.fields.size, List<FieldId>())
   for group, field in own.fields {
     if field.children.is_empty() { continue }
-    outer = if field.parent is some(parent) { leads[parent] } else { [] }
+    outer = if field.parent is some(parent) { found.leads[parent] } else { [] }
     search = Search { spans, held: held[group], outer }
 
     var counterparts = List<FieldId>()
@@ -52,7 +57,7 @@ pub fn Counterparts.new(
       if node.children.is_empty() or decisions.rejected.has(pair) { continue }
 
       var likeness = full
-      if not decisions.confirmed.has(pair) {
+      if not decisions.confirmed.has(pair) and not moved.has(pair) {
         name = clues.names.at(pair.source, pair.target)
         if name < names.agreeing or not decisions.confirmed.has_room_for(pair) { continue }
         if overruled.has(pair) { continue }
@@ -72,7 +77,9 @@ pub fn Counterparts.new(
     }
 
     found.has_any[group] = not counterparts.is_empty()
-    leads[group] = if counterparts.is_empty() { outer } else { counterparts }
+    found.is_lone[group] =
+      counterparts.is_empty() and side.partners(decisions.confirmed)[group] is none
+    found.leads[group] = if counterparts.is_empty() { outer } else { counterparts }
   }
 
   found
@@ -86,6 +93,29 @@ pub fn Counterparts.follow(edit self, preference: Preference) {
   for group in barer {
     @likeness.put(field, group, min(@likeness.at(field, group), least - 1))
   }
+}
+
+// An extra level is a group with no counterpart, inside one that has one. Returns how well each of
+// this side's groups corresponds to the group around each of the other's extra levels.
+pub fn Counterparts.bridges(self, side: Side, clues: Clues, opposite: Counterparts) -> Grid {
+  Counterparts { likeness, has_any, .. } = self
+  other = side.other().schema(clues)
+  var bridges = Grid(likeness.rows, likeness.columns)
+  for group, field in side.schema(clues).fields {
+    if field.children.is_empty() { continue }
+    for level, node in other.fields {
+      around = node.parent else continue
+      if opposite.has_any[level] or likeness.at(group, level) > 0 { continue }
+      if has_any[group] {
+        bridges.put(group, level, max(likeness.at(group, around), bridges.at(group, around)))
+      } else if field.parent is some(parent) {
+        // Two extra levels may be unrelated groups, so they get half as much.
+        bridges.put(group, level, bridges.at(parent, level) / if has_any[parent] { 2 } else { 1 })
+      }
+    }
+  }
+
+  bridges
 }
 
 // Returns the pairs of groups whose names the user has overruled, by confirming that a field of one

@@ -8,32 +8,30 @@ import ./preferences { Preference }
 import ./schema { FieldId }
 import ./scores { Grid, Score }
 import ./sides { Side }
-import ./spans { Spans }
 
 // The other schema's groups, as the fields of one side see them.
 pub type Groups {
   side: Side,
   clues: read Clues,
-  spans: Spans,
   pub readonly counterparts: Counterparts,
-  // For each field, the partner of its nearest confirmed ancestor.
-  homes: List<FieldId?>,
+  // For each field, the ancestor whose counterparts are its home, if it has one.
+  anchors: List<FieldId?>,
   // For each of this side's groups, its highest likeness to an ancestor of each of the other's
   // fields.
   above: Grid,
   pub readonly preferences: List<Preference>,
 }
 
-pub fn Groups.new(side: Side, clues: Clues, decisions: Decisions, overruled: Set<Pair>) -> Groups {
+pub fn Groups.new(
+  side: Side,
+  clues: Clues,
+  decisions: Decisions,
+  counterparts: Counterparts,
+  moved: Set<Pair>,
+) -> Groups {
   own = side.schema(clues)
   other = side.other().schema(clues)
-  partners = side.partners(decisions.confirmed)
-  var homes = List<FieldId?>.filled(own.fields.size, none)
-  for id, field in own.fields {
-    if field.parent is some(parent) { homes[id] = partners[parent] else homes[parent] }
-  }
-
-  var found = Counterparts(side, clues, decisions, overruled)
+  var found = counterparts
   var above = Grid(own.fields.size, other.fields.size)
   var preferred = List<Preference>()
   for field in 0..own.fields.size {
@@ -53,20 +51,42 @@ pub fn Groups.new(side: Side, clues: Clues, decisions: Decisions, overruled: Set
   Groups {
     side,
     clues,
-    spans: Spans(other),
     counterparts: found,
-    homes,
+    anchors: anchors(side, clues, decisions, found, moved),
     above,
     preferences: preferred,
   }
 }
 
-// Whether a candidate lies under the group that was confirmed for a field's own.
-pub fn Groups.is_home(self, field: FieldId, candidate: FieldId) -> Bool {
-  @homes[field] is some(home) and @spans.covers(home, candidate)
+// A field's anchor is its nearest ancestor that was confirmed or has moved. A move doesn't take
+// along a subgroup that has a counterpart of its own.
+fn anchors(
+  side: Side,
+  clues: Clues,
+  decisions: Decisions,
+  found: Counterparts,
+  moved: Set<Pair>,
+) -> List<FieldId?> {
+  partners = side.partners(decisions.confirmed)
+  movers = Set.of(moved.map(pair => side.field(pair)))
+  var anchors = List<FieldId?>.filled(partners.size, none)
+  for id, field in side.schema(clues).fields {
+    parent = field.parent else continue
+    is_anchor = partners[parent] is not none
+      or movers.has(parent)
+      or found.has_any[parent] and anchors[parent] is some(outer) and partners[outer] is none
+    anchors[id] = if is_anchor { parent } else { anchors[parent] }
+  }
+
+  anchors
 }
 
-// Returns the twins whose groups suit a field less well than another's do. A confirmation counts
+// Whether a candidate lies under the group that a field's own was confirmed as, or has moved to.
+pub fn Groups.is_home(self, field: FieldId, candidate: FieldId) -> Bool {
+  @anchors[field] is some(anchor) and @above.at(anchor, candidate) > 0
+}
+
+// Returns the twins whose groups suit a field less well than another's do. Its home counts
 // first, and then the field's own groups do, from the nearest outward.
 pub fn Groups.misplaced(self, field: FieldId, twins: [FieldId]) -> List<FieldId> {
   var sieve = Sieve { kept: twins, dropped: [] }
@@ -93,29 +113,6 @@ pub fn Groups.misplaced(self, field: FieldId, twins: [FieldId]) -> List<FieldId>
   }
 
   sieve.dropped
-}
-
-// An extra level is a group with no counterpart, inside one that has one. Returns how well each of
-// this side's groups corresponds to the group around each of the other's extra levels.
-pub fn Groups.bridges(self, opposite: Groups) -> Grid {
-  Counterparts { likeness, has_any, .. } = @counterparts
-  other = @side.other().schema(@clues)
-  var bridges = Grid(likeness.rows, likeness.columns)
-  for group, field in @side.schema(@clues).fields {
-    if field.children.is_empty() { continue }
-    for level, node in other.fields {
-      around = node.parent else continue
-      if opposite.counterparts.has_any[level] or likeness.at(group, level) > 0 { continue }
-      if has_any[group] {
-        bridges.put(group, level, max(likeness.at(group, around), bridges.at(group, around)))
-      } else if field.parent is some(parent) {
-        // Two extra levels may be unrelated groups, so they get half as much.
-        bridges.put(group, level, bridges.at(parent, level) / if has_any[parent] { 2 } else { 1 })
-      }
-    }
-  }
-
-  bridges
 }
 
 type Sieve { kept: List<FieldId>, dropped: List<FieldId> }

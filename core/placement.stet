@@ -4,10 +4,12 @@
 // or a sibling can outweigh it. So pairs are ranked by their groups, before and apart from any
 // score, and precedence.stet holds one that's outranked by a twin below it.
 
+import ./bids
 import ./clues { Clues }
-import ./counterparts
+import ./counterparts { Counterparts }
 import ./decisions { Decisions }
 import ./groups { Groups }
+import ./moves { Move, Moves }
 import ./pairing { Pair }
 import ./preferences { Preference }
 import ./schema { FieldId }
@@ -20,14 +22,17 @@ pub type Placement {
   outranked: Grid,
   pub readonly contests: List<Contest>,
   pub readonly preferences: List<Preference>,
+  pub readonly moves: List<Move>,
+  // Has a 1 for each pair in the rival of a move.
+  close: Grid,
   // For a group and an extra level inside its counterpart, how well the two groups correspond.
   pub readonly bridges: Grid,
 }
 
-// Staying in the confirmed groups counts for most. A pair has one rank, whichever of its fields is
-// asked, so pairs can't outrank each other in a circle.
+// Staying in the confirmed or moved groups counts for most. A pair has one rank, whichever of its
+// fields is asked, so pairs can't outrank each other in a circle.
 table rank_of(source_is_home: Bool, target_is_home: Bool, is_misplaced: Bool) -> Score {
-  true  | true  | false => top_rank
+  true  | true  | false => 5
   true  | true  | true  => 4
   false | false | false => 1
   false | false | true  => 0
@@ -35,17 +40,36 @@ table rank_of(source_is_home: Bool, target_is_home: Bool, is_misplaced: Bool) ->
   _     | _     | true  => 2
 }
 
-pub const top_rank = 5
+// The pairs of a move come above all those.
+const moved_rank = 7
 
-// How many of a pair's two fields stay in the group that was confirmed for theirs.
+pub fn Placement.top_rank(self) -> Score {
+  if @moves.is_empty() { 5 } else { moved_rank }
+}
+
+// How many of a pair's two fields stay in their home, or 3 for the pairs of a move.
 pub fn homes_kept(rank: Score) -> Int { rank / 2 }
 
-fn is_well_placed(rank: Score) -> Bool { rank is 1 | 3 | 5 }
+fn is_well_placed(rank: Score) -> Bool { rank % 2 == 1 }
 
 pub fn Placement.new(clues: Clues, decisions: Decisions) -> Placement {
   overruled = counterparts.overruled(clues, decisions)
-  sources = Groups(:source, clues, decisions, overruled)
-  targets = Groups(:target, clues, decisions, overruled)
+  var forward = Counterparts(:source, clues, decisions, overruled)
+  var backward = Counterparts(:target, clues, decisions, overruled)
+
+  // These ignore moves, so a field that has no room in its group's new place can still stay behind.
+  bridges = bridges_between(clues, forward, backward)
+
+  Moves { chosen, rivals } =
+    moves.choose(bids.find(clues, decisions, forward, backward), clues, decisions)
+  moved = Set.of(chosen.map(move => move.groups))
+  if not moved.is_empty() {
+    forward = Counterparts(:source, clues, decisions, overruled, moved)
+    backward = Counterparts(:target, clues, decisions, overruled, moved)
+  }
+
+  sources = Groups(:source, clues, decisions, forward, moved)
+  targets = Groups(:target, clues, decisions, backward, moved)
   var ranks = Grid.filled_by(clues.names.rows, clues.names.columns, (source, target) => {
     rank_of(sources.is_home(source, target), targets.is_home(target, source), false)
   })
@@ -60,14 +84,46 @@ pub fn Placement.new(clues: Clues, decisions: Decisions) -> Placement {
     }
   }
 
+  for pair in chosen.flat_map(move => move.pairs()) {
+    ranks.put(pair.source, pair.target, moved_rank)
+  }
+
   strays = sources.counterparts.strays + targets.counterparts.strays
+  var outranked = outranked_pairs(ranks, contests, strays)
+
+  // The flooding takes a move and its rivals for equals, so the scores say how close they are.
+  close = pairs_within(rivals, clues)
+  if not rivals.is_empty() {
+    outranked = Grid.filled_by(ranks.rows, ranks.columns, (source, target) => {
+      if close.at(source, target) == 1 { 0 } else { outranked.at(source, target) }
+    })
+  }
+
   Placement {
-    outranked: outranked_pairs(ranks, contests, strays),
-    bridges: bridges_between(clues, sources, targets),
+    outranked,
+    bridges,
+    moves: chosen,
+    close,
     ranks,
     contests,
     preferences: sources.preferences + targets.preferences,
   }
+}
+
+// Has a 1 for each of these pairs of groups, and for the pairs of the fields under them.
+fn pairs_within(groups: [Pair], clues: Clues) -> Grid {
+  var within = Grid(clues.names.rows, clues.names.columns)
+  if groups.is_empty() { return within }
+  for pair in groups { within.put(pair.source, pair.target, 1) }
+  for source, a in clues.source.fields {
+    for target, b in clues.target.fields {
+      is_within = a.parent is some(x) and within.at(x, target) == 1
+        or b.parent is some(y) and within.at(source, y) == 1
+      if is_within { within.put(source, target, 1) }
+    }
+  }
+
+  within
 }
 
 fn outranked_pairs(ranks: Grid, contests: [Contest], strays: [Pair]) -> Grid {
@@ -87,9 +143,9 @@ fn outranked_pairs(ranks: Grid, contests: [Contest], strays: [Pair]) -> Grid {
 }
 
 // Takes the better of what each side finds.
-fn bridges_between(clues: Clues, sources: Groups, targets: Groups) -> Grid {
-  var bridges = sources.bridges(targets)
-  backward = targets.bridges(sources)
+fn bridges_between(clues: Clues, sources: Counterparts, targets: Counterparts) -> Grid {
+  var bridges = sources.bridges(:source, clues, targets)
+  backward = targets.bridges(:target, clues, sources)
   for target, field in clues.target.fields {
     if field.children.is_empty() { continue }
     for source in 0..bridges.rows {
@@ -105,3 +161,6 @@ fn bridges_between(clues: Clues, sources: Groups, targets: Groups) -> Grid {
 pub fn Placement.is_outranked(self, source: FieldId, target: FieldId) -> Bool {
   @outranked.at(source, target) == 1
 }
+
+// Whether a pair lies in two groups that a move was only just chosen over.
+pub fn Placement.is_close(self, pair: Pair) -> Bool { @close.at(pair.source, pair.target) == 1 }

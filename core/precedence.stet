@@ -1,13 +1,13 @@
-// Holds a pair below the rivals that take precedence over it: a fuller name beside it, or a twin
-// with a better group or signs. A pair with no such rival keeps its score, so none of these can
-// stop a match that has no better one.
+// Holds a pair below the rivals that take precedence over it: a fuller name beside it, a field in
+// the place that its group has moved to, or a twin with a better group or signs. A pair with no
+// such rival keeps its score, so none of these can stop a match that has no better one.
 
 import ./clues { Clues }
 import ./evidence { Evidence }
 import ./flooding { Best, Flood }
 import ./names
 import ./pairing { Pair }
-import ./placement { homes_kept, top_rank }
+import ./placement { homes_kept }
 import ./schema { FieldId }
 import ./scores { Grid, Score, full }
 import ./sides { Side }
@@ -19,11 +19,12 @@ pub fn hold_back(clues: Clues, flood: Flood, threshold: Score, margin: Score) ->
   var holding = Holding { clues, flood, threshold, margin, scores: flood.scores }
   holding.by_fuller_names()
 
-  // Each rule can lower a pair that the other holds something below. Scores only fall, so this
+  // Each rule can lower a pair that another holds something below. Scores only fall, so this
   // ends.
   loop {
     holding.by_twins()
     before = copy holding.scores
+    holding.by_moves()
     holding.by_fuller_names()
     if holding.scores == before { return before }
   }
@@ -110,12 +111,42 @@ fn Holding.by_fuller_names(edit self) {
   }
 }
 
+// A moved group and its fields go to the new place, even if their rivals elsewhere aren't twins.
+fn Holding.by_moves(edit self) {
+  for move in @flood.placement.moves {
+    @hold_rivals(move.groups, none)
+
+    // Where a field has several pairs in the new place, only the one that it'll get counts.
+    var sources = Set<FieldId>(), targets = Set<FieldId>()
+    for pair in move.fields.sorted_by(each => -@score(each)) {
+      if sources.has(pair.source) or targets.has(pair.target) { continue }
+      sources.add(pair.source)
+      targets.add(pair.target)
+      @hold_rivals(pair, move.groups)
+    }
+  }
+}
+
+// Holds back all that shares a field with a convincing pair, except directly in the spared groups.
+fn Holding.hold_rivals(edit self, pair: Pair, spared: Pair?) {
+  score = @score(pair)
+  if score < @threshold { return }
+  for side in Side.all {
+    for other, node in side.other().schema(@clues).fields {
+      rival = side.pair(side.field(pair), other)
+      is_spared = spared is some(groups) and node.parent == side.other().field(groups)
+      if is_spared or @rank(rival) == @rank(pair) { continue }
+      @hold(rival, score - 1 - if @flood.placement.is_close(rival) { 0 } else { @margin })
+    }
+  }
+}
+
 fn Holding.by_twins(edit self) {
   contests = @flood.placement.contests
   if contests.is_empty() { return }
 
   // The higher ranks go first, since the lower ones have to stay below where those end up.
-  for rank in reverse 0..=top_rank {
+  for rank in reverse 0..=@flood.placement.top_rank() {
     for_targets = @bids(:source, rank)
     for_sources = @bids(:target, rank)
     for contest in contests {
@@ -128,18 +159,23 @@ fn Holding.by_twins(edit self) {
 
 // A twin that's sure to go to another field holds nothing back.
 fn Holding.by_groups(edit self, contest: Contest, rank: Score, bids: [Score]) {
-  var ceiling: Int = full
+  var ceiling: Int = full, best: Score? = none
   for twin in contest.twins {
     pair = contest.pair(twin)
     if @rank(pair) <= rank or @score(pair) < bids[twin] { continue }
 
-    // The names of groups settle the choice, but only a confirmation puts it beyond doubt.
+    // The names of groups settle the choice, but only a confirmation or a move puts it beyond
+    // doubt.
     lead = if homes_kept(@rank(pair)) > homes_kept(rank) { @margin } else { 0 }
     ceiling = min(ceiling, @score(pair) - lead - 1)
+    best = max(best else 0, @score(pair))
   }
 
+  highest = best else return
   for twin in contest.twins {
-    if @rank(contest.pair(twin)) == rank { @hold(contest.pair(twin), ceiling) }
+    pair = contest.pair(twin)
+    if @rank(pair) != rank { continue }
+    @hold(pair, if @flood.placement.is_close(pair) { highest - 1 } else { ceiling })
   }
 }
 

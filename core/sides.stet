@@ -29,6 +29,11 @@ pub fn Side.pair(self, own: FieldId, other: FieldId) -> Pair {
   }
 }
 
+// The field of a pair that's on this side.
+pub fn Side.field(self, pair: Pair) -> FieldId {
+  if self is :source { pair.source } else { pair.target }
+}
+
 // The partner of each field on this side.
 pub fn Side.partners(self, pairing: Pairing) -> [FieldId?] {
   if self is :source { pairing.target_of } else { pairing.source_of }

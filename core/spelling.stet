@@ -14,12 +14,9 @@ pub type Variants = List<Variant>
 // For each group of one schema, returns the other's variants that spell out it or its ancestors.
 pub fn variants(own: Schema, other: Schema, synonyms: Synonyms) -> List<List<Variants>> {
   // As when names are compared, both readings are tried.
-  var found = variants_with(own, other, Synonyms([]))
-  for group, sets in variants_with(own, other, synonyms) {
-    found[group] = Set.of(found[group] + sets).keys()
-  }
-
-  found
+  literal = variants_with(own, other, Synonyms([]))
+  rewritten = variants_with(own, other, synonyms)
+  List.filled_by(literal.size, group => Set.of(literal[group] + rewritten[group]).keys())
 }
 
 // What's left of a name without the groups that it spells out, and the nearest of those.
@@ -56,7 +53,7 @@ fn variants_with(own: Schema, other: Schema, synonyms: Synonyms) -> List<List<Va
 
     var sets = Map<((FieldId?, List<Size>), Text), Variants>()
     for field, stem in stems[group] {
-      key = (settings[field], stem.words.join(""))
+      key = (copy settings[field], stem.words.join(""))
       sets.get_or_insert(key, []).push(Variant { field, group: stem.group })
     }
 

@@ -160,9 +160,13 @@ test "confirming a group doesn't break up one that was moved out of it" {
 }
 
 test "names alone don't make it clear that a field should leave its siblings" {
+  // The product has a counterpart of its own, so the item can't have moved there.
   product = columns(["id", "name", "price", "weight", "colour"])
   matcher = Matcher(
-    [record("order", [column("total"), record("item", product)])],
+    [
+      record("order", [column("total"), record("item", product)]),
+      record("product", columns(["x"])),
+    ],
     [record("order", columns(["id", "total"])), record("product", product)],
   )
 

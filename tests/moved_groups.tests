@@ -66,6 +66,117 @@ test "a group is an extra level again once its move is rejected" {
   expect mapping(matcher).has("order.buyer.id > order.id")
 }
 
+test "a moved group's subgroups and extra levels go with it" {
+  expect_clear(
+    `order{buyer{id, name, email, phone, address{zip}, extra{city}}}`,
+    `order{id, address{zip}}, customer{id, name, email, phone, address{zip}, city}, city`,
+    moved("order.buyer", "customer", ["id", "name", "email", "phone", "address.zip"])
+      + [("order.buyer.extra.city", "customer.city")],
+    each([], ["order"]),
+  )
+}
+
+test "subgroups go with a group whose move is too close to call, and are ambiguous too" {
+  matcher = Matcher(
+    schema(`order{buyer{id, name, address{city}}}`),
+    schema(`order{id}, customer{id, name, address{city, zip}}, supplier{id, name, address{city}}`),
+  )
+
+  expect leaves(matcher) == moved("order.buyer", "customer", ["id", "name", "address.city"])
+    .map(((from, to)) => "{from} > {to} (ambiguous)")
+}
+
+test "a group can move to one that holds the group that it was in" {
+  expect_clear(
+    orders,
+    `customer{id, name, email, order{id, date}}`,
+    moved("order", "customer.order", ["date"])
+      + moved("order.buyer", "customer", ["id", "name", "email"]),
+  )
+}
+
+test "a move outweighs a foreign key that was left behind" {
+  expect_clear(
+    `order{buyer{id, name, email}}`,
+    each(
+      `order{id, buyer_id}, customer{id, name, email}`,
+      `order{id}, customer{id, buyer_id, name, email}`,
+    ),
+    moved("order.buyer", "customer", ["id", "name", "email"]),
+  )
+}
+
+test "two groups that are alike each get a place of their own" {
+  found = mapping(
+    Matcher(
+      schema(`order{buyer{id, name}, seller{name, id}}`),
+      schema(`order{id}, customer{name, id}, supplier{id, name}`),
+    )
+  )
+
+  pairs = moved("order.buyer", "customer", ["id", "name"])
+    + moved("order.seller", "supplier", ["id", "name"])
+  expect pairs.all(((from, to)) => found.has("{from} > {to}"))
+}
+
+test "two groups can move to one that has room for both" {
+  expect_clear(
+    `order{buyer{name, email}, place{street, city}}`,
+    `order{name, city}, customer{name, email, street, city}`,
+    moved("order.buyer", "customer", ["name", "email"])
+      + moved("order.place", "customer", ["street", "city"]),
+  )
+}
+
+test "confirming one field settles which of two groups it has moved to" {
+  var matcher = Matcher(schema(orders), schema(tables + `, supplier{id, name, email}`))
+  matcher.confirm(matcher.pair(["order", "buyer", "name"], ["supplier", "name"]))
+  expect leaves(matcher).has("order.buyer.id > supplier.id (clear)")
+}
+
+test "a sign settles which of two groups it has moved to" {
+  matcher =
+    Matcher(schema(`order{line{id, rate %}}`), schema(`order{id}, x{id, rate $}, y{id, rate %}`))
+  expect mapping(matcher).has("order.line.id > y.id")
+  expect leaves(matcher).has("order.line.rate % > y.rate % (clear)")
+}
+
+test "a move doesn't take the place of a group that fills it better" {
+  contact: List<Str> = ["name", "email", "phone"]
+  expect_clear(
+    `customer{name, email, phone, referrer{name, email}}`,
+    `customer{details{name, email, phone}}`,
+    moved("customer", "customer.details", contact),
+    each([], ["customer"]),
+  )
+
+  expect_clear(
+    `order{shop{name, email}}, buyer{name, email, phone}`,
+    `order{date}, person{name, email, phone}`,
+    moved("buyer", "person", contact),
+  )
+}
+
+test "a move doesn't take the fields that a confirmed group has in an extra level" {
+  var matcher = Matcher(
+    schema(`billing{address{details{street, city}}}, shipping{details{street, city}}`),
+    schema(`x{street, city}, y{address{address{street, city}}}`),
+  )
+
+  matcher.confirm(matcher.pair(["shipping"], ["y"]))
+  expect leaves(matcher).has("shipping.details.city > y.address.address.city (clear)")
+}
+
+test "a group can move from one confirmed group to another" {
+  expect_clear(
+    `order{buyer{id, name, email}}, shop{id, name}`,
+    `order{id}, shop{id, name, customer{id, name, email}}`,
+    moved("order.buyer", "shop.customer", ["id", "name", "email"])
+      + moved("shop", "shop", ["id", "name"]),
+    each([], ["order", "shop"]),
+  )
+}
+
 // The rest draws whole families of such schemas.
 
 table Word | text: Str | synonym: Str {
@@ -129,13 +240,15 @@ test "a moved group stays together, and any other stays under the confirmed grou
   var matcher = if is_mirrored { Matcher(b, a) } else { Matcher(a, b) }
   if is_confirmed { matcher.confirm(matcher.pair(["order"], ["order"])) }
 
-  // The ticket's rule. A place that's inside the order may also be the one that has moved.
+  // The ticket's rule. A place that's inside the order may also be the one that has moved, unless
+  // the buyer is an extra level that has as many of the order's own fields.
   words = Word.all.filter(word => buyer.has(word))
   counts = List.filled_by(2, at => {
     count = words.count(word => places[at].layout.has(word))
     other = places[1 - at]
     elsewhere = words.count(word => kept.has(word) or other.is_inside and other.layout.has(word))
-    if count >= 2 and (count >= 2 * elsewhere or places[at].is_inside) { count } else { 0 }
+    has_come = places[at].is_inside and count > words.count(word => kept.has(word))
+    if count >= 2 and (count >= 2 * elsewhere or has_come) { count } else { 0 }
   })
 
   own = if is_mirrored { matcher.target() } else { matcher.source() }

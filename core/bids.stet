@@ -1,0 +1,184 @@
+// Finds where each group may have moved to, by counting like-named fields, and which other groups
+// want the same places.
+
+import ./clues { Clues }
+import ./counterparts { Counterparts }
+import ./decisions { Decisions }
+import ./names
+import ./pairing { Pair }
+import ./schema { FieldId }
+import ./sides { Side }
+import ./spans { Spans }
+
+// Why a group wants one that has no counterpart, from the best reason to the worst. Only the middle
+// two are moves.
+pub table Reason | is_move: Bool {
+  // That's an extra level inside its own counterpart.
+  extra_level    | false
+  // It has moved, and stays under the counterpart of the group around it.
+  moved_within   | true
+  moved_out      | true
+  // Neither of the two is inside a group that has a counterpart.
+  renamed        | false
+}
+
+// A group of one side, a group of the other, and the pairs of their like-named fields.
+pub data Bid { side: Side, groups: Pair, reason: Reason, fields: List<Pair> }
+
+// How many fields of the bidding group have a like-named one in the other.
+fn Bid.count(self) -> Size { Set.of(@fields.map(pair => @side.field(pair))).size }
+
+pub fn find(
+  clues: Clues,
+  decisions: Decisions,
+  sources: Counterparts,
+  targets: Counterparts,
+) -> List<Bid> {
+  forward = View { side: :source, clues, decisions, own: sources, other: targets }
+  backward = View { side: :target, clues, decisions, own: targets, other: sources }
+  var bids = List<Bid>()
+  for view in [forward, backward] {
+    moves = backward.respecting_homes(forward.respecting_homes(view.moves()))
+    bids.extend(moves)
+    bids.append(view.extra_levels(Set.of(moves.map(bid => view.side.other().field(bid.groups)))))
+  }
+
+  if not bids.is_empty() { bids.append(forward.renamings()) }
+  bids
+}
+
+// The groups of one side and those of the other, with their counterparts.
+type View {
+  side: Side,
+  clues: read Clues,
+  decisions: read Decisions,
+  own: read Counterparts,
+  other: read Counterparts,
+}
+
+// A group has moved to one that has at least two of its fields, and at least twice as many as there
+// are anywhere else under the counterpart of the group around it.
+fn View.moves(self) -> List<Bid> {
+  own = @side.schema(@clues)
+  spans = Spans(@side.other().schema(@clues))
+  var bids = List<Bid>()
+
+  // Where each group may have moved to, or the groups around it.
+  var places = List.filled(own.fields.size, List<FieldId>())
+  for group, node in own.fields {
+    if not @own.is_lone[group] or @own.leads[group].is_empty() { continue }
+    if node.parent is some(parent) { places[group] = places[parent] }
+    lead_of = @nearest_above(Set.of(@own.leads[group] + places[group]))
+    at_home = node.children.map(field => @like_named(field).filter(id => lead_of[id] is not none))
+    for place, fields in @places_for(group) {
+      reason: Reason = if lead_of[place] is none { :moved_out } else { :moved_within }
+      bid = Bid { side: @side, groups: @side.pair(group, place), reason, fields }
+
+      // The outer group's counterpart may itself be inside the place.
+      elsewhere = at_home.count(ids => {
+        ids.any(id => not spans.covers(place, id) or lead_of[id] is some(lead) and lead > place)
+      })
+
+      if bid.count() < max(2, 2 * elsewhere) { continue }
+      bids.push(bid)
+      places[group].push_unique(place)
+    }
+  }
+
+  bids
+}
+
+// Drops the moves that would tear an extra level out of a confirmed group, whichever end it's at.
+// It's one unless the move has twice as many fields as the group's partner needs from it.
+fn View.respecting_homes(self, moves: [Bid]) -> List<Bid> {
+  own = @side.schema(@clues)
+  spans = Spans(@side.other().schema(@clues))
+  partners = @side.partners(@decisions.confirmed)
+  var needed = Map<FieldId, Size>()
+  moves.filter(bid => {
+    group = @side.field(bid.groups)
+    var outer = group
+    while partners[outer] is none { outer = own.fields[outer].parent else return true }
+    home = partners[outer] else panic("the loop ends at a confirmed group")
+    if spans.covers(home, @side.other().field(bid.groups)) { return true }
+
+    need = needed.get_or_insert_by(group, () => own.fields[group].children.count(field => {
+      @like_named(field).any(id => {
+        spans.covers(home, id)
+          and own.fields[outer].children.all(
+            near => @side.name_likeness(@clues, near, id) < names.like
+          )
+      })
+    }))
+
+    bid.count() >= 2 * need
+  })
+}
+
+// A group may need one of these places for the fields that aren't directly in its counterpart.
+fn View.extra_levels(self, places: Set<FieldId>) -> List<Bid> {
+  other = @side.other().schema(@clues)
+  var bids = List<Bid>()
+  for group in Set.of(places.keys().flat_map(place => @other.leads[place])) {
+    placed = Set.of(@side.schema(@clues).fields[group].children.filter(field => {
+      @like_named(field).any(id => {
+        other.fields[id].parent is some(parent) and @own.likeness.at(group, parent) > 0
+      })
+    }))
+
+    for place, pairs in @places_for(group) {
+      if not places.has(place) or not @other.leads[place].has(group) { continue }
+      fields = pairs.filter(pair => not placed.has(@side.field(pair)))
+      bids.push(Bid { side: @side, groups: @side.pair(group, place), reason: :extra_level, fields })
+    }
+  }
+
+  bids
+}
+
+fn View.renamings(self) -> List<Bid> {
+  var bids = List<Bid>()
+  for group, is_lone in @own.is_lone {
+    if not is_lone or not @own.leads[group].is_empty() { continue }
+    for place, fields in @places_for(group) {
+      if not @other.leads[place].is_empty() { continue }
+      bids.push(Bid { side: @side, groups: @side.pair(group, place), reason: :renamed, fields })
+    }
+  }
+
+  bids
+}
+
+// Pairs a group's fields with the like-named ones in each group that has no counterpart.
+fn View.places_for(self, group: FieldId) -> Map<FieldId, List<Pair>> {
+  var places = Map<FieldId, List<Pair>>()
+  for field in @side.schema(@clues).fields[group].children {
+    for id in @like_named(field) {
+      place = @side.other().schema(@clues).fields[id].parent else continue
+      if @other.is_lone[place] and not @decisions.rejected.has(@side.pair(group, place)) {
+        places.get_or_insert(place, []).push(@side.pair(field, id))
+      }
+    }
+  }
+
+  places
+}
+
+fn View.like_named(self, field: FieldId) -> List<FieldId> {
+  List<FieldId>
+    .filled_by(@side.other().schema(@clues).fields.size, id => id)
+    .filter(id => @side.name_likeness(@clues, field, id) >= names.like)
+}
+
+// For each field of the other schema, the nearest of these groups that it lies under.
+fn View.nearest_above(self, groups: Set<FieldId>) -> List<FieldId?> {
+  var nearest = List<FieldId?>()
+  for node in @side.other().schema(@clues).fields {
+    nearest.push(match node.parent {
+      some(parent) => if groups.has(parent) { parent } else { nearest[parent] }
+      none => none
+    })
+  }
+
+  nearest
+}
