@@ -177,6 +177,18 @@ test "a group can move from one confirmed group to another" {
   )
 }
 
+test "a group that's been flattened into another still goes to its fuller names" {
+  (target, row) = each(
+    (`order{row{id, name, customer_id, customer_name}}`, "order.row"),
+    (`order{id}, row{id, name, customer_id, customer_name}`, "row"),
+  )
+
+  expect_clear(`order{customer{id, name}}`, target, [
+    ("order.customer.id", "{row}.customer_id"),
+    ("order.customer.name", "{row}.customer_name"),
+  ])
+}
+
 // The rest draws whole families of such schemas.
 
 table Word | text: Str | synonym: Str {
