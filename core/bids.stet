@@ -43,7 +43,7 @@ pub fn find(
     bids.append(view.extra_levels(Set.of(moves.map(bid => view.side.other().field(bid.groups)))))
   }
 
-  if not bids.is_empty() { bids.append(forward.renamings()) }
+  if not bids.is_empty() { bids.append(forward.renamings() + backward.renamings()) }
   bids
 }
 

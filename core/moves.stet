@@ -16,8 +16,8 @@ pub data Move { groups: Pair, fields: List<Pair>, is_flattened: Bool }
 
 pub fn Move.pairs(self) -> List<Pair> { @fields + [@groups] }
 
-// No field is in two of the chosen moves. The rivals are the pairs of groups that lost some fields
-// to a bid that was no better by its room or its reason.
+// No field is in two of the chosen moves. The rivals are the pairs of groups that might have
+// changed a move, and only lost to a bid that was no better by its room or its reason.
 pub data Moves { chosen: List<Move>, rivals: List<Pair> }
 
 // The bid with room for most fields goes first. After that it's by reason, by fit and by signs.
@@ -88,11 +88,10 @@ fn Auction.grant(edit self, at: Size, fields: [Pair]) {
 
 fn Auction.is_rival(self, entry: Entry) -> Bool {
   Bid { groups, reason, .. } = entry.bid
-  is_beaten = ends(groups).any(end => {
-    @holders.get(end) is some(holder) and @entries[holder].standing() < entry.standing()
-  })
-
-  reason.is_move and entry.room > 0 and not is_beaten and not @whole.has(groups)
+  if entry.room == 0 or @whole.has(groups) { return false }
+  holders = ends(groups).filter_map(end => @holders.get(end))
+  (reason.is_move or holders.any(at => @entries[at].bid.reason.is_move))
+    and holders.all(at => @entries[at].standing() >= entry.standing())
 }
 
 // A bid with just the pairs that decisions allow.

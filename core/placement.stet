@@ -32,7 +32,7 @@ pub type Placement {
 // Staying in the confirmed or moved groups counts for most. A pair has one rank, whichever of its
 // fields is asked, so pairs can't outrank each other in a circle.
 table rank_of(source_is_home: Bool, target_is_home: Bool, is_misplaced: Bool) -> Score {
-  true  | true  | false => 5
+  true  | true  | false => home_rank
   true  | true  | true  => 4
   false | false | false => 1
   false | false | true  => 0
@@ -40,11 +40,13 @@ table rank_of(source_is_home: Bool, target_is_home: Bool, is_misplaced: Bool) ->
   _     | _     | true  => 2
 }
 
+pub const home_rank = 5
+
 // The pairs of a move come above all those.
 const moved_rank = 7
 
 pub fn Placement.top_rank(self) -> Score {
-  if @moves.is_empty() { 5 } else { moved_rank }
+  if @moves.is_empty() { home_rank } else { moved_rank }
 }
 
 // How many of a pair's two fields stay in their home, or 3 for the pairs of a move.

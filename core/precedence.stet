@@ -7,7 +7,7 @@ import ./evidence { Evidence }
 import ./flooding { Best, Flood }
 import ./names
 import ./pairing { Pair }
-import ./placement { homes_kept }
+import ./placement { home_rank, homes_kept }
 import ./schema { FieldId }
 import ./scores { Grid, Score, full }
 import ./sides { Side }
@@ -159,7 +159,7 @@ fn Holding.by_twins(edit self) {
 
 // A twin that's sure to go to another field holds nothing back.
 fn Holding.by_groups(edit self, contest: Contest, rank: Score, bids: [Score]) {
-  var ceiling: Int = full, best: Score? = none
+  var ceiling: Int = full, at_home: Score? = none
   for twin in contest.twins {
     pair = contest.pair(twin)
     if @rank(pair) <= rank or @score(pair) < bids[twin] { continue }
@@ -168,14 +168,18 @@ fn Holding.by_groups(edit self, contest: Contest, rank: Score, bids: [Score]) {
     // doubt.
     lead = if homes_kept(@rank(pair)) > homes_kept(rank) { @margin } else { 0 }
     ceiling = min(ceiling, @score(pair) - lead - 1)
-    best = max(best else 0, @score(pair))
+    if @rank(pair) >= home_rank { at_home = max(at_home else 0, @score(pair)) }
   }
 
-  highest = best else return
   for twin in contest.twins {
     pair = contest.pair(twin)
     if @rank(pair) != rank { continue }
-    @hold(pair, if @flood.placement.is_close(pair) { highest - 1 } else { ceiling })
+    if not @flood.placement.is_close(pair) {
+      @hold(pair, ceiling)
+    } else if at_home is some(chosen) {
+      // This only gives way to the place that was chosen, or the choice might come to look clear.
+      @hold(pair, chosen - 1)
+    }
   }
 }
 

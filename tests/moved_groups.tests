@@ -189,6 +189,24 @@ test "a group that's been flattened into another still goes to its fuller names"
   ])
 }
 
+test "another field's claim on the other place doesn't make a close call clear" {
+  matcher =
+    Matcher(schema(`order{id, buyer{id, name}}`), schema(`order{date}, x{id, name}, y{id, name}`))
+  expect leaves(matcher).has("order.buyer.id > x.id (ambiguous)")
+}
+
+test "a move isn't clear if only a tie between other groups left it room" {
+  places = each(`x{id, name, url}, y{code, size, url}`, `y{code, size, url}, x{id, name, url}`)
+  found = leaves(
+    Matcher(
+      schema(`order{buyer{id, name}}, shop{id, name, url, code, size}`),
+      schema(`order{date}, ` + places),
+    )
+  )
+
+  expect not found.has("order.buyer.id > x.id (clear)")
+}
+
 // The rest draws whole families of such schemas.
 
 table Word | text: Str | synonym: Str {
