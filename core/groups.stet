@@ -31,12 +31,14 @@ pub fn Groups.new(
 ) -> Groups {
   own = side.schema(clues)
   other = side.other().schema(clues)
+  movers = Set.of(moved.map(pair => side.field(pair)))
+  is_known = List.filled_by(own.fields.size, id => counterparts.has_any[id] and not movers.has(id))
   var found = counterparts
   var above = Grid(own.fields.size, other.fields.size)
   var preferred = List<Preference>()
   for field in 0..own.fields.size {
     // A field comes after its groups, so their rows are finished.
-    for preference in preferences.of_field(side, field, clues, decisions, above) {
+    for preference in preferences.of_field(side, field, clues, decisions, above, is_known) {
       found.follow(preference)
       preferred.push(preference)
     }
@@ -52,7 +54,7 @@ pub fn Groups.new(
     side,
     clues,
     counterparts: found,
-    anchors: anchors(side, clues, decisions, found, moved),
+    anchors: anchors(side, clues, decisions, found, movers),
     above,
     preferences: preferred,
   }
@@ -65,10 +67,9 @@ fn anchors(
   clues: Clues,
   decisions: Decisions,
   found: Counterparts,
-  moved: Set<Pair>,
+  movers: Set<FieldId>,
 ) -> List<FieldId?> {
   partners = side.partners(decisions.confirmed)
-  movers = Set.of(moved.map(pair => side.field(pair)))
   var anchors = List<FieldId?>.filled(partners.size, none)
   for id, field in side.schema(clues).fields {
     parent = field.parent else continue

@@ -8,11 +8,9 @@ import ./pairing { Pair }
 import ./schema { FieldId }
 import ./scores { Score, full }
 import ./sides { Side }
-import ./spelling { Variant }
 
 // Two groups, and the pairs that their like-named fields can make.
-// If one has only been flattened into the other, they don't correspond.
-pub data Move { groups: Pair, fields: List<Pair>, is_flattened: Bool }
+pub data Move { groups: Pair, fields: List<Pair> }
 
 pub fn Move.pairs(self) -> List<Pair> { @fields + [@groups] }
 
@@ -81,9 +79,7 @@ fn Auction.grant(edit self, at: Size, fields: [Pair]) {
   for end in ends(groups) { _ = @holders.get_or_insert(end, at) }
   if reason is not :extra_level { @settled.extend(ends(groups)) }
   if fields == @entries[at].bid.fields { _ = @whole.add(groups) }
-  if reason.is_move {
-    @chosen.push(Move { groups, fields, is_flattened: @entries[at].is_flattened })
-  }
+  if reason.is_move { @chosen.push(Move { groups, fields }) }
 }
 
 fn Auction.is_rival(self, entry: Entry) -> Bool {
@@ -95,25 +91,13 @@ fn Auction.is_rival(self, entry: Entry) -> Bool {
 }
 
 // A bid with just the pairs that decisions allow.
-type Entry { bid: Bid, is_flattened: Bool, room: Size, fit: Score, other_signs: Size }
+type Entry { bid: Bid, room: Size, fit: Score, other_signs: Size }
 
 // Lower is better.
 fn Entry.standing(self) -> (Int, Int) { (-@room, Int(@bid.reason)) }
 
 fn Entry.new(bid: Bid, clues: Clues, decisions: Decisions) -> Entry {
-  var fields = bid.fields.filter(pair => decisions.is_open(pair) or decisions.confirmed.has(pair))
-
-  // "customer" has been flattened into a group with "customer_id" and "customer_name", and a bare
-  // "id" there is that group's own. So is any other plain name, unless there are two to go by.
-  fuller = Set.of(spelled_out(bid, clues))
-  is_flattened = room_in(fuller.keys()) >= 2
-  if is_flattened {
-    spelled = fields.filter(pair => fuller.has(pair))
-    served = Set.of(spelled.flat_map(pair => ends(pair)))
-    plain = fields.filter(pair => not ends(pair).any(end => served.has(end)))
-    fields = if room_in(plain) >= 2 { spelled + plain } else { spelled }
-  }
-
+  fields = bid.fields.filter(pair => decisions.is_open(pair) or decisions.confirmed.has(pair))
   var bests = Map<End, Score>()
   for pair in fields {
     score = if decisions.confirmed.has(pair) { full } else { unaided(clues, pair).score() }
@@ -124,21 +108,11 @@ fn Entry.new(bid: Bid, clues: Clues, decisions: Decisions) -> Entry {
     + clues.target.fields[bid.groups.target].children.size
 
   Entry {
-    is_flattened,
     room: room_in(fields),
     fit: Evidence { ..unaided(clues, bid.groups), children: bests.values().sum() / size }.score(),
     other_signs: fields.count(pair => not clues.has_same_signs(pair)),
     bid: Bid { ..bid, fields },
   }
-}
-
-// Returns a bid's pairs in which either name spells out the other's group.
-fn spelled_out(bid: Bid, clues: Clues) -> List<Pair> {
-  Side.all.flat_map(side => {
-    group = side.field(bid.groups)
-    variants = Set.of(side.variants(clues)[group].flat_map(set => set))
-    bid.fields.filter(pair => variants.has(Variant { field: side.other().field(pair), group }))
-  })
 }
 
 // What's known of a pair before any flooding.

@@ -64,7 +64,7 @@ pub fn Placement.new(clues: Clues, decisions: Decisions) -> Placement {
 
   Moves { chosen, rivals } =
     moves.choose(bids.find(clues, decisions, forward, backward), clues, decisions)
-  moved = Set.of(chosen.filter(move => not move.is_flattened).map(move => move.groups))
+  moved = Set.of(chosen.map(move => move.groups))
   if not moved.is_empty() {
     forward = Counterparts(:source, clues, decisions, overruled, moved)
     backward = Counterparts(:target, clues, decisions, overruled, moved)

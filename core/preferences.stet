@@ -18,12 +18,15 @@ pub fn Preference.pairs(self, candidates: [FieldId]) -> List<Pair> {
 }
 
 // `above` has the likeness of each of the field's groups to those around each candidate.
+// `is_known` says which have a counterpart by name or by confirmation. A move doesn't count, since
+// a few shared names don't show that the "id" beside "buyer_id" is the buyer's.
 pub fn of_field(
   side: Side,
   field: FieldId,
   clues: Clues,
   decisions: Decisions,
   above: Grid,
+  is_known: [Bool],
 ) -> List<Preference> {
   parent = side.schema(clues).fields[field].parent else return []
   var preferences = List<Preference>()
@@ -38,7 +41,11 @@ pub fn of_field(
       if name == full and variant.group is not none { continue }
 
       merit = Merit {
-        group: if can_mean(variant, side, field, clues, above) { variant.group } else { none },
+        group: if can_mean(variant, side, field, clues, above, is_known) {
+          variant.group
+        } else {
+          none
+        },
         appeal: Appeal(clues, pair, true),
         has_same_signs: clues.has_same_signs(pair),
       }
@@ -58,16 +65,25 @@ pub fn of_field(
 
 // Whether a name that spells out one of a field's groups can mean that field. It can't under the
 // counterpart of that group or a nearer one. And "order_id" doesn't mean "order.item.id" if there's
-// an "order.id".
-fn can_mean(variant: Variant, side: Side, field: FieldId, clues: Clues, above: Grid) -> Bool {
+// an "order.id", or a counterpart of "order" for it to point to.
+fn can_mean(
+  variant: Variant,
+  side: Side,
+  field: FieldId,
+  clues: Clues,
+  above: Grid,
+  is_known: [Bool],
+) -> Bool {
   group = variant.group else return false
   own = side.schema(clues)
+  if is_known[group] and own.fields[field].parent != group { return false }
+
   name = side.name_likeness(clues, field, variant.field)
   var inner = field
   while own.fields[inner].parent is some(outer) and outer >= group {
     has_nearer = inner != field
       and own.fields[outer].children.any(id => side.name_likeness(clues, id, variant.field) >= name)
-    if has_nearer or above.at(outer, variant.field) > 0 { return false }
+    if has_nearer or is_known[outer] and above.at(outer, variant.field) > 0 { return false }
     inner = outer
   }
 

@@ -59,7 +59,7 @@ fn variants_with(own: Schema, other: Schema, synonyms: Synonyms) -> List<List<Va
 
     for key, set in sets {
       plain = (bare.get(key) else []).map(field => Variant { field, group: none })
-      found[group].push(plain + set)
+      if plain.size + set.size > 1 { found[group].push(plain + set) }
     }
   }
 

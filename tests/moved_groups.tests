@@ -95,15 +95,22 @@ test "a group can move to one that holds the group that it was in" {
   )
 }
 
-test "a move outweighs a foreign key that was left behind" {
+test "a move outweighs a foreign key, whether that's left behind or points back" {
   expect_clear(
     `order{buyer{id, name, email}}`,
     each(
       `order{id, buyer_id}, customer{id, name, email}`,
-      `order{id}, customer{id, buyer_id, name, email}`,
+      `order{id}, customer{id, order_id, name, email}`,
     ),
     moved("order.buyer", "customer", ["id", "name", "email"]),
   )
+}
+
+test "a moved group's field still prefers a name that spells the group out" {
+  expect_clear(`order{buyer{id, name}}`, `order{id}, row{id, buyer_id, name}`, [
+    ("order.buyer.id", "row.buyer_id"),
+    ("order.buyer.name", "row.name"),
+  ])
 }
 
 test "two groups that are alike each get a place of their own" {
