@@ -73,6 +73,38 @@ fn main() {
     })
   })
 
+  // Each group could have moved to any of the others, and only one field says which.
+  shared = columns(9, 0, edit rng)
+  moved = List.filled_by(170, _ => Field {
+    name: word(edit rng),
+    children: shared + columns(1, 0, edit rng),
+  })
+
+  inside: List<Field> = [Field { name: "order", children: moved }]
+  renamed = moved.reversed().map(group => Field { ..group, name: word(edit rng) })
+  beside = [Field { name: "order", children: columns(1, 0, edit rng) }] + renamed
+  check("2,000 fields in 170 moved groups", inside, beside, (matcher, proposal) => {
+    proposal.matches.all(found => {
+      matcher.source().fields[found.pair.source].parent is not some(group)
+        or group == 0
+        or proposal.matches[group].pair.target == matcher.target().fields[found.pair.target].parent
+          and found.status is :clear
+    })
+  })
+
+  // Every field has its bare name beside its fuller one.
+  owners = List.filled_by(170, _ => Field { name: word(edit rng), children: shared })
+  row = shared + owners.flat_map(group => {
+    shared.map(field => Field { name: "{group.name}_{field.name}" })
+  })
+
+  check("1,500 fuller names", row, owners + shared, (matcher, proposal) => {
+    proposal.matches.all(found => {
+      matcher.source().label(found.pair.source)
+        == matcher.target().path(found.pair.target).join("_")
+    })
+  })
+
   long = columns(10, 100_000, edit rng)
   check("a million samples", long, long.reversed(), has_same_paths)
 
