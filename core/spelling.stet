@@ -1,6 +1,6 @@
 // Finds the names that spell out a group of the other schema, as "customer_id" does "customer".
 
-import ./schema { FieldId, Schema }
+import ./schema { FieldId, Node, Schema }
 import ./synonyms { Synonyms }
 import ./twins
 import ./words
@@ -20,10 +20,10 @@ pub fn variants(own: Schema, other: Schema, synonyms: Synonyms) -> List<List<Var
 }
 
 // What's left of a name without the groups that it spells out, and the nearest of those.
-type Stem { words: List<Text>, group: FieldId }
+type Stem { rest: Name, group: FieldId }
 
 fn variants_with(own: Schema, other: Schema, synonyms: Synonyms) -> List<List<Variants>> {
-  names = other.fields.map(field => synonyms.rewrite(words.split(field.name)))
+  names = other.fields.map(field => name_of(field, synonyms))
   outlines = twins.outlines(other)
   settings = other.fields.map(field => {
     (field.parent, field.children.map(child => outlines[child]).sorted())
@@ -31,29 +31,24 @@ fn variants_with(own: Schema, other: Schema, synonyms: Synonyms) -> List<List<Va
 
   bare = List<FieldId>
     .filled_by(names.size, id => id)
-    .group_by(id => { (settings[id], names[id].join("")) })
+    .group_by(id => { (settings[id], names[id].letters) })
 
   var stems = List.filled(own.fields.size, Map<FieldId, Stem>())
   var found = List.filled(own.fields.size, List<Variants>())
   for group, node in own.fields {
     if node.children.is_empty() { continue }
     if node.parent is some(parent) { stems[group] = stems[parent] }
-    label = synonyms.rewrite(words.split(node.name))
+    label = name_of(node, synonyms)
     for field, name in names {
       // A name may spell out several groups, as "order_customer_id" does.
-      further = if stems[group].get(field) is some(stem) {
-        without(label, stem.words)
-      } else {
-        none
-      }
-
-      rest = further else without(label, name) else continue
-      stems[group][field] = Stem { words: rest, group }
+      further = if stems[group].get(field) is some(stem) { stem.rest.without(label) } else { none }
+      rest = further else name.without(label) else continue
+      stems[group][field] = Stem { rest, group }
     }
 
     var sets = Map<((FieldId?, List<Size>), Text), Variants>()
     for field, stem in stems[group] {
-      key = (copy settings[field], stem.words.join(""))
+      key = (copy settings[field], copy stem.rest.letters)
       sets.get_or_insert(key, []).push(Variant { field, group: stem.group })
     }
 
@@ -66,25 +61,36 @@ fn variants_with(own: Schema, other: Schema, synonyms: Synonyms) -> List<List<Va
   found
 }
 
-// Returns a name without a group's words, if it has them all and some more.
-fn without(label: [Text], name: [Text]) -> List<Text>? {
-  if label.is_empty() or not name.any(word => word.get(0) == label[0].get(0)) { return none }
-  if label.size < name.size and without_words(label, name) is some(rest) { return rest }
+// A name's words, and the same run together.
+type Name { words: List<List<Char>>, letters: Text }
 
-  // They may be run together, as in "customerid".
-  letters = name.join("")
-  rest = try letters.strip_prefix(label.join(""))
-  if rest.is_empty() { none } else { [rest] }
+fn Name.new(take parts: List<List<Char>>) -> Name {
+  var letters = ""
+  for c in parts.flat_map(word => word) { letters.push_char(c) }
+  Name { words: parts, letters }
 }
 
-fn without_words(label: [Text], name: [Text]) -> List<Text>? {
-  var rest = copy name
-  for wanted in label {
-    likeness = rest.map(word => words.likeness(wanted.char_list(), word.char_list()))
-    at = try likeness.find_max_by(score => score)
-    if likeness[at] < words.contracted { return none }
-    _ = rest.remove(at)
+fn name_of(node: Node, synonyms: Synonyms) -> Name {
+  Name(synonyms.rewrite(words.split(node.name)).map(word => word.char_list()))
+}
+
+// Returns a name without a group's words, if it has them all and some more.
+fn Name.without(self, label: Name) -> Name? {
+  if label.words.is_empty() { return none }
+  if label.words.size < @words.size
+      and label.words.all(wanted => echo(wanted, @words) is not none) {
+    var rest = copy @words
+    for wanted in label.words { _ = rest.remove(try echo(wanted, rest)) }
+    return Name(rest)
   }
 
-  rest
+  // They may be run together, as in "customerid".
+  rest = try @letters.strip_prefix(label.letters)
+  if rest.is_empty() { none } else { Name([rest.char_list()]) }
+}
+
+// Finds the word that's most like this one, if it's the same word in some form.
+fn echo(wanted: [Char], among: [List<Char>]) -> Int? {
+  at = try among.find_max_by(word => words.likeness(wanted, word))
+  if words.likeness(wanted, among[at]) >= words.contracted { at } else { none }
 }
