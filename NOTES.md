@@ -6,9 +6,11 @@
 - **Is an ambiguous field still mapped?** Yes, to its best free candidate, and marked, so that a wizard has something to show while it asks.
 - **Which counts for more, a group or a sign?** The group, if it was confirmed or corresponds by name. `billing.total %` goes to `billing.total $`, and not to `shipping.total %`.
 - **Which groups correspond by their names?** Those with the same name, a synonym or a plural. Part of a name, as in `billing` and `billing_details`, is enough unless another group holds more of the fields. Names that partly disagree, as `billing_info` and `billing_details` do, only break a tie.
-- **Is a group that has no counterpart an extra level, or one that was moved and renamed?** It's taken for an extra level. So `order.item.id` goes to a free `order.id`, and not to `product.id`, until `item` is confirmed as `product`.
+- **Which fields count towards a move?** Those directly in the two groups, whose names are the same or differ as a synonym, a plural or an abbreviation does. Half a name, as `name` is of `file_name`, isn't enough. So `buyer{id, contact{name, email}}` hasn't moved to `customer{id, name, email}`, though its `contact` has.
+- **What if a group has moved to one that's another's extra level?** The move needs more of its fields than that other group does. To cross into or out of a confirmed group, it needs twice as many. Otherwise rule 8 would break: in `customer{name, email, referrer{name, email}}`, the referrer would take `customer.details{name, email}`.
+- **Does a move make the exception for bare names?** No, only a counterpart by name or by confirmation does. `order.buyer.id` goes to the `buyer_id` of `row{id, buyer_id, name}`.
 - **What spells out a group?** All of the group's name, before or after the field's, or its synonym, plural or abbreviation. `order_id` doesn't spell out `order_item`, so nor does `billing_city` spell out `billing_address`, and those are left to the scores.
-- **Does the name of a group further out count?** Yes, so `customer.details.id` goes to `customer_id`. But a nearer group's name beats it, and it doesn't count where a field nearer to that group has the name: `order_id` means `order.id`, and not `order.item.id`.
+- **Does the name of a group further out count?** Yes, so `customer.details.id` goes to `customer_id`. But a nearer group's name beats it, and it doesn't count where that group has a counterpart, or a nearer field of that name: `order_id` means `order.id`, and not `order.item.id`.
 
 ## Rules that must always hold
 1. No field, of either schema, is mapped twice.
@@ -18,9 +20,10 @@
 5. A guess that's too close to call is marked as ambiguous.
 6. No field goes missing: each one is either mapped or listed as unmatched.
 7. Nothing unconvincing is proposed, and no convincing pair is passed over for worse ones.
-8. Where a field's candidates differ only in the group that they lie in, it goes under the group that I confirmed for its own, however deep they lie and in whatever order the fields come.
+8. Where a field's candidates differ only in the group that they lie in, it goes under the group that I confirmed for its own, however deep they lie and in whatever order the fields come. A group that has moved is its fields' own.
 9. A field never goes to a name with other signs while an otherwise equal candidate with its own signs is free.
 10. A field never goes to its bare name while an otherwise equal name that spells out its group stands free beside it, unless the two lie under a group that corresponds to its own.
+11. The fields of a moved group stay together wherever its new group has room for them, in whatever order the fields come.
 
 ## Other rules
 - Pairs are taken best first, so a plain match is never broken up to make two doubtful ones. Ties go to the better group, then to the same signs, then to groups whose names share a word, and then to the fields that come first.
@@ -32,8 +35,11 @@
 - Unlike kinds that weren't declared incompatible only lower a score. Text and unknown suit any plain value.
 - Relatives strengthen or weaken a likeness, but a pair with none of its own gains nothing from its parents or siblings. The order of siblings isn't evidence.
 - Candidates count as alike if they have the same name but for its signs, and kinds that suit the field equally. Where that name agrees with the field's, samples don't outweigh a group or a sign, unless they contradict the name.
-- A candidate that loses on a confirmed group, to a fuller name or on its signs is held more than the margin below the winner, so the margin can change its score. One that loses on the names of its groups is only held below it, so the match may be ambiguous. Either is still a second choice.
-- The nearest confirmed group counts first, and then groups that correspond by name, from the nearest outward. A candidate that's directly in the corresponding group beats a like one further down.
+- A candidate that loses on a confirmed or moved group, to a fuller name or on its signs is held more than the margin below the winner, so the margin can change its score. One that loses on the names of its groups is only held below it, so the match may be ambiguous. Either is still a second choice.
+- The nearest confirmed or moved group counts first, and then groups that correspond by name, from the nearest outward. A candidate that's directly in the corresponding group beats a like one further down.
+- Of several places that a group may have moved to, it gets the one with room for most of its fields. Then come one that's under the outer group's counterpart, the closest fit, the same signs and the first. Only a place with as much room can make the fields ambiguous, and it does where their scores are within the margin.
+- Groups that have moved share a place if it has room for them. One that's left with no room is an extra level. A group outside any counterpart keeps a place that it fills better than the moved group would.
+- A moved group's subgroups go with it, unless they have counterparts elsewhere.
 - Two groups stop corresponding by name if I reject them, or confirm a field of one outside the other although that holds as good a name.
 - A fuller name counts as otherwise equal if its kind, its signs and its samples suit the field as well as the bare name's do, and any children have the same names. Here too, samples only count if they contradict the name.
 - A name that's run together with that of the field's own group, as `customerid` is, matches the field.

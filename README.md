@@ -72,13 +72,17 @@ A `Field` has a `name`, and may have a `kind`, `samples` and `children`. The kin
 Scores run from 0 to 1000. They rank guesses, and aren't probabilities. A field's *candidates* are the pairs with it that the user could still confirm.
 - `matches` each have a `pair`, a `score`, `evidence`, a `status`, and runners-up in `other_targets` and `other_sources`. The status is `confirmed`, `clear`, or `ambiguous` if either field has another candidate that scores within the margin, or higher.
 - `unmatched_sources` and `unmatched_targets` each have a `field`, its `nearest` candidates and a `reason`. That's `unconvincing` if no candidate reached the threshold. Otherwise other fields took those that did, and it's `ambiguous` if the best two are too close to call, or else `outbid`.
-- `evidence` scores the `name`, `kind`, `values`, `children`, `parent` and `siblings`. A part is none where there was nothing to compare. Its `ceiling` is the score that the pair was held down to, if a like candidate was preferred for its group, its fuller name or its signs.
+- `evidence` scores the `name`, `kind`, `values`, `children`, `parent` and `siblings`. A part is none where there was nothing to compare. Its `ceiling` is the score that the pair was held down to, if a like candidate was preferred for its group, a move, its fuller name or its signs.
 
 Names are compared by their words, allowing for case, accents, plurals, abbreviations, typing slips and synonyms, and `billing_city` matches the `city` inside `billing`. Samples are compared by format (such as e-mail address, date or phone number), by shape (such as `AAA-9999`) and by shared values. The plurals, month names and default synonyms are English.
 
 **Groups.** Where a field's candidates are alike but for the groups that they lie in, it goes to the one under the group that corresponds to its own, however many extra levels either schema has. So `billing.city` goes to `billing.address.city`, and not to `shipping.address.city`. Groups correspond because you confirmed them, which makes those matches clear, or else by their names. Where nothing tells the groups apart, the matches are ambiguous. A field with no counterpart inside its group may still be matched outside.
 
+**Moved groups.** Take a group that has no counterpart by name or by confirmation, inside a group that has one. Count its fields that have a like-named field in some group of the other schema that has no counterpart either. If that's at least two, and at least twice as many as have one anywhere else under the outer group's counterpart, the group has moved there. So the fields of `order.buyer{id, name, email}` go to `customer{id, name, email}`, and not to a free `order.id`. They stay together wherever the new group has room, and are clear unless another such group is too close to call. That holds even if you've confirmed the outer groups, and ends if you reject that pair of groups. Otherwise the group is an extra level.
+
 **Fuller names.** Where a field's bare name stands beside one that spells out its group as well, and they're otherwise equal, the fuller name wins, and where it's convincing the two aren't too close to call. So `customer.id` goes to `customer_id`, and not to the `id` beside it. The exception is where the two lie under a group that corresponds to the field's own: `customer.id` still goes to the `id` of `customer{id, customer_id}`. The bare name may be matched where the fuller one is missing, taken or rejected.
+
+**Their limits.** With neither a fuller name nor a move to go on, `order.buyer.id` may still go to a free `order.id`, and be marked clear. And a weak name, such as `phone` for `phone_no`, may be left unmatched under several unlike levels on both sides.
 
 **Signs.** The signs are `%`, `#`, `+` and the currency signs. Of two candidates that are alike but for the signs in their names, the one with the same signs as the field wins, and where it's convincing the two aren't too close to call. Having no signs on either side counts as having the same. Case, spaces and other punctuation make no difference, and a sign alone doesn't stop a match where there's no better candidate.
 
@@ -94,7 +98,7 @@ These hold for every proposal that's returned, after any decisions, whatever the
 
 ## What's only tested
 - The scores: how names and samples are compared, and that the flooding ends, where a plain model of it does. The weights were set by hand on small examples, and not on a corpus.
-- The rules for groups, fuller names and signs, on examples and on generated schemas.
+- The rules for groups, moved groups, fuller names and signs, on examples and on generated schemas.
 - That the best runners-up are listed, in order, with the right evidence, and the reason that's given for an unmatched field.
 - That clear matches don't depend on the order of the fields, or proposals on the order of decisions.
 - That nothing panics. Indexes and sums that aren't proved are checked at run time, and passing `path` or `label` an id that isn't in the schema is a panic.
