@@ -40,7 +40,7 @@
 - Of several places that a group may have moved to, it gets the one with room for most of its fields. Then come one that's under the outer group's counterpart, the closest fit, the same signs and the first. Only a place with as much room can make the fields ambiguous, and it does where their scores are within the margin.
 - Groups that have moved share a place if it has room for them. One that's left with no room is an extra level. A group outside any counterpart keeps a place that it fills better than the moved group would.
 - A moved group's subgroups go with it, unless they have counterparts elsewhere.
-- Two groups stop corresponding by name if I reject them, or confirm a field of one outside the other although that holds as good a name.
+- Two groups stop corresponding by name if I reject them, or confirm a field of one outside the other although that holds as good a name. Confirming a field in the place that its group has moved to doesn't count.
 - A fuller name counts as otherwise equal if its kind, its signs and its samples suit the field as well as the bare name's do, and any children have the same names. Here too, samples only count if they contradict the name.
 - A name that's run together with that of the field's own group, as `customerid` is, matches the field.
 - Signs are counted, so `C+` and `C++` differ, but where they stand in a name doesn't matter. Between candidates in different groups, a sign only helps one that already scores as well.

@@ -119,14 +119,18 @@ pub fn Counterparts.bridges(self, side: Side, clues: Clues, opposite: Counterpar
 }
 
 // Returns the pairs of groups whose names the user has overruled, by confirming that a field of one
-// goes outside the other, although that holds a name that's as good.
-pub fn overruled(clues: Clues, decisions: Decisions) -> Set<Pair> {
+// goes outside the other, although that holds a name that's as good. A field that only follows its
+// group's move overrules nothing.
+pub fn overruled(clues: Clues, decisions: Decisions, moved: Set<Pair> = Set()) -> Set<Pair> {
   var pairs = Set<Pair>()
   for side in Side.all {
     own = side.schema(clues)
     spans = Spans(side.other().schema(clues))
     for field, confirmed in side.partners(decisions.confirmed) {
       partner = confirmed else continue
+      parents = (own.fields[field].parent, side.other().schema(clues).fields[partner].parent)
+      if parents is (some(from), some(to)) and moved.has(side.pair(from, to)) { continue }
+
       least = max(side.name_likeness(clues, field, partner), names.agreeing)
       for candidate, holds in holders_of(field, least, side, clues) {
         if holds == 0 or spans.covers(candidate, partner) { continue }

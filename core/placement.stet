@@ -55,7 +55,7 @@ pub fn homes_kept(rank: Score) -> Int { rank / 2 }
 fn is_well_placed(rank: Score) -> Bool { rank % 2 == 1 }
 
 pub fn Placement.new(clues: Clues, decisions: Decisions) -> Placement {
-  overruled = counterparts.overruled(clues, decisions)
+  overruled = overruled_groups(clues, decisions)
   var forward = Counterparts(:source, clues, decisions, overruled)
   var backward = Counterparts(:target, clues, decisions, overruled)
 
@@ -110,6 +110,16 @@ pub fn Placement.new(clues: Clues, decisions: Decisions) -> Placement {
     contests,
     preferences: sources.preferences + targets.preferences,
   }
+}
+
+// Returns the pairs of groups that were overruled, other than by fields that have moved out of
+// them.
+fn overruled_groups(clues: Clues, decisions: Decisions) -> Set<Pair> {
+  if counterparts.overruled(clues, decisions).is_empty() { return Set() }
+  forward = Counterparts(:source, clues, decisions, Set())
+  backward = Counterparts(:target, clues, decisions, Set())
+  leaving = bids.find(clues, decisions, forward, backward).filter(bid => bid.reason is :moved_out)
+  counterparts.overruled(clues, decisions, Set.of(leaving.map(bid => bid.groups)))
 }
 
 // Has a 1 for each of these pairs of groups, and for the pairs of the fields under them.

@@ -214,6 +214,16 @@ test "a move isn't clear if only a tie between other groups left it room" {
   expect not found.has("order.buyer.id > x.id (clear)")
 }
 
+test "confirming a moved field doesn't end the move of the group beside its own" {
+  var matcher = Matcher(
+    schema(`order{buyer{id, name, email}, item{id, price}}`),
+    schema(`order{id}, customer{id, name, email}, product{id, price, a, b, c, d, e, f, g, h}`),
+  )
+
+  matcher.confirm(matcher.pair(["order", "buyer", "id"], ["customer", "id"]))
+  expect leaves(matcher).has("order.item.id > product.id (clear)")
+}
+
 // The rest draws whole families of such schemas.
 
 table Word | text: Str | synonym: Str {
