@@ -4,7 +4,7 @@
 - **Can a user take a decision back?** The spec says "always" and "never", so no call does, and a decision that contradicts an earlier one is refused. A wizard that wants undo keeps a copy of the matcher from before the decision.
 - **May a user confirm a pair whose kinds are incompatible?** The two rules would collide, so the confirmation is refused.
 - **Is an ambiguous field still mapped?** Yes, to its best free candidate, and marked, so that a wizard has something to show while it asks.
-- **Which counts for more, a group or a sign?** The group, if it was confirmed or corresponds by name. `billing.total %` goes to `billing.total $`, and not to `shipping.total %`.
+- **Which counts for more, a group or a sign?** The group, if it was confirmed, corresponds by name or is where the field's own has moved. `billing.total %` goes to `billing.total $`, and not to `shipping.total %`.
 - **Which groups correspond by their names?** Those with the same name, a synonym or a plural. Part of a name, as in `billing` and `billing_details`, is enough unless another group holds more of the fields. Names that partly disagree, as `billing_info` and `billing_details` do, only break a tie.
 - **Which fields count towards a move?** Those directly in the two groups, whose names are the same or differ as a synonym, a plural or an abbreviation does. Half a name, as `name` is of `file_name`, isn't enough. So `buyer{id, contact{name, email}}` hasn't moved to `customer{id, name, email}`, though its `contact` has.
 - **What if a group has moved to one that's another's extra level?** The move needs more of its fields than that other group does. To cross into or out of a confirmed group, it needs twice as many. Otherwise rule 8 would break: in `customer{name, email, referrer{name, email}}`, the referrer would take `customer.details{name, email}`.
