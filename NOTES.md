@@ -38,6 +38,7 @@
 - A candidate that loses on a confirmed or moved group, to a fuller name or on its signs is held more than the margin below the winner, so the margin can change its score. One that loses on the names of its groups is only held below it, so the match may be ambiguous. Either is still a second choice.
 - The nearest confirmed or moved group counts first, and then groups that correspond by name, from the nearest outward. A candidate that's directly in the corresponding group beats a like one further down.
 - Of several places that a group may have moved to, it gets the one with room for most of its fields. Then come one that's under the outer group's counterpart, the closest fit, the same signs and the first. Only a place with as much room can make the fields ambiguous, and it does where their scores are within the margin.
+- Where only the order of the groups decides a move, each move that might have happened brings its fields' other candidates down level with it. So the order changes no score, and only decides ambiguous matches.
 - Groups that have moved share a place if it has room for them. One that's left with no room is an extra level. A group outside any counterpart keeps a place that it fills better than the moved group would.
 - A moved group's subgroups go with it, unless they have counterparts elsewhere.
 - Two groups stop corresponding by name if I reject them, or confirm a field of one outside the other although that holds as good a name. Confirming a field in the place that its group has moved to doesn't count.

@@ -14,6 +14,7 @@ import ./pairing { Pair }
 import ./preferences { Preference }
 import ./schema { FieldId }
 import ./scores { Grid, Score }
+import ./sides { Side }
 import ./twins { Contest }
 
 pub type Placement {
@@ -22,7 +23,13 @@ pub type Placement {
   outranked: Grid,
   pub readonly contests: List<Contest>,
   pub readonly preferences: List<Preference>,
+  // The moves that are sure, and those that hang on a tie. Both kinds rank as moves.
   pub readonly moves: List<Move>,
+  pub readonly tied_moves: List<Move>,
+  // Has a 1 for each pair that has its rank from a tied move.
+  tied: Grid,
+  // The ranks once the ties are broken, if there are any.
+  picked_ranks: Grid?,
   // Has a 1 for each pair in the rival of a move.
   close: Grid,
   // For a group and an extra level inside its counterpart, how well the two groups correspond.
@@ -46,7 +53,7 @@ pub const home_rank = 5
 const moved_rank = 7
 
 pub fn Placement.top_rank(self) -> Score {
-  if @moves.is_empty() { home_rank } else { moved_rank }
+  if @moves.is_empty() and @tied_moves.is_empty() { home_rank } else { moved_rank }
 }
 
 // How many of a pair's two fields stay in their home, or 3 for the pairs of a move.
@@ -62,9 +69,9 @@ pub fn Placement.new(clues: Clues, decisions: Decisions) -> Placement {
   // These ignore moves, so a field that has no room in its group's new place can still stay behind.
   bridges = bridges_between(clues, forward, backward)
 
-  Moves { chosen, rivals } =
-    moves.choose(bids.find(clues, decisions, forward, backward), clues, decisions)
-  moved = Set.of(chosen.map(move => move.groups))
+  found = moves.choose(bids.find(clues, decisions, forward, backward), clues, decisions)
+  possible = found.sure + found.tied
+  moved = Set.of(possible.map(move => move.groups))
   if not moved.is_empty() {
     forward = Counterparts(:source, clues, decisions, overruled, moved)
     backward = Counterparts(:target, clues, decisions, overruled, moved)
@@ -86,16 +93,17 @@ pub fn Placement.new(clues: Clues, decisions: Decisions) -> Placement {
     }
   }
 
-  for pair in chosen.flat_map(move => move.pairs()) {
+  for pair in possible.flat_map(move => move.pairs()) {
     ranks.put(pair.source, pair.target, moved_rank)
   }
 
   strays = sources.counterparts.strays + targets.counterparts.strays
-  var outranked = outranked_pairs(ranks, contests, strays)
+  tied = tied_pairs(found, sources, targets, clues, decisions)
+  var outranked = outranked_pairs(ranks, tied, contests, strays)
 
   // The flooding takes a move and its rivals for equals, so the scores say how close they are.
-  close = pairs_within(rivals, clues)
-  if not rivals.is_empty() {
+  close = pairs_within(found.rivals, clues)
+  if not found.rivals.is_empty() {
     outranked = Grid.filled_by(ranks.rows, ranks.columns, (source, target) => {
       if close.at(source, target) == 1 { 0 } else { outranked.at(source, target) }
     })
@@ -104,7 +112,14 @@ pub fn Placement.new(clues: Clues, decisions: Decisions) -> Placement {
   Placement {
     outranked,
     bridges,
-    moves: chosen,
+    picked_ranks: if found.tied.is_empty() {
+      none
+    } else {
+      picked_ranks(ranks, tied, found, clues)
+    },
+    moves: found.sure,
+    tied_moves: found.tied,
+    tied,
     close,
     ranks,
     contests,
@@ -138,11 +153,73 @@ fn pairs_within(groups: [Pair], clues: Clues) -> Grid {
   within
 }
 
-fn outranked_pairs(ranks: Grid, contests: [Contest], strays: [Pair]) -> Grid {
+// Has a 1 for the pairs of the tied moves, and for those that keep a field under one in its home.
+fn tied_pairs(
+  found: Moves,
+  sources: Groups,
+  targets: Groups,
+  clues: Clues,
+  decisions: Decisions,
+) -> Grid {
+  if found.tied.is_empty() { return Grid(clues.names.rows, clues.names.columns) }
+
+  source_follows = followers(:source, found, clues, decisions)
+  target_follows = followers(:target, found, clues, decisions)
+  var tied = Grid.filled_by(clues.names.rows, clues.names.columns, (source, target) => {
+    is_tied = source_follows[source] and sources.is_home(source, target)
+      or target_follows[target] and targets.is_home(target, source)
+    if is_tied { 1 } else { 0 }
+  })
+
+  for pair in found.tied.flat_map(move => move.pairs()) { tied.put(pair.source, pair.target, 1) }
+
+  tied
+}
+
+// Says which fields lie under a tied move, with no confirmed group or sure move in between.
+fn followers(side: Side, found: Moves, clues: Clues, decisions: Decisions) -> List<Bool> {
+  sure = Set.of(found.sure.map(move => side.field(move.groups)))
+  tied = Set.of(found.tied.map(move => side.field(move.groups)))
+  partners = side.partners(decisions.confirmed)
+  var follows = List<Bool>()
+  for field in side.schema(clues).fields {
+    follows.push(
+      field.parent is some(group)
+        and partners[group] is none
+        and not sure.has(group)
+        and (tied.has(group) or follows[group])
+    )
+  }
+
+  follows
+}
+
+// The pairs of the tied moves that weren't picked come last.
+fn picked_ranks(ranks: Grid, tied: Grid, found: Moves, clues: Clues) -> Grid {
+  picked = pairs_within(found.picked.map(move => move.groups), clues)
+  var order = Grid.filled_by(ranks.rows, ranks.columns, (source, target) => {
+    rank = ranks.at(source, target)
+    if tied.at(source, target) == 0 { return rank }
+    if picked.at(source, target) == 1 { min(rank, home_rank) } else { 0 }
+  })
+
+  for pair in found.picked.flat_map(move => move.pairs()) {
+    order.put(pair.source, pair.target, moved_rank)
+  }
+
+  order
+}
+
+// A tied move may not happen, so it outranks nothing.
+fn outranked_pairs(ranks: Grid, tied: Grid, contests: [Contest], strays: [Pair]) -> Grid {
   var outranked = Grid(ranks.rows, ranks.columns)
   for contest in contests {
     pairs = contest.pairs()
-    highest = pairs.map(pair => ranks.at(pair.source, pair.target)).filter(is_well_placed).max()
+    highest = pairs
+        .filter(pair => tied.at(pair.source, pair.target) == 0)
+        .map(pair => ranks.at(pair.source, pair.target))
+        .filter(is_well_placed)
+        .max()
       else continue
     for pair in pairs {
       if ranks.at(pair.source, pair.target) < highest { outranked.put(pair.source, pair.target, 1) }
@@ -176,3 +253,13 @@ pub fn Placement.is_outranked(self, source: FieldId, target: FieldId) -> Bool {
 
 // Whether a pair lies in two groups that a move was only just chosen over.
 pub fn Placement.is_close(self, pair: Pair) -> Bool { @close.at(pair.source, pair.target) == 1 }
+
+// Whether a pair's rank depends on a move that hangs on a tie.
+pub fn Placement.is_tied(self, pair: Pair) -> Bool { @tied.at(pair.source, pair.target) == 1 }
+
+// A pair's rank once ties between moves are broken. That depends on the order of the fields, so it
+// may only decide between equal scores.
+pub fn Placement.picked_rank(self, pair: Pair) -> Score {
+  ranks = @picked_ranks else return @ranks.at(pair.source, pair.target)
+  ranks.at(pair.source, pair.target)
+}

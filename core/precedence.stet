@@ -25,6 +25,7 @@ pub fn hold_back(clues: Clues, flood: Flood, threshold: Score, margin: Score) ->
     holding.by_twins()
     before = copy holding.scores
     holding.by_moves()
+    holding.by_ties()
     holding.by_fuller_names()
     if holding.scores == before { return before }
   }
@@ -34,11 +35,11 @@ pub fn hold_back(clues: Clues, flood: Flood, threshold: Score, margin: Score) ->
 // rank, then by signs, and then by a hint in the names of their groups. A fuller name goes before
 // the bare one in any case.
 pub fn tie_breaks(clues: Clues, flood: Flood) -> Grid {
-  ranks = flood.placement.ranks
   hints = hints_in(clues)
-  var order = Grid.filled_by(ranks.rows, ranks.columns, (source, target) => {
-    signs = if clues.has_same_signs(Pair { source, target }) { 50 } else { 0 }
-    100 * ranks.at(source, target) + signs + 50 * hints.at(source, target) / names.agreeing
+  var order = Grid.filled_by(hints.rows, hints.columns, (source, target) => {
+    pair = Pair { source, target }
+    signs = if clues.has_same_signs(pair) { 50 } else { 0 }
+    100 * flood.placement.picked_rank(pair) + signs + 50 * hints.at(source, target) / names.agreeing
   })
 
   for preference in flood.placement.preferences {
@@ -113,7 +114,7 @@ fn Holding.by_fuller_names(edit self) {
 
 // A moved group and its fields go to the new place, even if their rivals elsewhere aren't twins.
 fn Holding.by_moves(edit self) {
-  for move in @flood.placement.moves {
+  for move in @flood.placement.moves + @flood.placement.tied_moves {
     @hold_rivals(move.groups, none)
 
     // Where a field has several pairs in the new place, only the one that it'll get counts.
@@ -128,16 +129,40 @@ fn Holding.by_moves(edit self) {
 }
 
 // Holds back all that shares a field with a convincing pair, except directly in the spared groups.
+// A tied move's rivals are only brought level with it, which leaves the choice to the tie breaks.
 fn Holding.hold_rivals(edit self, pair: Pair, spared: Pair?) {
   score = @score(pair)
   if score < @threshold { return }
+  placement = @flood.placement
+  is_tied = placement.is_tied(pair)
   for side in Side.all {
     for other, node in side.other().schema(@clues).fields {
       rival = side.pair(side.field(pair), other)
       is_spared = spared is some(groups) and node.parent == side.other().field(groups)
-      if is_spared or @rank(rival) == @rank(pair) { continue }
-      @hold(rival, score - 1 - if @flood.placement.is_close(rival) { 0 } else { @margin })
+      if is_spared or @rank(rival) == @rank(pair) and not placement.is_tied(rival) { continue }
+      lead = if is_tied { 0 } else if placement.is_close(rival) { 1 } else { @margin + 1 }
+      @hold(rival, score - lead)
     }
+  }
+}
+
+// Brings a field's convincing twins under tied places level, so that subgroups follow the pick.
+fn Holding.by_ties(edit self) {
+  placement = @flood.placement
+  if placement.tied_moves.is_empty() { return }
+  for contest in placement.contests {
+    other = contest.side.other().schema(@clues)
+    pairs = contest.pairs().filter(pair => placement.is_tied(pair) and homes_kept(@rank(pair)) >= 2)
+
+    // Only the best of each group counts, since a sign may hold another below it.
+    var bests = Map<FieldId?, Score>()
+    for pair in pairs {
+      group = other.fields[contest.side.other().field(pair)].parent
+      bests[group] = max(bests.get(group) else 0, @score(pair))
+    }
+
+    level = bests.values().filter(score => score >= @threshold).min() else continue
+    for pair in pairs { @hold(pair, level) }
   }
 }
 
@@ -159,16 +184,18 @@ fn Holding.by_twins(edit self) {
 
 // A twin that's sure to go to another field holds nothing back.
 fn Holding.by_groups(edit self, contest: Contest, rank: Score, bids: [Score]) {
-  var ceiling: Int = full, at_home: Score? = none
+  var ceiling: Int = full, at_home: Int? = none
   for twin in contest.twins {
     pair = contest.pair(twin)
     if @rank(pair) <= rank or @score(pair) < bids[twin] { continue }
 
     // The names of groups settle the choice, but only a confirmation or a move puts it beyond
     // doubt.
-    lead = if homes_kept(@rank(pair)) > homes_kept(rank) { @margin } else { 0 }
-    ceiling = min(ceiling, @score(pair) - lead - 1)
-    if @rank(pair) >= home_rank { at_home = max(at_home else 0, @score(pair)) }
+    is_tied = @flood.placement.is_tied(pair)
+    below = if is_tied { @score(pair) } else { @score(pair) - 1 }
+    lead = if not is_tied and homes_kept(@rank(pair)) > homes_kept(rank) { @margin } else { 0 }
+    ceiling = min(ceiling, below - lead)
+    if @rank(pair) >= home_rank { at_home = max(at_home else 0, below) }
   }
 
   for twin in contest.twins {
@@ -178,7 +205,7 @@ fn Holding.by_groups(edit self, contest: Contest, rank: Score, bids: [Score]) {
       @hold(pair, ceiling)
     } else if at_home is some(chosen) {
       // This only gives way to the place that was chosen, or the choice might come to look clear.
-      @hold(pair, chosen - 1)
+      @hold(pair, chosen)
     }
   }
 }
@@ -206,11 +233,12 @@ fn Holding.by_signs(edit self, contest: Contest, rank: Score) {
 }
 
 // A twin's group, and its score without relatives, after the flooding, and as it's held now.
-type Standing { group: FieldId?, alone: Score, flooded: Score, held: Score }
+type Standing { group: FieldId?, is_tied: Bool, alone: Score, flooded: Score, held: Score }
 
 // Whether a twin with the field's own signs wins over one with others. In another group it has to
 // score as well, or a sign would pull a field out of the group that its siblings went to.
 fn Standing.wins_by_signs(self, other: Standing, threshold: Score) -> Bool {
+  if @is_tied and @group != other.group { return false }
   if @flooded >= other.flooded { return true }
   @group == other.group and (@held >= threshold or @alone >= other.alone)
 }
@@ -219,6 +247,7 @@ fn Holding.standing(self, contest: Contest, twin: FieldId) -> Standing {
   pair = contest.pair(twin)
   Standing {
     group: contest.side.other().schema(@clues).fields[twin].parent,
+    is_tied: @flood.placement.is_tied(pair),
     alone: Evidence { ..@flood.evidence(@clues, pair), parent: none, siblings: none }.score(),
     flooded: @flood.scores.at(pair.source, pair.target),
     held: @score(pair),

@@ -224,6 +224,50 @@ test "confirming a moved field doesn't end the move of the group beside its own"
   expect leaves(matcher).has("order.item.id > product.id (clear)")
 }
 
+test "a tie between two places makes no match clear, whichever comes first" {
+  (address, buyer) = (`address{name, code, customer_id, city}`, `buyer{code, name, id, order_id}`)
+  is_address_first = each(true, false)
+  places = if is_address_first { "{address}, {buyer}" } else { "{buyer}, {address}" }
+  found = leaves(
+    Matcher(
+      schema(`billing{product{code, customer_id, order_id}}`),
+      schema("billing\{customer_id}, details\{{places}}"),
+    )
+  )
+
+  place = if is_address_first { "details.address" } else { "details.buyer" }
+  home = if is_address_first { place } else { "billing" }
+  expect found.has("billing.product.code > {place}.code (ambiguous)")
+  expect found.has("billing.product.customer_id > {home}.customer_id (ambiguous)")
+}
+
+test "a group stays together in the first of two places that each suit one field better" {
+  x = record("x", [column("id"), column("name", [], :unknown)])
+  y = record("y", [column("id", [], :unknown), column("name")])
+  places = each([x, y], [y, x])
+  matcher = Matcher(schema(`order{buyer{id, name}}`), schema(`order{id}`) + places)
+  expect leaves(matcher) == moved("order.buyer", places[0].name, ["id", "name"])
+    .map(((from, to)) => "{from} > {to} (ambiguous)")
+}
+
+test "a tie between two places leaves another group's match in a third one clear" {
+  found = leaves(
+    Matcher(
+      schema(`order{buyer{id, name, email}}, item{id, name, a, b, c, d}`),
+      schema(`order{date}, x{id, name, email}, y{id, name, email}, z{id, name, a}`),
+    )
+  )
+
+  expect found.has("order.buyer.id > x.id (ambiguous)") and found.has("item.a > z.a (clear)")
+}
+
+test "a subgroup that's confirmed under the second of two tied places keeps its fields" {
+  place = `{id, name, address{city}}`
+  var matcher = Matcher(schema("order\{buyer{place}}"), schema("order\{id}, x{place}, y{place}"))
+  matcher.confirm(matcher.pair(["order", "buyer", "address"], ["y", "address"]))
+  expect leaves(matcher).has("order.buyer.address.city > y.address.city (clear)")
+}
+
 // The rest draws whole families of such schemas.
 
 table Word | text: Str | synonym: Str {
