@@ -24,6 +24,7 @@
 9. A field never goes to a name with other signs while an otherwise equal candidate with its own signs is free.
 10. A field never goes to its bare name while an otherwise equal name that spells out its group stands free beside it, unless the two lie under a group that corresponds to its own.
 11. The fields of a moved group stay together wherever its new group has room for them, in whatever order the fields come.
+12. No score and no clear match depends on the order of the fields, or on which schema is the source.
 
 ## Other rules
 - Pairs are taken best first, so a plain match is never broken up to make two doubtful ones. Ties go to the better group, then to the same signs, then to groups whose names share a word, and then to the fields that come first.
@@ -39,6 +40,7 @@
 - The nearest confirmed or moved group counts first, and then groups that correspond by name, from the nearest outward. A candidate that's directly in the corresponding group beats a like one further down.
 - Of several places that a group may have moved to, it gets the one with room for most of its fields. Then come one that's under the outer group's counterpart, the closest fit, the same signs and the first. Only a place with as much room can make the fields ambiguous, and it does where their scores are within the margin.
 - Where only the order of the groups decides a move, each move that might have happened brings its fields' other candidates down level with it. So the order changes no score, and only decides ambiguous matches.
+- Where two equal fields of a moved group want the same one, their other candidates are only brought level with it, so the one that's left over keeps a second choice.
 - Groups that have moved share a place if it has room for them. One that's left with no room is an extra level. A group outside any counterpart keeps a place that it fills better than the moved group would.
 - A moved group's subgroups go with it, unless they have counterparts elsewhere.
 - Two groups stop corresponding by name if I reject them, or confirm a field of one outside the other although that holds as good a name. Confirming a field in the place that its group has moved to doesn't count.

@@ -5,9 +5,8 @@ import ./clues { Clues }
 import ./decisions { Decisions }
 import ./evidence { Evidence, kind_likeness }
 import ./pairing { Pair }
-import ./schema { FieldId }
 import ./scores { Score, full }
-import ./sides { Side }
+import ./sides { End, ends }
 
 // Two groups, and the pairs that their like-named fields can make.
 pub data Move { groups: Pair, fields: List<Pair> }
@@ -241,10 +240,3 @@ fn unaided(clues: Clues, pair: Pair) -> Evidence {
 fn room_in(pairs: [Pair]) -> Size {
   min(Set.of(pairs.map(pair => pair.source)).size, Set.of(pairs.map(pair => pair.target)).size)
 }
-
-// A field of either schema.
-type End { side: Side, field: FieldId }
-
-fn End.new(side: Side, pair: Pair) -> End { End { side, field: side.field(pair) } }
-
-fn ends(pair: Pair) -> [End; 2] { [End(:source, pair), End(:target, pair)] }

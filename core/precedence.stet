@@ -5,12 +5,13 @@
 import ./clues { Clues }
 import ./evidence { Evidence }
 import ./flooding { Best, Flood }
+import ./moves { Move }
 import ./names
 import ./pairing { Pair }
 import ./placement { home_rank, homes_kept }
 import ./schema { FieldId }
 import ./scores { Grid, Score, full }
-import ./sides { Side }
+import ./sides { End, Side, ends }
 import ./twins { Contest }
 
 // Returns the flood's scores, with each pair below those rivals, or at 0. It's lowered no further
@@ -76,6 +77,8 @@ fn hints_in(clues: Clues) -> Grid {
   hints
 }
 
+// A rule that can lower the pairs that it goes by reads them from a copy, so that the order of the
+// fields doesn't matter.
 type Holding { clues: read Clues, flood: read Flood, threshold: Score, margin: Score, scores: Grid }
 
 // For each field of the other side, the highest score of a pair above this rank in which it's the
@@ -96,13 +99,14 @@ fn Holding.bids(self, side: Side, rank: Int = -1) -> List<Score> {
 // A fuller name that's sure to go to another field holds nothing back.
 fn Holding.by_fuller_names(edit self) {
   if @flood.placement.preferences.is_empty() { return }
+  before = copy self
   for side in Side.all {
-    bids = @bids(side)
+    bids = before.bids(side)
     for preference in @flood.placement.preferences {
       if preference.side != side { continue }
       var ceiling: Int = full
       for fuller in preference.fuller {
-        score = @score(side.pair(preference.field, fuller))
+        score = before.score(side.pair(preference.field, fuller))
         is_taken = bids[fuller] > score and bids[fuller] >= @threshold
         if not is_taken { ceiling = min(ceiling, score - @margin - 1) }
       }
@@ -114,35 +118,62 @@ fn Holding.by_fuller_names(edit self) {
 
 // A moved group and its fields go to the new place, even if their rivals elsewhere aren't twins.
 fn Holding.by_moves(edit self) {
-  for move in @flood.placement.moves + @flood.placement.tied_moves {
-    @hold_rivals(move.groups, none)
-
-    // Where a field has several pairs in the new place, only the one that it'll get counts.
-    var sources = Set<FieldId>(), targets = Set<FieldId>()
-    for pair in move.fields.sorted_by(each => -@score(each)) {
-      if sources.has(pair.source) or targets.has(pair.target) { continue }
-      sources.add(pair.source)
-      targets.add(pair.target)
-      @hold_rivals(pair, move.groups)
-    }
+  possible = @flood.placement.moves + @flood.placement.tied_moves
+  if possible.is_empty() { return }
+  before = copy self
+  for move in possible {
+    for lock in before.locks(move) { @hold_rivals(lock, before.score(lock.pair)) }
   }
 }
 
-// Holds back all that shares a field with a convincing pair, except directly in the spared groups.
-// A tied move's rivals are only brought level with it, which leaves the choice to the tie breaks.
-fn Holding.hold_rivals(edit self, pair: Pair, spared: Pair?) {
-  score = @score(pair)
-  if score < @threshold { return }
+// A pair of a move, which holds back the other candidates of its field on one side, except those
+// directly in the spared group. It's firm if that field is sure to be matched in the move.
+type Lock { pair: Pair, side: Side, spared: FieldId?, is_firm: Bool }
+
+// Where a field has several pairs in the new place, only those that it may get count.
+fn Holding.locks(self, move: Move) -> List<Lock> {
   placement = @flood.placement
-  is_tied = placement.is_tied(pair)
-  for side in Side.all {
-    for other, node in side.other().schema(@clues).fields {
-      rival = side.pair(side.field(pair), other)
-      is_spared = spared is some(groups) and node.parent == side.other().field(groups)
-      if is_spared or @rank(rival) == @rank(pair) and not placement.is_tied(rival) { continue }
-      lead = if is_tied { 0 } else if placement.is_close(rival) { 1 } else { @margin + 1 }
-      @hold(rival, score - lead)
+  var locks = Side.all.map(side => {
+    Lock { pair: move.groups, side, spared: none, is_firm: not placement.is_tied(move.groups) }
+  })
+
+  var taken = Set<End>()
+  ranked = move.fields.sorted_by(pair => -@score(pair))
+  for equals in ranked.chunks_by(pair => @score(pair)) {
+    open = equals.filter(pair => not ends(pair).any(end => taken.has(end)))
+    var choices = Map<End, Int>()
+    for pair in open {
+      for end in ends(pair) { choices.increment(end) }
     }
+
+    // Of two equal fields that want the same one, either may be left over.
+    for pair in open {
+      most = ends(pair).map(end => choices[end]).max()
+      taken.extend(ends(pair).filter(end => choices[end] == most))
+    }
+
+    for pair in open {
+      for side in Side.all {
+        is_firm = taken.has(End(side, pair)) and not placement.is_tied(pair)
+        locks.push(Lock { pair, side, spared: side.other().field(move.groups), is_firm })
+      }
+    }
+  }
+
+  locks
+}
+
+// A lock that isn't firm only brings its rivals level, which leaves the choice to the tie breaks.
+fn Holding.hold_rivals(edit self, lock: Lock, score: Score) {
+  if score < @threshold { return }
+  Lock { pair, side, spared, is_firm } = lock
+  placement = @flood.placement
+  for other, node in side.other().schema(@clues).fields {
+    rival = side.pair(side.field(pair), other)
+    is_spared = spared is not none and node.parent == spared
+    if is_spared or @rank(rival) == @rank(pair) and not placement.is_tied(rival) { continue }
+    lead = if not is_firm { 0 } else if placement.is_close(rival) { 1 } else { @margin + 1 }
+    @hold(rival, score - lead)
   }
 }
 
@@ -150,6 +181,7 @@ fn Holding.hold_rivals(edit self, pair: Pair, spared: Pair?) {
 fn Holding.by_ties(edit self) {
   placement = @flood.placement
   if placement.tied_moves.is_empty() { return }
+  before = copy self
   for contest in placement.contests {
     other = contest.side.other().schema(@clues)
     pairs = contest.pairs().filter(pair => placement.is_tied(pair) and homes_kept(@rank(pair)) >= 2)
@@ -158,7 +190,7 @@ fn Holding.by_ties(edit self) {
     var bests = Map<FieldId?, Score>()
     for pair in pairs {
       group = other.fields[contest.side.other().field(pair)].parent
-      bests[group] = max(bests.get(group) else 0, @score(pair))
+      bests[group] = max(bests.get(group) else 0, before.score(pair))
     }
 
     level = bests.values().filter(score => score >= @threshold).min() else continue

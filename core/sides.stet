@@ -44,3 +44,10 @@ pub fn Side.name_likeness(self, clues: Clues, own: FieldId, other: FieldId) -> S
   pair = @pair(own, other)
   clues.names.at(pair.source, pair.target)
 }
+
+// A field of either schema.
+pub data End { side: Side, field: FieldId }
+
+pub fn End.new(side: Side, pair: Pair) -> End { End { side, field: side.field(pair) } }
+
+pub fn ends(pair: Pair) -> [End; 2] { [End(:source, pair), End(:target, pair)] }

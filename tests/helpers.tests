@@ -33,6 +33,11 @@ pub fn schema(text: Str) -> List<Field> {
   open[0].children
 }
 
+// The same fields in the opposite order, at every level.
+pub fn mirrored(fields: [Field]) -> List<Field> {
+  fields.reversed().map(field => Field { ..field, children: mirrored(field.children) })
+}
+
 // Returns the proposed matches, each as "source > target".
 pub fn mapping(matcher: Matcher) -> List<Text> {
   matcher.propose().matches.map(found => {

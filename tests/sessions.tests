@@ -2,6 +2,7 @@
 
 import colmatch { Candidate, Field, Kind, Matcher, Options, Pair, Proposal, Reason, Score }
 import ../core/sketches { Sketches, fields_of }
+import ./helpers { mirrored }
 
 // The numbers pick among the fields that exist.
 type Answer { source: u8, target: u8, is_right: Bool }
@@ -116,10 +117,6 @@ test "every proposal of a session is sound" (
   for pair in reverse record.rejected { replayed.reject(pair) }
   for pair in reverse record.confirmed { replayed.confirm(pair) }
   expect replayed.propose() == matcher.propose()
-}
-
-fn mirrored(fields: [Field]) -> List<Field> {
-  fields.reversed().map(field => Field { ..field, children: mirrored(field.children) })
 }
 
 fn clear_matches(source: [Field], target: [Field]) -> List<(Text, Text, Int)> {
