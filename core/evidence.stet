@@ -46,12 +46,30 @@ const unknown_context: Score = 500
 // Children's scores have been discounted once already, so this much counts as the same content.
 const good_children: Score = 800
 
-// Raising any part never lowers the score. The flooding depends on that in order to settle.
+// Raising any part never lowers the score.
 pub fn Evidence.score(self) -> Score {
+  @score_in(if @is_blank() { 0 } else { @context() })
+}
+
+// What a pair passes on to its relatives. That's its score, unless it's blank: missing evidence
+// counts for less against a family that otherwise fits. The flooding can only settle because better
+// relatives never lower this.
+pub fn Evidence.passed_on(self) -> Score { @score_in(@context()) }
+
+// Whether the names have nothing in common, and there's nothing else to compare.
+pub fn Evidence.is_blank(self) -> Bool { @name == 0 and @values is none and @children is none }
+
+fn Evidence.score_in(self, context: Score) -> Score {
   own = scaled(own_likeness(@name, @content()), @kind)
 
   // Relatives can take away up to two fifths, but can't make strangers alike.
-  min(scaled(own, 600 + scaled(@context(), 400)), @ceiling else full)
+  min(scaled(own, 600 + scaled(context, 400)), @ceiling else full)
+}
+
+// A pair that has no likeness of its own scores the same, whatever its parents and siblings do.
+pub proof fn strangers_gain_nothing(evidence: Evidence, parent: Score?, siblings: Score?) {
+  require evidence.name == 0 and (evidence.values else 0) == 0 and (evidence.children else 0) == 0
+  claim Evidence { ..evidence, parent, siblings }.score() == evidence.score()
 }
 
 // What the two fields hold, whether that's values or other fields.

@@ -29,5 +29,5 @@ test "better evidence never lowers a score" (evidence: Evidence, floor: Score) {
     Evidence { ..evidence, ceiling: raised(evidence.ceiling, floor) },
   )
 
-  expect better.score() >= evidence.score()
+  expect better.score() >= evidence.score() and better.passed_on() >= evidence.passed_on()
 }

@@ -43,8 +43,11 @@ pub fn settle(clues: Clues, decisions: Decisions) -> Flood {
       for targets in target_families { flood.spread(sources, targets) }
     }
 
-    if not flood.raise_scores(clues, open_targets) { return flood }
+    if not flood.raise_scores(clues, open_targets) { break }
   }
+
+  flood.score_blanks(clues, open_targets)
+  flood
 }
 
 pub fn Flood.evidence(self, clues: Clues, pair: Pair) -> Evidence {
@@ -83,7 +86,7 @@ fn Flood.raise_scores(edit self, clues: Clues, open_targets: [List<FieldId>]) ->
   var has_risen = false
   for source, targets in open_targets {
     for target in targets {
-      score = @evidence(clues, Pair { source, target }).score()
+      score = @evidence(clues, Pair { source, target }).passed_on()
       if score > @scores.at(source, target) {
         @scores.put(source, target, score)
         has_risen = true
@@ -92,6 +95,17 @@ fn Flood.raise_scores(edit self, clues: Clues, open_targets: [List<FieldId>]) ->
   }
 
   has_risen
+}
+
+// Until now, a blank pair has had what it passes on in place of its score.
+fn Flood.score_blanks(edit self, clues: Clues, open_targets: [List<FieldId>]) {
+  for source, targets in open_targets {
+    for target in targets {
+      if clues.values.at(source, target) is not none { continue }
+      found = @evidence(clues, Pair { source, target })
+      if found.is_blank() { @scores.put(source, target, found.score()) }
+    }
+  }
 }
 
 // The children of one field, or the fields of the top level.

@@ -117,14 +117,15 @@ fn plain_evidence(
   evidence
 }
 
-fn plain_scores(clues: Clues, decisions: Decisions, placement: Placement) -> Grid {
+// What each pair passes on, once that has settled.
+fn plain_flood(clues: Clues, decisions: Decisions, placement: Placement) -> Grid {
   var last = Grid(clues.source.fields.size, clues.target.fields.size)
   loop {
     next = Grid.filled_by(last.rows, last.columns, (source, target) => {
       pair = Pair { source, target }
       if decisions.confirmed.has(pair) { return 1000 }
       if decisions.is_open(pair) {
-        plain_evidence(clues, decisions, placement, last, pair).score()
+        plain_evidence(clues, decisions, placement, last, pair).passed_on()
       } else {
         0
       }
@@ -145,12 +146,13 @@ test "it settles where a plain model does" (a: Sketches, b: Sketches, picks: Lis
   }
 
   flood = settle(clues, decisions)
-  expect flood.scores == plain_scores(clues, decisions, flood.placement)
+  settled = plain_flood(clues, decisions, flood.placement)
   for source in 0..a.size {
     for target in 0..b.size {
       pair = Pair { source, target }
-      expect flood.evidence(clues, pair)
-        == plain_evidence(clues, decisions, flood.placement, flood.scores, pair)
+      expected = plain_evidence(clues, decisions, flood.placement, settled, pair)
+      score = if decisions.is_open(pair) { expected.score() } else { settled.at(source, target) }
+      expect flood.evidence(clues, pair) == expected and flood.scores.at(source, target) == score
     }
   }
 }

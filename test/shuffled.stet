@@ -31,6 +31,7 @@ type Drawing { rng: Rng, is_rich: Bool, tags: Size = 0 }
 
 fn Drawing.is_rare(edit self) -> Bool { @is_rich and @rng.below(5) == 0 }
 
+// allow(deep-input): `levels` counts down from four.
 fn Drawing.fields(edit self, levels: Int) -> List<Drawn> {
   decreases levels
 

@@ -1,5 +1,5 @@
 import colmatch { Field, Matcher, Options }
-import ./helpers { column, columns, ids, mapping, record }
+import ./helpers { column, columns, ids, mapping, record, schema }
 
 test "names alone are enough" {
   matcher = Matcher(
@@ -125,4 +125,22 @@ test "a schema can be empty" {
   expect ids(Matcher(columns(["id"]), []).propose().unmatched_sources) == [0]
   expect ids(Matcher([], columns(["id"])).propose().unmatched_targets) == [0]
   expect mapping(Matcher([], [])) == []
+}
+
+test "unlike names with no samples gain nothing from their parents or siblings" {
+  (a, b) = each(
+    ("aaa, weight", "zzz, colour"),
+    ("aaa, id", "zzz, id"),
+    (`x{aaa}`, `y{zzz}`),
+    (`order{aaa, id}`, `order{zzz, id}`),
+  )
+
+  matcher = Matcher(schema(a), schema(b), Options { runners_up: 9 })
+  left = matcher.propose().unmatched_sources.flat_map(each => each.nearest)
+  strangers = left.filter(each => {
+    matcher.source().fields[each.pair.source].name == "aaa"
+      and matcher.target().fields[each.pair.target].name == "zzz"
+  })
+
+  expect strangers.map(each => each.score) == [84]
 }
