@@ -66,8 +66,11 @@ pub type Matcher { clues: Frozen<Clues>, decisions: Decisions, cutoffs: Cutoffs 
 
 // Takes the top-level fields of each schema, and compares all their names and samples.
 pub fn Matcher.new(source: [Field], target: [Field], options: Options = Options {}) -> Matcher {
+  claim result.source().numbers(schema.flattened(source))
+  claim result.target().numbers(schema.flattened(target))
   claim result.decisions.incompatible == options.incompatible
   claim result.cutoffs.threshold == options.threshold and result.cutoffs.margin == options.margin
+  claim result.cutoffs.runners_up == options.runners_up
   claim every pair: Pair {
     not result.is_confirmed(pair) and not result.is_rejected(pair)
   }

@@ -34,6 +34,15 @@ pub data Node {
 }
 
 pub type Schema { pub readonly fields: List<Node>, pub readonly top_level: List<FieldId> }
+  claim every id, field in @fields {
+    if field.parent is some(parent) { parent < id and @fields[parent].children.has(id) }
+  }
+
+  claim every id, field in @fields {
+    every child in field.children { id < child < @fields.size and @fields[child].parent == id }
+  }
+
+  claim every id in @top_level { id < @fields.size and @fields[id].parent is none }
 
 // A path led to no field, or to several.
 pub type PathError = missing(List<Text>) | repeated(List<Text>)
@@ -51,20 +60,50 @@ pub PathError is Shown {
 type Pending { field: read Field, parent: FieldId? }
 
 pub fn Schema.new(top_level: [Field]) -> Schema {
+  claim result.numbers(flattened(top_level))
+  claim every id, node in result.fields {
+    lies_in(flattened(top_level)[id], node.parent, top_level)
+  }
+
   var schema = Schema { fields: [], top_level: [] }
+  spec all = flattened(top_level)
 
   // This keeps its own stack, so that a schema can be of any depth.
   var stack = List<Pending>()
-  for field in reverse top_level { stack.push(Pending { field, parent: none }) }
+  push_all(edit stack, top_level, none)
   while stack.pop() is some(next) {
+    invariant schema.fields.size <= all.size and waiting(stack) == all[schema.fields.size..]
+    invariant schema.numbers(all[..schema.fields.size])
+    invariant every id, node in schema.fields { lies_in(all[id], node.parent, top_level) }
+    invariant every each in stack {
+      lies_in(each.field, each.parent, top_level)
+        and if each.parent is some(parent) { parent < schema.fields.size }
+    }
+
+    decreases waiting(stack).size
+
     id = schema.add(next.field, next.parent)
-    for field in reverse next.field.children { stack.push(Pending { field, parent: id }) }
+    push_all(edit stack, next.field.children, id)
   }
 
   schema
 }
 
+fn push_all(edit stack: List<Pending>, fields: [Field], parent: FieldId?) {
+  from fields
+
+  claim waiting(stack) == flattened(fields) + waiting(old stack)
+
+  for at, field in reverse fields {
+    invariant waiting(stack) == flattened(fields[at..]) + waiting(old stack)
+
+    stack.push(Pending { field, parent })
+  }
+}
+
 fn Schema.add(edit self, field: Field, parent: FieldId?) -> FieldId {
+  proved require if parent is some(owner) { owner < @fields.size }
+
   id = @fields.size
   if parent is some(owner) { @fields[owner].children.push(id) } else { @top_level.push(id) }
   @fields.push(Node {
@@ -123,4 +162,32 @@ pub fn Schema.find(self, path: [Str]) -> FieldId fails PathError {
     [] => fail :missing(path.map(name => copy name))
     else => fail :repeated(path.map(name => copy name))
   }
+}
+
+// The claims are written in these terms.
+
+// Every field of some trees, each before its children.
+pub spec fn flattened(fields: [Field]) -> [Field] {
+  fields.flat_map(field => [field] + flattened(field.children))
+}
+
+// Whether a schema has just these fields, in this order, with their names, kinds and samples.
+pub spec fn Schema.numbers(self, fields: [Field]) -> Bool {
+  @fields.size == fields.size and every id, node in @fields {
+    node.name == fields[id].name
+      and node.kind == fields[id].kind
+      and node.samples == fields[id].samples
+  }
+}
+
+// Whether the caller put a field in the one with this id, or else at the top level.
+spec fn lies_in(field: Field, parent: FieldId?, top_level: [Field]) -> Bool {
+  id = parent else return top_level.has(field)
+  flattened(top_level).get(id) is some(group) and group.children.has(field)
+}
+
+// The fields that have no number yet, in the order that they'll get them.
+spec fn waiting(stack: [Pending]) -> [Field] {
+  next = stack.last() else return []
+  [next.field] + flattened(next.field.children) + waiting(stack[..stack.size - 1])
 }
