@@ -140,6 +140,8 @@ pub fn Matcher.propose(self) -> Proposal {
   // These hold whatever scores the flooding finds.
   spec findings = @findings()
   claim every found in result.matches { findings.describes(found) }
+  claim every left in result.unmatched_sources { findings.explains(left, :source(left.field)) }
+  claim every left in result.unmatched_targets { findings.explains(left, :target(left.field)) }
   claim findings.takes_the_best(result)
 
   @findings().proposal()

@@ -62,8 +62,8 @@ pub fn Findings.proposal(self) -> Proposal {
   }
 
   claim every found in result.matches { @describes(found) }
-  claim every left in result.unmatched_sources { @are_open(left.nearest) }
-  claim every left in result.unmatched_targets { @are_open(left.nearest) }
+  claim every left in result.unmatched_sources { @explains(left, :source(left.field)) }
+  claim every left in result.unmatched_targets { @explains(left, :target(left.field)) }
   claim @takes_the_best(result)
 
   mapping = selection.select(@scores, @tie_breaks, @decisions, @cutoffs.threshold)
@@ -138,16 +138,26 @@ fn Findings.unmatched(self, partners: [FieldId?], end: fn(FieldId) -> End) -> Li
       == (field < partners.size and partners[field] is none)
   }
 
-  claim every left in result { @are_open(left.nearest) }
+  claim is_in_order(result, partners.size)
+  claim every left in result { @explains(left, end(left.field)) }
 
   var unmatched = List<Unmatched>()
   for field, partner in partners {
+    invariant is_in_order(unmatched, field)
+    invariant every left in unmatched { @explains(left, end(left.field)) }
+
     if partner is not none { continue }
-    ranked = @ranked(end(field))
-    unmatched.push(Unmatched { field, reason: @reason(ranked), nearest: @shortlist(ranked) })
+    unmatched.push(@left_over(field, end(field)))
   }
 
   unmatched
+}
+
+fn Findings.left_over(self, field: FieldId, end: End) -> Unmatched {
+  claim result.field == field and @explains(result, end)
+
+  ranked = @ranked(end)
+  Unmatched { field, reason: @reason(ranked), nearest: @shortlist(ranked) }
 }
 
 fn Findings.reason(self, ranked: [Pair]) -> Reason {
@@ -171,7 +181,10 @@ fn Findings.evidence(self, pair: Pair) -> Evidence {
 fn Findings.ranked(self, field: End) -> List<Pair> { rivals.ranked(@scores, @decisions, field) }
 
 fn Findings.shortlist(self, ranked: [Pair]) -> List<Candidate> {
-  claim every candidate in result { ranked.has(candidate.pair) }
+  claim result.size == min(ranked.size, @cutoffs.runners_up)
+  claim every at, candidate in result {
+    candidate.pair == ranked[at] and candidate.score == @score(ranked[at])
+  }
 
   ranked.first_items(@cutoffs.runners_up).map(pair => {
     Candidate { pair, score: @score(pair), evidence: @evidence(pair) }
@@ -192,12 +205,21 @@ pub spec fn Proposal.is_one_to_one(self) -> Bool {
   }
 }
 
-// Whether every field is either mapped or listed as unmatched, and not both.
+// Whether these are fields of a schema of this size, in order, so that none is listed twice.
+spec fn is_in_order(unmatched: [Unmatched], count: Int) -> Bool {
+  every i, left in unmatched {
+    left.field < count and every j in 0..i { unmatched[j].field < left.field }
+  }
+}
+
+// Whether every field is either mapped or listed once as unmatched, and not both.
 pub spec fn Proposal.accounts_for(self, source_count: Int, target_count: Int) -> Bool {
-  (every id in 0..source_count {
-    (any found in @matches { found.pair.source == id })
-      != (any left in @unmatched_sources { left.field == id })
-  })
+  is_in_order(@unmatched_sources, source_count)
+    and is_in_order(@unmatched_targets, target_count)
+    and (every id in 0..source_count {
+      (any found in @matches { found.pair.source == id })
+        != (any left in @unmatched_sources { left.field == id })
+    })
     and every id in 0..target_count {
       (any found in @matches { found.pair.target == id })
         != (any left in @unmatched_targets { left.field == id })
@@ -220,15 +242,58 @@ pub spec fn Findings.takes_the_best(self, proposal: Proposal) -> Bool {
     }
 }
 
-spec fn Findings.are_open(self, candidates: [Candidate]) -> Bool {
-  every candidate in candidates { @decisions.is_open(candidate.pair) }
+// Whether the user could still confirm this pair for a field, in place of any that it has.
+spec fn Findings.is_candidate(self, pair: Pair, field: End, matched: Pair?) -> Bool {
+  field.is_in(pair) and @decisions.is_open(pair) and pair != matched
 }
 
-// Whether a match has the right score and status, and only runners-up that could be confirmed.
+// Whether these are a field's own best candidates, each once and best first, and as many as were
+// asked for.
+spec fn Findings.lists(self, listed: [Candidate], field: End, matched: Pair?) -> Bool {
+  listed.size <= @cutoffs.runners_up
+    and (every i, candidate in listed {
+      @is_candidate(candidate.pair, field, matched)
+        and candidate.score == @score(candidate.pair)
+        and every j in 0..i {
+          listed[j].pair != candidate.pair and listed[j].score >= candidate.score
+        }
+    })
+    and every pair: Pair {
+      if @is_candidate(pair, field, matched) and not (any each in listed { each.pair == pair }) {
+        listed.size == @cutoffs.runners_up and every each in listed { each.score >= @score(pair) }
+      }
+    }
+}
+
+// Whether an unmatched field has its nearest candidates, and the right reason.
+pub spec fn Findings.explains(self, left: Unmatched, field: End) -> Bool {
+  @lists(left.nearest, field, none)
+    and (left.reason is :unconvincing) == not @has_convincing_candidate(field)
+    and (left.reason is :unconvincing or (left.reason is :outbid) == @has_clear_favorite(field))
+}
+
+spec fn Findings.has_convincing_candidate(self, field: End) -> Bool {
+  any pair: Pair {
+    @is_candidate(pair, field, none) and @score(pair) >= @cutoffs.threshold
+  }
+}
+
+// Whether one of a field's candidates leads all the others by more than the margin.
+spec fn Findings.has_clear_favorite(self, field: End) -> Bool {
+  any best: Pair { @is_favorite(best, field) }
+}
+
+spec fn Findings.is_favorite(self, best: Pair, field: End) -> Bool {
+  @is_candidate(best, field, none) and every rival: Pair {
+    if @is_candidate(rival, field, best) { @score(rival) + @cutoffs.margin < @score(best) }
+  }
+}
+
+// Whether a match has the right score, runners-up and status.
 pub spec fn Findings.describes(self, found: Match) -> Bool {
   found.score == @score(found.pair)
-    and @are_open(found.other_targets)
-    and @are_open(found.other_sources)
+    and @lists(found.other_targets, :source(found.pair.source), found.pair)
+    and @lists(found.other_sources, :target(found.pair.target), found.pair)
     and (found.status is :confirmed) == @decisions.confirmed.has(found.pair)
     and (found.status is :confirmed or (found.status is :ambiguous) == @has_close_rival(found.pair))
 }

@@ -15,6 +15,17 @@ pub spec fn End.is_in(self, pair: Pair) -> Bool {
   }
 }
 
+// Whether these pairs are best first, and none is there twice.
+pub spec fn is_ranked(scores: Grid, pairs: [Pair]) -> Bool {
+  (every pair in pairs { pair.source < scores.rows and pair.target < scores.columns })
+    and every i, worse in pairs {
+      every j in 0..i {
+        pairs[j] != worse
+          and scores.at(pairs[j].source, pairs[j].target) >= scores.at(worse.source, worse.target)
+      }
+    }
+}
+
 // Returns the pairs that a field is in and that are still undecided, best first. Ties are in the
 // order of their fields.
 pub fn ranked(scores: Grid, decisions: Decisions, field: End) -> List<Pair> {
@@ -23,6 +34,8 @@ pub fn ranked(scores: Grid, decisions: Decisions, field: End) -> List<Pair> {
   claim every pair: Pair {
     result.has(pair) == (field.is_in(pair) and decisions.is_open(pair))
   }
+
+  claim is_ranked(scores, result)
 
   var pairs = match field {
     :source(source) => List.filled_by(scores.columns, target => Pair { source, target })
