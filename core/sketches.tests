@@ -15,6 +15,10 @@ pub table Word | text: Str {
 pub type Samples = nothing | emails | cities | numbers
 pub type FewKinds = text | date | boolean | unknown
 
+pub fn FewKinds.kind(self) -> Kind {
+  Kind.from_name(@name) else panic("each of the few kinds is a kind")
+}
+
 // A field, which becomes a child of the one before it if that's less deep.
 pub data Sketch { word: Word, kind: FewKinds, samples: Samples, depth: Depth }
 pub type Depth = Int where 0 <= it <= 2
@@ -28,7 +32,7 @@ pub fn fields_of(sketches: [Sketch]) -> List<Field> {
     below = rest[..rest.find_where(other => other.depth <= sketch.depth) else rest.size]
     fields.push(Field {
       name: sketch.word.text,
-      kind: Kind.from_name(sketch.kind.name) else panic("each of the few kinds is a kind"),
+      kind: sketch.kind.kind(),
       samples: samples_of(sketch.samples),
       children: fields_of(below),
     })

@@ -1,7 +1,7 @@
 // Fields that are alike but for the groups that they lie in.
 
 import colmatch { Field, Matcher, Options, Status }
-import ./helpers { column, columns, leaves, mapping, record, wrapped }
+import ./helpers { Cutoffs, column, columns, free_score, leaves, mapping, record, wrapped }
 
 // A group with a street and a city, inside these extra levels.
 fn place(name: Str, levels: [Str] = [], cities: [Str] = []) -> Field {
@@ -329,6 +329,37 @@ test "fields go under the group that was confirmed for theirs" (
     if not is_confirmed { continue }
     for line in moved(a.holder(at, sources[at]), b.holder(at, targets[at]), :clear) {
       expect found.has(line)
+    }
+  }
+}
+
+test "whatever the cutoffs, a field gets its convincing twin in the confirmed group, or no twin" (
+  a: Plan,
+  b: Plan,
+  asked: [Bool; 3],
+  cutoffs: Cutoffs,
+) {
+  sources: List<Str> = ["billing", "shipping", "home"]
+  targets: List<Str> = each(["x", "y", "z"], ["shipping", "home", "billing"])
+  var matcher = Matcher(a.fields(sources, "weight"), b.fields(targets, "colour"), cutoffs.options())
+  confirmed = [0, 1, 2].filter(at => asked[at])
+  for at in confirmed {
+    matcher.confirm(matcher.pair(a.path(sources[at]), b.path(targets[at])))
+  }
+
+  proposal = matcher.propose()
+  for at in confirmed {
+    for name in ["street", "city"] {
+      from = "{a.holder(at, sources[at])}.{name}"
+      to = "{b.holder(at, targets[at])}.{name}"
+      home = matcher.pair(from.split('.').list(), to.split('.').list())
+      score = free_score(proposal, home)
+      found = proposal.matches.first_where(each => each.pair.source == home.source)
+      if score >= cutoffs.threshold {
+        expect found?.pair == home and found?.score == score
+      } else {
+        expect found is not some(other) or matcher.target().fields[other.pair.target].name != name
+      }
     }
   }
 }

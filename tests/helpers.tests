@@ -1,4 +1,4 @@
-import colmatch { Field, Kind, Matcher, Pair, Unmatched }
+import colmatch { Evidence, Field, Kind, Matcher, Options, Pair, Proposal, Score, Unmatched }
 
 pub fn column(name: Str, samples: [Str] = [], kind: Kind = :text) -> Field {
   Field { name, kind, samples: samples.map(sample => copy sample) }
@@ -73,3 +73,20 @@ pub fn turned(pair: Pair, is_mirrored: Bool) -> Pair {
 }
 
 pub fn ids(unmatched: [Unmatched]) -> List<Int> { unmatched.map(each => Int(each.field)) }
+
+// Any threshold and margin, with every candidate listed.
+pub data Cutoffs { threshold: Score, margin: Score }
+
+pub fn Cutoffs.options(self) -> Options {
+  Options { threshold: @threshold, margin: @margin, runners_up: 999 }
+}
+
+// What a candidate pair would score if nothing held it back. The proposal has to list them all.
+pub fn free_score(proposal: Proposal, pair: Pair) -> Score {
+  others = proposal.matches.flat_map(found => found.other_targets)
+    + proposal.unmatched_sources.flat_map(left => left.nearest)
+  evidence = proposal.matches.first_where(found => found.pair == pair)?.evidence
+    else others.first_where(other => other.pair == pair)?.evidence
+    else panic("the pair is a candidate")
+  Evidence { ..evidence, ceiling: none }.score()
+}

@@ -1,7 +1,10 @@
 // Groups that have moved, and have another name.
 
-import colmatch { Field, Matcher }
-import ./helpers { column, columns, expect_clear, leaves, mapping, record, schema, turned, wrapped }
+import colmatch { Field, Matcher, Options, Pair }
+import ./helpers {
+  Cutoffs, column, columns, expect_clear, free_score, leaves, mapping, record, schema, turned,
+  wrapped,
+}
 
 const orders = `order{number, date, buyer{id, name, email}}`
 const tables = `order{id, date}, customer{id, name, email}`
@@ -308,39 +311,56 @@ fn rotated(fields: [Field], turn: u8) -> List<Field> {
 // A group of the other schema that the buyer may have moved to.
 type Place { layout: Layout, is_inside: Bool }
 
-test "a moved group stays together, and any other stays under the confirmed group" (
-  buyer: Layout,
-  in_order: List<Word>,
-  places: [Place; 2],
-  has_level: Bool,
-  turn: u8,
-) {
-  names: List<Str> = ["customer", "supplier"]
-  levels: List<Str> = if has_level { ["payload"] } else { [] }
-  kept = Set.of(in_order.first_items(3))
-  a = [record("order", [column("date")] + wrapped(levels, [buyer.group("buyer", "weight")]))]
-  var inside = columns(["date"] + kept.map(word => word.text)), outside = List<Field>()
-  for at, place in places {
+// An order whose buyer may have moved, and the other schema's order and places.
+type Story { buyer: Layout, in_order: List<Word>, places: [Place; 2], has_level: Bool, turn: u8 }
+
+const place_names: List<Text> = ["customer", "supplier"]
+
+// The words that the other schema's order has as fields of its own.
+fn Story.kept(self) -> Set<Word> { Set.of(@in_order.first_items(3)) }
+
+fn Story.words(self) -> List<Word> { Word.all.filter(word => @buyer.has(word)) }
+
+fn Story.levels(self) -> List<Str> {
+  if @has_level { ["payload"] } else { [] }
+}
+
+fn Story.matcher(self, is_mirrored: Bool, is_confirmed: Bool, options: Options) -> Matcher {
+  a = [record("order", [column("date")] + wrapped(@levels(), [@buyer.group("buyer", "weight")]))]
+  var inside = columns(["date"] + @kept().map(word => word.text)), outside = List<Field>()
+  for at, place in @places {
     edit fields = if place.is_inside { inside } else { outside }
-    fields.push(place.layout.group(names[at], "colour"))
+    fields.push(place.layout.group(place_names[at], "colour"))
   }
 
-  b = rotated([record("order", rotated(inside, turn))] + outside, turn / 8)
-  is_mirrored = each(false, true)
-  is_confirmed = each(false, true)
-  var matcher = if is_mirrored { Matcher(b, a) } else { Matcher(a, b) }
+  b = rotated([record("order", rotated(inside, @turn))] + outside, @turn / 8)
+  var matcher = if is_mirrored { Matcher(b, a, options) } else { Matcher(a, b, options) }
   if is_confirmed { matcher.confirm(matcher.pair(["order"], ["order"])) }
+  matcher
+}
 
-  // The ticket's rule. A place that's inside the order may also be the one that has moved, unless
-  // the buyer is an extra level that has as many of the order's own fields.
-  words = Word.all.filter(word => buyer.has(word))
-  counts = List.filled_by(2, at => {
-    count = words.count(word => places[at].layout.has(word))
-    other = places[1 - at]
+// How many of the buyer's fields each place has, or 0 if the buyer can't have moved there. A place
+// that's inside the order may also be the one that has moved, unless the buyer is an extra level
+// that has as many of the order's own fields.
+fn Story.counts(self) -> List<Int> {
+  words = @words()
+  kept = @kept()
+  List.filled_by(2, at => {
+    count = words.count(word => @places[at].layout.has(word))
+    other = @places[1 - at]
     elsewhere = words.count(word => kept.has(word) or other.is_inside and other.layout.has(word))
-    has_come = places[at].is_inside and count > words.count(word => kept.has(word))
+    has_come = @places[at].is_inside and count > words.count(word => kept.has(word))
     if count >= 2 and (count >= 2 * elsewhere or has_come) { count } else { 0 }
   })
+}
+
+test "a moved group stays together, and any other stays under the confirmed group" (story: Story) {
+  is_mirrored = each(false, true)
+  is_confirmed = each(false, true)
+  matcher = story.matcher(is_mirrored, is_confirmed, Options {})
+  Story { buyer, places, .. } = story
+  words = story.words()
+  counts = story.counts()
 
   own = if is_mirrored { matcher.target() } else { matcher.source() }
   other = if is_mirrored { matcher.source() } else { matcher.target() }
@@ -356,7 +376,9 @@ test "a moved group stays together, and any other stays under the confirmed grou
   if most == 0 {
     for word in words {
       is_plain = places.all(place => place.layout.forms[Int(word)] is :absent | :plain)
-      if is_confirmed and kept.has(word) and is_plain { expect paths.get(word)?.first() == "order" }
+      if is_confirmed and story.kept().has(word) and is_plain {
+        expect paths.get(word)?.first() == "order"
+      }
     }
 
     return
@@ -364,11 +386,47 @@ test "a moved group stays together, and any other stays under the confirmed grou
 
   expect [0, 1].any(at => {
     counts[at] == most and words.filter(word => places[at].layout.has(word)).all(word => {
-      (paths.get(word) else []).has(names[at]) and (clear.has(word) or counts[1 - at] == most)
+      (paths.get(word) else []).has(place_names[at]) and (clear.has(word) or counts[1 - at] == most)
     })
   })
 
   if places[0] == places[1] {
     expect words.all(word => not (places[0].layout.has(word) and clear.has(word)))
   }
+}
+
+// The pair of the buyer's field for a word and that of a place, if both have one.
+fn Story.pair(self, matcher: Matcher, is_mirrored: Bool, word: Word, at: Size) -> Pair? {
+  Place { layout, is_inside } = @places[at]
+  if not @buyer.has(word) or not layout.has(word) { return none }
+  from: List<Str> = ["order"] + @levels() + ["buyer", @buyer.name(word)]
+  path: List<Str> = ["order", place_names[at], layout.name(word)]
+  to = path[if is_inside { 0 } else { 1 }..]
+  if is_mirrored { matcher.pair(to, from) } else { matcher.pair(from, to) }
+}
+
+test "whatever the cutoffs, a moved group's convincing pairs stay together" (
+  drawn: Story,
+  cutoffs: Cutoffs,
+) {
+  // With the forms in another order, the two places often tie although they differ.
+  [first, second] = drawn.places
+  [p, q, r, s, t] = first.layout.forms
+  rival = Place { ..first, layout: Layout { ..first.layout, forms: [q, p, s, r, t] } }
+  story = Story { ..drawn, places: [first, each(second, first, rival)] }
+
+  counts = story.counts()
+  most = max(counts[0], counts[1])
+  if most == 0 { return }
+
+  is_mirrored = each(false, true)
+  matcher = story.matcher(is_mirrored, each(false, true), cutoffs.options())
+  proposal = matcher.propose()
+  wanted = List.filled_by(2, at => {
+    pairs = Word.all.filter_map(word => story.pair(matcher, is_mirrored, word, at))
+    pairs.filter(pair => free_score(proposal, pair) >= cutoffs.threshold)
+  })
+
+  matched = proposal.matches.map(found => found.pair)
+  expect [0, 1].any(at => counts[at] == most and wanted[at].all(pair => matched.has(pair)))
 }

@@ -1,12 +1,15 @@
 // Plays generated wizard sessions, and checks each proposal against the spec's words.
 
 import colmatch { Candidate, Field, Kind, Matcher, Options, Pair, Proposal, Reason, Score }
-import ../core/sketches { Sketches, fields_of }
+import ../core/sketches { FewKinds, Sketches, fields_of }
 import ./helpers { mirrored }
 
 // The numbers pick among the fields that exist.
 type Answer { source: u8, target: u8, is_right: Bool }
 type Answers = List<Answer> where it.size <= 5
+
+// These may pair a kind with itself, or repeat one another.
+type Clashes = List<(FewKinds, FewKinds)> where it.size <= 4
 
 type Record { confirmed: List<Pair> = [], rejected: List<Pair> = [] }
 
@@ -17,12 +20,13 @@ fn flattened(fields: [Field]) -> List<Field> {
 fn overlaps(a: Pair, b: Pair) -> Bool { a.source == b.source or a.target == b.target }
 
 // Returns the pairs that the user could still confirm, going only by the input and their answers.
-fn undecided(source: [Field], target: [Field], record: Record) -> List<Pair> {
+fn undecided(source: [Field], target: [Field], record: Record, options: Options) -> List<Pair> {
   var pairs = List<Pair>()
   for source_id, a in flattened(source) {
     for target_id, b in flattened(target) {
       pair = Pair { source: source_id, target: target_id }
-      if (a.kind, b.kind) is (:date, :boolean) | (:boolean, :date) { continue }
+      clashes = options.incompatible
+      if clashes.has((a.kind, b.kind)) or clashes.has((b.kind, a.kind)) { continue }
       if record.rejected.has(pair) or record.confirmed.any(other => overlaps(pair, other)) {
         continue
       }
@@ -85,12 +89,23 @@ test "every proposal of a session is sound" (
   b: Sketches,
   answers: Answers,
   threshold: Score,
+  margin: Score,
+  clashes: Clashes,
 ) {
   source = fields_of(a)
   target = fields_of(b)
-  options = Options { incompatible: [(:date, :boolean)], threshold, runners_up: 99 }
+  options = each(
+    Options { incompatible: [(:date, :boolean)], threshold, runners_up: 99 },
+    Options {
+      incompatible: clashes.map(((x, y)) => (x.kind(), y.kind())),
+      threshold,
+      margin,
+      runners_up: 99,
+    },
+  )
+
   var matcher = Matcher(source, target, options), record = Record {}
-  expect_sound(matcher.propose(), record, undecided(source, target, record), options)
+  expect_sound(matcher.propose(), record, undecided(source, target, record, options), options)
   if a.is_empty() or b.is_empty() { return }
 
   for answer in answers {
@@ -100,7 +115,7 @@ test "every proposal of a session is sound" (
     } else if not answer.is_right {
       matcher.reject(pair)
       record.rejected.push(pair)
-    } else if record.confirmed.has(pair) or undecided(source, target, record).has(pair) {
+    } else if record.confirmed.has(pair) or undecided(source, target, record, options).has(pair) {
       matcher.confirm(pair)
       record.confirmed.push(pair)
     } else {
@@ -108,7 +123,7 @@ test "every proposal of a session is sound" (
     }
 
     proposal = matcher.propose()
-    expect_sound(proposal, record, undecided(source, target, record), options)
+    expect_sound(proposal, record, undecided(source, target, record, options), options)
     expect proposal.matches.size + proposal.unmatched_sources.size == a.size
     expect proposal.matches.size + proposal.unmatched_targets.size == b.size
   }
