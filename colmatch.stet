@@ -66,6 +66,7 @@ pub type Matcher { clues: Frozen<Clues>, decisions: Decisions, cutoffs: Cutoffs 
 
 // Takes the top-level fields of each schema, and compares all their names and samples.
 pub fn Matcher.new(source: [Field], target: [Field], options: Options = Options {}) -> Matcher {
+  claim terminates
   claim result.source().numbers(schema.flattened(source))
   claim result.target().numbers(schema.flattened(target))
   claim result.decisions.incompatible == options.incompatible
@@ -93,6 +94,8 @@ pub fn Matcher.target(self) -> read Schema { @clues.target }
 
 // Returns the pair of the fields that have these paths.
 pub fn Matcher.pair(self, source: [Str], target: [Str]) -> Pair fails PathError {
+  claim terminates
+
   Pair { source: @source().find(source), target: @target().find(target) }
 }
 
@@ -124,6 +127,7 @@ pub fn Matcher.reject(edit self, pair: Pair) fails Refusal {
 
 // Works out the mapping afresh, so it doesn't matter in what order the decisions were taken.
 pub fn Matcher.propose(self) -> Proposal {
+  claim terminates
   claim result.is_one_to_one()
   claim result.accounts_for(@source().fields.size, @target().fields.size)
   claim every pair: Pair {
@@ -149,6 +153,7 @@ pub fn Matcher.propose(self) -> Proposal {
 
 fn Matcher.findings(self) -> Findings {
   claim identical(result.decisions, @decisions) and result.cutoffs == @cutoffs
+  claim result.scores.lowers(result.flood.scores)
 
   flood = flooding.settle(@clues, @decisions)
   held = precedence.hold_back(@clues, flood, @cutoffs.threshold, @cutoffs.margin)

@@ -136,6 +136,8 @@ pub fn overruled(clues: Clues, decisions: Decisions, moved: Set<Pair> = Set()) -
         if holds == 0 or spans.covers(candidate, partner) { continue }
         var next = own.fields[field].parent
         while next is some(group) {
+          decreases (next else -1) + 1
+
           pairs.add(side.pair(group, candidate))
           next = own.fields[group].parent
         }

@@ -39,6 +39,9 @@ pub fn settle(clues: Clues, decisions: Decisions) -> Flood {
   source_families = families_of(clues.source, decisions.confirmed.target_of)
   target_families = families_of(clues.target, decisions.confirmed.source_of)
   loop {
+    invariant flood.scores.rows == blank.rows and flood.scores.columns == blank.columns
+    decreases full * blank.rows * blank.columns - flood.scores.total()
+
     for sources in source_families {
       for targets in target_families { flood.spread(sources, targets) }
     }
@@ -83,6 +86,8 @@ fn Flood.parent_score(self, pair: Pair, source_parent: FieldId, target_parent: F
 
 // Returns whether any score rose.
 fn Flood.raise_scores(edit self, clues: Clues, open_targets: [List<FieldId>]) -> Bool {
+  claim if result { @scores.total() > (old @scores).total() }
+
   var has_risen = false
   for source, targets in open_targets {
     for target in targets {

@@ -99,6 +99,8 @@ pub fn Groups.misplaced(self, field: FieldId, twins: [FieldId]) -> List<FieldId>
   own = @side.schema(@clues)
   var next = own.fields[field].parent
   while next is some(group) and sieve.kept.size > 1 {
+    decreases (next else -1) + 1
+
     sieve.keep_highest(twin => @above.at(group, twin))
     next = own.fields[group].parent
   }

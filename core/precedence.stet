@@ -17,12 +17,15 @@ import ./twins { Contest }
 // Returns the flood's scores, with each pair below those rivals, or at 0. It's lowered no further
 // than it has to be, so it can still be a field's second choice.
 pub fn hold_back(clues: Clues, flood: Flood, threshold: Score, margin: Score) -> Grid {
+  claim result.lowers(flood.scores)
+
   var holding = Holding { clues, flood, threshold, margin, scores: flood.scores }
   holding.by_fuller_names()
 
-  // Each rule can lower a pair that another holds something below. Scores only fall, so this
-  // ends.
+  // Each rule can lower a pair that another holds something below.
   loop {
+    decreases holding.scores.total()
+
     holding.by_twins()
     before = copy holding.scores
     holding.by_moves()
@@ -98,6 +101,8 @@ fn Holding.bids(self, side: Side, rank: Int = -1) -> List<Score> {
 
 // A fuller name that's sure to go to another field holds nothing back.
 fn Holding.by_fuller_names(edit self) {
+  claim @scores.lowers(old @scores)
+
   if @flood.placement.preferences.is_empty() { return }
   before = copy self
   for side in Side.all {
@@ -118,6 +123,8 @@ fn Holding.by_fuller_names(edit self) {
 
 // A moved group and its fields go to the new place, even if their rivals elsewhere aren't twins.
 fn Holding.by_moves(edit self) {
+  claim @scores.lowers(old @scores)
+
   possible = @flood.placement.moves + @flood.placement.tied_moves
   if possible.is_empty() { return }
   before = copy self
@@ -165,6 +172,8 @@ fn Holding.locks(self, move: Move) -> List<Lock> {
 
 // A lock that isn't firm only brings its rivals level, which leaves the choice to the tie breaks.
 fn Holding.hold_rivals(edit self, lock: Lock, score: Score) {
+  claim @scores.lowers(old @scores)
+
   if score < @threshold { return }
   Lock { pair, side, spared, is_firm } = lock
   placement = @flood.placement
@@ -179,6 +188,8 @@ fn Holding.hold_rivals(edit self, lock: Lock, score: Score) {
 
 // Brings a field's convincing twins under tied places level, so that subgroups follow the pick.
 fn Holding.by_ties(edit self) {
+  claim @scores.lowers(old @scores)
+
   placement = @flood.placement
   if placement.tied_moves.is_empty() { return }
   before = copy self
@@ -199,6 +210,8 @@ fn Holding.by_ties(edit self) {
 }
 
 fn Holding.by_twins(edit self) {
+  claim @scores.lowers(old @scores)
+
   contests = @flood.placement.contests
   if contests.is_empty() { return }
 
@@ -216,6 +229,8 @@ fn Holding.by_twins(edit self) {
 
 // A twin that's sure to go to another field holds nothing back.
 fn Holding.by_groups(edit self, contest: Contest, rank: Score, bids: [Score]) {
+  claim @scores.lowers(old @scores)
+
   var ceiling: Int = full, at_home: Int? = none
   for twin in contest.twins {
     pair = contest.pair(twin)
@@ -243,6 +258,8 @@ fn Holding.by_groups(edit self, contest: Contest, rank: Score, bids: [Score]) {
 }
 
 fn Holding.by_signs(edit self, contest: Contest, rank: Score) {
+  claim @scores.lowers(old @scores)
+
   if not contest.pairs().any(pair => @rank(pair) == rank and not @clues.has_same_signs(pair)) {
     return
   }
@@ -287,6 +304,8 @@ fn Holding.standing(self, contest: Contest, twin: FieldId) -> Standing {
 }
 
 fn Holding.hold(edit self, pair: Pair, ceiling: Int) {
+  claim @scores.lowers(old @scores)
+
   if ceiling < @score(pair) { @scores.put(pair.source, pair.target, max(ceiling, 0)) }
 }
 

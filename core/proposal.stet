@@ -114,8 +114,8 @@ fn Findings.matches(self, mapping: Pairing) -> List<Match> {
 fn Findings.match_of(self, pair: Pair) -> Match {
   claim result.pair == pair and @describes(result)
 
-  other_targets = @ranked(:source(pair.source)).filter(other => other != pair)
-  other_sources = @ranked(:target(pair.target)).filter(other => other != pair)
+  other_targets = @rivals_of(pair, :source(pair.source))
+  other_sources = @rivals_of(pair, :target(pair.target))
   Match {
     pair,
     status: @status(pair, other_targets, other_sources),
@@ -124,6 +124,13 @@ fn Findings.match_of(self, pair: Pair) -> Match {
     other_targets: @shortlist(other_targets),
     other_sources: @shortlist(other_sources),
   }
+}
+
+fn Findings.rivals_of(self, pair: Pair, field: End) -> List<Pair> {
+  claim rivals.is_ranked(@scores, result)
+  claim every other: Pair { result.has(other) == @is_candidate(other, field, pair) }
+
+  @ranked(field).filter(other => other != pair)
 }
 
 fn Findings.status(self, pair: Pair, other_targets: [Pair], other_sources: [Pair]) -> Status {

@@ -135,6 +135,8 @@ pub fn Schema.path(self, id: FieldId) -> List<Text> {
 
   var names = List<Text>(), next: FieldId? = id
   while next is some(at) {
+    decreases (next else -1) + 1
+
     names.push(@fields[at].name)
     next = @fields[at].parent
   }
@@ -145,6 +147,7 @@ pub fn Schema.path(self, id: FieldId) -> List<Text> {
 // Returns a field's path as people write it, such as "billing.city".
 pub fn Schema.label(self, id: FieldId) -> Text {
   require id < @fields.size
+  claim terminates
 
   @path(id).join(".")
 }

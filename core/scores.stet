@@ -31,12 +31,51 @@ pub fn Grid.filled_by(rows: Size, columns: Size, score: fn(Size, Size) -> Score)
 pub fn Grid.at(self, row: Size, column: Size) -> Score {
   require row < @rows and column < @columns
   claim never panics
+  claim result == @cell(row, column)
 
   @cells[row * @columns + column]
 }
 
 pub fn Grid.put(edit self, row: Size, column: Size, score: Score) {
   require row < @rows and column < @columns
+  claim @cell(row, column) == score
+  claim every other_row: Size {
+    every other_column: Size {
+      (other_row, other_column) == (row, column)
+        or @cell(other_row, other_column) == (old self).cell(other_row, other_column)
+    }
+  }
+
+  claim @total() == (old self).total() - (old self).cell(row, column) + score
 
   @cells[row * @columns + column] = u16(score)
+}
+
+// The claims are written in these terms.
+
+// A cell's score, or 0 if there's no such cell.
+pub spec fn Grid.cell(self, row: Size, column: Size) -> Int {
+  opaque
+
+  claim 0 <= result <= full
+
+  if row < @rows and column < @columns { @cells[row * @columns + column] } else { 0 }
+}
+
+pub spec fn Grid.total(self) -> Int {
+  opaque
+
+  claim 0 <= result <= full * @rows * @columns
+
+  @cells.sum()
+}
+
+// Whether this is another grid with some of its scores lowered, or none of them.
+pub spec fn Grid.lowers(self, other: Grid) -> Bool {
+  @rows == other.rows
+    and @columns == other.columns
+    and (self == other or @total() < other.total())
+    and every row: Size {
+      every column: Size { @cell(row, column) <= other.cell(row, column) }
+    }
 }
