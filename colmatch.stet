@@ -154,6 +154,9 @@ pub fn Matcher.propose(self) -> Proposal {
 fn Matcher.findings(self) -> Findings {
   claim identical(result.decisions, @decisions) and result.cutoffs == @cutoffs
   claim result.scores.lowers(result.flood.scores)
+  claim precedence.is_held_back(
+    @clues, result.flood, @cutoffs.threshold, @cutoffs.margin, result.scores,
+  )
 
   flood = flooding.settle(@clues, @decisions)
   held = precedence.hold_back(@clues, flood, @cutoffs.threshold, @cutoffs.margin)

@@ -37,3 +37,8 @@ pub fn Clues.new(take source: Schema, take target: Schema, synonyms: Synonyms) -
 pub fn Clues.has_same_signs(self, pair: Pair) -> Bool {
   @source_signs[pair.source] == @target_signs[pair.target]
 }
+
+// The same for claims, which need an answer for any pair.
+pub spec fn Clues.signs_agree(self, pair: Pair) -> Bool {
+  @source_signs.get(pair.source) == @target_signs.get(pair.target)
+}

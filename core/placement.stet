@@ -52,10 +52,6 @@ pub const home_rank = 5
 // The pairs of a move come above all those.
 const moved_rank = 7
 
-pub fn Placement.top_rank(self) -> Score {
-  if @moves.is_empty() and @tied_moves.is_empty() { home_rank } else { moved_rank }
-}
-
 // How many of a pair's two fields stay in their home, or 3 for the pairs of a move.
 pub fn homes_kept(rank: Score) -> Int { rank / 2 }
 
@@ -262,4 +258,14 @@ pub fn Placement.is_tied(self, pair: Pair) -> Bool { @tied.at(pair.source, pair.
 pub fn Placement.picked_rank(self, pair: Pair) -> Score {
   ranks = @picked_ranks else return @ranks.at(pair.source, pair.target)
   ranks.at(pair.source, pair.target)
+}
+
+// For claims, these answer for any pair.
+
+pub spec fn Placement.counts_as_tied(self, pair: Pair) -> Bool {
+  @tied.cell(pair.source, pair.target) == 1
+}
+
+pub spec fn Placement.counts_as_close(self, pair: Pair) -> Bool {
+  @close.cell(pair.source, pair.target) == 1
 }

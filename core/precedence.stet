@@ -2,6 +2,8 @@
 // the place that its group has moved to, or a twin with a better group or signs. A pair with no
 // such rival keeps its score, so none of these can stop a match that has no better one.
 
+part precedence_rules
+
 import ./clues { Clues }
 import ./evidence { Evidence }
 import ./flooding { Best, Flood }
@@ -9,6 +11,7 @@ import ./moves { Move }
 import ./names
 import ./pairing { Pair }
 import ./placement { home_rank, homes_kept }
+import ./preferences { Preference }
 import ./schema { FieldId }
 import ./scores { Grid, Score, full }
 import ./sides { End, Side, ends }
@@ -18,6 +21,7 @@ import ./twins { Contest }
 // than it has to be, so it can still be a field's second choice.
 pub fn hold_back(clues: Clues, flood: Flood, threshold: Score, margin: Score) -> Grid {
   claim result.lowers(flood.scores)
+  claim is_held_back(clues, flood, threshold, margin, result)
 
   var holding = Holding { clues, flood, threshold, margin, scores: flood.scores }
   holding.by_fuller_names()
@@ -87,10 +91,17 @@ type Holding { clues: read Clues, flood: read Flood, threshold: Score, margin: S
 // For each field of the other side, the highest score of a pair above this rank in which it's the
 // one best candidate. No pair that scores less can get that field.
 fn Holding.bids(self, side: Side, rank: Int = -1) -> List<Score> {
+  claim @are_bids(result, side, rank)
+
   var bids = List<Score>.filled(side.other().schema(@clues).fields.size, 0)
   for field in 0..side.schema(@clues).fields.size {
     var best = Best {}
-    for other in 0..bids.size { best.offer(@score(side.pair(field, other)), other) }
+    for other in 0..bids.size {
+      invariant best.score == 0 or best.score == @held(side.pair(field, best.at))
+
+      best.offer(@score(side.pair(field, other)), other)
+    }
+
     if best.score > best.second and @rank(side.pair(field, best.at)) > rank {
       bids[best.at] = max(bids[best.at], best.score)
     }
@@ -102,22 +113,46 @@ fn Holding.bids(self, side: Side, rank: Int = -1) -> List<Score> {
 // A fuller name that's sure to go to another field holds nothing back.
 fn Holding.by_fuller_names(edit self) {
   claim @scores.lowers(old @scores)
+  claim @prefers_fuller_names(old self)
 
-  if @flood.placement.preferences.is_empty() { return }
+  preferences = @flood.placement.preferences
+  if preferences.is_empty() { return }
   before = copy self
-  for side in Side.all {
-    bids = before.bids(side)
-    for preference in @flood.placement.preferences {
-      if preference.side != side { continue }
-      var ceiling: Int = full
-      for fuller in preference.fuller {
-        score = before.score(side.pair(preference.field, fuller))
-        is_taken = bids[fuller] > score and bids[fuller] >= @threshold
-        if not is_taken { ceiling = min(ceiling, score - @margin - 1) }
-      }
+  for_targets = before.bids(:source)
+  for_sources = before.bids(:target)
+  for at, preference in preferences {
+    invariant every done in preferences[..at] { @prefers(done, before) }
 
-      for pair in preference.pairs(preference.barer) { @hold(pair, ceiling) }
+    @by_preference(
+      preference,
+      before,
+      if preference.side is :source { for_targets } else { for_sources },
+    )
+  }
+}
+
+fn Holding.by_preference(edit self, preference: Preference, before: Holding, bids: [Score]) {
+  proved require before.are_bids(bids, preference.side, -1)
+  claim @scores.lowers(old @scores)
+  claim @prefers(preference, before)
+
+  Preference { side, field, .. } = preference
+  var ceiling: Int = full
+  for at, fuller in preference.fuller {
+    invariant every done in preference.fuller[..at] {
+      best = before.held(side.pair(field, done))
+      before.is_wanted(side, done, -1, max(best + 1, @threshold)) or ceiling < best - @margin
     }
+
+    score = before.score(side.pair(field, fuller))
+    is_taken = bids[fuller] > score and bids[fuller] >= @threshold
+    if not is_taken { ceiling = min(ceiling, score - @margin - 1) }
+  }
+
+  for at, barer in preference.barer {
+    invariant every done in preference.barer[..at] { @trails(side.pair(field, done), ceiling, 0) }
+
+    @hold(side.pair(field, barer), ceiling)
   }
 }
 
@@ -211,28 +246,59 @@ fn Holding.by_ties(edit self) {
 
 fn Holding.by_twins(edit self) {
   claim @scores.lowers(old @scores)
+  claim @prefers_better_twins(-1)
 
-  contests = @flood.placement.contests
-  if contests.is_empty() { return }
+  if @flood.placement.contests.is_empty() { return }
 
   // The higher ranks go first, since the lower ones have to stay below where those end up.
-  for rank in reverse 0..=@flood.placement.top_rank() {
-    for_targets = @bids(:source, rank)
-    for_sources = @bids(:target, rank)
-    for contest in contests {
-      @by_groups(contest, rank, if contest.side is :source { for_targets } else { for_sources })
-    }
+  var rank = @flood.placement.ranks.highest() + 1
+  while rank > 0 {
+    invariant @prefers_better_twins(rank - 1)
 
-    for contest in contests { @by_signs(contest, rank) }
+    rank -= 1
+    @by_rank(rank)
+  }
+}
+
+fn Holding.by_rank(edit self, rank: Score) {
+  proved require @prefers_better_twins(rank)
+  claim @scores.lowers(old @scores)
+  claim @prefers_better_twins(rank - 1)
+
+  contests = @flood.placement.contests
+  for_targets = @bids(:source, rank)
+  for_sources = @bids(:target, rank)
+  for at, contest in contests {
+    invariant @keeps_all_but(old self, rank)
+    invariant every done in contests[..at] { @is_settled_by_groups(done, rank) }
+
+    @by_groups(contest, rank, if contest.side is :source { for_targets } else { for_sources })
+  }
+
+  for at, contest in contests {
+    invariant @keeps_all_but(old self, rank)
+    invariant every done in contests { @is_settled_by_groups(done, rank) }
+    invariant every done in contests[..at] { @is_settled_by_signs(done, rank) }
+
+    @by_signs(contest, rank)
   }
 }
 
 // A twin that's sure to go to another field holds nothing back.
 fn Holding.by_groups(edit self, contest: Contest, rank: Score, bids: [Score]) {
-  claim @scores.lowers(old @scores)
+  proved require @are_bids(bids, contest.side, rank)
+  claim @scores.lowers(old @scores) and @keeps_all_but(old self, rank)
+  claim @is_settled_by_groups(contest, rank)
 
   var ceiling: Int = full, at_home: Int? = none
-  for twin in contest.twins {
+  for at, twin in contest.twins {
+    invariant every done in contest.twins[..at] {
+      high = contest.pair(done)
+      @ranked(high) <= rank
+        or @is_wanted(contest.side, done, rank, @held(high) + 1)
+        or ceiling <= @held(high) - @lead_over(high, rank)
+    }
+
     pair = contest.pair(twin)
     if @rank(pair) <= rank or @score(pair) < bids[twin] { continue }
 
@@ -245,7 +311,13 @@ fn Holding.by_groups(edit self, contest: Contest, rank: Score, bids: [Score]) {
     if @rank(pair) >= home_rank { at_home = max(at_home else 0, below) }
   }
 
-  for twin in contest.twins {
+  for at, twin in contest.twins {
+    invariant @keeps_all_but(old self, rank)
+    invariant every done in contest.twins[..at] {
+      low = contest.pair(done)
+      @ranked(low) != rank or @flood.placement.counts_as_close(low) or @trails(low, ceiling, 0)
+    }
+
     pair = contest.pair(twin)
     if @rank(pair) != rank { continue }
     if not @flood.placement.is_close(pair) {
@@ -258,7 +330,12 @@ fn Holding.by_groups(edit self, contest: Contest, rank: Score, bids: [Score]) {
 }
 
 fn Holding.by_signs(edit self, contest: Contest, rank: Score) {
-  claim @scores.lowers(old @scores)
+  claim @scores.lowers(old @scores) and @keeps_all_but(old self, rank)
+  claim every pair: Pair {
+    if @clues.signs_agree(pair) { @held(pair) == (old self).held(pair) }
+  }
+
+  claim @is_settled_by_signs(contest, rank)
 
   if not contest.pairs().any(pair => @rank(pair) == rank and not @clues.has_same_signs(pair)) {
     return
@@ -266,19 +343,40 @@ fn Holding.by_signs(edit self, contest: Contest, rank: Score) {
 
   // Identical columns make one entry here, however many there are.
   var rivals = Set<Standing>()
-  for twin in contest.twins {
+  for at, twin in contest.twins {
+    invariant every done in contest.twins[..at] { @stands_in(contest, done, rank, rivals) }
+
     pair = contest.pair(twin)
     if @rank(pair) >= rank and @clues.has_same_signs(pair) { rivals.add(@standing(contest, twin)) }
   }
 
-  for twin in contest.twins {
+  for at, twin in contest.twins {
+    invariant every better in contest.twins { @stands_in(contest, better, rank, rivals) }
+    invariant every done in contest.twins[..at] {
+      every better in contest.twins {
+        if @ranked(contest.pair(done)) == rank { @yields_by_signs(contest, done, better) }
+      }
+    }
+
     pair = contest.pair(twin)
     if @rank(pair) != rank or @clues.has_same_signs(pair) { continue }
-    standing = @standing(contest, twin)
-    for rival in rivals {
-      if rival.wins_by_signs(standing, @threshold) { @hold(pair, rival.held - @margin - 1) }
+    @hold(pair, @ceiling_by_signs(@standing(contest, twin), rivals))
+  }
+}
+
+fn Holding.ceiling_by_signs(self, standing: Standing, rivals: Set<Standing>) -> Int {
+  claim every rival in rivals {
+    if rival.group == standing.group and rival.held >= @threshold { result < rival.held - @margin }
+  }
+
+  var ceiling: Int = full
+  for rival in rivals {
+    if rival.wins_by_signs(standing, @threshold) {
+      ceiling = min(ceiling, rival.held - @margin - 1)
     }
   }
+
+  ceiling
 }
 
 // A twin's group, and its score without relatives, after the flooding, and as it's held now.
@@ -293,6 +391,8 @@ fn Standing.wins_by_signs(self, other: Standing, threshold: Score) -> Bool {
 }
 
 fn Holding.standing(self, contest: Contest, twin: FieldId) -> Standing {
+  claim result.group == @group_of(contest, twin) and result.held == @held(contest.pair(twin))
+
   pair = contest.pair(twin)
   Standing {
     group: contest.side.other().schema(@clues).fields[twin].parent,
@@ -304,7 +404,8 @@ fn Holding.standing(self, contest: Contest, twin: FieldId) -> Standing {
 }
 
 fn Holding.hold(edit self, pair: Pair, ceiling: Int) {
-  claim @scores.lowers(old @scores)
+  claim @scores.lowers(old @scores) and @trails(pair, ceiling, 0)
+  claim every other: Pair { other == pair or @held(other) == (old self).held(other) }
 
   if ceiling < @score(pair) { @scores.put(pair.source, pair.target, max(ceiling, 0)) }
 }

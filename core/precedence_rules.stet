@@ -1,0 +1,132 @@
+// The terms that the claims about holding back are written in.
+
+part of precedence
+
+// Whether each pair trails the rivals that take precedence over it, in these scores.
+pub spec fn is_held_back(
+  clues: Clues,
+  flood: Flood,
+  threshold: Score,
+  margin: Score,
+  scores: Grid,
+) -> Bool {
+  holding = Holding { clues, flood, threshold, margin, scores }
+  holding.prefers_fuller_names(holding) and holding.prefers_better_twins(-1)
+}
+
+spec fn Holding.held(self, pair: Pair) -> Int { @scores.cell(pair.source, pair.target) }
+
+spec fn Holding.ranked(self, pair: Pair) -> Int {
+  @flood.placement.ranks.cell(pair.source, pair.target)
+}
+
+// Whether a pair is at least this far below a score, or at 0.
+spec fn Holding.trails(self, pair: Pair, score: Int, lead: Int) -> Bool {
+  @held(pair) <= max(score - lead, 0)
+}
+
+// Whether some field has a pair above this rank with a candidate, that scores at least this much.
+spec fn Holding.is_wanted(self, side: Side, candidate: FieldId, rank: Int, score: Int) -> Bool {
+  any field: FieldId {
+    @ranked(side.pair(field, candidate)) > rank and @held(side.pair(field, candidate)) >= score
+  }
+}
+
+spec fn Holding.are_bids(self, bids: [Score], side: Side, rank: Int) -> Bool {
+  every candidate, bid in bids { bid == 0 or @is_wanted(side, candidate, rank, bid) }
+}
+
+// A bare name is more than the margin below a fuller one, as that scores in `rivals`, unless
+// another field has a better and convincing pair with the fuller one.
+spec fn Holding.prefers_fuller_names(self, rivals: Holding) -> Bool {
+  every preference in @flood.placement.preferences { @prefers(preference, rivals) }
+}
+
+spec fn Holding.prefers(self, preference: Preference, rivals: Holding) -> Bool {
+  Preference { side, field, .. } = preference
+  every fuller in preference.fuller {
+    score = rivals.held(side.pair(field, fuller))
+    rivals.is_wanted(side, fuller, -1, max(score + 1, @threshold))
+      or every barer in preference.barer { @trails(side.pair(field, barer), score, @margin + 1) }
+  }
+}
+
+// Whether every twin above this rank gives way to those with a better group, or better signs.
+spec fn Holding.prefers_better_twins(self, above: Int) -> Bool {
+  every contest in @flood.placement.contests {
+    every rank in above + 1..=full {
+      @is_settled_by_groups(contest, rank) and @is_settled_by_signs(contest, rank)
+    }
+  }
+}
+
+spec fn Holding.is_settled_by_groups(self, contest: Contest, rank: Int) -> Bool {
+  every worse in contest.twins {
+    every better in contest.twins {
+      if @ranked(contest.pair(worse)) == rank { @yields_by_groups(contest, worse, better) }
+    }
+  }
+}
+
+spec fn Holding.is_settled_by_signs(self, contest: Contest, rank: Int) -> Bool {
+  every worse in contest.twins {
+    every better in contest.twins {
+      if @ranked(contest.pair(worse)) == rank { @yields_by_signs(contest, worse, better) }
+    }
+  }
+}
+
+// A twin is below one of higher rank, and by more than the margin if that keeps more of its fields
+// in a confirmed or moved group. It's only level with one whose move hangs on a tie. This leaves
+// out a twin that another field has a better pair with, and one in a place that only just lost a
+// move.
+spec fn Holding.yields_by_groups(self, contest: Contest, worse: FieldId, better: FieldId) -> Bool {
+  low = contest.pair(worse)
+  high = contest.pair(better)
+  @ranked(high) <= @ranked(low)
+    or @flood.placement.counts_as_close(low)
+    or @is_wanted(contest.side, better, @ranked(low), @held(high) + 1)
+    or @trails(low, @held(high), @lead_over(high, @ranked(low)))
+}
+
+spec fn Holding.lead_over(self, pair: Pair, rank: Int) -> Int {
+  if @flood.placement.counts_as_tied(pair) { return 0 }
+  if @ranked(pair) / 2 > rank / 2 { @margin + 1 } else { 1 }
+}
+
+// A twin with other signs is more than the margin below a convincing one beside it that has the
+// field's own, and ranks as high.
+spec fn Holding.yields_by_signs(self, contest: Contest, worse: FieldId, better: FieldId) -> Bool {
+  low = contest.pair(worse)
+  high = contest.pair(better)
+  applies = @group_of(contest, worse) == @group_of(contest, better)
+    and @clues.signs_agree(high)
+    and not @clues.signs_agree(low)
+    and @ranked(high) >= @ranked(low)
+    and @held(high) >= @threshold
+
+  not applies or @trails(low, @held(high), @margin + 1)
+}
+
+spec fn Holding.group_of(self, contest: Contest, twin: FieldId) -> FieldId? {
+  contest.side.other().schema(@clues).fields.get(twin)?.parent
+}
+
+// Whether a twin is among these rivals, if it has the field's own signs and at least this rank.
+spec fn Holding.stands_in(
+  self,
+  contest: Contest,
+  twin: FieldId,
+  rank: Int,
+  rivals: Set<Standing>,
+) -> Bool {
+  pair = contest.pair(twin)
+  @ranked(pair) < rank or not @clues.signs_agree(pair) or any rival in rivals {
+    rival.group == @group_of(contest, twin) and rival.held == @held(pair)
+  }
+}
+
+// Whether the pairs of every other rank have kept their scores.
+spec fn Holding.keeps_all_but(self, before: Holding, rank: Int) -> Bool {
+  every pair: Pair { @ranked(pair) == rank or @held(pair) == before.held(pair) }
+}
