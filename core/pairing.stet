@@ -4,6 +4,11 @@ import ./schema { FieldId }
 
 pub data Pair { source: FieldId, target: FieldId }
 
+// Whether another pair has one of this one's fields.
+pub spec fn Pair.overlaps(self, other: Pair) -> Bool {
+  other != self and (other.source == @source or other.target == @target)
+}
+
 pub type Pairing { pub readonly target_of: List<FieldId?>, pub readonly source_of: List<FieldId?> }
   claim every source, partner in @target_of {
     if partner is some(target) { target < @source_of.size and @source_of[target] == source }

@@ -11,7 +11,9 @@ pub spec fn is_held_back(
   scores: Grid,
 ) -> Bool {
   holding = Holding { clues, flood, threshold, margin, scores }
-  holding.prefers_fuller_names(holding) and holding.prefers_better_twins(-1)
+  holding.prefers_fuller_names(holding)
+    and holding.prefers_moves(holding)
+    and holding.prefers_better_twins(-1)
 }
 
 spec fn Holding.held(self, pair: Pair) -> Int { @scores.cell(pair.source, pair.target) }
@@ -49,6 +51,62 @@ spec fn Holding.prefers(self, preference: Preference, rivals: Holding) -> Bool {
     rivals.is_wanted(side, fuller, -1, max(score + 1, @threshold))
       or every barer in preference.barer { @trails(side.pair(field, barer), score, @margin + 1) }
   }
+}
+
+// A convincing pair of a move, as it scores in `rivals`, holds back what its fields could have
+// outside the two groups. That's claimed of the groups' own pair, and of each that's the best for
+// both of its fields.
+spec fn Holding.prefers_moves(self, rivals: Holding) -> Bool {
+  every move in @flood.placement.moves + @flood.placement.tied_moves { @follows(move, rivals) }
+}
+
+spec fn Holding.follows(self, move: Move, rivals: Holding) -> Bool {
+  every side: Side {
+    @obeys(@lock_for(move.groups, side, none), rivals) and every pair in move.fields {
+      if rivals.leads(pair, move.fields) {
+        @obeys(@lock_for(pair, side, side.other().field(move.groups)), rivals)
+      }
+    }
+  }
+}
+
+spec fn Holding.leads(self, pair: Pair, among: [Pair]) -> Bool {
+  every other in among { not pair.overlaps(other) or @held(other) < @held(pair) }
+}
+
+spec fn Holding.lock_for(self, pair: Pair, side: Side, spared: FieldId?) -> Lock {
+  Lock { pair, side, spared, is_firm: not @flood.placement.counts_as_tied(pair) }
+}
+
+spec fn Holding.is_locked(self, move: Move, pair: Pair, locks: [Lock]) -> Bool {
+  not @leads(pair, move.fields) or every side: Side {
+    locks.has(@lock_for(pair, side, side.other().field(move.groups)))
+  }
+}
+
+// A rival is more than the margin below a firm lock, or just below it if its own place only just
+// lost. It's at most level with any other lock. This leaves out the pairs of other moves.
+spec fn Holding.obeys(self, lock: Lock, rivals: Holding) -> Bool {
+  score = rivals.held(lock.pair)
+  score < @threshold or every other in 0..lock.side.other().schema(@clues).fields.size {
+    @gives_way(lock, other, score)
+  }
+}
+
+spec fn Holding.gives_way(self, lock: Lock, other: FieldId, score: Int) -> Bool {
+  Lock { pair, side, spared, is_firm } = lock
+  rival = side.pair(side.field(pair), other)
+  lead = if not is_firm {
+    0
+  } else if @flood.placement.counts_as_close(rival) {
+    1
+  } else {
+    @margin + 1
+  }
+
+  spared is not none and side.other().schema(@clues).fields.get(other)?.parent == spared
+    or @ranked(rival) == @ranked(pair) and not @flood.placement.counts_as_tied(rival)
+    or @trails(rival, score, lead)
 }
 
 // Whether every twin above this rank gives way to those with a better group, or better signs.

@@ -249,6 +249,16 @@ pub spec fn Findings.takes_the_best(self, proposal: Proposal) -> Bool {
     }
 }
 
+// The scores alone settle the clear matches, so the tie breaks only choose among ambiguous ones.
+pub proof fn clear_by_scores_alone(findings: Findings, proposal: Proposal, pair: Pair) {
+  require findings.takes_the_best(proposal)
+  require every found in proposal.matches { findings.describes(found) }
+  claim (any found in proposal.matches { found.pair == pair and found.status is :clear })
+    == (findings.decisions.is_open(pair)
+      and findings.score(pair) >= findings.cutoffs.threshold
+      and not findings.has_close_rival(pair))
+}
+
 // Whether the user could still confirm this pair for a field, in place of any that it has.
 spec fn Findings.is_candidate(self, pair: Pair, field: End, matched: Pair?) -> Bool {
   field.is_in(pair) and @decisions.is_open(pair) and pair != matched
