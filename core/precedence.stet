@@ -164,24 +164,48 @@ fn Holding.by_moves(edit self) {
   possible = @flood.placement.moves + @flood.placement.tied_moves
   if possible.is_empty() { return }
   before = copy self
+
+  // Where many moves tie, a field has a lock for each, and most have nothing left to lower.
+  var peaks = Map<End, Score>()
   for at, move in possible {
     invariant every done in possible[..at] { @follows(done, before) }
+    invariant @stays_under(peaks)
 
-    @by_move(move, before)
+    @by_move(move, before, edit peaks)
   }
 }
 
-fn Holding.by_move(edit self, move: Move, before: Holding) {
+fn Holding.by_move(edit self, move: Move, before: Holding, edit peaks: Map<End, Score>) {
   proved require identical(before, Holding { ..self, scores: before.scores })
-  claim @scores.lowers(old @scores)
+  proved require @stays_under(peaks)
+  claim @scores.lowers(old @scores) and @stays_under(peaks)
   claim @follows(move, before)
 
   locks = before.locks(move)
   for at, lock in locks {
     invariant every done in locks[..at] { @obeys(done, before) }
+    invariant @stays_under(peaks)
+
+    end = End(lock.side, lock.pair)
+    if not lock.is_firm and peaks.get(end) is some(peak) and peak <= before.score(lock.pair) {
+      continue
+    }
 
     @hold_rivals(lock, before)
+    if not lock.is_firm { peaks[end] = @peak(end) }
   }
+}
+
+// The highest score of a field's pairs.
+fn Holding.peak(self, end: End) -> Score {
+  claim @is_under(end, result)
+
+  var peak: Score = 0
+  for other in 0..end.side.other().schema(@clues).fields.size {
+    peak = max(peak, @score(end.side.pair(end.field, other)))
+  }
+
+  peak
 }
 
 // A pair of a move, which holds back the other candidates of its field on one side, except those

@@ -84,6 +84,16 @@ spec fn Holding.is_locked(self, move: Move, pair: Pair, locks: [Lock]) -> Bool {
   }
 }
 
+spec fn Holding.stays_under(self, peaks: Map<End, Score>) -> Bool {
+  every end, peak in peaks { @is_under(end, peak) }
+}
+
+spec fn Holding.is_under(self, end: End, peak: Score) -> Bool {
+  every other in 0..end.side.other().schema(@clues).fields.size {
+    @held(end.side.pair(end.field, other)) <= peak
+  }
+}
+
 // A rival is more than the margin below a firm lock, or just below it if its own place only just
 // lost. It's at most level with any other lock. This leaves out the pairs of other moves.
 spec fn Holding.obeys(self, lock: Lock, rivals: Holding) -> Bool {

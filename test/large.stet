@@ -92,6 +92,24 @@ fn main() {
     })
   })
 
+  // Nothing says which, so every move ties with every other.
+  alike = moved.map(group => Field { ..group, children: shared })
+  places = [Field { name: "order", children: columns(1, 0, edit rng) }]
+    + renamed.map(group => Field { ..group, children: shared })
+  check(
+    "170 groups whose moves all tie",
+    [Field { name: "order", children: alike }],
+    places,
+    (matcher, proposal) => {
+      proposal.matches.all(found => {
+        matcher.source().fields[found.pair.source].parent is not some(group)
+          or group == 0
+          or proposal.matches[group].pair.target
+            == matcher.target().fields[found.pair.target].parent
+      })
+    },
+  )
+
   // Every field has its bare name beside its fuller one.
   owners = List.filled_by(170, _ => Field { name: word(edit rng), children: shared })
   row = shared + owners.flat_map(group => {
