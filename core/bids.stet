@@ -34,6 +34,8 @@ pub fn find(
   sources: Counterparts,
   targets: Counterparts,
 ) -> List<Bid> {
+  require sources.fits(:source, clues) and targets.fits(:target, clues)
+
   forward = View { side: :source, clues, decisions, own: sources, other: targets }
   backward = View { side: :target, clues, decisions, own: targets, other: sources }
   var bids = List<Bid>()
@@ -54,7 +56,7 @@ type View {
   decisions: read Decisions,
   own: read Counterparts,
   other: read Counterparts,
-}
+} where own.fits(side, clues) and other.fits(side.other(), clues)
 
 // A group has moved to one that has at least two of its fields, and at least twice as many as there
 // are anywhere else under the counterpart of the group around it.
@@ -165,6 +167,8 @@ fn View.places_for(self, group: FieldId) -> Map<FieldId, List<Pair>> {
 }
 
 fn View.like_named(self, field: FieldId) -> List<FieldId> {
+  claim every id in result { id < @side.other().schema(@clues).fields.size }
+
   List<FieldId>
     .filled_by(@side.other().schema(@clues).fields.size, id => id)
     .filter(id => @side.name_likeness(@clues, field, id) >= names.like)
@@ -172,6 +176,8 @@ fn View.like_named(self, field: FieldId) -> List<FieldId> {
 
 // For each field of the other schema, the nearest of these groups that it lies under.
 fn View.nearest_above(self, groups: Set<FieldId>) -> List<FieldId?> {
+  claim result.size == @side.other().schema(@clues).fields.size
+
   var nearest = List<FieldId?>()
   for node in @side.other().schema(@clues).fields {
     nearest.push(match node.parent {

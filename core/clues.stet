@@ -19,7 +19,7 @@ pub type Clues {
   pub readonly target_variants: List<List<Variants>>,
   source_signs: List<Text>,
   target_signs: List<Text>,
-}
+} where names.rows == source.fields.size and names.columns == target.fields.size
 
 pub fn Clues.new(take source: Schema, take target: Schema, synonyms: Synonyms) -> Clues {
   Clues {

@@ -27,6 +27,9 @@ pub data Counterparts {
   // The pairs of groups whose names agree, but whose fields belong elsewhere.
   strays: List<Pair> = [],
 }
+  where has_any.size == likeness.rows
+    and is_lone.size == likeness.rows
+    and leads.size == likeness.rows
 
 pub fn Counterparts.new(
   side: Side,
@@ -35,6 +38,8 @@ pub fn Counterparts.new(
   overruled: Set<Pair>,
   moved: Set<Pair> = Set(),
 ) -> Counterparts {
+  claim result.fits(side, clues)
+
   own = side.schema(clues)
   other = side.other().schema(clues)
   spans = Spans(other)
@@ -85,6 +90,12 @@ pub fn Counterparts.new(
   found
 }
 
+// Whether this has a row for each field of one side, and a column for each of the other.
+pub fn Counterparts.fits(self, side: Side, clues: Clues) -> Bool {
+  @likeness.rows == side.schema(clues).fields.size
+    and @likeness.columns == side.other().schema(clues).fields.size
+}
+
 // Where a group goes to a fuller name, its fields have to go there too.
 pub fn Counterparts.follow(edit self, preference: Preference) {
   Preference { field, fuller, barer, .. } = preference
@@ -98,6 +109,9 @@ pub fn Counterparts.follow(edit self, preference: Preference) {
 // An extra level is a group with no counterpart, inside one that has one. Returns how well each of
 // this side's groups corresponds to the group around each of the other's extra levels.
 pub fn Counterparts.bridges(self, side: Side, clues: Clues, opposite: Counterparts) -> Grid {
+  require @fits(side, clues) and opposite.fits(side.other(), clues)
+  claim result.rows == @likeness.rows and result.columns == @likeness.columns
+
   Counterparts { likeness, has_any, .. } = self
   other = side.other().schema(clues)
   var bridges = Grid(likeness.rows, likeness.columns)
@@ -175,6 +189,8 @@ fn Search.is_stray(self, candidate: FieldId, parent: FieldId?, name: Score) -> B
 // For each group on this side and each on the other, counts the plain fields under the first whose
 // names agree with one under the second.
 fn fields_held(side: Side, clues: Clues) -> List<List<Size>> {
+  claim result.size == side.schema(clues).fields.size
+
   own = side.schema(clues)
   other = side.other().schema(clues)
   var held = own.fields.map(

@@ -11,8 +11,8 @@ pub type Decisions {
   pub readonly confirmed: Pairing,
   pub readonly rejected: Set<Pair>,
 }
-  claim @confirmed.target_of.size == @source_kinds.size
-  claim @confirmed.source_of.size == @target_kinds.size
+  where confirmed.target_of.size == source_kinds.size
+    and confirmed.source_of.size == target_kinds.size
   claim every pair: Pair {
     if @confirmed.has(pair) { not @rejected.has(pair) and not @kinds_clash(pair) }
   }

@@ -182,7 +182,7 @@ type Fit {
   total_weight: Int = 0,
   // What the total would lose without each member of the other family.
   losses: List<Int>,
-}
+} where weights.size == bests.size
 
 fn Fit.new(bests: [Best], weights: [Int], other_count: Size) -> Fit {
   var fit = Fit { bests, weights, losses: List.filled(other_count, 0) }

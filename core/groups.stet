@@ -29,6 +29,8 @@ pub fn Groups.new(
   counterparts: Counterparts,
   moved: Set<Pair>,
 ) -> Groups {
+  require counterparts.fits(side, clues)
+
   own = side.schema(clues)
   other = side.other().schema(clues)
   movers = Set.of(moved.map(pair => side.field(pair)))
@@ -69,6 +71,9 @@ fn anchors(
   found: Counterparts,
   movers: Set<FieldId>,
 ) -> List<FieldId?> {
+  require found.fits(side, clues)
+  require side.partners(decisions.confirmed).size == found.likeness.rows
+
   partners = side.partners(decisions.confirmed)
   var anchors = List<FieldId?>.filled(partners.size, none)
   for id, field in side.schema(clues).fields {
@@ -90,6 +95,8 @@ pub fn Groups.is_home(self, field: FieldId, candidate: FieldId) -> Bool {
 // Returns the twins whose groups suit a field less well than another's do. Its home counts
 // first, and then the field's own groups do, from the nearest outward.
 pub fn Groups.misplaced(self, field: FieldId, twins: [FieldId]) -> List<FieldId> {
+  require field < @side.schema(@clues).fields.size
+
   var sieve = Sieve { kept: twins, dropped: [] }
   sieve.keep_highest(twin => if @is_home(field, twin) { 1 } else { 0 })
 

@@ -31,8 +31,12 @@ type Name {
 type Wording { names: List<Name>, vocabulary: List<List<Char>> }
 
 fn Wording.new(schema: Schema, synonyms: Synonyms) -> Wording {
+  claim result.names.size == schema.fields.size
+
   var names = List<Name>(), ids = Map<Text, WordId>()
-  for field in schema.fields {
+  for id, field in schema.fields {
+    invariant names.size == id
+
     parts = words.split(field.name)
     letters = parts.join("")
     group = if field.parent is some(parent) { names[parent].letters } else { "" }
@@ -47,8 +51,11 @@ fn Wording.new(schema: Schema, synonyms: Synonyms) -> Wording {
 // For each field of one schema and each word of the other, how well the word is echoed in the
 // field's own name, and in the names of its ancestors.
 type Echoes { in_name: Grid, in_ancestors: Grid }
+  where in_name.rows == in_ancestors.rows and in_name.columns == in_ancestors.columns
 
 fn Echoes.new(schema: Schema, own: Wording, other: Wording) -> Echoes {
+  require own.names.size == schema.fields.size
+
   width = other.vocabulary.size
   likeness = Grid.filled_by(own.vocabulary.size, width, (a, b) => {
     words.likeness(own.vocabulary[a], other.vocabulary[b])
@@ -73,7 +80,11 @@ fn Echoes.new(schema: Schema, own: Wording, other: Wording) -> Echoes {
 
 // How much of a name there was to find in another, how much was found, and how much is in words
 // that have no echo at all.
-type Coverage { wanted: Int = 0, found: Int = 0, missed: Int = 0 }
+type Coverage { wanted: Amount = 0, found: Amount = 0, missed: Amount = 0 }
+  where found <= wanted and missed <= wanted
+
+// Enough for a name of a million million words.
+type Amount = Int where 0 <= it <= 1 << 50
 
 // A word that names one of the field's ancestors isn't missed. That's how "billing_city" comes to
 // match the "city" inside "billing", while "billing_zip" gains nothing.
@@ -82,9 +93,11 @@ fn Echoes.coverage(self, field: FieldId, name: Name) -> Coverage {
   for word in name.words {
     found = @in_name.at(field, word)
     wanted = max(found, full - @in_ancestors.at(field, word))
-    coverage.wanted += wanted
-    coverage.found += found
-    if found == 0 { coverage.missed += wanted }
+    coverage = Coverage {
+      wanted: coverage.wanted + wanted,
+      found: coverage.found + found,
+      missed: coverage.missed + if found == 0 { wanted } else { 0 },
+    }
   }
 
   coverage
@@ -93,6 +106,8 @@ fn Echoes.coverage(self, field: FieldId, name: Name) -> Coverage {
 // A word that only one name adds, as in "email" and "email address", costs less than words that
 // disagree, as in "first name" and "last name".
 fn shared_wording(a: Coverage, b: Coverage) -> Score {
+  claim never panics
+
   if a.found == 0 or b.found == 0 { return 0 }
   overlap = (a.found + b.found) * full / (a.wanted + b.wanted)
   disagreement = min(a.missed * full / a.wanted, b.missed * full / b.wanted)
@@ -101,6 +116,8 @@ fn shared_wording(a: Coverage, b: Coverage) -> Score {
 
 // Returns a row for each source field, with a column for each target field.
 pub fn compare(source: Schema, target: Schema, synonyms: Synonyms) -> Grid {
+  claim result.rows == source.fields.size and result.columns == target.fields.size
+
   // Replacing a word loses its likeness to its own abbreviations, so both readings are tried.
   literal = compare_with(source, target, Synonyms([]))
   rewritten = compare_with(source, target, synonyms)
@@ -108,6 +125,8 @@ pub fn compare(source: Schema, target: Schema, synonyms: Synonyms) -> Grid {
 }
 
 fn compare_with(source: Schema, target: Schema, synonyms: Synonyms) -> Grid {
+  claim result.rows == source.fields.size and result.columns == target.fields.size
+
   source_wording = Wording(source, synonyms)
   target_wording = Wording(target, synonyms)
   in_source = Echoes(source, source_wording, target_wording)

@@ -40,6 +40,7 @@ pub fn Pairing.has_room_for(self, pair: Pair) -> Bool {
 }
 
 pub fn Pairing.add(edit self, pair: Pair) {
+  require @covers(pair)
   proved require @has_room_for(pair)
   claim @target_of.size == old @target_of.size and @source_of.size == old @source_of.size
   claim every source, partner in @target_of {

@@ -135,6 +135,8 @@ fn overruled_groups(clues: Clues, decisions: Decisions) -> Set<Pair> {
 
 // Has a 1 for each of these pairs of groups, and for the pairs of the fields under them.
 fn pairs_within(groups: [Pair], clues: Clues) -> Grid {
+  claim result.is_as_large_as(clues.names)
+
   var within = Grid(clues.names.rows, clues.names.columns)
   if groups.is_empty() { return within }
   for pair in groups { within.put(pair.source, pair.target, 1) }
@@ -157,6 +159,8 @@ fn tied_pairs(
   clues: Clues,
   decisions: Decisions,
 ) -> Grid {
+  claim result.is_as_large_as(clues.names)
+
   if found.tied.is_empty() { return Grid(clues.names.rows, clues.names.columns) }
 
   source_follows = followers(:source, found, clues, decisions)
@@ -174,6 +178,8 @@ fn tied_pairs(
 
 // Says which fields lie under a tied move, with no confirmed group or sure move in between.
 fn followers(side: Side, found: Moves, clues: Clues, decisions: Decisions) -> List<Bool> {
+  claim result.size == side.schema(clues).fields.size
+
   sure = Set.of(found.sure.map(move => side.field(move.groups)))
   tied = Set.of(found.tied.map(move => side.field(move.groups)))
   partners = side.partners(decisions.confirmed)
@@ -192,6 +198,8 @@ fn followers(side: Side, found: Moves, clues: Clues, decisions: Decisions) -> Li
 
 // The pairs of the tied moves that weren't picked come last.
 fn picked_ranks(ranks: Grid, tied: Grid, found: Moves, clues: Clues) -> Grid {
+  require ranks.is_as_large_as(clues.names) and tied.is_as_large_as(ranks)
+
   picked = pairs_within(found.picked.map(move => move.groups), clues)
   var order = Grid.filled_by(ranks.rows, ranks.columns, (source, target) => {
     rank = ranks.at(source, target)
@@ -208,6 +216,9 @@ fn picked_ranks(ranks: Grid, tied: Grid, found: Moves, clues: Clues) -> Grid {
 
 // A tied move may not happen, so it outranks nothing.
 fn outranked_pairs(ranks: Grid, tied: Grid, contests: [Contest], strays: [Pair]) -> Grid {
+  require tied.is_as_large_as(ranks)
+  claim result.is_as_large_as(ranks)
+
   var outranked = Grid(ranks.rows, ranks.columns)
   for contest in contests {
     pairs = contest.pairs()
@@ -229,6 +240,8 @@ fn outranked_pairs(ranks: Grid, tied: Grid, contests: [Contest], strays: [Pair])
 
 // Takes the better of what each side finds.
 fn bridges_between(clues: Clues, sources: Counterparts, targets: Counterparts) -> Grid {
+  require sources.fits(:source, clues) and targets.fits(:target, clues)
+
   var bridges = sources.bridges(:source, clues, targets)
   backward = targets.bridges(:target, clues, sources)
   for target, field in clues.target.fields {

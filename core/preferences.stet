@@ -28,6 +28,8 @@ pub fn of_field(
   above: Grid,
   is_known: [Bool],
 ) -> List<Preference> {
+  require field < is_known.size and is_known.size == side.schema(clues).fields.size
+
   parent = side.schema(clues).fields[field].parent else return []
   var preferences = List<Preference>()
   for variants in side.variants(clues)[parent] {
@@ -74,6 +76,8 @@ fn can_mean(
   above: Grid,
   is_known: [Bool],
 ) -> Bool {
+  require field < is_known.size and is_known.size == side.schema(clues).fields.size
+
   group = variant.group else return false
   own = side.schema(clues)
   if is_known[group] and own.fields[field].parent != group { return false }

@@ -33,16 +33,14 @@ pub data Node {
   children: List<FieldId>,
 }
 
+// A parent comes before its children, so every walk up or down a schema ends.
 pub type Schema { pub readonly fields: List<Node>, pub readonly top_level: List<FieldId> }
-  claim every id, field in @fields {
-    if field.parent is some(parent) { parent < id and @fields[parent].children.has(id) }
-  }
-
-  claim every id, field in @fields {
-    every child in field.children { id < child < @fields.size and @fields[child].parent == id }
-  }
-
-  claim every id in @top_level { id < @fields.size and @fields[id].parent is none }
+  where (every id in 0..fields.size { (fields[id].parent else -1) < id })
+    and (every field in fields {
+      every child in field.children { child < fields.size }
+    })
+    and every id in top_level { id < fields.size }
+  claim are_linked(@fields, @top_level)
 
 // A path led to no field, or to several.
 pub type PathError = missing(List<Text>) | repeated(List<Text>)
@@ -65,28 +63,31 @@ pub fn Schema.new(top_level: [Field]) -> Schema {
     lies_in(flattened(top_level)[id], node.parent, top_level)
   }
 
-  var schema = Schema { fields: [], top_level: [] }
+  var fields = List<Node>(), top_ids = List<FieldId>()
   spec all = flattened(top_level)
 
   // This keeps its own stack, so that a schema can be of any depth.
   var stack = List<Pending>()
   push_all(edit stack, top_level, none)
   while stack.pop() is some(next) {
-    invariant schema.fields.size <= all.size and waiting(stack) == all[schema.fields.size..]
-    invariant schema.numbers(all[..schema.fields.size])
-    invariant every id, node in schema.fields { lies_in(all[id], node.parent, top_level) }
+    invariant are_linked(fields, top_ids)
+    invariant fields.size <= all.size and waiting(stack) == all[fields.size..]
+    invariant are_copies(fields, all[..fields.size])
+    invariant every id, node in fields { lies_in(all[id], node.parent, top_level) }
     invariant every each in stack {
-      lies_in(each.field, each.parent, top_level)
-        and if each.parent is some(parent) { parent < schema.fields.size }
+      lies_in(each.field, each.parent, top_level) and (each.parent else -1) < fields.size
     }
 
     decreases waiting(stack).size
 
-    id = schema.add(next.field, next.parent)
-    push_all(edit stack, next.field.children, id)
+    Field { name, kind, samples, children } = next.field
+    id = fields.size
+    if next.parent is some(owner) { fields[owner].children.push(id) } else { top_ids.push(id) }
+    fields.push(Node { name, kind, samples, parent: next.parent, children: [] })
+    push_all(edit stack, children, id)
   }
 
-  schema
+  Schema { fields, top_level: top_ids }
 }
 
 fn push_all(edit stack: List<Pending>, fields: [Field], parent: FieldId?) {
@@ -99,22 +100,6 @@ fn push_all(edit stack: List<Pending>, fields: [Field], parent: FieldId?) {
 
     stack.push(Pending { field, parent })
   }
-}
-
-fn Schema.add(edit self, field: Field, parent: FieldId?) -> FieldId {
-  proved require if parent is some(owner) { owner < @fields.size }
-
-  id = @fields.size
-  if parent is some(owner) { @fields[owner].children.push(id) } else { @top_level.push(id) }
-  @fields.push(Node {
-    name: field.name,
-    kind: field.kind,
-    samples: field.samples,
-    parent,
-    children: [],
-  })
-
-  id
 }
 
 pub fn Schema.kinds(self) -> List<Kind> { @fields.map(field => field.kind) }
@@ -175,12 +160,22 @@ pub spec fn flattened(fields: [Field]) -> [Field] {
 }
 
 // Whether a schema has just these fields, in this order, with their names, kinds and samples.
-pub spec fn Schema.numbers(self, fields: [Field]) -> Bool {
-  @fields.size == fields.size and every id, node in @fields {
+pub spec fn Schema.numbers(self, fields: [Field]) -> Bool { are_copies(@fields, fields) }
+
+spec fn are_copies(nodes: [Node], fields: [Field]) -> Bool {
+  nodes.size == fields.size and every id, node in nodes {
     node.name == fields[id].name
       and node.kind == fields[id].kind
       and node.samples == fields[id].samples
   }
+}
+
+// Whether parents and children name each other, with each parent first.
+spec fn are_linked(nodes: [Node], top_level: [FieldId]) -> Bool {
+  (every id, node in nodes {
+    (if node.parent is some(parent) { parent < id and nodes[parent].children.has(id) })
+      and every child in node.children { id < child < nodes.size and nodes[child].parent == id }
+  }) and every id in top_level { id < nodes.size and nodes[id].parent is none }
 }
 
 // Whether the caller put a field in the one with this id, or else at the top level.

@@ -13,19 +13,25 @@ pub fn scaled(score: Score, share: Score) -> Score { score * share / full }
 type Cell = u16 where it <= full
 
 pub type Grid { pub readonly rows: Size, pub readonly columns: Size, cells: List<Cell> }
-  claim @cells.size == @rows * @columns
+  where cells.size == rows * columns
 
 pub fn Grid.new(rows: Size, columns: Size) -> Grid {
+  claim result.rows == rows and result.columns == columns
+
   Grid { rows, columns, cells: List<Cell>.filled(rows * columns, 0) }
 }
 
-pub fn Grid.filled_by(rows: Size, columns: Size, score: fn(Size, Size) -> Score) -> Grid {
+pub inline fn Grid.filled_by(rows: Size, columns: Size, score: fn(Size, Size) -> Score) -> Grid {
   var grid = Grid(rows, columns)
   for row in 0..rows {
     for column in 0..columns { grid.put(row, column, score(row, column)) }
   }
 
   grid
+}
+
+pub fn Grid.is_as_large_as(self, other: Grid) -> Bool {
+  @rows == other.rows and @columns == other.columns
 }
 
 pub fn Grid.at(self, row: Size, column: Size) -> Score {

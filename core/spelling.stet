@@ -23,6 +23,8 @@ pub fn variants(own: Schema, other: Schema, synonyms: Synonyms) -> List<List<Var
 type Stem { rest: Name, group: FieldId }
 
 fn variants_with(own: Schema, other: Schema, synonyms: Synonyms) -> List<List<Variants>> {
+  claim result.size == own.fields.size
+
   names = other.fields.map(field => name_of(field, synonyms))
   outlines = twins.outlines(other)
   settings = other.fields.map(field => {
@@ -91,6 +93,8 @@ fn Name.without(self, label: Name) -> Name? {
 
 // Finds the word that's most like this one, if it's the same word in some form.
 fn echo(wanted: [Char], among: [List<Char>]) -> Int? {
+  claim if result is some(at) { 0 <= at < among.size }
+
   at = try among.find_max_by(word => words.likeness(wanted, word))
   if words.likeness(wanted, among[at]) >= words.contracted { at } else { none }
 }

@@ -53,6 +53,8 @@ fn namesakes_in(schema: Schema) -> List<List<FieldId>> {
 
 // Numbers the fields, so that namesakes have the same number.
 pub fn outlines(schema: Schema) -> List<Size> {
+  claim result.size == schema.fields.size
+
   var numbers = Map<(Text, List<Size>), Size>()
   var number_of = List<Size>.filled(schema.fields.size, 0)
   for id, field in reverse schema.fields {

@@ -72,6 +72,8 @@ fn overlaps_with(
   targets: [Profile],
   holders: Map<Feature, List<Holder>>,
 ) -> List<Overlap> {
+  claim result.size == targets.size
+
   var overlaps = List.filled(targets.size, Overlap {})
   for feature, count in source.counts {
     worth = match feature {
@@ -106,6 +108,7 @@ fn Overlap.score(self, a: Profile, b: Profile) -> Score {
 }
 
 pub type Comparison { scores: Grid, source_has_values: List<Bool>, target_has_values: List<Bool> }
+  where source_has_values.size == scores.rows and target_has_values.size == scores.columns
 
 // Returns none if either field has no values to go by.
 pub fn Comparison.at(self, source: FieldId, target: FieldId) -> Score? {

@@ -73,10 +73,14 @@ fn class_after(chars: [Char], at: Size) -> CharClass {
 pub const contracted: Score = 700
 
 pub fn likeness(a: [Char], b: [Char]) -> Score {
+  claim never panics
+
   if a.size <= b.size { likeness_by_size(a, b) } else { likeness_by_size(b, a) }
 }
 
 fn likeness_by_size(short: [Char], long: [Char]) -> Score {
+  require short.size <= long.size
+
   if short == long { return full }
 
   // Numbers that are nearly the same, such as those of "q100" and "q1000", mean different things.
@@ -111,6 +115,8 @@ fn is_one_edit_apart(short: [Char], long: [Char]) -> Bool {
 // Whether `short` is `long` without its vowels and perhaps other letters, as "qty" is of
 // "quantity".
 fn is_contraction(short: [Char], long: [Char]) -> Bool {
+  require not short.is_empty()
+
   if short[1..].any(c => c is 'a' | 'e' | 'i' | 'o' | 'u') { return false }
   var found = 0
   for c in long {
@@ -121,6 +127,8 @@ fn is_contraction(short: [Char], long: [Char]) -> Bool {
 }
 
 fn shared_prefix(a: [Char], b: [Char]) -> Size {
+  claim result <= a.size and result <= b.size
+
   var size = 0
   while size < a.size and size < b.size and a[size] == b[size] { size += 1 }
   size
