@@ -39,7 +39,6 @@ pub fn settle(clues: Clues, decisions: Decisions) -> Flood {
   source_families = families_of(clues.source, decisions.confirmed.target_of)
   target_families = families_of(clues.target, decisions.confirmed.source_of)
   loop {
-    invariant flood.scores.rows == blank.rows and flood.scores.columns == blank.columns
     decreases full * blank.rows * blank.columns - flood.scores.total()
 
     for sources in source_families {

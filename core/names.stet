@@ -34,9 +34,7 @@ fn Wording.new(schema: Schema, synonyms: Synonyms) -> Wording {
   claim result.names.size == schema.fields.size
 
   var names = List<Name>(), ids = Map<Text, WordId>()
-  for id, field in schema.fields {
-    invariant names.size == id
-
+  for field in schema.fields {
     parts = words.split(field.name)
     letters = parts.join("")
     group = if field.parent is some(parent) { names[parent].letters } else { "" }

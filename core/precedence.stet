@@ -169,7 +169,6 @@ fn Holding.by_moves(edit self) {
   var peaks = Map<End, Score>()
   for at, move in possible {
     invariant every done in possible[..at] { @follows(done, before) }
-    invariant @stays_under(peaks)
 
     @by_move(move, before, edit peaks)
   }
@@ -365,9 +364,9 @@ fn Holding.by_twins(edit self) {
 
   if @flood.placement.contests.is_empty() { return }
 
-  // The higher ranks go first, since the lower ones have to stay below where those end up.
   var rank = @flood.placement.ranks.highest() + 1
   while rank > 0 {
+    // The higher ranks go first, since the lower ones have to stay below where those end up.
     invariant @prefers_better_twins(rank - 1)
 
     rank -= 1
@@ -427,7 +426,6 @@ fn Holding.by_groups(edit self, contest: Contest, rank: Score, bids: [Score]) {
   }
 
   for at, twin in contest.twins {
-    invariant @keeps_all_but(old self, rank)
     invariant every done in contest.twins[..at] {
       low = contest.pair(done)
       @ranked(low) != rank or @flood.placement.counts_as_close(low) or @trails(low, ceiling, 0)

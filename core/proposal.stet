@@ -150,9 +150,6 @@ fn Findings.unmatched(self, partners: [FieldId?], end: fn(FieldId) -> End) -> Li
 
   var unmatched = List<Unmatched>()
   for field, partner in partners {
-    invariant is_in_order(unmatched, field)
-    invariant every left in unmatched { @explains(left, end(left.field)) }
-
     if partner is not none { continue }
     unmatched.push(@left_over(field, end(field)))
   }

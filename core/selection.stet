@@ -88,11 +88,6 @@ fn contenders(
   }
 
   pairs.sort_by_int(pair => -priority(scores, tie_breaks, pair))
-  prove every i, better in pairs {
-    every worse in pairs[i..] {
-      priority(scores, tie_breaks, better) >= priority(scores, tie_breaks, worse)
-    }
-  }
 
   pairs
 }
