@@ -271,6 +271,37 @@ test "a subgroup that's confirmed under the second of two tied places keeps its 
   expect leaves(matcher).has("order.buyer.address.city > y.address.city (clear)")
 }
 
+test "signs don't split a group between two places that each have one of them" {
+  (x, y) = (`x{fee %, tax $}`, `y{fee $, tax %}`)
+  (places, pairs) = each(
+    ("{x}, {y}", [("fee %", "x.fee %"), ("tax %", "x.tax $")]),
+    ("{y}, {x}", [("fee %", "y.fee $"), ("tax %", "y.tax %")]),
+  )
+
+  matcher = Matcher(schema(`order{line{fee %, tax %}}`), schema(`order{date}, ` + places))
+  expect leaves(matcher) == pairs.map(((from, to)) => "order.line.{from} > {to} (ambiguous)")
+}
+
+test "a fuller name still wins in the first of two tied places" {
+  place = `{id, buyer_id, name}`
+  matcher = Matcher(schema(`order{buyer{id, name}}`), schema("order\{id}, x{place}, y{place}"))
+  expect leaves(matcher)
+    == ["order.buyer.id > x.buyer_id (ambiguous)", "order.buyer.name > x.name (ambiguous)"]
+}
+
+test "the group that loses a tie for a place stays together in its second choice" {
+  found = leaves(
+    Matcher(
+      schema(`order{buyer{id, name, url}, seller{id, name, url}}`),
+      schema(`order{id}, x{id, name, url}, y{id, name}`),
+    )
+  )
+
+  pairs =
+    moved("order.buyer", "x", ["id", "name", "url"]) + moved("order.seller", "y", ["id", "name"])
+  expect found == pairs.map(((from, to)) => "{from} > {to} (ambiguous)")
+}
+
 // The rest draws whole families of such schemas.
 
 table Word | text: Str | synonym: Str {
