@@ -78,7 +78,7 @@ Names are compared by their words, allowing for case, accents, plurals, abbrevia
 
 **Groups.** Where a field's candidates are alike but for the groups that they lie in, it goes to the one under the group that corresponds to its own, however many extra levels either schema has. So `billing.city` goes to `billing.address.city`, and not to `shipping.address.city`. Groups correspond because you confirmed them, which makes those matches clear, or else by their names. Where nothing tells the groups apart, the matches are ambiguous. A field with no counterpart inside its group may still be matched outside.
 
-**Moved groups.** Take a group that has no counterpart by name or by confirmation, inside a group that has one. Count its fields that have a like-named field in some group of the other schema that has no counterpart either. If that's at least two, and at least twice as many as have one anywhere else under the outer group's counterpart, the group has moved there. So the fields of `order.buyer{id, name, email}` go to `customer{id, name, email}`, and not to a free `order.id`. They stay together wherever the new group has room, and are clear unless another such group is too close to call. That holds even if you've confirmed the outer groups, and ends if you reject that pair of groups. Otherwise the group is an extra level.
+**Moved groups.** Take a group that has no counterpart by name or by confirmation, inside a group that has one. Count its fields that have a like-named field in some group of the other schema that has no counterpart either. If that's at least two, and at least twice as many as have one anywhere else under the outer group's counterpart, the group has moved there. So the fields of `order.buyer{id, name, email}` go to `customer{id, name, email}`, and not to a free `order.id`. They stay together wherever the new group has room, and are clear unless another such group is too close to call. If two tie, the one that comes first is proposed, and that choice makes no match clear. A move holds even if you've confirmed the outer groups, and ends if you reject that pair of groups. Otherwise the group is an extra level.
 
 **Fuller names.** Where a field's bare name stands beside one that spells out its group as well, and they're otherwise equal, the fuller name wins, and where it's convincing the two aren't too close to call. So `customer.id` goes to `customer_id`, and not to the `id` beside it. The exception is where the two lie under a group that corresponds to the field's own: `customer.id` still goes to the `id` of `customer{id, customer_id}`. The bare name may be matched where the fuller one is missing, taken or rejected.
 
@@ -90,15 +90,36 @@ Time and memory grow with the number of source fields times the number of target
 
 ## What's proved
 These hold for every proposal that's returned, after any decisions, whatever the scores are:
-- No field is mapped twice, and each one is either mapped or listed as unmatched.
+- The numbered schemas have just the fields that you passed in, in order, with their names, kinds and samples.
+- No field is mapped twice, and each one is either mapped or listed once as unmatched.
 - A confirmed pair is in every later proposal. A rejected pair is never again a match or a runner-up. A decision is accepted unless one of the reasons above applies.
-- No match or runner-up has kinds that were declared incompatible. That the numbered schema has the kinds and fields that you passed in is only tested.
-- A match that isn't confirmed reaches the threshold, and is marked ambiguous exactly when one of its fields has another candidate within the margin, or higher.
+- No match or runner-up has kinds that were declared incompatible.
+- A match that isn't confirmed reaches the threshold, and is marked ambiguous exactly when one of its fields has another candidate within the margin, or higher. So the scores alone settle which matches are clear, and no tie break can.
 - A candidate that reaches the threshold is left out only if one of its fields has a match that's at least as good.
+- A field's runners-up, or its `nearest`, are its own best other candidates, each once and best first. There are as many as you asked for, if it has that many.
+- An unmatched field has the `reason` that's described above.
+
+These are proved of the scores:
+- Holding a pair back never raises a score.
+- A bare name scores more than the margin below a fuller one, unless another field has a better and convincing pair with the fuller one.
+- Of two like candidates, the one in the worse group scores less, and by more than the margin if it loses on a confirmed or moved group. That leaves out a winner that another field has a better pair with, and a loser in a place that a move was only just chosen over.
+- Of two like candidates in one group, the one with other signs scores more than the margin below a convincing one with the field's own, unless it ranks higher by the rules for groups.
+- A convincing pair in a move, if it's the best there for both of its fields, scores more than the margin above their candidates outside the two groups. It only has to beat those in a place that the move was only just chosen over, and those of other moves are left out.
+- A pair with no likeness in its name, samples or children gets the same score from its evidence, whatever its parents and siblings score.
+
+In those, a score stops at 0, and a pair whose move hangs on a tie only has to score as much as its rivals elsewhere. The proofs start from what the code has found: which names are fuller, which candidates are alike, how their groups rank and which groups have moved. **Finding those is only tested.**
+
+It's also proved that `Matcher(…)`, `propose`, `pair`, `path` and `label` always end, by returning, failing or panicking.
 
 ## What's only tested
-- The scores: how names and samples are compared, and that the flooding ends, where a plain model of it does. The weights were set by hand on small examples, and not on a corpus.
-- The rules for groups, moved groups, fuller names and signs, on examples and on generated schemas.
-- That the best runners-up are listed, in order, with the right evidence, and the reason that's given for an unmatched field.
-- That clear matches don't depend on the order of the fields, or proposals on the order of decisions.
-- That nothing panics. Indexes and sums that aren't proved are checked at run time, and passing `path` or `label` an id that isn't in the schema is a panic.
+- The scores: how names and samples are compared, and that the flooding ends where a plain model of it does. The weights were set by hand on small examples, and not on a corpus.
+- The rules for groups, moved groups, fuller names and signs as a whole, on examples and on generated schemas, with generated thresholds and margins too. That includes that a pair isn't held back without a reason, and that a group whose move hangs on a tie stays together.
+- That each pair has the right evidence, that its score is what that adds up to, and that a confirmed match scores 1000.
+- That `pair`, `find`, `path` and `label` give the right fields and names.
+- That no score and no clear match depends on the order of the fields, or on which schema is the source. test/shuffled.stet tries 20,000 pairs of schemas, up to four levels deep.
+- That proposals don't depend on the order of decisions.
+
+## What's checked at run time
+It isn't proved that nothing panics. `stet add` reports 132 guards that aren't proved, which panic if they fail. Most test a field's id against the size of a table, and the rest are sums, means and the ranges of scores. No test has made one fail. Passing `path` or `label` an id that isn't in the schema is a panic, and so may be comparing two fields that have a hundred million samples each.
+
+`stet add` also reports 5 loops that may not end, because it doesn't run the proofs. The proof that the calls end covers the four that are in this package, and the fifth is in Stet's `unicode`.
