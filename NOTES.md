@@ -5,7 +5,7 @@
 - **May a user confirm a pair whose kinds are incompatible?** The two rules would collide, so the confirmation is refused.
 - **Is an ambiguous field still mapped?** Yes, to its best free candidate, and marked, so that a wizard has something to show while it asks.
 - **What if only their order tells two places for a move apart?** The first is proposed, but the order changes no score, so it only decides ambiguous matches. Each move that might have happened brings its fields' other candidates down level with it, which can make a match nearby ambiguous too.
-- **Does a missing sample count as a likeness?** No. Unlike names with nothing else to compare score 84 at most, whatever their relatives are. They still count for a little more than that in their relatives' scores, as they always have.
+- **Does a missing sample count as a likeness?** No. Unlike names with nothing else to compare score 84 at most, whatever their relatives are. They still count for a little more than that in their relatives' scores.
 - **Which counts for more, a group or a sign?** The group, if it was confirmed, corresponds by name or is where the field's own has moved. `billing.total %` goes to `billing.total $`, and not to `shipping.total %`.
 - **Which groups correspond by their names?** Those with the same name, a synonym or a plural. Part of a name, as in `billing` and `billing_details`, is enough unless another group holds more of the fields. Names that partly disagree, as `billing_info` and `billing_details` do, only break a tie.
 - **Which fields count towards a move?** Those directly in the two groups, whose names are the same or differ as a synonym, a plural or an abbreviation does. Half a name, as `name` is of `file_name`, isn't enough. So `buyer{id, contact{name, email}}` hasn't moved to `customer{id, name, email}`, though its `contact` has.
