@@ -24,7 +24,7 @@
 7. Nothing unconvincing is proposed, and no convincing pair is passed over for worse ones.
 8. Where a field's candidates differ only in the group that they lie in, it goes under the group that I confirmed for its own, however deep they lie and in whatever order the fields come. A group that has moved is its fields' own.
 9. A field never goes to a name with other signs while an otherwise equal candidate with its own signs is free.
-10. A field never goes to its bare name while an otherwise equal name that spells out its group stands free beside it, unless the two lie under a group that corresponds to its own.
+10. A field never goes to its bare name while an otherwise equal name that spells out its own group is free, wherever the two lie. The exceptions are where the rules for groups prefer the bare name's place, and where the two lie under a group that corresponds to the field's own. For a group further out, that only holds side by side.
 11. The fields of a moved group stay together wherever its new group has room for them, in whatever order the fields come.
 12. No score and no clear match depends on the order of the fields, or on which schema is the source.
 

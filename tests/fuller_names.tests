@@ -1,7 +1,9 @@
-// A field's bare name, beside one that spells out its group as well.
+// A field's bare name, and one that spells out its group as well.
 
 import colmatch { Field, Matcher, Options, Pair, Score }
-import ./helpers { column, expect_clear, mapping, record, schema, turned, wrapped }
+import ./helpers {
+  Cutoffs, column, expect_clear, free_score, mapping, shown_score, record, schema, turned, wrapped,
+}
 
 const nested = `date, customer{id, name}`
 const table_row = "id, date, customer_id, customer_name"
@@ -137,6 +139,12 @@ fn Flat.path(self) -> List<Text> {
   if @place is :top { [name] } else { [@place.name, name] }
 }
 
+// Whether a fuller name somewhere else counts against a bare one. It has to spell out the field's
+// own group, and the bare name's place mustn't be one that the groups could correspond or move to.
+fn Nested.counts_apart(self, plain: Flat) -> Bool {
+  not @has_level and (@place is :top or plain.place is :top)
+}
+
 // Adds the field with this path, unless it's there.
 fn add_path(edit fields: List<Field>, path: [Text], samples: [Str]) {
   if not fields.any(field => field.name == path[0]) {
@@ -147,7 +155,7 @@ fn add_path(edit fields: List<Field>, path: [Text], samples: [Str]) {
   if path.size > 1 { add_path(edit field.children, path[1..], samples) }
 }
 
-test "no field gets its bare name while one that spells out its group is free beside it" (
+test "no field gets its bare name while one that spells out its group is free" (
   drawn_fields: Nesteds,
   drawn_columns: Flats,
   first: (Owner, Nested, Flat),
@@ -199,7 +207,7 @@ test "no field gets its bare name while one that spells out its group is free be
           and fuller.owner == field.owner
           and plain.stem == field.stem
           and fuller.stem == field.stem
-          and plain.place == fuller.place
+          and (plain.place == fuller.place or field.counts_apart(plain))
         if not are_rivals or matcher.is_rejected(pair_of[row][y]) { continue }
 
         // Only a group's own name counts when it's run together with the field's.
@@ -219,5 +227,76 @@ test "no field gets its bare name while one that spells out its group is free be
         }
       }
     }
+  }
+}
+
+// The groups that a name may lie in, from the outermost on. "kin" stands for the owner's synonym.
+table Spot          | levels: Str {
+  top               | ""
+  stranger          | "product"
+  deep_stranger     | "archive row"
+  outer             | "order"
+  under_outer       | "order product"
+  counterpart       | "kin"
+  under_counterpart | "kin details"
+  in_both           | "order kin"
+}
+
+fn Spot.path(self, owner: Owner, name: Str) -> List<Text> {
+  @levels.replace("kin", owner.synonym).words().map(level => copy level) + [copy name]
+}
+
+fn Spot.has(self, level: Str) -> Bool { @levels.words().has(level) }
+
+// The pair of the fields with these paths, of which the first is in the target if it's mirrored.
+fn pair_at(matcher: Matcher, own: [Text], other: [Text], is_mirrored: Bool) -> Pair {
+  a: List<Str> = own.map(name => name[..])
+  b: List<Str> = other.map(name => name[..])
+  if is_mirrored { matcher.pair(b, a) } else { matcher.pair(a, b) }
+}
+
+// An owner's field, which may lie in an order, and where the other schema has its two names.
+type Apart { owner: Owner, stem: Stem, style: Style, is_in_order: Bool, bare: Spot, fuller: Spot }
+
+test "a fuller name wins wherever it lies, unless the groups prefer the bare name's place" (
+  drawn: Apart,
+  cutoffs: Cutoffs,
+) {
+  Apart { owner, stem, style, is_in_order, bare, fuller } = drawn
+  group: List<Text> = if is_in_order { ["order", owner.text] } else { [owner.text] }
+  bare_path = bare.path(owner, stem.text)
+  fuller_path = fuller.path(owner, style.name(owner, stem))
+  var a = List<Field>(), b = List<Field>()
+  add_path(edit a, group + [stem.text], [])
+  for path in each([bare_path, fuller_path], [fuller_path, bare_path]) {
+    add_path(edit b, path, [])
+  }
+
+  is_mirrored = each(false, true)
+  options = each(Options { runners_up: 999 }, cutoffs.options())
+  var matcher = if is_mirrored { Matcher(b, a, options) } else { Matcher(a, b, options) }
+
+  // The owner corresponds to its synonym, unless it's confirmed as the product.
+  is_confirmed = (bare is :stranger or fuller is :stranger) and each(false, true)
+  if is_confirmed {
+    matcher.confirm(pair_at(matcher, group, ["product"], is_mirrored))
+  }
+
+  is_sheltered = if is_confirmed {
+    bare is :stranger
+  } else {
+    bare.has("kin")
+      or is_in_order and bare.has("order") and not fuller.has("order") and not fuller.has("kin")
+  }
+
+  proposal = matcher.propose()
+  bare_pair = pair_at(matcher, group + [stem.text], bare_path, is_mirrored)
+  fuller_pair = pair_at(matcher, group + [stem.text], fuller_path, is_mirrored)
+  score = shown_score(proposal, fuller_pair)
+  if is_sheltered {
+    expect shown_score(proposal, bare_pair) == free_score(proposal, bare_pair)
+  } else {
+    expect shown_score(proposal, bare_pair) <= max(score - options.margin - 1, 0)
+    expect score == free_score(proposal, fuller_pair)
   }
 }

@@ -81,12 +81,18 @@ pub fn Cutoffs.options(self) -> Options {
   Options { threshold: @threshold, margin: @margin, runners_up: 999 }
 }
 
-// What a candidate pair would score if nothing held it back. The proposal has to list them all.
-pub fn free_score(proposal: Proposal, pair: Pair) -> Score {
+// The evidence for a candidate pair. The proposal has to list them all.
+pub fn evidence_for(proposal: Proposal, pair: Pair) -> Evidence {
   others = proposal.matches.flat_map(found => found.other_targets)
     + proposal.unmatched_sources.flat_map(left => left.nearest)
-  evidence = proposal.matches.first_where(found => found.pair == pair)?.evidence
+  proposal.matches.first_where(found => found.pair == pair)?.evidence
     else others.first_where(other => other.pair == pair)?.evidence
     else panic("the pair is a candidate")
-  Evidence { ..evidence, ceiling: none }.score()
+}
+
+pub fn shown_score(proposal: Proposal, pair: Pair) -> Score { evidence_for(proposal, pair).score() }
+
+// What a candidate pair would score if nothing held it back.
+pub fn free_score(proposal: Proposal, pair: Pair) -> Score {
+  Evidence { ..evidence_for(proposal, pair), ceiling: none }.score()
 }
