@@ -1,6 +1,8 @@
 # Notes
 
 ## Open questions about the spec
+- **Can bare names make a move, and so their own exception?** Yes, since the rule for moves counts them like any others, from either side. So `order{customer{id, name}}` goes to the `product` of `order{row{customer_id, customer_name}, product{id, name}}`, and is clear. So does a top-level `customer{id, name}` with `order{customer_id, customer_name, product{id, name}}`, if both schemas have an `order`. Rejecting the two groups ends that.
+- **Does the counterpart of an outer group make the exception?** Yes, as it decides between like candidates too. `order.customer.id` goes to `order.product.id`, and not to a `customer_id` outside `order`.
 - **Can a user take a decision back?** The spec says "always" and "never", so no call does, and a decision that contradicts an earlier one is refused. A wizard that wants undo keeps a copy of the matcher from before the decision.
 - **May a user confirm a pair whose kinds are incompatible?** The two rules would collide, so the confirmation is refused.
 - **Is an ambiguous field still mapped?** Yes, to its best free candidate, and marked, so that a wizard has something to show while it asks.
@@ -10,7 +12,7 @@
 - **Which groups correspond by their names?** Those with the same name, a synonym or a plural. Part of a name, as in `billing` and `billing_details`, is enough unless another group holds more of the fields. Names that partly disagree, as `billing_info` and `billing_details` do, only break a tie.
 - **Which fields count towards a move?** Those directly in the two groups, whose names are the same or differ as a synonym, a plural or an abbreviation does. Half a name, as `name` is of `file_name`, isn't enough. So `buyer{id, contact{name, email}}` hasn't moved to `customer{id, name, email}`, though its `contact` has.
 - **What if a group has moved to one that's another's extra level?** The move needs more of its fields than that other group does. To cross into or out of a confirmed group, it needs twice as many. Otherwise rule 8 would break: in `customer{name, email, referrer{name, email}}`, the referrer would take `customer.details{name, email}`.
-- **Does a move make the exception for bare names?** No, only a counterpart by name or by confirmation does. `order.buyer.id` goes to the `buyer_id` of `row{id, buyer_id, name}`.
+- **Does a move make the exception for two names that lie in the same place?** No, only a counterpart by name or by confirmation does. `order.buyer.id` goes to the `buyer_id` of `row{id, buyer_id, name}`.
 - **What spells out a group?** All of the group's name, before or after the field's, or its synonym, plural or abbreviation. `order_id` doesn't spell out `order_item`, so nor does `billing_city` spell out `billing_address`, and those are left to the scores.
 - **Does the name of a group further out count?** Yes, so `customer.details.id` goes to `customer_id`. But a nearer group's name beats it, and it doesn't count where that group has a counterpart, or a nearer field of that name: `order_id` means `order.id`, and not `order.item.id`.
 
@@ -46,6 +48,8 @@
 - A moved group's subgroups go with it, unless they have counterparts elsewhere.
 - Two groups stop corresponding by name if I reject them, or confirm a field of one outside the other although that holds as good a name. Confirming a field in the place that its group has moved to doesn't count.
 - A fuller name counts as otherwise equal if its kind, its signs and its samples suit the field as well as the bare name's do, and any children have the same names. Here too, samples only count if they contradict the name.
+- A name that spells out the field's own group also beats one that spells out a group further out, wherever the two lie.
+- Where a bare name and a fuller one each lie under a counterpart of the field's own group, the fuller one only wins if its group corresponds better. Between two places that a move ties on, neither wins.
 - A name that's run together with that of the field's own group, as `customerid` is, matches the field.
 - Signs are counted, so `C+` and `C++` differ, but where they stand in a name doesn't matter. Between candidates in different groups, a sign only helps one that already scores as well.
 - A blank name matches nothing by its wording, not even another blank one.

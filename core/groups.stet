@@ -13,13 +13,20 @@ import ./sides { Side }
 pub type Groups {
   side: Side,
   clues: read Clues,
+  moved: read Set<Pair>,
   pub readonly counterparts: Counterparts,
+  // Which groups have a counterpart by name or by confirmation. A move doesn't count, since a few
+  // shared names don't show that the "id" beside "buyer_id" is the buyer's.
+  pub readonly is_known: List<Bool>,
   // For each field, the ancestor whose counterparts are its home, if it has one.
   anchors: List<FieldId?>,
+  // The counterparts and the anchors of the other side.
+  opposite: read Counterparts,
+  opposite_anchors: List<FieldId?>,
   // For each of this side's groups, its highest likeness to an ancestor of each of the other's
   // fields.
   above: Grid,
-  pub readonly preferences: List<Preference>,
+  pub readonly preferences: List<Preference> = [],
 }
 
 pub fn Groups.new(
@@ -27,39 +34,55 @@ pub fn Groups.new(
   clues: Clues,
   decisions: Decisions,
   counterparts: Counterparts,
+  opposite: Counterparts,
   moved: Set<Pair>,
 ) -> Groups {
-  require counterparts.fits(side, clues)
+  require counterparts.fits(side, clues) and opposite.fits(side.other(), clues)
 
   own = side.schema(clues)
   other = side.other().schema(clues)
-  movers = Set.of(moved.map(pair => side.field(pair)))
-  is_known = List.filled_by(own.fields.size, id => counterparts.has_any[id] and not movers.has(id))
-  var found = counterparts
-  var above = Grid(own.fields.size, other.fields.size)
-  var preferred = List<Preference>()
-  for field in 0..own.fields.size {
-    // A field comes after its groups, so their rows are finished.
-    for preference in preferences.of_field(side, field, clues, decisions, above, is_known) {
-      found.follow(preference)
-      preferred.push(preference)
-    }
-
-    if not found.has_any[field] { continue }
-    for id, node in other.fields {
-      parent = node.parent else continue
-      above.put(field, id, max(found.likeness.at(field, parent), above.at(field, parent)))
-    }
-  }
-
-  Groups {
+  movers = movers_on(side, moved)
+  var groups = Groups {
     side,
     clues,
-    counterparts: found,
-    anchors: anchors(side, clues, decisions, found, movers),
-    above,
-    preferences: preferred,
+    moved,
+    counterparts,
+    is_known: List.filled_by(
+      own.fields.size,
+      id => counterparts.has_any[id] and not movers.has(id),
+    ),
+    anchors: anchors(side, clues, decisions, counterparts, movers),
+    opposite,
+    opposite_anchors: anchors(
+      side.other(),
+      clues,
+      decisions,
+      opposite,
+      movers_on(side.other(), moved),
+    ),
+    above: Grid(own.fields.size, other.fields.size),
   }
+
+  for field in 0..own.fields.size {
+    // A field comes after its groups, so their rows are finished.
+    for preference in preferences.of_field(side, field, clues, decisions, groups) {
+      groups.counterparts.follow(preference)
+      groups.preferences.push(preference)
+    }
+
+    if not counterparts.has_any[field] { continue }
+    for id, node in other.fields {
+      parent = node.parent else continue
+      likeness = groups.counterparts.likeness.at(field, parent)
+      groups.above.put(field, id, max(likeness, groups.above.at(field, parent)))
+    }
+  }
+
+  groups
+}
+
+fn movers_on(side: Side, moved: Set<Pair>) -> Set<FieldId> {
+  Set.of(moved.map(pair => side.field(pair)))
 }
 
 // A field's anchor is its nearest ancestor that was confirmed or has moved. A move doesn't take
@@ -92,6 +115,63 @@ pub fn Groups.is_home(self, field: FieldId, candidate: FieldId) -> Bool {
   @anchors[field] is some(anchor) and @above.at(anchor, candidate) > 0
 }
 
+// Whether a candidate lies directly in a counterpart of the group around a field.
+fn Groups.is_direct(self, field: FieldId, candidate: FieldId) -> Bool {
+  @side.schema(@clues).fields[field].parent is some(group)
+    and @side.other().schema(@clues).fields[candidate].parent is some(parent)
+    and @counterparts.likeness.at(group, parent) >= same_name
+}
+
+// How well a group corresponds to those around a candidate, by name or by confirmation.
+pub fn Groups.known_above(self, group: FieldId, candidate: FieldId) -> Score {
+  if @is_known[group] { @above.at(group, candidate) } else { 0 }
+}
+
+// Where one of a field's candidates lies.
+pub data Place {
+  // What would decide between twins, from the weightiest on: whether the two fields are a move, how
+  // many of them are in their homes, and then what `misplaced` goes by. Higher is better.
+  standing: (Bool, Int, Bool, List<Score>, Bool),
+  // Which of the field's homes it's in. There are several where a move hangs on a tie.
+  home: FieldId?,
+  // How well the field's own group is known to correspond to one around it.
+  known: Score,
+}
+
+pub fn Groups.place(self, field: FieldId, candidate: FieldId) -> Place {
+  groups = @side.schema(@clues).ancestors(field)
+  home = if @anchors[field] is some(anchor) {
+    around = @side.other().schema(@clues).ancestors(candidate)
+    around.first_where(group => @counterparts.likeness.at(anchor, group) > 0)
+  } else {
+    none
+  }
+
+  is_candidate_home = @opposite_anchors[candidate] is some(anchor)
+    and groups.any(group => @opposite.likeness.at(anchor, group) > 0)
+
+  Place {
+    standing: (
+      @moved.has(@side.pair(field, candidate)),
+      [home is not none, is_candidate_home].count(is_home => is_home),
+      home is not none,
+      groups.map(group => @above.at(group, candidate)),
+      @is_direct(field, candidate),
+    ),
+    home,
+    known: if groups.first() is some(group) { @known_above(group, candidate) } else { 0 },
+  }
+}
+
+// Whether a bare name that lies here doesn't give way to a fuller one in the other place.
+pub fn Place.shelters_from(self, other: Place) -> Bool {
+  // A group goes to one home with all of its fields, whichever that turns out to be.
+  if @home is not none and other.home is not none and @home != other.home { return true }
+
+  // The "id" of `customer{id, customer_id}` is the customer's.
+  0 < other.known <= @known or @standing > other.standing
+}
+
 // Returns the twins whose groups suit a field less well than another's do. Its home counts
 // first, and then the field's own groups do, from the nearest outward.
 pub fn Groups.misplaced(self, field: FieldId, twins: [FieldId]) -> List<FieldId> {
@@ -113,15 +193,7 @@ pub fn Groups.misplaced(self, field: FieldId, twins: [FieldId]) -> List<FieldId>
   }
 
   // Last, a twin that's directly in the counterpart of the field's group beats one further down.
-  if own.fields[field].parent is some(group) {
-    other = @side.other().schema(@clues)
-    sieve.keep_highest(twin => {
-      is_direct = other.fields[twin].parent is some(parent)
-        and @counterparts.likeness.at(group, parent) >= same_name
-      if is_direct { 1 } else { 0 }
-    })
-  }
-
+  sieve.keep_highest(twin => if @is_direct(field, twin) { 1 } else { 0 })
   sieve.dropped
 }
 

@@ -73,8 +73,8 @@ pub fn Placement.new(clues: Clues, decisions: Decisions) -> Placement {
     backward = Counterparts(:target, clues, decisions, overruled, moved)
   }
 
-  sources = Groups(:source, clues, decisions, forward, moved)
-  targets = Groups(:target, clues, decisions, backward, moved)
+  sources = Groups(:source, clues, decisions, forward, backward, moved)
+  targets = Groups(:target, clues, decisions, backward, forward, moved)
   var ranks = Grid.filled_by(clues.names.rows, clues.names.columns, (source, target) => {
     rank_of(sources.is_home(source, target), targets.is_home(target, source), false)
   })

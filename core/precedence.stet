@@ -1,6 +1,6 @@
-// Holds a pair below the rivals that take precedence over it: a fuller name beside it, a field in
-// the place that its group has moved to, or a twin with a better group or signs. A pair with no
-// such rival keeps its score, so none of these can stop a match that has no better one.
+// Holds a pair below the rivals that take precedence over it: a fuller name, a field in the place
+// that its group has moved to, or a twin with a better group or signs. A pair with no such rival
+// keeps its score, so none of these can stop a match that has no better one.
 
 part precedence_moves, precedence_rules
 

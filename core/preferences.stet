@@ -1,63 +1,84 @@
-// Prefers a name that spells out a field's group to the bare name beside it.
+// Prefers a name that spells out a field's group to the bare name. The name of the field's own
+// group counts wherever the two lie, and that of a group further out only side by side.
 
 import ./clues { Clues }
 import ./decisions { Decisions }
+import ./groups { Groups, Place }
 import ./names
 import ./pairing { Pair }
 import ./schema { FieldId }
-import ./scores { Grid, full }
+import ./scores { full }
 import ./sides { Side }
 import ./spelling { Variant }
 import ./twins { Appeal }
 
-// Some of a field's candidates, and those beside them that they're preferred to.
-pub data Preference { side: Side, field: FieldId, fuller: List<FieldId>, barer: List<FieldId> }
+// Some of a field's candidates, and those that they're preferred to.
+pub data Preference {
+  side: Side,
+  field: FieldId,
+  fuller: List<FieldId>,
+  barer: List<FieldId>,
+  // Whether the fuller names spell out a group other than the one directly around the field.
+  is_further_out: Bool,
+}
 
 pub fn Preference.pairs(self, candidates: [FieldId]) -> List<Pair> {
   candidates.map(candidate => @side.pair(@field, candidate))
 }
 
-// `above` has the likeness of each of the field's groups to those around each candidate.
-// `is_known` says which have a counterpart by name or by confirmation. A move doesn't count, since
-// a few shared names don't show that the "id" beside "buyer_id" is the buyer's.
 pub fn of_field(
   side: Side,
   field: FieldId,
   clues: Clues,
   decisions: Decisions,
-  above: Grid,
-  is_known: [Bool],
+  groups: Groups,
 ) -> List<Preference> {
-  require field < is_known.size and is_known.size == side.schema(clues).fields.size
-
   parent = side.schema(clues).fields[field].parent else return []
+  chooser = Chooser { side, field, parent, clues, groups }
+  side.variants(clues)[parent].flat_map(variants => {
+    candidates = variants.filter(variant => is_candidate(variant, side, field, clues, decisions))
+    chooser.by_own_group(candidates) + chooser.by_groups_further_out(candidates)
+  })
+}
+
+// Whether a variant is a form of a field's name, and the two could be paired.
+fn is_candidate(
+  variant: Variant,
+  side: Side,
+  field: FieldId,
+  clues: Clues,
+  decisions: Decisions,
+) -> Bool {
+  name = side.name_likeness(clues, field, variant.field)
+
+  // The group's words may be part of the field's own name.
+  if name == full and variant.group is not none { return false }
+  name >= names.like and decisions.is_open(side.pair(field, variant.field))
+}
+
+// A field that has several variants of its name to choose from.
+type Chooser { side: Side, field: FieldId, parent: FieldId, clues: read Clues, groups: read Groups }
+
+fn Chooser.by_own_group(self, candidates: [Variant]) -> List<Preference> {
+  if not candidates.any(variant => variant.group == @parent) { return [] }
+
+  var by_merit = Map<(Merit, Place), List<FieldId>>()
+  for Variant { field, group } in candidates {
+    merit = @merit(field, if group == @parent { group } else { none })
+    by_merit.get_or_insert((merit, @groups.place(@field, field)), []).push(field)
+  }
+
   var preferences = List<Preference>()
-  for variants in side.variants(clues)[parent] {
-    var by_merit = Map<Merit, List<FieldId>>()
-    for variant in variants {
-      pair = side.pair(field, variant.field)
-      name = clues.names.at(pair.source, pair.target)
-      if name < names.like or not decisions.is_open(pair) { continue }
-
-      // The group's words may be part of the field's own name.
-      if name == full and variant.group is not none { continue }
-
-      merit = Merit {
-        group: if can_mean(variant, side, field, clues, above, is_known) {
-          variant.group
-        } else {
-          none
-        },
-        appeal: Appeal(clues, pair, true),
-        has_same_signs: clues.has_same_signs(pair),
-      }
-
-      by_merit.get_or_insert(merit, []).push(variant.field)
-    }
-
-    for better, fuller in by_merit {
-      for worse, barer in by_merit {
-        if better.beats(worse) { preferences.push(Preference { side, field, fuller, barer }) }
+  for (better, here), fuller in by_merit {
+    for (worse, there), barer in by_merit {
+      if better.beats(worse) and not there.shelters_from(here) {
+        preferences.push(Preference {
+          side: @side,
+          field: @field,
+          fuller,
+          barer,
+          is_further_out: false,
+        })
       }
     }
   }
@@ -65,33 +86,62 @@ pub fn of_field(
   preferences
 }
 
-// Whether a name that spells out one of a field's groups can mean that field. It can't under the
-// counterpart of that group or a nearer one. And "order_id" doesn't mean "order.item.id" if there's
-// an "order.id", or a counterpart of "order" for it to point to.
-fn can_mean(
-  variant: Variant,
-  side: Side,
-  field: FieldId,
-  clues: Clues,
-  above: Grid,
-  is_known: [Bool],
-) -> Bool {
-  require field < is_known.size and is_known.size == side.schema(clues).fields.size
+fn Chooser.by_groups_further_out(self, candidates: [Variant]) -> List<Preference> {
+  rest = candidates.filter(variant => variant.group != @parent)
+  if rest.all(variant => variant.group is none) { return [] }
 
+  other = @side.other().schema(@clues)
+  var preferences = List<Preference>()
+  for _, side_by_side in rest.group_by(variant => other.fields[variant.field].parent) {
+    var by_merit = Map<Merit, List<FieldId>>()
+    for variant in side_by_side {
+      merit = @merit(variant.field, if @can_be_meant_by(variant) { variant.group } else { none })
+      by_merit.get_or_insert(merit, []).push(variant.field)
+    }
+
+    for better, fuller in by_merit {
+      for worse, barer in by_merit {
+        if better.beats(worse) {
+          preferences.push(Preference {
+            side: @side,
+            field: @field,
+            fuller,
+            barer,
+            is_further_out: true,
+          })
+        }
+      }
+    }
+  }
+
+  preferences
+}
+
+// Whether a name that spells out a group further out can mean the field. It can't under the
+// counterpart of a nearer group. And "order_id" doesn't mean "order.item.id" if there's an
+// "order.id", or a counterpart of "order" for it to point to.
+fn Chooser.can_be_meant_by(self, variant: Variant) -> Bool {
   group = variant.group else return false
-  own = side.schema(clues)
-  if is_known[group] and own.fields[field].parent != group { return false }
+  if @groups.is_known[group] { return false }
 
-  name = side.name_likeness(clues, field, variant.field)
-  var inner = field
+  own = @side.schema(@clues)
+  name = @side.name_likeness(@clues, @field, variant.field)
+  var inner = @field
   while own.fields[inner].parent is some(outer) and outer >= group {
-    has_nearer = inner != field
-      and own.fields[outer].children.any(id => side.name_likeness(clues, id, variant.field) >= name)
-    if has_nearer or is_known[outer] and above.at(outer, variant.field) > 0 { return false }
+    has_nearer = inner != @field
+      and own.fields[outer].children.any(
+        id => @side.name_likeness(@clues, id, variant.field) >= name
+      )
+    if has_nearer or @groups.known_above(outer, variant.field) > 0 { return false }
     inner = outer
   }
 
   true
+}
+
+fn Chooser.merit(self, candidate: FieldId, group: FieldId?) -> Merit {
+  pair = @side.pair(@field, candidate)
+  Merit { group, appeal: Appeal(@clues, pair, true), has_same_signs: @clues.has_same_signs(pair) }
 }
 
 // The nearest of the field's groups that a candidate spells out, and what else it has going for it.

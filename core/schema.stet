@@ -114,6 +114,21 @@ pub fn Schema.has_siblings(self, id: FieldId) -> Bool {
   }
 }
 
+// Returns the groups around a field, from the nearest outward.
+pub fn Schema.ancestors(self, id: FieldId) -> List<FieldId> {
+  require id < @fields.size
+
+  var groups = List<FieldId>(), next = @fields[id].parent
+  while next is some(group) {
+    decreases (next else -1) + 1
+
+    groups.push(group)
+    next = @fields[group].parent
+  }
+
+  groups
+}
+
 // Returns the names that lead from the top level down to a field.
 pub fn Schema.path(self, id: FieldId) -> List<Text> {
   require id < @fields.size

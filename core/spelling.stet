@@ -8,7 +8,7 @@ import ./words
 // A field, and the nearest group that its name spells out. That's none for a bare name.
 pub data Variant { field: FieldId, group: FieldId? }
 
-// Fields that stand side by side, and are alike but for the groups that they spell out.
+// Fields that are alike but for where they lie, and the groups that they spell out.
 pub type Variants = List<Variant>
 
 // For each group of one schema, returns the other's variants that spell out it or its ancestors.
@@ -27,13 +27,10 @@ fn variants_with(own: Schema, other: Schema, synonyms: Synonyms) -> List<List<Va
 
   names = other.fields.map(field => name_of(field, synonyms))
   outlines = twins.outlines(other)
-  settings = other.fields.map(field => {
-    (field.parent, field.children.map(child => outlines[child]).sorted())
-  })
-
+  contents = other.fields.map(field => field.children.map(child => outlines[child]).sorted())
   bare = List<FieldId>
     .filled_by(names.size, id => id)
-    .group_by(id => { (settings[id], names[id].letters) })
+    .group_by(id => { (contents[id], names[id].letters) })
 
   var stems = List.filled(own.fields.size, Map<FieldId, Stem>())
   var found = List.filled(own.fields.size, List<Variants>())
@@ -48,9 +45,9 @@ fn variants_with(own: Schema, other: Schema, synonyms: Synonyms) -> List<List<Va
       stems[group][field] = Stem { rest, group }
     }
 
-    var sets = Map<((FieldId?, List<Size>), Text), Variants>()
+    var sets = Map<(List<Size>, Text), Variants>()
     for field, stem in stems[group] {
-      key = (copy settings[field], copy stem.rest.letters)
+      key = (copy contents[field], copy stem.rest.letters)
       sets.get_or_insert(key, []).push(Variant { field, group: stem.group })
     }
 

@@ -73,3 +73,56 @@ test "a bare name is matched where the fuller one is rejected, or confirmed for 
 
   expect mapping(matcher).has("billing.street > shipping.street")
 }
+
+test "a fuller name in the group's own counterpart beats a bare name outside" {
+  expect_clear(billing, `billing{billing_street, billing_city}, shipping{street, city}`, [
+    ("billing.street", "billing.billing_street"),
+    ("billing.city", "billing.billing_city"),
+  ])
+}
+
+test "a second counterpart doesn't take away the exception under the first" {
+  place = `{customer{id, customer_id}}`
+  found = leaves(Matcher(schema(`customer{id}`), schema("x{place}, y{place}")))
+  expect found == ["customer.id > x.customer.id (ambiguous)"]
+}
+
+test "a fuller name in a group that's confirmed for another doesn't leave the confirmed one" {
+  var matcher = Matcher(
+    schema(`order{customer{id}}, parcel{weight}`),
+    schema(`order{id, line{weight, customer_id}}`),
+  )
+
+  matcher.confirm(matcher.pair(["order"], ["order"]))
+  matcher.confirm(matcher.pair(["parcel"], ["order", "line"]))
+  expect mapping(matcher).has("order.customer.id > order.id")
+}
+
+test "fuller names don't split a group between two places that each have one of them" {
+  found = leaves(
+    Matcher(
+      schema(`order{buyer{id, name}}`),
+      schema(`order{id}, x{buyer_id, name}, y{id, buyer_name}`),
+    )
+  )
+
+  expect found
+    == ["order.buyer.id > x.buyer_id (ambiguous)", "order.buyer.name > x.name (ambiguous)"]
+}
+
+test "the own group's name beats that of a group further out, from anywhere" {
+  expect_clear(`order{lines{id}}`, `id, order_id, row{line_id}`, [
+    ("order.lines.id", "row.line_id"),
+  ])
+}
+
+test "a subgroup takes its fields along to a fuller name somewhere else" {
+  expect_clear(
+    `customer{address{street, city}}`,
+    `address{street, city}, row{customer_address{street, city}}`,
+    [
+      ("customer.address.street", "row.customer_address.street"),
+      ("customer.address.city", "row.customer_address.city"),
+    ],
+  )
+}
