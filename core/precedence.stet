@@ -24,7 +24,7 @@ pub fn hold_back(clues: Clues, flood: Flood, threshold: Score, margin: Score) ->
   claim is_held_back(clues, flood, threshold, margin, result)
 
   var holding = Holding { clues, flood, threshold, margin, scores: flood.scores }
-  holding.by_fuller_names()
+  holding.start_by_fuller_names()
 
   // Each rule can lower a pair that another holds something below.
   loop {
@@ -34,7 +34,7 @@ pub fn hold_back(clues: Clues, flood: Flood, threshold: Score, margin: Score) ->
     before = copy holding.scores
     holding.by_moves()
     holding.by_ties()
-    holding.by_fuller_names()
+    holding.by_fuller_names(flood.placement.preferences, copy holding)
     if holding.scores == before { return before }
   }
 }
@@ -110,14 +110,26 @@ fn Holding.bids(self, side: Side, rank: Int = -1) -> List<Score> {
   bids
 }
 
-// A fuller name that's sure to go to another field holds nothing back.
-fn Holding.by_fuller_names(edit self) {
+// A name that spells out a field's own group reaches bare names anywhere, so it mustn't hold those
+// back if another field will take it. That only shows once the other's bare names are held back.
+fn Holding.start_by_fuller_names(edit self) {
   claim @scores.lowers(old @scores)
-  claim @prefers_fuller_names(old self)
 
   preferences = @flood.placement.preferences
   if preferences.is_empty() { return }
-  before = copy self
+  var trial = copy self
+  trial.by_fuller_names(preferences, self)
+  @by_fuller_names(preferences.filter(each => each.is_further_out), copy self)
+  @by_fuller_names(preferences.filter(each => not each.is_further_out), trial)
+}
+
+// A fuller name that's sure to go to another field holds nothing back.
+fn Holding.by_fuller_names(edit self, preferences: [Preference], before: Holding) {
+  proved require identical(before, Holding { ..self, scores: before.scores })
+  claim @scores.lowers(old @scores)
+  claim every preference in preferences { @prefers(preference, before) }
+
+  if preferences.is_empty() { return }
   for_targets = before.bids(:source)
   for_sources = before.bids(:target)
   for at, preference in preferences {

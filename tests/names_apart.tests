@@ -126,3 +126,14 @@ test "a subgroup takes its fields along to a fuller name somewhere else" {
     ],
   )
 }
+
+test "a fuller name that another group's field takes holds no bare name back" {
+  matcher = Matcher(
+    schema(`order{customer{id, name}}, invoice{customer{id, age}}`),
+    schema(`row{customer_id, name}, product{id, name}`),
+  )
+
+  expect mapping(matcher).has("order.customer.id > row.customer_id")
+  expect mapping(matcher).has("invoice.customer.id > product.id")
+  expect matcher.propose().matches.all(found => found.evidence.ceiling is none)
+}
