@@ -36,6 +36,23 @@ test "a fuller name wins from inside another group" {
   ])
 }
 
+test "bare names that lose are no reason to match their group" {
+  (own, other, stranger) = each(
+    (billing, addresses, "shipping"),
+    (order, order_row, "order.product"),
+    (customer, tables, "product"),
+  )
+
+  var forward = Matcher(schema(own), schema(other)), backward = Matcher(schema(other), schema(own))
+  if own == order and each(false, true) {
+    forward.confirm(forward.pair(["order"], ["order"]))
+    backward.confirm(backward.pair(["order"], ["order"]))
+  }
+
+  expect not mapping(forward).any(line => line.contains("> {stranger}"))
+  expect not mapping(backward).any(line => line.starts_with(stranger))
+}
+
 test "the bare names win in the group that was confirmed" {
   var matcher = Matcher(schema(billing), schema(addresses))
   matcher.confirm(matcher.pair(["billing"], ["shipping"]))
