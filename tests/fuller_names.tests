@@ -300,3 +300,28 @@ test "a fuller name wins wherever it lies, unless the groups prefer the bare nam
     expect score == free_score(proposal, fuller_pair)
   }
 }
+
+// The fields of an owner, each with the way that its fuller name is written, if it has one.
+type Spelled { owner: Owner, styles: [Style?; 3], is_in_row: Bool }
+
+test "bare names that lose do no more for their group than unlike names would" (drawn: Spelled) {
+  Spelled { owner, styles, is_in_row } = drawn
+  is_mirrored = each(false, true)
+  row: List<Text> = if is_in_row { ["row"] } else { [] }
+  scores = [true, false].map(has_bare_names => {
+    var a = List<Field>(), b = List<Field>()
+    for stem in Stem.all {
+      add_path(edit a, [owner.text, stem.text], [])
+      style = styles[Int(stem)]
+      if style is some(written) { add_path(edit b, row + [written.name(owner, stem)], []) }
+      name = if has_bare_names or style is none { copy stem.text } else { "{Int(stem)}" }
+      add_path(edit b, ["product", name], [])
+    }
+
+    options = Options { runners_up: 999 }
+    matcher = if is_mirrored { Matcher(b, a, options) } else { Matcher(a, b, options) }
+    shown_score(matcher.propose(), pair_at(matcher, [owner.text], ["product"], is_mirrored))
+  })
+
+  expect scores[0] <= scores[1]
+}
