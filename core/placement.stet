@@ -105,6 +105,14 @@ pub fn Placement.new(clues: Clues, decisions: Decisions) -> Placement {
     })
   }
 
+  preferences = sources.preferences + targets.preferences
+  for preference in preferences {
+    if preference.is_further_out { continue }
+    for Pair { source, target } in preference.pairs(preference.barer) {
+      outranked.put(source, target, 1)
+    }
+  }
+
   Placement {
     outranked,
     bridges,
@@ -119,7 +127,7 @@ pub fn Placement.new(clues: Clues, decisions: Decisions) -> Placement {
     close,
     ranks,
     contests,
-    preferences: sources.preferences + targets.preferences,
+    preferences,
   }
 }
 
@@ -254,8 +262,9 @@ fn bridges_between(clues: Clues, sources: Counterparts, targets: Counterparts) -
   bridges
 }
 
-// Whether a pair has a well-placed twin of higher rank, or is a stray pair of groups. A misplaced
-// twin doesn't count here, since another field is likely to take it.
+// Whether a pair has a well-placed twin of higher rank, loses to a name that spells out its field's
+// own group, or is a stray pair of groups. A misplaced twin doesn't count here, since another field
+// is likely to take it.
 pub fn Placement.is_outranked(self, source: FieldId, target: FieldId) -> Bool {
   @outranked.at(source, target) == 1
 }
