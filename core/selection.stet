@@ -56,7 +56,7 @@ pub fn select(scores: Grid, tie_breaks: Grid, decisions: Decisions, threshold: S
 }
 
 // Returns the convincing pairs, best first.
-fn contenders(
+pub fn contenders(
   scores: Grid,
   tie_breaks: Grid,
   decisions: Decisions,
