@@ -48,7 +48,7 @@
 - A moved group's subgroups go with it, unless they have counterparts elsewhere.
 - Two groups stop corresponding by name if I reject them, or confirm a field of one outside the other although that holds as good a name. Confirming a field in the place that its group has moved to doesn't count.
 - A fuller name counts as otherwise equal if its kind, its signs and its samples suit the field as well as the bare name's do, and any children have the same names. Here too, samples only count if they contradict the name.
-- A bare name that loses to the name of the field's own group does nothing for its parents or siblings, even if the fuller one is beside it. So `customer{id, name}` isn't matched with `row{id, name, customer_id, customer_name}`, though its fields are.
+- A bare name that loses to the name of the field's own group does nothing for its parents or siblings, even if the fuller one is beside it. So `customer{id, name}` isn't matched with `row{id, name, customer_id, customer_name}`, though its fields are. It counts again if another field takes the fuller name.
 - A fuller name counts as taken if another field is sure to get it with a better score. If they only tie for it, the bare name is still held more than the margin below, which can leave it unconvincing.
 - A name that spells out the field's own group also beats one that spells out a group further out, wherever the two lie.
 - Where a bare name and a fuller one each lie under a counterpart of the field's own group, the fuller one only wins if its group corresponds better. Between two places that a move ties on, neither wins.

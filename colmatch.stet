@@ -7,6 +7,7 @@ import ./core/clues { Clues }
 import ./core/decisions { Decisions }
 import ./core/evidence
 import ./core/flooding
+import ./core/hindsight { Hindsight }
 import ./core/pairing
 import ./core/precedence
 import ./core/proposal { Cutoffs, Findings }
@@ -158,16 +159,24 @@ fn Matcher.findings(self) -> Findings {
     @clues, result.flood, @cutoffs.threshold, @cutoffs.margin, result.scores,
   )
 
-  flood = flooding.settle(@clues, @decisions)
-  held = precedence.hold_back(@clues, flood, @cutoffs.threshold, @cutoffs.margin)
-  tie_breaks = precedence.tie_breaks(@clues, flood)
-  Findings {
-    clues: @clues,
-    flood,
-    scores: held,
-    tie_breaks,
-    decisions: @decisions,
-    cutoffs: @cutoffs,
+  // Some rules depend on which names other fields take, so a first answer may call for another.
+  var hindsight = Hindsight(@clues)
+  loop {
+    decreases hindsight.left_to_learn()
+
+    flood = flooding.settle(@clues, @decisions, hindsight)
+    held = precedence.hold_back(@clues, flood, @cutoffs.threshold, @cutoffs.margin)
+    if hindsight.learn(held, flood.placement, @clues, @decisions, @cutoffs) { continue }
+
+    tie_breaks = precedence.tie_breaks(@clues, flood)
+    return Findings {
+      clues: @clues,
+      flood,
+      scores: held,
+      tie_breaks,
+      decisions: @decisions,
+      cutoffs: @cutoffs,
+    }
   }
 }
 

@@ -9,6 +9,7 @@
 import ./clues { Clues }
 import ./decisions { Decisions }
 import ./evidence { Evidence, kind_likeness }
+import ./hindsight { Hindsight }
 import ./pairing { Pair }
 import ./placement { Placement }
 import ./schema { FieldId, Schema }
@@ -23,9 +24,9 @@ pub type Flood {
 }
 
 // A confirmed pair is held at the full score, and one that's been ruled out at 0.
-pub fn settle(clues: Clues, decisions: Decisions) -> Flood {
+pub fn settle(clues: Clues, decisions: Decisions, hindsight: Hindsight) -> Flood {
   blank = Grid(clues.source.fields.size, clues.target.fields.size)
-  placement = Placement(clues, decisions)
+  placement = Placement(clues, decisions, hindsight)
   var flood = Flood { scores: blank, children: blank, siblings: blank, placement }
 
   var open_targets = List.filled(blank.rows, List<FieldId>())

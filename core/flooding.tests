@@ -16,11 +16,11 @@ fn group(name: Str, children: [Str]) -> Field {
 
 test "likeness rises from children, and comes down from parents" {
   clues = clues_for([group("a", ["id", "city"])], [group("b", ["id", "city"]), group("c", ["x"])])
-  scores = settle(clues, undecided(clues)).scores
+  scores = settle(clues, undecided(clues), Hindsight(clues)).scores
   expect scores.at(0, 0) > 400 and scores.at(0, 3) < 150
 
   twins = clues_for([group("a", ["id"])], [group("a", ["id"]), group("b", ["id"])])
-  twin_scores = settle(twins, undecided(twins)).scores
+  twin_scores = settle(twins, undecided(twins), Hindsight(twins)).scores
   expect twin_scores.at(1, 1) > twin_scores.at(1, 3) + 50
 }
 
@@ -30,7 +30,7 @@ test "likeness crosses between siblings" {
     [group("a", ["id", "city"]), group("b", ["id", "price"])],
   )
 
-  scores = settle(clues, undecided(clues)).scores
+  scores = settle(clues, undecided(clues), Hindsight(clues)).scores
   expect scores.at(0, 1) > scores.at(0, 4) + 50
 }
 
@@ -145,7 +145,7 @@ test "it settles where a plain model does" (a: Sketches, b: Sketches, picks: Lis
     if is_right { decisions.confirm(pair) } else { decisions.reject(pair) }
   }
 
-  flood = settle(clues, decisions)
+  flood = settle(clues, decisions, Hindsight(clues))
   settled = plain_flood(clues, decisions, flood.placement)
   for source in 0..a.size {
     for target in 0..b.size {

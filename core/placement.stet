@@ -9,6 +9,7 @@ import ./clues { Clues }
 import ./counterparts { Counterparts }
 import ./decisions { Decisions }
 import ./groups { Groups }
+import ./hindsight { Hindsight }
 import ./moves { Move, Moves }
 import ./pairing { Pair }
 import ./preferences { Preference }
@@ -19,7 +20,7 @@ import ./twins { Contest }
 
 pub type Placement {
   pub readonly ranks: Grid,
-  // Has a 1 for each pair that's outranked.
+  // Has a 1 for each pair that's outranked, or `by_name` if it only loses to a fuller name.
   outranked: Grid,
   pub readonly contests: List<Contest>,
   pub readonly preferences: List<Preference>,
@@ -35,6 +36,8 @@ pub type Placement {
   // For a group and an extra level inside its counterpart, how well the two groups correspond.
   pub readonly bridges: Grid,
 }
+
+const by_name = 2
 
 // Staying in the confirmed or moved groups counts for most. A pair has one rank, whichever of its
 // fields is asked, so pairs can't outrank each other in a circle.
@@ -57,7 +60,7 @@ pub fn homes_kept(rank: Score) -> Int { rank / 2 }
 
 fn is_well_placed(rank: Score) -> Bool { rank % 2 == 1 }
 
-pub fn Placement.new(clues: Clues, decisions: Decisions) -> Placement {
+pub fn Placement.new(clues: Clues, decisions: Decisions, hindsight: Hindsight) -> Placement {
   overruled = overruled_groups(clues, decisions)
   var forward = Counterparts(:source, clues, decisions, overruled)
   var backward = Counterparts(:target, clues, decisions, overruled)
@@ -107,9 +110,9 @@ pub fn Placement.new(clues: Clues, decisions: Decisions) -> Placement {
 
   preferences = sources.preferences + targets.preferences
   for preference in preferences {
-    if preference.is_further_out { continue }
+    if preference.is_further_out or hindsight.has_lost(preference) { continue }
     for Pair { source, target } in preference.pairs(preference.barer) {
-      outranked.put(source, target, 1)
+      if outranked.at(source, target) == 0 { outranked.put(source, target, by_name) }
     }
   }
 
@@ -266,7 +269,12 @@ fn bridges_between(clues: Clues, sources: Counterparts, targets: Counterparts) -
 // own group, or is a stray pair of groups. A misplaced twin doesn't count here, since another field
 // is likely to take it.
 pub fn Placement.is_outranked(self, source: FieldId, target: FieldId) -> Bool {
-  @outranked.at(source, target) == 1
+  @outranked.at(source, target) > 0
+}
+
+// Whether only a fuller name outranks a pair.
+pub fn Placement.is_outranked_by_name(self, pair: Pair) -> Bool {
+  @outranked.at(pair.source, pair.target) == by_name
 }
 
 // Whether a pair lies in two groups that a move was only just chosen over.

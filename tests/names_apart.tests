@@ -154,3 +154,14 @@ test "a fuller name that another group's field takes holds no bare name back" {
   expect mapping(matcher).has("invoice.customer.id > product.id")
   expect matcher.propose().matches.all(found => found.evidence.ceiling is none)
 }
+
+test "the groups of the bare names are still matched where other fields take the fuller ones" {
+  own = schema("{billing}, billing_street, billing_city")
+  expect mapping(Matcher(own, schema(addresses))) == [
+    "billing > shipping",
+    "billing.street > shipping.street",
+    "billing.city > shipping.city",
+    "billing_street > billing_street",
+    "billing_city > billing_city",
+  ]
+}
