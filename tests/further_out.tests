@@ -1,0 +1,74 @@
+// A field's bare name, beside one that spells out a group further out than the field's own.
+
+import colmatch { Matcher, Options }
+import ./helpers { column, expect_clear, leaves, mapping, record, schema, turned }
+
+const order = `order{order_number, lines{id, sku, qty}}`
+const line_row = "id, order_id, sku, qty"
+
+const customer = `customer{details{id, name}}`
+
+// Expects a field of a to get the fuller name of b, from either side, with the bare one next.
+fn expect_doubt(a: Str, b: Str, field: Str, fuller: Str, bare: Str, options: Options = Options {}) {
+  is_mirrored = each(false, true)
+  (source, target) = if is_mirrored { (b, a) } else { (a, b) }
+  matcher = Matcher(schema(source), schema(target), options)
+  own = if is_mirrored { matcher.target() } else { matcher.source() }
+  other = if is_mirrored { matcher.source() } else { matcher.target() }
+  found = matcher.propose().matches
+      .first_where(each => own.label(turned(each.pair, is_mirrored).source) == field)
+    else panic("the field is matched")
+
+  next = if is_mirrored { found.other_sources[0] } else { found.other_targets[0] }
+  expect other.label(turned(found.pair, is_mirrored).target) == fuller
+  expect found.status == :ambiguous
+  expect other.label(turned(next.pair, is_mirrored).target) == bare
+}
+
+test "a line's id isn't imported as the order's without asking" {
+  options = Options { margin: each(50, 0, 1) }
+  expect_doubt(order, line_row, "order.lines.id", "order_id", "id", options)
+
+  found = leaves(Matcher(schema(order), schema(line_row)))
+  expect found[1..] == ["order.lines.sku > sku (clear)", "order.lines.qty > qty (clear)"]
+}
+
+test "nor is an address's id imported as the user's" {
+  expect_doubt(`user{address{id, city}}`, "id, user_id, city", "user.address.id", "user_id", "id")
+}
+
+test "the input can't tell that from an id in an extra level" {
+  expect_doubt(customer, "id, customer_id, name", "customer.details.id", "customer_id", "id")
+}
+
+test "the bare name is clear once the fuller one is rejected" {
+  var matcher = Matcher(schema(order), schema(line_row))
+  matcher.reject(matcher.pair(["order", "lines", "id"], ["order_id"]))
+  expect leaves(matcher).has("order.lines.id > id (clear)")
+}
+
+test "the fuller name is clear once the bare one is rejected" {
+  var matcher = Matcher(schema(customer), schema("id, customer_id, name"))
+  matcher.reject(matcher.pair(["customer", "details", "id"], ["id"]))
+  expect leaves(matcher).has("customer.details.id > customer_id (clear)")
+}
+
+test "the fuller name is clear if the bare one is missing, or goes to another field" {
+  expect_clear(customer, "customer_id, name", [
+    ("customer.details.id", "customer_id"),
+    ("customer.details.name", "name"),
+  ])
+
+  expect_clear(`id, customer{details{id}}`, "id, customer_id", [
+    ("id", "id"),
+    ("customer.details.id", "customer_id"),
+  ])
+}
+
+test "a name that spells out the field's own group is clear beside both" {
+  expect_clear(order, "id, order_id, line_id, sku, qty", [
+    ("order.lines.id", "line_id"),
+    ("order.lines.sku", "sku"),
+    ("order.lines.qty", "qty"),
+  ])
+}
