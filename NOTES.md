@@ -29,6 +29,7 @@
 10. A field never goes to its bare name while an otherwise equal name that spells out its own group is free, wherever the two lie. The exceptions are where the rules for groups prefer the bare name's place, and where the two lie under a group that corresponds to the field's own. For a group further out, that only holds side by side.
 11. The fields of a moved group stay together wherever its new group has room for them, in whatever order the fields come.
 12. No score and no clear match depends on the order of the fields, or on which schema is the source.
+13. A match that wins over a free bare name only by spelling out a group further out is never marked clear.
 
 ## Other rules
 - Pairs are taken best first, so a plain match is never broken up to make two doubtful ones. Ties go to the better group, then to the same signs, then to groups whose names share a word, and then to the fields that come first.

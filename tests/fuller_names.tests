@@ -1,6 +1,6 @@
 // A field's bare name, and one that spells out its group as well.
 
-import colmatch { Field, Matcher, Options, Pair, Score }
+import colmatch { Field, Match, Matcher, Options, Pair, Score }
 import ./helpers {
   Cutoffs, column, expect_clear, free_score, mapping, shown_score, record, schema, turned, wrapped,
 }
@@ -155,6 +155,11 @@ fn add_path(edit fields: List<Field>, path: [Text], samples: [Str]) {
   if path.size > 1 { add_path(edit field.children, path[1..], samples) }
 }
 
+// Whether the order of the fields may have decided a match, which mustn't make another one clear.
+fn may_hang_on_a_tie(found: Match) -> Bool {
+  (found.other_targets + found.other_sources).any(rival => rival.score >= found.score)
+}
+
 test "no field gets its bare name while one that spells out its group is free" (
   drawn_fields: Nesteds,
   drawn_columns: Flats,
@@ -218,6 +223,15 @@ test "no field gets its bare name while one that spells out its group is free" (
         for found in matches.filter(found => found.status is not :confirmed) {
           expect not (found.pair == pair_of[row][x] and is_free)
           if found.pair != pair_of[row][y] { continue }
+
+          // The owner is a group further out, and only decides for sure if the bare name isn't
+          // free.
+          if field.has_level and not matcher.is_rejected(pair_of[row][x]) {
+            plain_id = turned(pair_of[row][x], is_mirrored).target
+            taker = matches.first_where(each => turned(each.pair, is_mirrored).target == plain_id)
+            if taker is none { expect found.status == :ambiguous }
+            if taker is not some(other) or may_hang_on_a_tie(other) { continue }
+          }
 
           // Nothing scores less than 0, however wide the margin is.
           most = max(found.score - options.margin - 1, 0)
