@@ -1,6 +1,8 @@
 # Notes
 
 ## Open questions about the spec
+- **Is a bare name free if only the order of the fields gives it to another?** It counts as free unless it's sure to be taken however equal scores are ordered. So a match by a group further out may be ambiguous although the proposal uses the bare name. Otherwise rule 12 would break.
+- **What if other rules hold a free bare name far below the name of a group further out?** That name is lowered until it's too close to call, though not below any rival. With a high threshold that can leave the field unmatched, so rule 13 holds but the name isn't proposed.
 - **Can bare names make a move, and so their own exception?** Yes, since the rule for moves counts them like any others, from either side. So `order{customer{id, name}}` goes to the `product` of `order{row{customer_id, customer_name}, product{id, name}}`, and is clear. So does a top-level `customer{id, name}` with `order{customer_id, customer_name, product{id, name}}`, if both schemas have an `order`. Rejecting the two groups ends that.
 - **Does the counterpart of an outer group make the exception?** Yes, as it decides between like candidates too. `order.customer.id` goes to `order.product.id`, and not to a `customer_id` outside `order`.
 - **Can a user take a decision back?** The spec says "always" and "never", so no call does, and a decision that contradicts an earlier one is refused. A wizard that wants undo keeps a copy of the matcher from before the decision.
@@ -14,7 +16,6 @@
 - **What if a group has moved to one that's another's extra level?** The move needs more of its fields than that other group does. To cross into or out of a confirmed group, it needs twice as many. Otherwise rule 8 would break: in `customer{name, email, referrer{name, email}}`, the referrer would take `customer.details{name, email}`.
 - **Does a move make the exception for two names that lie in the same place?** No, only a counterpart by name or by confirmation does. `order.buyer.id` goes to the `buyer_id` of `row{id, buyer_id, name}`.
 - **What spells out a group?** All of the group's name, before or after the field's, or its synonym, plural or abbreviation. `order_id` doesn't spell out `order_item`, so nor does `billing_city` spell out `billing_address`, and those are left to the scores.
-- **Does the name of a group further out count?** Yes, so `customer.details.id` goes to `customer_id`. But a nearer group's name beats it, and it doesn't count where that group has a counterpart, or a nearer field of that name: `order_id` means `order.id`, and not `order.item.id`.
 
 ## Rules that must always hold
 1. No field, of either schema, is mapped twice.
@@ -41,7 +42,7 @@
 - Unlike kinds that weren't declared incompatible only lower a score. Text and unknown suit any plain value.
 - Relatives strengthen or weaken a likeness, but a pair with none of its own gains nothing from its parents or siblings. The order of siblings isn't evidence.
 - Candidates count as alike if they have the same name but for its signs, and kinds that suit the field equally. Where that name agrees with the field's, samples don't outweigh a group or a sign, unless they contradict the name.
-- A candidate that loses on a confirmed group or a move that no tie decides, to a fuller name or on its signs is held more than the margin below the winner, so the margin can change its score. One that loses on the names of its groups is only held below it, so the match may be ambiguous. Either is still a second choice.
+- A candidate that loses on a confirmed group or a move that no tie decides, to a fuller name (but for rule 13) or on its signs is held more than the margin below the winner, so the margin can change its score. One that loses on the names of its groups is only held below it, so the match may be ambiguous. Either is still a second choice.
 - The nearest confirmed or moved group counts first, and then groups that correspond by name, from the nearest outward. A candidate that's directly in the corresponding group beats a like one further down.
 - Of several places that a group may have moved to, it gets the one with room for most of its fields. Then come one that's under the outer group's counterpart, the closest fit, the same signs and the first. Unless the move hangs on a tie, only a place with as much room can make the fields ambiguous, and it does where their scores are within the margin.
 - Where two equal fields of a moved group want the same one, their other candidates are only brought level with it, so the one that's left over keeps a second choice.
@@ -52,6 +53,8 @@
 - A bare name that loses to the name of the field's own group does nothing for its parents or siblings, even if the fuller one is beside it. So `customer{id, name}` isn't matched with `row{id, name, customer_id, customer_name}`, though its fields are. It counts again if another field takes the fuller name.
 - A fuller name counts as taken if another field is sure to get it with a better score. If they only tie for it, the bare name is still held more than the margin below, which can leave it unconvincing.
 - A name that spells out the field's own group also beats one that spells out a group further out, wherever the two lie.
+- The name of a nearer group beats that of one further out. And the latter has no lead where that group has a counterpart, or a nearer field of that name: `order_id` means `order.id`, and not `order.item.id`.
+- The name of a group further out doesn't win only by that if its own samples or kind put it more than the margin ahead of the bare name, so it can be clear. If the field is itself a group and its match is in doubt, so are those of its fields.
 - Where a bare name and a fuller one each lie under a counterpart of the field's own group, the fuller one only wins if its group corresponds better. Between two places that a move ties on, neither wins.
 - A name that's run together with that of the field's own group, as `customerid` is, matches the field.
 - Signs are counted, so `C+` and `C++` differ, but where they stand in a name doesn't matter. Between candidates in different groups, a sign only helps one that already scores as well.

@@ -84,7 +84,9 @@ Names are compared by their words, allowing for case, accents, plurals, abbrevia
 - The rules for groups prefer the bare name's place, by a confirmation, by corresponding names or by a move. So `customer.id` goes to `client.id`, though there's a `customer_id` outside.
 - The two lie under a group that corresponds to the field's own. So `customer.id` goes to the `id` of `customer{id, customer_id}`.
 
-**Their limits.** With neither a fuller name nor a move to go on, `order.buyer.id` may still go to a free `order.id`, and be marked clear. And a weak name, such as `phone` for `phone_no`, may be left unmatched under several unlike levels on both sides.
+**A group further out.** `customer.details.id` means `customer_id`, but `order.lines.id` doesn't mean `order_id`, and the input can't tell the two apart. So where a name wins only because it spells out a group further out, and the bare name beside it is free, the match is ambiguous. It's still the one that's proposed, and the bare name is a runner-up. The bare name is free unless you've rejected that pair, or the proposal gives it to another field.
+
+**Their limits.** With neither a fuller name nor a move to go on, `order.buyer.id` may still go to a free `order.id`, and be marked clear. With no free bare name, `order.lines.id` may still go to `order_id`, and be marked clear. The name of a group further out only counts beside the bare name. And a weak name, such as `phone` for `phone_no`, may be left unmatched under several unlike levels on both sides.
 
 **Signs.** The signs are `%`, `#`, `+` and the currency signs. Of two candidates that are alike but for the signs in their names, the one with the same signs as the field wins, and where it's convincing the two aren't too close to call. Having no signs on either side counts as having the same. Case, spaces and other punctuation make no difference, and a sign alone doesn't stop a match where there's no better candidate.
 
@@ -103,13 +105,14 @@ These hold for every proposal that's returned, after any decisions, whatever the
 
 These are proved of the scores:
 - Holding a pair back never raises a score.
-- A bare name scores more than the margin below a fuller one, unless another field has a better and convincing pair with the fuller one.
+- A bare name scores more than the margin below a fuller one, unless another field has a better and convincing pair with the fuller one. That leaves out a free bare name beside the name of a group further out.
+- Such a bare name scores less than the name that beats it, or as much if the margin is 0. And that name doesn't lead every other pair of its two fields by more than the margin.
 - Of two like candidates, the one in the worse group scores less, and by more than the margin if it loses on a confirmed or moved group. That leaves out a winner that another field has a better pair with, and a loser in a place that a move was only just chosen over.
 - Of two like candidates in one group, the one with other signs scores more than the margin below a convincing one with the field's own, unless it ranks higher by the rules for groups.
 - A convincing pair in a move, if it's the best there for both of its fields, scores more than the margin above their candidates outside the two groups. It only has to beat those in a place that the move was only just chosen over, and those of other moves are left out.
 - A pair with no likeness in its name, samples or children gets the same score from its evidence, whatever its parents and siblings score.
 
-In those, a score stops at 0, and a pair whose move hangs on a tie only has to score as much as its rivals elsewhere. The proofs start from what the code has found: which names are fuller, which candidates are alike, how their groups rank and which groups have moved. **Finding those is only tested.**
+In those, a score stops at 0, and a pair whose move hangs on a tie only has to score as much as its rivals elsewhere. The proofs start from what the code has found: which names are fuller, which bare ones are free, which candidates are alike, how their groups rank and which groups have moved. **Finding those is only tested.**
 
 It's also proved that `Matcher(…)`, `propose`, `pair`, `path` and `label` always end, by returning, failing or panicking.
 

@@ -3,21 +3,27 @@
 
 import ./clues { Clues }
 import ./decisions { Decisions }
+import ./doubts
 import ./forecast { Forecast }
 import ./pairing { Pair }
 import ./placement { Placement }
 import ./preferences { Preference }
 import ./proposal { Cutoffs }
-import ./scores { Grid, full }
+import ./scores { Grid, Score, full }
 import ./sides { End, Side }
 
 pub type Hindsight {
   // Has a 1 for each pair whose fuller name goes to another field.
   lost: Grid,
+  // Has a 1 for each pair that wins over a free bare name only by a group further out.
+  doubtful: Grid,
+  // For the pair with each such bare name, the pair that wins over it.
+  pub readonly doubts: Map<Pair, Pair> = Map(),
 }
 
 pub fn Hindsight.new(clues: Clues) -> Hindsight {
-  Hindsight { lost: Grid(clues.names.rows, clues.names.columns) }
+  blank = Grid(clues.names.rows, clues.names.columns)
+  Hindsight { lost: blank, doubtful: blank }
 }
 
 // Whether all of a preference's fuller names go to other fields.
@@ -38,7 +44,18 @@ pub fn Hindsight.learn(
 
   if Side.all.all(side => side.variants(clues).all(sets => sets.is_empty())) { return false }
   forecast = Forecast(scores, decisions, cutoffs.threshold)
-  mark(edit @lost, lost_pairs(placement, scores, forecast))
+  if mark(edit @lost, lost_pairs(placement, scores, forecast)) { return true }
+
+  // The doubts wait for that, since it can change which names are free.
+  var winners = List<Pair>()
+  for winner in forecast.chosen {
+    for bare in doubts.bare_rivals(winner, clues, decisions, forecast, cutoffs.margin) {
+      @doubts[bare] = winner
+      winners.push(winner)
+    }
+  }
+
+  mark(edit @doubtful, winners)
 }
 
 // The pairs with the fuller names that kept a bare one from counting, and then went to other
@@ -78,7 +95,7 @@ fn mark(edit marks: Grid, pairs: [Pair]) -> Bool {
 pub spec fn Hindsight.left_to_learn(self) -> Int {
   claim result >= 0
 
-  headroom(@lost)
+  headroom(@lost) + headroom(@doubtful)
 }
 
 spec fn headroom(marks: Grid) -> Int { full * marks.rows * marks.columns - marks.total() }

@@ -225,7 +225,7 @@ fn Entry.new(bid: Bid, clues: Clues, decisions: Decisions) -> Entry {
 }
 
 // What's known of a pair before any flooding.
-fn unaided(clues: Clues, pair: Pair) -> Evidence {
+pub fn unaided(clues: Clues, pair: Pair) -> Evidence {
   Evidence {
     name: clues.names.at(pair.source, pair.target),
     kind: kind_likeness(

@@ -24,6 +24,8 @@ pub type Placement {
   outranked: Grid,
   pub readonly contests: List<Contest>,
   pub readonly preferences: List<Preference>,
+  // For a pair with a free bare name, the one that wins over it only by a group further out.
+  pub readonly doubts: Map<Pair, Pair>,
   // The moves that are sure, and those that hang on a tie. Both kinds rank as moves.
   pub readonly moves: List<Move>,
   pub readonly tied_moves: List<Move>,
@@ -102,11 +104,7 @@ pub fn Placement.new(clues: Clues, decisions: Decisions, hindsight: Hindsight) -
 
   // The flooding takes a move and its rivals for equals, so the scores say how close they are.
   close = pairs_within(found.rivals, clues)
-  if not found.rivals.is_empty() {
-    outranked = Grid.filled_by(ranks.rows, ranks.columns, (source, target) => {
-      if close.at(source, target) == 1 { 0 } else { outranked.at(source, target) }
-    })
-  }
+  if not found.rivals.is_empty() { outranked = without(outranked, close) }
 
   preferences = sources.preferences + targets.preferences
   for preference in preferences {
@@ -115,6 +113,11 @@ pub fn Placement.new(clues: Clues, decisions: Decisions, hindsight: Hindsight) -
       if outranked.at(source, target) == 0 { outranked.put(source, target, by_name) }
     }
   }
+
+  // If it's in doubt which of two groups is meant, so are the matches of their fields.
+  doubted =
+    hindsight.doubts.keys().filter(pair => not clues.source.fields[pair.source].children.is_empty())
+  if not doubted.is_empty() { outranked = without(outranked, pairs_within(doubted, clues)) }
 
   Placement {
     outranked,
@@ -131,6 +134,7 @@ pub fn Placement.new(clues: Clues, decisions: Decisions, hindsight: Hindsight) -
     ranks,
     contests,
     preferences,
+    doubts: hindsight.doubts,
   }
 }
 
@@ -160,6 +164,16 @@ fn pairs_within(groups: [Pair], clues: Clues) -> Grid {
   }
 
   within
+}
+
+// Clears the marks of the pairs that have a 1 in `cleared`.
+fn without(marks: Grid, cleared: Grid) -> Grid {
+  require cleared.is_as_large_as(marks)
+  claim result.is_as_large_as(marks)
+
+  Grid.filled_by(marks.rows, marks.columns, (source, target) => {
+    if cleared.at(source, target) == 1 { 0 } else { marks.at(source, target) }
+  })
 }
 
 // Has a 1 for the pairs of the tied moves, and for those that keep a field under one in its home.

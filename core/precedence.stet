@@ -35,6 +35,7 @@ pub fn hold_back(clues: Clues, flood: Flood, threshold: Score, margin: Score) ->
     holding.by_moves()
     holding.by_ties()
     holding.by_fuller_names(flood.placement.preferences, copy holding)
+    holding.by_doubts()
     if holding.scores == before { return before }
   }
 }
@@ -162,10 +163,51 @@ fn Holding.by_preference(edit self, preference: Preference, before: Holding, bid
   }
 
   for at, barer in preference.barer {
-    invariant every done in preference.barer[..at] { @trails(side.pair(field, done), ceiling, 0) }
+    invariant every done in preference.barer[..at] {
+      @is_in_doubt(preference, done) or @trails(side.pair(field, done), ceiling, 0)
+    }
 
-    @hold(side.pair(field, barer), ceiling)
+    pair = side.pair(field, barer)
+    if not (preference.is_further_out and @flood.placement.doubts.has(pair)) {
+      @hold(pair, ceiling)
+    }
   }
+}
+
+// A name that wins only by a group further out stays first, but too close to call. Where other
+// rules have left the bare name far behind, that takes lowering the winner, though not below any
+// rival.
+fn Holding.by_doubts(edit self) {
+  claim @scores.lowers(old @scores)
+  claim @keeps_doubts(old self)
+
+  doubts = @flood.placement.doubts.entry_list()
+  if doubts.is_empty() { return }
+  before = copy self
+
+  // With no margin only equal scores are too close to call, and the tie breaks favor a fuller name.
+  lead = min(@margin, 1)
+  for at, MapEntry { key: bare, value: winner } in doubts {
+    invariant every done in doubts[..at] { @keeps_doubt(done.key, done.value, before) }
+
+    @hold(bare, before.score(winner) - lead)
+    @hold(winner, max(before.score(bare) + @margin, before.best_rival(winner) + lead))
+  }
+}
+
+// The highest score of another pair with either of this one's fields.
+fn Holding.best_rival(self, pair: Pair) -> Score {
+  claim result == 0 or any rival: Pair { pair.overlaps(rival) and @held(rival) == result }
+
+  var best: Score = 0
+  for side in Side.all {
+    for other in 0..side.other().schema(@clues).fields.size {
+      rival = side.pair(side.field(pair), other)
+      if rival != pair { best = max(best, @score(rival)) }
+    }
+  }
+
+  best
 }
 
 fn Holding.by_twins(edit self) {

@@ -12,6 +12,7 @@ pub spec fn is_held_back(
 ) -> Bool {
   holding = Holding { clues, flood, threshold, margin, scores }
   holding.prefers_fuller_names(holding)
+    and holding.keeps_doubts(holding)
     and holding.prefers_moves(holding)
     and holding.prefers_better_twins(-1)
 }
@@ -39,7 +40,8 @@ spec fn Holding.are_bids(self, bids: [Score], side: Side, rank: Int) -> Bool {
 }
 
 // A bare name is more than the margin below a fuller one, as that scores in `rivals`, unless
-// another field has a better and convincing pair with the fuller one.
+// another field has a better and convincing pair with the fuller one. This leaves out a free bare
+// name that only a group further out beats.
 spec fn Holding.prefers_fuller_names(self, rivals: Holding) -> Bool {
   every preference in @flood.placement.preferences { @prefers(preference, rivals) }
 }
@@ -49,7 +51,26 @@ spec fn Holding.prefers(self, preference: Preference, rivals: Holding) -> Bool {
   every fuller in preference.fuller {
     score = rivals.held(side.pair(field, fuller))
     rivals.is_wanted(side, fuller, -1, max(score + 1, @threshold))
-      or every barer in preference.barer { @trails(side.pair(field, barer), score, @margin + 1) }
+      or every barer in preference.barer {
+        @is_in_doubt(preference, barer) or @trails(side.pair(field, barer), score, @margin + 1)
+      }
+  }
+}
+
+spec fn Holding.is_in_doubt(self, preference: Preference, barer: FieldId) -> Bool {
+  preference.is_further_out
+    and @flood.placement.doubts.has(preference.side.pair(preference.field, barer))
+}
+
+// Such a bare name stays behind the name that beats it, but that doesn't lead all of its rivals by
+// more than the margin, as they score in `rivals`.
+spec fn Holding.keeps_doubts(self, rivals: Holding) -> Bool {
+  every bare, winner in @flood.placement.doubts { @keeps_doubt(bare, winner, rivals) }
+}
+
+spec fn Holding.keeps_doubt(self, bare: Pair, winner: Pair, rivals: Holding) -> Bool {
+  @trails(bare, rivals.held(winner), min(@margin, 1)) and any rival: Pair {
+    (rival == bare or winner.overlaps(rival)) and @held(winner) <= rivals.held(rival) + @margin
   }
 }
 

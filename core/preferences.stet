@@ -42,7 +42,7 @@ pub fn of_field(
 }
 
 // Whether a variant is a form of a field's name, and the two could be paired.
-fn is_candidate(
+pub fn is_candidate(
   variant: Variant,
   side: Side,
   field: FieldId,

@@ -72,3 +72,57 @@ test "a name that spells out the field's own group is clear beside both" {
     ("order.lines.qty", "qty"),
   ])
 }
+
+test "the fuller name is clear if either of two fields is sure to take the bare one" {
+  found = leaves(Matcher(schema(`id, ID, customer{details{id}}`), schema("id, customer_id")))
+  expect found.has("customer.details.id > customer_id (clear)")
+}
+
+test "but not if only the order of the fields gives the bare one away" {
+  (x, y) = (`x{id, customer_id}`, `y{id, customer_id}`)
+  var matcher = Matcher(schema(`id, customer{details{id}}`), schema(each("{x}, {y}", "{y}, {x}")))
+  for name in ["id", "customer_id"] {
+    matcher.reject(matcher.pair(["customer", "details", "id"], ["y", name]))
+  }
+
+  expect leaves(matcher).has("customer.details.id > x.customer_id (ambiguous)")
+}
+
+test "the bare name comes before that of a group still further out" {
+  field = "shop.order.lines.id"
+  expect_doubt(`shop{order{lines{id}}}`, "id, shop_id, order_id", field, "order_id", "id")
+}
+
+test "the doubt stays where another rule holds the bare name far down" {
+  found = leaves(
+    Matcher(
+      schema(`product{id, item{item{date}, product{name}}}`),
+      schema(`id, item{date, name, row{date, product_date}}`),
+    )
+  )
+
+  expect found.has("product.item.item.date > item.row.product_date (ambiguous)")
+}
+
+test "a name that has the field's samples too wins by those, and is clear" {
+  ids: List<Str> = ["C-1001", "C-1002"]
+  matcher = Matcher(
+    [record("customer", [record("details", [column("id", ids)])])],
+    [column("id"), column("customer_id", ids)],
+  )
+
+  expect leaves(matcher) == ["customer.details.id > customer_id (clear)"]
+}
+
+test "the fields of a group that's in doubt go with it, and are in doubt too" {
+  own = `customer{a, b, c, details{address{street, city}}}`
+  other = `row{a, b, c}, address{street, city}, customer_address{street, city}`
+  field = each("", ".street", ".city")
+  expect_doubt(
+    own,
+    other,
+    "customer.details.address{field}",
+    "customer_address{field}",
+    "address{field}",
+  )
+}
