@@ -25,7 +25,13 @@ fn chain(depth: Size) -> List<Field> {
   fields
 }
 
-fn check(shape: Str, source: [Field], target: [Field], is_right: fn(Matcher, Proposal) -> Bool) {
+fn check(
+  shape: Str,
+  source: [Field],
+  target: [Field],
+  is_right: fn(Matcher, Proposal) -> Bool,
+  unmatched: Size = 0,
+) {
   start = Clock.monotonic()
   matcher = Matcher(source, target)
   compared = Clock.monotonic()
@@ -33,7 +39,7 @@ fn check(shape: Str, source: [Field], target: [Field], is_right: fn(Matcher, Pro
   proposing = Clock.monotonic() - compared
   Console.print("{shape}: new {(compared - start).ms()} ms, propose {proposing.ms()} ms")
 
-  is_complete = proposal.matches.size == matcher.source().fields.size
+  is_complete = proposal.matches.size + unmatched == matcher.source().fields.size
   if not is_complete or not is_right(matcher, proposal) { fail WrongAnswer { shape } }
 }
 
@@ -122,6 +128,36 @@ fn main() {
         == matcher.target().path(found.pair.target).join("_")
     })
   })
+
+  // Every field has its bare name in 100 strangers, and its fuller one in a group of its own.
+  strangers = renamed[..100].map(group => Field { ..group, children: shared })
+  rows = owners[..100].map(group => Field {
+    name: word(edit rng),
+    children: shared.map(field => Field { name: "{group.name}_{field.name}" }),
+  })
+
+  check("900 fuller names apart", owners[..100], strangers + rows, (matcher, proposal) => {
+    proposal.matches.all(found => {
+      from = matcher.source().path(found.pair.source)
+      from.size == 1
+        or matcher.target().fields[found.pair.target].name == from.join("_")
+          and found.status is :clear
+    })
+  })
+
+  // The names spell out groups further out, and each bare name beside them stays free.
+  own = List.filled_by(100, _ => Field { name: word(edit rng), children: columns(9, 0, edit rng) })
+  levels = own.map(group => Field { ..group, children: [Field { ..group, name: "details" }] })
+  both = own.flat_map(group => {
+    group.children + group.children.map(field => Field { name: "{group.name}_{field.name}" })
+  })
+
+  check("900 names of groups further out", levels, both, (matcher, proposal) => {
+    proposal.matches.all(found => {
+      from = matcher.source().path(found.pair.source).filter(name => name != "details")
+      matcher.target().label(found.pair.target) == from.join("_") and found.status is :ambiguous
+    })
+  }, unmatched: 200)
 
   long = columns(10, 100_000, edit rng)
   check("a million samples", long, long.reversed(), has_same_paths)
