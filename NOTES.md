@@ -8,8 +8,6 @@
 - **Can a user take a decision back?** The spec says "always" and "never", so no call does, and a decision that contradicts an earlier one is refused. A wizard that wants undo keeps a copy of the matcher from before the decision.
 - **May a user confirm a pair whose kinds are incompatible?** The two rules would collide, so the confirmation is refused.
 - **Is an ambiguous field still mapped?** Yes, to its best free candidate, and marked, so that a wizard has something to show while it asks.
-- **What if only their order tells two places for a move apart?** The first is proposed, but the order changes no score, so it only decides ambiguous matches. Each move that might have happened brings its fields' other candidates down level with it, which can make a match nearby ambiguous too.
-- **Does a missing sample count as a likeness?** No. Unlike names with nothing else to compare score 84 at most, whatever their relatives are. They still count for a little more than that in their relatives' scores.
 - **Which counts for more, a group or a sign?** The group, if it was confirmed, corresponds by name or is where the field's own has moved. `billing.total %` goes to `billing.total $`, and not to `shipping.total %`.
 - **Which groups correspond by their names?** Those with the same name, a synonym or a plural. Part of a name, as in `billing` and `billing_details`, is enough unless another group holds more of the fields. Names that partly disagree, as `billing_info` and `billing_details` do, only break a tie.
 - **Which fields count towards a move?** Those directly in the two groups, whose names are the same or differ as a synonym, a plural or an abbreviation does. Half a name, as `name` is of `file_name`, isn't enough. So `buyer{id, contact{name, email}}` hasn't moved to `customer{id, name, email}`, though its `contact` has.
@@ -41,10 +39,12 @@
 - Fields with children are matched like any others. A field may be matched at another depth, and whether or not its parent is.
 - Unlike kinds that weren't declared incompatible only lower a score. Text and unknown suit any plain value.
 - Relatives strengthen or weaken a likeness, but a pair with none of its own gains nothing from its parents or siblings. The order of siblings isn't evidence.
+- A missing sample isn't a likeness. Unlike names with nothing else to compare score 84 at most, though they count for a little more than that in their relatives' scores.
 - Candidates count as alike if they have the same name but for its signs, and kinds that suit the field equally. Where that name agrees with the field's, samples don't outweigh a group or a sign, unless they contradict the name.
 - A candidate that loses on a confirmed group or a move that no tie decides, to a fuller name (but for rule 13) or on its signs is held more than the margin below the winner, so the margin can change its score. One that loses on the names of its groups is only held below it, so the match may be ambiguous. Either is still a second choice.
 - The nearest confirmed or moved group counts first, and then groups that correspond by name, from the nearest outward. A candidate that's directly in the corresponding group beats a like one further down.
 - Of several places that a group may have moved to, it gets the one with room for most of its fields. Then come one that's under the outer group's counterpart, the closest fit, the same signs and the first. Unless the move hangs on a tie, only a place with as much room can make the fields ambiguous, and it does where their scores are within the margin.
+- If only their order tells two places for a move apart, the first is proposed, but the order changes no score. Each move that might have happened brings its fields' other candidates down level with it, which can make a match nearby ambiguous too.
 - Where two equal fields of a moved group want the same one, their other candidates are only brought level with it, so the one that's left over keeps a second choice.
 - Groups that have moved share a place if it has room for them. One that's left with no room is an extra level. A group outside any counterpart keeps a place that it fills better than the moved group would.
 - A moved group's subgroups go with it, unless they have counterparts elsewhere.

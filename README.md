@@ -72,7 +72,7 @@ A `Field` has a `name`, and may have a `kind`, `samples` and `children`. The kin
 Scores run from 0 to 1000. They rank guesses, and aren't probabilities. A field's *candidates* are the pairs with it that the user could still confirm.
 - `matches` each have a `pair`, a `score`, `evidence`, a `status`, and runners-up in `other_targets` and `other_sources`. The status is `confirmed`, `clear`, or `ambiguous` if either field has another candidate that scores within the margin, or higher.
 - `unmatched_sources` and `unmatched_targets` each have a `field`, its `nearest` candidates and a `reason`. That's `unconvincing` if no candidate reached the threshold. Otherwise other fields took those that did, and it's `ambiguous` if the best two are too close to call, or else `outbid`.
-- `evidence` scores the `name`, `kind`, `values`, `children`, `parent` and `siblings`. A part is none where there was nothing to compare. Its `ceiling` is the score that the pair was held down to, if a like candidate was preferred for its group, a move, its fuller name or its signs.
+- `evidence` scores the `name`, `kind`, `values`, `children`, `parent` and `siblings`. A part is none where there was nothing to compare. Its `ceiling` is the score that the pair was held down to, if a like candidate was preferred for its group, a move, its fuller name or its signs, or if the pair only wins by a group further out.
 
 Names are compared by their words, allowing for case, accents, plurals, abbreviations, typing slips and synonyms, and `billing_city` matches the `city` inside `billing`. Samples are compared by format (such as e-mail address, date or phone number), by shape (such as `AAA-9999`) and by shared values. The plurals, month names and default synonyms are English.
 
@@ -90,7 +90,7 @@ Names are compared by their words, allowing for case, accents, plurals, abbrevia
 
 **Signs.** The signs are `%`, `#`, `+` and the currency signs. Of two candidates that are alike but for the signs in their names, the one with the same signs as the field wins, and where it's convincing the two aren't too close to call. Having no signs on either side counts as having the same. Case, spaces and other punctuation make no difference, and a sign alone doesn't stop a match where there's no better candidate.
 
-Time and memory grow with the number of source fields times the number of target fields. With 200 a side, a proposal takes 10 to 20 ms, and with 2,000 a second or two, or a little more if the same names are in many groups. Names cost in the same way by their distinct words, and schemas that are hundreds of levels deep can take seconds.
+Time and memory grow with the number of source fields times the number of target fields. With 200 a side, a proposal takes 10 to 20 ms, and with 2,000 a second or two, or a little more if the same names are in many groups. The scores are worked out again, which takes as long each time, if they show that a match by a group further out is in doubt, or that another field takes a fuller name. Names cost in the same way by their distinct words, and schemas that are hundreds of levels deep can take seconds.
 
 ## What's proved
 These hold for every proposal that's returned, after any decisions, whatever the scores are:
@@ -118,13 +118,13 @@ It's also proved that `Matcher(…)`, `propose`, `pair`, `path` and `label` alwa
 
 ## What's only tested
 - The scores: how names and samples are compared, and that the flooding ends where a plain model of it does. The weights were set by hand on small examples, and not on a corpus.
-- The rules for groups, moved groups, fuller names and signs as a whole, on examples and on generated schemas, with generated thresholds and margins too. That includes that a pair isn't held back without a reason, and that a group whose move hangs on a tie stays together.
+- The rules for groups, moved groups, fuller names and signs as a whole, on examples and on generated schemas, with generated thresholds and margins too. That includes that a match by a group further out ends up marked ambiguous, that a bare name that loses does nothing for its group, that a pair isn't held back without a reason, and that a group whose move hangs on a tie stays together.
 - That each pair has the right evidence, that its score is what that adds up to, and that a confirmed match scores 1000.
 - That `pair`, `find`, `path` and `label` give the right fields and names.
 - That no score and no clear match depends on the order of the fields, or on which schema is the source. test/shuffled.stet tries 20,000 pairs of schemas, up to four levels deep.
 - That proposals don't depend on the order of decisions.
 
 ## What's checked at run time
-It isn't proved that nothing panics. `stet add` reports 132 guards that aren't proved, which panic if they fail. Most test a field's id against the size of a table, and the rest are sums, means and the ranges of scores. No test has made one fail. Passing `path` or `label` an id that isn't in the schema is a panic, and so may be comparing two fields that have a hundred million samples each.
+It isn't proved that nothing panics. `stet add` reports 156 guards that aren't proved, which panic if they fail. Most test a field's id against the size of a table, and the rest are sums, means and the ranges of scores. No test has made one fail. Passing `path` or `label` an id that isn't in the schema is a panic, and so may be comparing two fields that have a hundred million samples each.
 
-`stet add` also reports 5 loops that may not end, because it doesn't run the proofs. The proof that the calls end covers the four that are in this package, and the fifth is in Stet's `unicode`.
+`stet add` also reports 6 loops that may not end, because it doesn't run the proofs. The proof that the calls end covers the five that are in this package, and the sixth is in Stet's `unicode`.

@@ -18,7 +18,7 @@ pub data Evidence {
   parent: Score? = none,
   // How well the siblings would pair up without these two, if both fields have some.
   siblings: Score? = none,
-  // The score that the pair is held down to, if a like candidate is to be preferred.
+  // The score that the pair is held down to, if a like candidate is to be preferred or asked about.
   ceiling: Score? = none,
 }
 
