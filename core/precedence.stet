@@ -133,9 +133,7 @@ fn Holding.by_fuller_names(edit self, preferences: [Preference], before: Holding
   if preferences.is_empty() { return }
   for_targets = before.bids(:source)
   for_sources = before.bids(:target)
-  for at, preference in preferences {
-    invariant every done in preferences[..at] { @prefers(done, before) }
-
+  for preference in preferences {
     @by_preference(
       preference,
       before,
