@@ -1,0 +1,168 @@
+// A name that spells out a group, where that group and a subgroup each have the field.
+
+import colmatch { Field, Matcher, Options }
+import ./helpers { column, expect_clear, leaves, mapping, record, schema }
+
+const employee = `employee{name, email, manager{name, email}}`
+const order = `order{id, date, lines{id, sku, qty}}`
+
+test "the manager's name isn't imported as the employee's" {
+  expect_clear(employee, "employee_name, employee_email", [
+    ("employee.name", "employee_name"),
+    ("employee.email", "employee_email"),
+  ])
+}
+
+test "a line's id isn't imported as the order's" {
+  expect_clear(order, "order_id, order_date, sku, qty", [
+    ("order.id", "order_id"),
+    ("order.date", "order_date"),
+    ("order.lines.sku", "sku"),
+    ("order.lines.qty", "qty"),
+  ])
+}
+
+test "the inner field is still a runner-up" {
+  matcher = Matcher(schema(employee), schema("employee_name, employee_email"))
+  expect matcher.propose().matches[0].other_sources[0].pair
+    == matcher.pair(["employee", "manager", "name"], ["employee_name"])
+}
+
+test "the inner field gets the name once the outer one is rejected for it" {
+  var matcher = Matcher(schema(order), schema("order_id, order_date, sku, qty"))
+  matcher.reject(matcher.pair(["order", "id"], ["order_id"]))
+  expect leaves(matcher).has("order.lines.id > order_id (clear)")
+}
+
+test "a table of lines points at its order" {
+  line = `line{order_id, sku, qty}`
+  var forward = Matcher(schema(order), schema(line))
+  var backward = Matcher(schema(line), schema(order))
+  if each(false, true) {
+    forward.confirm(forward.pair(["order", "lines"], ["line"]))
+    backward.confirm(backward.pair(["line"], ["order", "lines"]))
+  }
+
+  pairs: List<(Str, Str)> = [
+    ("order.id", "order_id"),
+    ("order.lines.sku", "sku"),
+    ("order.lines.qty", "qty"),
+  ]
+  expect leaves(forward) == pairs.map(((x, y)) => "{x} > line.{y} (clear)")
+  expect leaves(backward) == pairs.map(((x, y)) => "line.{y} > {x} (clear)")
+}
+
+test "so does one that the lines have moved to" {
+  expect_clear(order, `order{date}, positions{order_id, sku, qty}`, [
+    ("order.id", "positions.order_id"),
+    ("order.date", "order.date"),
+    ("order.lines.sku", "positions.sku"),
+    ("order.lines.qty", "positions.qty"),
+  ])
+}
+
+test "the name is left unmatched if the outer field goes elsewhere, until it's confirmed" {
+  var matcher = Matcher(schema(order), schema(`order{id, date}, line{order_id, sku, qty}`))
+  if each(false, true) {
+    matcher.confirm(matcher.pair(["order", "id"], ["order", "id"]))
+  }
+
+  expect mapping(matcher) == [
+    "order > order",
+    "order.id > order.id",
+    "order.date > order.date",
+    "order.lines > line",
+    "order.lines.sku > line.sku",
+    "order.lines.qty > line.qty",
+  ]
+
+  matcher.confirm(matcher.pair(["order", "lines", "id"], ["line", "order_id"]))
+  expect leaves(matcher).has("order.lines.id > line.order_id (confirmed)")
+}
+
+test "each id goes to the name of its own group" {
+  expect_clear(
+    `order{id, customer{id, name}, lines{id, sku}}`,
+    "order_id, customer_id, customer_name, line_id, sku",
+    [
+      ("order.id", "order_id"),
+      ("order.customer.id", "customer_id"),
+      ("order.customer.name", "customer_name"),
+      ("order.lines.id", "line_id"),
+      ("order.lines.sku", "sku"),
+    ],
+  )
+}
+
+test "a name that spells out the inner group too, or part of it, means the inner field" {
+  (group, name) = each(("lines", "order_line_id"), ("line_items", "order_item_id"))
+  expect_clear("order\{id, {group}\{id, sku}}", "{name}, sku", [
+    ("order.{group}.id", name),
+    ("order.{group}.sku", "sku"),
+  ])
+}
+
+test "but not if that part is only the outer group's name" {
+  expect_clear(`orders{id, order_lines{id, sku, qty}}`, "order_id, sku, qty", [
+    ("orders.id", "order_id"),
+    ("orders.order_lines.sku", "sku"),
+    ("orders.order_lines.qty", "qty"),
+  ])
+}
+
+test "the two fields may be synonyms, and the name may be longer or shorter than theirs" {
+  (outer, inner, name) = each(
+    ("phone", "tel", "employee_phone"),
+    ("work_phone", "work_phone", "employee_phone"),
+    ("phone", "phone", "employee_work_phone"),
+    ("employee_id", "id", "employee_id"),
+    ("employee_id", "employee_id", "employee_employee_id"),
+  )
+
+  own = schema("employee\{{outer}, manager\{{inner}, a, b}}")
+  expect not mapping(Matcher(own, schema("{name}, a, b"))).has("employee.manager.{inner} > {name}")
+}
+
+test "a group's name that's part of the field's own spells nothing out" {
+  (own, name) =
+    each(("order_id", "order_id"), ("order_no", "order_number"), ("order_qty", "order_quantity"))
+
+  found = mapping(
+    Matcher(
+      schema("order\{{own}, lines\{{own}, sku}}"),
+      schema("order\{{name}}, line\{{name}, sku}"),
+    )
+  )
+
+  expect found.has("order.lines.{own} > line.{name}")
+}
+
+test "an outer field whose kind, signs or samples suit the name less isn't otherwise equal" {
+  outer = each(
+    column("code", ["ann@example.com"]),
+    column("code %", ["NO"]),
+    column("code", ["NO"], :list),
+    column("code", ["NO"], :unknown),
+  )
+
+  matcher = Matcher(
+    [record("shop", [outer, record("site", [column("code", ["NO"]), column("city")])])],
+    [column("shop_code", ["NO"]), column("city")],
+    Options { incompatible: [(:unknown, :text)] },
+  )
+
+  expect mapping(matcher).has("shop.site.code > shop_code")
+}
+
+test "a group that the name means takes its fields along" {
+  expect_clear(
+    `employee{address{street, city}, manager{address{street, city}, a, b}}`,
+    `employee_address{street, city}, a, b`,
+    [
+      ("employee.address.street", "employee_address.street"),
+      ("employee.address.city", "employee_address.city"),
+      ("employee.manager.a", "a"),
+      ("employee.manager.b", "b"),
+    ],
+  )
+}
