@@ -1,6 +1,7 @@
 // A field's bare name, and one that spells out its group as well.
 
 import colmatch { Field, Match, Matcher, Options, Pair, Score }
+import ./drawing { Owner, Stem, Style, add_path, pair_at }
 import ./helpers {
   Cutoffs, column, expect_clear, free_score, mapping, shown_score, record, schema, turned, wrapped,
 }
@@ -88,33 +89,6 @@ test "a group takes its fields along to its fuller name" {
 
 // The rest draws whole families of such schemas.
 
-// A group's name, and other ways to write it.
-table Owner | text: Str  | synonym: Str | short: Str {
-  customer  | "customer" | "client"     | "cust"
-  supplier  | "supplier" | "vendor"     | "suppl"
-}
-
-table Stem | text: Str   | synonym: Str {
-  id       | "id"        | "identifier"
-  phone    | "phone"     | "tel"
-  surname  | "last name" | "surname"
-}
-
-type Style = snake | shouted | suffix | plural | other_group | other_field | short | run_together
-
-fn Style.name(self, owner: Owner, stem: Stem) -> Text {
-  match self {
-    :snake => "{owner.text}_{stem.text}"
-    :shouted => "{owner.text} {stem.text}".upper_ascii()
-    :suffix => "{stem.text} ({owner.text})"
-    :plural => "{owner.text}s.{stem.text}"
-    :other_group => "{owner.synonym}_{stem.text}"
-    :other_field => "{owner.text}_{stem.synonym}"
-    :short => "{owner.short}_{stem.text}"
-    :run_together => "{owner.text}{stem.text}".replace(" ", "")
-  }
-}
-
 // None of these corresponds to an owner.
 type Place = top | order | archive
 
@@ -143,16 +117,6 @@ fn Flat.path(self) -> List<Text> {
 // own group, and the bare name's place mustn't be one that the groups could correspond or move to.
 fn Nested.counts_apart(self, plain: Flat) -> Bool {
   not @has_level and (@place is :top or plain.place is :top)
-}
-
-// Adds the field with this path, unless it's there.
-fn add_path(edit fields: List<Field>, path: [Text], samples: [Str]) {
-  if not fields.any(field => field.name == path[0]) {
-    fields.push(if path.size == 1 { column(path[0], samples) } else { record(path[0], []) })
-  }
-
-  edit field = fields.first_where(each => each.name == path[0]) else panic("it's just been added")
-  if path.size > 1 { add_path(edit field.children, path[1..], samples) }
 }
 
 // Whether the order of the fields may have decided a match, which mustn't make another one clear.
@@ -261,13 +225,6 @@ fn Spot.path(self, owner: Owner, name: Str) -> List<Text> {
 }
 
 fn Spot.has(self, level: Str) -> Bool { @levels.words().has(level) }
-
-// The pair of the fields with these paths, of which the first is in the target if it's mirrored.
-fn pair_at(matcher: Matcher, own: [Text], other: [Text], is_mirrored: Bool) -> Pair {
-  a: List<Str> = own.map(name => name[..])
-  b: List<Str> = other.map(name => name[..])
-  if is_mirrored { matcher.pair(b, a) } else { matcher.pair(a, b) }
-}
 
 // An owner's field, which may lie in an order, and where the other schema has its two names.
 type Apart { owner: Owner, stem: Stem, style: Style, is_in_order: Bool, bare: Spot, fuller: Spot }

@@ -1,7 +1,10 @@
 // A name that spells out a group, where that group and a subgroup each have the field.
 
 import colmatch { Field, Matcher, Options }
-import ./helpers { column, expect_clear, leaves, mapping, record, schema }
+import ./drawing { Owner, Stem, Style, add_path, pair_at }
+import ./helpers {
+  Cutoffs, column, expect_clear, free_score, leaves, mapping, record, schema, shown_score,
+}
 
 const employee = `employee{name, email, manager{name, email}}`
 const order = `order{id, date, lines{id, sku, qty}}`
@@ -165,4 +168,96 @@ test "a group that the name means takes its fields along" {
       ("employee.manager.b", "b"),
     ],
   )
+}
+
+// The rest draws whole families of such schemas.
+
+// The groups that the name may lie in. "kin" stands for the owner's synonym.
+table Spot       | levels: Str {
+  top            | ""
+  stranger       | "row"
+  counterpart    | "kin"
+  inner          | "contact"
+  under_inner    | "contact row"
+  inner_in_outer | "kin contact"
+  beside_outer   | "shop row"
+}
+
+type Depth = Int where 1 <= it <= 3
+type Neighbors = Int where 0 <= it <= 4
+
+// What becomes of the owner's own field.
+type Fate = free | has_namesake | confirmed_elsewhere | rejected | missing
+
+// An owner's field, the same one further down, and a name that spells out the owner. The inner
+// field's neighbors lie beside the name too.
+type Story {
+  owner: Owner,
+  stem: Stem,
+  style: Style,
+  depth: Depth,
+  spot: Spot,
+  neighbors: Neighbors,
+  fate: Fate,
+  is_in_shop: Bool,
+  has_samples: Bool,
+}
+
+test "a name that spells out a group means the field directly in it" (
+  story: Story,
+  cutoffs: Cutoffs,
+) {
+  Story { owner, stem, style, depth, spot, neighbors, fate, is_in_shop, has_samples } = story
+  group: List<Text> = if is_in_shop { ["shop", owner.text] } else { [owner.text] }
+  levels: List<Text> = ["contact", "home", "details"]
+  subgroup = group + levels[..depth]
+  place = spot.levels.replace("kin", owner.synonym).words().map(level => copy level)
+  (outer, inner) = (group + [stem.text], subgroup + [stem.text])
+  name = place + [style.name(owner, stem)]
+  elsewhere: List<Text> = if fate is :has_namesake { outer } else { ["remark"] }
+
+  samples: List<Str> = if has_samples { ["1001", "1002"] } else { [] }
+  var a = List<Field>(), b = List<Field>()
+  for path in each([outer, inner], [inner, outer]) {
+    if path == inner or fate is not :missing { add_path(edit a, path, samples) }
+  }
+
+  add_path(edit b, name, samples)
+  add_path(edit b, elsewhere, [])
+  for neighbor in 0..neighbors {
+    add_path(edit a, subgroup + ["{neighbor}"], [])
+    add_path(edit b, place + ["{neighbor}"], [])
+  }
+
+  is_mirrored = each(false, true)
+  options = each(Options { runners_up: 999 }, cutoffs.options())
+  var matcher = if is_mirrored { Matcher(b, a, options) } else { Matcher(a, b, options) }
+  if fate is :confirmed_elsewhere {
+    matcher.confirm(pair_at(matcher, outer, elsewhere, is_mirrored))
+  }
+
+  if fate is :rejected { matcher.reject(pair_at(matcher, outer, name, is_mirrored)) }
+  if not place.is_empty() and each(false, true) {
+    matcher.confirm(pair_at(matcher, subgroup, place, is_mirrored))
+  }
+
+  proposal = matcher.propose()
+  inner_pair = pair_at(matcher, inner, name, is_mirrored)
+  score = shown_score(proposal, inner_pair)
+  if fate is :rejected | :missing {
+    expect score == free_score(proposal, inner_pair)
+    return
+  }
+
+  // Nothing scores less than 0, which a threshold of 0 finds convincing.
+  expect options.threshold == 0 or proposal.matches.all(found => found.pair != inner_pair)
+  outer_pair = pair_at(matcher, outer, name, is_mirrored)
+  found = proposal.matches.first_where(each => each.pair == outer_pair)
+  if found is some(matched) { expect score <= max(matched.score - options.margin - 1, 0) }
+  if fate is :free {
+    expect shown_score(proposal, outer_pair) == free_score(proposal, outer_pair)
+    if options.threshold == 400 { expect found is not none }
+  }
+
+  matcher.confirm(inner_pair)
 }

@@ -1,0 +1,56 @@
+// What the drawn tests build their names and schemas from.
+
+import colmatch { Field, Matcher, Pair }
+import ./helpers { column, record }
+
+// A group's name, and other ways to write it.
+pub table Owner | text: Str  | synonym: Str | short: Str {
+  customer      | "customer" | "client"     | "cust"
+  supplier      | "supplier" | "vendor"     | "suppl"
+}
+
+pub table Stem | text: Str   | synonym: Str {
+  id           | "id"        | "identifier"
+  phone        | "phone"     | "tel"
+  surname      | "last name" | "surname"
+}
+
+pub type Style =
+  | snake
+  | shouted
+  | suffix
+  | plural
+  | other_group
+  | other_field
+  | short
+  | run_together
+
+pub fn Style.name(self, owner: Owner, stem: Stem) -> Text {
+  match self {
+    :snake => "{owner.text}_{stem.text}"
+    :shouted => "{owner.text} {stem.text}".upper_ascii()
+    :suffix => "{stem.text} ({owner.text})"
+    :plural => "{owner.text}s.{stem.text}"
+    :other_group => "{owner.synonym}_{stem.text}"
+    :other_field => "{owner.text}_{stem.synonym}"
+    :short => "{owner.short}_{stem.text}"
+    :run_together => "{owner.text}{stem.text}".replace(" ", "")
+  }
+}
+
+// Adds the field with this path, unless it's there.
+pub fn add_path(edit fields: List<Field>, path: [Text], samples: [Str]) {
+  if not fields.any(field => field.name == path[0]) {
+    fields.push(if path.size == 1 { column(path[0], samples) } else { record(path[0], []) })
+  }
+
+  edit field = fields.first_where(each => each.name == path[0]) else panic("it's just been added")
+  if path.size > 1 { add_path(edit field.children, path[1..], samples) }
+}
+
+// The pair of the fields with these paths, of which the first is in the target if it's mirrored.
+pub fn pair_at(matcher: Matcher, own: [Text], other: [Text], is_mirrored: Bool) -> Pair {
+  a: List<Str> = own.map(name => name[..])
+  b: List<Str> = other.map(name => name[..])
+  if is_mirrored { matcher.pair(b, a) } else { matcher.pair(a, b) }
+}
