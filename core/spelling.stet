@@ -26,8 +26,7 @@ fn variants_with(own: Schema, other: Schema, synonyms: Synonyms) -> List<List<Va
   claim result.size == own.fields.size
 
   names = other.fields.map(field => name_of(field, synonyms))
-  outlines = twins.outlines(other)
-  contents = other.fields.map(field => field.children.map(child => outlines[child]).sorted())
+  contents = twins.contents(other)
   bare = List<FieldId>
     .filled_by(names.size, id => id)
     .group_by(id => { (contents[id], names[id].letters) })
@@ -61,7 +60,7 @@ fn variants_with(own: Schema, other: Schema, synonyms: Synonyms) -> List<List<Va
 }
 
 // A name's words, and the same run together.
-type Name { words: List<List<Char>>, letters: Text }
+pub data Name { words: List<List<Char>>, letters: Text }
 
 fn Name.new(take parts: List<List<Char>>) -> Name {
   var letters = ""
@@ -69,15 +68,19 @@ fn Name.new(take parts: List<List<Char>>) -> Name {
   Name { words: parts, letters }
 }
 
-fn name_of(node: Node, synonyms: Synonyms) -> Name {
+pub fn name_of(node: Node, synonyms: Synonyms) -> Name {
   Name(synonyms.rewrite(words.split(node.name)).map(word => word.char_list()))
 }
 
+// Whether a name has this word in some form.
+pub fn Name.has(self, word: [Char]) -> Bool { echo(word, @words) is not none }
+
+pub fn Name.has_all(self, label: Name) -> Bool { label.words.all(word => @has(word)) }
+
 // Returns a name without a group's words, if it has them all and some more.
-fn Name.without(self, label: Name) -> Name? {
+pub fn Name.without(self, label: Name) -> Name? {
   if label.words.is_empty() { return none }
-  if label.words.size < @words.size
-      and label.words.all(wanted => echo(wanted, @words) is not none) {
+  if label.words.size < @words.size and @has_all(label) {
     var rest = copy @words
     for wanted in label.words { _ = rest.remove(try echo(wanted, rest)) }
     return Name(rest)

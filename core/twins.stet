@@ -51,8 +51,16 @@ fn namesakes_in(schema: Schema) -> List<List<FieldId>> {
   sets.filter(set => set.any(id => traits[id] != traits[set[0]]))
 }
 
+// Has the same entry for two fields if their children are namesakes.
+pub fn contents(schema: Schema) -> List<List<Size>> {
+  claim result.size == schema.fields.size
+
+  numbers = outlines(schema)
+  schema.fields.map(field => field.children.map(child => numbers[child]).sorted())
+}
+
 // Numbers the fields, so that namesakes have the same number.
-pub fn outlines(schema: Schema) -> List<Size> {
+fn outlines(schema: Schema) -> List<Size> {
   claim result.size == schema.fields.size
 
   var numbers = Map<(Text, List<Size>), Size>()

@@ -1,0 +1,124 @@
+// Finds the fields whose name is there again further out, as that of "order.lines.id" is in
+// "order.id", and says which of their groups the other schema's names point to.
+
+import ./schema { FieldId, Schema }
+import ./spelling { Name, name_of }
+import ./synonyms { Synonyms }
+import ./twins
+
+pub data Nesting {
+  // The field's namesakes that lie directly in a group further out around it, or at the top.
+  outer: List<FieldId> = [],
+  // If there are any, the nearest of the field's groups that each name of the other schema points
+  // to. A name that spells out none of them isn't here.
+  named: Map<FieldId, FieldId> = Map(),
+}
+
+// Returns an entry for each of one schema's fields.
+pub fn find(own: Schema, other: Schema, synonyms: Synonyms) -> List<Nesting> {
+  claim result.size == own.fields.size
+
+  // As when names are compared, both readings are tried.
+  readings = [Reading(own, other, Synonyms([])), Reading(own, other, synonyms)]
+  var spellings = Map<FieldId, List<Spelling>>()
+  var found = List<Nesting>()
+  for field in 0..own.fields.size {
+    groups = own.ancestors(field)
+    outer = Set.of(readings.flat_map(reading => reading.namesakes_outside(field, groups))).keys()
+    var named = Map<FieldId, FieldId>()
+    for at, group in groups {
+      if outer.is_empty() { break }
+      if not spellings.has(group) { spellings[group] = spellings_of(group, readings) }
+      is_in_own_name = readings.any(reading => reading.own[field].has_all(reading.own[group]))
+      for spelling in spellings[group] {
+        if named.has(spelling.name) or not spelling.counts_for(field, is_in_own_name, readings) {
+          continue
+        }
+
+        named[spelling.name] = spelling.hint(field, groups[..at], readings) else group
+      }
+    }
+
+    found.push(Nesting { outer, named })
+  }
+
+  found
+}
+
+// The names of both schemas, with or without their synonyms replaced.
+type Reading {
+  own: List<Name>,
+  other: List<Name>,
+  // Namesakes have the same number, and so have children of the same names.
+  numbers: List<Size> = [],
+  // The fields directly in each group, or at the top, by their numbers.
+  members: Map<(FieldId?, Size), List<FieldId>> = Map(),
+}
+
+fn Reading.new(own: Schema, other: Schema, synonyms: Synonyms) -> Reading {
+  var reading = Reading {
+    own: own.fields.map(field => name_of(field, synonyms)),
+    other: other.fields.map(field => name_of(field, synonyms)),
+  }
+
+  var numbers = Map<(List<Size>, Text), Size>()
+  for id, contents in twins.contents(own) {
+    name = reading.own[id]
+    parent = own.fields[id].parent
+    number = numbers.get_or_insert((contents, name.letters), numbers.size)
+    reading.numbers.push(number)
+    reading.members.get_or_insert((parent, number), []).push(id)
+
+    // "order.order_id" is the order's own "id" too.
+    if parent is some(group) and name.without(reading.own[group]) is some(rest) {
+      short = numbers.get_or_insert((contents, rest.letters), numbers.size)
+      reading.members.get_or_insert((parent, short), []).push(id)
+    }
+  }
+
+  reading
+}
+
+// `groups` has those around the field, from the nearest outward.
+fn Reading.namesakes_outside(self, field: FieldId, groups: [FieldId]) -> List<FieldId> {
+  var found = List<FieldId>()
+  for at in 0..groups.size {
+    found.extend(@members.get((groups.get(at + 1), @numbers[field])) else continue)
+  }
+
+  found
+}
+
+// A name of the other schema that spells out a group in one of the readings, and what's left of it.
+type Spelling { name: FieldId, reading: Size, rest: Name, is_run_together: Bool }
+
+fn spellings_of(group: FieldId, readings: [Reading]) -> List<Spelling> {
+  var found = List<Spelling>()
+  for at, reading in readings {
+    label = reading.own[group]
+    for id, name in reading.other {
+      rest = name.without(label) else continue
+      is_run_together = name.words.size <= label.words.size or not name.has_all(label)
+      found.push(Spelling { name: id, reading: at, rest, is_run_together })
+    }
+  }
+
+  found
+}
+
+// A name may only seem to spell out a field's group. Its letters may begin with the group's by
+// chance, or the group's words may be part of the field's own name, as in "order.lines.order_id".
+fn Spelling.counts_for(self, field: FieldId, is_in_own_name: Bool, readings: [Reading]) -> Bool {
+  if @rest.letters == readings[@reading].own[field].letters { return true }
+  not @is_run_together
+    and not is_in_own_name
+    and readings.all(reading => reading.own[field].letters != reading.other[@name].letters)
+}
+
+// The first of some nearer groups that a spare word belongs to, as "item" does in "order_item_id".
+fn Spelling.hint(self, field: FieldId, nearer: [FieldId], readings: [Reading]) -> FieldId? {
+  names = readings[@reading].own
+  if @rest.letters == names[field].letters { return none }
+  spare = @rest.words.filter(word => not names[field].has(word))
+  nearer.first_where(group => spare.any(word => names[group].has(word)))
+}
