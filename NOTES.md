@@ -1,6 +1,9 @@
 # Notes
 
 ## Open questions about the spec
+- **Is a field further down proposed for its outer group's name if the threshold is 0?** It may be, if both are left over. It scores 0, but then that's convincing, and rule 7 outranks rule 14.
+- **Which outer field counts as otherwise equal to one further down?** One with the same name or a synonym, and any children of the same names, whose kind, signs and samples suit the name as well. Samples only count if they contradict the name, so `employee.name` gets `employee_name` even if the manager's samples are the very same. `order.order_id` counts as the order's own `id` too.
+- **Does `order_id` spell out `order` for `order.lines.order_id`?** No, since it's part of that field's own name. So a line's `order_id` still goes to that of a table of lines, though the order has one too.
 - **Is a bare name free if only the order of the fields gives it to another?** It counts as free unless it's sure to be taken however equal scores are ordered. So a match by a group further out may be ambiguous although the proposal uses the bare name. Otherwise rule 12 would break.
 - **What if other rules hold a free bare name far below the name of a group further out?** That name is lowered until it's too close to call, though not below any rival. With a high threshold that can leave the field unmatched, so rule 13 holds but the name isn't proposed.
 - **Can bare names make a move, and so their own exception?** Yes, since the rule for moves counts them like any others, from either side. So `order{customer{id, name}}` goes to the `product` of `order{row{customer_id, customer_name}, product{id, name}}`, and is clear. So does a top-level `customer{id, name}` with `order{customer_id, customer_name, product{id, name}}`, if both schemas have an `order`. Rejecting the two groups ends that.
@@ -29,6 +32,7 @@
 11. The fields of a moved group stay together wherever its new group has room for them, in whatever order the fields come.
 12. No score and no clear match depends on the order of the fields, or on which schema is the source.
 13. A match that wins over a free bare name only by spelling out a group further out is never marked clear.
+14. A name that spells out a group is never proposed for a field further down while that group has an otherwise equal field of its own. The exceptions are where I rejected that field for the name, and where the name spells out the inner field's own group too. This comes before rules 8 and 11.
 
 ## Other rules
 - Pairs are taken best first, so a plain match is never broken up to make two doubtful ones. Ties go to the better group, then to the same signs, then to groups whose names share a word, and then to the fields that come first.
@@ -52,6 +56,8 @@
 - A fuller name counts as otherwise equal if its kind, its signs and its samples suit the field as well as the bare name's do, and any children have the same names. Here too, samples only count if they contradict the name.
 - A bare name that loses to the name of the field's own group does nothing for its parents or siblings, even if the fuller one is beside it. So `customer{id, name}` isn't matched with `row{id, name, customer_id, customer_name}`, though its fields are. It counts again if another field takes the fuller name.
 - A fuller name counts as taken if another field is sure to get it with a better score. If they only tie for it, the bare name is still held more than the margin below, which can leave it unconvincing.
+- A field further down is held more than the margin below the threshold for a name that means an outer one, so it makes no match ambiguous. The pair does nothing for its parents or siblings. It still counts towards a move, but isn't room in one.
+- A name that spells out several groups means the nearest. If it spells out one and has a word of a nearer one, it means that: `order_item_id` may go to `order.line_items.id`.
 - A name that spells out the field's own group also beats one that spells out a group further out, wherever the two lie.
 - The name of a nearer group beats that of one further out. And the latter has no lead where that group has a counterpart, or a nearer field of that name: `order_id` means `order.id`, and not `order.item.id`.
 - The name of a group further out doesn't win only by that if its own samples or kind put it more than the margin ahead of the bare name, so it can be clear. If the field is itself a group and its match is in doubt, so are those of its fields.

@@ -72,7 +72,7 @@ A `Field` has a `name`, and may have a `kind`, `samples` and `children`. The kin
 Scores run from 0 to 1000. They rank guesses, and aren't probabilities. A field's *candidates* are the pairs with it that the user could still confirm.
 - `matches` each have a `pair`, a `score`, `evidence`, a `status`, and runners-up in `other_targets` and `other_sources`. The status is `confirmed`, `clear`, or `ambiguous` if either field has another candidate that scores within the margin, or higher.
 - `unmatched_sources` and `unmatched_targets` each have a `field`, its `nearest` candidates and a `reason`. That's `unconvincing` if no candidate reached the threshold. Otherwise other fields took those that did, and it's `ambiguous` if the best two are too close to call, or else `outbid`.
-- `evidence` scores the `name`, `kind`, `values`, `children`, `parent` and `siblings`. A part is none where there was nothing to compare. Its `ceiling` is the score that the pair was held down to, if a like candidate was preferred for its group, a move, its fuller name or its signs, or if the pair only wins by a group further out.
+- `evidence` scores the `name`, `kind`, `values`, `children`, `parent` and `siblings`. A part is none where there was nothing to compare. Its `ceiling` is the score that the pair was held down to, if a like candidate was preferred for its group, a move, its fuller name or its signs, if the name means another field, or if the pair only wins by a group further out.
 
 Names are compared by their words, allowing for case, accents, plurals, abbreviations, typing slips and synonyms, and `billing_city` matches the `city` inside `billing`. Samples are compared by format (such as e-mail address, date or phone number), by shape (such as `AAA-9999`) and by shared values. The plurals, month names and default synonyms are English.
 
@@ -86,7 +86,9 @@ Names are compared by their words, allowing for case, accents, plurals, abbrevia
 
 **A group further out.** `customer.details.id` means `customer_id`, but `order.lines.id` doesn't mean `order_id`, and the input can't tell the two apart. So where a name wins only because it spells out a group further out, and the bare name beside it is free, the match is ambiguous. It's still the one that's proposed, and the bare name is a runner-up. The bare name is free unless you've rejected that pair, or the proposal gives it to another field.
 
-**Their limits.** With neither a fuller name nor a move to go on, `order.buyer.id` may still go to a free `order.id`, and be marked clear. With no free bare name, `order.lines.id` may still go to `order_id`, and be marked clear. The name of a group further out only counts beside the bare name. And a weak name, such as `phone` for `phone_no`, may be left unmatched under several unlike levels on both sides.
+**A group's own field.** A name that spells out a group means the field directly in that group, if there's one. So in `employee{name, manager{name}}`, `employee_name` means `employee.name`. An otherwise equal field further down isn't proposed for it and doesn't make the match ambiguous, but it's still a runner-up, and you can confirm it. That holds even if the outer field is matched or confirmed elsewhere. It also comes before the rules for groups and moves, since `line.order_id` is how a table of lines points at its order. It doesn't apply if you've rejected the outer field for that name, or if the name spells out the inner field's own group too.
+
+**Their limits.** With neither a fuller name nor a move to go on, `order.buyer.id` may still go to a free `order.id`, and be marked clear. Where `order` has no `id` of its own and there's no free bare name, `order.lines.id` may still go to `order_id`, and be marked clear. With a threshold of 0 every pair is convincing, so it may then do that even if `order` has one. The name of a group further out only counts beside the bare name. And a weak name, such as `phone` for `phone_no`, may be left unmatched under several unlike levels on both sides.
 
 **Signs.** The signs are `%`, `#`, `+` and the currency signs. Of two candidates that are alike but for the signs in their names, the one with the same signs as the field wins, and where it's convincing the two aren't too close to call. Having no signs on either side counts as having the same. Case, spaces and other punctuation make no difference, and a sign alone doesn't stop a match where there's no better candidate.
 

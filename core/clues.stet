@@ -1,6 +1,7 @@
 // Two schemas, and the evidence about their fields that no decision can change.
 
 import ./names
+import ./nesting { Nesting }
 import ./pairing { Pair }
 import ./schema { Schema }
 import ./scores { Grid }
@@ -17,6 +18,9 @@ pub type Clues {
   // For each group, the fields of the other schema that differ by spelling it out.
   pub readonly source_variants: List<List<Variants>>,
   pub readonly target_variants: List<List<Variants>>,
+  // For each field, its namesakes further out.
+  pub readonly source_nestings: List<Nesting>,
+  pub readonly target_nestings: List<Nesting>,
   source_signs: List<Text>,
   target_signs: List<Text>,
 } where names.rows == source.fields.size and names.columns == target.fields.size
@@ -27,6 +31,8 @@ pub fn Clues.new(take source: Schema, take target: Schema, synonyms: Synonyms) -
     values: values.compare(source, target),
     source_variants: spelling.variants(source, target, synonyms),
     target_variants: spelling.variants(target, source, synonyms),
+    source_nestings: nesting.find(source, target, synonyms),
+    target_nestings: nesting.find(target, source, synonyms),
     source_signs: source.fields.map(field => words.signs(field.name)),
     target_signs: target.fields.map(field => words.signs(field.name)),
     source,

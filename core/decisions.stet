@@ -67,6 +67,16 @@ pub fn Decisions.is_open(self, pair: Pair) -> Bool {
   @confirmed.has_room_for(pair) and not @rejected.has(pair) and not @kinds_clash(pair)
 }
 
+// Returns these decisions with some open pairs ruled out too.
+pub fn Decisions.without(self, pairs: [Pair]) -> Decisions {
+  var fewer = copy self
+  for pair in pairs {
+    fewer.reject(pair) catch _ { panic("an open pair can be rejected") }
+  }
+
+  fewer
+}
+
 pub fn Decisions.confirm(edit self, pair: Pair) fails Refusal {
   claim succeeds == ((old self).is_open(pair) or (old @confirmed).has(pair))
   claim every other: Pair {

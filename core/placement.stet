@@ -10,6 +10,7 @@ import ./counterparts { Counterparts }
 import ./decisions { Decisions }
 import ./groups { Groups }
 import ./hindsight { Hindsight }
+import ./meanings
 import ./moves { Move, Moves }
 import ./pairing { Pair }
 import ./preferences { Preference }
@@ -22,6 +23,8 @@ pub type Placement {
   pub readonly ranks: Grid,
   // Has a 1 for each pair that's outranked, or `by_name` if it only loses to a fuller name.
   outranked: Grid,
+  // The pairs whose name means a field further out.
+  pub readonly barred: List<Pair>,
   pub readonly contests: List<Contest>,
   pub readonly preferences: List<Preference>,
   // For a pair with a free bare name, the one that wins over it only by a group further out.
@@ -62,7 +65,11 @@ pub fn homes_kept(rank: Score) -> Int { rank / 2 }
 
 fn is_well_placed(rank: Score) -> Bool { rank % 2 == 1 }
 
-pub fn Placement.new(clues: Clues, decisions: Decisions, hindsight: Hindsight) -> Placement {
+pub fn Placement.new(clues: Clues, decided: Decisions, hindsight: Hindsight) -> Placement {
+  // A barred pair won't be proposed, so no rule may hold another back for its sake.
+  barred = meanings.barred(clues, decided)
+  decisions = decided.without(barred)
+
   overruled = overruled_groups(clues, decisions)
   var forward = Counterparts(:source, clues, decisions, overruled)
   var backward = Counterparts(:target, clues, decisions, overruled)
@@ -119,8 +126,11 @@ pub fn Placement.new(clues: Clues, decisions: Decisions, hindsight: Hindsight) -
     hindsight.doubts.keys().filter(pair => not clues.source.fields[pair.source].children.is_empty())
   if not doubted.is_empty() { outranked = without(outranked, pairs_within(doubted, clues)) }
 
+  for pair in barred { outranked.put(pair.source, pair.target, 1) }
+
   Placement {
     outranked,
+    barred,
     bridges,
     picked_ranks: if found.tied.is_empty() {
       none
@@ -280,8 +290,8 @@ fn bridges_between(clues: Clues, sources: Counterparts, targets: Counterparts) -
 }
 
 // Whether a pair has a well-placed twin of higher rank, loses to a name that spells out its field's
-// own group, or is a stray pair of groups. A misplaced twin doesn't count here, since another field
-// is likely to take it.
+// own group, is barred, or is a stray pair of groups. A misplaced twin doesn't count here, since
+// another field is likely to take it.
 pub fn Placement.is_outranked(self, source: FieldId, target: FieldId) -> Bool {
   @outranked.at(source, target) > 0
 }

@@ -1,6 +1,7 @@
 // Holds a pair below the rivals that take precedence over it: a fuller name, a field in the place
 // that its group has moved to, or a twin with a better group or signs. A pair with no such rival
-// keeps its score, so none of these can stop a match that has no better one.
+// keeps its score, so none of these can stop a match that has no better one. Only a pair whose name
+// means another field is held down without a rival.
 
 part precedence_moves, precedence_rules
 
@@ -24,6 +25,7 @@ pub fn hold_back(clues: Clues, flood: Flood, threshold: Score, margin: Score) ->
   claim is_held_back(clues, flood, threshold, margin, result)
 
   var holding = Holding { clues, flood, threshold, margin, scores: flood.scores }
+  holding.by_meanings()
   holding.start_by_fuller_names()
 
   // Each rule can lower a pair that another holds something below.
@@ -109,6 +111,19 @@ fn Holding.bids(self, side: Side, rank: Int = -1) -> List<Score> {
   }
 
   bids
+}
+
+// A barred pair isn't convincing, and isn't close to any pair that is.
+fn Holding.by_meanings(edit self) {
+  claim @scores.lowers(old @scores)
+  claim @keeps_meanings()
+
+  barred = @flood.placement.barred
+  for at, pair in barred {
+    invariant every done in barred[..at] { @trails(done, @threshold, @margin + 1) }
+
+    @hold(pair, @threshold - @margin - 1)
+  }
 }
 
 // A name that spells out a field's own group reaches bare names anywhere, so it mustn't hold those

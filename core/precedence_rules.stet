@@ -11,7 +11,8 @@ pub spec fn is_held_back(
   scores: Grid,
 ) -> Bool {
   holding = Holding { clues, flood, threshold, margin, scores }
-  holding.prefers_fuller_names(holding)
+  holding.keeps_meanings()
+    and holding.prefers_fuller_names(holding)
     and holding.keeps_doubts(holding)
     and holding.prefers_moves(holding)
     and holding.prefers_better_twins(-1)
@@ -37,6 +38,11 @@ spec fn Holding.is_wanted(self, side: Side, candidate: FieldId, rank: Int, score
 
 spec fn Holding.are_bids(self, bids: [Score], side: Side, rank: Int) -> Bool {
   every candidate, bid in bids { bid == 0 or @is_wanted(side, candidate, rank, bid) }
+}
+
+// A pair whose name means a field further out is more than the margin below the threshold.
+spec fn Holding.keeps_meanings(self) -> Bool {
+  every pair in @flood.placement.barred { @trails(pair, @threshold, @margin + 1) }
 }
 
 // A bare name is more than the margin below a fuller one, as that scores in `rivals`, unless

@@ -1,6 +1,7 @@
 // Lets a rule be written once, for a field of either schema and its candidates in the other.
 
 import ./clues { Clues }
+import ./nesting { Nesting }
 import ./pairing { Pair, Pairing }
 import ./schema { FieldId, Schema }
 import ./scores { Score }
@@ -18,6 +19,10 @@ pub fn Side.schema(self, clues: Clues) -> read Schema {
 
 pub fn Side.variants(self, clues: Clues) -> [List<Variants>] {
   if self is :source { clues.source_variants } else { clues.target_variants }
+}
+
+pub fn Side.nestings(self, clues: Clues) -> [Nesting] {
+  if self is :source { clues.source_nestings } else { clues.target_nestings }
 }
 
 // The pair of a field on this side and one on the other.
