@@ -1,7 +1,8 @@
 // A bare name, where a subgroup and a group around it each have the field.
 
 import colmatch { Field, Matcher, Options }
-import ./helpers { column, expect_clear, leaves, mapping, record, schema, turned }
+import ./drawing { add_path, pair_at }
+import ./helpers { Cutoffs, column, expect_clear, leaves, record, schema, turned }
 
 const user = `user{id, name, address{id, street, city}}`
 const user_row = "id, name, street, city"
@@ -119,4 +120,91 @@ test "an inner field that wins by its samples, its kind or its signs is clear" {
 test "a field that's in no group around the winner raises no doubt" {
   found = leaves(Matcher(schema(`user{id}, address{id, street, city}`), schema("id, street, city")))
   expect found.has("address.id > id (clear)")
+}
+
+// The rest draws whole families of such schemas. No group of one schema corresponds to one of the
+// other, so the rules for groups prefer no field.
+
+type Word = id | phone | street | city
+type Level = user | address | manager
+type Levels = List<Level> where it.size <= 3
+type Sheet = top | row | archive
+
+type Nested { levels: Levels, word: Word }
+type Nesteds = List<Nested> where it.size <= 8
+
+// A column's name may spell out a group, or have a word more than the field's.
+type Flat { sheet: Sheet, group: Level?, word: Word, is_longer: Bool }
+type Flats = List<Flat> where it.size <= 5
+
+fn Nested.path(self) -> List<Text> { @levels.map(level => copy level.name) + [copy @word.name] }
+
+fn Flat.path(self) -> List<Text> {
+  prefix = if @group is some(group) { "{group}_" } else { "" }
+  name = "{prefix}{@word}" + if @is_longer { "_text" } else { "" }
+  if @sheet is :top { [name] } else { [@sheet.name, name] }
+}
+
+// Whether a field has another's name and lies further out around it, and a column's name spells out
+// no group that only the other is in.
+fn Nested.rivals(self, inner: Nested, flat: Flat) -> Bool {
+  depth = @levels.size
+  @word == inner.word
+    and depth < inner.levels.size
+    and inner.levels[..depth] == @levels
+    and not inner.levels[depth..].any(level => level == flat.group)
+}
+
+test "no match is clear while an otherwise equal field further out is free" (
+  drawn_fields: Nesteds,
+  drawn_columns: Flats,
+  first: (Nested, Level, Flat),
+  answers: List<(u8, u8, Bool)>,
+  cutoffs: Cutoffs,
+) {
+  // One field is sure to be there again in a subgroup, whose other fields have columns too.
+  (outer, level, named) = first
+  words = Word.all.filter(word => Int(word) >= Int(outer.word))
+  levels = outer.levels.first_items(2)
+  fields = drawn_fields
+    + [Nested { levels, word: outer.word }]
+    + words.map(word => Nested { levels: levels + [level], word })
+  flats = drawn_columns
+    + [Flat { ..named, word: outer.word }]
+    + words[1..].map(word => Flat { sheet: named.sheet, group: none, word, is_longer: false })
+
+  var a = List<Field>(), b = List<Field>()
+  for field in fields { add_path(edit a, field.path(), []) }
+  for flat in flats { add_path(edit b, flat.path(), []) }
+
+  is_mirrored = each(false, true)
+  options = each(Options {}, cutoffs.options())
+  var matcher = if is_mirrored { Matcher(b, a, options) } else { Matcher(a, b, options) }
+  pair_of =
+    fields.map(field => flats.map(flat => pair_at(matcher, field.path(), flat.path(), is_mirrored)))
+  for (field, flat, is_right) in answers.first_items(2) {
+    pair = pair_of[field % fields.size][flat % flats.size]
+    if is_right {
+      matcher.confirm(pair) catch _ {}
+    } else {
+      matcher.reject(pair) catch _ {}
+    }
+  }
+
+  matches = matcher.propose().matches
+  matched = matches.map(found => turned(found.pair, is_mirrored).source)
+  for row, inner in fields {
+    for at, flat in flats {
+      if not matches.any(found => found.pair == pair_of[row][at] and found.status is :clear) {
+        continue
+      }
+
+      for other, field in fields {
+        pair = pair_of[other][at]
+        is_free =
+          not matcher.is_rejected(pair) and not matched.has(turned(pair, is_mirrored).source)
+        expect not (is_free and field.rivals(inner, flat))
+      }
+    }
+  }
 }
