@@ -4,6 +4,9 @@
 - **Is a field further down proposed for its outer group's name if the threshold is 0?** It may be, if both are left over. It scores 0, but then that's convincing, and rule 7 outranks rule 14.
 - **Which outer field counts as otherwise equal to one further down?** One with the same name or a synonym, and any children of the same names, whose kind, signs and samples suit the name as well. Samples only count if they contradict the name, so `employee.name` gets `employee_name` even if the manager's samples are the very same. `order.order_id` counts as the order's own `id` too.
 - **Does `order_id` spell out `order` for `order.lines.order_id`?** No, since it's part of that field's own name. So a line's `order_id` still goes to that of a table of lines, though the order has one too.
+- **What if a name spells out a group that's around both the inner and the outer field?** It doesn't tell them apart, so rule 15 applies as if it were bare: `user_id` is ambiguous between `user.details.id` and `user.details.address.id`.
+- **What if other rules hold a free outer field far down,** as its own fuller name does if that's too weak to be proposed? Then the inner one is lowered until it's too close to call, which can leave the name unmatched.
+- **Are the fields of a group in doubt if the group wins over a free one further out?** No, only the group is. They don't lie in a group around one another, so `user.address.geo.lat` may be clear while `user.address.geo` is ambiguous.
 - **Is a bare name free if only the order of the fields gives it to another?** It counts as free unless it's sure to be taken however equal scores are ordered. So a match by a group further out may be ambiguous although the proposal uses the bare name. Otherwise rule 12 would break.
 - **What if other rules hold a free bare name far below the name of a group further out?** That name is lowered until it's too close to call, though not below any rival. With a high threshold that can leave the field unmatched, so rule 13 holds but the name isn't proposed.
 - **Can bare names make a move, and so their own exception?** Yes, since the rule for moves counts them like any others, from either side. So `order{customer{id, name}}` goes to the `product` of `order{row{customer_id, customer_name}, product{id, name}}`, and is clear. So does a top-level `customer{id, name}` with `order{customer_id, customer_name, product{id, name}}`, if both schemas have an `order`. Rejecting the two groups ends that.
@@ -33,6 +36,7 @@
 12. No score and no clear match depends on the order of the fields, or on which schema is the source.
 13. A match that wins over a free bare name only by spelling out a group further out is never marked clear.
 14. A name that spells out a group is never proposed for a field further down while that group has an otherwise equal field of its own. The exceptions are where I rejected that field for the name, and where the name spells out the inner field's own group too. This comes before rules 8 and 11.
+15. A match that wins over a free, otherwise equal field further out is never marked clear. The exceptions are where the name spells out a group that only the inner field is in, where the rules for groups prefer that field, and where it wins by its samples or its kind.
 
 ## Other rules
 - Pairs are taken best first, so a plain match is never broken up to make two doubtful ones. Ties go to the better group, then to the same signs, then to groups whose names share a word, and then to the fields that come first.
@@ -61,6 +65,8 @@
 - A name that spells out the field's own group also beats one that spells out a group further out, wherever the two lie.
 - The name of a nearer group beats that of one further out. And the latter has no lead where that group has a counterpart, or a nearer field of that name: `order_id` means `order.id`, and not `order.item.id`.
 - The name of a group further out doesn't win only by that if its own samples or kind put it more than the margin ahead of the bare name, so it can be clear. If the field is itself a group and its match is in doubt, so are those of its fields.
+- A free field further out is raised to just the margin below the inner one that wins, which keeps its score and is the one that's proposed. With a margin of 0 they tie.
+- An inner field can be clear if the name suits it better than the outer one, as `billing_city` suits the `city` of `billing_address`, or if its own samples or kind put it more than the margin ahead.
 - Where a bare name and a fuller one each lie under a counterpart of the field's own group, the fuller one only wins if its group corresponds better. Between two places that a move ties on, neither wins.
 - A name that's run together with that of the field's own group, as `customerid` is, matches the field.
 - Signs are counted, so `C+` and `C++` differ, but where they stand in a name doesn't matter. Between candidates in different groups, a sign only helps one that already scores as well.

@@ -72,7 +72,7 @@ A `Field` has a `name`, and may have a `kind`, `samples` and `children`. The kin
 Scores run from 0 to 1000. They rank guesses, and aren't probabilities. A field's *candidates* are the pairs with it that the user could still confirm.
 - `matches` each have a `pair`, a `score`, `evidence`, a `status`, and runners-up in `other_targets` and `other_sources`. The status is `confirmed`, `clear`, or `ambiguous` if either field has another candidate that scores within the margin, or higher.
 - `unmatched_sources` and `unmatched_targets` each have a `field`, its `nearest` candidates and a `reason`. That's `unconvincing` if no candidate reached the threshold. Otherwise other fields took those that did, and it's `ambiguous` if the best two are too close to call, or else `outbid`.
-- `evidence` scores the `name`, `kind`, `values`, `children`, `parent` and `siblings`. A part is none where there was nothing to compare. Its `ceiling` is the score that the pair was held down to, if a like candidate was preferred for its group, a move, its fuller name or its signs, if the name means another field, or if the pair only wins by a group further out.
+- `evidence` scores the `name`, `kind`, `values`, `children`, `parent` and `siblings`. A part is none where there was nothing to compare. Its `ceiling` is the score that the pair was held down to, if a like candidate was preferred for its group, a move, its fuller name or its signs, if the name means another field, or if the pair only wins by a group further out or over a field further out. Its `floor` is the score that it was raised to, if its field is free and a like one further in wins.
 
 Names are compared by their words, allowing for case, accents, plurals, abbreviations, typing slips and synonyms, and `billing_city` matches the `city` inside `billing`. Samples are compared by format (such as e-mail address, date or phone number), by shape (such as `AAA-9999`) and by shared values. The plurals, month names and default synonyms are English.
 
@@ -88,11 +88,13 @@ Names are compared by their words, allowing for case, accents, plurals, abbrevia
 
 **A group's own field.** A name that spells out a group means the field directly in that group, if there's one. So in `employee{name, manager{name}}`, `employee_name` means `employee.name`. An otherwise equal field further down isn't proposed for it and doesn't make the match ambiguous, but it's still a runner-up, and you can confirm it. That holds even if the outer field is matched or confirmed elsewhere. It also comes before the rules for groups and moves, since `line.order_id` is how a table of lines points at its order. It doesn't apply if you've rejected the outer field for that name, or if the name spells out the inner field's own group too.
 
+**A field further out.** With `user{id, address{id, street, city}}`, the input can't settle whose a bare `id` is. So where a field wins a name that spells out none of its groups, and an otherwise equal field is free and lies directly in a group further out around it, or at the top, the match is ambiguous. Either may be the one that's proposed, and the other is a runner-up. The outer field is free unless you've rejected that pair, or the proposal gives it another match. This doesn't apply where the rules for groups prefer the inner field, by a confirmation, by corresponding names or by a move, or where it wins by its samples or its kind.
+
 **Their limits.** With neither a fuller name nor a move to go on, `order.buyer.id` may still go to a free `order.id`, and be marked clear. Where `order` has no `id` of its own and there's no free bare name, `order.lines.id` may still go to `order_id`, and be marked clear. With a threshold of 0 every pair is convincing, so it may then do that even if `order` has one. The name of a group further out only counts beside the bare name. And a weak name, such as `phone` for `phone_no`, may be left unmatched under several unlike levels on both sides.
 
 **Signs.** The signs are `%`, `#`, `+` and the currency signs. Of two candidates that are alike but for the signs in their names, the one with the same signs as the field wins, and where it's convincing the two aren't too close to call. Having no signs on either side counts as having the same. Case, spaces and other punctuation make no difference, and a sign alone doesn't stop a match where there's no better candidate.
 
-Time and memory grow with the number of source fields times the number of target fields. With 200 a side, a proposal takes 10 to 20 ms, and with 2,000 a second or two, or a little more if the same names are in many groups. The scores are worked out again, which takes as long each time, if they show that a match by a group further out is in doubt, or that another field takes a fuller name. Names cost in the same way by their distinct words, and schemas that are hundreds of levels deep can take seconds.
+Time and memory grow with the number of source fields times the number of target fields. With 200 a side, a proposal takes 10 to 20 ms, and with 2,000 a second or two, or a little more if the same names are in many groups. The scores are worked out again, which takes as long each time, if they show that a match is in doubt for a group or a field further out, or that another field takes a fuller name. Names cost in the same way by their distinct words, and schemas that are hundreds of levels deep can take seconds.
 
 ## What's proved
 These hold for every proposal that's returned, after any decisions, whatever the scores are:

@@ -68,7 +68,7 @@ pub fn Decisions.is_open(self, pair: Pair) -> Bool {
 }
 
 // Returns these decisions with some open pairs ruled out too.
-pub fn Decisions.without(self, pairs: [Pair]) -> Decisions {
+pub fn Decisions.without(self, pairs: Set<Pair>) -> Decisions {
   var fewer = copy self
   for pair in pairs {
     fewer.reject(pair) catch _ { panic("an open pair can be rejected") }

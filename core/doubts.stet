@@ -1,17 +1,21 @@
-// Finds the matches that only the name of a group further out decides. "customer.details.id" means
-// "customer_id", but "order.lines.id" doesn't mean "order_id", and nothing tells the two apart.
+// Finds the matches that the input can't settle. "customer.details.id" means "customer_id", but
+// "order.lines.id" doesn't mean "order_id", and nothing tells the two apart. Nor does anything say
+// whether "id" means "user.id" or "user.address.id".
 
 import ./clues { Clues }
 import ./decisions { Decisions }
 import ./forecast { Forecast }
+import ./meanings
 import ./moves { unaided }
+import ./nesting { Nesting }
 import ./pairing { Pair }
+import ./placement { Placement }
 import ./preferences { is_candidate }
 import ./scores { Score }
 import ./sides { End, Side }
 import ./spelling { Variant }
 
-// Returns the pairs with the free bare names that a pair beats only in that way.
+// Returns the pairs with the free bare names that a pair beats only by a group further out.
 pub fn bare_rivals(
   winner: Pair,
   clues: Clues,
@@ -21,11 +25,46 @@ pub fn bare_rivals(
 ) -> List<Pair> {
   Side.all.flat_map(side => {
     bare_beside(winner, side, clues, decisions).filter(bare => {
-      // A name that has much better samples, or the better kind, wins by those.
-      unaided(clues, winner).score() <= unaided(clues, bare).score() + margin
+      not wins_unaided(winner, bare, clues, margin)
         and not forecast.is_taken(End(side.other(), bare))
     })
   })
+}
+
+// Returns the pairs with the free, otherwise equal fields further out than one of a pair's own.
+pub fn outer_rivals(
+  winner: Pair,
+  placement: Placement,
+  clues: Clues,
+  decisions: Decisions,
+  forecast: Forecast,
+  margin: Score,
+) -> List<Pair> {
+  Side.all.flat_map(side => {
+    field = side.field(winner)
+    name = side.other().field(winner)
+    Nesting { outer, named } = side.nestings(clues)[field]
+    rivals = outer.filter(id => {
+      rival = side.pair(id, name)
+
+      // A nearer group has a higher id. The name has to spell out none that the rival isn't in.
+      (named.get(name) else -1) <= (side.schema(clues).fields[id].parent else -1)
+        and decisions.is_open(rival)
+        and not placement.barred.has(rival)
+        and not forecast.is_taken(End(side, rival))
+        and side.name_likeness(clues, id, name) >= side.name_likeness(clues, field, name)
+        and meanings.suits_as_well(rival, winner, clues)
+        and not wins_unaided(winner, rival, clues, margin)
+        and not placement.prefers(side.other(), name, field, id)
+    })
+
+    rivals.map(id => side.pair(id, name))
+  })
+}
+
+// A pair that has much better samples, or the better kind, wins by those.
+fn wins_unaided(winner: Pair, rival: Pair, clues: Clues, margin: Score) -> Bool {
+  unaided(clues, winner).score() > unaided(clues, rival).score() + margin
 }
 
 // If a pair's field on this side has a name there that spells out a group further out, returns its

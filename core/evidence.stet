@@ -20,6 +20,8 @@ pub data Evidence {
   siblings: Score? = none,
   // The score that the pair is held down to, if a like candidate is to be preferred or asked about.
   ceiling: Score? = none,
+  // The score that the pair is raised to, if a like field further in wins and is to be asked about.
+  floor: Score? = none,
 }
 
 // What kinds score if one can hardly hold the other's values.
@@ -63,7 +65,8 @@ fn Evidence.score_in(self, context: Score) -> Score {
   own = scaled(own_likeness(@name, @content()), @kind)
 
   // Relatives can take away up to two fifths, but can't make strangers alike.
-  min(scaled(own, 600 + scaled(context, 400)), @ceiling else full)
+  earned = scaled(own, 600 + scaled(context, 400))
+  min(max(earned, @floor else 0), @ceiling else full)
 }
 
 // A pair that has no likeness of its own scores the same, whatever its parents and siblings do.

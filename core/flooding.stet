@@ -25,6 +25,8 @@ pub type Flood {
 
 // A confirmed pair is held at the full score, and one that's been ruled out at 0.
 pub fn settle(clues: Clues, decisions: Decisions, hindsight: Hindsight) -> Flood {
+  from clues
+
   blank = Grid(clues.source.fields.size, clues.target.fields.size)
   placement = Placement(clues, decisions, hindsight)
   var flood = Flood { scores: blank, children: blank, siblings: blank, placement }
@@ -50,6 +52,12 @@ pub fn settle(clues: Clues, decisions: Decisions, hindsight: Hindsight) -> Flood
   }
 
   flood.score_blanks(clues, open_targets)
+
+  // This comes last, since a doubt is no reason to match a pair's relatives.
+  for Pair { source, target }, floor in hindsight.floors {
+    flood.scores.put(source, target, max(flood.scores.at(source, target), floor))
+  }
+
   flood
 }
 

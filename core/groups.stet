@@ -13,7 +13,7 @@ import ./sides { Side }
 pub type Groups {
   side: Side,
   clues: read Clues,
-  moved: read Set<Pair>,
+  moved: Set<Pair>,
   pub readonly counterparts: Counterparts,
   // Which groups have a counterpart by name or by confirmation. A move doesn't count, since a few
   // shared names don't show that the "id" beside "buyer_id" is the buyer's.
@@ -21,7 +21,7 @@ pub type Groups {
   // For each field, the ancestor whose counterparts are its home, if it has one.
   anchors: List<FieldId?>,
   // The counterparts and the anchors of the other side.
-  opposite: read Counterparts,
+  opposite: Counterparts,
   opposite_anchors: List<FieldId?>,
   // For each of this side's groups, its highest likeness to an ancestor of each of the other's
   // fields.
@@ -37,6 +37,8 @@ pub fn Groups.new(
   opposite: Counterparts,
   moved: Set<Pair>,
 ) -> Groups {
+  from clues
+
   require counterparts.fits(side, clues) and opposite.fits(side.other(), clues)
 
   own = side.schema(clues)

@@ -15,10 +15,16 @@ import ./sides { End, Side }
 pub type Hindsight {
   // Has a 1 for each pair whose fuller name goes to another field.
   lost: Grid,
-  // Has a 1 for each pair that wins over a free bare name only by a group further out.
+  // Has a 1 for each pair that wins over a free bare name only by a group further out, or over a
+  // free field further out.
   doubtful: Grid,
   // For the pair with each such bare name, the pair that wins over it.
   pub readonly doubts: Map<Pair, Pair> = Map(),
+  // The same for the pair with each such field.
+  pub readonly outer_doubts: Map<Pair, Pair> = Map(),
+  // What each of those has to score to be too close to call. Lowering the winner instead could
+  // leave the name unmatched.
+  pub readonly floors: Map<Pair, Score> = Map(),
 }
 
 pub fn Hindsight.new(clues: Clues) -> Hindsight {
@@ -42,7 +48,12 @@ pub fn Hindsight.learn(
 ) -> Bool {
   claim if result { @left_to_learn() < (old self).left_to_learn() }
 
-  if Side.all.all(side => side.variants(clues).all(sets => sets.is_empty())) { return false }
+  has_rivals = Side.all.any(side => {
+    side.variants(clues).any(sets => not sets.is_empty())
+      or side.nestings(clues).any(nesting => not nesting.outer.is_empty())
+  })
+
+  if not has_rivals { return false }
   forecast = Forecast(scores, decisions, cutoffs.threshold)
   if mark(edit @lost, lost_pairs(placement, scores, forecast)) { return true }
 
@@ -51,6 +62,14 @@ pub fn Hindsight.learn(
   for winner in forecast.chosen {
     for bare in doubts.bare_rivals(winner, clues, decisions, forecast, cutoffs.margin) {
       @doubts[bare] = winner
+      winners.push(winner)
+    }
+
+    for outer in doubts.outer_rivals(
+      winner, placement, clues, decisions, forecast, cutoffs.margin,
+    ) {
+      @outer_doubts[outer] = winner
+      @floors[outer] = max(scores.at(winner.source, winner.target) - cutoffs.margin, 0)
       winners.push(winner)
     }
   }

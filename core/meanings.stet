@@ -10,8 +10,8 @@ import ./sides { Side }
 import ./twins { Appeal }
 
 // Returns the open pairs whose name means an otherwise equal field further out.
-pub fn barred(clues: Clues, decisions: Decisions) -> List<Pair> {
-  var pairs = List<Pair>()
+pub fn barred(clues: Clues, decisions: Decisions) -> Set<Pair> {
+  var pairs = Set<Pair>()
   for side in Side.all {
     own = side.schema(clues)
     for field, nesting in side.nestings(clues) {
@@ -25,7 +25,7 @@ pub fn barred(clues: Clues, decisions: Decisions) -> List<Pair> {
             and suits_as_well(outer, inner, clues)
         })
 
-        if is_barred { pairs.push(inner) }
+        if is_barred { pairs.add(inner) }
       }
     }
   }
@@ -35,7 +35,7 @@ pub fn barred(clues: Clues, decisions: Decisions) -> List<Pair> {
 
 // Whether one pair's kinds, signs and samples are as good as another's. As for twins, samples only
 // matter if they contradict the names.
-fn suits_as_well(pair: Pair, rival: Pair, clues: Clues) -> Bool {
+pub fn suits_as_well(pair: Pair, rival: Pair, clues: Clues) -> Bool {
   own = Appeal(clues, pair, true)
   other = Appeal(clues, rival, true)
   own.kinds_suit >= other.kinds_suit

@@ -24,11 +24,13 @@ pub type Placement {
   // Has a 1 for each pair that's outranked, or `by_name` if it only loses to a fuller name.
   outranked: Grid,
   // The pairs whose name means a field further out.
-  pub readonly barred: List<Pair>,
+  pub readonly barred: Set<Pair>,
   pub readonly contests: List<Contest>,
   pub readonly preferences: List<Preference>,
   // For a pair with a free bare name, the one that wins over it only by a group further out.
   pub readonly doubts: Map<Pair, Pair>,
+  // The same for a pair with a free field further out, and the one with its namesake further in.
+  pub readonly outer_doubts: Map<Pair, Pair>,
   // The moves that are sure, and those that hang on a tie. Both kinds rank as moves.
   pub readonly moves: List<Move>,
   pub readonly tied_moves: List<Move>,
@@ -40,6 +42,8 @@ pub type Placement {
   close: Grid,
   // For a group and an extra level inside its counterpart, how well the two groups correspond.
   pub readonly bridges: Grid,
+  sources: Groups,
+  targets: Groups,
 }
 
 const by_name = 2
@@ -66,6 +70,8 @@ pub fn homes_kept(rank: Score) -> Int { rank / 2 }
 fn is_well_placed(rank: Score) -> Bool { rank % 2 == 1 }
 
 pub fn Placement.new(clues: Clues, decided: Decisions, hindsight: Hindsight) -> Placement {
+  from clues
+
   // A barred pair won't be proposed, so no rule may hold another back for its sake.
   barred = meanings.barred(clues, decided)
   decisions = decided.without(barred)
@@ -145,6 +151,9 @@ pub fn Placement.new(clues: Clues, decided: Decisions, hindsight: Hindsight) -> 
     contests,
     preferences,
     doubts: hindsight.doubts,
+    outer_doubts: hindsight.outer_doubts,
+    sources,
+    targets,
   }
 }
 
@@ -299,6 +308,12 @@ pub fn Placement.is_outranked(self, source: FieldId, target: FieldId) -> Bool {
 // Whether only a fuller name outranks a pair.
 pub fn Placement.is_outranked_by_name(self, pair: Pair) -> Bool {
   @outranked.at(pair.source, pair.target) == by_name
+}
+
+// Whether the rules for groups prefer one of a field's candidates to another.
+pub fn Placement.prefers(self, side: Side, field: FieldId, one: FieldId, other: FieldId) -> Bool {
+  groups = if side is :source { @sources } else { @targets }
+  groups.place(field, one).standing > groups.place(field, other).standing
 }
 
 // Whether a pair lies in two groups that a move was only just chosen over.

@@ -38,6 +38,7 @@ pub fn hold_back(clues: Clues, flood: Flood, threshold: Score, margin: Score) ->
     holding.by_ties()
     holding.by_fuller_names(flood.placement.preferences, copy holding)
     holding.by_doubts()
+    holding.by_outer_doubts()
     if holding.scores == before { return before }
   }
 }
@@ -118,12 +119,7 @@ fn Holding.by_meanings(edit self) {
   claim @scores.lowers(old @scores)
   claim @keeps_meanings()
 
-  barred = @flood.placement.barred
-  for at, pair in barred {
-    invariant every done in barred[..at] { @trails(done, @threshold, @margin + 1) }
-
-    @hold(pair, @threshold - @margin - 1)
-  }
+  for pair in @flood.placement.barred { @hold(pair, @threshold - @margin - 1) }
 }
 
 // A name that spells out a field's own group reaches bare names anywhere, so it mustn't hold those
@@ -204,8 +200,32 @@ fn Holding.by_doubts(edit self) {
     invariant every done in doubts[..at] { @keeps_doubt(done.key, done.value, before) }
 
     @hold(bare, before.score(winner) - lead)
-    @hold(winner, max(before.score(bare) + @margin, before.best_rival(winner) + lead))
+    @hold_near(winner, bare, before)
   }
+}
+
+// The flooding has raised a free field further out until it's too close to call. Where other rules
+// hold it down again, the winner has to follow.
+fn Holding.by_outer_doubts(edit self) {
+  claim @scores.lowers(old @scores)
+  claim @keeps_outer_doubts(old self)
+
+  doubts = @flood.placement.outer_doubts.entry_list()
+  if doubts.is_empty() { return }
+  before = copy self
+  for at, MapEntry { key: outer, value: winner } in doubts {
+    invariant every done in doubts[..at] { @is_challenged(done.value, done.key, before) }
+
+    @hold_near(winner, outer, before)
+  }
+}
+
+// Lowers a winner until the rival that it's in doubt for is too close to call, or another is.
+fn Holding.hold_near(edit self, winner: Pair, rival: Pair, before: Holding) {
+  claim @scores.lowers(old @scores)
+  claim @is_challenged(winner, rival, before)
+
+  @hold(winner, max(before.score(rival) + @margin, before.best_rival(winner) + min(@margin, 1)))
 }
 
 // The highest score of another pair with either of this one's fields.

@@ -14,6 +14,7 @@ pub spec fn is_held_back(
   holding.keeps_meanings()
     and holding.prefers_fuller_names(holding)
     and holding.keeps_doubts(holding)
+    and holding.keeps_outer_doubts(holding)
     and holding.prefers_moves(holding)
     and holding.prefers_better_twins(-1)
 }
@@ -75,8 +76,17 @@ spec fn Holding.keeps_doubts(self, rivals: Holding) -> Bool {
 }
 
 spec fn Holding.keeps_doubt(self, bare: Pair, winner: Pair, rivals: Holding) -> Bool {
-  @trails(bare, rivals.held(winner), min(@margin, 1)) and any rival: Pair {
-    (rival == bare or winner.overlaps(rival)) and @held(winner) <= rivals.held(rival) + @margin
+  @trails(bare, rivals.held(winner), min(@margin, 1)) and @is_challenged(winner, bare, rivals)
+}
+
+// Nor does a pair that wins over a free field further out.
+spec fn Holding.keeps_outer_doubts(self, rivals: Holding) -> Bool {
+  every outer, winner in @flood.placement.outer_doubts { @is_challenged(winner, outer, rivals) }
+}
+
+spec fn Holding.is_challenged(self, winner: Pair, loser: Pair, rivals: Holding) -> Bool {
+  any rival: Pair {
+    (rival == loser or winner.overlaps(rival)) and @held(winner) <= rivals.held(rival) + @margin
   }
 }
 

@@ -178,8 +178,14 @@ fn Findings.is_challenged(self, pair: Pair, others: [Pair]) -> Bool {
 fn Findings.score(self, pair: Pair) -> Score { @scores.at(pair.source, pair.target) }
 
 fn Findings.evidence(self, pair: Pair) -> Evidence {
-  is_held = @score(pair) < @flood.scores.at(pair.source, pair.target)
-  Evidence { ..@flood.evidence(@clues, pair), ceiling: if is_held { @score(pair) } else { none } }
+  found = @flood.evidence(@clues, pair)
+  flooded = @flood.scores.at(pair.source, pair.target)
+  is_raised = @flood.placement.outer_doubts.has(pair) and found.score() < flooded
+  Evidence {
+    ..found,
+    ceiling: if @score(pair) < flooded { @score(pair) } else { none },
+    floor: if is_raised { flooded } else { none },
+  }
 }
 
 fn Findings.ranked(self, field: End) -> List<Pair> { rivals.ranked(@scores, @decisions, field) }

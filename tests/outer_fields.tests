@@ -64,6 +64,23 @@ test "a match that's barely convincing is asked about, and isn't lost" {
   expect_doubt(own, "phone, street, city", "phone", fields, Options { threshold: 650 })
 }
 
+test "the doubt raises the outer field, and leaves the matches their scores" {
+  doubted = Matcher(schema(user), schema(user_row)).propose().matches
+  outer = doubted[1].other_sources[0]
+  expect doubted.map(found => Int(found.score)) == [568, 666, 666, 666]
+  expect outer.score == 666 - 50 and outer.evidence.floor == outer.score
+  expect outer.evidence.score() == outer.score
+}
+
+test "the inner field isn't clear where another rule holds the outer one far down" {
+  matcher = Matcher(
+    schema(`user{phone, address{phone, street, city}}`),
+    schema("phone_no, user_phone_no, street, city"),
+  )
+
+  expect not leaves(matcher).has("user.address.phone > phone_no (clear)")
+}
+
 test "a name that spells out a group around both fields doesn't tell them apart" {
   expect_doubt(`user{details{id, address{id, street, city}}}`, "user_id, street, city", "user_id", [
     "user.details.id",
