@@ -159,6 +159,32 @@ fn main() {
     })
   }, unmatched: 200)
 
+  // Each group has a manager with the same fields, who gets none of the group's columns.
+  managed = own.map(group => {
+    Field { ..group, children: group.children + [Field { ..group, name: "manager" }] }
+  })
+
+  named = own.flat_map(group => {
+    group.children.map(field => Field { name: "{group.name}_{field.name}" })
+  })
+
+  check("900 fields of managers", named, managed, (matcher, proposal) => {
+    proposal.matches.all(found => {
+      matcher.source().label(found.pair.source)
+          == matcher.target().path(found.pair.target).join("_")
+        and found.status is :clear
+    })
+  })
+
+  // With bare columns, nothing says whose they are.
+  bare = own.flat_map(group => group.children)
+  check("900 bare columns of managers", bare, managed, (matcher, proposal) => {
+    proposal.matches.all(found => {
+      matcher.source().label(found.pair.source) == matcher.target().fields[found.pair.target].name
+        and found.status is :ambiguous
+    })
+  })
+
   long = columns(10, 100_000, edit rng)
   check("a million samples", long, long.reversed(), has_same_paths)
 
