@@ -7,10 +7,6 @@
 - **What if a name spells out a group that's around both the inner and the outer field?** It doesn't tell them apart, so rule 15 applies as if it were bare: `user_id` is ambiguous between `user.details.id` and `user.details.address.id`.
 - **What if other rules hold a free outer field far down,** as its own fuller name does if that's too weak to be proposed? Then the inner one is lowered until it's too close to call, which can leave the name unmatched.
 - **Are the fields of a group in doubt if the group wins over a free one further out?** No, only the group is. They don't lie in a group around one another, so `user.address.geo.lat` may be clear while `user.address.geo` is ambiguous.
-- **Is a bare name free if only the order of the fields gives it to another?** It counts as free unless it's sure to be taken however equal scores are ordered. So a match by a group further out may be ambiguous although the proposal uses the bare name. Otherwise rule 12 would break.
-- **What if other rules hold a free bare name far below the name of a group further out?** That name is lowered until it's too close to call, though not below any rival. With a high threshold that can leave the field unmatched, so rule 13 holds but the name isn't proposed.
-- **Can bare names make a move, and so their own exception?** Yes, since the rule for moves counts them like any others, from either side. So `order{customer{id, name}}` goes to the `product` of `order{row{customer_id, customer_name}, product{id, name}}`, and is clear. So does a top-level `customer{id, name}` with `order{customer_id, customer_name, product{id, name}}`, if both schemas have an `order`. Rejecting the two groups ends that.
-- **Does the counterpart of an outer group make the exception?** Yes, as it decides between like candidates too. `order.customer.id` goes to `order.product.id`, and not to a `customer_id` outside `order`.
 - **Can a user take a decision back?** The spec says "always" and "never", so no call does, and a decision that contradicts an earlier one is refused. A wizard that wants undo keeps a copy of the matcher from before the decision.
 - **May a user confirm a pair whose kinds are incompatible?** The two rules would collide, so the confirmation is refused.
 - **Is an ambiguous field still mapped?** Yes, to its best free candidate, and marked, so that a wizard has something to show while it asks.
@@ -65,6 +61,8 @@
 - A name that spells out the field's own group also beats one that spells out a group further out, wherever the two lie.
 - The name of a nearer group beats that of one further out. And the latter has no lead where that group has a counterpart, or a nearer field of that name: `order_id` means `order.id`, and not `order.item.id`.
 - The name of a group further out doesn't win only by that if its own samples or kind put it more than the margin ahead of the bare name, so it can be clear. If the field is itself a group and its match is in doubt, so are those of its fields.
+- A bare name or an outer field counts as free unless it's sure to be taken however equal scores are ordered. So a match may be ambiguous although the proposal uses the other.
+- If other rules hold a free bare name far below the name of a group further out, that name is lowered until it's too close to call, though not below any rival. With a high threshold that can leave the field unmatched.
 - A free field further out is raised to just the margin below the inner one that wins, which keeps its score and is the one that's proposed. With a margin of 0 they tie.
 - An inner field can be clear if the name suits it better than the outer one, as `billing_city` suits the `city` of `billing_address`, or if its own samples or kind put it more than the margin ahead.
 - Where a bare name and a fuller one each lie under a counterpart of the field's own group, the fuller one only wins if its group corresponds better. Between two places that a move ties on, neither wins.

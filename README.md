@@ -90,7 +90,7 @@ Names are compared by their words, allowing for case, accents, plurals, abbrevia
 
 **A field further out.** With `user{id, address{id, street, city}}`, the input can't settle whose a bare `id` is. So where a field wins a name that spells out none of its groups, and an otherwise equal field is free and lies directly in a group further out around it, or at the top, the match is ambiguous. Either may be the one that's proposed, and the other is a runner-up. The outer field is free unless you've rejected that pair, or the proposal gives it another match. This doesn't apply where the rules for groups prefer the inner field, by a confirmation, by corresponding names or by a move, or where it wins by its samples or its kind.
 
-**Their limits.** With neither a fuller name nor a move to go on, `order.buyer.id` may still go to a free `order.id`, and be marked clear. Where `order` has no `id` of its own and there's no free bare name, `order.lines.id` may still go to `order_id`, and be marked clear. With a threshold of 0 every pair is convincing, so it may then do that even if `order` has one. The name of a group further out only counts beside the bare name. And a weak name, such as `phone` for `phone_no`, may be left unmatched under several unlike levels on both sides.
+**Their limits.** With neither a fuller name nor a move to go on, `order.buyer.id` may still go to a free `order.id`, and be marked clear. Where `order` has no `id` of its own and there's no free bare name, `order.lines.id` may still go to `order_id`, and be marked clear. With a threshold of 0 every pair is convincing, so it may then do that even if `order` has one. The name of a group further out only counts beside the bare name. A move, or an outer group's counterpart, can still send `customer.id` to `product.id` although `customer_id` is free, and bare names count towards a move like any others. Rejecting the two groups ends a move. And a weak name, such as `phone` for `phone_no`, may be left unmatched under several unlike levels on both sides.
 
 **Signs.** The signs are `%`, `#`, `+` and the currency signs. Of two candidates that are alike but for the signs in their names, the one with the same signs as the field wins, and where it's convincing the two aren't too close to call. Having no signs on either side counts as having the same. Case, spaces and other punctuation make no difference, and a sign alone doesn't stop a match where there's no better candidate.
 
@@ -111,24 +111,26 @@ These are proved of the scores:
 - Holding a pair back never raises a score.
 - A bare name scores more than the margin below a fuller one, unless another field has a better and convincing pair with the fuller one. That leaves out a free bare name beside the name of a group further out.
 - Such a bare name scores less than the name that beats it, or as much if the margin is 0. And that name doesn't lead every other pair of its two fields by more than the margin.
+- A pair whose name means a field further out scores more than the margin below the threshold. It isn't one of the fuller or bare names, like candidates or pairs in a move that the other claims speak of.
+- A pair that wins over a free field further out doesn't lead every other pair of its two fields by more than the margin.
 - Of two like candidates, the one in the worse group scores less, and by more than the margin if it loses on a confirmed or moved group. That leaves out a winner that another field has a better pair with, and a loser in a place that a move was only just chosen over.
 - Of two like candidates in one group, the one with other signs scores more than the margin below a convincing one with the field's own, unless it ranks higher by the rules for groups.
 - A convincing pair in a move, if it's the best there for both of its fields, scores more than the margin above their candidates outside the two groups. It only has to beat those in a place that the move was only just chosen over, and those of other moves are left out.
 - A pair with no likeness in its name, samples or children gets the same score from its evidence, whatever its parents and siblings score.
 
-In those, a score stops at 0, and a pair whose move hangs on a tie only has to score as much as its rivals elsewhere. The proofs start from what the code has found: which names are fuller, which bare ones are free, which candidates are alike, how their groups rank and which groups have moved. **Finding those is only tested.**
+In those, a score stops at 0, and a pair whose move hangs on a tie only has to score as much as its rivals elsewhere. The proofs start from what the code has found: which names are fuller, which ones mean a field further out, which bare names and outer fields are free, which candidates are alike, how their groups rank and which groups have moved. **Finding those is only tested.**
 
 It's also proved that `Matcher(…)`, `propose`, `pair`, `path` and `label` always end, by returning, failing or panicking.
 
 ## What's only tested
 - The scores: how names and samples are compared, and that the flooding ends where a plain model of it does. The weights were set by hand on small examples, and not on a corpus.
-- The rules for groups, moved groups, fuller names and signs as a whole, on examples and on generated schemas, with generated thresholds and margins too. That includes that a match by a group further out ends up marked ambiguous, that a bare name that loses does nothing for its group, that a pair isn't held back without a reason, and that a group whose move hangs on a tie stays together.
+- The rules for groups, moved groups, fuller names, outer fields and signs as a whole, on examples and on generated schemas, with generated thresholds and margins too. That includes that a match by a group further out, or over a field further out, ends up marked ambiguous, that a bare name that loses does nothing for its group, that a pair isn't held back without a reason, and that a group whose move hangs on a tie stays together.
 - That each pair has the right evidence, that its score is what that adds up to, and that a confirmed match scores 1000.
 - That `pair`, `find`, `path` and `label` give the right fields and names.
 - That no score and no clear match depends on the order of the fields, or on which schema is the source. test/shuffled.stet tries 20,000 pairs of schemas, up to four levels deep.
 - That proposals don't depend on the order of decisions.
 
 ## What's checked at run time
-It isn't proved that nothing panics. `stet add` reports 156 guards that aren't proved, which panic if they fail. Most test a field's id against the size of a table, and the rest are sums, means and the ranges of scores. No test has made one fail. Passing `path` or `label` an id that isn't in the schema is a panic, and so may be comparing two fields that have a hundred million samples each.
+It isn't proved that nothing panics. `stet add` reports 174 guards that aren't proved, which panic if they fail. Most test a field's id against the size of a table, and the rest are sums, means and the ranges of scores. No test has made one fail. Passing `path` or `label` an id that isn't in the schema is a panic, and so may be comparing two fields that have a hundred million samples each.
 
 `stet add` also reports 6 loops that may not end, because it doesn't run the proofs. The proof that the calls end covers the five that are in this package, and the sixth is in Stet's `unicode`.
