@@ -210,14 +210,10 @@ fn Holding.by_outer_doubts(edit self) {
   claim @scores.lowers(old @scores)
   claim @keeps_outer_doubts(old self)
 
-  doubts = @flood.placement.outer_doubts.entry_list()
+  doubts = @flood.placement.outer_doubts
   if doubts.is_empty() { return }
   before = copy self
-  for at, MapEntry { key: outer, value: winner } in doubts {
-    invariant every done in doubts[..at] { @is_challenged(done.value, done.key, before) }
-
-    @hold_near(winner, outer, before)
-  }
+  for outer, winner in doubts { @hold_near(winner, outer, before) }
 }
 
 // Lowers a winner until the rival that it's in doubt for is too close to call, or another is.
