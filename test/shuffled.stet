@@ -2,6 +2,7 @@
 // score and no clear match changes. Ties between moves are too rare for a generated test to meet.
 
 import colmatch { Field, Kind, Matcher, Options, Pair }
+import parallel
 import random { Rng }
 
 data OrderMatters { seeds: List<Int> }
@@ -136,7 +137,7 @@ fn is_steady(seed: Int) -> Bool {
 }
 
 fn main() {
-  seeds = List<Int>.filled_by(20_000, seed => seed).filter(seed => not is_steady(seed))
+  seeds = parallel.filter(List<Int>.filled_by(20_000, seed => seed), seed => not is_steady(seed))
   if not seeds.is_empty() {
     Console.print("{seeds.size} seeds failed, starting with {seeds.first_items(10)}")
     fail OrderMatters { seeds }
