@@ -1,7 +1,8 @@
 // A whole group that's there again further out.
 
-import colmatch { Matcher, Options }
-import ./helpers { evidence_for, schema }
+import colmatch { Evidence, Field, Matcher, Options }
+import ../core/sketches { Sketches, fields_of }
+import ./helpers { Cutoffs, columns, evidence_for, record, schema, wrapped }
 
 const user = `user{geo{lat, lng}, address{geo{lat, lng}, street, city}}`
 const user_row = `geo{lat, lng}, street, city`
@@ -12,9 +13,39 @@ test "raising the outer group doesn't change the evidence of its fields" {
   group = evidence_for(proposal, matcher.pair(["user", "geo"], ["geo"]))
   field = evidence_for(proposal, matcher.pair(["user", "geo", "lat"], ["geo", "lat"]))
   expect group.floor is not none
-  expect field.parent == colmatch.Evidence { ..group, floor: none }.score()
+  expect field.parent == Evidence { ..group, floor: none }.score()
 
   for found in proposal.matches {
     expect found.other_sources.all(other => other.score == other.evidence.score())
   }
+}
+
+// The rest draws whole families of such schemas.
+
+// A group of any fields, which is there again inside an address. The other schema has it once,
+// beside the address's other fields.
+type Repeat { fields: Sketches, is_in_user: Bool, is_in_row: Bool, is_renamed: Bool }
+
+fn Repeat.matcher(self, is_mirrored: Bool, options: Options) -> Matcher {
+  contents: List<Field> = columns(["lat"]) + fields_of(@fields)
+  neighbors = columns(["street", "zip"])
+  group = record("geo", contents)
+  twice = wrapped(if @is_in_user { ["user"] } else { [] }, [
+    group,
+    record("address", [group] + neighbors),
+  ])
+
+  partner = record(if @is_renamed { "position" } else { "geo" }, contents)
+  once = wrapped(if @is_in_row { ["row"] } else { [] }, [partner] + neighbors)
+  if is_mirrored { Matcher(once, twice, options) } else { Matcher(twice, once, options) }
+}
+
+test "every candidate's evidence adds up to its score" (drawn: Repeat, cutoffs: Cutoffs) {
+  options = each(Options { runners_up: 999 }, cutoffs.options())
+  proposal = drawn.matcher(each(false, true), options).propose()
+  others = proposal.matches.flat_map(found => found.other_targets)
+    + proposal.unmatched_sources.flat_map(left => left.nearest)
+
+  expect proposal.matches.all(found => found.score == found.evidence.score())
+  expect others.all(other => other.score == other.evidence.score())
 }
