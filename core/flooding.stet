@@ -18,6 +18,8 @@ import ./scores { Grid, Score, full }
 // The score of every pair, and what its children and siblings last passed to it.
 pub type Flood {
   pub readonly scores: Grid,
+  // The scores before a doubt raises any. These are what relatives go by.
+  earned: Grid,
   children: Grid,
   siblings: Grid,
   pub readonly placement: Placement,
@@ -29,11 +31,11 @@ pub fn settle(clues: Clues, decisions: Decisions, hindsight: Hindsight) -> Flood
 
   blank = Grid(clues.source.fields.size, clues.target.fields.size)
   placement = Placement(clues, decisions, hindsight)
-  var flood = Flood { scores: blank, children: blank, siblings: blank, placement }
+  var flood = Flood { scores: blank, earned: blank, children: blank, siblings: blank, placement }
 
   var open_targets = List.filled(blank.rows, List<FieldId>())
   for source, partner in decisions.confirmed.target_of {
-    if partner is some(target) { flood.scores.put(source, target, full) }
+    if partner is some(target) { flood.earned.put(source, target, full) }
     for target in 0..blank.columns {
       if decisions.is_open(Pair { source, target }) { open_targets[source].push(target) }
     }
@@ -42,7 +44,7 @@ pub fn settle(clues: Clues, decisions: Decisions, hindsight: Hindsight) -> Flood
   source_families = families_of(clues.source, decisions.confirmed.target_of)
   target_families = families_of(clues.target, decisions.confirmed.source_of)
   loop {
-    decreases full * blank.rows * blank.columns - flood.scores.total()
+    decreases full * blank.rows * blank.columns - flood.earned.total()
 
     for sources in source_families {
       for targets in target_families { flood.spread(sources, targets) }
@@ -54,6 +56,7 @@ pub fn settle(clues: Clues, decisions: Decisions, hindsight: Hindsight) -> Flood
   flood.score_blanks(clues, open_targets)
 
   // This comes last, since a doubt is no reason to match a pair's relatives.
+  flood.scores = flood.earned
   for Pair { source, target }, floor in hindsight.floors {
     flood.scores.put(source, target, max(flood.scores.at(source, target), floor))
   }
@@ -81,9 +84,15 @@ pub fn Flood.evidence(self, clues: Clues, pair: Pair) -> Evidence {
   }
 }
 
+// The score that a doubt has raised a pair to, if one has.
+pub fn Flood.floor(self, pair: Pair) -> Score? {
+  score = @scores.at(pair.source, pair.target)
+  if score > @earned.at(pair.source, pair.target) { score } else { none }
+}
+
 // A field in an extra level counts as lying in the group around that, unless it has a better twin.
 fn Flood.parent_score(self, pair: Pair, source_parent: FieldId, target_parent: FieldId) -> Score {
-  direct = @scores.at(source_parent, target_parent)
+  direct = @earned.at(source_parent, target_parent)
   bridged = @placement.bridges.at(source_parent, target_parent)
   if bridged > direct and not @placement.is_outranked(pair.source, pair.target) {
     bridged
@@ -94,14 +103,14 @@ fn Flood.parent_score(self, pair: Pair, source_parent: FieldId, target_parent: F
 
 // Returns whether any score rose.
 fn Flood.raise_scores(edit self, clues: Clues, open_targets: [List<FieldId>]) -> Bool {
-  claim if result { @scores.total() > (old @scores).total() }
+  claim if result { @earned.total() > (old @earned).total() }
 
   var has_risen = false
   for source, targets in open_targets {
     for target in targets {
       score = @evidence(clues, Pair { source, target }).passed_on()
-      if score > @scores.at(source, target) {
-        @scores.put(source, target, score)
+      if score > @earned.at(source, target) {
+        @earned.put(source, target, score)
         has_risen = true
       }
     }
@@ -116,7 +125,7 @@ fn Flood.score_blanks(edit self, clues: Clues, open_targets: [List<FieldId>]) {
     for target in targets {
       if clues.values.at(source, target) is not none { continue }
       found = @evidence(clues, Pair { source, target })
-      if found.is_blank() { @scores.put(source, target, found.score()) }
+      if found.is_blank() { @earned.put(source, target, found.score()) }
     }
   }
 }
@@ -150,7 +159,7 @@ fn Flood.spread(edit self, sources: Family, targets: Family) {
     for column, target in targets.members {
       // Otherwise two groups would look alike for the sake of fields that belong elsewhere.
       if @placement.is_outranked(source, target) { continue }
-      score = @scores.at(source, target)
+      score = @earned.at(source, target)
       source_bests[row].offer(score, column)
       target_bests[column].offer(score, row)
     }

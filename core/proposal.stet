@@ -178,13 +178,11 @@ fn Findings.is_challenged(self, pair: Pair, others: [Pair]) -> Bool {
 fn Findings.score(self, pair: Pair) -> Score { @scores.at(pair.source, pair.target) }
 
 fn Findings.evidence(self, pair: Pair) -> Evidence {
-  found = @flood.evidence(@clues, pair)
   flooded = @flood.scores.at(pair.source, pair.target)
-  is_raised = @flood.placement.outer_doubts.has(pair) and found.score() < flooded
   Evidence {
-    ..found,
+    ..@flood.evidence(@clues, pair),
     ceiling: if @score(pair) < flooded { @score(pair) } else { none },
-    floor: if is_raised { flooded } else { none },
+    floor: @flood.floor(pair),
   }
 }
 
