@@ -2,7 +2,7 @@
 
 import colmatch { Evidence, Field, Matcher, Options }
 import ../core/sketches { Sketches, fields_of }
-import ./helpers { Cutoffs, columns, evidence_for, record, schema, wrapped }
+import ./helpers { Cutoffs, columns, evidence_for, leaves, record, schema, wrapped }
 
 const user = `user{geo{lat, lng}, address{geo{lat, lng}, street, city}}`
 const user_row = `geo{lat, lng}, street, city`
@@ -18,6 +18,37 @@ test "raising the outer group doesn't change the evidence of its fields" {
   for found in proposal.matches {
     expect found.other_sources.all(other => other.score == other.evidence.score())
   }
+}
+
+test "the address's position isn't imported as the user's without asking" {
+  options = Options { margin: each(50, 0, 1) }
+  forward = leaves(Matcher(schema(user), schema(user_row), options))
+  backward = leaves(Matcher(schema(user_row), schema(user), options))
+  expect forward == [
+    "user.address.geo.lat > geo.lat (ambiguous)",
+    "user.address.geo.lng > geo.lng (ambiguous)",
+    "user.address.street > street (clear)",
+    "user.address.city > city (clear)",
+  ]
+
+  expect backward[..2]
+    == ["geo.lat > user.address.geo.lat (ambiguous)", "geo.lng > user.address.geo.lng (ambiguous)"]
+}
+
+test "an answer about the group ends the doubt about its fields" {
+  var matcher = Matcher(schema(user), schema(user_row))
+  outer = matcher.pair(["user", "geo"], ["geo"])
+  is_outer = each(false, true)
+  if is_outer { matcher.confirm(outer) } else { matcher.reject(outer) }
+
+  group = if is_outer { "user.geo" } else { "user.address.geo" }
+  expect leaves(matcher)[..2] == ["lat", "lng"].map(name => "{group}.{name} > geo.{name} (clear)")
+}
+
+test "a field of the group is clear if the outer one is rejected for its name" {
+  var matcher = Matcher(schema(user), schema(user_row))
+  matcher.reject(matcher.pair(["user", "geo", "lat"], ["geo", "lat"]))
+  expect leaves(matcher)[0] == "user.address.geo.lat > geo.lat (clear)"
 }
 
 // The rest draws whole families of such schemas.
