@@ -2,7 +2,7 @@
 
 import colmatch { Evidence, Field, Matcher, Options }
 import ../core/sketches { Sketches, fields_of }
-import ./helpers { Cutoffs, columns, evidence_for, leaves, record, schema, wrapped }
+import ./helpers { Cutoffs, columns, evidence_for, leaves, record, schema, turned, wrapped }
 
 const user = `user{geo{lat, lng}, address{geo{lat, lng}, street, city}}`
 const user_row = `geo{lat, lng}, street, city`
@@ -79,4 +79,25 @@ test "every candidate's evidence adds up to its score" (drawn: Repeat, cutoffs: 
 
   expect proposal.matches.all(found => found.score == found.evidence.score())
   expect others.all(other => other.score == other.evidence.score())
+}
+
+test "no field is clear while it's in doubt whose group is meant" (
+  drawn: Repeat,
+  cutoffs: Cutoffs,
+) {
+  is_mirrored = each(false, true)
+  matcher = drawn.matcher(is_mirrored, each(Options {}, cutoffs.options()))
+  own = if is_mirrored { matcher.target() } else { matcher.source() }
+  user_path: List<Str> = if drawn.is_in_user { ["user"] } else { [] }
+  outer = own.find(user_path + ["geo"])
+  inner = own.find(user_path + ["address", "geo"])
+
+  matches = matcher.propose().matches
+  statuses = Map.of(matches, found => (Int(turned(found.pair, is_mirrored).source), found.status))
+  if statuses.get(inner) != :ambiguous or statuses.has(outer) { return }
+
+  // The two groups number their fields alike.
+  for offset in 1..inner - outer - 1 {
+    expect statuses.get(inner + offset) != :clear or statuses.has(outer + offset)
+  }
 }
