@@ -6,7 +6,6 @@
 - **Does `order_id` spell out `order` for `order.lines.order_id`?** No, since it's part of that field's own name. So a line's `order_id` still goes to that of a table of lines, though the order has one too.
 - **What if a name spells out a group that's around both the inner and the outer field?** It doesn't tell them apart, so rule 15 applies as if it were bare: `user_id` is ambiguous between `user.details.id` and `user.details.address.id`.
 - **What if other rules hold a free outer field far down,** as its own fuller name does if that's too weak to be proposed? Then the inner one is lowered until it's too close to call, which can leave the name unmatched.
-- **Are the fields of a group in doubt if the group wins over a free one further out?** No, only the group is. They don't lie in a group around one another, so `user.address.geo.lat` may be clear while `user.address.geo` is ambiguous.
 - **Can a user take a decision back?** The spec says "always" and "never", so no call does, and a decision that contradicts an earlier one is refused. A wizard that wants undo keeps a copy of the matcher from before the decision.
 - **May a user confirm a pair whose kinds are incompatible?** The two rules would collide, so the confirmation is refused.
 - **Is an ambiguous field still mapped?** Yes, to its best free candidate, and marked, so that a wizard has something to show while it asks.
@@ -63,7 +62,7 @@
 - The name of a group further out doesn't win only by that if its own samples or kind put it more than the margin ahead of the bare name, so it can be clear. If the field is itself a group and its match is in doubt, so are those of its fields.
 - A bare name or an outer field counts as free unless it's sure to be taken however equal scores are ordered. So a match may be ambiguous although the proposal uses the other.
 - If other rules hold a free bare name far below the name of a group further out, that name is lowered until it's too close to call, though not below any rival. With a high threshold that can leave the field unmatched.
-- A free field further out is raised to just the margin below the inner one that wins, which keeps its score and is the one that's proposed. With a margin of 0 they tie.
+- A free field further out is raised to just the margin below the inner one that wins, which keeps its score and is the one that's proposed. With a margin of 0 they tie. If the two are groups, each field of the inner one is in doubt for its namesake in the outer one, with the same exceptions.
 - An inner field can be clear if the name suits it better than the outer one, as `billing_city` suits the `city` of `billing_address`, or if its own samples or kind put it more than the margin ahead.
 - Where a bare name and a fuller one each lie under a counterpart of the field's own group, the fuller one only wins if its group corresponds better. Between two places that a move ties on, neither wins.
 - A name that's run together with that of the field's own group, as `customerid` is, matches the field.

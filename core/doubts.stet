@@ -11,9 +11,11 @@ import ./nesting { Nesting }
 import ./pairing { Pair }
 import ./placement { Placement }
 import ./preferences { is_candidate }
+import ./schema { FieldId }
 import ./scores { Score }
 import ./sides { End, Side }
 import ./spelling { Variant }
+import ./twins
 
 // Returns the pairs with the free bare names that a pair beats only by a group further out.
 pub fn bare_rivals(
@@ -31,9 +33,41 @@ pub fn bare_rivals(
   })
 }
 
+// For each field under a group that's in doubt for one further out, its namesakes under that one.
+pub type Doubles = Map<End, List<FieldId>>
+
+pub fn doubles(placement: Placement, clues: Clues) -> Doubles {
+  var found = Doubles()
+  if placement.outer_doubts.is_empty() { return found }
+  for side in Side.all {
+    own = side.schema(clues)
+    outlines = twins.outlines(own)
+    var rivals = List.filled(own.fields.size, Set<FieldId>())
+    for outer, winner in placement.outer_doubts {
+      if side.field(outer) != side.field(winner) {
+        rivals[side.field(winner)].add(side.field(outer))
+      }
+    }
+
+    // A group comes before its fields, so its rivals are all known by then.
+    for field, node in own.fields {
+      parent = node.parent else continue
+      namesakes = rivals[parent].keys().flat_map(group => {
+        own.fields[group].children.filter(id => outlines[id] == outlines[field])
+      })
+
+      rivals[field].extend(namesakes)
+      found[End { side, field }] = namesakes
+    }
+  }
+
+  found
+}
+
 // Returns the pairs with the free, otherwise equal fields further out than one of a pair's own.
 pub fn outer_rivals(
   winner: Pair,
+  doubled: Doubles,
   placement: Placement,
   clues: Clues,
   decisions: Decisions,
@@ -44,12 +78,15 @@ pub fn outer_rivals(
     field = side.field(winner)
     name = side.other().field(winner)
     Nesting { outer, named } = side.nestings(clues)[field]
-    rivals = outer.filter(id => {
-      rival = side.pair(id, name)
 
-      // A nearer group has a higher id. The name has to spell out none that the rival isn't in.
+    // A nearer group has a higher id. The name has to spell out none that the rival isn't in.
+    around = outer.filter(id => {
       (named.get(name) else -1) <= (side.schema(clues).fields[id].parent else -1)
-        and decisions.is_open(rival)
+    })
+
+    rivals = (around + (doubled.get(End { side, field }) else [])).filter(id => {
+      rival = side.pair(id, name)
+      decisions.is_open(rival)
         and not placement.barred.has(rival)
         and not forecast.is_taken(End(side, rival))
         and side.name_likeness(clues, id, name) >= side.name_likeness(clues, field, name)

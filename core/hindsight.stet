@@ -58,6 +58,7 @@ pub fn Hindsight.learn(
   if mark(edit @lost, lost_pairs(placement, scores, forecast)) { return true }
 
   // The doubts wait for that, since it can change which names are free.
+  doubled = doubts.doubles(placement, clues)
   var winners = List<Pair>()
   for winner in forecast.chosen {
     for bare in doubts.bare_rivals(winner, clues, decisions, forecast, cutoffs.margin) {
@@ -66,7 +67,7 @@ pub fn Hindsight.learn(
     }
 
     for outer in doubts.outer_rivals(
-      winner, placement, clues, decisions, forecast, cutoffs.margin,
+      winner, doubled, placement, clues, decisions, forecast, cutoffs.margin,
     ) {
       @outer_doubts[outer] = winner
       @floors[outer] = max(scores.at(winner.source, winner.target) - cutoffs.margin, 0)

@@ -60,7 +60,7 @@ pub fn contents(schema: Schema) -> List<List<Size>> {
 }
 
 // Numbers the fields, so that namesakes have the same number.
-fn outlines(schema: Schema) -> List<Size> {
+pub fn outlines(schema: Schema) -> List<Size> {
   claim result.size == schema.fields.size
 
   var numbers = Map<(Text, List<Size>), Size>()
