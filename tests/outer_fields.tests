@@ -57,6 +57,18 @@ test "the outer field may be at the top, or a synonym" {
   ])
 }
 
+test "the outer field counts though only the inner one has the very same name" {
+  (outer, inner) = each(("user_id", "id"), ("tel", "phone"))
+  own = "user\{{outer}, address\{{inner}, street, city}}"
+  expect_doubt(own, "{inner}, street, city", inner, ["user.{outer}", "user.address.{inner}"])
+}
+
+test "but not if the name has a word of the inner field's group" {
+  own = `user{city, billing_address{city, street, zip}}`
+  found = leaves(Matcher(schema(own), schema("billing_city, street, zip")))
+  expect found.has("user.billing_address.city > billing_city (clear)")
+}
+
 test "a match that's barely convincing is asked about, and isn't lost" {
   fields: List<Text> = ["user.phone", "user.address.phone"]
   own = `user{phone, name, address{phone, street, city}}`
