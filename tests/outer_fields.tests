@@ -1,7 +1,7 @@
 // A bare name, where a subgroup and a group around it each have the field.
 
 import colmatch { Field, Matcher, Options }
-import ./drawing { add_path, pair_at }
+import ./drawing { Owner, Stem, Style, add_path, pair_at }
 import ./helpers { Cutoffs, column, expect_clear, leaves, record, schema, turned }
 
 const user = `user{id, name, address{id, street, city}}`
@@ -236,4 +236,48 @@ test "no match is clear while an otherwise equal field further out is free" (
       }
     }
   }
+}
+
+type Neighbors = Int where 0 <= it <= 3
+
+// An owner's field, the same one further down, and a column, each with its own way to write it.
+// With a style, the owner's field has the owner's name in its own.
+type Respelled {
+  owner: Owner,
+  stem: Stem,
+  are_synonyms: [Bool; 3],
+  style: Style?,
+  sheet: Sheet,
+  neighbors: Neighbors,
+}
+
+test "however the two fields are spelled, the inner one isn't clear" (
+  drawn: Respelled,
+  cutoffs: Cutoffs,
+) {
+  Respelled { owner, stem, are_synonyms, style, sheet, neighbors } = drawn
+  names = are_synonyms.map(is_synonym => if is_synonym { stem.synonym } else { stem.text })
+  outer = if style is some(written) { written.name(owner, stem) } else { copy names[0] }
+  inner: List<Text> = [owner.text, "site", names[1]]
+  place: List<Text> = if sheet is :top { [] } else { [sheet.name] }
+  name = place + [copy names[2]]
+
+  var a = List<Field>(), b = List<Field>()
+  add_path(edit a, [owner.text, outer], [])
+  add_path(edit a, inner, [])
+  add_path(edit b, name, [])
+  for neighbor in 0..neighbors {
+    add_path(edit a, [owner.text, "site", "{neighbor}"], [])
+    add_path(edit b, place + ["{neighbor}"], [])
+  }
+
+  is_mirrored = each(false, true)
+  options = each(Options {}, cutoffs.options())
+  matcher = if is_mirrored { Matcher(b, a, options) } else { Matcher(a, b, options) }
+  matches = matcher.propose().matches
+  outer_id = turned(pair_at(matcher, [owner.text, outer], name, is_mirrored), is_mirrored).source
+  if matches.any(found => turned(found.pair, is_mirrored).source == outer_id) { return }
+
+  inner_pair = pair_at(matcher, inner, name, is_mirrored)
+  expect not matches.any(found => found.pair == inner_pair and found.status is :clear)
 }
