@@ -31,7 +31,7 @@
 12. No score and no clear match depends on the order of the fields, or on which schema is the source.
 13. A match that wins over a free bare name only by spelling out a group further out is never marked clear.
 14. A name that spells out a group is never proposed for a field further down while that group has an otherwise equal field of its own. The exceptions are where I rejected that field for the name, and where the name spells out the inner field's own group too. This comes before rules 8 and 11.
-15. A match that wins over a free, otherwise equal field further out is never marked clear. The exceptions are where the name spells out a group that only the inner field is in, where the rules for groups prefer that field, and where it wins by its samples or its kind.
+15. A match that wins over a free, otherwise equal field further out is never marked clear. The exceptions are where the name spells out a group that only the inner field is in, or has a word of one, where the rules for groups prefer that field, and where it wins by its samples or its kind.
 
 ## Other rules
 - Pairs are taken best first, so a plain match is never broken up to make two doubtful ones. Ties go to the better group, then to the same signs, then to groups whose names share a word, and then to the fields that come first.
@@ -63,7 +63,7 @@
 - A bare name or an outer field counts as free unless it's sure to be taken however equal scores are ordered. So a match may be ambiguous although the proposal uses the other.
 - If other rules hold a free bare name far below the name of a group further out, that name is lowered until it's too close to call, though not below any rival. With a high threshold that can leave the field unmatched.
 - A free field further out is raised to just the margin below the inner one that wins, which keeps its score and is the one that's proposed. With a margin of 0 they tie. If the two are groups, each field of the inner one is in doubt for its namesake in the outer one, with the same exceptions.
-- An inner field can be clear if the name suits it better than the outer one, as `billing_city` suits the `city` of `billing_address`, or if its own samples or kind put it more than the margin ahead.
+- An inner field can be clear if the name suits it better than the outer one for a word of its own groups, as `billing_city` suits the `city` of `billing_address`, or if its own samples or kind put it more than the margin ahead. Having the very same name, where the outer field has a synonym, isn't enough.
 - Where a bare name and a fuller one each lie under a counterpart of the field's own group, the fuller one only wins if its group corresponds better. Between two places that a move ties on, neither wins.
 - A name that's run together with that of the field's own group, as `customerid` is, matches the field.
 - Signs are counted, so `C+` and `C++` differ, but where they stand in a name doesn't matter. Between candidates in different groups, a sign only helps one that already scores as well.

@@ -4,6 +4,7 @@
 
 import ./clues { Clues }
 import ./decisions { Decisions }
+import ./evidence { Evidence }
 import ./forecast { Forecast }
 import ./meanings
 import ./moves { unaided }
@@ -89,7 +90,7 @@ pub fn outer_rivals(
       decisions.is_open(rival)
         and not placement.barred.has(rival)
         and not forecast.is_taken(End(side, rival))
-        and side.name_likeness(clues, id, name) >= side.name_likeness(clues, field, name)
+        and not hints_at(winner, side, id, clues)
         and meanings.suits_as_well(rival, winner, clues)
         and not wins_unaided(winner, rival, clues, margin)
         and not placement.prefers(side.other(), name, field, id)
@@ -99,9 +100,27 @@ pub fn outer_rivals(
   })
 }
 
-// A pair that has much better samples, or the better kind, wins by those.
+// Whether a name suits a pair's field better than its rival for a word of a group that only the
+// field is in, as "billing_city" suits the "city" of "billing_address". Otherwise the two are
+// namesakes, however they're spelled.
+fn hints_at(pair: Pair, side: Side, rival: FieldId, clues: Clues) -> Bool {
+  field = side.field(pair)
+  name = side.other().field(pair)
+  if side.name_likeness(clues, field, name) <= side.name_likeness(clues, rival, name) {
+    return false
+  }
+
+  shared = Set.of(side.schema(clues).ancestors(rival))
+  side.schema(clues).ancestors(field).any(group => {
+    not shared.has(group) and side.name_likeness(clues, group, name) > 0
+  })
+}
+
+// A pair that has much better samples, or the better kind, wins by those. A better name doesn't
+// count.
 fn wins_unaided(winner: Pair, rival: Pair, clues: Clues, margin: Score) -> Bool {
-  unaided(clues, winner).score() > unaided(clues, rival).score() + margin
+  (own, other) = (unaided(clues, winner), unaided(clues, rival))
+  own.score() > Evidence { ..other, name: max(own.name, other.name) }.score() + margin
 }
 
 // If a pair's field on this side has a name there that spells out a group further out, returns its
