@@ -126,3 +126,26 @@ test "the fields of a group that's in doubt go with it, and are in doubt too" {
     "address{field}",
   )
 }
+
+test "the customer's address isn't imported as the row's own without asking" {
+  own = `customer{details{address{street, city}}}`
+  other = `address{street, city}, customer_address{street, city}`
+  field = each("", ".street", ".city")
+  expect_doubt(
+    own,
+    other,
+    "customer.details.address{field}",
+    "customer_address{field}",
+    "address{field}",
+  )
+}
+
+test "a group further out has no lead once it's confirmed, even as a fuller name" {
+  var matcher = Matcher(
+    schema(`customer{details{id}}`),
+    schema(`id, customer_id, details{x}, customer_details{x}`),
+  )
+
+  matcher.confirm(matcher.pair(["customer"], ["customer_details"]))
+  expect mapping(matcher).has("customer.details.id > id")
+}
