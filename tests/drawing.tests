@@ -26,15 +26,18 @@ pub type Style =
   | run_together
 
 pub fn Style.name(self, owner: Owner, stem: Stem) -> Text {
+  @join(owner, if self is :other_field { stem.synonym } else { stem.text })
+}
+
+pub fn Style.join(self, owner: Owner, name: Str) -> Text {
   match self {
-    :snake => "{owner.text}_{stem.text}"
-    :shouted => "{owner.text} {stem.text}".upper_ascii()
-    :suffix => "{stem.text} ({owner.text})"
-    :plural => "{owner.text}s.{stem.text}"
-    :other_group => "{owner.synonym}_{stem.text}"
-    :other_field => "{owner.text}_{stem.synonym}"
-    :short => "{owner.short}_{stem.text}"
-    :run_together => "{owner.text}{stem.text}".replace(" ", "")
+    :snake | :other_field => "{owner.text}_{name}"
+    :shouted => "{owner.text} {name}".upper_ascii()
+    :suffix => "{name} ({owner.text})"
+    :plural => "{owner.text}s.{name}"
+    :other_group => "{owner.synonym}_{name}"
+    :short => "{owner.short}_{name}"
+    :run_together => "{owner.text}{name}".replace(" ", "")
   }
 }
 

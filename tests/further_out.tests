@@ -1,6 +1,7 @@
 // A field's bare name, beside one that spells out a group further out than the field's own.
 
 import colmatch { Matcher, Options }
+import ./drawing { Owner, Style }
 import ./helpers { column, expect_clear, leaves, mapping, record, schema, turned }
 
 const order = `order{order_number, lines{id, sku, qty}}`
@@ -148,4 +149,41 @@ test "a group further out has no lead once it's confirmed, even as a fuller name
 
   matcher.confirm(matcher.pair(["customer"], ["customer_details"]))
   expect mapping(matcher).has("customer.details.id > id")
+}
+
+// The rest draws whole families of such schemas.
+
+table Part  | contents: Str {
+  address   | `{street, city}`
+  card      | `{issuer, expiry}`
+  signature | ""
+}
+
+// Some parts of an owner that lie under extra levels. The other schema has both names of each.
+type Parts { owner: Owner, style: Style, parts: List<Part>, is_deeper: Bool, is_in_row: Bool }
+
+test "whatever a field holds, the name of a group further out wins and is asked about" (
+  drawn: Parts,
+) {
+  Parts { owner, style, is_deeper, is_in_row, .. } = drawn
+
+  // Only a group's own name counts when it's run together with the field's.
+  if style is :run_together { return }
+
+  parts = Part.all.filter(part => drawn.parts.has(part))
+  levels: List<Str> = if is_deeper {
+    [owner.text, "profile", "details"]
+  } else {
+    [owner.text, "details"]
+  }
+
+  bare = parts.map(part => "{part}{part.contents}").join(", ")
+  fuller = parts.map(part => style.join(owner, part.name) + part.contents).join(", ")
+  own = "{levels.join("\{")}\{{bare}{"}".repeat(levels.size)}"
+  other = if is_in_row { "row\{{bare}, {fuller}}" } else { "{bare}, {fuller}" }
+  place = if is_in_row { "row." } else { "" }
+  for part in parts {
+    field = "{levels.join(".")}.{part}"
+    expect_doubt(own, other, field, "{place}{style.join(owner, part.name)}", "{place}{part}")
+  }
 }
