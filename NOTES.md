@@ -58,7 +58,7 @@
 - A field further down is held more than the margin below the threshold for a name that means an outer one, so it makes no match ambiguous. The pair does nothing for its parents or siblings. It still counts towards a move, but isn't room in one.
 - A name that spells out several groups means the nearest. If it spells out one and has a word of a nearer one, it means that: `order_item_id` may go to `order.line_items.id`.
 - A name that spells out the field's own group also beats one that spells out a group further out, wherever the two lie.
-- The name of a nearer group beats that of one further out. And the latter has no lead where that group has a counterpart, or a nearer field of that name: `order_id` means `order.id`, and not `order.item.id`.
+- The name of a nearer group beats that of one further out. And the latter has no lead where that group has a counterpart, or a nearer field of that name: `order_id` means `order.id`, and not `order.item.id`. A fuller name such as `customer_address`, where there's an `address` too, doesn't count as the counterpart of `customer` for this.
 - The name of a group further out doesn't win only by that if its own samples or kind put it more than the margin ahead of the bare name, so it can be clear. If the field is itself a group and its match is in doubt, so are those of its fields.
 - A bare name or an outer field counts as free unless it's sure to be taken however equal scores are ordered. So a match may be ambiguous although the proposal uses the other.
 - If other rules hold a free bare name far below the name of a group further out, that name is lowered until it's too close to call, though not below any rival. With a high threshold that can leave the field unmatched.

@@ -8,6 +8,7 @@ import ./preferences { Preference }
 import ./schema { FieldId }
 import ./scores { Grid, Score }
 import ./sides { Side }
+import ./spelling { Variant }
 
 // The other schema's groups, as the fields of one side see them.
 pub type Groups {
@@ -17,7 +18,10 @@ pub type Groups {
   pub readonly counterparts: Counterparts,
   // Which groups have a counterpart by name or by confirmation. A move doesn't count, since a few
   // shared names don't show that the "id" beside "buyer_id" is the buyer's.
-  pub readonly is_known: List<Bool>,
+  is_known: List<Bool>,
+  // The same, leaving out a counterpart that's only the fuller name of something in the group, as
+  // "customer_address" is beside "address".
+  pub readonly has_equal: List<Bool>,
   // For each field, the ancestor whose counterparts are its home, if it has one.
   anchors: List<FieldId?>,
   // The counterparts and the anchors of the other side.
@@ -44,15 +48,16 @@ pub fn Groups.new(
   own = side.schema(clues)
   other = side.other().schema(clues)
   movers = movers_on(side, moved)
+  is_known = List.filled_by(own.fields.size, id => counterparts.has_any[id] and not movers.has(id))
   var groups = Groups {
     side,
     clues,
     moved,
     counterparts,
-    is_known: List.filled_by(
-      own.fields.size,
-      id => counterparts.has_any[id] and not movers.has(id),
-    ),
+    is_known,
+    has_equal: List.filled_by(own.fields.size, id => {
+      is_known[id] and not has_only_fuller_names(id, side, clues, counterparts)
+    }),
     anchors: anchors(side, clues, decisions, counterparts, movers),
     opposite,
     opposite_anchors: anchors(
@@ -81,6 +86,13 @@ pub fn Groups.new(
   }
 
   groups
+}
+
+fn has_only_fuller_names(group: FieldId, side: Side, clues: Clues, found: Counterparts) -> Bool {
+  variants = Set.of(side.variants(clues)[group].flat_map(variants => variants))
+  found.leads[group].all(field => {
+    found.likeness.at(group, field) < same_name and variants.has(Variant { field, group })
+  })
 }
 
 fn movers_on(side: Side, moved: Set<Pair>) -> Set<FieldId> {

@@ -122,7 +122,7 @@ fn Chooser.by_groups_further_out(self, candidates: [Variant]) -> List<Preference
 // "order.id", or a counterpart of "order" for it to point to.
 fn Chooser.can_be_meant_by(self, variant: Variant) -> Bool {
   group = variant.group else return false
-  if @groups.is_known[group] { return false }
+  if @groups.has_equal[group] { return false }
 
   own = @side.schema(@clues)
   name = @side.name_likeness(@clues, @field, variant.field)
