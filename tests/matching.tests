@@ -144,3 +144,9 @@ test "unlike names with no samples gain nothing from their parents or siblings" 
 
   expect strangers.map(each => each.score) == [84]
 }
+
+test "a synonym may be a plural in -ies" {
+  matcher =
+    Matcher(schema(`deliveries{city}, returns{city}`), schema(`pickup{city}, shipping{city}`))
+  expect mapping(matcher).has("deliveries.city > shipping.city")
+}
