@@ -19,3 +19,10 @@ test "a later group takes a phrase from an earlier one" {
 test "blank phrases and empty groups are ignored" {
   expect rewritten("plz", [[], ["", "postcode", "PLZ"]]) == "postcode"
 }
+
+test "whatever counts as the plural of a word has the word's synonyms" (letters: List<u8>) {
+  stem = "x" + letters.map(letter => "{Char(u8(Int('a') + letter % 26))}").join("")
+  (word, plural) = each((stem, "{stem}s"), (stem, "{stem}es"), ("{stem}y", "{stem}ies"))
+  expect words.likeness(word.char_list(), plural.char_list()) == 950
+  expect rewritten("home {plural}", [["a", word]]) == "home a"
+}
