@@ -44,6 +44,11 @@ pub fn Synonyms.new(groups: [List<Text>]) -> Synonyms {
   synonyms
 }
 
+// Takes the words of a phrase or its plural, run together.
+fn Synonyms.meaning_of(self, key: Str) -> List<Text>? {
+  words.forms(key).filter_map(form => @meanings.get(form)).first()
+}
+
 // Replaces each phrase or its plural among a name's words, from the left, taking the longest that
 // fits.
 pub fn Synonyms.rewrite(self, name: [Text]) -> List<Text> {
@@ -52,11 +57,8 @@ pub fn Synonyms.rewrite(self, name: [Text]) -> List<Text> {
     var meaning: List<Text> = [name[at]], used = 1, key = ""
     for index, word in name[at..] {
       key.add(word)
-      singular = key.trim_suffix("s")
-      if singular.size > @longest_key { break }
-      if (@meanings.get(key) else @meanings.get(singular)) is some(found) {
-        (meaning, used) = (found, index + 1)
-      }
+      if words.forms(key).all(form => form.size > @longest_key) { break }
+      if @meaning_of(key) is some(found) { (meaning, used) = (found, index + 1) }
     }
 
     rewritten.append(meaning)

@@ -21,7 +21,8 @@ test "blank phrases and empty groups are ignored" {
 }
 
 test "whatever counts as the plural of a word has the word's synonyms" (letters: List<u8>) {
-  stem = "x" + letters.map(letter => "{Char(u8(Int('a') + letter % 26))}").join("")
+  // A single letter has no plural.
+  stem = "xx" + letters.map(letter => "{Char(u8(Int('a') + letter % 26))}").join("")
   (word, plural) = each((stem, "{stem}s"), (stem, "{stem}es"), ("{stem}y", "{stem}ies"))
   expect words.likeness(word.char_list(), plural.char_list()) == 950
   expect rewritten("home {plural}", [["a", word]]) == "home a"

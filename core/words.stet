@@ -101,6 +101,18 @@ fn is_plural(short: [Char], long: [Char]) -> Bool {
   }
 }
 
+// Returns a word, and then those that it may be the plural of.
+pub fn forms(word: Str) -> List<Text> {
+  var forms: List<Text> = [word]
+  for (plural, singular) in [("s", ""), ("es", ""), ("ies", "y")] {
+    if word.strip_suffix(plural) is some(stem) and not stem.is_empty() {
+      forms.push(stem + singular)
+    }
+  }
+
+  forms
+}
+
 // Whether one letter was added, changed, or swapped with the next.
 fn is_one_edit_apart(short: [Char], long: [Char]) -> Bool {
   if long.size > short.size + 1 { return false }
