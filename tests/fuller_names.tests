@@ -28,6 +28,14 @@ test "each foreign key goes to the name of its group" {
   )
 }
 
+test "nor is it if the column runs the group's singular or synonym into the name" {
+  group = each("customers", "client", "clients")
+  expect_clear("{group}\{id, status}", "ID, STATUS, CUSTOMERID, CUSTOMERSTATUS", [
+    ("{group}.id", "CUSTOMERID"),
+    ("{group}.status", "CUSTOMERSTATUS"),
+  ])
+}
+
 test "a person's name isn't imported as the company's" {
   expect_clear("Name, Email, Company Name, Company Phone", `email, company{name, phone}`, [
     ("Email", "email"),
