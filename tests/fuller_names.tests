@@ -304,3 +304,20 @@ test "bare names that lose do no more for their group than unlike names would" (
 
   expect scores[0] <= scores[1]
 }
+
+test "a fuller name wins whether or not its words are run together" (
+  owner: Owner,
+  stem: Stem,
+  is_plural: Bool,
+  are_synonyms: [Bool; 2],
+  is_in_row: Bool,
+) {
+  [own, other] = are_synonyms.map(is_synonym => if is_synonym { owner.synonym } else { owner.text })
+    else panic("there are two")
+  group = if is_plural { "{own}s" } else { copy own }
+  fuller = "{other} {stem.text}".replace(" ", each("_", ""))
+  columns = "{stem.text}, {fuller}"
+  expect_clear("{group}\{{stem.text}}", if is_in_row { "row\{{columns}}" } else { columns }, [
+    ("{group}.{stem.text}", if is_in_row { "row.{fuller}" } else { fuller }),
+  ])
+}
