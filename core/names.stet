@@ -2,6 +2,7 @@
 
 import ./schema { FieldId, Schema }
 import ./scores { Grid, Score, full, scaled }
+import ./spelling
 import ./synonyms { Synonyms }
 import ./words
 
@@ -20,8 +21,8 @@ type Name {
   // The words run together, which makes "firstname" the same name as "first_name".
   letters: Text,
 
-  // The same, after those of the field's group, as in "customerid".
-  with_group: Text,
+  // The same, after those of the field's group in each of its forms, as in "customerid".
+  with_group: List<Text>,
 
   // The words, after synonyms have been replaced.
   words: List<WordId>,
@@ -34,11 +35,10 @@ fn Wording.new(schema: Schema, synonyms: Synonyms) -> Wording {
   claim result.names.size == schema.fields.size
 
   var names = List<Name>(), ids = Map<Text, WordId>()
-  for field in schema.fields {
+  compounds = spelling.compounds(schema, synonyms)
+  for id, field in schema.fields {
     parts = words.split(field.name)
-    letters = parts.join("")
-    group = if field.parent is some(parent) { names[parent].letters } else { "" }
-    var name = Name { letters, with_group: group + letters, words: [] }
+    var name = Name { letters: parts.join(""), with_group: compounds[id], words: [] }
     for word in synonyms.rewrite(parts) { name.words.push(ids.get_or_insert(word, ids.size)) }
     names.push(name)
   }
@@ -135,7 +135,7 @@ fn compare_with(source: Schema, target: Schema, synonyms: Synonyms) -> Grid {
     b = target_wording.names[target_id]
     if a.letters.is_empty() or b.letters.is_empty() { return 0 }
     if a.letters == b.letters { return full }
-    if a.letters == b.with_group or a.with_group == b.letters { return reworded }
+    if b.with_group.has(a.letters) or a.with_group.has(b.letters) { return reworded }
     shared = shared_wording(in_target.coverage(target_id, a), in_source.coverage(source_id, b))
     scaled(shared, reworded)
   })

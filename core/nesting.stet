@@ -2,7 +2,7 @@
 // "order.id", and says which of their groups the other schema's names point to.
 
 import ./schema { FieldId, Schema }
-import ./spelling { Name, name_of }
+import ./spelling { Name, names_of }
 import ./synonyms { Synonyms }
 import ./twins
 
@@ -56,10 +56,7 @@ type Reading {
 }
 
 fn Reading.new(own: Schema, other: Schema, synonyms: Synonyms) -> Reading {
-  var reading = Reading {
-    own: own.fields.map(field => name_of(field, synonyms)),
-    other: other.fields.map(field => name_of(field, synonyms)),
-  }
+  var reading = Reading { own: names_of(own, synonyms), other: names_of(other, synonyms) }
 
   var numbers = Map<(List<Size>, Text), Size>()
   for id, contents in twins.contents(own) {

@@ -1,6 +1,6 @@
 // Finds the names that spell out a group of the other schema, as "customer_id" does "customer".
 
-import ./schema { FieldId, Node, Schema }
+import ./schema { FieldId, Schema }
 import ./synonyms { Synonyms }
 import ./twins
 import ./words
@@ -25,7 +25,8 @@ type Stem { rest: Name, group: FieldId }
 fn variants_with(own: Schema, other: Schema, synonyms: Synonyms) -> List<List<Variants>> {
   claim result.size == own.fields.size
 
-  names = other.fields.map(field => name_of(field, synonyms))
+  names = names_of(other, synonyms)
+  labels = names_of(own, synonyms)
   contents = twins.contents(other)
   bare = List<FieldId>
     .filled_by(names.size, id => id)
@@ -36,7 +37,7 @@ fn variants_with(own: Schema, other: Schema, synonyms: Synonyms) -> List<List<Va
   for group, node in own.fields {
     if node.children.is_empty() { continue }
     if node.parent is some(parent) { stems[group] = stems[parent] }
-    label = name_of(node, synonyms)
+    label = labels[group]
     for field, name in names {
       // A name may spell out several groups, as "order_customer_id" does.
       further = if stems[group].get(field) is some(stem) { stem.rest.without(label) } else { none }
@@ -59,8 +60,27 @@ fn variants_with(own: Schema, other: Schema, synonyms: Synonyms) -> List<List<Va
   found
 }
 
-// A name's words, and the same run together.
-pub data Name { words: List<List<Char>>, letters: Text }
+// For each field, the ways to run its group's name into its own, as "customerid" does for the "id"
+// of "customer", "customers" or "client".
+pub fn compounds(schema: Schema, synonyms: Synonyms) -> List<List<Text>> {
+  claim result.size == schema.fields.size
+
+  var found = List.filled(schema.fields.size, List<Text>())
+  for node in schema.fields {
+    if node.children.is_empty() { continue }
+    keys = synonyms.keys_for(words.split(node.name))
+    for child in node.children {
+      letters = words.split(schema.fields[child].name).join("")
+      if not letters.is_empty() { found[child] = keys.map(key => key + letters) }
+    }
+  }
+
+  found
+}
+
+// A name's words, and the same run together. A group has its fields' compounds too, each with the
+// letters of that field.
+pub data Name { words: List<List<Char>>, letters: Text, compounds: Map<Text, Text> = Map() }
 
 fn Name.new(take parts: List<List<Char>>) -> Name {
   var letters = ""
@@ -68,8 +88,24 @@ fn Name.new(take parts: List<List<Char>>) -> Name {
   Name { words: parts, letters }
 }
 
-pub fn name_of(node: Node, synonyms: Synonyms) -> Name {
-  Name(synonyms.rewrite(words.split(node.name)).map(word => word.char_list()))
+pub fn names_of(schema: Schema, synonyms: Synonyms) -> List<Name> {
+  claim result.size == schema.fields.size
+
+  var names = schema.fields.map(node => {
+    Name(synonyms.rewrite(words.split(node.name)).map(word => word.char_list()))
+  })
+
+  for field, spellings in compounds(schema, synonyms) {
+    group = schema.fields[field].parent else continue
+    letters = copy names[field].letters
+    for spelling in spellings {
+      // "customersid" may be "id" or "sid", and the order of the fields mustn't decide.
+      edit rest = names[group].compounds.get_or_insert(spelling, letters)
+      if (letters.size, letters[..]) < (rest.size, rest[..]) { rest = letters }
+    }
+  }
+
+  names
 }
 
 // Whether a name has this word in some form.
@@ -87,7 +123,7 @@ pub fn Name.without(self, label: Name) -> Name? {
   }
 
   // They may be run together, as in "customerid".
-  rest = try @letters.strip_prefix(label.letters)
+  rest: Str = label.compounds.get(@letters) else try @letters.strip_prefix(label.letters)
   if rest.is_empty() { none } else { Name([rest.char_list()]) }
 }
 

@@ -44,6 +44,15 @@ pub fn Synonyms.new(groups: [List<Text>]) -> Synonyms {
   synonyms
 }
 
+// Returns the ways to write a name with its words run together: as it is, in the singular, and as
+// each synonym.
+pub fn Synonyms.keys_for(self, name: [Text]) -> List<Text> {
+  key = name.join("")
+  meaning = @meaning_of(key) else return words.forms(key)
+  words.forms(key)
+    + @meanings.filter_map((other, found) => if found == meaning { copy other } else { none })
+}
+
 // Takes the words of a phrase or its plural, run together.
 fn Synonyms.meaning_of(self, key: Str) -> List<Text>? {
   words.forms(key).filter_map(form => @meanings.get(form)).first()

@@ -3,7 +3,8 @@
 import colmatch { Field, Match, Matcher, Options, Pair, Score }
 import ./drawing { Owner, Stem, Style, add_path, pair_at }
 import ./helpers {
-  Cutoffs, column, expect_clear, free_score, mapping, shown_score, record, schema, turned, wrapped,
+  Cutoffs, column, expect_clear, free_score, leaves, mapping, shown_score, record, schema, turned,
+  wrapped,
 }
 
 const nested = `date, customer{id, name}`
@@ -34,6 +35,12 @@ test "nor is it if the column runs the group's singular or synonym into the name
     ("{group}.id", "CUSTOMERID"),
     ("{group}.status", "CUSTOMERSTATUS"),
   ])
+}
+
+test "a column that may run the group into either of two fields gets the same in any order" {
+  fields = each("id, sid", "sid, id")
+  found = leaves(Matcher(schema("customers\{{fields}}"), schema("id, sid, customersid")))
+  expect found.sorted() == ["customers.id > customersid (clear)", "customers.sid > sid (clear)"]
 }
 
 test "a person's name isn't imported as the company's" {
