@@ -150,3 +150,8 @@ test "a synonym may be a plural in -ies" {
     Matcher(schema(`deliveries{city}, returns{city}`), schema(`pickup{city}, shipping{city}`))
   expect mapping(matcher).has("deliveries.city > shipping.city")
 }
+
+test "the Russian for year isn't an abbreviation of that for city" {
+  expect mapping(Matcher(columns(["год", "тлф"]), columns(["город", "телефон"])))
+    == ["тлф > телефон"]
+}
