@@ -44,3 +44,19 @@ test "any two names can be compared, in either order" (a: Text, b: Text) {
     for other in split(b) { expect alike(word, other) == alike(other, word) }
   }
 }
+
+// An alphabet's vowels, and four of its consonants.
+table Alphabet | vowels: Str        | consonants: Str {
+  latin        | "aeiouáèïôüåæøœıə" | "kltm"
+  greek        | "αεηιουωάέήϊ"      | "κλτμ"
+  cyrillic     | "аеёиоуыэюяіїє"    | "клтм"
+}
+
+test "only a word without vowels is a contraction, in any alphabet" (alphabet: Alphabet, at: u8) {
+  vowels = alphabet.vowels.char_list()
+  vowel = vowels[at % vowels.size]
+  [k, l, t, m] = alphabet.consonants.char_list() else panic("there are four")
+  long = split("{k}{l}{vowel}{t}{t}{m}")[0]
+  expect alike(split("{k}{t}{m}")[0], long) == contracted
+  expect alike(split("{k}{vowel}{m}")[0], long) == 0
+}
