@@ -66,6 +66,7 @@
 - An inner field can be clear if the name suits it better than the outer one for a word of its own groups, as `billing_city` suits the `city` of `billing_address`, or if its own samples or kind put it more than the margin ahead. Having the very same name, where the outer field has a synonym, isn't enough.
 - Where a bare name and a fuller one each lie under a counterpart of the field's own group, the fuller one only wins if its group corresponds better. Between two places that a move ties on, neither wins.
 - A name that's run together with that of the field's own group, as `customerid` is, matches the field. That goes for the group's singular and its synonyms too, but not for an abbreviation, as in `custid`.
+- A contraction, as `qty` is of `quantity`, has no Latin, Greek or Cyrillic vowel after its first letter. In other scripts it may be any three or more of a word's letters, in order from the first.
 - Signs are counted, so `C+` and `C++` differ, but where they stand in a name doesn't matter. Between candidates in different groups, a sign only helps one that already scores as well.
 - A blank name matches nothing by its wording, not even another blank one.
 - Samples that are blank, `null`, `n/a`, `nan` or `-` are ignored. Shared numbers of one or two characters aren't evidence.

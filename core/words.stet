@@ -124,12 +124,15 @@ fn is_one_edit_apart(short: [Char], long: [Char]) -> Bool {
   }
 }
 
+// Those of the Latin, Greek and Cyrillic alphabets, once their accents are gone.
+const vowels: List<Char> = "aeiouαεηιουωаеиоуыэюяіє".char_list()
+
 // Whether `short` is `long` without its vowels and perhaps other letters, as "qty" is of
 // "quantity".
 fn is_contraction(short: [Char], long: [Char]) -> Bool {
   require not short.is_empty()
 
-  if short[1..].any(c => c is 'a' | 'e' | 'i' | 'o' | 'u') { return false }
+  if short[1..].any(c => vowels.has(c)) { return false }
   var found = 0
   for c in long {
     if short.get(found) == c { found += 1 }
