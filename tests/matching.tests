@@ -155,3 +155,8 @@ test "the Russian for year isn't an abbreviation of that for city" {
   expect mapping(Matcher(columns(["год", "тлф"]), columns(["город", "телефон"])))
     == ["тлф > телефон"]
 }
+
+test "a header that's only a byte order mark is blank" {
+  headers = columns(["\u{feff}", "name"])
+  expect mapping(Matcher(headers, headers)) == ["name > name"]
+}
