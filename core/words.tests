@@ -60,3 +60,15 @@ test "only a word without vowels is a contraction, in any alphabet" (alphabet: A
   expect alike(split("{k}{t}{m}")[0], long) == contracted
   expect alike(split("{k}{vowel}{m}")[0], long) == 0
 }
+
+test "invisible characters at either end of a name change none of its words" (
+  before: List<u8>,
+  after: List<u8>,
+) {
+  unseen = "\u{feff}\u{200b}\u{200d}\u{200e}\u{2060}\u{ad}\u{0}\u{1a}\u{a0}\t ".char_list()
+  name = each("", "*", "#", "zip code")
+  [start, end] = [before, after].map(
+    picks => picks.map(at => "{unseen[at % unseen.size]}").join("")
+  ) else panic("there are two")
+  expect split(start + name + end) == split(name)
+}
