@@ -42,8 +42,21 @@ pub fn split(name: Str) -> List<Text> {
   }
 
   if words.is_empty() and signs(name) != "" { return [signs(name)] }
-  if words.is_empty() { words = unicode.words(name).map(symbols => copy symbols) }
+  if words.is_empty() {
+    words = unicode.words(visible(name)).map(symbols => copy symbols)
+  }
+
   words.map(word => text_search.fold(word))
+}
+
+// Puts a space for each character that shows nothing, such as a file's byte order mark.
+fn visible(name: Str) -> Text {
+  var shown = ""
+  for c in name.chars {
+    shown.push_char(if unicode.category(c) is :format | :control { ' ' } else { c })
+  }
+
+  shown
 }
 
 // Returns the signs in a name, in an order that doesn't depend on where they stand.
