@@ -93,6 +93,18 @@ test "the inner field isn't clear where another rule holds the outer one far dow
   expect not leaves(matcher).has("user.address.phone > phone_no (clear)")
 }
 
+test "nor where that rule is for a fuller name that's too weak to be proposed" {
+  matcher = Matcher(
+    schema(`order{quantity, lines{quantity, sku, price}}`),
+    schema("qty, order_qty, sku, price"),
+  )
+
+  // The notes ask whether this is wanted: the inner field is lowered so far that it's left over.
+  nearest = matcher.propose().unmatched_targets[0].nearest[0]
+  expect nearest.pair == matcher.pair(["order", "lines", "quantity"], ["qty"])
+  expect nearest.evidence.ceiling == nearest.score
+}
+
 test "a name that spells out a group around both fields doesn't tell them apart" {
   expect_doubt(`user{details{id, address{id, street, city}}}`, "user_id, street, city", "user_id", [
     "user.details.id",
