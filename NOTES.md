@@ -1,11 +1,16 @@
 # Notes
 
 ## Open questions about the spec
-- **Is a field further down proposed for its outer group's name if the threshold is 0?** It may be, if both are left over. It scores 0, but then that's convincing, and rule 7 outranks rule 14.
-- **Which outer field counts as otherwise equal to one further down?** One with the same name or a synonym, and any children of the same names, whose kind, signs and samples suit the name as well. Samples only count if they contradict the name, so `employee.name` gets `employee_name` even if the manager's samples are the very same. `order.order_id` counts as the order's own `id` too.
+- **Should a sample that most columns have count as a shared value?** It does, unless it's on the list that's ignored or a number of one or two characters. So a `discount` and a `shipping` that both hold `0.00` are a clear match, and so are two columns of `None`. The alternative is to ignore `none`, and small numbers with zeros after the point.
+- **Are `Q1_1` and `Q11` the same name?** Yes, since punctuation makes no difference. Side by side they're ambiguous and may be crossed, and alone they're a clear match. The alternative is to keep a break between two numbers.
+- **May `billing.city` go to `shipping_city` if there's no better candidate?** Yes, and it may be marked clear. The alternative is to ask whenever a name has a word that neither the field nor its groups have.
+- **Does a sign count between names that are only similar, or in groups that don't correspond?** Not between similar names: `Discount %` goes to `Discount $` and is clear, though `Discounts %` is free. And `total %` may go to a `total $` among its siblings, though another group has a free `total %`. The alternative is to make such a match ambiguous.
+- **Should groups of synonyms that share a phrase be joined?** They aren't, unless they begin with the same one. So adding `["PLZ", "postcode"]` stops `postcode` from matching `zip`, while `["postcode", "PLZ"]` doesn't.
+- **Is a field further down proposed for its outer group's name if the threshold is 0?** It may be, if both are left over. It scores 0, but then that's convincing, and rule 7 outranks rule 14. The alternative is to leave such pairs out of rule 7 and its claim.
+- **Which outer field counts as otherwise equal to one further down?** One with the same name or a synonym, and any children of the same names, whose kind, signs and samples suit the name as well. Samples only count if they contradict the name, so `employee.name` gets `employee_name` even if the manager's samples are the very same. But an `order.id` whose samples have another format than `order_id`'s isn't equal, so `order.lines.id` may get that and be clear, even with no samples of its own. `order.order_id` counts as the order's own `id` too.
 - **Does `order_id` spell out `order` for `order.lines.order_id`?** No, since it's part of that field's own name. So a line's `order_id` still goes to that of a table of lines, though the order has one too.
 - **What if a name spells out a group that's around both the inner and the outer field?** It doesn't tell them apart, so rule 15 applies as if it were bare: `user_id` is ambiguous between `user.details.id` and `user.details.address.id`.
-- **What if other rules hold a free outer field far down,** as its own fuller name does if that's too weak to be proposed? Then the inner one is lowered until it's too close to call, which can leave the name unmatched.
+- **What if other rules hold a free outer field far down,** as its own fuller name does if that's too weak to be proposed? Then the inner one is lowered until it's too close to call, which can leave the name unmatched: `order{quantity, lines{quantity, sku, price}}` fills `qty`, but not if there's an `order_qty` beside it. The alternative is that such an outer field doesn't count as free, which makes the inner one clear and is an exception to rule 15.
 - **Can a user take a decision back?** The spec says "always" and "never", so no call does, and a decision that contradicts an earlier one is refused. A wizard that wants undo keeps a copy of the matcher from before the decision.
 - **May a user confirm a pair whose kinds are incompatible?** The two rules would collide, so the confirmation is refused.
 - **Is an ambiguous field still mapped?** Yes, to its best free candidate, and marked, so that a wizard has something to show while it asks.

@@ -63,7 +63,7 @@ A `Field` has a `name`, and may have a `kind`, `samples` and `children`. The kin
 | Option | Default | Meaning |
 |-|-|-|
 | `incompatible` | none | Pairs of kinds that are never matched, in either order |
-| `synonyms` | `english_synonyms` | Groups of phrases that mean the same. Add yours with `english_synonyms + [["postcode", "PLZ"]]` |
+| `synonyms` | `english_synonyms` | Groups of phrases that mean the same. Add yours with `english_synonyms + [["postcode", "PLZ"]]`. To extend a group, begin with its first phrase, since any other leaves its old group |
 | `threshold` | 400 | The lowest score that's convincing |
 | `margin` | 50 | Scores that differ by this much or less are too close to call |
 | `runners_up` | 3 | How many other candidates are listed for each field |
@@ -88,11 +88,11 @@ Names are compared by their words, allowing for case, accents, plurals, abbrevia
 
 **A group's own field.** A name that spells out a group means the field directly in that group, if there's one. So in `employee{name, manager{name}}`, `employee_name` means `employee.name`. An otherwise equal field further down isn't proposed for it and doesn't make the match ambiguous, but it's still a runner-up, and you can confirm it. That holds even if the outer field is matched or confirmed elsewhere. It also comes before the rules for groups and moves, since `line.order_id` is how a table of lines points at its order. It doesn't apply if you've rejected the outer field for that name, or if the name spells out the inner field's own group too.
 
-**A field further out.** With `user{id, address{id, street, city}}`, the input can't settle whose a bare `id` is. So where a field wins a name that spells out none of its groups, and an otherwise equal field is free and lies directly in a group further out around it, or at the top, the match is ambiguous. Either may be the one that's proposed, and the other is a runner-up. If the field is a group, the same goes for the fields in it. The outer field is free unless you've rejected that pair, or the proposal gives it another match. This doesn't apply where the rules for groups prefer the inner field, by a confirmation, by corresponding names or by a move, or where it wins by its samples or its kind.
+**A field further out.** With `user{id, address{id, street, city}}`, the input can't settle whose a bare `id` is. So where a field wins a name that spells out none of its groups, and an otherwise equal field is free and lies directly in a group further out around it, or at the top, the match is ambiguous. Either may be the one that's proposed, and the other is a runner-up. If the field is a group, the same goes for the fields in it. The outer field is free unless you've rejected that pair, or the proposal gives it another match. This doesn't apply where the rules for groups prefer the inner field, by a confirmation, by corresponding names or by a move, or where it wins by its samples, its kind or a word of its own groups.
 
-**Their limits.** With neither a fuller name nor a move to go on, `order.buyer.id` may still go to a free `order.id`, and be marked clear. Where `order` has no `id` of its own and there's no free bare name, `order.lines.id` may still go to `order_id`, and be marked clear. With a threshold of 0 every pair is convincing, so it may then do that even if `order` has one. The name of a group further out only counts beside the bare name. A move, or an outer group's counterpart, can still send `customer.id` to `product.id` although `customer_id` is free, and bare names count towards a move like any others. And a weak name, such as `phone` for `phone_no`, may be left unmatched under several unlike levels on both sides.
+**Their limits.** With neither a fuller name nor a move to go on, `order.buyer.id` may still go to a free `order.id`, and be marked clear. Where `order` has no `id` of its own and there's no free bare name, `order.lines.id` may still go to `order_id`, and be marked clear. With a threshold of 0 every pair is convincing, so it may then do that even if `order` has one. The name of a group further out only counts beside the bare name. An abbreviation that's run together with the field's name, as in `custid`, spells nothing out. A column may be left unmatched if an outer field and an inner one both suit it, and the outer one has a fuller name that's too weak to be proposed. A move, or an outer group's counterpart, can still send `customer.id` to `product.id` although `customer_id` is free, and bare names count towards a move like any others. And a weak name, such as `phone` for `phone_no`, may be left unmatched under several unlike levels on both sides.
 
-**Signs.** The signs are `%`, `#`, `+` and the currency signs. Of two candidates that are alike but for the signs in their names, the one with the same signs as the field wins, and where it's convincing the two aren't too close to call. Having no signs on either side counts as having the same. Case, spaces and other punctuation make no difference, and a sign alone doesn't stop a match where there's no better candidate.
+**Signs.** The signs are `%`, `#`, `+` and the currency signs. Of two candidates that are alike but for the signs in their names, the one with the same signs as the field wins, and where it's convincing the two aren't too close to call. Having no signs on either side counts as having the same. Case, spaces and other punctuation make no difference, and a sign alone doesn't stop a match where there's no better candidate. Names that are only similar aren't alike, so `Discount %` goes to `Discount $` and not to `Discounts %`. And a candidate in another group only wins by its signs if it scores as well without them.
 
 Time and memory grow with the number of source fields times the number of target fields. With 200 a side, a proposal takes 10 to 20 ms, and with 2,000 a second or two, or a little more if the same names are in many groups. The scores are worked out again, which takes as long each time, if they show that a match is in doubt for a group or a field further out, or that another field takes a fuller name. Names cost in the same way by their distinct words, and schemas that are hundreds of levels deep can take seconds.
 
@@ -118,7 +118,7 @@ These are proved of the scores:
 - A convincing pair in a move, if it's the best there for both of its fields, scores more than the margin above their candidates outside the two groups. It only has to beat those in a place that the move was only just chosen over, and those of other moves are left out.
 - A pair with no likeness in its name, samples or children gets the same score from its evidence, whatever its parents and siblings score.
 
-In those, a score stops at 0, and a pair whose move hangs on a tie only has to score as much as its rivals elsewhere. The proofs start from what the code has found: which names are fuller, which ones mean a field further out, which bare names and outer fields are free, which candidates are alike, how their groups rank and which groups have moved. **Finding those is only tested.**
+In those, a score stops at 0, and a pair whose move hangs on a tie only has to score as much as its rivals elsewhere. The proofs start from what the code has found: which names are fuller, which ones mean a field further out, which bare names and outer fields are free, which candidates are alike, how their groups rank and which groups have moved. **Finding those is only tested.** They also only say how low a score has to be, and would allow a pair to be held lower than that.
 
 It's also proved that `Matcher(…)`, `propose`, `pair`, `path` and `label` always end, by returning, failing or panicking.
 
@@ -126,11 +126,12 @@ It's also proved that `Matcher(…)`, `propose`, `pair`, `path` and `label` alwa
 - The scores: how names and samples are compared, and that the flooding ends where a plain model of it does. The weights were set by hand on small examples, and not on a corpus.
 - The rules for groups, moved groups, fuller names, outer fields and signs as a whole, on examples and on generated schemas, with generated thresholds and margins too. That includes that a match by a group further out, or over a field further out, ends up marked ambiguous, that a bare name that loses does nothing for its group, that a pair isn't held back without a reason, and that a group whose move hangs on a tie stays together.
 - That each pair has the right evidence, that its score is what that adds up to, and that a confirmed match scores 1000.
+- That each field goes to itself in a reordered copy of its schema, where the names in a group differ.
 - That `pair`, `find`, `path` and `label` give the right fields and names.
 - That no score and no clear match depends on the order of the fields, or on which schema is the source. test/shuffled.stet tries 20,000 pairs of schemas, up to four levels deep.
 - That proposals don't depend on the order of decisions.
 
 ## What's checked at run time
-It isn't proved that nothing panics. `stet add` reports 174 guards that aren't proved, which panic if they fail. Most test a field's id against the size of a table, and the rest are sums, means and the ranges of scores. No test has made one fail. Passing `path` or `label` an id that isn't in the schema is a panic, and so may be comparing two fields that have a hundred million samples each.
+It isn't proved that nothing panics. `stet add` reports 181 guards that aren't proved, which panic if they fail. Most test a field's id against the size of a table, and the rest are sums, means and the ranges of scores. No test has made one fail. Passing `path` or `label` an id that isn't in the schema is a panic, and so may be comparing two fields that have a hundred million samples each.
 
 `stet add` also reports 6 loops that may not end, because it doesn't run the proofs. The proof that the calls end covers the five that are in this package, and the sixth is in Stet's `unicode`.
