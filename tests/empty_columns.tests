@@ -1,6 +1,7 @@
 // Columns that have nothing in common but zeros, or samples that stand for no value.
 
-import colmatch { Matcher }
+import colmatch { Field, Matcher, Options }
+import ../core/sketches { Sketches, fields_of }
 import ./helpers { column, evidence_for, leaves, mapping }
 
 test "the discount isn't imported as the shipping charge" {
@@ -24,4 +25,94 @@ test "an empty fax number isn't imported as an empty middle name" {
   matcher = Matcher([column("fax", [sample])], [column("middle_name", [sample])])
   expect mapping(matcher) == []
   expect evidence_for(matcher.propose(), matcher.pair(["fax"], ["middle_name"])).values is none
+}
+
+// The rest draws whole families of such samples.
+
+type Small = Int where 0 <= it <= 99
+type Zeros = Int where 0 <= it <= 8
+
+table Signs  | before: Str | after: Str {
+  bare       | ""          | ""
+  negative   | "-"         | ""
+  positive   | "+"         | ""
+  trailing   | ""          | "-"
+  dollars    | "-$"        | ""
+  euros      | ""          | "\u{a0}€"
+  percent    | " "         | " %"
+  numbered   | "#"         | ""
+  accounting | "("         | ")"
+}
+
+fn values_score(a: Str, b: Str) -> Int? {
+  matcher = Matcher([column("a", [a])], [column("b", [b])])
+  evidence_for(matcher.propose(), matcher.pair(["a"], ["b"])).values
+}
+
+test "sharing a small number counts for just as much as sharing its layout" (
+  number: Small,
+  zeros: Zeros,
+  signs: Signs,
+) {
+  point = each(".", ",")
+  fraction = if zeros == 0 { "" } else { point + "0".repeat(zeros) }
+  neighbor = number / 10 * 10 + (number + 1) % 10
+  [sample, alike] = [number, neighbor].map(n => "{signs.before}{n}{fraction}{signs.after}")
+    else panic("there are two")
+
+  expect values_score(sample, sample) == values_score(sample, alike)
+  expect (values_score(sample, sample) else 0) > 0
+}
+
+test "any other number is still a shared value" (number: Small, signs: Signs) {
+  digits = each("{number + 100}", "{number + 100}.00", "{number}.05", "{number},50", "{number}.5")
+  sample = "{signs.before}{digits}{signs.after}"
+  alike = sample.replace("1", "2").replace("5", "6")
+  expect (values_score(sample, sample) else 0) > (values_score(sample, alike) else 0)
+}
+
+const no_values: List<Text> = [
+  "",
+  "null",
+  "n/a",
+  "nan",
+  "none",
+  "nil",
+  "na",
+  "#n/a",
+  `\n`,
+  "undefined",
+  "unknown",
+  "-",
+  "--",
+  "----------",
+]
+
+// Gives each field one more sample, which the picks choose, place and spell.
+fn with_no_values(fields: [Field], picks: [u8]) -> List<Field> {
+  var filled = List<Field>()
+  for at, field in fields {
+    pick = Int(picks[at % picks.size])
+    sample = no_values[pick % no_values.size]
+    var samples = field.samples
+    samples.insert(
+      pick % (samples.size + 1),
+      if pick < 128 { sample } else { " {sample.upper_ascii()}" },
+    )
+    filled.push(Field { ..field, samples, children: with_no_values(field.children, picks) })
+  }
+
+  filled
+}
+
+test "a sample that stands for no value never changes a proposal" (
+  a: Sketches,
+  b: Sketches,
+  picks: [u8; 5],
+) {
+  (source, target) = (fields_of(a), fields_of(b))
+  options = Options { runners_up: 99 }
+  filled =
+    Matcher(with_no_values(source, picks), each(target, with_no_values(target, picks)), options)
+  expect filled.propose() == Matcher(source, target, options).propose()
 }
