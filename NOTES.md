@@ -1,7 +1,7 @@
 # Notes
 
 ## Open questions about the spec
-- **Should a sample that most columns have count as a shared value?** It does, unless it's on the list that's ignored or a number of one or two characters. So a `discount` and a `shipping` that both hold `0.00` are a clear match, and so are two columns of `None`. The alternative is to ignore `none`, and small numbers with zeros after the point.
+- **Is `1.5` a number of two digits?** No, only zeros may follow the point, so two columns that share `1.5` or `0.50` may be a clear match. And `1,000` counts as `1`, since the input doesn't say what a comma means. The alternative is to ignore every number with two digits or fewer before its trailing zeros.
 - **Are `Q1_1` and `Q11` the same name?** Yes, since punctuation makes no difference. Side by side they're ambiguous and may be crossed, and alone they're a clear match. The alternative is to keep a break between two numbers.
 - **May `billing.city` go to `shipping_city` if there's no better candidate?** Yes, and it may be marked clear. The alternative is to ask whenever a name has a word that neither the field nor its groups have.
 - **Does a sign count between names that are only similar, or in groups that don't correspond?** Not between similar names: `Discount %` goes to `Discount $` and is clear, though `Discounts %` is free. And `total %` may go to a `total $` among its siblings, though another group has a free `total %`. The alternative is to make such a match ambiguous.
@@ -37,6 +37,7 @@
 13. A match that wins over a free bare name only by spelling out a group further out is never marked clear.
 14. A name that spells out a group is never proposed for a field further down while that group has an otherwise equal field of its own. The exceptions are where I rejected that field for the name, and where the name spells out the inner field's own group too. This comes before rules 8 and 11.
 15. A match that wins over a free, otherwise equal field further out is never marked clear. The exceptions are where the name spells out a group that only the inner field is in, or has a word of one, where the rules for groups prefer that field, and where it wins by its samples or its kind.
+16. Adding a sample that stands for no value never changes a proposal.
 
 ## Other rules
 - Pairs are taken best first, so a plain match is never broken up to make two doubtful ones. Ties go to the better group, then to the same signs, then to groups whose names share a word, and then to the fields that come first.
@@ -74,4 +75,4 @@
 - A contraction, as `qty` is of `quantity`, has no Latin, Greek or Cyrillic vowel after its first letter. In other scripts it may be any three or more of a word's letters, in order from the first.
 - Signs are counted, so `C+` and `C++` differ, but where they stand in a name doesn't matter. Between candidates in different groups, a sign only helps one that already scores as well.
 - A blank name matches nothing by its wording, not even another blank one. Characters that show nothing, such as a byte order mark, count as spaces.
-- Samples that are blank, `null`, `n/a`, `nan` or `-` are ignored. Shared numbers of one or two characters aren't evidence.
+- A small number may have `#` or brackets for its signs, as `#1` and `(0.00)` do. Any dash counts as a hyphen in a sample.

@@ -76,6 +76,8 @@ Scores run from 0 to 1000. They rank guesses, and aren't probabilities. A field'
 
 Names are compared by their words, allowing for case, accents, plurals, abbreviations, typing slips and synonyms, and `billing_city` matches the `city` inside `billing`. Samples are compared by format (such as e-mail address, date or phone number), by shape (such as `AAA-9999`) and by shared values. The plurals, month names and default synonyms are English.
 
+**Samples that prove nothing.** A number of one or two digits isn't a shared value, whatever zeros follow its point or comma and whatever signs it has, so `0.00` and `$1.00` only count by their format and shape. These stand for no value and are ignored, in any case: a blank, `null`, `none`, `nil`, `na`, `n/a`, `#n/a`, `nan`, `\N`, `undefined`, `unknown`, and any run of hyphens.
+
 **Groups.** Where a field's candidates are alike but for the groups that they lie in, it goes to the one under the group that corresponds to its own, however many extra levels either schema has. So `billing.city` goes to `billing.address.city`, and not to `shipping.address.city`. Groups correspond because you confirmed them, which makes those matches clear, or else by their names. Where nothing tells the groups apart, the matches are ambiguous. A field with no counterpart inside its group may still be matched outside.
 
 **Moved groups.** Take a group that has no counterpart by name or by confirmation, inside a group that has one. Count its fields that have a like-named field in some group of the other schema that has no counterpart either. If that's at least two, and at least twice as many as have one anywhere else under the outer group's counterpart, the group has moved there. So the fields of `order.buyer{id, name, email}` go to `customer{id, name, email}`, and not to a free `order.id`. They stay together wherever the new group has room, and are clear unless another such group is too close to call. If two tie, the one that comes first is proposed, and that choice makes no match clear. A move holds even if you've confirmed the outer groups, and ends if you reject that pair of groups. Otherwise the group is an extra level.
@@ -125,6 +127,7 @@ It's also proved that `Matcher(…)`, `propose`, `pair`, `path` and `label` alwa
 ## What's only tested
 - The scores: how names and samples are compared, and that the flooding ends where a plain model of it does. The weights were set by hand on small examples, and not on a corpus.
 - The rules for groups, moved groups, fuller names, outer fields and signs as a whole, on examples and on generated schemas, with generated thresholds and margins too. That includes that a match by a group further out, or over a field further out, ends up marked ambiguous, that a bare name that loses does nothing for its group, that a pair isn't held back without a reason, and that a group whose move hangs on a tie stays together.
+- That a sample that stands for no value changes no proposal, and that a small number isn't a shared value.
 - That each pair has the right evidence, that its score is what that adds up to, and that a confirmed match scores 1000.
 - That each field goes to itself in a reordered copy of its schema, where the names in a group differ.
 - That `pair`, `find`, `path` and `label` give the right fields and names.

@@ -22,6 +22,7 @@ const digits = ascii_set("0123456789")
 const hex_digits = ascii_set("0123456789abcdef")
 const phone_marks = ascii_set("0123456789+-(). ")
 const number_marks = ascii_set("0123456789.,'")
+const decimal_marks = ascii_set(".,")
 const date_separators = ascii_set("-/.")
 const month_separators = ascii_set("-/., ")
 
@@ -30,10 +31,23 @@ const months: List<Text> = [
   "november", "december",
 ]
 
+const no_values: List<Text> = [
+  "null",
+  "none",
+  "nil",
+  "na",
+  "n/a",
+  "#n/a",
+  "nan",
+  `\n`,
+  "undefined",
+  "unknown",
+]
+
 // Returns the spelling by which two values are compared, or none if the sample stands for no value.
 pub fn normalize(sample: Str) -> Text? {
   value = text_search.fold(unicode.trim(sample))
-  if value is "" | "null" | "n/a" | "nan" | "-" { none } else { value }
+  if is_made_of(value, "-") or no_values.has(value) { none } else { value }
 }
 
 // Takes a value from `normalize`.
@@ -93,11 +107,20 @@ fn is_phone(value: Str) -> Bool {
 
 // A number may have a sign, separators, and a currency or percent sign.
 fn is_number(value: Str) -> Bool {
-  amount = unicode.trim_where(value, c => {
-    c is '+' | '-' | '%' | ' ' or unicode.category(c) is :currency_symbol
-  })
-
+  amount = unicode.trim_where(value, is_sign)
   is_made_of(amount, number_marks) and amount.bytes.any(byte => byte.is_digit())
+}
+
+fn is_sign(c: Char) -> Bool {
+  c is '+' | '-' | '%' | ' ' or unicode.category(c) is :currency_symbol
+}
+
+// Whether a value is a number of one or two digits, but for its signs and any zeros after its point
+// or comma. Accounts put a negative one in brackets.
+pub fn is_small_number(value: Str) -> Bool {
+  amount = unicode.trim_where(value, c => is_sign(c) or c is '#' | '(' | ')')
+  (whole, fraction) = amount.cut_in(decimal_marks)
+  is_number(amount) and (amount.size <= 2 or whole.size <= 2 and is_made_of(fraction else "", "0"))
 }
 
 // Returns a sample's layout, such as "AAA-9999" for "SKU-0042" and "Aa Aa" for "Ann Lee". Lengths

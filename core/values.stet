@@ -20,9 +20,9 @@ table worth_of(format: Format) -> Worth {
   :text                         => Worth { format: 250, shape: 100, value: 650 }
 }
 
-// Unrelated fields share numbers such as 1 and 12 all the time, so those prove nothing.
+// Unrelated fields share numbers such as 0.00 and 12 all the time, so those prove nothing.
 fn value_worth(format: Format, value: Str) -> Score {
-  if format is :number and value.size <= 2 { 0 } else { worth_of(format).value }
+  if patterns.is_small_number(value) { 0 } else { worth_of(format).value }
 }
 
 // Something that two fields' samples can have in common.

@@ -13,7 +13,7 @@ test "a rare pattern says more than a common one" {
 }
 
 test "a pattern counts for the share of samples that have it" {
-  expect score(["ann@example.com", "unknown"], ["bo@example.org"]) == 375
+  expect score(["ann@example.com", "withheld"], ["bo@example.org"]) == 375
 }
 
 test "a few examples match a long column that has them" {
