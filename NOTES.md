@@ -2,7 +2,8 @@
 
 ## Open questions about the spec
 - **Is `1.5` a number of two digits?** No, only zeros may follow the point, so two columns that share `1.5` or `0.50` may be a clear match. And `1,000` counts as `1`, since the input doesn't say what a comma means. The alternative is to ignore every number with two digits or fewer before its trailing zeros.
-- **Are `Q1_1` and `Q11` the same name?** Yes, since punctuation makes no difference. Side by side they're ambiguous and may be crossed, and alone they're a clear match. The alternative is to keep a break between two numbers.
+- **Are names with other numbers alike if I made them synonyms?** Yes, if the whole names are, so `["Q1", "Q7"]` still works. The alternative is to hold those down too, which would make such a group useless.
+- **Does a field with no number go to a name with another group's?** It may, since such a name is compared as before: `contact_1.phone` goes to `contact_2_phone` if there's nothing better, and is clear. The alternative is to give a field with no numbers those of its groups.
 - **May `billing.city` go to `shipping_city` if there's no better candidate?** Yes, and it may be marked clear. The alternative is to ask whenever a name has a word that neither the field nor its groups have.
 - **Does a sign count between names that are only similar, or in groups that don't correspond?** Not between similar names: `Discount %` goes to `Discount $` and is clear, though `Discounts %` is free. And `total %` may go to a `total $` among its siblings, though another group has a free `total %`. The alternative is to make such a match ambiguous.
 - **Should groups of synonyms that share a phrase be joined?** They aren't, unless they begin with the same one. So adding `["PLZ", "postcode"]` stops `postcode` from matching `zip`, while `["postcode", "PLZ"]` doesn't.
@@ -72,6 +73,8 @@
 - An inner field can be clear if the name suits it better than the outer one for a word of its own groups, as `billing_city` suits the `city` of `billing_address`, or if its own samples or kind put it more than the margin ahead. Having the very same name, where the outer field has a synonym, isn't enough.
 - Where a bare name and a fuller one each lie under a counterpart of the field's own group, the fuller one only wins if its group corresponds better. Between two places that a move ties on, neither wins.
 - A name that's run together with that of the field's own group, as `customerid` is, matches the field. That goes for the group's singular and its synonyms too, but not for an abbreviation, as in `custid`.
+- Any of the numbers of a field's groups may stand before its own, from the outermost inward, but none after it. Digits of any script count alike.
+- A name only spells out a group if it has the group's numbers whole, together and in order.
 - A contraction, as `qty` is of `quantity`, has no Latin, Greek or Cyrillic vowel after its first letter. In other scripts it may be any three or more of a word's letters, in order from the first.
 - Signs are counted, so `C+` and `C++` differ, but where they stand in a name doesn't matter. Between candidates in different groups, a sign only helps one that already scores as well.
 - A blank name matches nothing by its wording, not even another blank one. Characters that show nothing, such as a byte order mark, count as spaces.

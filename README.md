@@ -76,6 +76,8 @@ Scores run from 0 to 1000. They rank guesses, and aren't probabilities. A field'
 
 Names are compared by their words, allowing for case, accents, plurals, abbreviations, typing slips and synonyms, and `billing_city` matches the `city` inside `billing`. Samples are compared by format (such as e-mail address, date or phone number), by shape (such as `AAA-9999`) and by shared values. The plurals, month names and default synonyms are English.
 
+**Numbers in names.** A break between two digits counts, whichever punctuation makes it, so `Q1_1` is `q1.1` and isn't `Q11`. If two names both have numbers, and not the same ones in the same order, their wording counts for no more than that of `Q1` and `Q2`, unless you've made the two synonyms. The numbers of a field's groups may stand before its own, as in `contact_1_phone_2`, and `01` is the number `1`. The limits are that `2024_01` isn't `202401`, and that `0.05` in a name is the same as `0.5`.
+
 **Samples that prove nothing.** A number of one or two digits isn't a shared value, whatever zeros follow its point or comma and whatever signs it has, so `0.00` and `$1.00` only count by their format and shape. These stand for no value and are ignored, in any case: a blank, `null`, `none`, `nil`, `na`, `n/a`, `#n/a`, `nan`, `\N`, `undefined`, `unknown`, and any run of hyphens.
 
 **Groups.** Where a field's candidates are alike but for the groups that they lie in, it goes to the one under the group that corresponds to its own, however many extra levels either schema has. So `billing.city` goes to `billing.address.city`, and not to `shipping.address.city`. Groups correspond because you confirmed them, which makes those matches clear, or else by their names. Where nothing tells the groups apart, the matches are ambiguous. A field with no counterpart inside its group may still be matched outside.
@@ -94,7 +96,7 @@ Names are compared by their words, allowing for case, accents, plurals, abbrevia
 
 **Their limits.** With neither a fuller name nor a move to go on, `order.buyer.id` may still go to a free `order.id`, and be marked clear. Where `order` has no `id` of its own and there's no free bare name, `order.lines.id` may still go to `order_id`, and be marked clear. With a threshold of 0 every pair is convincing, so it may then do that even if `order` has one. The name of a group further out only counts beside the bare name. An abbreviation that's run together with the field's name, as in `custid`, spells nothing out. A column may be left unmatched if an outer field and an inner one both suit it, and the outer one has a fuller name that's too weak to be proposed. A move, or an outer group's counterpart, can still send `customer.id` to `product.id` although `customer_id` is free, and bare names count towards a move like any others. And a weak name, such as `phone` for `phone_no`, may be left unmatched under several unlike levels on both sides.
 
-**Signs.** The signs are `%`, `#`, `+` and the currency signs. Of two candidates that are alike but for the signs in their names, the one with the same signs as the field wins, and where it's convincing the two aren't too close to call. Having no signs on either side counts as having the same. Case, spaces and other punctuation make no difference, and a sign alone doesn't stop a match where there's no better candidate. Names that are only similar aren't alike, so `Discount %` goes to `Discount $` and not to `Discounts %`. And a candidate in another group only wins by its signs if it scores as well without them.
+**Signs.** The signs are `%`, `#`, `+` and the currency signs. Of two candidates that are alike but for the signs in their names, the one with the same signs as the field wins, and where it's convincing the two aren't too close to call. Having no signs on either side counts as having the same. Case, spaces and other punctuation make no difference, except between digits, and a sign alone doesn't stop a match where there's no better candidate. Names that are only similar aren't alike, so `Discount %` goes to `Discount $` and not to `Discounts %`. And a candidate in another group only wins by its signs if it scores as well without them.
 
 Time and memory grow with the number of source fields times the number of target fields. With 200 a side, a proposal takes 10 to 20 ms, and with 2,000 a second or two, or a little more if the same names are in many groups. The scores are worked out again, which takes as long each time, if they show that a match is in doubt for a group or a field further out, or that another field takes a fuller name. Names cost in the same way by their distinct words, and schemas that are hundreds of levels deep can take seconds.
 

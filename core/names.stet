@@ -1,5 +1,6 @@
 // Compares the wording of every source field with that of every target field.
 
+import ./numbering
 import ./schema { FieldId, Schema }
 import ./scores { Grid, Score, full, scaled }
 import ./spelling
@@ -14,6 +15,9 @@ pub const agreeing: Score = 450
 
 // A field is like-named if it has more than half of the name, as an abbreviation does.
 pub const like: Score = 600
+
+// The most that names with other numbers can score, which is what "Q1" and "Q2" do by their words.
+const renumbered: Score = 225
 
 type WordId = Size
 
@@ -38,7 +42,7 @@ fn Wording.new(schema: Schema, synonyms: Synonyms) -> Wording {
   compounds = spelling.compounds(schema, synonyms)
   for id, field in schema.fields {
     parts = words.split(field.name)
-    var name = Name { letters: parts.join(""), with_group: compounds[id], words: [] }
+    var name = Name { letters: words.run_together(parts), with_group: compounds[id], words: [] }
     for word in synonyms.rewrite(parts) { name.words.push(ids.get_or_insert(word, ids.size)) }
     names.push(name)
   }
@@ -119,7 +123,22 @@ pub fn compare(source: Schema, target: Schema, synonyms: Synonyms) -> Grid {
   // Replacing a word loses its likeness to its own abbreviations, so both readings are tried.
   literal = compare_with(source, target, Synonyms([]))
   rewritten = compare_with(source, target, synonyms)
-  Grid.filled_by(literal.rows, literal.columns, (a, b) => max(literal.at(a, b), rewritten.at(a, b)))
+  (source_numbers, target_numbers) = (numbering.of_fields(source), numbering.of_fields(target))
+  (source_meanings, target_meanings) =
+    (meanings_in(source, synonyms), meanings_in(target, synonyms))
+  Grid.filled_by(literal.rows, literal.columns, (a, b) => {
+    score = max(literal.at(a, b), rewritten.at(a, b))
+
+    // The caller may know that two numbers mean the same.
+    is_renumbered = score > renumbered
+      and source_numbers[a].clashes_with(target_numbers[b])
+      and source_meanings[a] != target_meanings[b]
+    if is_renumbered { renumbered } else { score }
+  })
+}
+
+fn meanings_in(schema: Schema, synonyms: Synonyms) -> List<List<Text>> {
+  schema.fields.map(field => synonyms.rewrite(words.split(field.name)))
 }
 
 fn compare_with(source: Schema, target: Schema, synonyms: Synonyms) -> Grid {

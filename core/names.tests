@@ -27,6 +27,12 @@ test "having a synonym doesn't hide a word's own plural or abbreviation" {
   expect score("deliv_date", "delivery_date", groups) == score("deliv_date", "delivery_date")
 }
 
+test "synonyms may have other numbers, and lend them to no other name" {
+  groups: List<List<Text>> = [["Q1_1", "Q7"], ["street", "address line 1"]]
+  expect score("q1.1", "q7", groups) == 900 and score("Q11", "Q7", groups) == renumbered
+  expect score("address_line_1", "street_2", groups) == renumbered
+}
+
 test "blank names have nothing in common" { expect score("", each("", " ", "id")) == 0 }
 
 test "a flat name matches the nested field that its words lead to" {

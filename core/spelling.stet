@@ -70,8 +70,10 @@ pub fn compounds(schema: Schema, synonyms: Synonyms) -> List<List<Text>> {
     if node.children.is_empty() { continue }
     keys = synonyms.keys_for(words.split(node.name))
     for child in node.children {
-      letters = words.split(schema.fields[child].name).join("")
-      if not letters.is_empty() { found[child] = keys.map(key => key + letters) }
+      letters = words.run_together(words.split(schema.fields[child].name))
+      if not letters.is_empty() {
+        found[child] = keys.map(key => words.run_together([key, letters]))
+      }
     }
   }
 
@@ -83,9 +85,13 @@ pub fn compounds(schema: Schema, synonyms: Synonyms) -> List<List<Text>> {
 pub data Name { words: List<List<Char>>, letters: Text, compounds: Map<Text, Text> = Map() }
 
 fn Name.new(take parts: List<List<Char>>) -> Name {
-  var letters = ""
-  for c in parts.flat_map(word => word) { letters.push_char(c) }
-  Name { words: parts, letters }
+  Name { letters: words.run_together(parts.map(text_of)), words: parts }
+}
+
+fn text_of(word: [Char]) -> Text {
+  var text = ""
+  for c in word { text.push_char(c) }
+  text
 }
 
 pub fn names_of(schema: Schema, synonyms: Synonyms) -> List<Name> {
@@ -111,7 +117,18 @@ pub fn names_of(schema: Schema, synonyms: Synonyms) -> List<Name> {
 // Whether a name has this word in some form.
 pub fn Name.has(self, word: [Char]) -> Bool { echo(word, @words) is not none }
 
-pub fn Name.has_all(self, label: Name) -> Bool { label.words.all(word => @has(word)) }
+// The words may come in any order, but the numbers have to follow each other as in the label.
+pub fn Name.has_all(self, label: Name) -> Bool {
+  if not label.words.all(word => @has(word)) { return false }
+  (own, wanted) = (@numbers(), label.numbers())
+  for at in 0..=own.size {
+    if own[at..].starts_with(wanted) { return true }
+  }
+
+  false
+}
+
+fn Name.numbers(self) -> List<Text> { @words.map(text_of).filter(words.is_number) }
 
 // Returns a name without a group's words, if it has them all and some more.
 pub fn Name.without(self, label: Name) -> Name? {
@@ -123,7 +140,7 @@ pub fn Name.without(self, label: Name) -> Name? {
   }
 
   // They may be run together, as in "customerid".
-  rest: Str = label.compounds.get(@letters) else try @letters.strip_prefix(label.letters)
+  rest: Str = label.compounds.get(@letters) else try words.after(@letters, label.letters)
   if rest.is_empty() { none } else { Name([rest.char_list()]) }
 }
 

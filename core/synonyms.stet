@@ -35,7 +35,7 @@ pub fn Synonyms.new(groups: [List<Text>]) -> Synonyms {
   for group in groups {
     phrases = group.map(phrase => words.split(phrase)).filter(phrase => not phrase.is_empty())
     for phrase in phrases {
-      key = phrase.join("")
+      key = words.run_together(phrase)
       synonyms.meanings[key] = phrases[0]
       synonyms.longest_key = max(synonyms.longest_key, key.size)
     }
@@ -47,7 +47,7 @@ pub fn Synonyms.new(groups: [List<Text>]) -> Synonyms {
 // Returns the ways to write a name with its words run together: as it is, in the singular, and as
 // each synonym.
 pub fn Synonyms.keys_for(self, name: [Text]) -> List<Text> {
-  key = name.join("")
+  key = words.run_together(name)
   meaning = @meaning_of(key) else return words.forms(key)
   words.forms(key)
     + @meanings.filter_map((other, found) => if found == meaning { copy other } else { none })
@@ -65,7 +65,7 @@ pub fn Synonyms.rewrite(self, name: [Text]) -> List<Text> {
   while at < name.size {
     var meaning: List<Text> = [name[at]], used = 1, key = ""
     for index, word in name[at..] {
-      key.add(word)
+      words.run_on(edit key, word)
       if words.forms(key).all(form => form.size > @longest_key) { break }
       if @meaning_of(key) is some(found) { (meaning, used) = (found, index + 1) }
     }

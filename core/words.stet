@@ -27,7 +27,8 @@ table starts_word(before: CharClass, current: CharClass, after: CharClass) -> Bo
 }
 
 // Returns a name's words in lower case and without accents, so that "ZIPCode2" and "zip_code_2"
-// have the same ones. A name with no letters or digits is a word by itself, or its signs are.
+// have the same ones. A number has no leading zeros. A name with no letters or digits is a word by
+// itself, or its signs are.
 pub fn split(name: Str) -> List<Text> {
   chars = unicode.nfkc(name).char_list()
   var words = List<Text>(), before = CharClass.separator
@@ -46,8 +47,40 @@ pub fn split(name: Str) -> List<Text> {
     words = unicode.words(visible(name)).map(symbols => copy symbols)
   }
 
-  words.map(word => text_search.fold(word))
+  words.map(word => without_padding(text_search.fold(word)))
 }
+
+fn without_padding(word: Str) -> Text {
+  if not is_number(word) { return word }
+  rest = word[word.bytes.skip(0, "0")..]
+  if is_number(rest) { rest } else { "0{rest}" }
+}
+
+// Takes a word from `split`, which writes the digits of any script in ASCII.
+pub fn is_number(word: Str) -> Bool { word.bytes.first() is some(byte) and byte.is_digit() }
+
+// Joins words with nothing between them, but for a space between two digits, so that "Q1_1" isn't
+// "Q11".
+pub fn run_together(words: [Text]) -> Text {
+  var letters = ""
+  for word in words { run_on(edit letters, word) }
+  letters
+}
+
+pub fn run_on(edit letters: Text, word: Str) {
+  if ends_in_digit(letters) and is_number(word) { letters.push(' ') }
+  letters.add(word)
+}
+
+// Undoes `run_on`, if some letters begin with these and that cuts no number in two.
+pub fn after(letters: Str, start: Str) -> Str? {
+  from letters
+
+  rest = try letters.strip_prefix(start)
+  if ends_in_digit(start) and is_number(rest) { none } else { rest.trim_start() }
+}
+
+fn ends_in_digit(letters: Str) -> Bool { letters.bytes.last() is some(byte) and byte.is_digit() }
 
 // Puts a space for each character that shows nothing, such as a file's byte order mark.
 fn visible(name: Str) -> Text {
@@ -69,10 +102,10 @@ pub fn signs(name: Str) -> Text {
   signs
 }
 
-// Returns what's left of a name without its case, accents, spaces, punctuation and signs.
+// Returns a name's words run together, or nothing if it has only signs and punctuation.
 pub fn letters(name: Str) -> Text {
   has_any = unicode.nfkc(name).char_list().any(c => class_of(c) is not :separator)
-  if has_any { split(name).join("") } else { "" }
+  if has_any { run_together(split(name)) } else { "" }
 }
 
 // The "s" of "IDs" is a plural, and doesn't make "Ds" a word.

@@ -12,6 +12,7 @@ expect split("जन्म तिथि").size == 2
 expect split("\u{feff}id") == ["id"]
 expect split(" # ") == ["#"]
 expect split(" ") == []
+expect split("Q01_100_00") == ["q", "1", "100", "0"] and split("Q٠٧") == ["q", "7"]
 expect split("(%)") == ["%"] and split("*") == ["*"]
 
 test "the signs of a name are counted, wherever they stand" {
@@ -21,6 +22,8 @@ test "the signs of a name are counted, wherever they stand" {
 }
 
 expect letters("Unit-Price ($)") == "unitprice" and letters("#") == ""
+expect letters("Q 1.1 a") == letters("q1_1a") and letters("Q1_1") != letters("Q11")
+expect after(letters("Q1_2"), "q1") == "2" and after("q12", "q1") is none
 
 fn alike(a: Str, b: Str) -> Int { likeness(a.char_list(), b.char_list()) }
 
