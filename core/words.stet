@@ -36,7 +36,8 @@ pub fn split(name: Str) -> List<Text> {
     current = class_of(c)
     if current is not :separator {
       if starts_word(before, current, class_after(chars, at)) { words.push("") }
-      words[words.size - 1].push_char(c)
+      edit word = words[words.size - 1]
+      if unicode.digit_value(c) is some(digit) { word.add_int(digit) } else { word.push_char(c) }
     }
 
     before = current

@@ -12,7 +12,7 @@ expect split("जन्म तिथि").size == 2
 expect split("\u{feff}id") == ["id"]
 expect split(" # ") == ["#"]
 expect split(" ") == []
-expect split("Q01_100_00") == ["q", "1", "100", "0"] and split("Q٠٧") == ["q", "7"]
+expect split("Q01_100_00") == ["q", "1", "100", "0"] and split(each("Q٠٧", "Q០៧")) == ["q", "7"]
 expect split("(%)") == ["%"] and split("*") == ["*"]
 
 test "the signs of a name are counted, wherever they stand" {
