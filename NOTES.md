@@ -4,9 +4,9 @@
 - **Is `1.5` a number of two digits?** No, only zeros may follow the point, so two columns that share `1.5` or `0.50` may be a clear match. And `1,000` counts as `1`, since the input doesn't say what a comma means. The alternative is to ignore every number with two digits or fewer before its trailing zeros.
 - **Are names with other numbers alike if I made them synonyms?** Yes, if the whole names are, so `["Q1", "Q7"]` still works. The alternative is to hold those down too, which would make such a group useless.
 - **Does a field with no number go to a name with another group's?** It may, since such a name is compared as before: `contact_1.phone` goes to `contact_2_phone` if there's nothing better, and is clear. The alternative is to give a field with no numbers those of its groups.
+- **Do two groups of synonyms share a phrase if one has its plural?** Yes, so `["Kunden", "clients"]` joins `customer`. That would also join `["news", "updates"]` with `["new", "fresh"]`. The alternative is to keep them apart, so that `clients.id` stops meaning `customer_id` once such a group is added.
 - **May `billing.city` go to `shipping_city` if there's no better candidate?** Yes, and it may be marked clear. The alternative is to ask whenever a name has a word that neither the field nor its groups have.
 - **Does a sign count between names that are only similar, or in groups that don't correspond?** Not between similar names: `Discount %` goes to `Discount $` and is clear, though `Discounts %` is free. And `total %` may go to a `total $` among its siblings, though another group has a free `total %`. The alternative is to make such a match ambiguous.
-- **Should groups of synonyms that share a phrase be joined?** They aren't, unless they begin with the same one. So adding `["PLZ", "postcode"]` stops `postcode` from matching `zip`, while `["postcode", "PLZ"]` doesn't.
 - **Is a field further down proposed for its outer group's name if the threshold is 0?** It may be, if both are left over. It scores 0, but then that's convincing, and rule 7 outranks rule 14. The alternative is to leave such pairs out of rule 7 and its claim.
 - **Which outer field counts as otherwise equal to one further down?** One with the same name or a synonym, and any children of the same names, whose kind, signs and samples suit the name as well. Samples only count if they contradict the name, so `employee.name` gets `employee_name` even if the manager's samples are the very same. But an `order.id` whose samples have another format than `order_id`'s isn't equal, so `order.lines.id` may get that and be clear, even with no samples of its own. `order.order_id` counts as the order's own `id` too.
 - **Does `order_id` spell out `order` for `order.lines.order_id`?** No, since it's part of that field's own name. So a line's `order_id` still goes to that of a table of lines, though the order has one too.
@@ -39,6 +39,7 @@
 14. A name that spells out a group is never proposed for a field further down while that group has an otherwise equal field of its own. The exceptions are where I rejected that field for the name, and where the name spells out the inner field's own group too. This comes before rules 8 and 11.
 15. A match that wins over a free, otherwise equal field further out is never marked clear. The exceptions are where the name spells out a group that only the inner field is in, or has a word of one, where the rules for groups prefer that field, and where it wins by its samples or its kind.
 16. Adding a sample that stands for no value never changes a proposal.
+17. Two phrases that were synonyms still are, whatever groups I add.
 
 ## Other rules
 - Pairs are taken best first, so a plain match is never broken up to make two doubtful ones. Ties go to the better group, then to the same signs, then to groups whose names share a word, and then to the fields that come first.
@@ -75,6 +76,8 @@
 - A name that's run together with that of the field's own group, as `customerid` is, matches the field. That goes for the group's singular and its synonyms too, but not for an abbreviation, as in `custid`.
 - Any of the numbers of a field's groups may stand before its own, from the outermost inward, but none after it. Digits of any script count alike.
 - A name only spells out a group if it has the group's numbers whole, together and in order.
+- Two names are synonyms if they pair up phrase by phrase, however they have to be cut. Where only part of a name is compared, as when it spells out a group, the longest phrase hides any inside it.
+- A group's first phrase stands for it, so that phrase's abbreviations and words count for the others too. Of joined groups' first phrases, that of a default group does, or else the first in the alphabet.
 - A contraction, as `qty` is of `quantity`, has no Latin, Greek or Cyrillic vowel after its first letter. In other scripts it may be any three or more of a word's letters, in order from the first.
 - Signs are counted, so `C+` and `C++` differ, but where they stand in a name doesn't matter. Between candidates in different groups, a sign only helps one that already scores as well.
 - A blank name matches nothing by its wording, not even another blank one. Characters that show nothing, such as a byte order mark, count as spaces.

@@ -63,7 +63,7 @@ A `Field` has a `name`, and may have a `kind`, `samples` and `children`. The kin
 | Option | Default | Meaning |
 |-|-|-|
 | `incompatible` | none | Pairs of kinds that are never matched, in either order |
-| `synonyms` | `english_synonyms` | Groups of phrases that mean the same. Add yours with `english_synonyms + [["postcode", "PLZ"]]`. To extend a group, begin with its first phrase, since any other leaves its old group |
+| `synonyms` | `english_synonyms` | Groups of phrases that mean the same. Add yours with `english_synonyms + [["postcode", "PLZ"]]`. Groups that share a phrase or its plural are one group, in whatever order they come |
 | `threshold` | 400 | The lowest score that's convincing |
 | `margin` | 50 | Scores that differ by this much or less are too close to call |
 | `runners_up` | 3 | How many other candidates are listed for each field |
@@ -130,6 +130,7 @@ It's also proved that `Matcher(…)`, `propose`, `pair`, `path` and `label` alwa
 - The scores: how names and samples are compared, and that the flooding ends where a plain model of it does. The weights were set by hand on small examples, and not on a corpus.
 - The rules for groups, moved groups, fuller names, outer fields and signs as a whole, on examples and on generated schemas, with generated thresholds and margins too. That includes that a match by a group further out, or over a field further out, ends up marked ambiguous, that a bare name that loses does nothing for its group, that a pair isn't held back without a reason, and that a group whose move hangs on a tie stays together.
 - That a sample that stands for no value changes no proposal, and that a small number isn't a shared value.
+- That names with other numbers count for little, that groups of synonyms are joined, and that adding a group takes no synonym away.
 - That each pair has the right evidence, that its score is what that adds up to, and that a confirmed match scores 1000.
 - That each field goes to itself in a reordered copy of its schema, where the names in a group differ.
 - That `pair`, `find`, `path` and `label` give the right fields and names.

@@ -35,7 +35,7 @@ pub type Reason = proposal.Reason
 pub data Options {
   // Kinds that are never paired, in either order.
   incompatible: List<(Kind, Kind)> = [],
-  // Groups of phrases that mean the same. A phrase that's in several belongs to the last.
+  // Groups of phrases that mean the same. Groups that share a phrase are one group.
   synonyms: List<List<Text>> = english_synonyms,
   // The lowest score that's convincing.
   threshold: Score = 400,

@@ -1,6 +1,7 @@
 // Compares the wording of every source field with that of every target field.
 
 import ./numbering
+import ./phrasing { Phrasing }
 import ./schema { FieldId, Schema }
 import ./scores { Grid, Score, full, scaled }
 import ./spelling
@@ -124,21 +125,16 @@ pub fn compare(source: Schema, target: Schema, synonyms: Synonyms) -> Grid {
   literal = compare_with(source, target, Synonyms([]))
   rewritten = compare_with(source, target, synonyms)
   (source_numbers, target_numbers) = (numbering.of_fields(source), numbering.of_fields(target))
-  (source_meanings, target_meanings) =
-    (meanings_in(source, synonyms), meanings_in(target, synonyms))
+  source_phrasings = source.fields.map(field => Phrasing(field.name, synonyms))
+  target_phrasings = target.fields.map(field => Phrasing(field.name, synonyms))
   Grid.filled_by(literal.rows, literal.columns, (a, b) => {
     score = max(literal.at(a, b), rewritten.at(a, b))
 
-    // The caller may know that two numbers mean the same.
-    is_renumbered = score > renumbered
-      and source_numbers[a].clashes_with(target_numbers[b])
-      and source_meanings[a] != target_meanings[b]
+    // This comes first, since the caller may know that two numbers mean the same.
+    if source_phrasings[a].means(target_phrasings[b]) { return max(score, reworded) }
+    is_renumbered = score > renumbered and source_numbers[a].clashes_with(target_numbers[b])
     if is_renumbered { renumbered } else { score }
   })
-}
-
-fn meanings_in(schema: Schema, synonyms: Synonyms) -> List<List<Text>> {
-  schema.fields.map(field => synonyms.rewrite(words.split(field.name)))
 }
 
 fn compare_with(source: Schema, target: Schema, synonyms: Synonyms) -> Grid {

@@ -35,6 +35,8 @@ test "synonyms may have other numbers, and lend them to no other name" {
 
 test "blank names have nothing in common" { expect score("", each("", " ", "id")) == 0 }
 
+test "nor have names that are only accents" { expect score("´", each("´", "¨")) == 0 }
+
 test "a flat name matches the nested field that its words lead to" {
   flat = Schema([Field { name: "order_billing_city" }])
   address: List<Field> = [Field { name: "city" }, Field { name: "zip" }]

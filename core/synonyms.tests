@@ -12,8 +12,8 @@ expect rewritten("surname", english) == "last name"
 expect rewritten("Clients", english) == "customer"
 expect rewritten("zipper", english) == "zipper"
 
-test "a later group takes a phrase from an earlier one" {
-  expect rewritten("client", english + [["browser", "client"]]) == "browser"
+test "a group joins another that has one of its phrases" {
+  expect rewritten(each("browser", "client"), english + [["browser", "client"]]) == "customer"
 }
 
 test "blank phrases and empty groups are ignored" {
