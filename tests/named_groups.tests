@@ -25,6 +25,18 @@ test "a line's id isn't imported as the order's" {
   ])
 }
 
+test "nor where the two systems number their orders differently" {
+  lines = record("lines", [column("id", ["1", "2"]), column("sku")])
+  var matcher = Matcher(
+    [record("order", [column("id", ["A-1001", "A-1002"]), column("date"), lines])],
+    [column("order_id", ["5001", "5002"]), column("order_date"), column("sku")],
+  )
+
+  expect not mapping(matcher).any(line => line.starts_with("order.lines.id"))
+  matcher.reject(matcher.pair(["order", "id"], ["order_id"]))
+  expect leaves(matcher).has("order.lines.id > order_id (clear)")
+}
+
 test "the inner field is still a runner-up" {
   matcher = Matcher(schema(employee), schema("employee_name, employee_email"))
   expect matcher.propose().matches[0].other_sources[0].pair
