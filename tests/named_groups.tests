@@ -201,6 +201,18 @@ type Neighbors = Int where 0 <= it <= 4
 // What becomes of the owner's own field.
 type Fate = free | has_namesake | confirmed_elsewhere | rejected | missing
 
+type Content = nothing | numbers | other_numbers | codes | emails
+
+fn Content.samples(self) -> List<Str> {
+  match self {
+    :nothing => []
+    :numbers => ["1001", "1002"]
+    :other_numbers => ["1", "2"]
+    :codes => ["A-1001", "A-1002"]
+    :emails => ["ann@example.com"]
+  }
+}
+
 // An owner's field, the same one further down, and a name that spells out the owner. The inner
 // field's neighbors lie beside the name too.
 type Story {
@@ -212,14 +224,15 @@ type Story {
   neighbors: Neighbors,
   fate: Fate,
   is_in_shop: Bool,
-  has_samples: Bool,
+  // The samples of the outer field, the inner one and the name.
+  contents: [Content; 3],
 }
 
 test "a name that spells out a group means the field directly in it" (
   story: Story,
   cutoffs: Cutoffs,
 ) {
-  Story { owner, stem, style, depth, spot, neighbors, fate, is_in_shop, has_samples } = story
+  Story { owner, stem, style, depth, spot, neighbors, fate, is_in_shop, contents } = story
   group: List<Text> = if is_in_shop { ["shop", owner.text] } else { [owner.text] }
   levels: List<Text> = ["contact", "home", "details"]
   subgroup = group + levels[..depth]
@@ -228,13 +241,14 @@ test "a name that spells out a group means the field directly in it" (
   name = place + [style.name(owner, stem)]
   elsewhere: List<Text> = if fate is :has_namesake { outer } else { ["remark"] }
 
-  samples: List<Str> = if has_samples { ["1001", "1002"] } else { [] }
+  [in_outer, in_inner, in_name] = each(contents, [contents[0]; 3])
   var a = List<Field>(), b = List<Field>()
   for path in each([outer, inner], [inner, outer]) {
-    if path == inner or fate is not :missing { add_path(edit a, path, samples) }
+    content = if path == inner { in_inner } else { in_outer }
+    if path == inner or fate is not :missing { add_path(edit a, path, content.samples()) }
   }
 
-  add_path(edit b, name, samples)
+  add_path(edit b, name, in_name.samples())
   add_path(edit b, elsewhere, [])
   for neighbor in 0..neighbors {
     add_path(edit a, subgroup + ["{neighbor}"], [])
@@ -268,7 +282,7 @@ test "a name that spells out a group means the field directly in it" (
   if found is some(matched) { expect score <= max(matched.score - options.margin - 1, 0) }
   if fate is :free {
     expect shown_score(proposal, outer_pair) == free_score(proposal, outer_pair)
-    if options.threshold == 400 { expect found is not none }
+    if options.threshold == 400 and in_outer == in_name { expect found is not none }
   }
 
   matcher.confirm(inner_pair)
