@@ -8,7 +8,6 @@
 - **May `billing.city` go to `shipping_city` if there's no better candidate?** Yes, and it may be marked clear. The alternative is to ask whenever a name has a word that neither the field nor its groups have.
 - **Does a sign count between names that are only similar, or in groups that don't correspond?** Not between similar names: `Discount %` goes to `Discount $` and is clear, though `Discounts %` is free. And `total %` may go to a `total $` among its siblings, though another group has a free `total %`. The alternative is to make such a match ambiguous.
 - **Is a field further down proposed for its outer group's name if the threshold is 0?** It may be, if both are left over. It scores 0, but then that's convincing, and rule 7 outranks rule 14. The alternative is to leave such pairs out of rule 7 and its claim.
-- **Which outer field counts as otherwise equal to one further down?** One with the same name or a synonym, and any children of the same names, whose kind, signs and samples suit the name as well. Samples only count if they contradict the name, so `employee.name` gets `employee_name` even if the manager's samples are the very same. But an `order.id` whose samples have another format than `order_id`'s isn't equal, so `order.lines.id` may get that and be clear, even with no samples of its own. `order.order_id` counts as the order's own `id` too.
 - **Does `order_id` spell out `order` for `order.lines.order_id`?** No, since it's part of that field's own name. So a line's `order_id` still goes to that of a table of lines, though the order has one too.
 - **What if a name spells out a group that's around both the inner and the outer field?** It doesn't tell them apart, so rule 15 applies as if it were bare: `user_id` is ambiguous between `user.details.id` and `user.details.address.id`.
 - **What if other rules hold a free outer field far down,** as its own fuller name does if that's too weak to be proposed? Then the inner one is lowered until it's too close to call, which can leave the name unmatched: `order{quantity, lines{quantity, sku, price}}` fills `qty`, but not if there's an `order_qty` beside it. The alternative is that such an outer field doesn't count as free, which makes the inner one clear and is an exception to rule 15.
@@ -36,7 +35,7 @@
 11. The fields of a moved group stay together wherever its new group has room for them, in whatever order the fields come.
 12. No score and no clear match depends on the order of the fields, or on which schema is the source.
 13. A match that wins over a free bare name only by spelling out a group further out is never marked clear.
-14. A name that spells out a group is never proposed for a field further down while that group has an otherwise equal field of its own. The exceptions are where I rejected that field for the name, and where the name spells out the inner field's own group too. This comes before rules 8 and 11.
+14. A name that spells out a group is never proposed for a field further down while that group has an otherwise equal field of its own, whatever samples either holds. The exceptions are where I rejected that field for the name, and where the name spells out the inner field's own group too. This comes before rules 8 and 11.
 15. A match that wins over a free, otherwise equal field further out is never marked clear. The exceptions are where the name spells out a group that only the inner field is in, or has a word of one, where the rules for groups prefer that field, and where it wins by its samples or its kind.
 16. Adding a sample that stands for no value never changes a proposal.
 17. Two phrases that were synonyms still are, whatever groups I add.
@@ -63,6 +62,7 @@
 - A fuller name counts as otherwise equal if its kind, its signs and its samples suit the field as well as the bare name's do, and any children have the same names. Here too, samples only count if they contradict the name.
 - A bare name that loses to the name of the field's own group does nothing for its parents or siblings, even if the fuller one is beside it. So `customer{id, name}` isn't matched with `row{id, name, customer_id, customer_name}`, though its fields are. It counts again if another field takes the fuller name.
 - A fuller name counts as taken if another field is sure to get it with a better score. If they only tie for it, the bare name is still held more than the margin below, which can leave it unconvincing.
+- An outer field counts as otherwise equal to one further down if it has the same name or a synonym, and any children of the same names, and its kind and signs suit the name as well. For rule 15 its samples have to as well, though they only count if they contradict the name. `order.order_id` counts as the order's own `id` too.
 - A field further down is held more than the margin below the threshold for a name that means an outer one, so it makes no match ambiguous. The pair does nothing for its parents or siblings. It still counts towards a move, but isn't room in one.
 - A name that spells out several groups means the nearest. If it spells out one and has a word of a nearer one, it means that: `order_item_id` may go to `order.line_items.id`.
 - A name that spells out the field's own group also beats one that spells out a group further out, wherever the two lie.

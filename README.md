@@ -90,7 +90,7 @@ Names are compared by their words, allowing for case, accents, plurals, abbrevia
 
 **A group further out.** `customer.details.id` means `customer_id`, but `order.lines.id` doesn't mean `order_id`, and the input can't tell the two apart. So where a name wins only because it spells out a group further out, and the bare name beside it is free, the match is ambiguous. It's still the one that's proposed, and the bare name is a runner-up. The bare name is free unless you've rejected that pair, or the proposal gives it to another field.
 
-**A group's own field.** A name that spells out a group means the field directly in that group, if there's one. So in `employee{name, manager{name}}`, `employee_name` means `employee.name`. An otherwise equal field further down isn't proposed for it and doesn't make the match ambiguous, but it's still a runner-up, and you can confirm it. That holds even if the outer field is matched or confirmed elsewhere. It also comes before the rules for groups and moves, since `line.order_id` is how a table of lines points at its order. It doesn't apply if you've rejected the outer field for that name, or if the name spells out the inner field's own group too.
+**A group's own field.** A name that spells out a group means the field directly in that group, if there's one. So in `employee{name, manager{name}}`, `employee_name` means `employee.name`. An otherwise equal field further down isn't proposed for it and doesn't make the match ambiguous, but it's still a runner-up, and you can confirm it. That holds whatever samples the two have, so the name may be left unmatched, and even if the outer field is matched or confirmed elsewhere. It also comes before the rules for groups and moves, since `line.order_id` is how a table of lines points at its order. It doesn't apply if you've rejected the outer field for that name, or if the name spells out the inner field's own group too.
 
 **A field further out.** With `user{id, address{id, street, city}}`, the input can't settle whose a bare `id` is. So where a field wins a name that spells out none of its groups, and an otherwise equal field is free and lies directly in a group further out around it, or at the top, the match is ambiguous. Either may be the one that's proposed, and the other is a runner-up. If the field is a group, the same goes for the fields in it. The outer field is free unless you've rejected that pair, or the proposal gives it another match. This doesn't apply where the rules for groups prefer the inner field, by a confirmation, by corresponding names or by a move, or where it wins by its samples, its kind or a word of its own groups.
 

@@ -9,7 +9,8 @@ import ./pairing { Pair }
 import ./sides { Side }
 import ./twins { Appeal }
 
-// Returns the open pairs whose name means an otherwise equal field further out.
+// Returns the open pairs whose name means an otherwise equal field further out. Samples don't
+// count, since two systems may well write the same id differently.
 pub fn barred(clues: Clues, decisions: Decisions) -> Set<Pair> {
   var pairs = Set<Pair>()
   for side in Side.all {
@@ -22,7 +23,7 @@ pub fn barred(clues: Clues, decisions: Decisions) -> Set<Pair> {
           own.fields[id].parent == group
             and not decisions.rejected.has(outer)
             and not decisions.kinds_clash(outer)
-            and suits_as_well(outer, inner, clues)
+            and is_as_fit(outer, inner, clues)
         })
 
         if is_barred { pairs.add(inner) }
@@ -33,13 +34,17 @@ pub fn barred(clues: Clues, decisions: Decisions) -> Set<Pair> {
   pairs
 }
 
-// Whether one pair's kinds, signs and samples are as good as another's. As for twins, samples only
-// matter if they contradict the names.
+// Whether one pair's kinds and signs are as good as another's.
+fn is_as_fit(pair: Pair, rival: Pair, clues: Clues) -> Bool {
+  Appeal(clues, pair, true).kinds_suit >= Appeal(clues, rival, true).kinds_suit
+    and clues.has_same_signs(pair) >= clues.has_same_signs(rival)
+}
+
+// Whether its samples are too. As for twins, those only matter if they contradict the names.
 pub fn suits_as_well(pair: Pair, rival: Pair, clues: Clues) -> Bool {
   own = Appeal(clues, pair, true)
   other = Appeal(clues, rival, true)
-  own.kinds_suit >= other.kinds_suit
-    and clues.has_same_signs(pair) >= clues.has_same_signs(rival)
+  is_as_fit(pair, rival, clues)
     and own.values
       >= if own.names_agree { min(other.values, unknown_content) } else { other.values }
 }

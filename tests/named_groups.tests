@@ -152,13 +152,9 @@ test "a group's name that's part of the field's own spells nothing out" {
   expect found.has("order.lines.{own} > line.{name}")
 }
 
-test "an outer field whose kind, signs or samples suit the name less isn't otherwise equal" {
-  outer = each(
-    column("code", ["ann@example.com"]),
-    column("code %", ["NO"]),
-    column("code", ["NO"], :list),
-    column("code", ["NO"], :unknown),
-  )
+test "an outer field whose kind or signs suit the name less isn't otherwise equal" {
+  outer =
+    each(column("code %", ["NO"]), column("code", ["NO"], :list), column("code", ["NO"], :unknown))
 
   matcher = Matcher(
     [record("shop", [outer, record("site", [column("code", ["NO"]), column("city")])])],
