@@ -5,8 +5,8 @@
 - **Are names with other numbers alike if I made them synonyms?** Yes, if the whole names are, so `["Q1", "Q7"]` still works. The alternative is to hold those down too, which would make such a group useless.
 - **Does a field with no number go to a name with another group's?** It may, since such a name is compared as before: `contact_1.phone` goes to `contact_2_phone` if there's nothing better, and is clear. The alternative is to give a field with no numbers those of its groups.
 - **Do two groups of synonyms share a phrase if one has its plural?** Yes, so `["Kunden", "clients"]` joins `customer`. That would also join `["news", "updates"]` with `["new", "fresh"]`. The alternative is to keep them apart, so that `clients.id` stops meaning `customer_id` once such a group is added.
+- **When is a similar name with a field's own signs taken?** If another field is sure to get it with a better score, by a pair that doesn't lose on its own signs. So `Discount %` takes `Disc %` from a weaker `Disc Rate %`. Where two fields tie for it, both have the name with other signs held below it, which can leave one unmatched. The alternative is that any match takes it, which would send `Discount %` to `Discount $` there, and mark it clear.
 - **May `billing.city` go to `shipping_city` if there's no better candidate?** Yes, and it may be marked clear. The alternative is to ask whenever a name has a word that neither the field nor its groups have.
-- **Does a sign count between names that are only similar, or in groups that don't correspond?** Not between similar names: `Discount %` goes to `Discount $` and is clear, though `Discounts %` is free. And `total %` may go to a `total $` among its siblings, though another group has a free `total %`. The alternative is to make such a match ambiguous.
 - **Is a field further down proposed for its outer group's name if the threshold is 0?** It may be, if both are left over. It scores 0, but then that's convincing, and rule 7 outranks rule 14. The alternative is to leave such pairs out of rule 7 and its claim.
 - **Does `order_id` spell out `order` for `order.lines.order_id`?** No, since it's part of that field's own name. So a line's `order_id` still goes to that of a table of lines, though the order has one too.
 - **What if a name spells out a group that's around both the inner and the outer field?** It doesn't tell them apart, so rule 15 applies as if it were bare: `user_id` is ambiguous between `user.details.id` and `user.details.address.id`.
@@ -30,7 +30,7 @@
 6. No field goes missing: each one is either mapped or listed as unmatched.
 7. Nothing unconvincing is proposed, and no convincing pair is passed over for worse ones.
 8. Where a field's candidates differ only in the group that they lie in, it goes under the group that I confirmed for its own, however deep they lie and in whatever order the fields come. A group that has moved is its fields' own.
-9. A field never goes to a name with other signs while an otherwise equal candidate with its own signs is free.
+9. A field never goes to a name with other signs while an otherwise equal candidate with its own signs is free. Where both names have signs, that includes a convincing one beside it whose name differs by a plural, a synonym or an abbreviation. A candidate in another group only wins by its signs if it scores as well without them.
 10. A field never goes to its bare name while an otherwise equal name that spells out its own group is free, wherever the two lie. The exceptions are where the rules for groups prefer the bare name's place, and where the two lie under a group that corresponds to the field's own. For a group further out, that only holds side by side.
 11. The fields of a moved group stay together wherever its new group has room for them, in whatever order the fields come.
 12. No score and no clear match depends on the order of the fields, or on which schema is the source.
@@ -79,6 +79,7 @@
 - Two names are synonyms if they pair up phrase by phrase, however they have to be cut. Where only part of a name is compared, as when it spells out a group, the longest phrase hides any inside it.
 - A group's first phrase stands for it, so that phrase's abbreviations and words count for the others too. Of joined groups' first phrases, that of a default group does, or else the first in the alphabet.
 - A contraction, as `qty` is of `quantity`, has no Latin, Greek or Cyrillic vowel after its first letter. In other scripts it may be any three or more of a word's letters, in order from the first.
-- Signs are counted, so `C+` and `C++` differ, but where they stand in a name doesn't matter. Between candidates in different groups, a sign only helps one that already scores as well.
+- Signs are counted, so `C+` and `C++` differ, but where they stand in a name doesn't matter.
+- A similar name with a field's own signs has to be like the name that it beats, or both like the field's, word for word and in order. A typing slip or an added word isn't enough. Its kind and samples have to suit the field as well, and any children have the same names. A group takes its fields along to it, unless the group has moved to the other.
 - A blank name matches nothing by its wording, not even another blank one. Characters that show nothing, such as a byte order mark, count as spaces.
 - A small number may have `#` or brackets for its signs, as `#1` and `(0.00)` do. Any dash counts as a hyphen in a sample.

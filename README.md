@@ -96,9 +96,9 @@ Names are compared by their words, allowing for case, accents, plurals, abbrevia
 
 **Their limits.** With neither a fuller name nor a move to go on, `order.buyer.id` may still go to a free `order.id`, and be marked clear. Where `order` has no `id` of its own and there's no free bare name, `order.lines.id` may still go to `order_id`, and be marked clear. With a threshold of 0 every pair is convincing, so it may then do that even if `order` has one. The name of a group further out only counts beside the bare name. An abbreviation that's run together with the field's name, as in `custid`, spells nothing out. A column may be left unmatched if an outer field and an inner one both suit it, and the outer one has a fuller name that's too weak to be proposed. A move, or an outer group's counterpart, can still send `customer.id` to `product.id` although `customer_id` is free, and bare names count towards a move like any others. And a weak name, such as `phone` for `phone_no`, may be left unmatched under several unlike levels on both sides.
 
-**Signs.** The signs are `%`, `#`, `+` and the currency signs. Of two candidates that are alike but for the signs in their names, the one with the same signs as the field wins, and where it's convincing the two aren't too close to call. Having no signs on either side counts as having the same. Case, spaces and other punctuation make no difference, except between digits, and a sign alone doesn't stop a match where there's no better candidate. Names that are only similar aren't alike, so `Discount %` goes to `Discount $` and not to `Discounts %`. And a candidate in another group only wins by its signs if it scores as well without them.
+**Signs.** The signs are `%`, `#`, `+` and the currency signs. Of two candidates that are alike but for the signs in their names, the one with the same signs as the field wins, and where it's convincing the two aren't too close to call. Having no signs on either side counts as having the same. Case, spaces and other punctuation make no difference, except between digits, and a sign alone doesn't stop a match where there's no better candidate. Where both names of a pair have signs and those differ, a candidate beside it with the field's own signs counts as alike even if its name differs by a plural, a synonym or an abbreviation. So `Discount %` goes to `Disc %` and not to `Discount $`, unless `Disc %` is unconvincing, taken or rejected. A candidate in another group only wins by its signs if it scores as well without them.
 
-Time and memory grow with the number of source fields times the number of target fields. With 200 a side, a proposal takes 10 to 20 ms, and with 2,000 a second or two, or a little more if the same names are in many groups. The scores are worked out again, which takes as long each time, if they show that a match is in doubt for a group or a field further out, or that another field takes a fuller name. Names cost in the same way by their distinct words, and schemas that are hundreds of levels deep can take seconds.
+Time and memory grow with the number of source fields times the number of target fields. With 200 a side, a proposal takes 10 to 20 ms, and with 2,000 a second or two, or a little more if the same names are in many groups. The scores are worked out again, which takes as long each time, if they show that a match is in doubt for a group or a field further out, that another field takes a fuller name, or that a similar name wins by its signs. Names cost in the same way by their distinct words, and schemas that are hundreds of levels deep can take seconds.
 
 ## What's proved
 These hold for every proposal that's returned, after any decisions, whatever the scores are:
@@ -119,10 +119,11 @@ These are proved of the scores:
 - A pair that wins over a free field further out doesn't lead every other pair of its two fields by more than the margin.
 - Of two like candidates, the one in the worse group scores less, and by more than the margin if it loses on a confirmed or moved group. That leaves out a winner that another field has a better pair with, and a loser in a place that a move was only just chosen over.
 - Of two like candidates in one group, the one with other signs scores more than the margin below a convincing one with the field's own, unless it ranks higher by the rules for groups.
+- A name with other signs scores more than the margin below a convincing, similar one that has the field's own and isn't taken.
 - A convincing pair in a move, if it's the best there for both of its fields, scores more than the margin above their candidates outside the two groups. It only has to beat those in a place that the move was only just chosen over, and those of other moves are left out.
 - A pair with no likeness in its name, samples or children gets the same score from its evidence, whatever its parents and siblings score.
 
-In those, a score stops at 0, and a pair whose move hangs on a tie only has to score as much as its rivals elsewhere. The proofs start from what the code has found: which names are fuller, which ones mean a field further out, which bare names and outer fields are free, which candidates are alike, how their groups rank and which groups have moved. **Finding those is only tested.** They also only say how low a score has to be, and would allow a pair to be held lower than that.
+In those, a score stops at 0, and a pair whose move hangs on a tie only has to score as much as its rivals elsewhere. The proofs start from what the code has found: which names are fuller, which ones mean a field further out, which bare names, outer fields and similar names are free, which candidates are alike or similar, how their groups rank and which groups have moved. **Finding those is only tested.** They also only say how low a score has to be, and would allow a pair to be held lower than that.
 
 It's also proved that `Matcher(…)`, `propose`, `pair`, `path` and `label` always end, by returning, failing or panicking.
 

@@ -1,5 +1,6 @@
 // Two schemas, and the evidence about their fields that no decision can change.
 
+import ./kinship { Kinship }
 import ./names
 import ./nesting { Nesting }
 import ./pairing { Pair }
@@ -21,6 +22,7 @@ pub type Clues {
   // For each field, its namesakes further out.
   pub readonly source_nestings: List<Nesting>,
   pub readonly target_nestings: List<Nesting>,
+  pub readonly kinship: Kinship,
   source_signs: List<Text>,
   target_signs: List<Text>,
 } where names.rows == source.fields.size and names.columns == target.fields.size
@@ -33,6 +35,7 @@ pub fn Clues.new(take source: Schema, take target: Schema, synonyms: Synonyms) -
     target_variants: spelling.variants(target, source, synonyms),
     source_nestings: nesting.find(source, target, synonyms),
     target_nestings: nesting.find(target, source, synonyms),
+    kinship: Kinship(source, target, synonyms),
     source_signs: source.fields.map(field => words.signs(field.name)),
     target_signs: target.fields.map(field => words.signs(field.name)),
     source,

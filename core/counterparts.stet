@@ -5,7 +5,6 @@ import ./clues { Clues }
 import ./decisions { Decisions }
 import ./names
 import ./pairing { Pair }
-import ./preferences { Preference }
 import ./schema { FieldId }
 import ./scores { Grid, Score, full }
 import ./sides { Side }
@@ -96,12 +95,12 @@ pub fn Counterparts.fits(self, side: Side, clues: Clues) -> Bool {
     and @likeness.columns == side.other().schema(clues).fields.size
 }
 
-// Where a group goes to a fuller name, its fields have to go there too.
-pub fn Counterparts.follow(edit self, preference: Preference) {
-  Preference { field, fuller, barer, .. } = preference
+// Where a group goes to a fuller name, or to one with its own signs, its fields have to go there
+// too.
+pub fn Counterparts.follow(edit self, field: FieldId, better: [FieldId], worse: [FieldId]) {
   least =
-    fuller.map(group => @likeness.at(field, group)).filter(score => score > 0).min() else return
-  for group in barer {
+    better.map(group => @likeness.at(field, group)).filter(score => score > 0).min() else return
+  for group in worse {
     @likeness.put(field, group, min(@likeness.at(field, group), least - 1))
   }
 }

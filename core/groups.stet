@@ -3,6 +3,7 @@
 import ./clues { Clues }
 import ./counterparts { Counterparts, same_name }
 import ./decisions { Decisions }
+import ./leads { Lead }
 import ./pairing { Pair }
 import ./preferences { Preference }
 import ./schema { FieldId }
@@ -40,6 +41,7 @@ pub fn Groups.new(
   counterparts: Counterparts,
   opposite: Counterparts,
   moved: Set<Pair>,
+  leads: [Lead],
 ) -> Groups {
   from clues
 
@@ -70,14 +72,19 @@ pub fn Groups.new(
     above: Grid(own.fields.size, other.fields.size),
   }
 
+  leads_of = leads.filter(lead => lead.side == side).group_by(lead => lead.field)
   for field in 0..own.fields.size {
     // A field comes after its groups, so their rows are finished.
     for preference in preferences.of_field(side, field, clues, decisions, groups) {
-      groups.counterparts.follow(preference)
+      groups.counterparts.follow(field, preference.fuller, preference.barer)
       groups.preferences.push(preference)
     }
 
     if not counterparts.has_any[field] { continue }
+    for lead in leads_of.get(field) else [] {
+      groups.counterparts.follow(field, lead.winners, lead.losers)
+    }
+
     for id, node in other.fields {
       parent = node.parent else continue
       likeness = groups.counterparts.likeness.at(field, parent)

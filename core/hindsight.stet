@@ -5,6 +5,7 @@ import ./clues { Clues }
 import ./decisions { Decisions }
 import ./doubts
 import ./forecast { Forecast }
+import ./leads { Lead }
 import ./pairing { Pair }
 import ./placement { Placement }
 import ./preferences { Preference }
@@ -18,9 +19,14 @@ pub type Hindsight {
   // Has a 1 for each pair that wins over a free bare name only by a group further out, or over a
   // free field further out.
   doubtful: Grid,
-  // For the pair with each such bare name, the pair that wins over it.
+  // Each has a 1 for the pairs that give a field of its side a winner in one of the leads.
+  source_winners: Grid,
+  target_winners: Grid,
+  // The leads of the names that no other field takes.
+  pub readonly leads: List<Lead> = [],
+  // For the pair with each bare name that's free, the pair that wins over it.
   pub readonly doubts: Map<Pair, Pair> = Map(),
-  // The same for the pair with each such field.
+  // The same for the pair with each free field further out.
   pub readonly outer_doubts: Map<Pair, Pair> = Map(),
   // What each of those has to score to be too close to call. Lowering the winner instead could
   // leave the name unmatched.
@@ -29,7 +35,7 @@ pub type Hindsight {
 
 pub fn Hindsight.new(clues: Clues) -> Hindsight {
   blank = Grid(clues.names.rows, clues.names.columns)
-  Hindsight { lost: blank, doubtful: blank }
+  Hindsight { lost: blank, doubtful: blank, source_winners: blank, target_winners: blank }
 }
 
 // Whether all of a preference's fuller names go to other fields.
@@ -53,11 +59,20 @@ pub fn Hindsight.learn(
       or side.nestings(clues).any(nesting => not nesting.outer.is_empty())
   })
 
-  if not has_rivals { return false }
+  found = leads.find(scores, cutoffs.threshold, placement, clues, decisions)
+  if not has_rivals and found.is_empty() { return false }
   forecast = Forecast(scores, decisions, cutoffs.threshold)
   if mark(edit @lost, lost_pairs(placement, scores, forecast)) { return true }
 
-  // The doubts wait for that, since it can change which names are free.
+  // A name isn't taken by a pair that loses on its signs itself, or two mistakes would excuse each
+  // other. So the first forecast leaves those out.
+  if not found.is_empty() {
+    losers = Set.of(found.flat_map(lead => lead.losers.map(loser => lead.pair(loser))))
+    trial = Forecast(scores, decisions.without(losers), cutoffs.threshold)
+    if @grant(found, scores, trial) or @grant(found, scores, forecast) { return true }
+  }
+
+  // The doubts wait for those, since they can change which names are free.
   doubled = doubts.doubles(placement, clues)
   var winners = List<Pair>()
   for winner in forecast.chosen {
@@ -76,6 +91,37 @@ pub fn Hindsight.learn(
   }
 
   mark(edit @doubtful, winners)
+}
+
+// Grants the leads of the winners that no other field outbids, and returns whether any is new.
+fn Hindsight.grant(edit self, found: [Lead], scores: Grid, forecast: Forecast) -> Bool {
+  claim if result {
+    @left_to_learn() < (old self).left_to_learn()
+  } else {
+    @left_to_learn() == (old self).left_to_learn()
+  }
+
+  var is_any_new = false
+  for lead in found {
+    winners = lead.winners.filter(winner => {
+      pair = lead.pair(winner)
+      not forecast.outbids(End(lead.side.other(), pair), scores.at(pair.source, pair.target))
+    })
+
+    pairs = winners.map(winner => lead.pair(winner))
+    is_new = if lead.side is :source {
+      mark(edit @source_winners, pairs)
+    } else {
+      mark(edit @target_winners, pairs)
+    }
+
+    if is_new {
+      @leads.push(Lead { ..lead, winners })
+      is_any_new = true
+    }
+  }
+
+  is_any_new
 }
 
 // The pairs with the fuller names that kept a bare one from counting, and then went to other
@@ -115,7 +161,7 @@ fn mark(edit marks: Grid, pairs: [Pair]) -> Bool {
 pub spec fn Hindsight.left_to_learn(self) -> Int {
   claim result >= 0
 
-  headroom(@lost) + headroom(@doubtful)
+  headroom(@lost) + headroom(@doubtful) + headroom(@source_winners) + headroom(@target_winners)
 }
 
 spec fn headroom(marks: Grid) -> Int { full * marks.rows * marks.columns - marks.total() }

@@ -125,8 +125,8 @@ pub fn compare(source: Schema, target: Schema, synonyms: Synonyms) -> Grid {
   literal = compare_with(source, target, Synonyms([]))
   rewritten = compare_with(source, target, synonyms)
   (source_numbers, target_numbers) = (numbering.of_fields(source), numbering.of_fields(target))
-  source_phrasings = source.fields.map(field => Phrasing(field.name, synonyms))
-  target_phrasings = target.fields.map(field => Phrasing(field.name, synonyms))
+  source_phrasings = source.fields.map(field => Phrasing(words.split(field.name), synonyms))
+  target_phrasings = target.fields.map(field => Phrasing(words.split(field.name), synonyms))
   Grid.filled_by(literal.rows, literal.columns, (a, b) => {
     score = max(literal.at(a, b), rewritten.at(a, b))
 

@@ -8,15 +8,16 @@ import ./words
 // For each word of a name, the phrases that begin there.
 pub type Phrasing { starts: List<List<Phrase>> }
 
-// How many words a phrase has, and what it stands for, run together.
-type Phrase { size: Size, meaning: Text }
+// How many words of the name a phrase has, and the words that it stands for.
+type Phrase { size: Size, meaning: List<List<Char>> }
 
-pub fn Phrasing.new(name: Str, synonyms: Synonyms) -> Phrasing {
-  parts = words.split(name).filter(word => not word.is_empty())
+// Takes a name's words.
+pub fn Phrasing.new(name: [Text], synonyms: Synonyms) -> Phrasing {
+  parts = name.filter(word => not word.is_empty())
   Phrasing {
     starts: List.filled_by(parts.size, at => {
       synonyms.phrases_starting(parts[at..]).map(found => {
-        Phrase { size: found.size, meaning: words.run_together(found.meaning) }
+        Phrase { size: found.size, meaning: found.meaning.map(word => word.char_list()) }
       })
     }),
   }
@@ -24,8 +25,28 @@ pub fn Phrasing.new(name: Str, synonyms: Synonyms) -> Phrasing {
 
 // Whether two names are the same but for synonyms.
 pub fn Phrasing.means(self, other: Phrasing) -> Bool {
-  (some(own), some(others)) = (@starts.first(), other.starts.first()) else return false
-  if not own.any(a => others.any(b => a.meaning == b.meaning)) { return false }
+  @pairs_up(other, (a, b) => a.meaning == b.meaning)
+}
+
+// Whether they're the same but for synonyms, plurals and abbreviations.
+pub fn Phrasing.resembles(self, other: Phrasing) -> Bool {
+  @pairs_up(other, (a, b) => a.resembles(b))
+}
+
+fn Phrase.resembles(self, other: Phrase) -> Bool {
+  if @meaning.size != other.meaning.size { return false }
+  for at, word in @meaning {
+    if words.likeness(word, other.meaning[at]) < words.contracted { return false }
+  }
+
+  true
+}
+
+fn Phrasing.pairs_up(self, other: Phrasing, are_alike: fn(Phrase, Phrase) -> Bool) -> Bool {
+  if @starts.is_empty() or other.starts.is_empty() { return false }
+
+  // Most names differ from the start, and need no table.
+  if not @starts[0].any(a => other.starts[0].any(b => are_alike(a, b))) { return false }
 
   // Says for each two counts of words whether those of the two names pair up.
   width = other.starts.size + 1
@@ -36,7 +57,7 @@ pub fn Phrasing.means(self, other: Phrasing) -> Bool {
       if not is_paired[row * width + column] { continue }
       for a in phrases {
         for b in rivals {
-          if a.meaning == b.meaning { is_paired[(row + a.size) * width + column + b.size] = true }
+          if are_alike(a, b) { is_paired[(row + a.size) * width + column + b.size] = true }
         }
       }
     }

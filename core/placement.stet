@@ -10,6 +10,7 @@ import ./counterparts { Counterparts }
 import ./decisions { Decisions }
 import ./groups { Groups }
 import ./hindsight { Hindsight }
+import ./leads { Lead }
 import ./meanings
 import ./moves { Move, Moves }
 import ./pairing { Pair }
@@ -27,6 +28,7 @@ pub type Placement {
   pub readonly barred: Set<Pair>,
   pub readonly contests: List<Contest>,
   pub readonly preferences: List<Preference>,
+  pub readonly leads: List<Lead>,
   // For a pair with a free bare name, the one that wins over it only by a group further out.
   pub readonly doubts: Map<Pair, Pair>,
   // The same for a pair with a free field further out, and the one with its namesake further in.
@@ -91,8 +93,8 @@ pub fn Placement.new(clues: Clues, decided: Decisions, hindsight: Hindsight) -> 
     backward = Counterparts(:target, clues, decisions, overruled, moved)
   }
 
-  sources = Groups(:source, clues, decisions, forward, backward, moved)
-  targets = Groups(:target, clues, decisions, backward, forward, moved)
+  sources = Groups(:source, clues, decisions, forward, backward, moved, hindsight.leads)
+  targets = Groups(:target, clues, decisions, backward, forward, moved, hindsight.leads)
   var ranks = Grid.filled_by(clues.names.rows, clues.names.columns, (source, target) => {
     rank_of(sources.is_home(source, target), targets.is_home(target, source), false)
   })
@@ -150,6 +152,7 @@ pub fn Placement.new(clues: Clues, decided: Decisions, hindsight: Hindsight) -> 
     ranks,
     contests,
     preferences,
+    leads: hindsight.leads,
     doubts: hindsight.doubts,
     outer_doubts: hindsight.outer_doubts,
     sources,

@@ -1,13 +1,14 @@
 // Holds a pair below the rivals that take precedence over it: a fuller name, a field in the place
-// that its group has moved to, or a twin with a better group or signs. A pair with no such rival
-// keeps its score, so none of these can stop a match that has no better one. Only a pair whose name
-// means another field is held down without a rival.
+// that its group has moved to, a twin with a better group or signs, or a similar name with better
+// signs. A pair with no such rival keeps its score, so none of these can stop a match that has no
+// better one. Only a pair whose name means another field is held down without a rival.
 
 part precedence_moves, precedence_rules
 
 import ./clues { Clues }
 import ./evidence { Evidence }
 import ./flooding { Best, Flood }
+import ./leads { Lead }
 import ./moves { Move }
 import ./names
 import ./pairing { Pair }
@@ -37,6 +38,7 @@ pub fn hold_back(clues: Clues, flood: Flood, threshold: Score, margin: Score) ->
     holding.by_moves()
     holding.by_ties()
     holding.by_fuller_names(flood.placement.preferences, copy holding)
+    holding.by_leads()
     holding.by_doubts()
     holding.by_outer_doubts()
     if holding.scores == before { return before }
@@ -181,6 +183,35 @@ fn Holding.by_preference(edit self, preference: Preference, before: Holding, bid
       @hold(pair, ceiling)
     }
   }
+}
+
+// A name with other signs stays more than the margin below a similar one with the field's own, so
+// long as that's convincing.
+fn Holding.by_leads(edit self) {
+  claim @scores.lowers(old @scores)
+  claim @keeps_leads(old self)
+
+  granted = @flood.placement.leads
+  if granted.is_empty() { return }
+  before = copy self
+  for at, lead in granted {
+    invariant every done in granted[..at] { @keeps_lead(done, before) }
+
+    @by_lead(lead, before)
+  }
+}
+
+fn Holding.by_lead(edit self, lead: Lead, before: Holding) {
+  claim @scores.lowers(old @scores)
+  claim @keeps_lead(lead, before)
+
+  var ceiling: Int = full
+  for winner in lead.winners {
+    score = before.score(lead.pair(winner))
+    if score >= @threshold { ceiling = min(ceiling, score - @margin - 1) }
+  }
+
+  for loser in lead.losers { @hold(lead.pair(loser), ceiling) }
 }
 
 // A name that wins only by a group further out stays first, but too close to call. Where other

@@ -13,6 +13,7 @@ pub spec fn is_held_back(
   holding = Holding { clues, flood, threshold, margin, scores }
   holding.keeps_meanings()
     and holding.prefers_fuller_names(holding)
+    and holding.keeps_leads(holding)
     and holding.keeps_doubts(holding)
     and holding.keeps_outer_doubts(holding)
     and holding.prefers_moves(holding)
@@ -87,6 +88,20 @@ spec fn Holding.keeps_outer_doubts(self, rivals: Holding) -> Bool {
 spec fn Holding.is_challenged(self, winner: Pair, loser: Pair, rivals: Holding) -> Bool {
   any rival: Pair {
     (rival == loser or winner.overlaps(rival)) and @held(winner) <= rivals.held(rival) + @margin
+  }
+}
+
+// A name with other signs is more than the margin below a similar one that has the lead, if that's
+// convincing in `rivals`.
+spec fn Holding.keeps_leads(self, rivals: Holding) -> Bool {
+  every lead in @flood.placement.leads { @keeps_lead(lead, rivals) }
+}
+
+spec fn Holding.keeps_lead(self, lead: Lead, rivals: Holding) -> Bool {
+  every winner in lead.winners {
+    score = rivals.held(lead.pair(winner))
+    score < @threshold
+      or every loser in lead.losers { @trails(lead.pair(loser), score, @margin + 1) }
   }
 }
 

@@ -1,6 +1,7 @@
 // Lets a rule be written once, for a field of either schema and its candidates in the other.
 
 import ./clues { Clues }
+import ./kinship { NameId }
 import ./nesting { Nesting }
 import ./pairing { Pair, Pairing }
 import ./schema { FieldId, Schema }
@@ -23,6 +24,10 @@ pub fn Side.variants(self, clues: Clues) -> [List<Variants>] {
 
 pub fn Side.nestings(self, clues: Clues) -> [Nesting] {
   if self is :source { clues.source_nestings } else { clues.target_nestings }
+}
+
+pub fn Side.signed_names(self, clues: Clues) -> [NameId?] {
+  if self is :source { clues.kinship.source_names } else { clues.kinship.target_names }
 }
 
 // The pair of a field on this side and one on the other.

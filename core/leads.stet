@@ -1,0 +1,80 @@
+// Gives a name with a field's own signs the lead over a similar one beside it that has others, as
+// "Disc %" has over "Discount $" for "Discount %". The very same names are twins, and need none.
+
+import ./clues { Clues }
+import ./decisions { Decisions }
+import ./kinship { NameId }
+import ./meanings
+import ./pairing { Pair }
+import ./placement { Placement }
+import ./schema { FieldId }
+import ./scores { Grid, Score }
+import ./sides { Side }
+import ./twins { Appeal }
+
+// Some of a field's candidates that have its own signs, and those with others that they beat.
+pub data Lead { side: Side, field: FieldId, winners: List<FieldId>, losers: List<FieldId> }
+
+pub fn Lead.pair(self, candidate: FieldId) -> Pair { @side.pair(@field, candidate) }
+
+// Returns the leads that convincing candidates have, whether or not those are free.
+pub fn find(
+  scores: Grid,
+  threshold: Score,
+  placement: Placement,
+  clues: Clues,
+  decided: Decisions,
+) -> List<Lead> {
+  if not clues.kinship.has_any() { return [] }
+  decisions = decided.without(placement.barred)
+
+  // Where a group has moved counts for more than its signs.
+  moved = Set.of((placement.moves + placement.tied_moves).map(move => move.groups))
+  var leads = List<Lead>()
+  for side in Side.all {
+    lots = lots_of(side.other(), clues)
+    for field, signed in side.signed_names(clues) {
+      own_name = signed else continue
+      for lot, members in lots {
+        winners = members.filter(id => {
+          pair = side.pair(field, id)
+          scores.at(pair.source, pair.target) >= threshold
+            and clues.has_same_signs(pair)
+            and decisions.is_open(pair)
+        })
+
+        if winners.is_empty() { continue }
+        rivals = clues.kinship.rivals_of(lot.name, own_name)
+          .flat_map(name => lots.get(Lot { ..lot, name }) else [])
+          .filter(id => {
+            pair = side.pair(field, id)
+            not clues.has_same_signs(pair) and decisions.is_open(pair) and not moved.has(pair)
+          })
+
+        for _, equals in winners.group_by(id => Appeal(clues, side.pair(field, id), true)) {
+          losers = rivals.filter(id => {
+            meanings.suits_as_well(side.pair(field, equals[0]), side.pair(field, id), clues)
+          })
+
+          if not losers.is_empty() { leads.push(Lead { side, field, winners: equals, losers }) }
+        }
+      }
+    }
+  }
+
+  leads
+}
+
+// Fields that lie side by side, and have children of the same names and one name with any signs.
+type Lot { group: FieldId?, contents: List<Size>, name: NameId }
+
+fn lots_of(side: Side, clues: Clues) -> Map<Lot, List<FieldId>> {
+  schema = side.schema(clues)
+  var lots = Map<Lot, List<FieldId>>()
+  for id, contents in twins.contents(schema) {
+    name = side.signed_names(clues)[id] else continue
+    lots.get_or_insert(Lot { group: schema.fields[id].parent, contents, name }, []).push(id)
+  }
+
+  lots
+}
