@@ -135,7 +135,7 @@ It's also proved that `Matcher(…)`, `propose`, `pair`, `path` and `label` alwa
 - That each pair has the right evidence, that its score is what that adds up to, and that a confirmed match scores 1000.
 - That each field goes to itself in a reordered copy of its schema, where the names in a group differ.
 - That `pair`, `find`, `path` and `label` give the right fields and names.
-- That no score and no clear match depends on the order of the fields, or on which schema is the source. test/shuffled.stet tries 20,000 pairs of schemas, up to four levels deep.
+- That no score and no clear match depends on the order of the fields, or on which schema is the source. test/shuffled.stet tries 24,000 pairs of schemas, up to four levels deep.
 - That proposals don't depend on the order of decisions.
 
 ## What's checked at run time

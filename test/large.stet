@@ -185,6 +185,22 @@ fn main() {
     })
   })
 
+  // Each rate has its very name as an amount, and its abbreviation as a rate.
+  stems = columns(1000, 0, edit rng).map(field => copy field.name)
+  percentages = stems.map(stem => Field { name: "{stem} %" })
+  choices = stems.flat_map(stem => [Field { name: "{stem} $" }, Field { name: "{stem[..12]} %" }])
+  check("1,000 abbreviated rates", percentages, choices, (_, proposal) => {
+    proposal.matches.all(found => {
+      found.pair.target == 2 * found.pair.source + 1 and found.status is :clear
+    })
+  })
+
+  // Every name starts like every other, and only its numbers tell it apart.
+  questions = List.filled_by(2000, at => Field { name: "Question {at / 40}_{at % 40}" })
+  check("2,000 numbered questions", questions, questions.reversed(), (matcher, proposal) => {
+    has_same_paths(matcher, proposal) and proposal.matches.all(found => found.status is :clear)
+  })
+
   long = columns(10, 100_000, edit rng)
   check("a million samples", long, long.reversed(), has_same_paths)
 

@@ -22,13 +22,19 @@ const rarer_names: List<Text> = [
   "billing_address", "address_city", "buyer_id",
 ]
 
+// These are each other's plurals, synonyms and abbreviations, or differ in their numbers.
+const similar_names: List<Text> = [
+  "customer %", "customer $", "customers %", "client $", "cust %", "cust $", "order cust %", "cust",
+  "customer 1 %", "client 01 $", "cust 2 %", "order 1", "order 1 cust 2 $",
+]
+
 const sample_sets: List<List<Text>> = [[], ["Oslo", "Lima"], ["ann@example.com"], ["1001"]]
 
 // A field, with a tag that follows it through a shuffle.
 type Drawn { field: Field, tag: Size, children: List<Drawn> }
 
 // A rich drawing also has the rarer names, kinds, samples, options and decisions.
-type Drawing { rng: Rng, is_rich: Bool, tags: Size = 0 }
+type Drawing { rng: Rng, is_rich: Bool, has_similar_names: Bool, tags: Size = 0 }
 
 fn Drawing.is_rare(edit self) -> Bool { @is_rich and @rng.below(5) == 0 }
 
@@ -39,7 +45,8 @@ fn Drawing.fields(edit self, levels: Int) -> List<Drawn> {
   var fields = List<Drawn>()
   for _ in 0..=@rng.below(5) {
     is_group = levels > 1 and @rng.below(5) < levels - 1
-    names = if @is_rare() { rarer_names } else if is_group { group_names } else { plain_names }
+    var names = if @is_rare() { rarer_names } else if is_group { group_names } else { plain_names }
+    if @has_similar_names and @rng.below(3) > 0 { names = similar_names }
     field = Field {
       name: names[@rng.below(names.size)],
       kind: if is_group { :record } else if @is_rare() { :date } else { :text },
@@ -112,7 +119,12 @@ fn position(tags: [Size], wanted: Tags) -> Size {
 }
 
 fn is_steady(seed: Int) -> Bool {
-  var drawing = Drawing { rng: random.new(seed), is_rich: seed % 2 == 1 }
+  var drawing = Drawing {
+    rng: random.new(seed),
+    is_rich: seed % 2 == 1,
+    has_similar_names: seed >= 20_000,
+  }
+
   a = drawing.fields(4)
   in_a = drawing.tags
   b = drawing.fields(4)
@@ -137,7 +149,7 @@ fn is_steady(seed: Int) -> Bool {
 }
 
 fn main() {
-  seeds = parallel.filter(List<Int>.filled_by(20_000, seed => seed), seed => not is_steady(seed))
+  seeds = parallel.filter(List<Int>.filled_by(24_000, seed => seed), seed => not is_steady(seed))
   if not seeds.is_empty() {
     Console.print("{seeds.size} seeds failed, starting with {seeds.first_items(10)}")
     fail OrderMatters { seeds }
