@@ -65,15 +65,17 @@ pub fn find(
   leads
 }
 
-// Fields that lie side by side, and have children of the same names and one name with any signs.
-type Lot { group: FieldId?, contents: List<Size>, name: NameId }
+// Fields that have one name with any signs. Those with the same `place` lie side by side, and have
+// children of the same names.
+type Lot { place: Size, name: NameId }
 
 fn lots_of(side: Side, clues: Clues) -> Map<Lot, List<FieldId>> {
   schema = side.schema(clues)
-  var lots = Map<Lot, List<FieldId>>()
+  var lots = Map<Lot, List<FieldId>>(), places = Map<(FieldId?, List<Size>), Size>()
   for id, contents in twins.contents(schema) {
     name = side.signed_names(clues)[id] else continue
-    lots.get_or_insert(Lot { group: schema.fields[id].parent, contents, name }, []).push(id)
+    place = places.get_or_insert((schema.fields[id].parent, contents), places.size)
+    lots.get_or_insert(Lot { place, name }, []).push(id)
   }
 
   lots

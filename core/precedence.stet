@@ -206,12 +206,21 @@ fn Holding.by_lead(edit self, lead: Lead, before: Holding) {
   claim @keeps_lead(lead, before)
 
   var ceiling: Int = full
-  for winner in lead.winners {
+  for at, winner in lead.winners {
+    invariant every done in lead.winners[..at] {
+      best = before.held(lead.pair(done))
+      best < @threshold or ceiling < best - @margin
+    }
+
     score = before.score(lead.pair(winner))
     if score >= @threshold { ceiling = min(ceiling, score - @margin - 1) }
   }
 
-  for loser in lead.losers { @hold(lead.pair(loser), ceiling) }
+  for at, loser in lead.losers {
+    invariant every done in lead.losers[..at] { @trails(lead.pair(done), ceiling, 0) }
+
+    @hold(lead.pair(loser), ceiling)
+  }
 }
 
 // A name that wins only by a group further out stays first, but too close to call. Where other
