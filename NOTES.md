@@ -6,20 +6,6 @@
 - **Does a field with no number go to a name with another group's?** It may, since such a name is compared as before: `contact_1.phone` goes to `contact_2_phone` if there's nothing better, and is clear. The alternative is to give a field with no numbers those of its groups.
 - **Do two groups of synonyms share a phrase if one has its plural?** Yes, so `["Kunden", "clients"]` joins `customer`. That would also join `["news", "updates"]` with `["new", "fresh"]`. The alternative is to keep them apart, so that `clients.id` stops meaning `customer_id` once such a group is added.
 - **When is a similar name with a field's own signs taken?** If another field is sure to get it with a better score, by a pair that doesn't lose on its own signs. So `Discount %` takes `Disc %` from a weaker `Disc Rate %`. Where two fields tie for it, both have the name with other signs held below it, which can leave one unmatched. The alternative is that any match takes it, which would send `Discount %` to `Discount $` there, and mark it clear.
-- **May `billing.city` go to `shipping_city` if there's no better candidate?** Yes, and it may be marked clear. The alternative is to ask whenever a name has a word that neither the field nor its groups have.
-- **Is a field further down proposed for its outer group's name if the threshold is 0?** It may be, if both are left over. It scores 0, but then that's convincing, and rule 7 outranks rule 14. The alternative is to leave such pairs out of rule 7 and its claim.
-- **Does `order_id` spell out `order` for `order.lines.order_id`?** No, since it's part of that field's own name. So a line's `order_id` still goes to that of a table of lines, though the order has one too.
-- **What if a name spells out a group that's around both the inner and the outer field?** It doesn't tell them apart, so rule 15 applies as if it were bare: `user_id` is ambiguous between `user.details.id` and `user.details.address.id`.
-- **What if other rules hold a free outer field far down,** as its own fuller name does if that's too weak to be proposed? Then the inner one is lowered until it's too close to call, which can leave the name unmatched: `order{quantity, lines{quantity, sku, price}}` fills `qty`, but not if there's an `order_qty` beside it. The alternative is that such an outer field doesn't count as free, which makes the inner one clear and is an exception to rule 15.
-- **Can a user take a decision back?** The spec says "always" and "never", so no call does, and a decision that contradicts an earlier one is refused. A wizard that wants undo keeps a copy of the matcher from before the decision.
-- **May a user confirm a pair whose kinds are incompatible?** The two rules would collide, so the confirmation is refused.
-- **Is an ambiguous field still mapped?** Yes, to its best free candidate, and marked, so that a wizard has something to show while it asks.
-- **Which counts for more, a group or a sign?** The group, if it was confirmed, corresponds by name or is where the field's own has moved. `billing.total %` goes to `billing.total $`, and not to `shipping.total %`.
-- **Which groups correspond by their names?** Those with the same name, a synonym or a plural. Part of a name, as in `billing` and `billing_details`, is enough unless another group holds more of the fields. Names that partly disagree, as `billing_info` and `billing_details` do, only break a tie.
-- **Which fields count towards a move?** Those directly in the two groups, whose names are the same or differ as a synonym, a plural or an abbreviation does. Half a name, as `name` is of `file_name`, isn't enough. So `buyer{id, contact{name, email}}` hasn't moved to `customer{id, name, email}`, though its `contact` has.
-- **What if a group has moved to one that's another's extra level?** The move needs more of its fields than that other group does. To cross into or out of a confirmed group, it needs twice as many. Otherwise rule 8 would break: in `customer{name, email, referrer{name, email}}`, the referrer would take `customer.details{name, email}`.
-- **Does a move make the exception for two names that lie in the same place?** No, only a counterpart by name or by confirmation does. `order.buyer.id` goes to the `buyer_id` of `row{id, buyer_id, name}`.
-- **What spells out a group?** All of the group's name, before or after the field's, or its synonym, plural or abbreviation. `order_id` doesn't spell out `order_item`, so nor does `billing_city` spell out `billing_address`, and those are left to the scores.
 
 ## Rules that must always hold
 1. No field, of either schema, is mapped twice.
@@ -35,7 +21,7 @@
 11. The fields of a moved group stay together wherever its new group has room for them, in whatever order the fields come.
 12. No score and no clear match depends on the order of the fields, or on which schema is the source.
 13. A match that wins over a free bare name only by spelling out a group further out is never marked clear.
-14. A name that spells out a group is never proposed for a field further down while that group has an otherwise equal field of its own, whatever samples either holds. The exceptions are where I rejected that field for the name, and where the name spells out the inner field's own group too. This comes before rules 8 and 11.
+14. A name that spells out a group is never proposed for a field further down while that group has an otherwise equal field of its own, whatever samples either holds. The exceptions are where I rejected that field for the name, and where the name spells out the inner field's own group too. This comes before rules 8 and 11, but with a threshold of 0, rule 7 comes before it.
 15. A match that wins over a free, otherwise equal field further out is never marked clear. The exceptions are where the name spells out a group that only the inner field is in, or has a word of one, where the rules for groups prefer that field, and where it wins by its samples or its kind.
 16. Adding a sample that stands for no value never changes a proposal.
 17. Two phrases that were synonyms still are, whatever groups I add.
@@ -43,6 +29,7 @@
 ## Other rules
 - Pairs are taken best first, so a plain match is never broken up to make two doubtful ones. Ties go to the better group, then to the same signs, then to groups whose names share a word, and then to the fields that come first.
 - Repeating a decision succeeds, and changes nothing.
+- An ambiguous field is still mapped, to its best free candidate, so that a wizard has something to show while it asks.
 - A confirmed match scores 1000 and has no runners-up, and its fields aren't offered to others.
 - Runners-up are listed however low they score, and may be fields that the proposal maps elsewhere.
 - Ambiguity doesn't depend on how many runners-up are listed, and a rival below the threshold still counts.
@@ -52,13 +39,19 @@
 - A missing sample isn't a likeness. Unlike names with nothing else to compare score 84 at most, though they count for a little more than that in their relatives' scores.
 - Candidates count as alike if they have the same name but for its signs, and kinds that suit the field equally. Where that name agrees with the field's, samples don't outweigh a group or a sign, unless they contradict the name.
 - A candidate that loses on a confirmed group or a move that no tie decides, to a fuller name (but for rule 13) or on its signs is held more than the margin below the winner, so the margin can change its score. One that loses on the names of its groups is only held below it, so the match may be ambiguous. Either is still a second choice.
+- Groups correspond by name if they have the same one, a synonym or a plural. Part of a name, as in `billing` and `billing_details`, is enough unless another group holds more of the fields. Names that partly disagree, as `billing_info` and `billing_details` do, only break a tie.
+- A group counts for more than a sign, if it was confirmed, corresponds by name or is where the field's own has moved. `billing.total %` goes to `billing.total $`, and not to `shipping.total %`.
 - The nearest confirmed or moved group counts first, and then groups that correspond by name, from the nearest outward. A candidate that's directly in the corresponding group beats a like one further down.
+- The fields that count towards a move are those directly in the two groups, whose names are the same or differ as a synonym, a plural or an abbreviation does. Half a name, as `name` is of `file_name`, isn't enough. So `buyer{id, contact{name, email}}` hasn't moved to `customer{id, name, email}`, though its `contact` has.
+- To move to another group's extra level, a group needs more of its fields than that other one does. To cross into or out of a confirmed group, it needs twice as many.
 - Of several places that a group may have moved to, it gets the one with room for most of its fields. Then come one that's under the outer group's counterpart, the closest fit, the same signs and the first. Unless the move hangs on a tie, only a place with as much room can make the fields ambiguous, and it does where their scores are within the margin.
 - If only their order tells two places for a move apart, the first is proposed, but the order changes no score. Each move that might have happened brings its fields' other candidates down level with it, which can make a match nearby ambiguous too.
 - Where two equal fields of a moved group want the same one, their other candidates are only brought level with it, so the one that's left over keeps a second choice.
 - Groups that have moved share a place if it has room for them. One that's left with no room is an extra level. A group outside any counterpart keeps a place that it fills better than the moved group would.
 - A moved group's subgroups go with it, unless they have counterparts elsewhere.
 - Two groups stop corresponding by name if I reject them, or confirm a field of one outside the other although that holds as good a name. Confirming a field in the place that its group has moved to doesn't count.
+- To spell out a group, a name needs all of the group's, before or after the field's, or its synonym, plural or abbreviation. `order_id` doesn't spell out `order_item`, nor `billing_city` `billing_address`. Words that are part of the field's own name don't count, so `order.lines.order_id` still goes to the `order_id` of a table of lines.
+- Only a counterpart by name or by confirmation makes the exception for a bare and a fuller name that lie in the same place, and a move doesn't. `order.buyer.id` goes to the `buyer_id` of `row{id, buyer_id, name}`.
 - A fuller name counts as otherwise equal if its kind, its signs and its samples suit the field as well as the bare name's do, and any children have the same names. Here too, samples only count if they contradict the name.
 - A bare name that loses to the name of the field's own group does nothing for its parents or siblings, even if the fuller one is beside it. So `customer{id, name}` isn't matched with `row{id, name, customer_id, customer_name}`, though its fields are. It counts again if another field takes the fuller name.
 - A fuller name counts as taken if another field is sure to get it with a better score. If they only tie for it, the bare name is still held more than the margin below, which can leave it unconvincing.
@@ -71,6 +64,8 @@
 - A bare name or an outer field counts as free unless it's sure to be taken however equal scores are ordered. So a match may be ambiguous although the proposal uses the other.
 - If other rules hold a free bare name far below the name of a group further out, that name is lowered until it's too close to call, though not below any rival. With a high threshold that can leave the field unmatched.
 - A free field further out is raised to just the margin below the inner one that wins, which keeps its score and is the one that's proposed. With a margin of 0 they tie. If the two are groups, each field of the inner one is in doubt for its namesake in the outer one, with the same exceptions.
+- Where other rules hold a free outer field far down, the inner one is lowered until it's too close to call, which can leave the name unmatched: `order{quantity, lines{quantity, sku, price}}` fills `qty`, but not if there's an `order_qty` beside it.
+- A name that spells out a group around both the inner and the outer field counts as bare for rule 15: `user_id` is ambiguous between `user.details.id` and `user.details.address.id`.
 - An inner field can be clear if the name suits it better than the outer one for a word of its own groups, as `billing_city` suits the `city` of `billing_address`, or if its own samples or kind put it more than the margin ahead. Having the very same name, where the outer field has a synonym, isn't enough.
 - Where a bare name and a fuller one each lie under a counterpart of the field's own group, the fuller one only wins if its group corresponds better. Between two places that a move ties on, neither wins.
 - A name that's run together with that of the field's own group, as `customerid` is, matches the field. That goes for the group's singular and its synonyms too, but not for an abbreviation, as in `custid`.
@@ -80,6 +75,6 @@
 - A group's first phrase stands for it, so that phrase's abbreviations and words count for the others too. Of joined groups' first phrases, that of a default group does, or else the first in the alphabet.
 - A contraction, as `qty` is of `quantity`, has no Latin, Greek or Cyrillic vowel after its first letter. In other scripts it may be any three or more of a word's letters, in order from the first.
 - Signs are counted, so `C+` and `C++` differ, but where they stand in a name doesn't matter.
-- A similar name with a field's own signs has to be like the name that it beats, or both like the field's, word for word and in order. A typing slip or an added word isn't enough. Its kind and samples have to suit the field as well, and any children have the same names. A group takes its fields along to it, unless the group has moved to the other.
+- A similar name with a field's own signs has to be like the name that it beats, or both like the field's, word for word and in order. A typing slip or an added word isn't enough. Its kind and samples have to suit the field as well, and any children have the same names. A group takes its fields along to it, unless the group has moved to the other. Whether it's convincing goes by the score that the other rules leave it.
 - A blank name matches nothing by its wording, not even another blank one. Characters that show nothing, such as a byte order mark, count as spaces.
 - A small number may have `#` or brackets for its signs, as `#1` and `(0.00)` do. Any dash counts as a hyphen in a sample.

@@ -94,7 +94,7 @@ Names are compared by their words, allowing for case, accents, plurals, abbrevia
 
 **A field further out.** With `user{id, address{id, street, city}}`, the input can't settle whose a bare `id` is. So where a field wins a name that spells out none of its groups, and an otherwise equal field is free and lies directly in a group further out around it, or at the top, the match is ambiguous. Either may be the one that's proposed, and the other is a runner-up. If the field is a group, the same goes for the fields in it. The outer field is free unless you've rejected that pair, or the proposal gives it another match. This doesn't apply where the rules for groups prefer the inner field, by a confirmation, by corresponding names or by a move, or where it wins by its samples, its kind or a word of its own groups.
 
-**Their limits.** With neither a fuller name nor a move to go on, `order.buyer.id` may still go to a free `order.id`, and be marked clear. Where `order` has no `id` of its own and there's no free bare name, `order.lines.id` may still go to `order_id`, and be marked clear. With a threshold of 0 every pair is convincing, so it may then do that even if `order` has one. The name of a group further out only counts beside the bare name. An abbreviation that's run together with the field's name, as in `custid`, spells nothing out. A column may be left unmatched if an outer field and an inner one both suit it, and the outer one has a fuller name that's too weak to be proposed. A move, or an outer group's counterpart, can still send `customer.id` to `product.id` although `customer_id` is free, and bare names count towards a move like any others. And a weak name, such as `phone` for `phone_no`, may be left unmatched under several unlike levels on both sides.
+**Their limits.** `billing.city` can go to `shipping_city` where there's nothing better, and be marked clear. With neither a fuller name nor a move to go on, `order.buyer.id` may still go to a free `order.id`, and be marked clear. Where `order` has no `id` of its own and there's no free bare name, `order.lines.id` may still go to `order_id`, and be marked clear. With a threshold of 0 every pair is convincing, so it may then do that even if `order` has one. The name of a group further out only counts beside the bare name. An abbreviation that's run together with the field's name, as in `custid`, spells nothing out. A column may be left unmatched if an outer field and an inner one both suit it, and the outer one has a fuller name that's too weak to be proposed. A move, or an outer group's counterpart, can still send `customer.id` to `product.id` although `customer_id` is free, and bare names count towards a move like any others. And a weak name, such as `phone` for `phone_no`, may be left unmatched under several unlike levels on both sides.
 
 **Signs.** The signs are `%`, `#`, `+` and the currency signs. Of two candidates that are alike but for the signs in their names, the one with the same signs as the field wins, and where it's convincing the two aren't too close to call. Having no signs on either side counts as having the same. Case, spaces and other punctuation make no difference, except between digits, and a sign alone doesn't stop a match where there's no better candidate. Where both names of a pair have signs and those differ, a candidate beside it with the field's own signs counts as alike even if its name differs by a plural, a synonym or an abbreviation. So `Discount %` goes to `Disc %` and not to `Discount $`, unless `Disc %` is unconvincing, taken or rejected. A candidate in another group only wins by its signs if it scores as well without them.
 

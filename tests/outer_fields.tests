@@ -99,7 +99,7 @@ test "nor where that rule is for a fuller name that's too weak to be proposed" {
     schema("qty, order_qty, sku, price"),
   )
 
-  // The notes ask whether this is wanted: the inner field is lowered so far that it's left over.
+  // The inner field is lowered so far that it's left over, which is safer than a wrong match.
   nearest = matcher.propose().unmatched_targets[0].nearest[0]
   expect nearest.pair == matcher.pair(["order", "lines", "quantity"], ["qty"])
   expect nearest.evidence.ceiling == nearest.score
