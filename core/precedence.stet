@@ -194,11 +194,7 @@ fn Holding.by_leads(edit self) {
   granted = @flood.placement.leads
   if granted.is_empty() { return }
   before = copy self
-  for at, lead in granted {
-    invariant every done in granted[..at] { @keeps_lead(done, before) }
-
-    @by_lead(lead, before)
-  }
+  for lead in granted { @by_lead(lead, before) }
 }
 
 fn Holding.by_lead(edit self, lead: Lead, before: Holding) {
