@@ -139,6 +139,6 @@ It's also proved that `Matcher(…)`, `propose`, `pair`, `path` and `label` alwa
 - That proposals don't depend on the order of decisions.
 
 ## What's checked at run time
-It isn't proved that nothing panics. `stet add` reports 181 guards that aren't proved, which panic if they fail. Most test a field's id against the size of a table, and the rest are sums, means and the ranges of scores. No test has made one fail. Passing `path` or `label` an id that isn't in the schema is a panic, and so may be comparing two fields that have a hundred million samples each.
+It isn't proved that nothing panics. `stet add` reports 196 guards that aren't proved, which panic if they fail. Most test a field's id against the size of a table, and the rest are sums, means and the ranges of scores. No test has made one fail. Passing `path` or `label` an id that isn't in the schema is a panic, and so may be comparing two fields that have a hundred million samples each.
 
-`stet add` also reports 6 loops that may not end, because it doesn't run the proofs. The proof that the calls end covers the five that are in this package, and the sixth is in Stet's `unicode`.
+`stet add` also reports 5 loops that may not end, because it doesn't run the proofs. The proof that the calls end covers them.
