@@ -1,11 +1,7 @@
 # Notes
 
 ## Open questions about the spec
-- **Is `1.5` a number of two digits?** No, only zeros may follow the point, so two columns that share `1.5` or `0.50` may be a clear match. And `1,000` counts as `1`, since the input doesn't say what a comma means. The alternative is to ignore every number with two digits or fewer before its trailing zeros.
-- **Are names with other numbers alike if I made them synonyms?** Yes, if the whole names are, so `["Q1", "Q7"]` still works. The alternative is to hold those down too, which would make such a group useless.
-- **Does a field with no number go to a name with another group's?** It may, since such a name is compared as before: `contact_1.phone` goes to `contact_2_phone` if there's nothing better, and is clear. The alternative is to give a field with no numbers those of its groups.
-- **Do two groups of synonyms share a phrase if one has its plural?** Yes, so `["Kunden", "clients"]` joins `customer`. That would also join `["news", "updates"]` with `["new", "fresh"]`. The alternative is to keep them apart, so that `clients.id` stops meaning `customer_id` once such a group is added.
-- **When is a similar name with a field's own signs taken?** If another field is sure to get it with a better score, by a pair that doesn't lose on its own signs. So `Discount %` takes `Disc %` from a weaker `Disc Rate %`. Where two fields tie for it, both have the name with other signs held below it, which can leave one unmatched. The alternative is that any match takes it, which would send `Discount %` to `Discount $` there, and mark it clear.
+None.
 
 ## Rules that must always hold
 1. No field, of either schema, is mapped twice.
@@ -70,11 +66,16 @@
 - Where a bare name and a fuller one each lie under a counterpart of the field's own group, the fuller one only wins if its group corresponds better. Between two places that a move ties on, neither wins.
 - A name that's run together with that of the field's own group, as `customerid` is, matches the field. That goes for the group's singular and its synonyms too, but not for an abbreviation, as in `custid`.
 - Any of the numbers of a field's groups may stand before its own, from the outermost inward, but none after it. Digits of any script count alike.
+- A field with no number of its own isn't given those of its groups, so `contact_1.phone` goes to `contact_2_phone` if there's nothing better, and is clear.
+- Names with other numbers are alike if I made the whole names synonyms, as with `["Q1", "Q7"]`.
 - A name only spells out a group if it has the group's numbers whole, together and in order.
 - Two names are synonyms if they pair up phrase by phrase, however they have to be cut. Where only part of a name is compared, as when it spells out a group, the longest phrase hides any inside it.
+- Two groups of synonyms share a phrase if one has its plural, so `["Kunden", "clients"]` joins `customer`, and `["news", "updates"]` joins `["new", "fresh"]`.
 - A group's first phrase stands for it, so that phrase's abbreviations and words count for the others too. Of joined groups' first phrases, that of a default group does, or else the first in the alphabet.
 - A contraction, as `qty` is of `quantity`, has no Latin, Greek or Cyrillic vowel after its first letter. In other scripts it may be any three or more of a word's letters, in order from the first.
 - Signs are counted, so `C+` and `C++` differ, but where they stand in a name doesn't matter.
 - A similar name with a field's own signs has to be like the name that it beats, or both like the field's, word for word and in order. A typing slip or an added word isn't enough. Its kind and samples have to suit the field as well, and any children have the same names. A group takes its fields along to it, unless the group has moved to the other. Whether it's convincing goes by the score that the other rules leave it.
+- Such a similar name is taken if another field is sure to get it with a better score, by a pair that doesn't lose on its own signs. Where two fields tie for it, both have the name with other signs held below it, which can leave one unmatched.
 - A blank name matches nothing by its wording, not even another blank one. Characters that show nothing, such as a byte order mark, count as spaces.
+- Only zeros may follow a small number's point or comma, so `1.5` is a shared value, and `1,000` counts as `1`.
 - A small number may have `#` or brackets for its signs, as `#1` and `(0.00)` do. Any dash counts as a hyphen in a sample.

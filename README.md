@@ -76,7 +76,7 @@ Scores run from 0 to 1000. They rank guesses, and aren't probabilities. A field'
 
 Names are compared by their words, allowing for case, accents, plurals, abbreviations, typing slips and synonyms, and `billing_city` matches the `city` inside `billing`. Samples are compared by format (such as e-mail address, date or phone number), by shape (such as `AAA-9999`) and by shared values. The plurals, month names and default synonyms are English.
 
-**Numbers in names.** A break between two digits counts, whichever punctuation makes it, so `Q1_1` is `q1.1` and isn't `Q11`. If two names both have numbers, and not the same ones in the same order, their wording counts for no more than that of `Q1` and `Q2`, unless you've made the two synonyms. The numbers of a field's groups may stand before its own, as in `contact_1_phone_2`, and `01` is the number `1`. The limits are that `2024_01` isn't `202401`, and that `0.05` in a name is the same as `0.5`.
+**Numbers in names.** A break between two digits counts, whichever punctuation makes it, so `Q1_1` is `q1.1` and isn't `Q11`. If two names both have numbers, and not the same ones in the same order, their wording counts for no more than that of `Q1` and `Q2`, unless you've made the two synonyms. The numbers of a field's groups may stand before its own, as in `contact_1_phone_2`, and `01` is the number `1`. The limits are that `2024_01` isn't `202401`, and that `0.05` in a name is the same as `0.5`. And a field with no number of its own isn't given those of its groups, so `contact_1.phone` can go to `contact_2_phone` where there's nothing better, and be marked clear.
 
 **Samples that prove nothing.** A number of one or two digits isn't a shared value, whatever zeros follow its point or comma and whatever signs it has, so `0.00` and `$1.00` only count by their format and shape. These stand for no value and are ignored, in any case: a blank, `null`, `none`, `nil`, `na`, `n/a`, `#n/a`, `nan`, `\N`, `undefined`, `unknown`, and any run of hyphens.
 
