@@ -1,13 +1,14 @@
 # Notes
 
 ## Open questions about the spec
-None.
+- **Can a saved decision fall while one of its paths fits several fields?** No, since nothing says which of them it's about, and my new decision on one isn't saved in its place. So if I reject `Q1_1` as `answer` in a month that also has a `q1_1`, the old confirmation is remembered again once there's only one. The alternative is that a decision on any of them makes it fall.
+- **Is a symbol such as `<` or `📞` punctuation in a saved name?** Yes, if the name has letters or digits, as it is when names are matched. So `Age < 18` and `Age > 18` are one name. A name with neither is told apart by its symbols, so `📞` isn't `📧`. The alternative is to count symbols everywhere, which would make `Temp °C` another name than `Temp C`.
 
 ## Rules that must always hold
 1. No field, of either schema, is mapped twice.
 2. Fields whose kinds I declared incompatible are never paired, or offered as runners-up.
-3. A pair that I confirmed is in every later proposal.
-4. A pair that I rejected never comes back, even as a runner-up.
+3. A pair that I confirmed on this matcher is in every later proposal.
+4. A pair that I rejected on this matcher never comes back, even as a runner-up.
 5. A guess that's too close to call is marked as ambiguous.
 6. No field goes missing: each one is either mapped or listed as unmatched.
 7. Nothing unconvincing is proposed, and no convincing pair is passed over for worse ones.
@@ -21,6 +22,10 @@ None.
 15. A match that wins over a free, otherwise equal field further out is never marked clear. The exceptions are where the name spells out a group that only the inner field is in, or has a word of one, where the rules for groups prefer that field, and where it wins by its samples or its kind.
 16. Adding a sample that stands for no value never changes a proposal.
 17. Two phrases that were synonyms still are, whatever groups I add.
+18. A memory never makes a decision of mine fail, and never outweighs one.
+19. Every saved decision is either recalled or listed with its reason.
+20. But for the status `remembered`, a proposal is exactly what I'd get with no memory, by also taking by hand the recalled decisions that haven't fallen.
+21. A matcher's memory holds its own decisions, but for those with a path that fits several fields, and every saved one that hasn't fallen, as it was saved. It never holds a guess or a sample, and the order of my decisions doesn't change its text.
 
 ## Other rules
 - Pairs are taken best first, so a plain match is never broken up to make two doubtful ones. Ties go to the better group, then to the same signs, then to groups whose names share a word, and then to the fields that come first.
@@ -79,3 +84,8 @@ None.
 - A blank name matches nothing by its wording, not even another blank one. Characters that show nothing, such as a byte order mark, count as spaces.
 - Only zeros may follow a small number's point or comma, so `1.5` is a shared value, and `1,000` counts as `1`.
 - A small number may have `#` or brackets for its signs, as `#1` and `(0.00)` do. Any dash counts as a hyphen in a sample.
+- Saved names have the same numbers and signs by the rules for matching, so `Q01` is `Q1`, and `% Rate` is `Rate %`. A blank name, or one of punctuation alone, is remembered like any other.
+- Only a whole path has to fit one field: in `a{x}, a{y}`, a decision on `a.x` is saved and recalled, and one on `a` isn't.
+- A listed decision has its paths as they were spelled when it was taken. It stays listed after it falls, and a contested one isn't recalled when its rival falls.
+- A saved decision keeps the formats that its fields had when it was taken, however often it's recalled. Deciding the pair again saves today's. A decision that's refused makes nothing fall.
+- A memory is refused if it has anything that this version doesn't know, an empty path, or two decisions on one pair of paths. Its spacing and the order of its decisions make no difference.
