@@ -8,9 +8,11 @@ import ./core/decisions { Decisions }
 import ./core/evidence
 import ./core/flooding
 import ./core/hindsight { Hindsight }
+import ./core/memory
 import ./core/pairing
 import ./core/precedence
 import ./core/proposal { Cutoffs, Findings }
+import ./core/recall
 import ./core/schema
 import ./core/scores
 import ./core/synonyms { Synonyms }
@@ -31,6 +33,8 @@ pub type Status = proposal.Status
 pub type Candidate = proposal.Candidate
 pub type Unmatched = proposal.Unmatched
 pub type Reason = proposal.Reason
+pub type Memory = memory.Memory
+pub type NotAMemory = memory.NotAMemory
 
 pub data Options {
   // Kinds that are never paired, in either order.
@@ -124,6 +128,13 @@ pub fn Matcher.reject(edit self, pair: Pair) fails Refusal {
   }
 
   @decisions.reject(pair)
+}
+
+// Returns the decisions as text to store, which `Memory(text)` reads. It never has a sample.
+pub fn Matcher.memory(self) -> Text {
+  claim terminates
+
+  memory.text_of(recall.saved(@clues, @decisions))
 }
 
 // Works out the mapping afresh, so it doesn't matter in what order the decisions were taken.

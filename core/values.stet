@@ -50,6 +50,10 @@ fn Profile.new(samples: [Text]) -> Profile {
   profile
 }
 
+fn Profile.formats(self) -> List<Format> {
+  Format.all.filter(format => @counts.has(:format(format)))
+}
+
 type Holder { field: FieldId, count: Int }
 
 // Lists the fields that have each feature, so that pairs with nothing in common cost nothing.
@@ -107,12 +111,16 @@ fn Overlap.score(self, a: Profile, b: Profile) -> Score {
   min(total, full)
 }
 
-pub type Comparison { scores: Grid, source_has_values: List<Bool>, target_has_values: List<Bool> }
-  where source_has_values.size == scores.rows and target_has_values.size == scores.columns
+pub type Comparison {
+  scores: Grid,
+  // The formats that occur among each field's values.
+  pub readonly source_formats: List<List<Format>>,
+  pub readonly target_formats: List<List<Format>>,
+} where source_formats.size == scores.rows and target_formats.size == scores.columns
 
 // Returns none if either field has no values to go by.
 pub fn Comparison.at(self, source: FieldId, target: FieldId) -> Score? {
-  if @source_has_values[source] and @target_has_values[target] {
+  if not @source_formats[source].is_empty() and not @target_formats[target].is_empty() {
     @scores.at(source, target)
   } else {
     none
@@ -133,7 +141,7 @@ pub fn compare(source: Schema, target: Schema) -> Comparison {
 
   Comparison {
     scores,
-    source_has_values: sources.map(profile => profile.samples > 0),
-    target_has_values: targets.map(profile => profile.samples > 0),
+    source_formats: sources.map(profile => profile.formats()),
+    target_formats: targets.map(profile => profile.formats()),
   }
 }
