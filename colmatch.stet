@@ -12,7 +12,7 @@ import ./core/memory
 import ./core/pairing
 import ./core/precedence
 import ./core/proposal { Cutoffs, Findings }
-import ./core/recall
+import ./core/recall { Recall }
 import ./core/schema
 import ./core/scores
 import ./core/synonyms { Synonyms }
@@ -35,6 +35,8 @@ pub type Unmatched = proposal.Unmatched
 pub type Reason = proposal.Reason
 pub type Memory = memory.Memory
 pub type NotAMemory = memory.NotAMemory
+pub type Unrecalled = recall.Unrecalled
+pub type Obstacle = recall.Obstacle
 
 pub data Options {
   // Kinds that are never paired, in either order.
@@ -51,9 +53,14 @@ pub data Options {
 
 pub const english_synonyms: List<List<Text>> = synonyms.english
 
-// Two schemas, and the user's decisions about them. Copies share the costly part, so to offer undo,
-// keep a copy from before each decision.
-pub type Matcher { clues: Frozen<Clues>, decisions: Decisions, cutoffs: Cutoffs }
+// Two schemas, the user's decisions about them, and any memory of earlier ones. Copies share the
+// costly parts, so to offer undo, keep a copy from before each decision.
+pub type Matcher {
+  clues: Frozen<Clues>,
+  recall: Frozen<Recall>,
+  decisions: Decisions,
+  cutoffs: Cutoffs,
+}
   claim @decisions.source_kinds == @clues.source.kinds()
   claim @decisions.target_kinds == @clues.target.kinds()
   claim every pub method {
@@ -67,10 +74,17 @@ pub type Matcher { clues: Frozen<Clues>, decisions: Decisions, cutoffs: Cutoffs 
     @decisions.incompatible == old @decisions.incompatible
       and @cutoffs == old @cutoffs
       and identical(@clues, old @clues)
+      and identical(@recall, old @recall)
   }
 
-// Takes the top-level fields of each schema, and compares all their names and samples.
-pub fn Matcher.new(source: [Field], target: [Field], options: Options = Options {}) -> Matcher {
+// Takes the top-level fields of each schema, and compares all their names and samples. This also
+// settles which of a memory's decisions are recalled.
+pub fn Matcher.new(
+  source: [Field],
+  target: [Field],
+  options: Options = Options {},
+  memory: Memory = Memory.empty(),
+) -> Matcher {
   claim terminates
   claim result.source().numbers(schema.flattened(source))
   claim result.target().numbers(schema.flattened(target))
@@ -82,8 +96,10 @@ pub fn Matcher.new(source: [Field], target: [Field], options: Options = Options 
   }
 
   clues = Clues(Schema(source), Schema(target), Synonyms(options.synonyms))
+  undecided = Decisions(clues.source.kinds(), clues.target.kinds(), options.incompatible)
   Matcher {
-    decisions: Decisions(clues.source.kinds(), clues.target.kinds(), options.incompatible),
+    recall: Frozen.of(Recall(memory, clues, undecided)),
+    decisions: undecided,
     clues: Frozen.of(clues),
     cutoffs: Cutoffs {
       threshold: options.threshold,
@@ -130,11 +146,15 @@ pub fn Matcher.reject(edit self, pair: Pair) fails Refusal {
   @decisions.reject(pair)
 }
 
-// Returns the decisions as text to store, which `Memory(text)` reads. It never has a sample.
+// Lists the saved decisions that weren't recalled. No later decision changes this.
+pub fn Matcher.unrecalled(self) -> List<Unrecalled> { @recall.unrecalled() }
+
+// Returns text to store, which `Memory(text)` reads. It holds this matcher's decisions and the
+// saved ones that they haven't replaced, and never a sample.
 pub fn Matcher.memory(self) -> Text {
   claim terminates
 
-  memory.text_of(recall.saved(@clues, @decisions))
+  memory.text_of(@recall.passed_on(@clues, @decisions))
 }
 
 // Works out the mapping afresh, so it doesn't matter in what order the decisions were taken.

@@ -24,6 +24,8 @@ pub NotAMemory is Shown {
   fn text(self) -> Text { "this text isn't a whole memory" }
 }
 
+pub fn Memory.empty() -> Memory { Memory { decisions: [] } }
+
 // Reads the text that a matcher gave as its memory.
 pub fn Memory.new(text: Str) -> Memory fails NotAMemory {
   memory = json.decode_strict<Memory>(text) catch _ { fail NotAMemory {} }

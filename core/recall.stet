@@ -1,30 +1,111 @@
-// Relates saved decisions to the fields of two schemas.
+// Settles which saved decisions apply to two schemas, and which are passed on.
 
 import ./clues { Clues }
 import ./decisions { Decisions }
-import ./memory { Saved, SavedField }
+import ./memory { Memory, Saved, SavedField }
 import ./pairing { Pair }
 import ./paths { Paths }
 import ./patterns { Format }
 import ./schema { FieldId, Schema }
 
-// One schema, as a memory sees it.
-type View { schema: read Schema, formats: [List<Format>], paths: Paths }
-
-fn View.new(schema: Schema, formats: [List<Format>]) -> View {
-  View { schema, formats, paths: Paths(schema) }
+// A saved decision that wasn't recalled, with its paths as they were spelled then.
+pub data Unrecalled {
+  source: List<Text>,
+  target: List<Text>,
+  is_confirmation: Bool,
+  reason: Obstacle,
 }
 
-// Returns a field as it's saved, or none if its path fits several.
-fn View.saved_field(self, id: FieldId) -> SavedField? {
-  path = @schema.path(id)
-  if @paths.fitting(path).size > 1 { none } else { SavedField { path, formats: @formats[id] } }
+// Why a saved decision wasn't recalled. It's the first of these that fits.
+pub type Obstacle =
+  // A path fits no field.
+  | missing
+  // A path fits several.
+  | repeated
+  // A field had values then and has values now, and no format occurs both times.
+  | changed
+  // It confirms kinds that are now declared incompatible.
+  | incompatible
+  // It shares a field with another confirmation that none of the above stops.
+  | contested
+
+// A saved decision, which is recalled if it has no obstacle. It has a pair if each of its paths
+// fits just one field.
+type Entry { saved: Saved, pair: Pair? = none, obstacle: Obstacle? }
+
+pub type Recall { entries: List<Entry> }
+
+pub fn Recall.new(memory: Memory, clues: Clues, decisions: Decisions) -> Recall {
+  (sources, targets) = views(clues)
+  entries = memory.decisions.map(saved => Entry(saved, sources, targets, decisions))
+  confirmations = entries.filter_map(entry => entry.recalled_confirmation())
+  Recall {
+    entries: entries.map(entry => {
+      if entry.is_contested(confirmations) {
+        Entry { ..entry, obstacle: :contested }
+      } else {
+        entry
+      }
+    }),
+  }
 }
 
-// Returns those of the user's decisions that can be saved.
-pub fn saved(clues: Clues, decisions: Decisions) -> List<Saved> {
-  sources = View(clues.source, clues.values.source_formats)
-  targets = View(clues.target, clues.values.target_formats)
+// Finds any obstacle that doesn't depend on the other saved decisions.
+fn Entry.new(saved: Saved, sources: View, targets: View, decisions: Decisions) -> Entry {
+  source_ids = sources.paths.fitting(saved.source.path)
+  target_ids = targets.paths.fitting(saved.target.path)
+  if source_ids.is_empty() or target_ids.is_empty() { return Entry { saved, obstacle: :missing } }
+  if source_ids.size > 1 or target_ids.size > 1 { return Entry { saved, obstacle: :repeated } }
+
+  pair = Pair { source: source_ids[0], target: target_ids[0] }
+  is_changed = has_changed(saved.source.formats, sources.formats[pair.source])
+    or has_changed(saved.target.formats, targets.formats[pair.target])
+  if is_changed { return Entry { saved, pair, obstacle: :changed } }
+
+  is_incompatible = saved.is_confirmation and decisions.kinds_clash(pair)
+  Entry { saved, pair, obstacle: if is_incompatible { :incompatible } else { none } }
+}
+
+fn has_changed(before: [Format], now: [Format]) -> Bool {
+  not before.is_empty() and not now.is_empty() and not before.any(format => now.has(format))
+}
+
+fn Entry.recalled_confirmation(self) -> Pair? {
+  if @saved.is_confirmation and @obstacle is none { @pair } else { none }
+}
+
+fn Entry.is_contested(self, confirmations: [Pair]) -> Bool {
+  pair = @recalled_confirmation() else return false
+  confirmations.any(other => {
+    other != pair and (other.source == pair.source or other.target == pair.target)
+  })
+}
+
+// Whether the user's own decisions have replaced this one, be it recalled or not.
+fn Entry.has_fallen(self, own: Decisions) -> Bool {
+  pair = @pair else return false
+  own.confirmed.has(pair)
+    or own.rejected.has(pair)
+    or @saved.is_confirmation and not own.confirmed.has_room_for(pair)
+}
+
+pub fn Recall.unrecalled(self) -> List<Unrecalled> {
+  @entries.filter_map(entry => Unrecalled {
+    reason: try entry.obstacle,
+    source: entry.saved.source.path,
+    target: entry.saved.target.path,
+    is_confirmation: entry.saved.is_confirmation,
+  })
+}
+
+// Returns the saved decisions that haven't fallen, and those of the user's own that can be saved.
+pub fn Recall.passed_on(self, clues: Clues, own: Decisions) -> List<Saved> {
+  standing = @entries.filter_map(entry => if entry.has_fallen(own) { none } else { entry.saved })
+  standing + savable(clues, own)
+}
+
+fn savable(clues: Clues, decisions: Decisions) -> List<Saved> {
+  (sources, targets) = views(clues)
   var pairs = decisions.rejected.keys()
   for source, partner in decisions.confirmed.target_of {
     if partner is some(target) { pairs.push(Pair { source, target }) }
@@ -35,4 +116,21 @@ pub fn saved(clues: Clues, decisions: Decisions) -> List<Saved> {
     target: try targets.saved_field(pair.target),
     is_confirmation: decisions.confirmed.has(pair),
   })
+}
+
+// One schema, as a memory sees it.
+type View { schema: read Schema, formats: [List<Format>], paths: Paths }
+
+fn View.new(schema: Schema, formats: [List<Format>]) -> View {
+  View { schema, formats, paths: Paths(schema) }
+}
+
+fn views(clues: Clues) -> (View, View) {
+  (View(clues.source, clues.values.source_formats), View(clues.target, clues.values.target_formats))
+}
+
+// Returns a field as it's saved, or none if its path fits several.
+fn View.saved_field(self, id: FieldId) -> SavedField? {
+  path = @schema.path(id)
+  if @paths.fitting(path).size > 1 { none } else { SavedField { path, formats: @formats[id] } }
 }
