@@ -184,20 +184,23 @@ pub fn Matcher.propose(self) -> Proposal {
 }
 
 fn Matcher.findings(self) -> Findings {
-  claim identical(result.decisions, @decisions) and result.cutoffs == @cutoffs
+  claim identical(result.decisions, @recall.in_force(@decisions))
+  claim identical(result.confirmed_by_hand, @decisions.confirmed) and result.cutoffs == @cutoffs
   claim result.scores.lowers(result.flood.scores)
   claim precedence.is_held_back(
     @clues, result.flood, @cutoffs.threshold, @cutoffs.margin, result.scores,
   )
+
+  in_force = @recall.in_force(@decisions)
 
   // Some rules depend on which names other fields take, so a first answer may call for another.
   var hindsight = Hindsight(@clues)
   loop {
     decreases hindsight.left_to_learn()
 
-    flood = flooding.settle(@clues, @decisions, hindsight)
+    flood = flooding.settle(@clues, in_force, hindsight)
     held = precedence.hold_back(@clues, flood, @cutoffs.threshold, @cutoffs.margin)
-    if hindsight.learn(held, flood.placement, @clues, @decisions, @cutoffs) { continue }
+    if hindsight.learn(held, flood.placement, @clues, in_force, @cutoffs) { continue }
 
     tie_breaks = precedence.tie_breaks(@clues, flood)
     return Findings {
@@ -205,7 +208,8 @@ fn Matcher.findings(self) -> Findings {
       flood,
       scores: held,
       tie_breaks,
-      decisions: @decisions,
+      decisions: in_force,
+      confirmed_by_hand: @decisions.confirmed,
       cutoffs: @cutoffs,
     }
   }

@@ -23,14 +23,14 @@ pub data Match {
   score: Score,
   evidence: Evidence,
   // The runners-up for the source field, and those for the target field, best first. A confirmed
-  // match has none.
+  // or remembered match has none.
   other_targets: List<Candidate>,
   other_sources: List<Candidate>,
 }
 
 // A match is ambiguous if either field has another candidate that scores within the margin of it,
-// or higher.
-pub type Status = confirmed | clear | ambiguous
+// or higher. It's remembered if it was confirmed in the memory, and not on this matcher.
+pub type Status = confirmed | clear | ambiguous | remembered
 
 // A pair that wasn't chosen, and that the user could confirm.
 pub data Candidate { pair: Pair, score: Score, evidence: Evidence }
@@ -50,7 +50,9 @@ pub data Findings {
   flood: Flood,
   scores: Grid,
   tie_breaks: Grid,
-  decisions: read Decisions,
+  // These include the recalled ones.
+  decisions: Decisions,
+  confirmed_by_hand: read Pairing,
   cutoffs: Cutoffs,
 } where scores.rows == decisions.source_kinds.size and scores.columns == decisions.target_kinds.size
 
@@ -134,7 +136,10 @@ fn Findings.rivals_of(self, pair: Pair, field: End) -> List<Pair> {
 }
 
 fn Findings.status(self, pair: Pair, other_targets: [Pair], other_sources: [Pair]) -> Status {
-  if @decisions.confirmed.has(pair) { return :confirmed }
+  if @decisions.confirmed.has(pair) {
+    return if @confirmed_by_hand.has(pair) { :confirmed } else { :remembered }
+  }
+
   is_close = @is_challenged(pair, other_targets) or @is_challenged(pair, other_sources)
   if is_close { :ambiguous } else { :clear }
 }
@@ -312,8 +317,12 @@ pub spec fn Findings.describes(self, found: Match) -> Bool {
   found.score == @score(found.pair)
     and @lists(found.other_targets, :source(found.pair.source), found.pair)
     and @lists(found.other_sources, :target(found.pair.target), found.pair)
-    and (found.status is :confirmed) == @decisions.confirmed.has(found.pair)
-    and (found.status is :confirmed or (found.status is :ambiguous) == @has_close_rival(found.pair))
+    and (found.status is :confirmed | :remembered) == @decisions.confirmed.has(found.pair)
+    and if @decisions.confirmed.has(found.pair) {
+      (found.status is :confirmed) == @confirmed_by_hand.has(found.pair)
+    } else {
+      (found.status is :ambiguous) == @has_close_rival(found.pair)
+    }
 }
 
 spec fn Findings.has_close_rival(self, pair: Pair) -> Bool {

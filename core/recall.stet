@@ -89,6 +89,28 @@ fn Entry.has_fallen(self, own: Decisions) -> Bool {
     or @saved.is_confirmation and not own.confirmed.has_room_for(pair)
 }
 
+fn Entry.pair_in_force(self, own: Decisions) -> Pair? {
+  if @obstacle is none and not @has_fallen(own) { @pair } else { none }
+}
+
+// Returns the user's own decisions, and the recalled ones that haven't fallen, as if those had been
+// taken by hand too.
+pub fn Recall.in_force(self, own: Decisions) -> Decisions {
+  var decisions = copy own
+  for entry in @entries {
+    pair = entry.pair_in_force(own) else continue
+    (if entry.saved.is_confirmation {
+      decisions.confirm(pair)
+    } else {
+      decisions.reject(pair)
+    }) catch _ {
+      panic("a recalled decision that hasn't fallen contradicts no other")
+    }
+  }
+
+  decisions
+}
+
 pub fn Recall.unrecalled(self) -> List<Unrecalled> {
   @entries.filter_map(entry => Unrecalled {
     reason: try entry.obstacle,
