@@ -1,7 +1,7 @@
 // Matches schemas far larger than a wizard meets, in the shapes that cost the most, and checks the
 // answers. It prints how long each took.
 
-import colmatch { Field, Matcher, Proposal }
+import colmatch { Field, Matcher, Memory, Pair, Proposal }
 import random
 
 data WrongAnswer { shape: Text }
@@ -49,6 +49,31 @@ fn has_same_paths(matcher: Matcher, proposal: Proposal) -> Bool {
   })
 }
 
+// Confirms each field as itself and rejects it as some others, and then recalls all of that.
+fn check_memory(shape: Str, fields: [Field], rejections_each: Size) {
+  var first = Matcher(fields, fields)
+  count = first.source().fields.size
+  for source in 0..count {
+    first.confirm(Pair { source, target: source })
+    for step in 1..=rejections_each {
+      first.reject(Pair { source, target: (source + step) % count })
+    }
+  }
+
+  start = Clock.monotonic()
+  text = first.memory()
+  saved = Clock.monotonic()
+  next = Matcher(fields.reversed(), fields, memory: Memory(text))
+  proposal = next.propose()
+  recalling = Clock.monotonic() - saved
+  Console.print("{shape}: save {(saved - start).ms()} ms, recall and propose {recalling.ms()} ms")
+
+  is_complete = proposal.matches.count(found => found.status is :remembered) == count
+    and next.unrecalled().is_empty()
+    and next.memory() == text
+  if not is_complete or not has_same_paths(next, proposal) { fail WrongAnswer { shape } }
+}
+
 fn main() {
   var rng = random.new(1)
 
@@ -57,6 +82,7 @@ fn main() {
 
   wide = columns(2000, 20, edit rng)
   check("2,000 columns", wide, wide.reversed(), has_same_paths)
+  check_memory("100,000 decisions on them", wide, 49)
 
   groups =
     List.filled_by(100, _ => Field { name: word(edit rng), children: columns(19, 5, edit rng) })
@@ -205,6 +231,7 @@ fn main() {
   check("a million samples", long, long.reversed(), has_same_paths)
 
   check("500 levels", chain(500), chain(500), has_same_paths)
+  check_memory("1,000 decisions on them", chain(500), 1)
 
   same = List.filled(2000, Field { name: "answer", samples: ["yes", "no"] })
   check("2,000 identical columns", same, same, (_, proposal) => {
