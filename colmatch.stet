@@ -91,6 +91,7 @@ pub fn Matcher.new(
   claim result.decisions.incompatible == options.incompatible
   claim result.cutoffs.threshold == options.threshold and result.cutoffs.margin == options.margin
   claim result.cutoffs.runners_up == options.runners_up
+  claim result.recall.holds(memory)
   claim every pair: Pair {
     not result.is_confirmed(pair) and not result.is_rejected(pair)
   }
@@ -173,6 +174,13 @@ pub fn Matcher.propose(self) -> Proposal {
   claim every left in result.unmatched_sources { @may_offer(left.nearest) }
   claim every left in result.unmatched_targets { @may_offer(left.nearest) }
 
+  claim every pair: Pair {
+    (any found in result.matches { found.pair == pair and found.status is :remembered })
+      == @recall.confirms(@decisions, pair)
+  }
+
+  claim every found in result.matches { (found.status is :confirmed) == @is_confirmed(found.pair) }
+
   // These hold whatever scores the flooding finds.
   spec findings = @findings()
   claim every found in result.matches { findings.describes(found) }
@@ -186,6 +194,10 @@ pub fn Matcher.propose(self) -> Proposal {
 fn Matcher.findings(self) -> Findings {
   claim identical(result.decisions, @recall.in_force(@decisions))
   claim identical(result.confirmed_by_hand, @decisions.confirmed) and result.cutoffs == @cutoffs
+  claim every pair: Pair {
+    if result.decisions.is_open(pair) or result.decisions.confirmed.has(pair) { @may_show(pair) }
+  }
+
   claim result.scores.lowers(result.flood.scores)
   claim precedence.is_held_back(
     @clues, result.flood, @cutoffs.threshold, @cutoffs.margin, result.scores,
@@ -215,13 +227,16 @@ fn Matcher.findings(self) -> Findings {
   }
 }
 
-// Whether a pair's fields exist, it wasn't rejected, and no declaration is against their kinds.
+// Whether a pair's fields exist, it wasn't rejected by hand or by a recalled decision that hasn't
+// fallen, and no declaration is against their kinds.
 spec fn Matcher.may_show(self, pair: Pair) -> Bool {
   source = @source().fields.get(pair.source) else return false
   target = @target().fields.get(pair.target) else return false
-  not @is_rejected(pair) and every kinds in @decisions.incompatible {
-    kinds != (source.kind, target.kind) and kinds != (target.kind, source.kind)
-  }
+  not @is_rejected(pair)
+    and not @recall.rejects(@decisions, pair)
+    and every kinds in @decisions.incompatible {
+      kinds != (source.kind, target.kind) and kinds != (target.kind, source.kind)
+    }
 }
 
 spec fn Matcher.may_offer(self, candidates: [Candidate]) -> Bool {

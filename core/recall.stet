@@ -32,10 +32,13 @@ pub type Obstacle =
 // A saved decision, which is recalled if it has no obstacle. It has a pair if each of its paths
 // fits just one field.
 type Entry { saved: Saved, pair: Pair? = none, obstacle: Obstacle? }
+  claim @obstacle is not none or @pair is not none
 
 pub type Recall { entries: List<Entry> }
 
 pub fn Recall.new(memory: Memory, clues: Clues, decisions: Decisions) -> Recall {
+  claim result.holds(memory)
+
   (sources, targets) = views(clues)
   entries = memory.decisions.map(saved => Entry(saved, sources, targets, decisions))
   confirmations = entries.filter_map(entry => entry.recalled_confirmation())
@@ -96,15 +99,33 @@ fn Entry.pair_in_force(self, own: Decisions) -> Pair? {
 // Returns the user's own decisions, and the recalled ones that haven't fallen, as if those had been
 // taken by hand too.
 pub fn Recall.in_force(self, own: Decisions) -> Decisions {
+  claim result.source_kinds == own.source_kinds and result.target_kinds == own.target_kinds
+  claim result.incompatible == own.incompatible
+  claim every pair: Pair {
+    result.confirmed.has(pair) == (own.confirmed.has(pair) or still_confirms(@entries, own, pair))
+      and result.rejected.has(pair)
+        == (own.rejected.has(pair) or still_rejects(@entries, own, pair))
+  }
+
   var decisions = copy own
-  for entry in @entries {
+  for at, entry in @entries {
+    invariant every seen: Pair {
+      decisions.confirmed.has(seen)
+        == (own.confirmed.has(seen) or still_confirms(@entries[..at], own, seen))
+    }
+
+    invariant every seen: Pair {
+      decisions.rejected.has(seen)
+        == (own.rejected.has(seen) or still_rejects(@entries[..at], own, seen))
+    }
+
     pair = entry.pair_in_force(own) else continue
-    (if entry.saved.is_confirmation {
-      decisions.confirm(pair)
+    if entry.saved.is_confirmation {
+      decisions.confirm(pair) catch _ { panic("a confirmation that's in force is of an open pair") }
     } else {
-      decisions.reject(pair)
-    }) catch _ {
-      panic("a recalled decision that hasn't fallen contradicts no other")
+      decisions.reject(pair) catch _ {
+        panic("a rejection that's in force isn't of a confirmed pair")
+      }
     }
   }
 
@@ -112,6 +133,14 @@ pub fn Recall.in_force(self, own: Decisions) -> Decisions {
 }
 
 pub fn Recall.unrecalled(self) -> List<Unrecalled> {
+  claim every entry in @entries {
+    entry.obstacle is none or any left in result { entry.is_listed_as(left) }
+  }
+
+  claim every left in result {
+    any entry in @entries { entry.is_listed_as(left) }
+  }
+
   @entries.filter_map(entry => Unrecalled {
     reason: try entry.obstacle,
     source: entry.saved.source.path,
@@ -122,6 +151,8 @@ pub fn Recall.unrecalled(self) -> List<Unrecalled> {
 
 // Returns the saved decisions that haven't fallen, and those of the user's own that can be saved.
 pub fn Recall.passed_on(self, clues: Clues, own: Decisions) -> List<Saved> {
+  claim every entry in @entries { entry.has_fallen(own) or result.has(entry.saved) }
+
   standing = @entries.filter_map(entry => if entry.has_fallen(own) { none } else { entry.saved })
   standing + savable(clues, own)
 }
@@ -155,4 +186,43 @@ fn views(clues: Clues) -> (View, View) {
 fn View.saved_field(self, id: FieldId) -> SavedField? {
   path = @schema.path(id)
   if @paths.fitting(path).size > 1 { none } else { SavedField { path, formats: @formats[id] } }
+}
+
+// The claims are written in these terms.
+
+// Whether there's an entry for each of a memory's decisions, and no other.
+pub spec fn Recall.holds(self, memory: Memory) -> Bool {
+  @entries.size == memory.decisions.size
+    and every at, entry in @entries { entry.saved == memory.decisions[at] }
+}
+
+spec fn Entry.is_listed_as(self, left: Unrecalled) -> Bool {
+  @obstacle == left.reason
+    and @saved.source.path == left.source
+    and @saved.target.path == left.target
+    and @saved.is_confirmation == left.is_confirmation
+}
+
+spec fn recalls(entries: [Entry], pair: Pair, is_confirmation: Bool) -> Bool {
+  any entry in entries {
+    entry.obstacle is none and entry.pair == pair and entry.saved.is_confirmation == is_confirmation
+  }
+}
+
+// Whether a pair's confirmation is recalled, and the user has neither rejected the pair nor
+// confirmed one of its fields.
+spec fn still_confirms(entries: [Entry], own: Decisions, pair: Pair) -> Bool {
+  recalls(entries, pair, true) and own.confirmed.has_room_for(pair) and not own.rejected.has(pair)
+}
+
+spec fn still_rejects(entries: [Entry], own: Decisions, pair: Pair) -> Bool {
+  recalls(entries, pair, false) and not own.confirmed.has(pair)
+}
+
+pub spec fn Recall.confirms(self, own: Decisions, pair: Pair) -> Bool {
+  still_confirms(@entries, own, pair)
+}
+
+pub spec fn Recall.rejects(self, own: Decisions, pair: Pair) -> Bool {
+  still_rejects(@entries, own, pair)
 }
