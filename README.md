@@ -51,10 +51,13 @@ demo/main.stet is a longer example, which shows evidence, runners-up and unmatch
 ## Calls
 | Call | What it does |
 |-|-|
-| `Matcher(source, target, options)` | Takes each schema's top-level fields, and compares their names and samples once. |
+| `Matcher(source, target, options, memory)` | Takes each schema's top-level fields, and compares their names and samples once. The options and the memory may be left out. |
 | `propose()` | Returns a `Proposal` that respects every decision so far. |
-| `confirm(pair)`, `reject(pair)` | Records a decision. It fails with a `Refusal`, and changes nothing, if it contradicts an earlier one, names a field that doesn't exist, or confirms incompatible kinds. |
-| `is_confirmed(pair)`, `is_rejected(pair)` | Says what's been decided. |
+| `confirm(pair)`, `reject(pair)` | Records a decision. It fails with a `Refusal`, and changes nothing, if it contradicts an earlier one on this matcher, names a field that doesn't exist, or confirms incompatible kinds. |
+| `is_confirmed(pair)`, `is_rejected(pair)` | Says what's been decided on this matcher. |
+| `memory()` | Returns the decisions as text to store, for the sender's next file. |
+| `Memory(text)` | Reads that text. It fails with `NotAMemory` if it isn't a whole memory. `Memory.empty()` is for a new sender. |
+| `unrecalled()` | Lists the saved decisions that weren't recalled. |
 | `pair(source_path, target_path)` | Finds a `Pair` by names. It fails if a path leads to no field or to several. |
 | `source()`, `target()` | Returns a `Schema`, with `fields[id]`, `path(id)`, `label(id)` and `find(path)`. |
 
@@ -70,7 +73,7 @@ A `Field` has a `name`, and may have a `kind`, `samples` and `children`. The kin
 
 ## A proposal
 Scores run from 0 to 1000. They rank guesses, and aren't probabilities. A field's *candidates* are the pairs with it that the user could still confirm.
-- `matches` each have a `pair`, a `score`, `evidence`, a `status`, and runners-up in `other_targets` and `other_sources`. The status is `confirmed`, `clear`, or `ambiguous` if either field has another candidate that scores within the margin, or higher.
+- `matches` each have a `pair`, a `score`, `evidence`, a `status`, and runners-up in `other_targets` and `other_sources`. The status is `confirmed`, `remembered`, `clear`, or `ambiguous` if either field has another candidate that scores within the margin, or higher.
 - `unmatched_sources` and `unmatched_targets` each have a `field`, its `nearest` candidates and a `reason`. That's `unconvincing` if no candidate reached the threshold. Otherwise other fields took those that did, and it's `ambiguous` if the best two are too close to call, or else `outbid`.
 - `evidence` scores the `name`, `kind`, `values`, `children`, `parent` and `siblings`. A part is none where there was nothing to compare. Its `ceiling` is the score that the pair was held down to, if a like candidate was preferred for its group, a move, its fuller name or its signs, if the name means another field, or if the pair only wins by a group further out or over a field further out. Its `floor` is the score that it was raised to, if its field is free and a like one further in wins.
 
@@ -100,16 +103,72 @@ Names are compared by their words, allowing for case, accents, plurals, abbrevia
 
 Time and memory grow with the number of source fields times the number of target fields. With 200 a side, a proposal takes 10 to 20 ms, and with 2,000 a second or two, or a little more if the same names are in many groups. The scores are worked out again, which takes as long each time, if they show that a match is in doubt for a group or a field further out, that another field takes a fuller name, or that a similar name wins by its signs. Names cost in the same way by their distinct words, and schemas that are hundreds of levels deep can take seconds.
 
+## Next month's file
+A *memory* carries decisions from one matcher to the next. This is demo/two_months.stet:
+
+```stet
+import local/colmatch { Field, Matcher, Memory }
+
+const wanted: List<Field> = [Field { name: "name" }, Field { name: "phone" }]
+
+fn main() {
+  var january = Matcher([Field { name: "Kunde" }, Field { name: "Ruf-Nr" }], wanted)
+  january.confirm(january.pair(["Kunde"], ["name"]))
+  january.confirm(january.pair(["Ruf-Nr"], ["phone"]))
+
+  // Store this text for the sender, and replace it after each of their imports.
+  stored = january.memory()
+
+  incoming: List<Field> = [Field { name: "Anschluss" }, Field { name: "KUNDE" }]
+  february = Matcher(incoming, wanted, memory: Memory(stored))
+  for found in february.propose().matches {
+    from = february.source().label(found.pair.source)
+    to = february.target().label(found.pair.target)
+    Console.print("{from} -> {to} ({found.status})")
+  }
+
+  for left in february.unrecalled() {
+    paths = "{left.source.join(".")} -> {left.target.join(".")}"
+    Console.print("Not recalled: {paths} ({left.reason})")
+  }
+}
+```
+```text
+KUNDE -> name (remembered)
+Not recalled: Ruf-Nr -> phone (missing)
+```
+
+**Saving.** The text is JSON. It holds the confirmed and rejected pairs, with each field's path and the formats of its values, and never a guess or a sample. The order of the decisions doesn't change it.
+
+**Recalling.** A saved field is found by its path, wherever it now stands among its siblings. Case, accents, spaces and punctuation make no difference to a name, but its signs and numbers do, and a synonym or a plural is another name. Which decisions are recalled is settled when the matcher is made. `unrecalled()` lists each of the others, with its `source` and `target` paths, `is_confirmation`, and the first `reason` that fits. Their fields are matched like any others.
+
+| Reason | Meaning |
+|-|-|
+| `missing` | A path fits no field |
+| `repeated` | A path fits several |
+| `changed` | A field had values when the decision was taken, has values now, and no format occurs both times |
+| `incompatible` | It's a confirmation, of kinds that are now declared incompatible |
+| `contested` | It's a confirmation, and shares a field with another that none of the reasons above stops |
+
+A recalled decision acts on proposals just as the same one by hand would, for groups too, but a recalled confirmation has the status `remembered`. It isn't final: the pair doesn't count as confirmed or rejected, and you may decide any pair as if there were no memory. A saved decision *falls*, whether or not it was recalled, when you decide that same pair. A saved confirmation also falls when both its fields are there and you confirm one of them with another field.
+
+**Passing it on.** A matcher's memory holds its own decisions, and every saved one that hasn't fallen, as it was saved. So a column that's absent for a month isn't forgotten.
+
+**Its limits.** Repeated names aren't remembered: a decision isn't saved if either path fits several fields, and a saved one neither acts nor falls while one does. Columns of one format that trade places go unnoticed, so if `col1` and `col2` both hold dates, each is `remembered` as what it was last month. Names are saved, so don't name a column by one of its values. Their numbers and signs are read as for matching, so `Rate 0.05` is the same name as `Rate 0.5`, and `Age < 18` as `Age > 18`.
+
 ## What's proved
-These hold for every proposal that's returned, after any decisions, whatever the scores are:
+These hold for every proposal that's returned, after any decisions and with any memory, whatever the scores are:
 - The numbered schemas have just the fields that you passed in, in order, with their names, kinds and samples.
 - No field is mapped twice, and each one is either mapped or listed once as unmatched.
-- A confirmed pair is in every later proposal. A rejected pair is never again a match or a runner-up. A decision is accepted unless one of the reasons above applies.
+- A pair that's confirmed on this matcher is in every later proposal, and just those have the status `confirmed`. A pair that's rejected on it is never again a match or a runner-up. A decision is accepted unless one of the reasons under Calls applies, so a memory never makes one fail.
+- A pair is a `remembered` match exactly when its confirmation was recalled and hasn't fallen. A pair whose rejection was recalled isn't a match or a runner-up unless you confirm it.
 - No match or runner-up has kinds that were declared incompatible.
-- A match that isn't confirmed reaches the threshold, and is marked ambiguous exactly when one of its fields has another candidate within the margin, or higher. So the scores alone settle which matches are clear, and no tie break can.
+- A match that's neither confirmed nor remembered reaches the threshold, and is marked ambiguous exactly when one of its fields has another candidate within the margin, or higher. So the scores alone settle which matches are clear, and no tie break can.
 - A candidate that reaches the threshold is left out only if one of its fields has a match that's at least as good.
 - A field's runners-up, or its `nearest`, are its own best other candidates, each once and best first. There are as many as you asked for, if it has that many.
 - An unmatched field has the `reason` that's described above.
+
+Every decision in a memory is either recalled or listed with a reason, and nothing else is listed. One that hasn't fallen is among those that are passed on, unchanged. **Finding a saved decision's fields and its reason is only tested, and so are writing and reading the text.**
 
 These are proved of the scores:
 - Holding a pair back never raises a score.
@@ -125,7 +184,7 @@ These are proved of the scores:
 
 In those, a score stops at 0, and a pair whose move hangs on a tie only has to score as much as its rivals elsewhere. The proofs start from what the code has found: which names are fuller, which ones mean a field further out, which bare names, outer fields and similar names are free, which candidates are alike or similar, how their groups rank and which groups have moved. **Finding those is only tested.** They also only say how low a score has to be, and would allow a pair to be held lower than that.
 
-It's also proved that `Matcher(…)`, `propose`, `pair`, `path` and `label` always end, by returning, failing or panicking.
+It's also proved that `Matcher(…)`, `propose`, `memory`, `pair`, `path` and `label` always end, by returning, failing or panicking.
 
 ## What's only tested
 - The scores: how names and samples are compared, and that the flooding ends where a plain model of it does. The weights were set by hand on small examples, and not on a corpus.
@@ -136,9 +195,11 @@ It's also proved that `Matcher(…)`, `propose`, `pair`, `path` and `label` alwa
 - That each field goes to itself in a reordered copy of its schema, where the names in a group differ.
 - That `pair`, `find`, `path` and `label` give the right fields and names.
 - That no score and no clear match depends on the order of the fields, or on which schema is the source. test/shuffled.stet tries 24,000 pairs of schemas, up to four levels deep.
-- That proposals don't depend on the order of decisions.
+- That proposals and memories don't depend on the order of decisions.
+- The rules for a memory as a whole, on generated months beside a plain model. That includes that a proposal is the one that the same decisions by hand would give, and that a memory has your own decisions, no fallen one and no sample.
+- That text which isn't a whole memory is refused.
 
 ## What's checked at run time
-It isn't proved that nothing panics. `stet add` reports 196 guards that aren't proved, which panic if they fail. Most test a field's id against the size of a table, and the rest are sums, means and the ranges of scores. No test has made one fail. Passing `path` or `label` an id that isn't in the schema is a panic, and so may be comparing two fields that have a hundred million samples each.
+It isn't proved that nothing panics. `stet add` reports 202 guards that aren't proved, which panic if they fail. Most test a field's id against the size of a table, and the rest are sums, means and the ranges of scores. Each proposal also checks that the recalled decisions that haven't fallen contradict no other. No test has made one of these fail. Passing `path` or `label` an id that isn't in the schema is a panic, and so may be comparing two fields that have a hundred million samples each.
 
 `stet add` also reports 5 loops that may not end, because it doesn't run the proofs. The proof that the calls end covers them.
