@@ -115,6 +115,13 @@ test "dots, quotation marks, backslashes and line breaks in names survive saving
   expect Memory(text[..text.size / 2]) fails NotAMemory {}
 }
 
+test "any name survives saving" (a: Text, b: Text) {
+  (source, target) = (columns([a]), columns([b]))
+  memory = confirmed_in_order(source, target)
+  expect leaves(Matcher(source, target, memory: memory)) == ["{a} > {b} (remembered)"]
+  expect listed(Matcher([], [], memory: memory)) == ["{a} > {b} (missing)"]
+}
+
 test "the memory of a matcher with no decisions changes nothing" {
   (source, target) = (schema(`name, a{b}`), schema("b, name"))
   plain = Matcher(source, target)
