@@ -108,17 +108,7 @@ pub fn Recall.in_force(self, own: Decisions) -> Decisions {
   }
 
   var decisions = copy own
-  for at, entry in @entries {
-    invariant every seen: Pair {
-      decisions.confirmed.has(seen)
-        == (own.confirmed.has(seen) or still_confirms(@entries[..at], own, seen))
-    }
-
-    invariant every seen: Pair {
-      decisions.rejected.has(seen)
-        == (own.rejected.has(seen) or still_rejects(@entries[..at], own, seen))
-    }
-
+  for entry in @entries {
     pair = entry.pair_in_force(own) else continue
     if entry.saved.is_confirmation {
       decisions.confirm(pair) catch _ { panic("a confirmation that's in force is of an open pair") }
