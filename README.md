@@ -72,7 +72,7 @@ A `Field` has a `name`, and may have a `kind`, `samples` and `children`. The kin
 | `runners_up` | 3 | How many other candidates are listed for each field |
 
 ## A proposal
-Scores run from 0 to 1000. They rank guesses, and aren't probabilities. A field's *candidates* are the pairs with it that the user could still confirm.
+Scores run from 0 to 1000. They rank guesses, and aren't probabilities. A field's *candidates* are the pairs with it that the user could still confirm, without going against a recalled decision that hasn't fallen.
 - `matches` each have a `pair`, a `score`, `evidence`, a `status`, and runners-up in `other_targets` and `other_sources`. The status is `confirmed`, `remembered`, `clear`, or `ambiguous` if either field has another candidate that scores within the margin, or higher.
 - `unmatched_sources` and `unmatched_targets` each have a `field`, its `nearest` candidates and a `reason`. That's `unconvincing` if no candidate reached the threshold. Otherwise other fields took those that did, and it's `ambiguous` if the best two are too close to call, or else `outbid`.
 - `evidence` scores the `name`, `kind`, `values`, `children`, `parent` and `siblings`. A part is none where there was nothing to compare. Its `ceiling` is the score that the pair was held down to, if a like candidate was preferred for its group, a move, its fuller name or its signs, if the name means another field, or if the pair only wins by a group further out or over a field further out. Its `floor` is the score that it was raised to, if its field is free and a like one further in wins.
@@ -152,7 +152,7 @@ Not recalled: Ruf-Nr -> phone (missing)
 
 A recalled decision acts on proposals just as the same one by hand would, for groups too, but a recalled confirmation has the status `remembered`. It isn't final: the pair doesn't count as confirmed or rejected, and you may decide any pair as if there were no memory. A saved decision *falls*, whether or not it was recalled, when you decide that same pair. A saved confirmation also falls when both its fields are there and you confirm one of them with another field.
 
-**Passing it on.** A matcher's memory holds its own decisions, and every saved one that hasn't fallen, as it was saved. So a column that's absent for a month isn't forgotten.
+**Passing it on.** A matcher's memory holds its own decisions, and every saved one that hasn't fallen, as it was saved. So a column that's absent for a month isn't forgotten. Nothing expires, and each decision takes about 130 bytes. With 100,000 of them, saving and recalling each take under a second.
 
 **Its limits.** Repeated names aren't remembered: a decision isn't saved if either path fits several fields, and a saved one neither acts nor falls while one does. Columns of one format that trade places go unnoticed, so if `col1` and `col2` both hold dates, each is `remembered` as what it was last month. Names are saved, so don't name a column by one of its values. Their numbers and signs are read as for matching, so `Rate 0.05` is the same name as `Rate 0.5`, and `Age < 18` as `Age > 18`.
 
