@@ -1,8 +1,9 @@
 # Notes
 
 ## Open questions about the spec
-- **Can a saved decision fall while one of its paths fits several fields?** No, since nothing says which of them it's about, and my new decision on one isn't saved in its place. So if I reject `Q1_1` as `answer` in a month that also has a `q1_1`, the old confirmation is remembered again once there's only one. The alternative is that a decision on any of them makes it fall.
-- **Is a symbol such as `<` or `📞` punctuation in a saved name?** Yes, if the name has letters or digits, as it is when names are matched. So `Age < 18` and `Age > 18` are one name. A name with neither is told apart by its symbols, so `📞` isn't `📧`. The alternative is to count symbols everywhere, which would make `Temp °C` another name than `Temp C`.
+- **Is the record `billing` a nearest candidate for `billing.zip` once I skip the source's `billing.zip`?** Yes, though case 4 of the ticket lists just `billing.street` and `billing.city`. It comes third, with a score of 0, as it does today for a file with no `zip`: it isn't skipped, I can still confirm it, and candidates are listed however low they score. Declaring records and text incompatible gives just the two. The alternative is to list no group for a plain field, which would change answers where nothing is skipped.
+- **Can I skip a field that I've confirmed, or a group with one in it?** No. By rule 3 the pair stays, so the skip is refused as `taken`, with that pair, and nothing is skipped. The alternative is that a skip undoes the confirmation.
+- **If I skip `order.id`, may `order.lines.id` go to `order_id`?** No, since rule 14 has no exception for it, and a line's id would be imported as the order's. So `order_id` stays unmatched, although a skipped field is to take no target from another. I can still confirm the pair, or reject `order.id` for that name. The alternative is that a skip counts as that rejection.
 
 ## Rules that must always hold
 1. No field, of either schema, is mapped twice.
@@ -26,6 +27,8 @@
 19. Every saved decision is either recalled or listed with its reason.
 20. But for the status `remembered`, a proposal is exactly what I'd get with no memory, by also taking by hand the recalled decisions that haven't fallen.
 21. A matcher's memory holds its own decisions, but for those with a path that fits several fields, and every saved one that hasn't fallen, as it was saved. It never holds a guess or a sample, and the order of my decisions doesn't change its text.
+22. A field that's skipped is never matched, and never offered as a runner-up or a nearest candidate.
+23. A refusal changes nothing.
 
 ## Other rules
 - Pairs are taken best first, so a plain match is never broken up to make two doubtful ones. Ties go to the better group, then to the same signs, then to groups whose names share a word, and then to the fields that come first.
@@ -89,3 +92,10 @@
 - A listed decision has its paths as they were spelled when it was taken. It stays listed after it falls, and a contested one isn't recalled when its rival falls.
 - A saved decision keeps the formats that its fields had when it was taken, however often it's recalled. Deciding the pair again saves today's. A decision that's refused makes nothing fall.
 - A memory is refused if it has anything that this version doesn't know, an empty path, or two decisions on one pair of paths. Its spacing and the order of its decisions make no difference.
+- A saved decision doesn't fall while one of its paths fits several fields, whatever I decide or skip. So it's remembered again once there's only one.
+- A symbol such as `<` counts as punctuation in a saved name that has letters or digits. A name with neither is told apart by its symbols, so `📞` isn't `📧`.
+- Confirming a skipped field as a target that exists is refused as `was_skipped`, whatever else is against the pair.
+- A skipped field counts neither for nor against the scores of its siblings and its group, and a skipped group corresponds to none. So skipping a field or a group at the top level gives the others just what they'd get in a file without it.
+- A group has moved if it has either with its skipped fields or without them, though they aren't room in the move. So `order.buyer.id` still goes to `customer.id` if I skip the buyer's `name` and `email`.
+- Skipped fields still count where two groups need children of the same names to be alike, and a group whose fields are all skipped is still a group.
+- A skip makes a saved confirmation fall whether or not it was recalled, but never a saved rejection. Rejecting a pair with a skipped field is saved like any other rejection.
