@@ -71,6 +71,12 @@ pub type Matcher {
   }
 
   claim every pub method {
+    every id: FieldId {
+      if (old self).is_skipped(id) { @is_skipped(id) }
+    }
+  }
+
+  claim every pub method {
     @decisions.incompatible == old @decisions.incompatible
       and @cutoffs == old @cutoffs
       and identical(@clues, old @clues)
@@ -95,6 +101,8 @@ pub fn Matcher.new(
   claim every pair: Pair {
     not result.is_confirmed(pair) and not result.is_rejected(pair)
   }
+
+  claim every id: FieldId { not result.is_skipped(id) }
 
   clues = Clues(Schema(source), Schema(target), Synonyms(options.synonyms))
   undecided = Decisions(clues.source.kinds(), clues.target.kinds(), options.incompatible)
@@ -125,6 +133,9 @@ pub fn Matcher.is_confirmed(self, pair: Pair) -> Bool { @decisions.confirmed.has
 
 pub fn Matcher.is_rejected(self, pair: Pair) -> Bool { @decisions.rejected.has(pair) }
 
+// Whether a source field was skipped, by itself or with a group around it.
+pub fn Matcher.is_skipped(self, source: FieldId) -> Bool { @decisions.skipped.has(source) }
+
 // Puts a pair in every later proposal. A refusal changes nothing.
 pub fn Matcher.confirm(edit self, pair: Pair) fails Refusal {
   claim succeeds == ((old @decisions).is_open(pair) or (old self).is_confirmed(pair))
@@ -132,6 +143,9 @@ pub fn Matcher.confirm(edit self, pair: Pair) fails Refusal {
     @is_confirmed(other) == ((old self).is_confirmed(other) or succeeds and other == pair)
       and @is_rejected(other) == (old self).is_rejected(other)
   }
+
+  claim every id: FieldId { @is_skipped(id) == (old self).is_skipped(id) }
+  claim if fails { identical(self, old self) }
 
   @decisions.confirm(pair)
 }
@@ -144,14 +158,40 @@ pub fn Matcher.reject(edit self, pair: Pair) fails Refusal {
       and @is_confirmed(other) == (old self).is_confirmed(other)
   }
 
+  claim every id: FieldId { @is_skipped(id) == (old self).is_skipped(id) }
+  claim if fails { identical(self, old self) }
+
   @decisions.reject(pair)
+}
+
+// Leaves a source field, and every field in it, unmatched in every later proposal. It's refused if
+// one of them is confirmed, and a refusal changes nothing. A skip isn't saved in the memory.
+pub fn Matcher.skip(edit self, source: FieldId) fails Refusal {
+  claim succeeds
+    == (source < @source().fields.size and every pair: Pair {
+      if @is_confirmed(pair) { not @source().is_within(pair.source, source) }
+    })
+
+  claim every id: FieldId {
+    @is_skipped(id) == ((old self).is_skipped(id) or succeeds and @source().is_within(id, source))
+  }
+
+  claim every pair: Pair {
+    @is_confirmed(pair) == (old self).is_confirmed(pair)
+      and @is_rejected(pair) == (old self).is_rejected(pair)
+  }
+
+  claim if fails { identical(self, old self) }
+
+  if source >= @source().fields.size { fail :no_such_field }
+  @decisions.skip(@source().subtree(source))
 }
 
 // Lists the saved decisions that weren't recalled. No later decision changes this.
 pub fn Matcher.unrecalled(self) -> List<Unrecalled> { @recall.unrecalled() }
 
 // Returns text to store, which `Memory(text)` reads. It holds this matcher's decisions and the
-// saved ones that they haven't replaced, and never a sample.
+// saved ones that they haven't replaced, and never a skip or a sample.
 pub fn Matcher.memory(self) -> Text {
   claim terminates
 
@@ -180,6 +220,12 @@ pub fn Matcher.propose(self) -> Proposal {
   }
 
   claim every found in result.matches { (found.status is :confirmed) == @is_confirmed(found.pair) }
+
+  claim every left in result.unmatched_sources {
+    (left.reason is :skipped) == @is_skipped(left.field)
+  }
+
+  claim every left in result.unmatched_targets { left.reason is not :skipped }
 
   // These hold whatever scores the flooding finds.
   spec findings = @findings()
@@ -227,12 +273,13 @@ fn Matcher.findings(self) -> Findings {
   }
 }
 
-// Whether a pair's fields exist, it wasn't rejected by hand or by a recalled decision that hasn't
-// fallen, and no declaration is against their kinds.
+// Whether a pair's fields exist and aren't skipped, it wasn't rejected by hand or by a recalled
+// decision that hasn't fallen, and no declaration is against their kinds.
 spec fn Matcher.may_show(self, pair: Pair) -> Bool {
   source = @source().fields.get(pair.source) else return false
   target = @target().fields.get(pair.target) else return false
-  not @is_rejected(pair)
+  not @is_skipped(pair.source)
+    and not @is_rejected(pair)
     and not @recall.rejects(@decisions, pair)
     and every kinds in @decisions.incompatible {
       kinds != (source.kind, target.kind) and kinds != (target.kind, source.kind)

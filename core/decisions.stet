@@ -1,8 +1,8 @@
-// What's been settled without looking at any score: the kinds that can't be paired, and the pairs
-// that the user has confirmed or rejected.
+// What's been settled without looking at any score: the kinds that can't be paired, the pairs that
+// the user has confirmed or rejected, and the source fields that they've skipped.
 
 import ./pairing { Pair, Pairing }
-import ./schema { Kind }
+import ./schema { FieldId, Kind }
 
 pub type Decisions {
   pub readonly source_kinds: List<Kind>,
@@ -10,15 +10,24 @@ pub type Decisions {
   pub readonly incompatible: List<(Kind, Kind)>,
   pub readonly confirmed: Pairing,
   pub readonly rejected: Set<Pair>,
+  pub readonly skipped: Set<FieldId>,
 }
   where confirmed.target_of.size == source_kinds.size
     and confirmed.source_of.size == target_kinds.size
   claim every pair: Pair {
-    if @confirmed.has(pair) { not @rejected.has(pair) and not @kinds_clash(pair) }
+    if @confirmed.has(pair) {
+      not @rejected.has(pair) and not @kinds_clash(pair) and not @skips(pair)
+    }
   }
 
 // Why a decision wasn't taken. `taken` holds the confirmed pair that already has one of the fields.
-pub type Refusal = no_such_field | incompatible_kinds | was_rejected | was_confirmed | taken(Pair)
+pub type Refusal =
+  | no_such_field
+  | incompatible_kinds
+  | was_rejected
+  | was_confirmed
+  | taken(Pair)
+  | was_skipped
 
 pub Refusal is Shown {
   fn text(self) -> Text {
@@ -28,6 +37,7 @@ pub Refusal is Shown {
       :was_rejected => "this pair has already been rejected"
       :was_confirmed => "this pair has already been confirmed"
       :taken(pair) => "source field {pair.source} is already confirmed as target {pair.target}"
+      :was_skipped => "this pair's source field has been skipped"
     }
   }
 }
@@ -43,8 +53,10 @@ pub fn Decisions.new(
     not result.confirmed.has(pair) and not result.rejected.has(pair)
   }
 
+  claim result.skipped.is_empty()
+
   confirmed = Pairing(source_kinds.size, target_kinds.size)
-  Decisions { source_kinds, target_kinds, incompatible, confirmed, rejected: Set() }
+  Decisions { source_kinds, target_kinds, incompatible, confirmed, rejected: Set(), skipped: Set() }
 }
 
 // Whether a pair's kinds were declared incompatible, in either order.
@@ -62,9 +74,15 @@ pub fn Decisions.kinds_clash(self, pair: Pair) -> Bool {
   @incompatible.has((source, target)) or @incompatible.has((target, source))
 }
 
+// Whether a pair has a field that's skipped.
+pub fn Decisions.skips(self, pair: Pair) -> Bool { @skipped.has(pair.source) }
+
 // Whether a pair is still undecided, and could be confirmed.
 pub fn Decisions.is_open(self, pair: Pair) -> Bool {
-  @confirmed.has_room_for(pair) and not @rejected.has(pair) and not @kinds_clash(pair)
+  @confirmed.has_room_for(pair)
+    and not @skips(pair)
+    and not @rejected.has(pair)
+    and not @kinds_clash(pair)
 }
 
 // Returns these decisions with some open pairs ruled out too.
@@ -84,9 +102,11 @@ pub fn Decisions.confirm(edit self, pair: Pair) fails Refusal {
   }
 
   claim identical(self, Decisions { ..old self, confirmed: @confirmed })
+  claim if fails { identical(self, old self) }
 
   if not @confirmed.covers(pair) { fail :no_such_field }
   if @confirmed.has(pair) { return }
+  if @skips(pair) { fail :was_skipped }
   if @rejected.has(pair) { fail :was_rejected }
   if @kinds_clash(pair) { fail :incompatible_kinds }
   if @confirmed.target_of[pair.source] is some(target) { fail :taken(Pair { ..pair, target }) }
@@ -101,8 +121,26 @@ pub fn Decisions.reject(edit self, pair: Pair) fails Refusal {
   }
 
   claim identical(self, Decisions { ..old self, rejected: @rejected })
+  claim if fails { identical(self, old self) }
 
   if not @confirmed.covers(pair) { fail :no_such_field }
   if @confirmed.has(pair) { fail :was_confirmed }
   @rejected.add(pair)
+}
+
+// Skips all of these source fields, or none if one is confirmed.
+pub fn Decisions.skip(edit self, sources: Set<FieldId>) fails Refusal {
+  claim fails == any pair: Pair { sources.has(pair.source) and @confirmed.has(pair) }
+  claim every id: FieldId {
+    @skipped.has(id) == ((old @skipped).has(id) or (succeeds and sources.has(id)))
+  }
+
+  claim identical(self, Decisions { ..old self, skipped: @skipped })
+  claim if fails { identical(self, old self) }
+
+  for source in sources {
+    if @confirmed.target_of[source] is some(target) { fail :taken(Pair { source, target }) }
+  }
+
+  @skipped.add_all(sources)
 }

@@ -38,9 +38,10 @@ pub data Candidate { pair: Pair, score: Score, evidence: Evidence }
 // `nearest` has the field's best candidates, best first.
 pub data Unmatched { field: FieldId, reason: Reason, nearest: List<Candidate> }
 
-// `unconvincing` means that no candidate reached the threshold. Otherwise those that did went to
-// other fields, and it's `ambiguous` if the best two are too close to call, or else `outbid`.
-pub type Reason = unconvincing | outbid | ambiguous
+// A source field that the user has `skipped` has no candidates. For any other, `unconvincing` means
+// that no candidate reached the threshold. Otherwise those that did went to other fields, and it's
+// `ambiguous` if the best two are too close to call, or else `outbid`.
+pub type Reason = unconvincing | outbid | ambiguous | skipped
 
 pub data Cutoffs { threshold: Score, margin: Score, runners_up: Size }
 
@@ -165,8 +166,13 @@ fn Findings.unmatched(self, partners: [FieldId?], end: fn(FieldId) -> End) -> Li
 fn Findings.left_over(self, field: FieldId, end: End) -> Unmatched {
   claim result.field == field and @explains(result, end)
 
+  if @is_skipped(end) { return Unmatched { field, reason: :skipped, nearest: [] } }
   ranked = @ranked(end)
   Unmatched { field, reason: @reason(ranked), nearest: @shortlist(ranked) }
+}
+
+fn Findings.is_skipped(self, field: End) -> Bool {
+  field is :source(id) and @decisions.skipped.has(id)
 }
 
 fn Findings.reason(self, ranked: [Pair]) -> Reason {
@@ -291,8 +297,10 @@ spec fn Findings.lists(self, listed: [Candidate], field: End, matched: Pair?) ->
 // Whether an unmatched field has its nearest candidates, and the right reason.
 pub spec fn Findings.explains(self, left: Unmatched, field: End) -> Bool {
   @lists(left.nearest, field, none)
-    and (left.reason is :unconvincing) == not @has_convincing_candidate(field)
-    and (left.reason is :unconvincing or (left.reason is :outbid) == @has_clear_favorite(field))
+    and (left.reason is :skipped) == @is_skipped(field)
+    and (left.reason is :unconvincing | :skipped) == not @has_convincing_candidate(field)
+    and (left.reason is :unconvincing | :skipped
+      or (left.reason is :outbid) == @has_clear_favorite(field))
 }
 
 spec fn Findings.has_convincing_candidate(self, field: End) -> Bool {

@@ -89,7 +89,7 @@ fn Entry.has_fallen(self, own: Decisions) -> Bool {
   pair = @pair else return false
   own.confirmed.has(pair)
     or own.rejected.has(pair)
-    or @saved.is_confirmation and not own.confirmed.has_room_for(pair)
+    or @saved.is_confirmation and (own.skips(pair) or not own.confirmed.has_room_for(pair))
 }
 
 fn Entry.pair_in_force(self, own: Decisions) -> Pair? {
@@ -100,7 +100,7 @@ fn Entry.pair_in_force(self, own: Decisions) -> Pair? {
 // taken by hand too.
 pub fn Recall.in_force(self, own: Decisions) -> Decisions {
   claim result.source_kinds == own.source_kinds and result.target_kinds == own.target_kinds
-  claim result.incompatible == own.incompatible
+  claim result.incompatible == own.incompatible and identical(result.skipped, own.skipped)
   claim every pair: Pair {
     result.confirmed.has(pair) == (own.confirmed.has(pair) or still_confirms(@entries, own, pair))
       and result.rejected.has(pair)
@@ -200,9 +200,12 @@ spec fn recalls(entries: [Entry], pair: Pair, is_confirmation: Bool) -> Bool {
 }
 
 // Whether a pair's confirmation is recalled, and the user has neither rejected the pair nor
-// confirmed one of its fields.
+// confirmed or skipped one of its fields.
 spec fn still_confirms(entries: [Entry], own: Decisions, pair: Pair) -> Bool {
-  recalls(entries, pair, true) and own.confirmed.has_room_for(pair) and not own.rejected.has(pair)
+  recalls(entries, pair, true)
+    and own.confirmed.has_room_for(pair)
+    and not own.rejected.has(pair)
+    and not own.skipped.has(pair.source)
 }
 
 spec fn still_rejects(entries: [Entry], own: Decisions, pair: Pair) -> Bool {

@@ -129,6 +129,19 @@ pub fn Schema.ancestors(self, id: FieldId) -> List<FieldId> {
   groups
 }
 
+// Returns a field and all those in it, however deep.
+pub fn Schema.subtree(self, root: FieldId) -> Set<FieldId> {
+  require root < @fields.size
+  claim every id: FieldId { result.has(id) == @is_within(id, root) }
+
+  var ids = Set.of([root])
+  for id in root + 1..@fields.size {
+    if @fields[id].parent is some(parent) and ids.has(parent) { ids.add(id) }
+  }
+
+  ids
+}
+
 // Returns the names that lead from the top level down to a field.
 pub fn Schema.path(self, id: FieldId) -> List<Text> {
   require id < @fields.size
@@ -176,6 +189,14 @@ pub spec fn flattened(fields: [Field]) -> [Field] {
 
 // Whether a schema has just these fields, in this order, with their names, kinds and samples.
 pub spec fn Schema.numbers(self, fields: [Field]) -> Bool { are_copies(@fields, fields) }
+
+// Whether a field is this one, or lies in it at any depth.
+pub spec fn Schema.is_within(self, id: FieldId, root: FieldId) -> Bool {
+  decreases id
+
+  field = @fields.get(id) else return false
+  id == root or field.parent is some(parent) and @is_within(parent, root)
+}
 
 spec fn are_copies(nodes: [Node], fields: [Field]) -> Bool {
   nodes.size == fields.size and every id, node in nodes {
