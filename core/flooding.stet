@@ -22,6 +22,8 @@ pub type Flood {
   earned: Grid,
   children: Grid,
   siblings: Grid,
+  // Whether each source field has a sibling to compare, which a skipped one isn't.
+  source_has_siblings: List<Bool>,
   pub readonly placement: Placement,
 }
 
@@ -31,7 +33,16 @@ pub fn settle(clues: Clues, decisions: Decisions, hindsight: Hindsight) -> Flood
 
   blank = Grid(clues.source.fields.size, clues.target.fields.size)
   placement = Placement(clues, decisions, hindsight)
-  var flood = Flood { scores: blank, earned: blank, children: blank, siblings: blank, placement }
+  source_families = families_of(clues.source, decisions.confirmed.target_of, decisions.skipped)
+  target_families = families_of(clues.target, decisions.confirmed.source_of)
+  var flood = Flood {
+    scores: blank,
+    earned: blank,
+    children: blank,
+    siblings: blank,
+    source_has_siblings: have_siblings(source_families, blank.rows),
+    placement,
+  }
 
   var open_targets = List.filled(blank.rows, List<FieldId>())
   for source, partner in decisions.confirmed.target_of {
@@ -41,8 +52,6 @@ pub fn settle(clues: Clues, decisions: Decisions, hindsight: Hindsight) -> Flood
     }
   }
 
-  source_families = families_of(clues.source, decisions.confirmed.target_of)
-  target_families = families_of(clues.target, decisions.confirmed.source_of)
   loop {
     decreases full * blank.rows * blank.columns - flood.earned.total()
 
@@ -68,7 +77,7 @@ pub fn Flood.evidence(self, clues: Clues, pair: Pair) -> Evidence {
   source = clues.source.fields[pair.source]
   target = clues.target.fields[pair.target]
   has_children = not source.children.is_empty() or not target.children.is_empty()
-  has_siblings = clues.source.has_siblings(pair.source) and clues.target.has_siblings(pair.target)
+  has_siblings = @source_has_siblings[pair.source] and clues.target.has_siblings(pair.target)
   Evidence {
     name: clues.names.at(pair.source, pair.target),
     kind: kind_likeness(source.kind, target.kind),
@@ -134,13 +143,19 @@ fn Flood.score_blanks(edit self, clues: Clues, open_targets: [List<FieldId>]) {
 type Family { parent: FieldId?, members: List<FieldId>, weights: List<Int> }
 
 // A confirmed field weighs as much as its whole family otherwise would, so that one confirmation
-// can settle where its siblings go.
-fn families_of(schema: Schema, partners: [FieldId?]) -> List<Family> {
+// can settle where its siblings go. A skipped one is in no family, so it can't count against its
+// own.
+fn families_of(
+  schema: Schema,
+  partners: [FieldId?],
+  skipped: Set<FieldId> = Set(),
+) -> List<Family> {
   var families: List<Family> = [Family { parent: none, members: schema.top_level, weights: [] }]
   for id, field in schema.fields {
     families.push(Family { parent: id, members: field.children, weights: [] })
   }
 
+  for edit family in families { family.members.retain(id => not skipped.has(id)) }
   families.retain(family => not family.members.is_empty())
   for edit family in families {
     family.weights =
@@ -148,6 +163,15 @@ fn families_of(schema: Schema, partners: [FieldId?]) -> List<Family> {
   }
 
   families
+}
+
+fn have_siblings(families: [Family], field_count: Size) -> List<Bool> {
+  var found = List.filled(field_count, false)
+  for family in families {
+    for id in family.members { found[id] = family.members.size > 1 }
+  }
+
+  found
 }
 
 // Works out how well two families pair up, for their parents, and how well they would without each

@@ -52,6 +52,10 @@ fn family(schema: Schema, id: FieldId) -> List<FieldId> {
     .filter(other => schema.fields[other].parent == schema.fields[id].parent)
 }
 
+fn unskipped(sources: [FieldId], decisions: Decisions) -> List<FieldId> {
+  sources.filter(id => not decisions.skipped.has(id))
+}
+
 fn plain_pairing(
   clues: Clues,
   decisions: Decisions,
@@ -63,7 +67,11 @@ fn plain_pairing(
   forward = plain_fit(
     a,
     b,
-    id => if decisions.confirmed.target_of[id] is none { 1 } else { family(clues.source, id).size },
+    id => if decisions.confirmed.target_of[id] is none {
+      1
+    } else {
+      unskipped(family(clues.source, id), decisions).size
+    },
     (source, target) => passed_on.at(source, target),
   )
 
@@ -97,7 +105,13 @@ fn plain_evidence(
   }
 
   if a.children.size + b.children.size > 0 {
-    evidence.children = plain_pairing(clues, decisions, passed_on, a.children, b.children) else 0
+    evidence.children = plain_pairing(
+      clues,
+      decisions,
+      passed_on,
+      unskipped(a.children, decisions),
+      b.children,
+    ) else 0
   }
 
   if a.parent is some(x) and b.parent is some(y) {
@@ -111,7 +125,7 @@ fn plain_evidence(
   }
 
   if a.parent is none and b.parent is none { evidence.parent = 1000 }
-  sources = family(clues.source, pair.source).filter(id => id != pair.source)
+  sources = unskipped(family(clues.source, pair.source), decisions).filter(id => id != pair.source)
   targets = family(clues.target, pair.target).filter(id => id != pair.target)
   evidence.siblings = plain_pairing(clues, decisions, passed_on, sources, targets)
   evidence
@@ -136,7 +150,12 @@ fn plain_flood(clues: Clues, decisions: Decisions, placement: Placement) -> Grid
   }
 }
 
-test "it settles where a plain model does" (a: Sketches, b: Sketches, picks: List<(u8, u8, Bool)>) {
+test "it settles where a plain model does" (
+  a: Sketches,
+  b: Sketches,
+  picks: List<(u8, u8, Bool)>,
+  skips: List<u8>,
+) {
   clues = clues_for(fields_of(a), fields_of(b))
   var decisions = undecided(clues)
   for (source, target, is_right) in picks.first_items(3) {
@@ -145,11 +164,21 @@ test "it settles where a plain model does" (a: Sketches, b: Sketches, picks: Lis
     if is_right { decisions.confirm(pair) } else { decisions.reject(pair) }
   }
 
+  for pick in skips.first_items(each(0, 3)) {
+    id: FieldId = pick % 9
+    if id < a.size and decisions.confirmed.target_of[id] is none { decisions.skip(Set.of([id])) }
+  }
+
   flood = settle(clues, decisions, Hindsight(clues))
   settled = plain_flood(clues, decisions, flood.placement)
   for source in 0..a.size {
     for target in 0..b.size {
       pair = Pair { source, target }
+      if decisions.skips(pair) {
+        expect flood.scores.at(source, target) == 0
+        continue
+      }
+
       expected = plain_evidence(clues, decisions, flood.placement, settled, pair)
       score = if decisions.is_open(pair) { expected.score() } else { settled.at(source, target) }
       expect flood.evidence(clues, pair) == expected and flood.scores.at(source, target) == score
