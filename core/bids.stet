@@ -40,7 +40,17 @@ pub fn find(
   backward = View { side: :target, clues, decisions, own: targets, other: sources }
   var bids = List<Bid>()
   for view in [forward, backward] {
-    moves = backward.respecting_homes(forward.respecting_homes(view.moves()))
+    var moves = backward.respecting_homes(forward.respecting_homes(view.moves()))
+
+    // Skipped fields can't stop a move, but they still show where the rest of their group has gone.
+    if not decisions.skipped.is_empty() {
+      known = Set.of(moves.map(bid => bid.groups))
+      more = view.with_skipped().moves().filter(bid => not known.has(bid.groups))
+      moves.append(
+        backward.with_skipped().respecting_homes(forward.with_skipped().respecting_homes(more))
+      )
+    }
+
     bids.extend(moves)
     bids.append(view.extra_levels(Set.of(moves.map(bid => view.side.other().field(bid.groups)))))
   }
@@ -56,7 +66,10 @@ type View {
   decisions: read Decisions,
   own: read Counterparts,
   other: read Counterparts,
+  counts_skipped: Bool = false,
 } where own.fits(side, clues) and other.fits(side.other(), clues)
+
+fn View.with_skipped(self) -> View { View { ..self, counts_skipped: true } }
 
 // A group has moved to one that has at least two of its fields, and at least twice as many as there
 // are anywhere else under the counterpart of the group around it.
@@ -107,9 +120,7 @@ fn View.respecting_homes(self, moves: [Bid]) -> List<Bid> {
     need = needed.get_or_insert_by(group, () => own.fields[group].children.count(field => {
       @like_named(field).any(id => {
         spans.covers(home, id)
-          and own.fields[outer].children.all(
-            near => @side.name_likeness(@clues, near, id) < names.like
-          )
+          and own.fields[outer].children.all(near => not @are_like_named(near, id))
       })
     }))
 
@@ -157,7 +168,7 @@ fn View.places_for(self, group: FieldId) -> Map<FieldId, List<Pair>> {
   for field in @side.schema(@clues).fields[group].children {
     for id in @like_named(field) {
       place = @side.other().schema(@clues).fields[id].parent else continue
-      if @other.is_lone[place] and not @decisions.rejected.has(@side.pair(group, place)) {
+      if @other.is_lone[place] and not @decisions.rules_out(@side.pair(group, place)) {
         places.get_or_insert(place, []).push(@side.pair(field, id))
       }
     }
@@ -171,7 +182,12 @@ fn View.like_named(self, field: FieldId) -> List<FieldId> {
 
   List<FieldId>
     .filled_by(@side.other().schema(@clues).fields.size, id => id)
-    .filter(id => @side.name_likeness(@clues, field, id) >= names.like)
+    .filter(id => @are_like_named(field, id))
+}
+
+fn View.are_like_named(self, own: FieldId, other: FieldId) -> Bool {
+  @side.name_likeness(@clues, own, other) >= names.like
+    and (@counts_skipped or not @decisions.skips(@side.pair(own, other)))
 }
 
 // For each field of the other schema, the nearest of these groups that it lies under.

@@ -42,7 +42,7 @@ pub fn Counterparts.new(
   own = side.schema(clues)
   other = side.other().schema(clues)
   spans = Spans(other)
-  held = fields_held(side, clues)
+  held = fields_held(side, clues, decisions)
   var found = Counterparts {
     likeness: Grid(own.fields.size, other.fields.size),
     has_any: List.filled(own.fields.size, false),
@@ -58,7 +58,7 @@ pub fn Counterparts.new(
     var counterparts = List<FieldId>()
     for candidate, node in other.fields {
       pair = side.pair(group, candidate)
-      if node.children.is_empty() or decisions.rejected.has(pair) { continue }
+      if node.children.is_empty() or decisions.rules_out(pair) { continue }
 
       var likeness = full
       if not decisions.confirmed.has(pair) and not moved.has(pair) {
@@ -145,7 +145,7 @@ pub fn overruled(clues: Clues, decisions: Decisions, moved: Set<Pair> = Set()) -
       if parents is (some(from), some(to)) and moved.has(side.pair(from, to)) { continue }
 
       least = max(side.name_likeness(clues, field, partner), names.agreeing)
-      for candidate, holds in holders_of(field, least, side, clues) {
+      for candidate, holds in holders_of(field, least, side, clues, decisions) {
         if holds == 0 or spans.covers(candidate, partner) { continue }
         var next = own.fields[field].parent
         while next is some(group) {
@@ -187,7 +187,7 @@ fn Search.is_stray(self, candidate: FieldId, parent: FieldId?, name: Score) -> B
 
 // For each group on this side and each on the other, counts the plain fields under the first whose
 // names agree with one under the second.
-fn fields_held(side: Side, clues: Clues) -> List<List<Size>> {
+fn fields_held(side: Side, clues: Clues, decisions: Decisions) -> List<List<Size>> {
   claim result.size == side.schema(clues).fields.size
 
   own = side.schema(clues)
@@ -198,7 +198,7 @@ fn fields_held(side: Side, clues: Clues) -> List<List<Size>> {
   for id, field in reverse own.fields {
     parent = field.parent else continue
     counts = if field.children.is_empty() {
-      holders_of(id, names.agreeing, side, clues)
+      holders_of(id, names.agreeing, side, clues, decisions)
     } else {
       held[id]
     }
@@ -210,12 +210,21 @@ fn fields_held(side: Side, clues: Clues) -> List<List<Size>> {
 }
 
 // Has a 1 for each group of the other schema that holds a name at least this like the field's.
-fn holders_of(field: FieldId, least: Score, side: Side, clues: Clues) -> List<Size> {
+// Skipped fields don't count, on either side.
+fn holders_of(
+  field: FieldId,
+  least: Score,
+  side: Side,
+  clues: Clues,
+  decisions: Decisions,
+) -> List<Size> {
   other = side.other().schema(clues)
   var holds = List<Size>.filled(other.fields.size, 0)
   for id, node in reverse other.fields {
     parent = node.parent else continue
-    if holds[id] == 1 or side.name_likeness(clues, field, id) >= least { holds[parent] = 1 }
+    is_like =
+      side.name_likeness(clues, field, id) >= least and not decisions.skips(side.pair(field, id))
+    if holds[id] == 1 or is_like { holds[parent] = 1 }
   }
 
   holds

@@ -77,12 +77,12 @@ pub fn Decisions.kinds_clash(self, pair: Pair) -> Bool {
 // Whether a pair has a field that's skipped.
 pub fn Decisions.skips(self, pair: Pair) -> Bool { @skipped.has(pair.source) }
 
+// Whether the user has rejected a pair, or skipped a field of it.
+pub fn Decisions.rules_out(self, pair: Pair) -> Bool { @rejected.has(pair) or @skips(pair) }
+
 // Whether a pair is still undecided, and could be confirmed.
 pub fn Decisions.is_open(self, pair: Pair) -> Bool {
-  @confirmed.has_room_for(pair)
-    and not @skips(pair)
-    and not @rejected.has(pair)
-    and not @kinds_clash(pair)
+  @confirmed.has_room_for(pair) and not @rules_out(pair) and not @kinds_clash(pair)
 }
 
 // Returns these decisions with some open pairs ruled out too.

@@ -213,7 +213,7 @@ fn Entry.new(bid: Bid, clues: Clues, decisions: Decisions) -> Entry {
     for end in ends(pair) { bests[end] = max(bests.get(end) else 0, score) }
   }
 
-  size = clues.source.fields[bid.groups.source].children.size
+  size = clues.source.fields[bid.groups.source].children.count(id => not decisions.skipped.has(id))
     + clues.target.fields[bid.groups.target].children.size
 
   Entry {
