@@ -1,5 +1,6 @@
 // Draws many pairs of nested schemas, shuffles their fields and exchanges them, and checks that no
 // score and no clear match changes. Ties between moves are too rare for a generated test to meet.
+// It also skips fields, and checks that one at the top level might as well not be there.
 
 import colmatch { Field, Kind, Matcher, Options, Pair }
 import parallel
@@ -82,10 +83,20 @@ data Answer { tags: Tags, is_right: Bool }
 
 data Outcome { scores: Map<Tags, Int> = Map(), clear: Set<Tags> = Set() }
 
-fn outcome(source: [Drawn], target: [Drawn], options: Options, answers: [Answer]) -> Outcome {
+fn outcome(
+  source: [Drawn],
+  target: [Drawn],
+  options: Options,
+  answers: [Answer],
+  skipped: [Size] = [],
+) -> Outcome {
   sources = tags_of(source)
   targets = tags_of(target)
   var matcher = Matcher(fields_of(source), fields_of(target), options)
+  for tag in skipped {
+    matcher.skip(position(sources, (tag, tag))) catch _ { panic("nothing is confirmed yet") }
+  }
+
   for answer in answers {
     pair = Pair { source: position(sources, answer.tags), target: position(targets, answer.tags) }
     if answer.is_right {
@@ -145,7 +156,16 @@ fn is_steady(seed: Int) -> Bool {
 
   mixed_a = shuffled(a, edit drawing.rng)
   mixed_b = shuffled(b, edit drawing.rng)
-  outcome(a, b, options, answers) == outcome(mixed_b, mixed_a, options, answers)
+  if outcome(a, b, options, answers) != outcome(mixed_b, mixed_a, options, answers) { return false }
+  if seed % 3 > 0 { return true }
+
+  // One field at the top is skipped the first time and left out the second. A few others, at any
+  // depth, are skipped both times.
+  rest = tags_of(a[1..])
+  skipped = rest.filter(_ => drawing.rng.below(8) == 0)
+  remaining = answers.filter(answer => rest.has(answer.tags.0))
+  outcome(a, b, options, answers, skipped + [a[0].tag])
+    == outcome(shuffled(a[1..], edit drawing.rng), mixed_b, options, remaining, skipped)
 }
 
 fn main() {
