@@ -49,6 +49,7 @@ type Month {
   sources: List<Known> = [],
   targets: List<Known> = [],
   answers: List<Answer> = [],
+  skipped: List<Int> = [],
   saved: List<Decision>,
 }
 
@@ -98,6 +99,7 @@ fn Month.reason(self, saved: Decision) -> Obstacle? {
 fn Month.standing(self) -> List<Decision> {
   @saved.filter(saved => {
     pair = @pair(saved) else return true
+    if saved.is_confirmation and @skipped.has(pair.source) { return false }
     not @answers.any(answer => {
       answer.pair == pair
         or saved.is_confirmation and answer.is_confirmation and share_one_field(answer.pair, pair)
@@ -117,6 +119,20 @@ fn Month.memory(self) -> List<Decision> {
 
 fn decide(edit matcher: Matcher, pair: Pair, is_confirmation: Bool) -> Refusal? {
   (if is_confirmation { matcher.confirm(pair) } else { matcher.reject(pair) }) catch e { return e }
+  none
+}
+
+// A group's fields come straight after it, and have longer paths.
+fn Month.skip(edit self, field: Size) {
+  @skipped.push(field)
+  for id in field + 1..@sources.size {
+    if @sources[id].path.size <= @sources[field].path.size { break }
+    @skipped.push(id)
+  }
+}
+
+fn skip(edit matcher: Matcher, field: Size) -> Refusal? {
+  matcher.skip(field) catch e { return e }
   none
 }
 
@@ -152,6 +168,7 @@ fn expect_as_by_hand(matcher: Matcher, plain: Matcher, month: Month) {
 
 test "months of decisions agree with a plain model" (seed: u32) {
   var rng = random.new(seed), saved = List<Decision>(), text = Matcher([], []).memory()
+  has_skips = each(false, true)
   for _ in 0..6 {
     var month = Month { saved }
     source = draw(edit rng, edit month.sources)
@@ -161,6 +178,13 @@ test "months of decisions agree with a plain model" (seed: u32) {
     expect_as_by_hand(matcher, plain, month)
 
     for _ in 0..rng.below(7) {
+      if has_skips and rng.below(4) == 0 {
+        field = rng.below(month.sources.size)
+        refused = skip(edit plain, field)
+        expect skip(edit matcher, field) == refused
+        if refused is none { month.skip(field) }
+      }
+
       pair = Pair { source: rng.below(month.sources.size), target: rng.below(month.targets.size) }
       is_confirmation = rng.below(3) > 0
       refusal = decide(edit plain, pair, is_confirmation)

@@ -4,14 +4,14 @@ import colmatch { Candidate, Field, Kind, Matcher, Options, Pair, Proposal, Reas
 import ../core/sketches { FewKinds, Sketches, fields_of }
 import ./helpers { mirrored }
 
-// The numbers pick among the fields that exist.
-type Answer { source: u8, target: u8, is_right: Bool }
+// The numbers pick among the fields that exist. An answer may begin by skipping one.
+type Answer { source: u8, target: u8, is_right: Bool, skip: u8? }
 type Answers = List<Answer> where it.size <= 5
 
 // These may pair a kind with itself, or repeat one another.
 type Clashes = List<(FewKinds, FewKinds)> where it.size <= 4
 
-type Record { confirmed: List<Pair> = [], rejected: List<Pair> = [] }
+type Record { confirmed: List<Pair> = [], rejected: List<Pair> = [], skipped: List<Size> = [] }
 
 fn flattened(fields: [Field]) -> List<Field> {
   fields.flat_map(field => [field] + flattened(field.children))
@@ -27,6 +27,7 @@ fn undecided(source: [Field], target: [Field], record: Record, options: Options)
       pair = Pair { source: source_id, target: target_id }
       clashes = options.incompatible
       if clashes.has((a.kind, b.kind)) or clashes.has((b.kind, a.kind)) { continue }
+      if record.skipped.has(source_id) { continue }
       if record.rejected.has(pair) or record.confirmed.any(other => overlaps(pair, other)) {
         continue
       }
@@ -75,12 +76,28 @@ fn expect_sound(proposal: Proposal, record: Record, open: [Pair], options: Optio
 
   for left in proposal.unmatched_sources {
     expect_ranking(left.nearest, open.filter(pair => pair.source == left.field))
-    expect left.reason == expected_reason(left.nearest, options)
+    is_skipped = record.skipped.has(left.field)
+    expect left.reason == if is_skipped { :skipped } else { expected_reason(left.nearest, options) }
   }
 
   for left in proposal.unmatched_targets {
     expect_ranking(left.nearest, open.filter(pair => pair.target == left.field))
     expect left.reason == expected_reason(left.nearest, options)
+  }
+}
+
+fn expect_skip(edit matcher: Matcher, edit record: Record, source: [Field], id: Size) {
+  fields = flattened(source)
+  ids = List<Size>.filled_by(flattened([fields[id]]).size, at => id + at)
+  if record.confirmed.any(pair => ids.has(pair.source)) {
+    expect matcher.skip(id) fails :taken(_)
+  } else {
+    matcher.skip(id)
+    record.skipped.append(ids)
+  }
+
+  for other in 0..fields.size {
+    expect matcher.is_skipped(other) == record.skipped.has(other)
   }
 }
 
@@ -108,7 +125,12 @@ test "every proposal of a session is sound" (
   expect_sound(matcher.propose(), record, undecided(source, target, record, options), options)
   if a.is_empty() or b.is_empty() { return }
 
+  has_skips = each(false, true)
   for answer in answers {
+    if has_skips and answer.skip is some(pick) {
+      expect_skip(edit matcher, edit record, source, pick % a.size)
+    }
+
     pair = Pair { source: answer.source % a.size, target: answer.target % b.size }
     if not answer.is_right and record.confirmed.has(pair) {
       expect matcher.reject(pair) fails :was_confirmed
@@ -131,6 +153,7 @@ test "every proposal of a session is sound" (
   var replayed = Matcher(source, target, options)
   for pair in reverse record.rejected { replayed.reject(pair) }
   for pair in reverse record.confirmed { replayed.confirm(pair) }
+  for id in reverse record.skipped { replayed.skip(id) }
   expect replayed.propose() == matcher.propose()
 }
 
