@@ -136,6 +136,8 @@ pub fn Schema.subtree(self, root: FieldId) -> Set<FieldId> {
 
   var ids = Set.of([root])
   for id in root + 1..@fields.size {
+    invariant every seen: FieldId { ids.has(seen) == (seen < id and @is_within(seen, root)) }
+
     if @fields[id].parent is some(parent) and ids.has(parent) { ids.add(id) }
   }
 
@@ -192,6 +194,7 @@ pub spec fn Schema.numbers(self, fields: [Field]) -> Bool { are_copies(@fields, 
 
 // Whether a field is this one, or lies in it at any depth.
 pub spec fn Schema.is_within(self, id: FieldId, root: FieldId) -> Bool {
+  claim if result { root <= id }
   decreases id
 
   field = @fields.get(id) else return false
