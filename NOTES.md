@@ -97,5 +97,6 @@
 - Confirming a skipped field as a target that exists is refused as `was_skipped`, whatever else is against the pair.
 - A skipped field counts neither for nor against the scores of its siblings and its group, and a skipped group corresponds to none. So skipping a field or a group at the top level gives the others just what they'd get in a file without it.
 - A group has moved if it has either with its skipped fields or without them, though they aren't room in the move. So `order.buyer.id` still goes to `customer.id` if I skip the buyer's `name` and `email`.
+- A skipped field still keeps the name of its group from having a lead further in: if I skip `order.id`, `order_id` gains none over a bare `id` for `order.item.id`.
 - Skipped fields still count where two groups need children of the same names to be alike, and a group whose fields are all skipped is still a group.
 - A skip makes a saved confirmation fall whether or not it was recalled, but never a saved rejection. Rejecting a pair with a skipped field is saved like any other rejection.

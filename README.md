@@ -1,5 +1,5 @@
 # colmatch
-Proposes which fields of two nested schemas correspond, for an import wizard. It compares names and sample values, lets likeness spread between parents, children and siblings until it settles, and revises its proposal as the user confirms and rejects pairs. It uses no files, clock or network, and the same input always gives the same answer.
+Proposes which fields of two nested schemas correspond, for an import wizard. It compares names and sample values, lets likeness spread between parents, children and siblings until it settles, and revises its proposal as the user confirms and rejects pairs and skips fields. It uses no files, clock or network, and the same input always gives the same answer.
 
 Add it with `stet add PATH/TO/THIS/FOLDER local/colmatch`.
 
@@ -55,6 +55,8 @@ demo/main.stet is a longer example, which shows evidence, runners-up and unmatch
 | `propose()` | Returns a `Proposal` that respects every decision so far. |
 | `confirm(pair)`, `reject(pair)` | Records a decision. It fails with a `Refusal`, and changes nothing, if it contradicts an earlier one on this matcher, names a field that doesn't exist, or confirms incompatible kinds. |
 | `is_confirmed(pair)`, `is_rejected(pair)` | Says what's been decided on this matcher. |
+| `skip(id)` | Leaves a source field out of this import, with every field in it. It fails with a `Refusal`, and changes nothing, if the field doesn't exist, or if it or a field in it is confirmed on this matcher. |
+| `is_skipped(id)` | Says whether a source field is skipped, by itself or with a group around it. |
 | `memory()` | Returns the decisions as text to store, for the sender's next file. |
 | `Memory(text)` | Reads that text. It fails with `NotAMemory` if it isn't a whole memory. `Memory.empty()` is for a new sender. |
 | `unrecalled()` | Lists the saved decisions that weren't recalled. |
@@ -74,7 +76,7 @@ A `Field` has a `name`, and may have a `kind`, `samples` and `children`. The kin
 ## A proposal
 Scores run from 0 to 1000. They rank guesses, and aren't probabilities. A field's *candidates* are the pairs with it that the user could still confirm, without going against a recalled decision that hasn't fallen.
 - `matches` each have a `pair`, a `score`, `evidence`, a `status`, and runners-up in `other_targets` and `other_sources`. The status is `confirmed`, `remembered`, `clear`, or `ambiguous` if either field has another candidate that scores within the margin, or higher.
-- `unmatched_sources` and `unmatched_targets` each have a `field`, its `nearest` candidates and a `reason`. That's `unconvincing` if no candidate reached the threshold. Otherwise other fields took those that did, and it's `ambiguous` if the best two are too close to call, or else `outbid`.
+- `unmatched_sources` and `unmatched_targets` each have a `field`, its `nearest` candidates and a `reason`. That's `skipped` for a source field that's skipped, or else `unconvincing` if no candidate reached the threshold. Otherwise other fields took those that did, and it's `ambiguous` if the best two are too close to call, or else `outbid`.
 - `evidence` scores the `name`, `kind`, `values`, `children`, `parent` and `siblings`. A part is none where there was nothing to compare. Its `ceiling` is the score that the pair was held down to, if a like candidate was preferred for its group, a move, its fuller name or its signs, if the name means another field, or if the pair only wins by a group further out or over a field further out. Its `floor` is the score that it was raised to, if its field is free and a like one further in wins.
 
 Names are compared by their words, allowing for case, accents, plurals, abbreviations, typing slips and synonyms, and `billing_city` matches the `city` inside `billing`. Samples are compared by format (such as e-mail address, date or phone number), by shape (such as `AAA-9999`) and by shared values. The plurals, month names and default synonyms are English.
@@ -102,6 +104,19 @@ Names are compared by their words, allowing for case, accents, plurals, abbrevia
 **Signs.** The signs are `%`, `#`, `+` and the currency signs. Of two candidates that are alike but for the signs in their names, the one with the same signs as the field wins, and where it's convincing the two aren't too close to call. Having no signs on either side counts as having the same. Case, spaces and other punctuation make no difference, except between digits, and a sign alone doesn't stop a match where there's no better candidate. Where both names of a pair have signs and those differ, a candidate beside it with the field's own signs counts as alike even if its name differs by a plural, a synonym or an abbreviation. So `Discount %` goes to `Disc %` and not to `Discount $`, unless `Disc %` is unconvincing, taken or rejected. A candidate in another group only wins by its signs if it scores as well without them.
 
 Time and memory grow with the number of source fields times the number of target fields. With 200 a side, a proposal takes 10 to 20 ms, and with 2,000 a second or two, or a little more if the same names are in many groups. The scores are worked out again, which takes as long each time, if they show that a match is in doubt for a group or a field further out, that another field takes a fuller name, or that a similar name wins by its signs. Names cost in the same way by their distinct words, and schemas that are hundreds of levels deep can take seconds.
+
+## Don't import
+For a wizard's "Don't import" choice, skip the source field by its id:
+
+```stet
+matcher.skip(matcher.source().find(["Tel 1"]))
+```
+
+It's then listed among the unmatched sources as `skipped`, with no nearest candidates. It's nobody's candidate, so it takes no target and makes no match ambiguous. Skipping a group skips every field in it, however deep, but skipping a field doesn't skip its group. Skipping it again changes nothing. Confirming a pair with it is refused as `was_skipped`, and rejecting one works as usual. A pair that you've confirmed stays, so skipping its source field, or a group around that, is refused as `taken`. A field that's only `remembered` can be skipped.
+
+**Skips aren't remembered.** A skip is for this file only, so next month the field is matched like any other. But skipping a field does make its saved confirmation fall, if the target field is there too.
+
+**The other fields.** Their scores can change, since a skipped field no longer counts for or against its siblings or its group. At the top level, it might as well not be in the file. Inside a group, it still shows where that group has moved to, and which groups have the same children. And a name that spells out its group still means it: if you skip `order.id`, `order.lines.id` isn't proposed for `order_id` unless you also reject `order.id` for that name.
 
 ## Next month's file
 A *memory* carries decisions from one matcher to the next. This is demo/two_months.stet:
@@ -138,7 +153,7 @@ KUNDE -> name (remembered)
 Not recalled: Ruf-Nr -> phone (missing)
 ```
 
-**Saving.** The text is JSON. It holds the confirmed and rejected pairs, with each field's path and the formats of its values, and never a guess or a sample. The order of the decisions doesn't change it.
+**Saving.** The text is JSON. It holds the confirmed and rejected pairs, with each field's path and the formats of its values, and never a skip, a guess or a sample. The order of the decisions doesn't change it.
 
 **Recalling.** A saved field is found by its path, wherever it now stands among its siblings. Case, accents, spaces and punctuation make no difference to a name, but its signs and numbers do, and a synonym or a plural is another name. Which decisions are recalled is settled when the matcher is made. `unrecalled()` lists each of the others, with its `source` and `target` paths, `is_confirmation`, and the first `reason` that fits. Their fields are matched like any others.
 
@@ -150,7 +165,7 @@ Not recalled: Ruf-Nr -> phone (missing)
 | `incompatible` | It's a confirmation, of kinds that are now declared incompatible |
 | `contested` | It's a confirmation, and shares a field with another that none of the reasons above stops |
 
-A recalled decision acts on proposals just as the same one by hand would, for groups too, but a recalled confirmation has the status `remembered`. It isn't final: the pair doesn't count as confirmed or rejected, and you may decide any pair as if there were no memory. A saved decision *falls*, whether or not it was recalled, when you decide that same pair. A saved confirmation also falls when both its fields are there and you confirm one of them with another field.
+A recalled decision acts on proposals just as the same one by hand would, for groups too, but a recalled confirmation has the status `remembered`. It isn't final: the pair doesn't count as confirmed or rejected, and you may decide any pair as if there were no memory. A saved decision *falls*, whether or not it was recalled, when you decide that same pair. A saved confirmation also falls when both its fields are there and you confirm one of them with another field, or skip its source field.
 
 **Passing it on.** A matcher's memory holds its own decisions, and every saved one that hasn't fallen, as it was saved. So a column that's absent for a month isn't forgotten. Nothing expires, and each decision takes about 130 bytes. With 100,000 of them, saving and recalling each take under a second.
 
@@ -161,6 +176,8 @@ These hold for every proposal that's returned, after any decisions and with any 
 - The numbered schemas have just the fields that you passed in, in order, with their names, kinds and samples.
 - No field is mapped twice, and each one is either mapped or listed once as unmatched.
 - A pair that's confirmed on this matcher is in every later proposal, and just those have the status `confirmed`. A pair that's rejected on it is never again a match or a runner-up. A decision is accepted unless one of the reasons under Calls applies, so a memory never makes one fail.
+- A skip skips just that field and those in it, at any depth, and they stay skipped. A skipped field is never matched, a runner-up or a nearest candidate, and has no candidates of its own.
+- A confirmation, a rejection or a skip that's refused changes nothing.
 - A pair is a `remembered` match exactly when its confirmation was recalled and hasn't fallen. A pair whose rejection was recalled isn't a match or a runner-up unless you confirm it.
 - No match or runner-up has kinds that were declared incompatible.
 - A match that's neither confirmed nor remembered reaches the threshold, and is marked ambiguous exactly when one of its fields has another candidate within the margin, or higher. So the scores alone settle which matches are clear, and no tie break can.
@@ -197,9 +214,11 @@ It's also proved that `Matcher(…)`, `propose`, `memory`, `pair`, `path` and `l
 - That no score and no clear match depends on the order of the fields, or on which schema is the source. test/shuffled.stet tries 24,000 pairs of schemas, up to four levels deep.
 - That proposals and memories don't depend on the order of decisions.
 - The rules for a memory as a whole, on generated months beside a plain model. That includes that a proposal is the one that the same decisions by hand would give, and that a memory has your own decisions, no fallen one and no sample.
+- What a skip does to the other fields' scores. That includes that a field skipped at the top level leaves them the scores and clear matches of a file without it, which test/shuffled.stet tries on 8,000 pairs of schemas.
+- That a skip isn't saved, and which `Refusal` a refused call gives.
 - That text which isn't a whole memory is refused.
 
 ## What's checked at run time
-It isn't proved that nothing panics. `stet add` reports 202 guards that aren't proved, which panic if they fail. Most test a field's id against the size of a table, and the rest are sums, means and the ranges of scores. Each proposal also checks that the recalled decisions that haven't fallen contradict no other. No test has made one of these fail. Passing `path` or `label` an id that isn't in the schema is a panic, and so may be comparing two fields that have a hundred million samples each.
+It isn't proved that nothing panics. `stet add` reports 205 guards that aren't proved, which panic if they fail. Most test a field's id against the size of a table, and the rest are sums, means and the ranges of scores. Each proposal also checks that the recalled decisions that haven't fallen contradict no other. No test has made one of these fail. Passing `path` or `label` an id that isn't in the schema is a panic, and so may be comparing two fields that have a hundred million samples each.
 
 `stet add` also reports 5 loops that may not end, because it doesn't run the proofs. The proof that the calls end covers them.

@@ -1,5 +1,5 @@
 // Proposes which fields of two nested schemas correspond, from their names, sample values and
-// structure, and revises its proposal as the user confirms and rejects pairs.
+// structure, and revises its proposal as the user confirms and rejects pairs and skips fields.
 
 pub module
 
