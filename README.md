@@ -53,7 +53,7 @@ demo/main.stet is a longer example, which shows evidence, runners-up and unmatch
 |-|-|
 | `Matcher(source, target, options, memory)` | Takes each schema's top-level fields, and compares their names and samples once. The options and the memory may be left out. |
 | `propose()` | Returns a `Proposal` that respects every decision so far. |
-| `confirm(pair)`, `reject(pair)` | Records a decision. It fails with a `Refusal`, and changes nothing, if it contradicts an earlier one on this matcher, names a field that doesn't exist, or confirms incompatible kinds. |
+| `confirm(pair)`, `reject(pair)` | Records a decision. It fails with a `Refusal`, and changes nothing, if it contradicts an earlier one on this matcher, names a field that doesn't exist, or confirms incompatible kinds or a skipped field. |
 | `is_confirmed(pair)`, `is_rejected(pair)` | Says what's been decided on this matcher. |
 | `skip(id)` | Leaves a source field out of this import, with every field in it. It fails with a `Refusal`, and changes nothing, if the field doesn't exist, or if it or a field in it is confirmed on this matcher. |
 | `is_skipped(id)` | Says whether a source field is skipped, by itself or with a group around it. |
