@@ -4,15 +4,15 @@
 import colmatch { Field, Matcher, Memory, Pair, Proposal }
 import random
 
-data WrongAnswer { shape: Text }
+pub data WrongAnswer { shape: Text }
 
-fn word(edit rng: random.Rng) -> Text {
+pub fn word(edit rng: random.Rng) -> Text {
   var word = ""
   for _ in 0..7 { word.push(u8(Int('a') + rng.below(26))) }
   word
 }
 
-fn columns(count: Size, samples: Size, edit rng: random.Rng) -> List<Field> {
+pub fn columns(count: Size, samples: Size, edit rng: random.Rng) -> List<Field> {
   List.filled_by(count, _ => Field {
     name: "{word(edit rng)}_{word(edit rng)}",
     samples: List.filled_by(samples, _ => word(edit rng)),
@@ -74,27 +74,6 @@ fn check_memory(shape: Str, fields: [Field], rejections_each: Size) {
   if not is_complete or not has_same_paths(next, proposal) { fail WrongAnswer { shape } }
 }
 
-// Skips every other plain field, and expects all the rest of those to be matched still.
-fn check_skips(shape: Str, source: [Field], target: [Field]) {
-  var matcher = Matcher(source, target)
-  plain = List<Size>
-    .filled_by(matcher.source().fields.size, id => id)
-    .filter(id => matcher.source().fields[id].children.is_empty())
-
-  start = Clock.monotonic()
-  for at in 0..plain.size by 2 { matcher.skip(plain[at]) }
-  skipped = Clock.monotonic()
-  proposal = matcher.propose()
-  proposing = Clock.monotonic() - skipped
-  Console.print("{shape}: skip {(skipped - start).ms()} ms, propose {proposing.ms()} ms")
-
-  reasons = Map.of(proposal.unmatched_sources, left => (left.field, left.reason))
-  for at, id in plain {
-    is_right = if at % 2 == 0 { reasons.get(id) is some(:skipped) } else { not reasons.has(id) }
-    if not is_right { fail WrongAnswer { shape } }
-  }
-}
-
 fn main() {
   var rng = random.new(1)
 
@@ -104,7 +83,6 @@ fn main() {
   wide = columns(2000, 20, edit rng)
   check("2,000 columns", wide, wide.reversed(), has_same_paths)
   check_memory("100,000 decisions on them", wide, 49)
-  check_skips("1,000 of them skipped", wide, wide.reversed())
 
   groups =
     List.filled_by(100, _ => Field { name: word(edit rng), children: columns(19, 5, edit rng) })
@@ -145,8 +123,6 @@ fn main() {
           and found.status is :clear
     })
   })
-
-  check_skips("half of their fields skipped", inside, beside)
 
   // Nothing says which, so every move ties with every other.
   alike = moved.map(group => Field { ..group, children: shared })
