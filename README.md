@@ -172,36 +172,40 @@ A recalled decision acts on proposals just as the same one by hand would, for gr
 **Its limits.** Repeated names aren't remembered: a decision isn't saved if either path fits several fields, and a saved one neither acts nor falls while one does. Columns of one format that trade places go unnoticed, so if `col1` and `col2` both hold dates, each is `remembered` as what it was last month. Names are saved, so don't name a column by one of its values. Their numbers and signs are read as for matching, so `Rate 0.05` is the same name as `Rate 0.5`, and `Age < 18` as `Age > 18`.
 
 ## What's proved
-These hold for every proposal that's returned, after any decisions and with any memory, whatever the scores are:
+**Fields and decisions.** These hold for every proposal that's returned, after any decisions and with any memory. They hold whatever the scores are, so they don't say that a match is right, even a clear one.
 - The numbered schemas have just the fields that you passed in, in order, with their names, kinds and samples.
 - No field is mapped twice, and each one is either mapped or listed once as unmatched.
-- A pair that's confirmed on this matcher is in every later proposal, and just those have the status `confirmed`. A pair that's rejected on it is never again a match or a runner-up. A decision is accepted unless one of the reasons under Calls applies, so a memory never makes one fail.
-- A skip skips just that field and those in it, at any depth, and they stay skipped. A skipped field is never matched, a runner-up or a nearest candidate, and has no candidates of its own.
-- A confirmation, a rejection or a skip that's refused changes nothing.
-- A pair is a `remembered` match exactly when its confirmation was recalled and hasn't fallen. A pair whose rejection was recalled isn't a match or a runner-up unless you confirm it.
+- A pair that you confirm on this matcher is in every later proposal, and just those pairs have the status `confirmed`. A pair that you reject on it is never again a match or a runner-up.
+- A skip covers just that field and those in it, at any depth, and they stay skipped. A skipped field is never matched, a runner-up or a nearest candidate, and has no candidates of its own.
+- A confirmation, a rejection or a skip is only refused for the reasons under Calls, so never because of a memory. One that's refused changes nothing.
 - No match or runner-up has kinds that were declared incompatible.
-- A match that's neither confirmed nor remembered reaches the threshold, and is marked ambiguous exactly when one of its fields has another candidate within the margin, or higher. So the scores alone settle which matches are clear, and no tie break can.
+- A match that's neither confirmed nor remembered reaches the threshold. It's marked ambiguous exactly when one of its fields has another candidate within the margin, or higher. So the scores alone settle which matches are clear.
 - A candidate that reaches the threshold is left out only if one of its fields has a match that's at least as good.
 - A field's runners-up, or its `nearest`, are its own best other candidates, each once and best first. There are as many as you asked for, if it has that many.
 - An unmatched field has the `reason` that's described above.
 
-Every decision in a memory is either recalled or listed with a reason, and nothing else is listed. One that hasn't fallen is among those that are passed on, unchanged. **Finding a saved decision's fields and its reason is only tested, and so are writing and reading the text.**
+**A memory.**
+- Every saved decision is either recalled or listed with a reason, and nothing else is listed.
+- A pair is a `remembered` match exactly when its confirmation was recalled and hasn't fallen.
+- A pair whose rejection was recalled isn't a match or a runner-up unless you confirm it.
+- A recalled decision that hasn't fallen is passed on unchanged.
 
-These are proved of the scores:
+The rest is only tested: which decisions are recalled, and for which fields, the reasons that the others are given, and writing and reading the text. **That a decision which wasn't recalled is still passed on, as when its column is absent for a month, is only tested too.**
+
+**The scores.** The code first finds which pairs each rule applies to: which names are fuller, alike or similar, which fields are free, which groups correspond and which have moved. **Finding those is only tested.** So it isn't proved that a field stays in the group that you confirmed, and a move can take it out. What's proved is that the pairs that were found are held back as follows. *Well below* means by more than the margin, or at 0.
 - Holding a pair back never raises a score.
-- A bare name scores more than the margin below a fuller one, unless another field has a better and convincing pair with the fuller one. That leaves out a free bare name beside the name of a group further out.
-- Such a bare name scores less than the name that beats it, or as much if the margin is 0. And that name doesn't lead every other pair of its two fields by more than the margin.
-- A pair whose name means a field further out scores more than the margin below the threshold. It isn't one of the fuller or bare names, like candidates or pairs in a move that the other claims speak of.
-- A pair that wins over a free field further out doesn't lead every other pair of its two fields by more than the margin.
-- Of two like candidates, the one in the worse group scores less, and by more than the margin if it loses on a confirmed or moved group. That leaves out a winner that another field has a better pair with, and a loser in a place that a move was only just chosen over.
-- Of two like candidates in one group, the one with other signs scores more than the margin below a convincing one with the field's own, unless it ranks higher by the rules for groups.
-- A name with other signs scores more than the margin below a convincing, similar one that has the field's own and isn't taken.
-- A convincing pair in a move, if it's the best there for both of its fields, scores more than the margin above their candidates outside the two groups. It only has to beat those in a place that the move was only just chosen over, and those of other moves are left out.
-- A pair with no likeness in its name, samples or children gets the same score from its evidence, whatever its parents and siblings score.
+- A pair whose name means a field further out scores well below the threshold. The rules that follow leave such pairs out.
+- A bare name scores well below a fuller one, unless another field has a better and convincing pair with the fuller one.
+- But if the fuller name only spells out a group further out, and the bare one is free, the bare one just scores less, or no more if the margin is 0. The winner then has a rival within the margin, or higher.
+- A pair that wins over a free field further out has such a rival too.
+- Of two like candidates, the one in the worse group scores less, and well below if it loses on a confirmed or moved group. That isn't proved where another field has a better pair with the winner, or where the loser is in a place that a move only just passed over.
+- Of two like candidates in one group, the one with other signs scores well below a convincing one with the field's own, unless the rules for groups prefer it.
+- A name with other signs scores well below a convincing, similar one that has the field's own and isn't taken.
+- Where a pair in a move is convincing, and the best there for both of its fields, their candidates outside the two groups score well below it. Those in a place that the move only just passed over merely score less, and those of other moves aren't covered.
 
-In those, a score stops at 0, and a pair whose move hangs on a tie only has to score as much as its rivals elsewhere. The proofs start from what the code has found: which names are fuller, which ones mean a field further out, which bare names, outer fields and similar names are free, which candidates are alike or similar, how their groups rank and which groups have moved. **Finding those is only tested.** They also only say how low a score has to be, and would allow a pair to be held lower than that.
+Where a move hangs on a tie, the losers may score as much as its pairs. And these rules only say how low a score has to be, so they'd allow a pair to be held lower than that.
 
-It's also proved that `Matcher(…)`, `propose`, `memory`, `pair`, `path` and `label` always end, by returning, failing or panicking.
+It's also proved that parents and siblings add nothing to a pair with no likeness in its name, samples or children. And `Matcher(…)`, `propose`, `memory`, `pair`, `path` and `label` always end, by returning, failing or panicking.
 
 ## What's only tested
 - The scores: how names and samples are compared, and that the flooding ends where a plain model of it does. The weights were set by hand on small examples, and not on a corpus.
