@@ -60,3 +60,59 @@ The limits that they do name are as they say:
 - Skipping a field inside a group, beside removing it. Drawn checks of rules 9, 10, 14 and 15, of which only the smallest exceptions to 10 and 15 were read, and those were moves.
 - Memories that were cut short, doubled or edited, and names in other cases and scripts.
 - 14 shapes of about 2,000 fields a side. The slowest proposal took 7 s (1,000 copies each of two names with signs), and the slowest `Matcher(…)` 8 s (survey questions of 30 words).
+
+## 2027-01-07, at 5fbed42
+Four more bugs. The code is as it was for the review above, so that one's four are still open. The notation is the same, and each of these was seen through a caller of the committed package.
+
+### Bugs, worst first
+**1. An order's shipping address goes to the customer's address, marked clear, because another group has moved.**
+- Source: `order{shipping{address{street, city}}, buyer{name, email}}`
+- Target: `order{shipping{address{street, city}}}, customer{name, email, address{street, city}}`
+
+Right: `order.shipping.address.street` and `city` go to the very same paths, which are free. README.md says that a field goes under the group that corresponds to its own. Only `buyer` has moved, and the address isn't in it.
+
+Seen: both go to `customer.address`, `clear` (688, against 637), and the order is left with no shipping address. The same proposal matches `order.shipping.address` with `order.shipping.address`, clear (999). With the schemas swapped, the customer's address becomes the order's. The answer is right without `buyer`, or if it has just `name`, or once `order` is confirmed.
+
+**2. How a phone number is punctuated sends it to another party, marked clear.**
+- Source: `customer{name, phone[555-123-4567]}`
+- Target: `customer{name, phone[5559876543]}, supplier{phone[555-444-8888]}`
+
+Right: `customer.phone` goes to `customer.phone`, or at least is `ambiguous`. NOTES.md lets samples outweigh a group only if they contradict the name, and all three are phone numbers. No value is shared, unlike in bug 2 of the review above.
+
+Seen: it goes to `supplier.phone`, `clear` (830, against 614), while `customer` goes to `customer`, clear. Also:
+- `billing{zip[12345-6789]}, shipping{zip[10001]}` against `billing{zip[94105]}, shipping{zip[60601-1234]}` crosses both zips, clear (930 and 830, against 645). If each group has a `city` too, they cross as ambiguous.
+- With that source and the target `billing_zip[94105], shipping_zip[60601-1234]`, they cross too, and `billing.zip` is clear (658, against 468).
+- `customer{id[1042]}, product{id[A-17]}` against `customer_id[C-22], product_id[5531]` sends `product.id` to `customer_id`, clear.
+
+**3. A field wins for being alone in its group, marked clear.**
+- Source: `name, address_city`
+- Target: `name, address{street, city}, employer{address{city}}`
+
+Right: `address_city` goes to `address.city`, which is its whole path and is free, or at least is `ambiguous`. Nothing in the source points to an employer.
+
+Seen: it goes to `employer.address.city`, `clear` (589, against 474). Add a `street` to the employer's address, and it goes to `address.city`, ambiguous. Likewise `name, email` against `name, contact{phone, email}, referrer{email}` sends `email` to `referrer.email`, clear (643, against 517), though README.md says that matches are ambiguous where nothing tells the groups apart.
+
+**4. A name that has its group twice beats the one that has it once, marked clear.** Flattening a table that points to itself gives such names.
+- Source: `name, manager_name, manager_manager_name`
+- Target: `name, manager{name}`
+
+Right: `manager_name` goes to `manager.name`, which it spells out exactly.
+
+Seen: `manager_manager_name` does, `clear` (589), and `manager_name` is held down to 538 and `outbid`. So `manager_manager_email` gets `manager.email`, even if only `manager_email` shares a sample with it. The other way round, `parent{id, name}` against `parent_id, parent_name, parent_parent_id, parent_parent_name` fills the grandparent's two columns, clear, and leaves the parent's empty.
+
+### For the owner to decide
+These may be deliberate, but could hurt a user.
+- **A right confirmation can turn a right match into a wrong, clear one.** With `id, total, customer_email, store_id` against `id, total, customer{id, email}`, `id` goes to `id`. Confirm `customer_email` as `customer.email`, and `id` goes to `customer.id`, clear, while `store_id` takes `id`, ambiguous. "A field further out" allows it, since the target's `id` then has another match. Without `store_id`, it's ambiguous.
+- **Rejecting two groups doesn't put their fields in doubt.** With `billing{street, city, zip}` against `shipping{street, city, zip}`, reject `billing` as `shipping`, and all three fields still go there, clear.
+- **The default synonyms make shipping and delivery one date.** With `Ship Date, Delivery Date` against `shipping_date`, `Delivery Date` wins, clear.
+- **Values are taken for another format.** `Revenue` with the samples `1 250 000` and `3 400 000` goes to `phone[+47 555 01 004]`, clear, though `turnover[1250000]` is free. And a saved confirmation is `changed` when an amount grows from `950,00` to `1 950,00`.
+- **Yes and no are shared values in other spellings.** `is_admin[T, F]` is a clear match for `is_deleted[F]` (922), and so is `Gesperrt[Nein]` for `is_deleted[Nein]` (900). Two columns that hold just a zero-width space or a byte order mark match too (900).
+- **Names that differ by an ending, one letter or the order of their words match** where there's no better candidate. These are clear: `count[5, 7]` to `country[Norway]`, `payer_iban` to `payee_iban`, `employee_name` to `employer_name`, and `usd_to_eur` to `eur_to_usd`.
+- **More names are one saved name,** as the rules say. `Grade A` is `remembered` as last month's `Grade A-`, `Price ↓` as `Price ↑`, `Rate €/$` as `Rate $/€`, and `Power MW` as `Power mW`.
+
+### Tried, with nothing else found
+- About 70,000 proposals for schemas built from a known answer, in which each side lacks some fields and groups, or one is wholly or partly flattened. They found bugs 1, 3 and 4. Only the smallest wrong answers were read. One more kind is too contrived to list: partly flattened groups that are each inside the other, as `customer{billing_code}, billing{customer_code}` are, can cross.
+- About 40,000 such schemas before and after one right confirmation, rejection or skip. Five confirmations made a right match wrong and clear, and no rejection or skip did.
+- 4,000 drawn sets of synonyms, with groups added and shuffled. No synonym was lost, and the order made no difference.
+- Names in Hindi, Thai, Japanese, Korean, Chinese, Arabic and Hebrew, and small numbers with other digits, signs and spaces.
+- Time: types that hold themselves, 200 levels deep or branching; 250 repeated or numbered items; 10,000 samples a field; names of 5,000 words; and 100,000 groups of synonyms. No call took 4 s. Only one group of 20,000 synonyms was slow, at 36 s for `Matcher(…)` with 1,870 fields a side. Nothing panicked.
