@@ -1,9 +1,7 @@
 # Notes
 
 ## Open questions about the spec
-- **Is the record `billing` a nearest candidate for `billing.zip` once I skip the source's `billing.zip`?** Yes, though case 4 of the ticket lists just `billing.street` and `billing.city`. It comes third, with a score of 0, as it does today for a file with no `zip`: it isn't skipped, I can still confirm it, and candidates are listed however low they score. Declaring records and text incompatible gives just the two. The alternative is to list no group for a plain field, which would change answers where nothing is skipped.
-- **Can I skip a field that I've confirmed, or a group with one in it?** No. By rule 3 the pair stays, so the skip is refused as `taken`, with that pair, and nothing is skipped. The alternative is that a skip undoes the confirmation.
-- **If I skip `order.id`, may `order.lines.id` go to `order_id`?** No, since rule 14 has no exception for it, and a line's id would be imported as the order's. So `order_id` stays unmatched, although a skipped field is to take no target from another. I can still confirm the pair, or reject `order.id` for that name. The alternative is that a skip counts as that rejection.
+None.
 
 ## Rules that must always hold
 1. No field, of either schema, is mapped twice.
@@ -100,3 +98,6 @@
 - A skipped field still keeps the name of its group from having a lead further in: if I skip `order.id`, `order_id` gains none over a bare `id` for `order.item.id`.
 - Skipped fields still count where two groups need children of the same names to be alike, and a group whose fields are all skipped is still a group.
 - A skip makes a saved confirmation fall whether or not it was recalled, but never a saved rejection. Rejecting a pair with a skipped field is saved like any other rejection.
+- A group is listed among a plain field's candidates, however low it scores, unless their kinds were declared incompatible.
+- Skipping a field that I've confirmed, or a group with one in it, is refused as `taken`, with that pair.
+- A skip is no exception to rule 14: if I skip `order.id`, `order_id` stays unmatched rather than go to `order.lines.id`.
