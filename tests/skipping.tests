@@ -90,6 +90,12 @@ test "a skipped field can be skipped again or rejected, but not confirmed" {
   expect matcher.confirm(pair) fails :was_skipped
 }
 
+test "refusing to skip a field that doesn't exist doesn't speak of a pair" {
+  var matcher = Matcher(schema("Tel"), schema("phone")), message = ""
+  matcher.skip(1) catch refusal { message = "{refusal}" }
+  expect message == "a field isn't in its schema"
+}
+
 test "a confirmed field can't be skipped, and nor can a group around it" {
   var matcher = Matcher(schema(`old{street, geo{lat}, city}`), schema(`lat, street, city`))
   matcher.confirm(matcher.pair(["old", "geo", "lat"], ["lat"]))
