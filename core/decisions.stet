@@ -32,7 +32,7 @@ pub type Refusal =
 pub Refusal is Shown {
   fn text(self) -> Text {
     match self {
-      :no_such_field => "the pair has a field that isn't in its schema"
+      :no_such_field => "a field isn't in its schema"
       :incompatible_kinds => "the kinds of these fields were declared incompatible"
       :was_rejected => "this pair has already been rejected"
       :was_confirmed => "this pair has already been confirmed"
