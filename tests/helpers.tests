@@ -1,4 +1,4 @@
-import colmatch { Evidence, Field, Kind, Matcher, Options, Pair, Proposal, Score, Unmatched }
+import colmatch { Evidence, Field, Kind, Matcher, Options, Pair, Proposal, Score, Status, Unmatched }
 
 pub fn column(name: Str, samples: [Str] = [], kind: Kind = :text) -> Field {
   Field { name, kind, samples: samples.map(sample => copy sample) }
@@ -13,14 +13,20 @@ pub fn wrapped(levels: [Str], fields: [Field]) -> List<Field> {
   if levels.is_empty() { copy fields } else { [record(levels[0], wrapped(levels[1..], fields))] }
 }
 
-// Reads fields that are written as `a, b{c, d}`, where b is a record and the others are text.
+fn written_column(text: Str) -> Field {
+  (name, some(samples)) = text.cut('[') else return column(text)
+  column(name, samples.trim_suffix("]").split(';').map(sample => sample.trim()))
+}
+
+// Reads fields that are written as `a[x; y], b{c, d}`, where b is a record, the others are text,
+// and a has two samples.
 pub fn schema(text: Str) -> List<Field> {
   var open: List<Field> = [record("", [])], name = ""
   for c in "{text},".chars {
     if c == '{' {
       open.push(record(name.trim(), []))
     } else if c is ',' | '}' {
-      if not name.is_blank() { open[open.size - 1].children.push(column(name.trim())) }
+      if not name.is_blank() { open[open.size - 1].children.push(written_column(name.trim())) }
       if c == '}' {
         closed = open.remove(open.size - 1)
         open[open.size - 1].children.push(closed)
@@ -66,6 +72,49 @@ pub fn expect_clear(a: Str, b: Str, pairs: [(Text, Text)], confirmed: [Str] = []
 
   expect leaves(forward).sorted() == pairs.map(((x, y)) => "{x} > {y} (clear)").sorted()
   expect leaves(backward).sorted() == pairs.map(((x, y)) => "{y} > {x} (clear)").sorted()
+}
+
+// A matcher for two schemas that names their fields by label, those of `a` first, whichever of the
+// two is the source.
+pub data Trial { matcher: Matcher, is_exchanged: Bool }
+
+// The test is run with either schema as the source, and with the fields of each in either order.
+pub fn Trial.new(a: [Field], b: [Field], options: Options = Options {}) -> Trial {
+  (own, other) = (each(copy a, mirrored(a)), each(copy b, mirrored(b)))
+  is_exchanged = each(false, true)
+  matcher = if is_exchanged { Matcher(other, own, options) } else { Matcher(own, other, options) }
+  Trial { matcher, is_exchanged }
+}
+
+pub fn Trial.pair(self, from: Str, to: Str) -> Pair {
+  (own, other) = (from.split('.').list(), to.split('.').list())
+  if @is_exchanged { @matcher.pair(other, own) } else { @matcher.pair(own, other) }
+}
+
+pub fn Trial.confirm(edit self, from: Str, to: Str) { @matcher.confirm(@pair(from, to)) }
+
+pub fn Trial.reject(edit self, from: Str, to: Str) { @matcher.reject(@pair(from, to)) }
+
+pub data Outcome { from: Text, to: Text, status: Status, is_plain: Bool }
+
+pub fn Trial.outcomes(self) -> List<Outcome> {
+  own = if @is_exchanged { @matcher.target() } else { @matcher.source() }
+  other = if @is_exchanged { @matcher.source() } else { @matcher.target() }
+  @matcher.propose().matches.map(found => {
+    Pair { source, target } = turned(found.pair, @is_exchanged)
+    Outcome {
+      from: own.label(source),
+      to: other.label(target),
+      status: found.status,
+      is_plain: own.fields[source].children.is_empty(),
+    }
+  })
+}
+
+// Returns the matches of the plain fields of `a`, sorted, as "from > to (status)".
+pub fn Trial.leaves(self) -> List<Text> {
+  plain = @outcomes().filter(found => found.is_plain)
+  plain.map(found => "{found.from} > {found.to} ({found.status})").sorted()
 }
 
 pub fn turned(pair: Pair, is_mirrored: Bool) -> Pair {
