@@ -1,6 +1,9 @@
 // Fields that have the same whole path, and samples that point elsewhere.
 
-import ./helpers { Trial, schema }
+import colmatch { Field, Matcher, Options, Pair }
+import random { Rng }
+import ./drawing { add_path, pair_at }
+import ./helpers { Cutoffs, Trial, schema, shown_score }
 
 const currencies = "from_currency[EUR; EUR; GBP], to_currency[USD; NOK; USD]"
 const exchanged = "from_currency[USD], to_currency[EUR]"
@@ -50,4 +53,62 @@ test "nor do those of a zip, whether it's nested or flattened" {
     "billing.zip > shipping{mark}zip (ambiguous)",
     "shipping.zip > billing{mark}zip (ambiguous)",
   ]
+}
+
+// The rest draws whole families of such schemas.
+
+const group_names: List<Text> = ["billing", "shipping", "address"]
+const plain_names: List<Text> = ["zip", "phone", "origin"]
+const values: List<Text> = ["EUR", "USD", "10001", "12345-6789", "555-123-4567", "ann@example.com"]
+
+// The words of a field's whole path, the names that they're written as, and its sample.
+type Drawn { words: List<Text>, path: List<Text>, sample: Text }
+
+fn draw(edit rng: Rng) -> List<Drawn> {
+  List.filled_by(2 + rng.below(5), _ => {
+    words = List.filled_by(rng.below(3), _ => copy group_names[rng.below(3)])
+      + [copy plain_names[rng.below(3)]]
+    depth = rng.below(words.size)
+    flat = words[depth..].join(["_", " ", "-", ""][rng.below(4)])
+    name = if rng.below(2) == 0 { flat.upper_ascii() } else { flat }
+    Drawn { path: words[..depth] + [name], words, sample: values[rng.below(values.size)] }
+  })
+}
+
+fn fields_of(drawn: [Drawn], has_samples: Bool) -> List<Field> {
+  var fields = List<Field>()
+  for field in drawn {
+    samples: List<Str> = if has_samples { [field.sample] } else { [] }
+    add_path(edit fields, field.path, samples)
+  }
+
+  fields
+}
+
+test "no clear match beats an exact one only by samples" (seed: u32, cutoffs: Cutoffs) {
+  var rng = random.new(seed)
+  (a, b) = (draw(edit rng), draw(edit rng))
+  options = each(Options { runners_up: 999 }, cutoffs.options())
+  var sampled = Matcher(fields_of(a, true), fields_of(b, true), options)
+  var unsampled = Matcher(fields_of(a, false), fields_of(b, false), options)
+  for _ in 0..rng.below(3) {
+    source = rng.below(sampled.source().fields.size)
+    pair = Pair { source, target: rng.below(sampled.target().fields.size) }
+    sampled.confirm(pair) catch _ { continue }
+    unsampled.confirm(pair)
+  }
+
+  exact = a.flat_map(x => {
+    b.filter(y => y.words == x.words).map(y => pair_at(sampled, x.path, y.path, false))
+  })
+
+  by_names = unsampled.propose()
+  for found in sampled.propose().matches {
+    if found.status is not :clear or exact.has(found.pair) { continue }
+    for rival in found.other_targets + found.other_sources {
+      is_beaten = shown_score(by_names, found.pair) > shown_score(by_names, rival.pair)
+        and by_names.matches.all(other => other.pair != rival.pair)
+      expect is_beaten or not exact.has(rival.pair)
+    }
+  }
 }
