@@ -1,7 +1,7 @@
 # Notes
 
 ## Open questions about the spec
-None.
+- **May samples choose between two exact matches?** Yes, and the match can be clear, as with two columns called `phone`, or `billing.zip` beside `billing_zip`. Names and samples don't disagree there. The alternative is to ask whenever a second exact match exists, so that samples could never settle repeated headers.
 
 ## Rules that must always hold
 1. No field, of either schema, is mapped twice.
@@ -27,6 +27,7 @@ None.
 21. A matcher's memory holds its own decisions, but for those with a path that fits several fields, and every saved one that hasn't fallen, as it was saved. It never holds a guess or a sample, and the order of my decisions doesn't change its text.
 22. A field that's skipped is never matched, and never offered as a runner-up or a nearest candidate.
 23. A refusal changes nothing.
+24. A match that beats an exact match only by samples is never marked clear, unless it's as exact itself.
 
 ## Other rules
 - Pairs are taken best first, so a plain match is never broken up to make two doubtful ones. Ties go to the better group, then to the same signs, then to groups whose names share a word, and then to the fields that come first.
@@ -101,3 +102,5 @@ None.
 - A group is listed among a plain field's candidates, however low it scores, unless their kinds were declared incompatible.
 - Skipping a field that I've confirmed, or a group with one in it, is refused as `taken`, with that pair.
 - A skip is no exception to rule 14: if I skip `order.id`, `order_id` stays unmatched rather than go to `order.lines.id`.
+- An exact match may differ in accents, or have its words run together, but has the same signs. A blank name has none. A group can be the exact match of a plain field, unless their kinds were declared incompatible.
+- An exact match that loses only by samples is raised to just the margin below the winner, whatever else holds it down. That can make the match of its other field ambiguous too.

@@ -85,6 +85,8 @@ Names are compared by their words, allowing for case, accents, plurals, abbrevia
 
 **Samples that prove nothing.** A number of one or two digits isn't a shared value, whatever zeros follow its point or comma and whatever signs it has, so `0.00` and `$1.00` only count by their format and shape. These stand for no value and are ignored, in any case: a blank, `null`, `none`, `nil`, `na`, `n/a`, `#n/a`, `nan`, `\N`, `undefined`, `unknown`, and any run of hyphens.
 
+**Exact matches.** A field's *exact match* has the same whole path, nested or flattened, apart from case, accents and punctuation: `billing.zip` or `Billing Zip` for `billing.zip`. The input can't settle whether names or samples are right, so a match that beats an exact one only by samples is ambiguous, even if the proposal uses that one elsewhere. It's still the one that's proposed, and the exact one is a runner-up. *Only by samples* means that if no field had any, it wouldn't lead the exact one by more than the margin, or the exact one could be proposed. An exact match that you can't still confirm doesn't count. The limits are that a synonym, a plural or a name with other signs isn't exact, so samples can still swap those and be marked clear, and that they can choose clearly between two exact matches.
+
 **Groups.** Where a field's candidates are alike but for the groups that they lie in, it goes to the one under the group that corresponds to its own, however many extra levels either schema has. So `billing.city` goes to `billing.address.city`, and not to `shipping.address.city`. Groups correspond because you confirmed them, which makes those matches clear, or else by their names. Where nothing tells the groups apart, the matches are ambiguous. A field with no counterpart inside its group may still be matched outside.
 
 **Moved groups.** Take a group that has no counterpart by name or by confirmation, inside a group that has one. Count its fields that have a like-named field in some group of the other schema that has no counterpart either. If that's at least two, and at least twice as many as have one anywhere else under the outer group's counterpart, the group has moved there. So the fields of `order.buyer{id, name, email}` go to `customer{id, name, email}`, and not to a free `order.id`. They stay together wherever the new group has room, and are clear unless another such group is too close to call. If two tie, the one that comes first is proposed, and that choice makes no match clear. A move holds even if you've confirmed the outer groups, and ends if you reject that pair of groups. Otherwise the group is an extra level.

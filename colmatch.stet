@@ -6,15 +6,15 @@ pub module
 import ./core/clues { Clues }
 import ./core/decisions { Decisions }
 import ./core/evidence
-import ./core/flooding
-import ./core/hindsight { Hindsight }
 import ./core/memory
 import ./core/pairing
 import ./core/precedence
 import ./core/proposal { Cutoffs, Findings }
+import ./core/questions
 import ./core/recall { Recall }
 import ./core/schema
 import ./core/scores
+import ./core/scoring { Scoring }
 import ./core/synonyms { Synonyms }
 
 pub type Kind = schema.Kind
@@ -244,32 +244,22 @@ fn Matcher.findings(self) -> Findings {
     if result.decisions.is_open(pair) or result.decisions.confirmed.has(pair) { @may_show(pair) }
   }
 
-  claim result.scores.lowers(result.flood.scores)
+  claim result.scoring.held.lowers(result.scoring.flood.scores)
   claim precedence.is_held_back(
-    @clues, result.flood, @cutoffs.threshold, @cutoffs.margin, result.scores,
+    @clues, result.scoring.flood, @cutoffs.threshold, @cutoffs.margin, result.scoring.held,
   )
 
   in_force = @recall.in_force(@decisions)
-
-  // Some rules depend on which names other fields take, so a first answer may call for another.
-  var hindsight = Hindsight(@clues)
-  loop {
-    decreases hindsight.left_to_learn()
-
-    flood = flooding.settle(@clues, in_force, hindsight)
-    held = precedence.hold_back(@clues, flood, @cutoffs.threshold, @cutoffs.margin)
-    if hindsight.learn(held, flood.placement, @clues, in_force, @cutoffs) { continue }
-
-    tie_breaks = precedence.tie_breaks(@clues, flood)
-    return Findings {
-      clues: @clues,
-      flood,
-      scores: held,
-      tie_breaks,
-      decisions: in_force,
-      confirmed_by_hand: @decisions.confirmed,
-      cutoffs: @cutoffs,
-    }
+  scored = Scoring(@clues, in_force, @cutoffs)
+  asked = questions.find(scored, @clues, in_force, @cutoffs)
+  Findings {
+    clues: @clues,
+    scores: questions.raise_rivals(scored.held, asked, @cutoffs.margin),
+    tie_breaks: precedence.tie_breaks(@clues, scored.flood, asked.map(question => question.winner)),
+    scoring: scored,
+    decisions: in_force,
+    confirmed_by_hand: @decisions.confirmed,
+    cutoffs: @cutoffs,
   }
 }
 

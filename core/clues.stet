@@ -1,5 +1,6 @@
 // Two schemas, and the evidence about their fields that no decision can change.
 
+import ./exactness { Exactness }
 import ./kinship { Kinship }
 import ./names
 import ./nesting { Nesting }
@@ -23,6 +24,7 @@ pub type Clues {
   pub readonly source_nestings: List<Nesting>,
   pub readonly target_nestings: List<Nesting>,
   pub readonly kinship: Kinship,
+  pub readonly exactness: Exactness,
   source_signs: List<Text>,
   target_signs: List<Text>,
 } where names.rows == source.fields.size and names.columns == target.fields.size
@@ -36,11 +38,17 @@ pub fn Clues.new(take source: Schema, take target: Schema, synonyms: Synonyms) -
     source_nestings: nesting.find(source, target, synonyms),
     target_nestings: nesting.find(target, source, synonyms),
     kinship: Kinship(source, target, synonyms),
+    exactness: Exactness(source, target),
     source_signs: source.fields.map(field => words.signs(field.name)),
     target_signs: target.fields.map(field => words.signs(field.name)),
     source,
     target,
   }
+}
+
+// The clues that there would be if no field had samples.
+pub fn Clues.without_samples(self) -> Clues {
+  Clues { ..self, values: values.Comparison.blank(@names.rows, @names.columns) }
 }
 
 pub fn Clues.has_same_signs(self, pair: Pair) -> Bool {

@@ -5,7 +5,7 @@ import ./schema { FieldId, Schema }
 import ./words
 
 // What's left of a name without its case, accents, spaces and punctuation.
-pub type PlainName { letters: Text, signs: Text }
+pub type PlainName { pub readonly letters: Text, pub readonly signs: Text }
 
 pub fn PlainName.new(name: Str) -> PlainName {
   letters = words.letters(name)

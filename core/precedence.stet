@@ -47,8 +47,9 @@ pub fn hold_back(clues: Clues, flood: Flood, threshold: Score, margin: Score) ->
 
 // Returns which of two pairs goes first if their scores are equal, as they may be at 0. That's by
 // rank, then by signs, and then by a hint in the names of their groups. A fuller name goes before
-// the bare one in any case.
-pub fn tie_breaks(clues: Clues, flood: Flood) -> Grid {
+// the bare one in any case. With no margin, a rival is raised level with a match that's in
+// question, so those come first of all.
+pub fn tie_breaks(clues: Clues, flood: Flood, in_question: [Pair]) -> Grid {
   hints = hints_in(clues)
   var order = Grid.filled_by(hints.rows, hints.columns, (source, target) => {
     pair = Pair { source, target }
@@ -67,6 +68,8 @@ pub fn tie_breaks(clues: Clues, flood: Flood) -> Grid {
       )
     }
   }
+
+  for pair in in_question { order.put(pair.source, pair.target, full) }
 
   order
 }

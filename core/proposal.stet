@@ -3,11 +3,11 @@
 import ./clues { Clues }
 import ./decisions { Decisions }
 import ./evidence { Evidence }
-import ./flooding { Flood }
 import ./pairing { Pair, Pairing }
 import ./rivals { End }
 import ./schema { FieldId }
 import ./scores { Grid, Score }
+import ./scoring { Scoring }
 import ./selection
 
 // Each list is in the order of its fields, and the matches in the order of their sources.
@@ -45,10 +45,10 @@ pub type Reason = unconvincing | outbid | ambiguous | skipped
 
 pub data Cutoffs { threshold: Score, margin: Score, runners_up: Size }
 
-// All that a proposal is made from. The scores are the flood's, after some have been held back.
+// All that a proposal is made from. The scores are the scoring's, after questions have raised some.
 pub data Findings {
   clues: read Clues,
-  flood: Flood,
+  scoring: Scoring,
   scores: Grid,
   tie_breaks: Grid,
   // These include the recalled ones.
@@ -189,11 +189,12 @@ fn Findings.is_challenged(self, pair: Pair, others: [Pair]) -> Bool {
 fn Findings.score(self, pair: Pair) -> Score { @scores.at(pair.source, pair.target) }
 
 fn Findings.evidence(self, pair: Pair) -> Evidence {
-  flooded = @flood.scores.at(pair.source, pair.target)
+  flood = @scoring.flood
+  flooded = flood.scores.at(pair.source, pair.target)
   Evidence {
-    ..@flood.evidence(@clues, pair),
+    ..flood.evidence(@clues, pair),
     ceiling: if @score(pair) < flooded { @score(pair) } else { none },
-    floor: @flood.floor(pair),
+    floor: if @score(pair) > flooded { @score(pair) } else { flood.floor(pair) },
   }
 }
 

@@ -118,6 +118,21 @@ pub type Comparison {
   pub readonly target_formats: List<List<Format>>,
 } where source_formats.size == scores.rows and target_formats.size == scores.columns
 
+// The comparison of fields that have no values.
+pub fn Comparison.blank(source_count: Size, target_count: Size) -> Comparison {
+  Comparison {
+    scores: Grid(source_count, target_count),
+    source_formats: List.filled(source_count, List<Format>()),
+    target_formats: List.filled(target_count, List<Format>()),
+  }
+}
+
+// Whether any pair has values to go by.
+pub fn Comparison.has_any(self) -> Bool {
+  @source_formats.any(formats => not formats.is_empty())
+    and @target_formats.any(formats => not formats.is_empty())
+}
+
 // Returns none if either field has no values to go by.
 pub fn Comparison.at(self, source: FieldId, target: FieldId) -> Score? {
   if not @source_formats[source].is_empty() and not @target_formats[target].is_empty() {

@@ -1,6 +1,6 @@
 // Fields that have the same whole path, and samples that point elsewhere.
 
-import colmatch { Field, Matcher, Options, Pair }
+import colmatch { Field, Matcher, Options, Pair, Score }
 import random { Rng }
 import ./drawing { add_path, pair_at }
 import ./helpers { Cutoffs, Trial, schema, shown_score }
@@ -53,6 +53,34 @@ test "nor do those of a zip, whether it's nested or flattened" {
     "billing.zip > shipping{mark}zip (ambiguous)",
     "shipping.zip > billing{mark}zip (ambiguous)",
   ]
+}
+
+test "the exact match is the runner-up, and the winner keeps its score whatever the margin" {
+  margin: Score = each(0, 1, 50)
+  found = Matcher(schema(currencies), schema(exchanged), Options { margin }).propose().matches[0]
+  exact = found.other_targets[0]
+  expect found.pair == Pair { source: 0, target: 1 } and found.status == :ambiguous
+  expect found.score == 903 and exact.score == 903 - margin
+  expect exact.evidence.floor == exact.score and exact.evidence.score() == exact.score
+}
+
+test "a confirmed group still beats an exact match clearly, and samples still choose inside it" {
+  var trial =
+    Trial(schema(`a{id[A-17]}`), schema(`a{id[A-17]}, b{x{id[A-17]}, y{id[ann@example.com]}}`))
+
+  trial.confirm("a", "b")
+  expect trial.leaves() == ["a.id > b.x.id (clear)"]
+}
+
+test "samples still choose between two exact matches" {
+  trial = Trial(schema("code[A-17]"), schema("Code[A-17], CODE[10001]"))
+  expect trial.leaves() == ["code > Code (clear)"]
+}
+
+test "a blank name, or one with other signs, is no exact match" {
+  (own, other) = each(("", ""), ("rate %", "rate $"))
+  trial = Trial(schema("{own}[A-17]"), schema("{other}[10001], code[A-17]"))
+  expect trial.leaves() == ["{own} > code (clear)"]
 }
 
 // The rest draws whole families of such schemas.

@@ -1,4 +1,6 @@
-import colmatch { Evidence, Field, Kind, Matcher, Options, Pair, Proposal, Score, Status, Unmatched }
+import colmatch {
+  Evidence, Field, Kind, Matcher, Options, Pair, Proposal, Score, Status, Unmatched,
+}
 
 pub fn column(name: Str, samples: [Str] = [], kind: Kind = :text) -> Field {
   Field { name, kind, samples: samples.map(sample => copy sample) }
@@ -26,7 +28,10 @@ pub fn schema(text: Str) -> List<Field> {
     if c == '{' {
       open.push(record(name.trim(), []))
     } else if c is ',' | '}' {
-      if not name.is_blank() { open[open.size - 1].children.push(written_column(name.trim())) }
+      if not name.is_blank() {
+        open[open.size - 1].children.push(written_column(name.trim()))
+      }
+
       if c == '}' {
         closed = open.remove(open.size - 1)
         open[open.size - 1].children.push(closed)

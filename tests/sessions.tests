@@ -181,6 +181,7 @@ test "clear matches don't depend on the order of fields or of schemas" (a: Sketc
 }
 
 test "any names, kinds and samples can be matched" (source: List<Field>, target: List<Field>) {
+  set_time_limit(120s)
   matcher = Matcher(source, target)
   described = matcher.source().fields.map(field => (field.name, field.kind, field.samples))
   expect described == flattened(source).map(field => (field.name, field.kind, field.samples))

@@ -1,0 +1,92 @@
+// Finds the matches that would be clear, but that the user has to be asked about.
+//
+// This comes after every other rule, and only raises a rival until it's too close to call. So it
+// changes no match, and can't make one clear. Lowering the winner instead could lose its match.
+
+import ./clues { Clues }
+import ./decisions { Decisions }
+import ./forecast { Forecast }
+import ./pairing { Pair }
+import ./proposal { Cutoffs }
+import ./scores { Grid, Score }
+import ./scoring { Scoring }
+import ./sides { ends }
+
+// A match that would be clear, and another candidate of one of its fields that may be right.
+pub data Question { winner: Pair, rival: Pair }
+
+pub fn find(
+  scoring: Scoring,
+  clues: Clues,
+  decisions: Decisions,
+  cutoffs: Cutoffs,
+) -> List<Question> {
+  winners = clear_pairs(scoring.held, decisions, cutoffs)
+  about_samples(winners, clues, decisions, cutoffs)
+}
+
+// Returns the scores with each rival no more than the margin below its winner.
+pub fn raise_rivals(scores: Grid, questions: [Question], margin: Score) -> Grid {
+  var raised = copy scores
+  for Question { winner, rival } in questions {
+    floor = scores.at(winner.source, winner.target) - margin
+    if floor > raised.at(rival.source, rival.target) {
+      raised.put(rival.source, rival.target, floor)
+    }
+  }
+
+  raised
+}
+
+// The convincing pairs that lead all their rivals by more than the margin.
+fn clear_pairs(scores: Grid, decisions: Decisions, cutoffs: Cutoffs) -> List<Pair> {
+  var pairs = List<Pair>()
+  for source in 0..scores.rows {
+    candidates = List
+      .filled_by(scores.columns, target => Pair { source, target })
+      .filter(pair => decisions.is_open(pair))
+    best = candidates.max_by(pair => scores.at(pair.source, pair.target)) else continue
+    score = scores.at(best.source, best.target)
+    if score < cutoffs.threshold { continue }
+    close = rivals_of(best, decisions, rival => {
+      scores.at(rival.source, rival.target) + cutoffs.margin >= score
+    })
+
+    if close.is_empty() { pairs.push(best) }
+  }
+
+  pairs
+}
+
+// The other candidates of a pair's two fields that pass a test.
+fn rivals_of(pair: Pair, decisions: Decisions, is_wanted: fn(Pair) -> Bool) -> List<Pair> {
+  row = List.filled_by(decisions.target_kinds.size, target => Pair { ..pair, target })
+  column = List.filled_by(decisions.source_kinds.size, source => Pair { ..pair, source })
+  (row + column).filter(rival => rival != pair and is_wanted(rival) and decisions.is_open(rival))
+}
+
+// Asks about the winners that beat an exact match only by samples. Those of relatives count too, so
+// the only way to tell is to score everything again without any.
+fn about_samples(
+  winners: [Pair],
+  clues: Clues,
+  decisions: Decisions,
+  cutoffs: Cutoffs,
+) -> List<Question> {
+  if not clues.values.has_any() { return [] }
+  beaten = winners.flat_map(winner => {
+    exact = rivals_of(winner, decisions, rival => clues.exactness.prefers(rival, winner))
+    exact.map(rival => Question { winner, rival })
+  })
+
+  if beaten.is_empty() { return [] }
+  other_clues = clues.without_samples()
+  unsampled = Scoring(other_clues, decisions, cutoffs)
+  forecast = Forecast(unsampled.held, decisions, cutoffs.threshold)
+  beaten.filter(question => {
+    score = unsampled.score(question.rival)
+    may_be_chosen = score >= cutoffs.threshold
+      and not ends(question.rival).any(end => forecast.outbids(end, score))
+    may_be_chosen or unsampled.score(question.winner) <= score + cutoffs.margin
+  })
+}
