@@ -1,5 +1,8 @@
 // Fields that a move mustn't take from their own group's counterpart.
 
+import colmatch { Field }
+import random { Rng }
+import ./drawing { add_path }
 import ./helpers { Trial, schema }
 
 const deep_billing = `billing{details{name, address{street, city}}}, shipping{name, street, city}`
@@ -45,4 +48,42 @@ test "nor where only a group further out has room" {
   expect found.has("billing.details.city > billing.address.city")
   expect found.has("shipping.address.info.zip > shipping.zip")
   expect found.has("shipping.address.info.city > shipping.address.city")
+}
+
+// The rest draws whole families of such schemas.
+
+const parties: List<Text> = ["billing", "shipping"]
+const plain_names: List<Text> = ["name", "street", "city"]
+
+// `depths` says how many of the levels each plain field of each party lies in.
+fn laid_out(depths: [List<Int>], levels: [Text]) -> List<Field> {
+  var fields = List<Field>()
+  for at, party in parties {
+    for field, depth in depths[at] {
+      add_path(edit fields, [copy party] + levels[..depth] + [copy plain_names[field]], [])
+    }
+  }
+
+  fields
+}
+
+test "a field stays with its party, however deep each field lies on either side" (seed: u32) {
+  var rng = random.new(seed)
+  depths = List.filled_by(4, _ => plain_names.map(_ => rng.below(4)))
+  var own_levels: List<Text> = ["details", "address", "info"]
+  var other_levels: List<Text> = ["recipient", "address", "block"]
+  rng.shuffle(edit own_levels)
+  rng.shuffle(edit other_levels)
+
+  // Each party may be laid out as the other one is in the first schema.
+  other_depths = if rng.below(2) == 0 { depths[..2].reversed() } else { copy depths[2..] }
+  var trial = Trial(laid_out(depths[..2], own_levels), laid_out(other_depths, other_levels))
+  for party in parties[..rng.below(3)] { trial.confirm(party, party) }
+
+  plain = trial.outcomes().filter(found => found.is_plain)
+  expect plain.size == 6
+  for found in plain {
+    (from, to) = (found.from.split('.').list(), found.to.split('.').list())
+    expect from.first() == to.first() and from.last() == to.last()
+  }
 }
