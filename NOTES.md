@@ -104,3 +104,5 @@
 - A skip is no exception to rule 14: if I skip `order.id`, `order_id` stays unmatched rather than go to `order.lines.id`.
 - An exact match may differ in accents, or have its words run together, but has the same signs. A blank name has none. A group can be the exact match of a plain field, unless their kinds were declared incompatible.
 - An exact match that loses only by samples is raised to just the margin below the winner, whatever else holds it down. That can make the match of its other field ambiguous too.
+- A field isn't room for a group to stay in if I can't confirm the pair, or if it's needed by a field directly in the outer group, or in a subgroup that both schemas have there. Room at either end of a move stops it.
+- Where a group has room to stay, it doesn't correspond to a namesake inside another group either. It still does to one that stands beside the counterpart, as `order.customer` does to `customer`.

@@ -91,6 +91,8 @@ Names are compared by their words, allowing for case, accents, plurals, abbrevia
 
 **Moved groups.** Take a group that has no counterpart by name or by confirmation, inside a group that has one. Count its fields that have a like-named field in some group of the other schema that has no counterpart either. If that's at least two, and at least twice as many as have one anywhere else under the outer group's counterpart, the group has moved there. So the fields of `order.buyer{id, name, email}` go to `customer{id, name, email}`, and not to a free `order.id`. They stay together wherever the new group has room, and are clear unless another such group is too close to call. If two tie, the one that comes first is proposed, and that choice makes no match clear. A move holds even if you've confirmed the outer groups, and ends if you reject that pair of groups. Otherwise the group is an extra level.
 
+A group hasn't moved out of a group around it if that one's counterpart has room for all its plain fields, however deep they lie on either side. So `billing{details{name, address{street, city}}}` stays in `billing{name, street, city}`, whatever `shipping` holds. The limit is that each needs a like-named field to itself. If even one has none, the group can still move to another party, and be marked clear.
+
 **Fuller names.** A name that spells out the field's own group, the one directly around it, wins over an otherwise equal bare name wherever the two lie, and where it's convincing the two aren't too close to call. So `customer.id` goes to `customer_id`, and not to the `id` beside it or to `product.id`, and a bare name that loses like this is no reason to match `customer` with `product`. The bare name may be matched where the fuller one is missing, taken or rejected. There are two exceptions:
 - The rules for groups prefer the bare name's place, by a confirmation, by corresponding names or by a move. So `customer.id` goes to `client.id`, though there's a `customer_id` outside.
 - The two lie under a group that corresponds to the field's own. So `customer.id` goes to the `id` of `customer{id, customer_id}`.

@@ -6,6 +6,7 @@ import ./counterparts { Counterparts }
 import ./decisions { Decisions }
 import ./names
 import ./pairing { Pair }
+import ./room { Room }
 import ./schema { FieldId }
 import ./sides { Side }
 import ./spans { Spans }
@@ -40,15 +41,13 @@ pub fn find(
   backward = View { side: :target, clues, decisions, own: targets, other: sources }
   var bids = List<Bid>()
   for view in [forward, backward] {
-    var moves = backward.respecting_homes(forward.respecting_homes(view.moves()))
+    var moves = backward.allowed(forward.allowed(view.moves()))
 
     // Skipped fields can't stop a move, but they still show where the rest of their group has gone.
     if not decisions.skipped.is_empty() {
       known = Set.of(moves.map(bid => bid.groups))
       more = view.with_skipped().moves().filter(bid => not known.has(bid.groups))
-      moves.append(
-        backward.with_skipped().respecting_homes(forward.with_skipped().respecting_homes(more))
-      )
+      moves.append(backward.with_skipped().allowed(forward.with_skipped().allowed(more)))
     }
 
     bids.extend(moves)
@@ -101,6 +100,14 @@ fn View.moves(self) -> List<Bid> {
   }
 
   bids
+}
+
+// Keeps the moves that this side's groups are free to make, whichever side has bid.
+fn View.allowed(self, moves: [Bid]) -> List<Bid> {
+  var room = Room(@side, @clues, @decisions, @counts_skipped)
+  @respecting_homes(moves).filter(bid => {
+    room.left_behind(@side.field(bid.groups), @side.other().field(bid.groups), @own).is_empty()
+  })
 }
 
 // Drops the moves that would tear an extra level out of a confirmed group, whichever end it's at.

@@ -5,6 +5,7 @@ import ./clues { Clues }
 import ./decisions { Decisions }
 import ./names
 import ./pairing { Pair }
+import ./room { Room }
 import ./schema { FieldId }
 import ./scores { Grid, Score, full }
 import ./sides { Side }
@@ -43,6 +44,7 @@ pub fn Counterparts.new(
   other = side.other().schema(clues)
   spans = Spans(other)
   held = fields_held(side, clues, decisions)
+  var room = Room(side, clues, decisions)
   var found = Counterparts {
     likeness: Grid(own.fields.size, other.fields.size),
     has_any: List.filled(own.fields.size, false),
@@ -53,7 +55,7 @@ pub fn Counterparts.new(
   for group, field in own.fields {
     if field.children.is_empty() { continue }
     outer = if field.parent is some(parent) { found.leads[parent] } else { [] }
-    search = Search { spans, held: held[group], outer }
+    search = Search { spans, held: held[group] }
 
     var counterparts = List<FieldId>()
     for candidate, node in other.fields {
@@ -65,7 +67,15 @@ pub fn Counterparts.new(
         name = clues.names.at(pair.source, pair.target)
         if name < names.agreeing or not decisions.confirmed.has_room_for(pair) { continue }
         if overruled.has(pair) { continue }
-        if search.is_stray(candidate, node.parent, name) {
+        is_stray = not outer.any(lead => spans.covers(lead, candidate))
+          and search.is_stray(
+            candidate,
+            node.parent,
+            name,
+            outer + room.left_behind(group, candidate, found),
+          )
+
+        if is_stray {
           found.strays.push(pair)
           continue
         }
@@ -161,9 +171,8 @@ pub fn overruled(clues: Clues, decisions: Decisions, moved: Set<Pair> = Set()) -
   pairs
 }
 
-// The search for one group's counterparts. `held` says how many of its fields each candidate holds,
-// and `outer` has the counterparts of the group around it.
-type Search { spans: read Spans, held: [Size], outer: [FieldId] }
+// The search for one group's counterparts. `held` says how many of its fields each candidate holds.
+type Search { spans: read Spans, held: [Size] }
 
 // "order" doesn't mean "order_items" if more of its fields are in "purchase".
 fn Search.has_fuller_rival(self, candidate: FieldId) -> Bool {
@@ -176,10 +185,16 @@ fn Search.has_fuller_rival(self, candidate: FieldId) -> Bool {
 }
 
 // "shipping.address" doesn't mean "billing.address" if its fields are in "shipping" as well. But
-// "order.customer" does mean a "customer" that's beside "order", and in no rival of it.
-fn Search.is_stray(self, candidate: FieldId, parent: FieldId?, name: Score) -> Bool {
-  if @outer.any(lead => @spans.covers(lead, candidate)) { return false }
-  @outer.any(lead => {
+// "order.customer" does mean a "customer" that's beside "order", and in no rival of it. `left` has
+// the counterparts of groups around this one, which the candidate lies outside.
+fn Search.is_stray(
+  self,
+  candidate: FieldId,
+  parent: FieldId?,
+  name: Score,
+  left: [FieldId],
+) -> Bool {
+  left.any(lead => {
     is_beside = parent is not some(shared) or @spans.covers(shared, lead)
     @held[lead] >= @held[candidate] and not (is_beside and name >= same_name)
   })

@@ -1,9 +1,9 @@
 // Fields that a move mustn't take from their own group's counterpart.
 
-import colmatch { Field }
+import colmatch { Field, Matcher }
 import random { Rng }
 import ./drawing { add_path }
-import ./helpers { Trial, schema }
+import ./helpers { Trial, mapping, schema }
 
 const deep_billing = `billing{details{name, address{street, city}}}, shipping{name, street, city}`
 
@@ -48,6 +48,39 @@ test "nor where only a group further out has room" {
   expect found.has("billing.details.city > billing.address.city")
   expect found.has("shipping.address.info.zip > shipping.zip")
   expect found.has("shipping.address.info.city > shipping.address.city")
+}
+
+test "nor for a level of the same name in the other party" {
+  trial = Trial(
+    schema(`billing{info{address{name, street}}}`),
+    schema(`billing{info{name}, street}, shipping{recipient{address{name, street}}}`),
+  )
+
+  expect pairs_in(trial).has("billing.info.address.street > billing.street")
+}
+
+test "nor once I skip a field" {
+  var matcher = Matcher(schema(deep_billing), schema(deep_shipping))
+  label = each("billing.details.name", "shipping.city")
+  matcher.skip(matcher.source().find(label.split('.').list()))
+  found = mapping(matcher)
+  for pair in in_own_groups { expect found.has(pair) != pair.starts_with(label) }
+}
+
+test "a group still moves if one of its fields has no room, or would have to share it" {
+  buyer = `buyer{name, address{street, city}}`
+  (beside, kept) = each(
+    ("date", "name, street"),
+    ("city", "name, street, city"),
+    (`shipping{city}`, `name, street, shipping{city}`),
+  )
+
+  trial = Trial(
+    schema("order\{{beside}, {buyer}}"),
+    schema("order\{{kept}}, customer\{name, address\{street, city}}"),
+  )
+
+  expect trial.leaves().has("order.buyer.name > customer.name (clear)")
 }
 
 // The rest draws whole families of such schemas.
