@@ -83,6 +83,29 @@ test "a group still moves if one of its fields has no room, or would have to sha
   expect trial.leaves().has("order.buyer.name > customer.name (clear)")
 }
 
+test "the order's shipping address doesn't become the customer's when the buyer moves" {
+  address = `address{street, city}`
+  (more, moved) = each(("", "name email"), (address, "name email address.street address.city"))
+  trial = Trial(
+    schema("order\{shipping\{{address}}, buyer\{name, email, {more}}}"),
+    schema("order\{shipping\{{address}}}, customer\{name, email, {address}}"),
+  )
+
+  staying = ["street", "city"].map(name => "order.shipping.address.{name}")
+  expected = staying.map(label => "{label} > {label} (clear)")
+    + moved.words().map(name => "order.buyer.{name} > customer.{name} (clear)")
+  expect trial.leaves() == expected.sorted()
+}
+
+test "nor does the buyer take the order's date where the order lies in the customer" {
+  trial = Trial(
+    schema(`order{date, buyer{name, email, date}}`),
+    schema(`customer{name, email, order{date}}, archive{order{year}}`),
+  )
+
+  expect pairs_in(trial).has("order.date > customer.order.date")
+}
+
 // The rest draws whole families of such schemas.
 
 const parties: List<Text> = ["billing", "shipping"]
