@@ -143,3 +143,41 @@ test "a field stays with its party, however deep each field lies on either side"
     expect from.first() == to.first() and from.last() == to.last()
   }
 }
+
+const bystanders: List<Text> = ["order.shipping", "shipping", "address", "order.address"]
+const subgroups: List<Text> = ["", ".address", ".geo", ".address.geo"]
+
+fn with_labels(labels: [Text]) -> List<Field> {
+  var fields = List<Field>()
+  for label in labels {
+    add_path(edit fields, label.split('.').map(name => copy name), [])
+  }
+
+  fields
+}
+
+// Some of the names of an address.
+fn draw_names(edit rng: Rng, least: Size) -> List<Text> {
+  var names: List<Text> = ["street", "city", "zip"]
+  rng.shuffle(edit names)
+  copy names[..least + rng.below(4 - least)]
+}
+
+test "a move takes no field outside the moved group from its own group's counterpart" (seed: u32) {
+  var rng = random.new(seed)
+  customer = if rng.below(3) == 0 { "order.customer" } else { "customer" }
+  group = bystanders[rng.below(4)] + subgroups[rng.below(4)]
+  staying = draw_names(edit rng, 1).map(name => "{group}.{name}")
+
+  // Either end of the move may have some of the same names, in a subgroup of the same name.
+  [a, b] = ["order.buyer", customer].map(end => {
+    subgroup = subgroups[rng.below(4)]
+    rivals = draw_names(edit rng, 0).map(name => "{end}{subgroup}.{name}")
+    with_labels(staying + ["order.date", "{end}.name", "{end}.email"] + rivals)
+  }) else panic("there are two")
+
+  var trial = Trial(a, b)
+  if rng.below(4) == 0 { trial.confirm("order", "order") }
+  found = pairs_in(trial)
+  for label in staying { expect found.has("{label} > {label}") }
+}
