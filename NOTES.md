@@ -28,6 +28,7 @@
 22. A field that's skipped is never matched, and never offered as a runner-up or a nearest candidate.
 23. A refusal changes nothing.
 24. A match that beats an exact match only by samples is never marked clear, unless it's as exact itself.
+25. A move never takes a field that's outside the moved group away from its own group's counterpart.
 
 ## Other rules
 - Pairs are taken best first, so a plain match is never broken up to make two doubtful ones. Ties go to the better group, then to the same signs, then to groups whose names share a word, and then to the fields that come first.

@@ -93,6 +93,8 @@ Names are compared by their words, allowing for case, accents, plurals, abbrevia
 
 A group hasn't moved out of a group around it if that one's counterpart has room for all its plain fields, however deep they lie on either side. So `billing{details{name, address{street, city}}}` stays in `billing{name, street, city}`, whatever `shipping` holds. The limit is that each needs a like-named field to itself. If even one has none, the group can still move to another party, and be marked clear.
 
+A move takes along only what's in the moved group. When `order.buyer` has moved to `customer`, `order.shipping.address.city` stays under its own group's counterpart, though there's a `customer.address.city`. The limits are that a field with no place under that counterpart may still go to the customer, and that a subgroup in the move can still correspond by name to a group outside it that has no nearer namesake. Those matches can be marked clear.
+
 **Fuller names.** A name that spells out the field's own group, the one directly around it, wins over an otherwise equal bare name wherever the two lie, and where it's convincing the two aren't too close to call. So `customer.id` goes to `customer_id`, and not to the `id` beside it or to `product.id`, and a bare name that loses like this is no reason to match `customer` with `product`. The bare name may be matched where the fuller one is missing, taken or rejected. There are two exceptions:
 - The rules for groups prefer the bare name's place, by a confirmation, by corresponding names or by a move. So `customer.id` goes to `client.id`, though there's a `customer_id` outside.
 - The two lie under a group that corresponds to the field's own. So `customer.id` goes to the `id` of `customer{id, customer_id}`.

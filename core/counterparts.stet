@@ -226,7 +226,7 @@ fn fields_held(side: Side, clues: Clues, decisions: Decisions) -> List<List<Size
 
 // Has a 1 for each group of the other schema that holds a name at least this like the field's.
 // Skipped fields don't count, on either side.
-fn holders_of(
+pub fn holders_of(
   field: FieldId,
   least: Score,
   side: Side,

@@ -3,6 +3,7 @@
 import ./clues { Clues }
 import ./counterparts { Counterparts, same_name }
 import ./decisions { Decisions }
+import ./homes { Homes }
 import ./leads { Lead }
 import ./pairing { Pair }
 import ./preferences { Preference }
@@ -23,11 +24,10 @@ pub type Groups {
   // The same, leaving out a counterpart that's only the fuller name of something in the group, as
   // "customer_address" is beside "address".
   pub readonly has_equal: List<Bool>,
-  // For each field, the ancestor whose counterparts are its home, if it has one.
-  anchors: List<FieldId?>,
-  // The counterparts and the anchors of the other side.
+  homes: Homes,
+  // The counterparts and the homes of the other side.
   opposite: Counterparts,
-  opposite_anchors: List<FieldId?>,
+  opposite_homes: Homes,
   // For each of this side's groups, its highest likeness to an ancestor of each of the other's
   // fields.
   above: Grid,
@@ -60,13 +60,14 @@ pub fn Groups.new(
     has_equal: List.filled_by(own.fields.size, id => {
       is_known[id] and not has_only_fuller_names(id, side, clues, counterparts)
     }),
-    anchors: anchors(side, clues, decisions, counterparts, movers),
+    homes: Homes(side, clues, decisions, counterparts, opposite, movers),
     opposite,
-    opposite_anchors: anchors(
+    opposite_homes: Homes(
       side.other(),
       clues,
       decisions,
       opposite,
+      counterparts,
       movers_on(side.other(), moved),
     ),
     above: Grid(own.fields.size, other.fields.size),
@@ -85,10 +86,18 @@ pub fn Groups.new(
       groups.counterparts.follow(field, lead.winners, lead.losers)
     }
 
+    // The place that a group has moved to may hold the counterpart of one that it has left, and
+    // ends where that begins.
+    left: List<FieldId> = if movers.has(field) { own.ancestors(field) } else { [] }
     for id, node in other.fields {
       parent = node.parent else continue
       likeness = groups.counterparts.likeness.at(field, parent)
-      groups.above.put(field, id, max(likeness, groups.above.at(field, parent)))
+      is_left = left.any(outer => counterparts.likeness.at(outer, parent) > 0)
+      groups.above.put(
+        field,
+        id,
+        if is_left { likeness } else { max(likeness, groups.above.at(field, parent)) },
+      )
     }
   }
 
@@ -106,34 +115,30 @@ fn movers_on(side: Side, moved: Set<Pair>) -> Set<FieldId> {
   Set.of(moved.map(pair => side.field(pair)))
 }
 
-// A field's anchor is its nearest ancestor that was confirmed or has moved. A move doesn't take
-// along a subgroup that has a counterpart of its own.
-fn anchors(
-  side: Side,
-  clues: Clues,
-  decisions: Decisions,
-  found: Counterparts,
-  movers: Set<FieldId>,
-) -> List<FieldId?> {
-  require found.fits(side, clues)
-  require side.partners(decisions.confirmed).size == found.likeness.rows
-
-  partners = side.partners(decisions.confirmed)
-  var anchors = List<FieldId?>.filled(partners.size, none)
-  for id, field in side.schema(clues).fields {
-    parent = field.parent else continue
-    is_anchor = partners[parent] is not none
-      or movers.has(parent)
-      or found.has_any[parent] and anchors[parent] is some(outer) and partners[outer] is none
-    anchors[id] = if is_anchor { parent } else { anchors[parent] }
-  }
-
-  anchors
-}
-
 // Whether a candidate lies under the group that a field's own was confirmed as, or has moved to.
 pub fn Groups.is_home(self, field: FieldId, candidate: FieldId) -> Bool {
-  @anchors[field] is some(anchor) and @above.at(anchor, candidate) > 0
+  @homes.has(field, candidate, group => @above.at(group, candidate) > 0)
+}
+
+// The groups around a field, from the nearest outward. One that has moved is left out if a nearer
+// one corresponds to a group around its place: the fields of "customer.order" aren't the buyer's.
+fn Groups.around(self, field: FieldId) -> List<FieldId> {
+  var groups = List<FieldId>()
+  for group in @side.schema(@clues).ancestors(field) {
+    has_moved = @counterparts.has_any[group] and not @is_known[group]
+    is_left = has_moved and @counterparts.leads[group].any(place => {
+      groups.any(nearer => @known_above(nearer, place) > 0)
+    })
+
+    if not is_left { groups.push(group) }
+  }
+
+  groups
+}
+
+// Whether a group of the other schema corresponds to one of these.
+fn Groups.corresponds(self, other: FieldId, groups: [FieldId]) -> Bool {
+  groups.any(group => @opposite.likeness.at(other, group) > 0)
 }
 
 // Whether a candidate lies directly in a counterpart of the group around a field.
@@ -160,16 +165,15 @@ pub data Place {
 }
 
 pub fn Groups.place(self, field: FieldId, candidate: FieldId) -> Place {
-  groups = @side.schema(@clues).ancestors(field)
-  home = if @anchors[field] is some(anchor) {
+  groups = @around(field)
+  home = if @is_home(field, candidate) and @homes.anchors[field] is some(anchor) {
     around = @side.other().schema(@clues).ancestors(candidate)
-    around.first_where(group => @counterparts.likeness.at(anchor, group) > 0)
+    around.first_where(group => @counterparts.likeness.at(anchor.group, group) > 0)
   } else {
     none
   }
 
-  is_candidate_home = @opposite_anchors[candidate] is some(anchor)
-    and groups.any(group => @opposite.likeness.at(anchor, group) > 0)
+  is_candidate_home = @opposite_homes.has(candidate, field, outer => @corresponds(outer, groups))
 
   Place {
     standing: (
@@ -204,14 +208,20 @@ pub fn Groups.misplaced(self, field: FieldId, twins: [FieldId]) -> List<FieldId>
   // A name such as "billing_city" says for itself which group it means.
   sieve.keep_highest(twin => @side.name_likeness(@clues, field, twin))
 
-  own = @side.schema(@clues)
-  var next = own.fields[field].parent
-  while next is some(group) and sieve.kept.size > 1 {
-    decreases (next else -1) + 1
-
+  groups = @around(field)
+  for group in groups {
+    if sieve.kept.size <= 1 { break }
     sieve.keep_highest(twin => @above.at(group, twin))
-    next = own.fields[group].parent
   }
+
+  // Of two counterparts, the one that another group's move takes along is the worse.
+  sieve.keep_highest(twin => {
+    if @opposite_homes.leaves_out(twin, field, outer => @corresponds(outer, groups)) {
+      0
+    } else {
+      1
+    }
+  })
 
   // Last, a twin that's directly in the counterpart of the field's group beats one further down.
   sieve.keep_highest(twin => if @is_direct(field, twin) { 1 } else { 0 })

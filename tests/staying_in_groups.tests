@@ -106,6 +106,16 @@ test "nor does the buyer take the order's date where the order lies in the custo
   expect pairs_in(trial).has("order.date > customer.order.date")
 }
 
+test "a subgroup keeps its fields wherever the customer lies" {
+  (buyer, target, order) = each(
+    ("", `order{address{city, zip}, customer{name, email, address{zip}}}`, "order"),
+    (`address{zip}`, `customer{name, email, order{address{zip}}}`, "customer.order"),
+  )
+
+  trial = Trial(schema("order\{address\{city, zip}, buyer\{name, email, {buyer}}}"), schema(target))
+  expect pairs_in(trial).has("order.address.zip > {order}.address.zip")
+}
+
 // The rest draws whole families of such schemas.
 
 const parties: List<Text> = ["billing", "shipping"]
