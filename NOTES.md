@@ -107,3 +107,4 @@
 - An exact match that loses only by samples is raised to just the margin below the winner, whatever else holds it down. That can make the match of its other field ambiguous too.
 - A field isn't room for a group to stay in if I can't confirm the pair, or if it's needed by a field directly in the outer group, or in a subgroup that both schemas have there. Room at either end of a move stops it.
 - Where a group has room to stay, it doesn't correspond to a namesake inside another group either. It still does to one that stands beside the counterpart, as `order.customer` does to `customer`.
+- A word doesn't set a field's group apart if any group around its match has it. A name with such a word is convincing if it is before any rule holds it down, and it's raised to just the margin below the match.

@@ -89,6 +89,8 @@ Names are compared by their words, allowing for case, accents, plurals, abbrevia
 
 **Groups.** Where a field's candidates are alike but for the groups that they lie in, it goes to the one under the group that corresponds to its own, however many extra levels either schema has. So `billing.city` goes to `billing.address.city`, and not to `shipping.address.city`. Groups correspond because you confirmed them, which makes those matches clear, or else by their names. Where nothing tells the groups apart, the matches are ambiguous. A field with no counterpart inside its group may still be matched outside.
 
+**Groups that partly disagree.** `billing_address` and `shipping_address` share a word, and each has another. A field's match across two such groups, at any depth, is ambiguous if a free, convincing name joins the field's to the word that sets its group apart, as `billing_city` does. It's still the one that's proposed, and that name is a runner-up. This doesn't apply if you've confirmed the two groups, or two inside them that the fields lie in. The limit is that with no such name, or where the groups share no word, the match can be clear.
+
 **Moved groups.** Take a group that has no counterpart by name or by confirmation, inside a group that has one. Count its fields that have a like-named field in some group of the other schema that has no counterpart either. If that's at least two, and at least twice as many as have one anywhere else under the outer group's counterpart, the group has moved there. So the fields of `order.buyer{id, name, email}` go to `customer{id, name, email}`, and not to a free `order.id`. They stay together wherever the new group has room, and are clear unless another such group is too close to call. If two tie, the one that comes first is proposed, and that choice makes no match clear. A move holds even if you've confirmed the outer groups, and ends if you reject that pair of groups. Otherwise the group is an extra level.
 
 A group hasn't moved out of a group around it if that one's counterpart has room for all its plain fields, however deep they lie on either side. So `billing{details{name, address{street, city}}}` stays in `billing{name, street, city}`, whatever `shipping` holds. The limit is that each needs a like-named field to itself. If even one has none, the group can still move to another party, and be marked clear.

@@ -7,7 +7,7 @@ import ./nesting { Nesting }
 import ./pairing { Pair }
 import ./schema { Schema }
 import ./scores { Grid }
-import ./spelling { Variants }
+import ./spelling { Reading, Variants }
 import ./synonyms { Synonyms }
 import ./values
 import ./words
@@ -17,6 +17,8 @@ pub type Clues {
   pub readonly target: Schema,
   pub readonly names: Grid,
   pub readonly values: values.Comparison,
+  // The names as they stand, and with their synonyms replaced.
+  pub readonly readings: List<Reading>,
   // For each group, the fields of the other schema that differ by spelling it out.
   pub readonly source_variants: List<List<Variants>>,
   pub readonly target_variants: List<List<Variants>>,
@@ -33,6 +35,7 @@ pub fn Clues.new(take source: Schema, take target: Schema, synonyms: Synonyms) -
   Clues {
     names: names.compare(source, target, synonyms),
     values: values.compare(source, target),
+    readings: [Reading(source, target, Synonyms([])), Reading(source, target, synonyms)],
     source_variants: spelling.variants(source, target, synonyms),
     target_variants: spelling.variants(target, source, synonyms),
     source_nestings: nesting.find(source, target, synonyms),

@@ -7,10 +7,11 @@ import ./clues { Clues }
 import ./decisions { Decisions }
 import ./forecast { Forecast }
 import ./pairing { Pair }
+import ./parties
 import ./proposal { Cutoffs }
 import ./scores { Grid, Score }
 import ./scoring { Scoring }
-import ./sides { ends }
+import ./sides { End, Side, ends }
 
 // A match that would be clear, and another candidate of one of its fields that may be right.
 pub data Question { winner: Pair, rival: Pair }
@@ -23,6 +24,7 @@ pub fn find(
 ) -> List<Question> {
   winners = clear_pairs(scoring.held, decisions, cutoffs)
   about_samples(winners, clues, decisions, cutoffs)
+    + about_parties(winners, scoring, clues, decisions, cutoffs.threshold)
 }
 
 // Returns the scores with each rival no more than the margin below its winner.
@@ -89,4 +91,38 @@ fn about_samples(
       and not ends(question.rival).any(end => forecast.outbids(end, score))
     may_be_chosen or unsampled.score(question.winner) <= score + cutoffs.margin
   })
+}
+
+// Asks about the winners that go to another party, while a free name has the field's own. That name
+// counts if it's convincing before any rule holds it down, unless it means another field.
+fn about_parties(
+  winners: [Pair],
+  scoring: Scoring,
+  clues: Clues,
+  decisions: Decisions,
+  threshold: Score,
+) -> List<Question> {
+  flood = scoring.flood
+  var found = List<(Question, End)>()
+  for winner in winners {
+    if Side.all.any(side => side.schema(clues).fields[side.field(winner)].parent is none) {
+      continue
+    }
+
+    convincing = rivals_of(winner, decisions, rival => {
+      flood.scores.at(rival.source, rival.target) >= threshold
+        and not flood.placement.barred.has(rival)
+    })
+
+    for side in Side.all {
+      own = convincing.filter(rival => side.field(rival) == side.field(winner))
+      for rival in parties.naming_own_party(own, winner, side, clues, decisions) {
+        found.push((Question { winner, rival }, End(side.other(), rival)))
+      }
+    }
+  }
+
+  if found.is_empty() { return [] }
+  forecast = Forecast(scoring.held, decisions, threshold)
+  found.filter_map(((question, name)) => if forecast.is_taken(name) { none } else { question })
 }

@@ -6,7 +6,7 @@ import ./nesting { Nesting }
 import ./pairing { Pair, Pairing }
 import ./schema { FieldId, Schema }
 import ./scores { Score }
-import ./spelling { Variants }
+import ./spelling { Name, Variants }
 
 pub type Side = source | target
 
@@ -16,6 +16,10 @@ pub fn Side.other(self) -> Side {
 
 pub fn Side.schema(self, clues: Clues) -> read Schema {
   if self is :source { clues.source } else { clues.target }
+}
+
+pub fn Side.names(self, clues: Clues, reading: Size) -> [Name] {
+  if self is :source { clues.readings[reading].source } else { clues.readings[reading].target }
 }
 
 pub fn Side.variants(self, clues: Clues) -> [List<Variants>] {

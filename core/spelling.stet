@@ -84,7 +84,7 @@ pub fn compounds(schema: Schema, synonyms: Synonyms) -> List<List<Text>> {
 // letters of that field.
 pub data Name { words: List<List<Char>>, letters: Text, compounds: Map<Text, Text> = Map() }
 
-fn Name.new(take parts: List<List<Char>>) -> Name {
+pub fn Name.new(take parts: List<List<Char>>) -> Name {
   Name { letters: words.run_together(parts.map(text_of)), words: parts }
 }
 
@@ -112,6 +112,13 @@ pub fn names_of(schema: Schema, synonyms: Synonyms) -> List<Name> {
   }
 
   names
+}
+
+// The names of both schemas, with these synonyms replaced.
+pub data Reading { source: List<Name>, target: List<Name> }
+
+pub fn Reading.new(source: Schema, target: Schema, synonyms: Synonyms) -> Reading {
+  Reading { source: names_of(source, synonyms), target: names_of(target, synonyms) }
 }
 
 // Whether a name has this word in some form.
