@@ -28,3 +28,54 @@ test "such names still score as the same" {
   expect Matcher([column(name)], [column(other)]).propose()
     == Matcher([column(name)], [column(name)]).propose()
 }
+
+// The rest draws whole families of such names.
+
+table Comparison | text: Str {
+  absent         | ""
+  less           | "<"
+  greater        | ">"
+  equal          | "="
+  at_most        | "≤"
+  at_least       | "≥"
+  less_or_equal  | "<="
+}
+
+type Zeros = Int where 0 <= it <= 2
+
+// What a name such as "1 < rate ≤ 2.05" means. `zeros` are those after the point.
+type Meaning { lower: Comparison, upper: Comparison, zeros: Zeros }
+
+// What makes no difference to it. `zeros` are those before the whole numbers.
+type Spelling { zeros: Zeros, is_terse: Bool }
+
+fn Meaning.written(self, spelling: Spelling) -> Text {
+  padding = "0".repeat(spelling.zeros)
+  name = "{padding}1 {@lower.text} rate {@upper.text} {padding}2.{"0".repeat(@zeros)}5"
+  if spelling.is_terse { name.replace(" ", "").replace(".", "_").upper_ascii() } else { name }
+}
+
+test "a decision is recalled for just the names that mean the same" (
+  saved: Meaning,
+  drawn: Meaning,
+  spellings: [Spelling; 2],
+) {
+  meaning = each(
+    Meaning { ..saved, lower: drawn.lower },
+    Meaning { ..saved, upper: drawn.upper },
+    Meaning { ..saved, zeros: drawn.zeros },
+    Meaning { ..saved, lower: saved.upper, upper: saved.lower },
+  )
+
+  // The name may be that of a plain field or a group, in either schema.
+  inside = each("", `{x}`)
+  before = schema(saved.written(spellings[0]) + inside)
+  now = schema(meaning.written(spellings[1]) + inside)
+  other = schema("y")
+  matcher = each(
+    Matcher(now, other, memory: confirmed_in_order(before, other)),
+    Matcher(other, now, memory: confirmed_in_order(other, before)),
+  )
+
+  expect matcher.unrecalled().is_empty() == (meaning == saved)
+}
