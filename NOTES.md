@@ -2,6 +2,7 @@
 
 ## Open questions about the spec
 - **May samples choose between two exact matches?** Yes, and the match can be clear, as with two columns called `phone`, or `billing.zip` beside `billing_zip`. Names and samples don't disagree there. The alternative is to ask whenever a second exact match exists, so that samples could never settle repeated headers.
+- **Do `≠`, `≦` and `≧` count in a saved name?** No, just the five symbols that the ticket lists. So `Age ≦ 18` is still remembered as `Age ≧ 18`. The alternative is that every mathematical symbol counts.
 
 ## Rules that must always hold
 1. No field, of either schema, is mapped twice.
@@ -29,6 +30,7 @@
 23. A refusal changes nothing.
 24. A match that beats an exact match only by samples is never marked clear, unless it's as exact itself.
 25. A move never takes a field that's outside the moved group away from its own group's counterpart.
+26. A decision is never recalled for a name with other comparison symbols, which are `<`, `>`, `=`, `≤` and `≥`.
 
 ## Other rules
 - Pairs are taken best first, so a plain match is never broken up to make two doubtful ones. Ties go to the better group, then to the same signs, then to groups whose names share a word, and then to the fields that come first.
@@ -87,13 +89,13 @@
 - A blank name matches nothing by its wording, not even another blank one. Characters that show nothing, such as a byte order mark, count as spaces.
 - Only zeros may follow a small number's point or comma, so `1.5` is a shared value, and `1,000` counts as `1`.
 - A small number may have `#` or brackets for its signs, as `#1` and `(0.00)` do. Any dash counts as a hyphen in a sample.
-- Saved names have the same numbers and signs by the rules for matching, so `Q01` is `Q1`, and `% Rate` is `Rate %`. A blank name, or one of punctuation alone, is remembered like any other.
+- Where a sign stands in a saved name doesn't matter, so `% Rate` is `Rate %`. Where a comparison symbol stands does, so `< 18` isn't `18 <`. And `<=` isn't `≤`. A blank name, or one of punctuation alone, is remembered like any other.
 - Only a whole path has to fit one field: in `a{x}, a{y}`, a decision on `a.x` is saved and recalled, and one on `a` isn't.
 - A listed decision has its paths as they were spelled when it was taken. It stays listed after it falls, and a contested one isn't recalled when its rival falls.
 - A saved decision keeps the formats that its fields had when it was taken, however often it's recalled. Deciding the pair again saves today's. A decision that's refused makes nothing fall.
 - A memory is refused if it has anything that this version doesn't know, an empty path, or two decisions on one pair of paths. Its spacing and the order of its decisions make no difference.
 - A saved decision doesn't fall while one of its paths fits several fields, whatever I decide or skip. So it's remembered again once there's only one.
-- A symbol such as `<` counts as punctuation in a saved name that has letters or digits. A name with neither is told apart by its symbols, so `📞` isn't `📧`.
+- A symbol such as `→` counts as punctuation in a saved name that has letters or digits. A name with neither is told apart by its symbols, so `📞` isn't `📧`.
 - Confirming a skipped field as a target that exists is refused as `was_skipped`, whatever else is against the pair.
 - A skipped field counts neither for nor against the scores of its siblings and its group, and a skipped group corresponds to none. So skipping a field or a group at the top level gives the others just what they'd get in a file without it.
 - A group has moved if it has either with its skipped fields or without them, though they aren't room in the move. So `order.buyer.id` still goes to `customer.id` if I skip the buyer's `name` and `email`.
@@ -103,7 +105,7 @@
 - A group is listed among a plain field's candidates, however low it scores, unless their kinds were declared incompatible.
 - Skipping a field that I've confirmed, or a group with one in it, is refused as `taken`, with that pair.
 - A skip is no exception to rule 14: if I skip `order.id`, `order_id` stays unmatched rather than go to `order.lines.id`.
-- An exact match may differ in accents, or have its words run together, but has the same signs. A blank name has none. A group can be the exact match of a plain field, unless their kinds were declared incompatible.
+- An exact match may differ in accents, or have its words run together, but has the same signs. A blank name has none. Of two exact matches, one with the field's own comparison symbols and decimals is the more exact. A group can be the exact match of a plain field, unless their kinds were declared incompatible.
 - An exact match that loses only by samples is raised to just the margin below the winner, whatever else holds it down. That can make the match of its other field ambiguous too.
 - A field isn't room for a group to stay in if I can't confirm the pair, or if it's needed by a field directly in the outer group, or in a subgroup that both schemas have there. Room at either end of a move stops it.
 - Where a group has room to stay, it doesn't correspond to a namesake inside another group either. It still does to one that stands beside the counterpart, as `order.customer` does to `customer`.

@@ -81,7 +81,7 @@ Scores run from 0 to 1000. They rank guesses, and aren't probabilities. A field'
 
 Names are compared by their words, allowing for case, accents, plurals, abbreviations, typing slips and synonyms, and `billing_city` matches the `city` inside `billing`. Samples are compared by format (such as e-mail address, date or phone number), by shape (such as `AAA-9999`) and by shared values. The plurals, month names and default synonyms are English.
 
-**Numbers in names.** A break between two digits counts, whichever punctuation makes it, so `Q1_1` is `q1.1` and isn't `Q11`. If two names both have numbers, and not the same ones in the same order, their wording counts for no more than that of `Q1` and `Q2`, unless you've made the two synonyms. The numbers of a field's groups may stand before its own, as in `contact_1_phone_2`, and `01` is the number `1`. The limits are that `2024_01` isn't `202401`, and that `0.05` in a name is the same as `0.5`. And a field with no number of its own isn't given those of its groups, so `contact_1.phone` can go to `contact_2_phone` where there's nothing better, and be marked clear.
+**Numbers in names.** A break between two digits counts, whichever punctuation makes it, so `Q1_1` is `q1.1` and isn't `Q11`. If two names both have numbers, and not the same ones in the same order, their wording counts for no more than that of `Q1` and `Q2`, unless you've made the two synonyms. The numbers of a field's groups may stand before its own, as in `contact_1_phone_2`, and `01` is the number `1`. The limits are that `2024_01` isn't `202401`, and that `0.05` in a name scores the same as `0.5`. And a field with no number of its own isn't given those of its groups, so `contact_1.phone` can go to `contact_2_phone` where there's nothing better, and be marked clear.
 
 **Samples that prove nothing.** A number of one or two digits isn't a shared value, whatever zeros follow its point or comma and whatever signs it has, so `0.00` and `$1.00` only count by their format and shape. These stand for no value and are ignored, in any case: a blank, `null`, `none`, `nil`, `na`, `n/a`, `#n/a`, `nan`, `\N`, `undefined`, `unknown`, and any run of hyphens.
 
@@ -163,7 +163,7 @@ Not recalled: Ruf-Nr -> phone (missing)
 
 **Saving.** The text is JSON. It holds the confirmed and rejected pairs, with each field's path and the formats of its values, and never a skip, a guess or a sample. The order of the decisions doesn't change it.
 
-**Recalling.** A saved field is found by its path, wherever it now stands among its siblings. Case, accents, spaces and punctuation make no difference to a name, but its signs and numbers do, and a synonym or a plural is another name. Which decisions are recalled is settled when the matcher is made. `unrecalled()` lists each of the others, with its `source` and `target` paths, `is_confirmation`, and the first `reason` that fits. Their fields are matched like any others.
+**Recalling.** A saved field is found by its path, wherever it now stands among its siblings. Case, accents, spaces and punctuation make no difference to a name, but its signs and numbers do, and a synonym or a plural is another name. The symbols `<`, `>`, `=`, `≤` and `≥` count, and so do the leading zeros of a number that directly follows another. So `Age < 18` isn't `Age > 18`, and `Rate 0.05` isn't `Rate 0.5`, though they score as the same name. `Q01` is still `Q1`. Which decisions are recalled is settled when the matcher is made. `unrecalled()` lists each of the others, with its `source` and `target` paths, `is_confirmation`, and the first `reason` that fits. Their fields are matched like any others.
 
 | Reason | Meaning |
 |-|-|
@@ -177,7 +177,7 @@ A recalled decision acts on proposals just as the same one by hand would, for gr
 
 **Passing it on.** A matcher's memory holds its own decisions, and every saved one that hasn't fallen, as it was saved. So a column that's absent for a month isn't forgotten. Nothing expires, and each decision takes about 130 bytes. With 100,000 of them, saving and recalling each take under a second.
 
-**Its limits.** Repeated names aren't remembered: a decision isn't saved if either path fits several fields, and a saved one neither acts nor falls while one does. Columns of one format that trade places go unnoticed, so if `col1` and `col2` both hold dates, each is `remembered` as what it was last month. Names are saved, so don't name a column by one of its values. Their numbers and signs are read as for matching, so `Rate 0.05` is the same name as `Rate 0.5`, and `Age < 18` as `Age > 18`.
+**Its limits.** Repeated names aren't remembered: a decision isn't saved if either path fits several fields, and a saved one neither acts nor falls while one does. Columns of one format that trade places go unnoticed, so if `col1` and `col2` both hold dates, each is `remembered` as what it was last month. Names are saved, so don't name a column by one of its values. A minus and any other symbol count as punctuation, so `Temp -5` is the same name as `Temp 5`, and `Age ≠ 18` as `Age 18`. And `2024_01` isn't `2024_1`, since that can't be told from a decimal.
 
 ## What's proved
 **Fields and decisions.** These hold for every proposal that's returned, after any decisions and with any memory. They hold whatever the scores are, so they don't say that a match is right, even a clear one.

@@ -4,13 +4,51 @@ import unicode
 import ./schema { FieldId, Schema }
 import ./words
 
-// What's left of a name without its case, accents, spaces and punctuation.
-pub type PlainName { pub readonly letters: Text, pub readonly signs: Text }
+// What's left of a name without its case, accents, spaces and punctuation. A stored memory may hold
+// any two names that this tells apart, so it must never come to tell fewer apart.
+pub type PlainName {
+  pub readonly letters: Text,
+  pub readonly signs: Text,
+  comparisons: List<(Text, Char)>,
+  decimals: List<Text>,
+}
 
 pub fn PlainName.new(name: Str) -> PlainName {
   letters = words.letters(name)
   has_wording = letters.char_list().any(c => unicode.is_letter(c) or c.is_digit())
-  PlainName { letters: if has_wording { letters } else { symbols(name) }, signs: words.signs(name) }
+  PlainName {
+    letters: if has_wording { letters } else { symbols(name) },
+    signs: words.signs(name),
+    comparisons: comparisons(name),
+    // The letters only have a space between two numbers.
+    decimals: if letters.has(' ') { decimals(name) } else { [] },
+  }
+}
+
+// Each comparison symbol, with the letters since the last one, as "< 18" isn't "18 <".
+fn comparisons(name: Str) -> List<(Text, Char)> {
+  var found = List<(Text, Char)>(), before = ""
+  for c in unicode.nfkc(name).chars {
+    if c is '<' | '>' | '=' | '≤' | '≥' {
+      found.push((words.letters(before), c))
+      before.clear()
+    } else {
+      before.push_char(c)
+    }
+  }
+
+  found
+}
+
+// The numbers that directly follow another, with their leading zeros.
+fn decimals(name: Str) -> List<Text> {
+  parts = words.split_padded(name)
+  var found = List<Text>()
+  for at in 1..parts.size {
+    if words.is_number(parts[at - 1]) and words.is_number(parts[at]) { found.push(parts[at]) }
+  }
+
+  found
 }
 
 // These are all that tells "📞" from "📧". A plus is a sign, so it doesn't matter where it stands.

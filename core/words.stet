@@ -29,7 +29,10 @@ table starts_word(before: CharClass, current: CharClass, after: CharClass) -> Bo
 // Returns a name's words in lower case and without accents, so that "ZIPCode2" and "zip_code_2"
 // have the same ones. A number has no leading zeros. A name with no letters or digits is a word by
 // itself, or its signs are.
-pub fn split(name: Str) -> List<Text> {
+pub fn split(name: Str) -> List<Text> { split_padded(name).map(without_padding) }
+
+// The same, with each number's leading zeros.
+pub fn split_padded(name: Str) -> List<Text> {
   chars = unicode.nfkc(name).char_list()
   var words = List<Text>(), before = CharClass.separator
   for at, c in chars {
@@ -48,7 +51,7 @@ pub fn split(name: Str) -> List<Text> {
     words = unicode.words(visible(name)).map(symbols => copy symbols)
   }
 
-  words.map(word => without_padding(text_search.fold(word)))
+  words.map(word => text_search.fold(word))
 }
 
 fn without_padding(word: Str) -> Text {

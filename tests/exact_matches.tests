@@ -77,6 +77,11 @@ test "samples still choose between two exact matches" {
   expect trial.leaves() == ["code > Code (clear)"]
 }
 
+test "but not if only one has the same comparison" {
+  trial = Trial(schema("Age < 18[120], Age > 18[450]"), schema("age<18[450], age>18[120]"))
+  expect trial.leaves() == ["Age < 18 > age>18 (ambiguous)", "Age > 18 > age<18 (ambiguous)"]
+}
+
 test "a blank name, or one with other signs, is no exact match" {
   (own, other) = each(("", ""), ("rate %", "rate $"))
   trial = Trial(schema("{own}[A-17]"), schema("{other}[10001], code[A-17]"))
