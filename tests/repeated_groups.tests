@@ -1,5 +1,7 @@
 // Names that have a group more than once, as when a table that points to itself is flattened.
 
+import colmatch { Field }
+import ./drawing { Owner, Stem, Style, add_path }
 import ./helpers { Trial, schema }
 
 test "the name of the manager's manager isn't imported as the manager's" {
@@ -23,4 +25,56 @@ test "the field's own name counts as part of its path" {
   (own, shorter) = each(("product_id", "product_id"), ("producer_id", "prod_id"))
   trial = Trial(schema("product\{{own}}"), schema("{shorter}, product_{shorter}"))
   expect trial.leaves() == ["product.{own} > product_{shorter} (clear)"]
+}
+
+// The rest draws whole families of such schemas.
+
+type Depth = Int where 1 <= it <= 3
+
+// An owner that holds itself this deep, and columns for each level and some more, which may lie in
+// a row. Each level has the field, or has it in an address.
+type Chain {
+  owner: Owner,
+  stem: Stem,
+  style: Style,
+  depth: Depth,
+  beyond: [Depth; 2],
+  is_in_address: Bool,
+  is_in_row: Bool,
+}
+
+fn Chain.field(self, level: Size) -> List<Text> {
+  inside: List<Text> = if @is_in_address { ["address", @stem.text] } else { [@stem.text] }
+  List.filled(level, copy @owner.text) + inside
+}
+
+fn Chain.column(self, level: Size) -> List<Text> {
+  // A name that's run together only matches if it has just the field's own group.
+  has_one_group = @depth == 1 and not @is_in_address
+  style: Style = if @style is :run_together and not has_one_group { :snake } else { @style }
+  inside = if @is_in_address {
+    style.join(@owner, "address_{@stem.text}")
+  } else {
+    style.name(@owner, @stem)
+  }
+
+  name = "{@owner.text}_".repeat(level - 1) + inside
+  if @is_in_row { ["row", name] } else { [name] }
+}
+
+test "each field goes to the name that has its group as often as its path does" (chain: Chain) {
+  var a = List<Field>(), b = List<Field>()
+  for level in 1..=chain.depth {
+    add_path(edit a, chain.field(level), [])
+    add_path(edit b, chain.column(level), [])
+  }
+
+  for more in chain.beyond { add_path(edit b, chain.column(chain.depth + more), []) }
+
+  outcomes = Trial(a, b).outcomes()
+  for level in 1..=chain.depth {
+    found = outcomes.first_where(each => each.from == chain.field(level).join("."))
+    expect found?.to == chain.column(level).join(".")
+    if chain.depth == 1 { expect found?.status == :clear }
+  }
 }
