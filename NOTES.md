@@ -110,3 +110,5 @@
 - A field isn't room for a group to stay in if I can't confirm the pair, or if it's needed by a field directly in the outer group, or in a subgroup that both schemas have there. Room at either end of a move stops it.
 - Where a group has room to stay, it doesn't correspond to a namesake inside another group either. It still does to one that stands beside the counterpart, as `order.customer` does to `customer`.
 - A word doesn't set a field's group apart if any group around its match has it. A name with such a word is convincing if it is before any rule holds it down, and it's raised to just the margin below the match.
+- A field's own name counts towards how often its path has a group, so `product.product_id` still goes to `product_product_id`. Of two names that both have a group too often, the one that has it less often wins.
+- For rules 14 and 15, a name only spells out a group that lies in others of the same name if it has them all. So in `manager{name, manager{name}}`, `manager_name` means `manager.name`.

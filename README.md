@@ -101,6 +101,8 @@ A move takes along only what's in the moved group. When `order.buyer` has moved 
 - The rules for groups prefer the bare name's place, by a confirmation, by corresponding names or by a move. So `customer.id` goes to `client.id`, though there's a `customer_id` outside.
 - The two lie under a group that corresponds to the field's own. So `customer.id` goes to the `id` of `customer{id, customer_id}`.
 
+**A group that's named too often.** Of two otherwise equal names, one that has a group as often as the field's path does beats one that has it more often, unless the rules for groups prefer the other's place. So `manager.name` goes to `manager_name`, and not to `manager_manager_name`. The limits are that the longer name may be matched, and be marked clear, where the other is missing, taken or rejected, and that a name doesn't lose for having a group too seldom: with no `manager.name`, both suit `manager.manager.name`, and its match is ambiguous.
+
 **A group further out.** `customer.details.id` means `customer_id`, but `order.lines.id` doesn't mean `order_id`, and the input can't tell the two apart. So where a name wins only because it spells out a group further out, and the bare name beside it is free, the match is ambiguous. It's still the one that's proposed, and the bare name is a runner-up. The bare name is free unless you've rejected that pair, or the proposal gives it to another field.
 
 **A group's own field.** A name that spells out a group means the field directly in that group, if there's one. So in `employee{name, manager{name}}`, `employee_name` means `employee.name`. An otherwise equal field further down isn't proposed for it and doesn't make the match ambiguous, but it's still a runner-up, and you can confirm it. That holds whatever samples the two have, so the name may be left unmatched, and even if the outer field is matched or confirmed elsewhere. It also comes before the rules for groups and moves, since `line.order_id` is how a table of lines points at its order. It doesn't apply if you've rejected the outer field for that name, or if the name spells out the inner field's own group too.

@@ -5,6 +5,7 @@ import ./kinship { Kinship }
 import ./names
 import ./nesting { Nesting }
 import ./pairing { Pair }
+import ./repeats { Repeats }
 import ./schema { Schema }
 import ./scores { Grid }
 import ./spelling { Reading, Variants }
@@ -22,6 +23,9 @@ pub type Clues {
   // For each group, the fields of the other schema that differ by spelling it out.
   pub readonly source_variants: List<List<Variants>>,
   pub readonly target_variants: List<List<Variants>>,
+  // For each field, the names that have one of its groups too often.
+  pub readonly source_repeats: List<List<Repeats>>,
+  pub readonly target_repeats: List<List<Repeats>>,
   // For each field, its namesakes further out.
   pub readonly source_nestings: List<Nesting>,
   pub readonly target_nestings: List<Nesting>,
@@ -32,10 +36,17 @@ pub type Clues {
 } where names.rows == source.fields.size and names.columns == target.fields.size
 
 pub fn Clues.new(take source: Schema, take target: Schema, synonyms: Synonyms) -> Clues {
+  likeness = names.compare(source, target, synonyms)
+  readings: List<Reading> = [
+    Reading(source, target, Synonyms([])),
+    Reading(source, target, synonyms),
+  ]
   Clues {
-    names: names.compare(source, target, synonyms),
+    source_repeats: repeats.find(:source, source, target, readings, likeness),
+    target_repeats: repeats.find(:target, target, source, readings, likeness),
+    names: likeness,
     values: values.compare(source, target),
-    readings: [Reading(source, target, Synonyms([])), Reading(source, target, synonyms)],
+    readings,
     source_variants: spelling.variants(source, target, synonyms),
     target_variants: spelling.variants(target, source, synonyms),
     source_nestings: nesting.find(source, target, synonyms),

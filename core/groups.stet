@@ -190,11 +190,15 @@ pub fn Groups.place(self, field: FieldId, candidate: FieldId) -> Place {
 
 // Whether a bare name that lies here doesn't give way to a fuller one in the other place.
 pub fn Place.shelters_from(self, other: Place) -> Bool {
+  // The "id" of `customer{id, customer_id}` is the customer's.
+  0 < other.known <= @known or @is_preferred_to(other)
+}
+
+// Whether the rules for groups may send a field here, and not to the other place.
+pub fn Place.is_preferred_to(self, other: Place) -> Bool {
   // A group goes to one home with all of its fields, whichever that turns out to be.
   if @home is not none and other.home is not none and @home != other.home { return true }
-
-  // The "id" of `customer{id, customer_id}` is the customer's.
-  0 < other.known <= @known or @standing > other.standing
+  @standing > other.standing
 }
 
 // Returns the twins whose groups suit a field less well than another's do. Its home counts

@@ -28,14 +28,17 @@ pub fn find(own: Schema, other: Schema, synonyms: Synonyms) -> List<Nesting> {
     var named = Map<FieldId, FieldId>()
     for at, group in groups {
       if outer.is_empty() { break }
-      if not spellings.has(group) { spellings[group] = spellings_of(group, readings) }
+      if not spellings.has(group) {
+        spellings[group] = spellings_of(group, groups[at + 1..], readings)
+      }
+
       is_in_own_name = readings.any(reading => reading.own[field].has_all(reading.own[group]))
       for spelling in spellings[group] {
         if named.has(spelling.name) or not spelling.counts_for(field, is_in_own_name, readings) {
           continue
         }
 
-        named[spelling.name] = spelling.hint(field, groups[..at], readings) else group
+        named[spelling.name] = spelling.hint(field, group, groups[..at], readings) else group
       }
     }
 
@@ -89,13 +92,17 @@ fn Reading.namesakes_outside(self, field: FieldId, groups: [FieldId]) -> List<Fi
 // A name of the other schema that spells out a group in one of the readings, and what's left of it.
 type Spelling { name: FieldId, reading: Size, rest: Name, is_run_together: Bool }
 
-fn spellings_of(group: FieldId, readings: [Reading]) -> List<Spelling> {
+// A group that lies in others of its name is only spelled out with those, so "manager_name" doesn't
+// spell out "manager.manager".
+fn spellings_of(group: FieldId, around: [FieldId], readings: [Reading]) -> List<Spelling> {
   var found = List<Spelling>()
   for at, reading in readings {
     label = reading.own[group]
+    namesakes = around.count(outer => reading.own[outer].letters == label.letters)
     for id, name in reading.other {
       rest = name.without(label) else continue
-      is_run_together = name.words.size <= label.words.size or not name.has_all(label)
+      if namesakes > 0 and name.without_any(label).times <= namesakes { continue }
+      is_run_together = not name.has_more_than(label)
       found.push(Spelling { name: id, reading: at, rest, is_run_together })
     }
   }
@@ -113,9 +120,17 @@ fn Spelling.counts_for(self, field: FieldId, is_in_own_name: Bool, readings: [Re
 }
 
 // The first of some nearer groups that a spare word belongs to, as "item" does in "order_item_id".
-fn Spelling.hint(self, field: FieldId, nearer: [FieldId], readings: [Reading]) -> FieldId? {
+fn Spelling.hint(
+  self,
+  field: FieldId,
+  spelled: FieldId,
+  nearer: [FieldId],
+  readings: [Reading],
+) -> FieldId? {
   names = readings[@reading].own
   if @rest.letters == names[field].letters { return none }
   spare = @rest.words.filter(word => not names[field].has(word))
-  nearer.first_where(group => spare.any(word => names[group].has(word)))
+  nearer.first_where(group => {
+    names[group].letters != names[spelled].letters and spare.any(word => names[group].has(word))
+  })
 }

@@ -20,8 +20,8 @@ pub fn naming_own_party(
   if rivals.is_empty() { return [] }
   marks = marks_of(pair, side, clues, decisions)
   rivals.filter(rival => marks.any(mark => {
-    own = side.names(clues, mark.reading)[side.field(rival)]
-    name = side.other().names(clues, mark.reading)[side.other().field(rival)]
+    own = side.names(clues.readings[mark.reading])[side.field(rival)]
+    name = side.other().names(clues.readings[mark.reading])[side.other().field(rival)]
     rest = name.without(mark.word) else return false
     rest.letters == own.letters or clues.names.at(rival.source, rival.target) >= names.like
   }))
@@ -40,12 +40,12 @@ fn marks_of(pair: Pair, side: Side, clues: Clues, decisions: Decisions) -> List<
       unconfirmed.truncate(at)
     }
 
-    for reading in 0..clues.readings.size {
-      others = side.other().names(clues, reading)
-      for word in side.names(clues, reading)[group].words {
+    for at, reading in clues.readings {
+      others = side.other().names(reading)
+      for word in side.names(reading)[group].words {
         is_mark = not around.any(other => others[other].has(word))
           and unconfirmed.any(other => partly_disagree(side.pair(group, other), clues))
-        if is_mark { marks.push(Mark { reading, word: Name([word]) }) }
+        if is_mark { marks.push(Mark { reading: at, word: Name([word]) }) }
       }
     }
   }

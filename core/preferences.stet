@@ -1,11 +1,13 @@
 // Prefers a name that spells out a field's group to the bare name. The name of the field's own
-// group counts wherever the two lie, and that of a group further out only side by side.
+// group counts wherever the two lie, and that of a group further out only side by side. A name
+// that has a group too often loses to one that doesn't, as a bare name would.
 
 import ./clues { Clues }
 import ./decisions { Decisions }
 import ./groups { Groups, Place }
 import ./names
 import ./pairing { Pair }
+import ./repeats { Repeats }
 import ./schema { FieldId }
 import ./scores { full }
 import ./sides { Side }
@@ -35,10 +37,12 @@ pub fn of_field(
 ) -> List<Preference> {
   parent = side.schema(clues).fields[field].parent else return []
   chooser = Chooser { side, field, parent, clues, groups }
-  side.variants(clues)[parent].flat_map(variants => {
+  by_variants = side.variants(clues)[parent].flat_map(variants => {
     candidates = variants.filter(variant => is_candidate(variant, side, field, clues, decisions))
     chooser.by_own_group(candidates) + chooser.by_groups_further_out(candidates)
   })
+
+  by_variants + side.repeats(clues)[field].flat_map(found => chooser.by_repeats(found, decisions))
 }
 
 // Whether a variant is a form of a field's name, and the two could be paired.
@@ -53,7 +57,9 @@ pub fn is_candidate(
 
   // The group's words may be part of the field's own name.
   if name == full and variant.group is not none { return false }
-  name >= names.like and decisions.is_open(side.pair(field, variant.field))
+  name >= names.like
+    and decisions.is_open(side.pair(field, variant.field))
+    and not side.repeats(clues)[field].any(found => found.more.has(variant.field))
 }
 
 // A field that has several variants of its name to choose from.
@@ -117,6 +123,35 @@ fn Chooser.by_groups_further_out(self, candidates: [Variant]) -> List<Preference
   preferences
 }
 
+fn Chooser.by_repeats(self, found: Repeats, decisions: Decisions) -> List<Preference> {
+  more = @equals_among(found.more, decisions)
+  var preferences = List<Preference>()
+  for (better, here), fuller in @equals_among(found.fewer, decisions) {
+    for (worse, there), barer in more {
+      if better.suits_as_well(worse) and not there.is_preferred_to(here) {
+        preferences.push(Preference {
+          side: @side,
+          field: @field,
+          fuller,
+          barer,
+          is_further_out: false,
+        })
+      }
+    }
+  }
+
+  preferences
+}
+
+fn Chooser.equals_among(
+  self,
+  ids: [FieldId],
+  decisions: Decisions,
+) -> Map<(Merit, Place), List<FieldId>> {
+  candidates = ids.filter(id => decisions.is_open(@side.pair(@field, id)))
+  candidates.group_by(id => (@merit(id, none), @groups.place(@field, id)))
+}
+
 // Whether a name that spells out a group further out can mean the field. It can't under the
 // counterpart of a nearer group. And "order_id" doesn't mean "order.item.id" if there's an
 // "order.id", or a counterpart of "order" for it to point to.
@@ -150,8 +185,11 @@ type Merit { group: FieldId?, appeal: Appeal, has_same_signs: Bool }
 // A nearer group has a higher id.
 fn Merit.beats(self, other: Merit) -> Bool {
   group = @group else return false
-  (other.group is not some(rival) or group > rival)
-    and @appeal.kinds_suit >= other.appeal.kinds_suit
+  (other.group is not some(rival) or group > rival) and @suits_as_well(other)
+}
+
+fn Merit.suits_as_well(self, other: Merit) -> Bool {
+  @appeal.kinds_suit >= other.appeal.kinds_suit
     and @appeal.values >= other.appeal.values
     and @has_same_signs >= other.has_same_signs
 }

@@ -4,9 +4,10 @@ import ./clues { Clues }
 import ./kinship { NameId }
 import ./nesting { Nesting }
 import ./pairing { Pair, Pairing }
+import ./repeats { Repeats }
 import ./schema { FieldId, Schema }
 import ./scores { Score }
-import ./spelling { Name, Variants }
+import ./spelling { Name, Reading, Variants }
 
 pub type Side = source | target
 
@@ -18,8 +19,12 @@ pub fn Side.schema(self, clues: Clues) -> read Schema {
   if self is :source { clues.source } else { clues.target }
 }
 
-pub fn Side.names(self, clues: Clues, reading: Size) -> [Name] {
-  if self is :source { clues.readings[reading].source } else { clues.readings[reading].target }
+pub fn Side.names(self, reading: Reading) -> [Name] {
+  if self is :source { reading.source } else { reading.target }
+}
+
+pub fn Side.repeats(self, clues: Clues) -> [List<Repeats>] {
+  if self is :source { clues.source_repeats } else { clues.target_repeats }
 }
 
 pub fn Side.variants(self, clues: Clues) -> [List<Variants>] {

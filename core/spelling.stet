@@ -137,10 +137,15 @@ pub fn Name.has_all(self, label: Name) -> Bool {
 
 fn Name.numbers(self) -> List<Text> { @words.map(text_of).filter(words.is_number) }
 
+// Whether a name has all of a label's words, and some more.
+pub fn Name.has_more_than(self, label: Name) -> Bool {
+  label.words.size < @words.size and @has_all(label)
+}
+
 // Returns a name without a group's words, if it has them all and some more.
 pub fn Name.without(self, label: Name) -> Name? {
   if label.words.is_empty() { return none }
-  if label.words.size < @words.size and @has_all(label) {
+  if @has_more_than(label) {
     var rest = copy @words
     for wanted in label.words { _ = rest.remove(try echo(wanted, rest)) }
     return Name(rest)
@@ -149,6 +154,21 @@ pub fn Name.without(self, label: Name) -> Name? {
   // They may be run together, as in "customerid".
   rest: Str = label.compounds.get(@letters) else try words.after(@letters, label.letters)
   if rest.is_empty() { none } else { Name([rest.char_list()]) }
+}
+
+// What's left of a name without a group's, and how many times it had that.
+pub data Stripped { rest: Name, times: Size }
+
+pub fn Name.without_any(self, label: Name) -> Stripped {
+  var rest = copy self, times: Size = 0
+  for _ in @words {
+    if not rest.has_more_than(label) { break }
+    rest = rest.without(label) else break
+    times += 1
+  }
+
+  letters = label.compounds.get(rest.letters) else return Stripped { rest, times }
+  Stripped { rest: Name([letters.char_list()]), times: times + 1 }
 }
 
 // Finds the word that's most like this one, if it's the same word in some form.
