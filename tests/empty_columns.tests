@@ -1,8 +1,8 @@
 // Columns that have nothing in common but zeros, or samples that stand for no value.
 
-import colmatch { Field, Matcher, Options }
+import colmatch { Field, Matcher, Memory, Options }
 import ../core/sketches { Sketches, fields_of }
-import ./helpers { column, evidence_for, leaves, mapping }
+import ./helpers { Trial, column, evidence_for, leaves, mapping, schema }
 
 test "the discount isn't imported as the shipping charge" {
   zero = each("0.00", "$0.00", "0,00", "1.00")
@@ -12,6 +12,36 @@ test "the discount isn't imported as the shipping charge" {
     == ["Discount > discount_amount (clear)"]
 
   expect mapping(Matcher([discount], [shipping])) == []
+}
+
+test "nor where amounts are in brackets" {
+  trial = Trial(schema("Discount[(5.00)]"), schema("discount_amount[5.25], shipping[(7.00)]"))
+  expect trial.leaves() == ["Discount > discount_amount (clear)"]
+}
+
+test "nor where both hold just a zero with its unit" {
+  zero = each("0.00 USD", "USD 0.00", "0,00 kr", "0 kg")
+  expect Trial([column("discount", [zero])], [column("shipping", [zero])]).leaves() == []
+}
+
+test "a real amount with its unit still makes a match, and a zero doesn't stop one" {
+  expect Trial(schema("Betrag[129.95 USD]"), schema("total[129.95 USD]")).leaves()
+    == ["Betrag > total (clear)"]
+  expect Trial(schema("weight[0 kg]"), schema("weight[5 kg]")).leaves()
+    == ["weight > weight (clear)"]
+}
+
+test "a memory has such samples in the formats that callers have stored for them" {
+  (sample, format) = each(("(5.00)", "code"), ("(123456.00)", "phone"), ("0.00 USD", "text"))
+  stored = `{"colmatch_memory":[{"source":{"path":["a"],"formats":["`
+    + format
+    + `"]},`
+    + `"target":{"path":["b"],"formats":[]},"is_confirmation":true}]}`
+
+  var matcher = Matcher([column("a", [sample])], [column("b")], memory: Memory(stored))
+  expect leaves(matcher) == ["a > b (remembered)"]
+  matcher.confirm(matcher.pair(["a"], ["b"]))
+  expect matcher.memory() == stored
 }
 
 test "columns that share a real amount too are still matched" {
