@@ -101,6 +101,43 @@ test "any other number is still a shared value" (number: Small, signs: Signs) {
   expect (values_score(sample, sample) else 0) > (values_score(sample, alike) else 0)
 }
 
+// A negative amount as accounts write it, and with a minus. An x stands for its digits.
+table Negative   | bracketed: Str | with_minus: Str {
+  plain          | "(x)"          | "-x"
+  spaced         | " ( x ) "      | "-x"
+  dollar_inside  | "($x)"         | "-$x"
+  dollar_outside | "$(x)"         | "$-x"
+  euro_inside    | "(x €)"        | "-x €"
+  percent        | "(x)%"         | "-x%"
+  unit_inside    | "(x USD)"      | "-x USD"
+  unit_outside   | "USD (x)"      | "USD -x"
+}
+
+test "an amount in brackets counts for just as much as it does with a minus" (
+  amounts: [u32; 2],
+  negative: Negative,
+) {
+  fraction = each("", ".00", ",50")
+  (a, b) = ("{amounts[0]}{fraction}", "{amounts[each(0, 1)]}{fraction}")
+  (bracketed, with_minus) = (negative.bracketed, negative.with_minus)
+  expect values_score(bracketed.replace("x", a), bracketed.replace("x", b))
+    == values_score(with_minus.replace("x", a), with_minus.replace("x", b))
+
+  other: Str = each(b[..], "SKU-0042", "555-123-4567", "Oslo")
+  expect values_score(bracketed.replace("x", a), other)
+    == values_score(with_minus.replace("x", a), other)
+}
+
+test "a zero with a word counts for just as much as the bare zero" (zeros: Zeros, signs: Signs) {
+  fraction = if zeros == 0 { "" } else { each(".", ",") + "0".repeat(zeros) }
+  zero = "{signs.before}0{fraction}{signs.after}"
+  word = each("USD", "kr.", "US$", "km/h", "m2", "руб")
+  space = each(" ", "\u{a0}")
+  sample = each("{zero}{space}{word}", "{word}{space}{zero}")
+  expect values_score(sample, sample) == values_score(zero, zero)
+  expect values_score(sample, "5 {word}") == values_score(zero, "5 {word}")
+}
+
 const no_values: List<Text> = [
   "",
   "null",
