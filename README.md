@@ -85,6 +85,8 @@ Names are compared by their words, allowing for case, accents, plurals, abbrevia
 
 **Samples that prove nothing.** A number of one or two digits isn't a shared value, whatever zeros follow its point or comma and whatever signs it has, so `0.00` and `$1.00` only count by their format and shape. These stand for no value and are ignored, in any case: a blank, `null`, `none`, `nil`, `na`, `n/a`, `#n/a`, `nan`, `\N`, `undefined`, `unknown`, and any run of hyphens.
 
+An amount in brackets counts as that amount with a minus, so `(5.00)` is `-5.00`. A zero with one word before or after it, set off by a space, counts as the bare zero, so `0.00 USD` is `0.00`. The limits are that `0kg`, `1 kg` and `0 items left` are still shared values, and that `0 kg` has nothing in common with `5 kg`, so their names have to make the match. A memory goes by the formats of samples as they're written.
+
 **Exact matches.** A field's *exact match* has the same whole path, nested or flattened, apart from case, accents and punctuation: `billing.zip` or `Billing Zip` for `billing.zip`. The input can't settle whether names or samples are right, so a match that beats an exact one only by samples is ambiguous, even if the proposal uses that one elsewhere. It's still the one that's proposed, and the exact one is a runner-up. *Only by samples* means that if no field had any, it wouldn't lead the exact one by more than the margin, or the exact one could be proposed. An exact match that you can't still confirm doesn't count. The limits are that a synonym, a plural or a name with other signs isn't exact, so samples can still swap those and be marked clear, and that they can choose clearly between two exact matches.
 
 **Groups.** Where a field's candidates are alike but for the groups that they lie in, it goes to the one under the group that corresponds to its own, however many extra levels either schema has. So `billing.city` goes to `billing.address.city`, and not to `shipping.address.city`. Groups correspond because you confirmed them, which makes those matches clear, or else by their names. Where nothing tells the groups apart, the matches are ambiguous. A field with no counterpart inside its group may still be matched outside.

@@ -101,7 +101,7 @@ fn is_time(value: Str) -> Bool {
 // Bare digits could be anything, so a phone number needs a plus sign or its punctuation.
 fn is_phone(value: Str) -> Bool {
   is_made_of(value, phone_marks)
-    and 7 <= value.bytes.count(byte => byte.is_digit()) <= 15
+    and 7 <= digit_count(value) <= 15
     and (not is_number(value) or value.starts_with("+") and is_made_of(value[1..], digits))
 }
 
@@ -122,6 +122,50 @@ pub fn is_small_number(value: Str) -> Bool {
   (whole, fraction) = amount.cut_in(decimal_marks)
   is_number(amount) and (amount.size <= 2 or whole.size <= 2 and is_made_of(fraction else "", "0"))
 }
+
+// Returns what a sample counts as in a comparison, if that's something plainer. An amount in
+// brackets would pass for a code, and a zero with a unit for a text that few fields share.
+pub fn plainer(sample: Str) -> Text? {
+  signed = with_minus(sample) else return bare_zero(sample)
+  bare_zero(signed) else signed
+}
+
+fn with_minus(sample: Str) -> Text? {
+  (before, some(rest)) = sample.cut('(') else return none
+  (inside, some(after)) = rest.cut(')') else return none
+  amount = unicode.trim(inside)
+  unbracketed = "{before}{amount}{after}"
+  number: Str = without_word(unbracketed) else unbracketed
+  is_negative = is_amount(number) and digit_count(number) <= digit_count(amount)
+  if is_negative { "{before}-{amount}{after}" } else { none }
+}
+
+fn bare_zero(sample: Str) -> Text? {
+  if not sample.has('0') { return none }
+  number = try without_word(sample)
+  is_zero = not number.bytes.any(byte => byte is '1'..='9') and is_amount(number)
+  if is_zero { copy number } else { none }
+}
+
+fn is_amount(sample: Str) -> Bool {
+  normalize(sample) is some(value) and (format_of(value) is :number or is_small_number(value))
+}
+
+// Returns the rest of a sample that begins or ends with a word.
+fn without_word(sample: Str) -> Str? {
+  whole = unicode.trim(sample)
+  parts = unicode.words(whole)
+  (first, last) = (try parts.first(), try parts.last())
+  if is_word(first) { return unicode.trim(whole.trim_prefix(first)) }
+  if is_word(last) { unicode.trim(whole.trim_suffix(last)) } else { none }
+}
+
+// A unit may have other characters too, as "US$" and "m2" do.
+fn is_word(part: Str) -> Bool {
+  part[..part.bytes.find_in(digits) else part.size].char_list().any(c => unicode.is_letter(c))
+}
+
+fn digit_count(text: Str) -> Int { text.bytes.count(byte => byte.is_digit()) }
 
 // Returns a sample's layout, such as "AAA-9999" for "SKU-0042" and "Aa Aa" for "Ann Lee". Lengths
 // that vary within a field are left out: those of lower-case words, of a decimal's whole part, and

@@ -35,6 +35,12 @@ test "anything else is a boolean, text or no value" {
   expect format(each("", "  ", "NULL", "N/A")) is none
 }
 
+test "only amounts in brackets, and zeros with one word, count as something plainer" {
+  expect plainer("($1,200.00)") == "-$1,200.00" and plainer("(0.00 USD)") == "-0.00"
+  expect plainer(each("(555) 010-0123", "(555-0100)", "(none)", "A(1)", "()", ")5(")) is none
+  expect plainer(each("10 kg", "0.5 kg", "0kg", "0 items left", "USD 0 net")) is none
+}
+
 expect shape_of("SKU-0042", :code) == "AAA-9999"
 expect shape_of("Zoë Lee", :text) == "Aa Aa"
 expect shape_of("10115", :number) == "99999"

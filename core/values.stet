@@ -29,30 +29,44 @@ fn value_worth(format: Format, value: Str) -> Score {
 type Feature = format(Format) | shape(Format, Text) | value(Format, Text)
 
 // A pattern is counted for each sample that has it, and a value just once.
-type Profile { counts: Map<Feature, Int>, samples: Int = 0, distinct: Int = 0 }
+type Profile {
+  counts: Map<Feature, Int>,
+  samples: Int = 0,
+  distinct: Int = 0,
+  // The formats of the samples as they're written. Stored memories have these, so they mustn't
+  // change with what a sample counts as.
+  written: List<Format> = [],
+}
 
 fn Profile.new(samples: [Text]) -> Profile {
   var profile = Profile { counts: Map() }
   for sample in samples {
     value = patterns.normalize(sample) else continue
     format = patterns.format_of(value)
-    profile.samples += 1
-    profile.counts.increment(:format(format))
-    profile.counts.increment(:shape(format, patterns.shape_of(sample, format)))
-
-    feature = Feature.value(format, value)
-    if not profile.counts.has(feature) {
-      profile.counts[feature] = 1
-      profile.distinct += 1
+    profile.written.push_unique(format)
+    if patterns.plainer(sample) is some(plain) and patterns.normalize(plain) is some(amount) {
+      profile.count(plain, amount, patterns.format_of(amount))
+    } else {
+      profile.count(sample, value, format)
     }
   }
 
   profile
 }
 
-fn Profile.formats(self) -> List<Format> {
-  Format.all.filter(format => @counts.has(:format(format)))
+fn Profile.count(edit self, sample: Str, take value: Text, format: Format) {
+  @samples += 1
+  @counts.increment(:format(format))
+  @counts.increment(:shape(format, patterns.shape_of(sample, format)))
+
+  feature = Feature.value(format, value)
+  if not @counts.has(feature) {
+    @counts[feature] = 1
+    @distinct += 1
+  }
 }
+
+fn Profile.formats(self) -> List<Format> { Format.all.filter(format => @written.has(format)) }
 
 type Holder { field: FieldId, count: Int }
 
