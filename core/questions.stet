@@ -5,6 +5,7 @@
 
 import ./clues { Clues }
 import ./decisions { Decisions }
+import ./flooding { Best }
 import ./forecast { Forecast }
 import ./pairing { Pair }
 import ./parties
@@ -40,31 +41,44 @@ pub fn raise_rivals(scores: Grid, questions: [Question], margin: Score) -> Grid 
   raised
 }
 
-// The convincing pairs that lead all their rivals by more than the margin.
+// The convincing pairs that lead all their rivals by more than the margin. One that scores 0 has no
+// rivals, and is left out.
 fn clear_pairs(scores: Grid, decisions: Decisions, cutoffs: Cutoffs) -> List<Pair> {
   var pairs = List<Pair>()
   for source in 0..scores.rows {
-    candidates = List
-      .filled_by(scores.columns, target => Pair { source, target })
-      .filter(pair => decisions.is_open(pair))
-    best = candidates.max_by(pair => scores.at(pair.source, pair.target)) else continue
-    score = scores.at(best.source, best.target)
-    if score < cutoffs.threshold { continue }
-    close = rivals_of(best, decisions, rival => {
-      scores.at(rival.source, rival.target) + cutoffs.margin >= score
-    })
-
-    if close.is_empty() { pairs.push(best) }
+    var best = Best {}
+    for target in 0..scores.columns { best.offer(scores.at(source, target), target) }
+    pair = Pair { source, target: best.at }
+    if best.score > best.second and is_clear(pair, scores, decisions, cutoffs) { pairs.push(pair) }
   }
 
   pairs
 }
 
+fn is_clear(pair: Pair, scores: Grid, decisions: Decisions, cutoffs: Cutoffs) -> Bool {
+  if not decisions.is_open(pair) { return false }
+  score = scores.at(pair.source, pair.target)
+  if score < cutoffs.threshold { return false }
+  close = rivals_of(pair, decisions, rival => {
+    scores.at(rival.source, rival.target) + cutoffs.margin >= score
+  })
+
+  close.is_empty()
+}
+
 // The other candidates of a pair's two fields that pass a test.
 fn rivals_of(pair: Pair, decisions: Decisions, is_wanted: fn(Pair) -> Bool) -> List<Pair> {
-  row = List.filled_by(decisions.target_kinds.size, target => Pair { ..pair, target })
-  column = List.filled_by(decisions.source_kinds.size, source => Pair { ..pair, source })
-  (row + column).filter(rival => rival != pair and is_wanted(rival) and decisions.is_open(rival))
+  var found = List<Pair>()
+  for target in 0..decisions.target_kinds.size {
+    if is_wanted(Pair { ..pair, target }) { found.push(Pair { ..pair, target }) }
+  }
+
+  for source in 0..decisions.source_kinds.size {
+    if is_wanted(Pair { ..pair, source }) { found.push(Pair { ..pair, source }) }
+  }
+
+  found.retain(rival => rival != pair and decisions.is_open(rival))
+  found
 }
 
 // Asks about the winners that beat an exact match only by samples. Those of relatives count too, so

@@ -58,8 +58,8 @@ type Series { rest: Name, names: List<(FieldId, Size)> = [] }
 fn series_of(label: Name, others: [Name], contents: [List<Size>]) -> List<Series> {
   var found = Map<(List<Size>, Text), Series>()
   for id, name in others {
+    if not name.has_more_than(label) and not label.compounds.has(name.letters) { continue }
     Stripped { rest, times } = name.without_any(label)
-    if times == 0 { continue }
     found.get_or_insert((contents[id], rest.letters), Series { rest }).names.push((id, times))
   }
 
