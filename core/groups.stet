@@ -92,7 +92,7 @@ pub fn Groups.new(
     for id, node in other.fields {
       parent = node.parent else continue
       likeness = groups.counterparts.likeness.at(field, parent)
-      is_left = left.any(outer => counterparts.likeness.at(outer, parent) > 0)
+      is_left = opposite.has_any[parent] and opposite.leads[parent].all(outer => left.has(outer))
       groups.above.put(
         field,
         id,
@@ -121,13 +121,15 @@ pub fn Groups.is_home(self, field: FieldId, candidate: FieldId) -> Bool {
 }
 
 // The groups around a field, from the nearest outward. One that has moved is left out if a nearer
-// one corresponds to a group around its place: the fields of "customer.order" aren't the buyer's.
+// one corresponds to a group around its place, and none in it: the fields of "customer.order"
+// aren't the buyer's.
 fn Groups.around(self, field: FieldId) -> List<FieldId> {
   var groups = List<FieldId>()
   for group in @side.schema(@clues).ancestors(field) {
     has_moved = @counterparts.has_any[group] and not @is_known[group]
-    is_left = has_moved and @counterparts.leads[group].any(place => {
-      groups.any(nearer => @known_above(nearer, place) > 0)
+    is_left = has_moved and groups.any(nearer => {
+      @counterparts.leads[group].any(place => @known_above(nearer, place) > 0)
+        and @counterparts.leads[nearer].all(lead => @above.at(group, lead) == 0)
     })
 
     if not is_left { groups.push(group) }

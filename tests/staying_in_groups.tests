@@ -116,6 +116,15 @@ test "a subgroup keeps its fields wherever the customer lies" {
   expect pairs_in(trial).has("order.address.zip > {order}.address.zip")
 }
 
+test "a moved group takes along a subgroup that's named like the group that it has left" {
+  trial = Trial(
+    schema(`order{total, buyer{name, email, orders{date}}}`),
+    schema(`order{total, date}, customer{name, email, orders{date}}`),
+  )
+
+  expect trial.leaves().has("order.buyer.orders.date > customer.orders.date (clear)")
+}
+
 // The rest draws whole families of such schemas.
 
 const parties: List<Text> = ["billing", "shipping"]
