@@ -111,5 +111,5 @@
 - Where a group has room to stay, it doesn't correspond to a namesake inside another group either. It still does to one that stands beside the counterpart, as `order.customer` does to `customer`.
 - A word doesn't set a field's group apart if any group around its match has it. A name with such a word is convincing if it is before any rule holds it down, and it's raised to just the margin below the match.
 - A field's own name counts towards how often its path has a group, so `product.product_id` still goes to `product_product_id`. Of two names that both have a group too often, the one that has it less often wins.
-- For rules 14 and 15, a name only spells out a group that lies in others of the same name if it has them all. So in `manager{name, manager{name}}`, `manager_name` means `manager.name`.
+- For rules 14 and 15, a name only spells out a group that lies in others of the same name if it has them all. So in `manager{name, manager{name}}`, `manager_name` means `manager.name` and `manager_manager_name` means the inner one, and neither is proposed for the other field.
 - An amount in brackets may have its signs, or one word, inside or outside them. A word is anything with a letter before its first digit, such as `US$` or `m2`.

@@ -9,7 +9,7 @@ import ./pairing { Pair }
 import ./sides { Side }
 import ./twins { Appeal }
 
-// Returns the open pairs whose name means an otherwise equal field further out. Samples don't
+// Returns the open pairs whose name means another, otherwise equal field. Samples don't
 // count, since two systems may well write the same id differently.
 pub fn barred(clues: Clues, decisions: Decisions) -> Set<Pair> {
   var pairs = Set<Pair>()
@@ -18,20 +18,30 @@ pub fn barred(clues: Clues, decisions: Decisions) -> Set<Pair> {
     for field, nesting in side.nestings(clues) {
       for name, group in nesting.named {
         inner = side.pair(field, name)
-        is_barred = decisions.is_open(inner) and nesting.outer.any(id => {
+        for id in nesting.outer {
           outer = side.pair(id, name)
-          own.fields[id].parent == group
-            and not decisions.rejected.has(outer)
-            and not decisions.kinds_clash(outer)
-            and is_as_fit(outer, inner, clues)
-        })
-
-        if is_barred { pairs.add(inner) }
+          parent = own.fields[id].parent else continue
+          if parent == group {
+            if bars(outer, inner, clues, decisions) { pairs.add(inner) }
+          } else if own.fields[field].parent == group
+              and own.fields[parent].name == own.fields[group].name {
+            // "parent_parent_id" means "parent.parent.id", and not "parent.id".
+            if bars(inner, outer, clues, decisions) { pairs.add(outer) }
+          }
+        }
       }
     }
   }
 
   pairs
+}
+
+// Whether the pair that a name means keeps it from another field.
+fn bars(meant: Pair, other: Pair, clues: Clues, decisions: Decisions) -> Bool {
+  decisions.is_open(other)
+    and not decisions.rejected.has(meant)
+    and not decisions.kinds_clash(meant)
+    and is_as_fit(meant, other, clues)
 }
 
 // Whether one pair's kinds and signs are as good as another's.

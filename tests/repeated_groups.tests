@@ -15,6 +15,17 @@ test "a parent doesn't fill the grandparent's columns" {
     == ["parent.id > parent_id (clear)", "parent.name > parent_name (clear)"]
 }
 
+test "the grandparent's column doesn't go to the parent while the grandparent has the field" {
+  var trial = Trial(
+    schema(`parent{id, name, city, parent{name, city}}`),
+    schema("parent_id, parent_name, parent_parent_city"),
+  )
+
+  expect trial.leaves().has("parent.parent.city > parent_parent_city (clear)")
+  trial.reject("parent.parent.city", "parent_parent_city")
+  expect trial.leaves().has("parent.city > parent_parent_city (clear)")
+}
+
 test "the longer name is matched once the other is rejected" {
   var trial = Trial(schema(`parent{id}`), schema("parent_id, parent_parent_id"))
   trial.reject("parent.id", "parent_id")
