@@ -227,10 +227,10 @@ It's also proved that parents and siblings add nothing to a pair with no likenes
 - That each pair has the right evidence, that its score is what that adds up to, and that a confirmed match scores 1000.
 - That each field goes to itself in a reordered copy of its schema, where the names in a group differ.
 - That `pair`, `find`, `path` and `label` give the right fields and names.
-- That no score and no clear match depends on the order of the fields, or on which schema is the source. test/shuffled.stet tries 24,000 pairs of schemas, up to four levels deep.
+- That no score and no clear match depends on the order of the fields, or on which schema is the source. test/shuffled.stet tries 27,000 pairs of schemas, up to four levels deep.
 - That proposals and memories don't depend on the order of decisions.
 - The rules for a memory as a whole, on generated months beside a plain model. That includes that a proposal is the one that the same decisions by hand would give, and that a memory has your own decisions, no fallen one and no sample.
-- What a skip does to the other fields' scores. That includes that a field skipped at the top level leaves them the scores and clear matches of a file without it, which test/shuffled.stet tries on 8,000 pairs of schemas.
+- What a skip does to the other fields' scores. That includes that a field skipped at the top level leaves them the scores and clear matches of a file without it, which test/shuffled.stet tries on 9,000 pairs of schemas.
 - That a skip isn't saved, and which `Refusal` a refused call gives.
 - That text which isn't a whole memory is refused.
 

@@ -25,7 +25,7 @@ fn chain(depth: Size) -> List<Field> {
   fields
 }
 
-fn check(
+pub fn check(
   shape: Str,
   source: [Field],
   target: [Field],

@@ -29,13 +29,19 @@ const similar_names: List<Text> = [
   "customer 1 %", "client 01 $", "cust 2 %", "order 1", "order 1 cust 2 $",
 ]
 
+// These partly disagree, or have a group twice.
+const party_names: List<Text> = [
+  "billing", "billing_address", "shipping_address", "city", "billing_city", "shipping_city",
+  "billing_billing_city", "Billing City",
+]
+
 const sample_sets: List<List<Text>> = [[], ["Oslo", "Lima"], ["ann@example.com"], ["1001"]]
 
 // A field, with a tag that follows it through a shuffle.
 type Drawn { field: Field, tag: Size, children: List<Drawn> }
 
 // A rich drawing also has the rarer names, kinds, samples, options and decisions.
-type Drawing { rng: Rng, is_rich: Bool, has_similar_names: Bool, tags: Size = 0 }
+type Drawing { rng: Rng, is_rich: Bool, favored_names: List<Text>, tags: Size = 0 }
 
 fn Drawing.is_rare(edit self) -> Bool { @is_rich and @rng.below(5) == 0 }
 
@@ -47,7 +53,7 @@ fn Drawing.fields(edit self, levels: Int) -> List<Drawn> {
   for _ in 0..=@rng.below(5) {
     is_group = levels > 1 and @rng.below(5) < levels - 1
     var names = if @is_rare() { rarer_names } else if is_group { group_names } else { plain_names }
-    if @has_similar_names and @rng.below(3) > 0 { names = similar_names }
+    if not @favored_names.is_empty() and @rng.below(3) > 0 { names = @favored_names }
     field = Field {
       name: names[@rng.below(names.size)],
       kind: if is_group { :record } else if @is_rare() { :date } else { :text },
@@ -133,7 +139,13 @@ fn is_steady(seed: Int) -> Bool {
   var drawing = Drawing {
     rng: random.new(seed),
     is_rich: seed % 2 == 1,
-    has_similar_names: seed >= 20_000,
+    favored_names: if seed >= 24_000 {
+      party_names
+    } else if seed >= 20_000 {
+      similar_names
+    } else {
+      []
+    },
   }
 
   a = drawing.fields(4)
@@ -169,7 +181,7 @@ fn is_steady(seed: Int) -> Bool {
 }
 
 fn main() {
-  seeds = parallel.filter(List<Int>.filled_by(24_000, seed => seed), seed => not is_steady(seed))
+  seeds = parallel.filter(List<Int>.filled_by(27_000, seed => seed), seed => not is_steady(seed))
   if not seeds.is_empty() {
     Console.print("{seeds.size} seeds failed, starting with {seeds.first_items(10)}")
     fail OrderMatters { seeds }
