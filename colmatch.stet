@@ -233,6 +233,9 @@ pub fn Matcher.propose(self) -> Proposal {
   claim every left in result.unmatched_sources { findings.explains(left, :source(left.field)) }
   claim every left in result.unmatched_targets { findings.explains(left, :target(left.field)) }
   claim findings.takes_the_best(result)
+  claim every question in findings.questions {
+    every found in result.matches { found.pair != question.winner or found.status is :ambiguous }
+  }
 
   @findings().proposal()
 }
@@ -249,6 +252,13 @@ fn Matcher.findings(self) -> Findings {
     @clues, result.scoring.flood, @cutoffs.threshold, @cutoffs.margin, result.scoring.held,
   )
 
+  claim questions.raises_rivals(
+    result.scores, result.scoring.held, result.questions, @cutoffs.margin,
+  )
+  claim every question in result.questions {
+    question.is_asked(result.scores, result.decisions, @cutoffs.margin)
+  }
+
   in_force = @recall.in_force(@decisions)
   scored = Scoring(@clues, in_force, @cutoffs)
   asked = questions.find(scored, @clues, in_force, @cutoffs)
@@ -257,6 +267,7 @@ fn Matcher.findings(self) -> Findings {
     scores: questions.raise_rivals(scored.held, asked, @cutoffs.margin),
     tie_breaks: precedence.tie_breaks(@clues, scored.flood, asked.map(question => question.winner)),
     scoring: scored,
+    questions: asked,
     decisions: in_force,
     confirmed_by_hand: @decisions.confirmed,
     cutoffs: @cutoffs,

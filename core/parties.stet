@@ -17,6 +17,8 @@ pub fn naming_own_party(
   clues: Clues,
   decisions: Decisions,
 ) -> List<Pair> {
+  claim every rival in result { rivals.has(rival) }
+
   if rivals.is_empty() { return [] }
   marks = marks_of(pair, side, clues, decisions)
   rivals.filter(rival => marks.any(mark => {

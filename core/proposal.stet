@@ -4,6 +4,7 @@ import ./clues { Clues }
 import ./decisions { Decisions }
 import ./evidence { Evidence }
 import ./pairing { Pair, Pairing }
+import ./questions { Question }
 import ./rivals { End }
 import ./schema { FieldId }
 import ./scores { Grid, Score }
@@ -49,6 +50,7 @@ pub data Cutoffs { threshold: Score, margin: Score, runners_up: Size }
 pub data Findings {
   clues: read Clues,
   scoring: Scoring,
+  questions: List<Question>,
   scores: Grid,
   tie_breaks: Grid,
   // These include the recalled ones.
