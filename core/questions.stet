@@ -35,9 +35,7 @@ pub fn raise_rivals(scores: Grid, questions: [Question], margin: Score) -> Grid 
   claim raises_rivals(result, scores, questions, margin)
 
   var raised = copy scores
-  for at, Question { winner, rival } in questions {
-    invariant raises_rivals(raised, scores, questions[..at], margin)
-
+  for Question { winner, rival } in questions {
     floor = scores.at(winner.source, winner.target) - margin
     if floor > raised.at(rival.source, rival.target) {
       raised.put(rival.source, rival.target, floor)
