@@ -77,7 +77,7 @@ A `Field` has a `name`, and may have a `kind`, `samples` and `children`. The kin
 Scores run from 0 to 1000. They rank guesses, and aren't probabilities. A field's *candidates* are the pairs with it that the user could still confirm, without going against a recalled decision that hasn't fallen.
 - `matches` each have a `pair`, a `score`, `evidence`, a `status`, and runners-up in `other_targets` and `other_sources`. The status is `confirmed`, `remembered`, `clear`, or `ambiguous` if either field has another candidate that scores within the margin, or higher.
 - `unmatched_sources` and `unmatched_targets` each have a `field`, its `nearest` candidates and a `reason`. That's `skipped` for a source field that's skipped, or else `unconvincing` if no candidate reached the threshold. Otherwise other fields took those that did, and it's `ambiguous` if the best two are too close to call, or else `outbid`.
-- `evidence` scores the `name`, `kind`, `values`, `children`, `parent` and `siblings`. A part is none where there was nothing to compare. Its `ceiling` is the score that the pair was held down to, if a like candidate was preferred for its group, a move, its fuller name or its signs, if the name means another field, or if the pair only wins by a group further out or over a field further out. Its `floor` is the score that it was raised to, if its field is free and a like one further in wins.
+- `evidence` scores the `name`, `kind`, `values`, `children`, `parent` and `siblings`. A part is none where there was nothing to compare. Its `ceiling` is the score that the pair was held down to, if a like candidate was preferred for its group, a move, its fuller name, how often it names a group or its signs, if the name means another field, or if the pair only wins by a group further out or over a field further out. Its `floor` is the score that it was raised to, if its field is free and a like one further in wins, if it's an exact match that loses only by samples, or if it's a free name that loses to a group that partly disagrees.
 
 Names are compared by their words, allowing for case, accents, plurals, abbreviations, typing slips and synonyms, and `billing_city` matches the `city` inside `billing`. Samples are compared by format (such as e-mail address, date or phone number), by shape (such as `AAA-9999`) and by shared values. The plurals, month names and default synonyms are English.
 
@@ -115,7 +115,7 @@ A move takes along only what's in the moved group. When `order.buyer` has moved 
 
 **Signs.** The signs are `%`, `#`, `+` and the currency signs. Of two candidates that are alike but for the signs in their names, the one with the same signs as the field wins, and where it's convincing the two aren't too close to call. Having no signs on either side counts as having the same. Case, spaces and other punctuation make no difference, except between digits, and a sign alone doesn't stop a match where there's no better candidate. Where both names of a pair have signs and those differ, a candidate beside it with the field's own signs counts as alike even if its name differs by a plural, a synonym or an abbreviation. So `Discount %` goes to `Disc %` and not to `Discount $`, unless `Disc %` is unconvincing, taken or rejected. A candidate in another group only wins by its signs if it scores as well without them.
 
-Time and memory grow with the number of source fields times the number of target fields. With 200 a side, a proposal takes 10 to 20 ms, and with 2,000 a second or two, or a little more if the same names are in many groups. The scores are worked out again, which takes as long each time, if they show that a match is in doubt for a group or a field further out, that another field takes a fuller name, or that a similar name wins by its signs. Names cost in the same way by their distinct words, and schemas that are hundreds of levels deep can take seconds.
+Time and memory grow with the number of source fields times the number of target fields. With 200 a side, a proposal takes 10 to 20 ms, and with 2,000 a second or two, or a little more if the same names are in many groups. The scores are worked out again, which takes as long each time, if they show that a match is in doubt for a group or a field further out, that another field takes a fuller name, or that a similar name wins by its signs. They're also worked out without samples if a clear match beats an exact one. Names cost in the same way by their distinct words, and schemas that are hundreds of levels deep can take seconds.
 
 ## Don't import
 For a wizard's "Don't import" choice, skip the source field by its id:
@@ -204,10 +204,10 @@ A recalled decision acts on proposals just as the same one by hand would, for gr
 
 The rest is only tested: which decisions are recalled, and for which fields, the reasons that the others are given, and writing and reading the text. **That a decision which wasn't recalled is still passed on, as when its column is absent for a month, is only tested too.**
 
-**The scores.** The code first finds which pairs each rule applies to: which names are fuller, alike or similar, which fields are free, which groups correspond and which have moved. **Finding those is only tested.** So it isn't proved that a field stays in the group that you confirmed, and a move can take it out. What's proved is that the pairs that were found are held back as follows. *Well below* means by more than the margin, or at 0.
+**The scores.** The code first finds which pairs each rule applies to: which names are fuller, alike or similar, which fields are free, which groups correspond and which have moved. **Finding those is only tested.** So it isn't proved that a field stays in the group that you confirmed, and a move can take it out. What's proved is that the pairs that were found are held back as follows, before a question raises any of them again. *Well below* means by more than the margin, or at 0.
 - Holding a pair back never raises a score.
-- A pair whose name means a field further out scores well below the threshold. The rules that follow leave such pairs out.
-- A bare name scores well below a fuller one, unless another field has a better and convincing pair with the fuller one.
+- A pair whose name means another field scores well below the threshold. The rules that follow leave such pairs out.
+- A bare name scores well below a fuller one, unless another field has a better and convincing pair with the fuller one. The same goes for a name that has a group too often.
 - But if the fuller name only spells out a group further out, and the bare one is free, the bare one just scores less, or no more if the margin is 0. The winner then has a rival within the margin, or higher.
 - A pair that wins over a free field further out has such a rival too.
 - Of two like candidates, the one in the worse group scores less, and well below if it loses on a confirmed or moved group. That isn't proved where another field has a better pair with the winner, or where the loser is in a place that a move only just passed over.
@@ -217,12 +217,16 @@ The rest is only tested: which decisions are recalled, and for which fields, the
 
 Where a move hangs on a tie, the losers may score as much as its pairs. And these rules only say how low a score has to be, so they'd allow a pair to be held lower than that.
 
+**Questions.** Last, the code finds the clear matches that beat an exact one only by samples, or that cross groups that partly disagree. It's proved that each match that it finds ends up ambiguous, and that this changes no score but its rival's, which rises to just the margin below it. **Finding those matches is only tested.**
+
 It's also proved that parents and siblings add nothing to a pair with no likeness in its name, samples or children. And `Matcher(…)`, `propose`, `memory`, `pair`, `path` and `label` always end, by returning, failing or panicking.
 
 ## What's only tested
 - The scores: how names and samples are compared, and that the flooding ends where a plain model of it does. The weights were set by hand on small examples, and not on a corpus.
 - The rules for groups, moved groups, fuller names, outer fields and signs as a whole, on examples and on generated schemas, with generated thresholds and margins too. That includes that a match by a group further out, or over a field further out, ends up marked ambiguous, that a bare name that loses does nothing for its group, that a pair isn't held back without a reason, and that a group whose move hangs on a tie stays together.
-- That a sample that stands for no value changes no proposal, and that a small number isn't a shared value.
+- The rules for exact matches, for groups that partly disagree and for a group that's named too often, on examples and on generated schemas. Likewise that a group stays where it has room, and that a move takes no field from outside the moved group.
+- That a sample that stands for no value changes no proposal, that a small number isn't a shared value, and what an amount in brackets or a zero with a word counts as.
+- Which saved names are the same, including their comparison symbols and zeros.
 - That names with other numbers count for little, that groups of synonyms are joined, and that adding a group takes no synonym away.
 - That each pair has the right evidence, that its score is what that adds up to, and that a confirmed match scores 1000.
 - That each field goes to itself in a reordered copy of its schema, where the names in a group differ.
@@ -235,6 +239,6 @@ It's also proved that parents and siblings add nothing to a pair with no likenes
 - That text which isn't a whole memory is refused.
 
 ## What's checked at run time
-It isn't proved that nothing panics. `stet add` reports 205 guards that aren't proved, which panic if they fail. Most test a field's id against the size of a table, and the rest are sums, means and the ranges of scores. Each proposal also checks that the recalled decisions that haven't fallen contradict no other. No test has made one of these fail. Passing `path` or `label` an id that isn't in the schema is a panic, and so may be comparing two fields that have a hundred million samples each.
+It isn't proved that nothing panics. `stet add` reports 258 guards that aren't proved, which panic if they fail. Most test a field's id against the size of a table, and the rest are sums, means and the ranges of scores. Each proposal also checks that the recalled decisions that haven't fallen contradict no other. No test has made one of these fail. Passing `path` or `label` an id that isn't in the schema is a panic, and so may be comparing two fields that have a hundred million samples each.
 
 `stet add` also reports 5 loops that may not end, because it doesn't run the proofs. The proof that the calls end covers them.

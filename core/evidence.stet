@@ -20,7 +20,7 @@ pub data Evidence {
   siblings: Score? = none,
   // The score that the pair is held down to, if a like candidate is to be preferred or asked about.
   ceiling: Score? = none,
-  // The score that the pair is raised to, if a like field further in wins and is to be asked about.
+  // The score that the pair is raised to, if another one wins and is to be asked about.
   floor: Score? = none,
 }
 

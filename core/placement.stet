@@ -24,7 +24,7 @@ pub type Placement {
   pub readonly ranks: Grid,
   // Has a 1 for each pair that's outranked, or `by_name` if it only loses to a fuller name.
   outranked: Grid,
-  // The pairs whose name means a field further out.
+  // The pairs whose name means another field.
   pub readonly barred: Set<Pair>,
   pub readonly contests: List<Contest>,
   pub readonly preferences: List<Preference>,

@@ -42,7 +42,7 @@ spec fn Holding.are_bids(self, bids: [Score], side: Side, rank: Int) -> Bool {
   every candidate, bid in bids { bid == 0 or @is_wanted(side, candidate, rank, bid) }
 }
 
-// A pair whose name means a field further out is more than the margin below the threshold.
+// A pair whose name means another field is more than the margin below the threshold.
 spec fn Holding.keeps_meanings(self) -> Bool {
   every pair in @flood.placement.barred { @trails(pair, @threshold, @margin + 1) }
 }
