@@ -65,7 +65,6 @@ fn nearest_to_zip(matcher: Matcher) -> List<Text> {
     .map(near => matcher.source().label(near.pair.source))
 }
 
-// NOTES.md asks whether the record should be among them.
 test "the target of a skipped field keeps its other candidates" {
   expect nearest_to_zip(without_zip()) == ["billing.street", "billing.city", "billing"]
   expect nearest_to_zip(without_zip(Options { incompatible: [(:record, :text)] }))
