@@ -1,9 +1,9 @@
 // Fields that have the same whole path, and samples that point elsewhere.
 
-import colmatch { Field, Matcher, Options, Pair, Score }
+import colmatch { Field, Matcher, Memory, Options, Pair, Score }
 import random { Rng }
 import ./drawing { add_path, pair_at }
-import ./helpers { Cutoffs, Trial, schema, shown_score }
+import ./helpers { Cutoffs, Trial, column, leaves, schema, shown_score }
 
 const currencies = "from_currency[EUR; EUR; GBP], to_currency[USD; NOK; USD]"
 const exchanged = "from_currency[USD], to_currency[EUR]"
@@ -24,6 +24,38 @@ test "they're swapped, and clear, once I reject both exact matches" {
   for name in ["from_currency", "to_currency"] { trial.reject(name, name) }
   expect trial.leaves()
     == ["from_currency > to_currency (clear)", "to_currency > from_currency (clear)"]
+}
+
+test "or once those rejections are recalled" {
+  var first = Matcher(schema(currencies), schema(exchanged))
+  for name in ["from_currency", "to_currency"] { first.reject(first.pair([name], [name])) }
+  expect leaves(Matcher(schema(currencies), schema(exchanged), memory: Memory(first.memory())))
+    == ["from_currency > to_currency (clear)", "to_currency > from_currency (clear)"]
+}
+
+test "skipping one of the two leaves the other asked about, and its exact match outbid" {
+  var matcher = Matcher(schema(currencies), schema(exchanged))
+  matcher.skip(matcher.source().find(["to_currency"]))
+  expect leaves(matcher) == ["from_currency > to_currency (ambiguous)"]
+
+  proposal = matcher.propose()
+  exact = matcher.pair(["from_currency"], ["from_currency"])
+  expect proposal.matches[0].other_targets.map(other => other.pair) == [exact]
+  [left] = proposal.unmatched_targets else panic("one target is left")
+  expect left.field == exact.target and left.reason == :outbid
+}
+
+test "an exact match of another kind is asked about, unless the kinds are incompatible" {
+  source = schema("code[A-17]")
+  target = [column("code", ["10001"], :integer), column("sku", ["A-17"])]
+  expect leaves(Matcher(source, target)) == ["code > sku (ambiguous)"]
+
+  matcher = Matcher(source, target, Options { incompatible: [(:text, :integer)] })
+  expect leaves(matcher) == ["code > sku (clear)"]
+  proposal = matcher.propose()
+  expect proposal.matches.all(found => (found.other_targets + found.other_sources).is_empty())
+  [left] = proposal.unmatched_targets else panic("one target is left")
+  expect left.field == 0 and left.reason == :unconvincing and left.nearest.is_empty()
 }
 
 test "samples still settle a field that has no exact match" {

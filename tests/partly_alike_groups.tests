@@ -1,8 +1,8 @@
 // Groups whose names partly disagree, and columns that have the word that sets one apart.
 
-import colmatch { Field, Options }
+import colmatch { Field, Matcher, Memory, Options }
 import ./drawing { Owner, Stem, Style, add_path }
-import ./helpers { Cutoffs, Trial, free_score, schema }
+import ./helpers { Cutoffs, Trial, free_score, leaves, schema }
 
 const billing = `billing_address{street, city}`
 const shipping = `billing_street, billing_city, shipping_address{street, city}`
@@ -19,6 +19,18 @@ test "it's clear once I confirm the two groups" {
   var trial = Trial(schema(billing), schema(shipping))
   trial.confirm("billing_address", "shipping_address")
   expect trial.leaves() == crossed("clear")
+}
+
+test "or while that confirmation is remembered, until I reject it" {
+  var first = Matcher(schema(billing), schema(shipping))
+  groups = first.pair(["billing_address"], ["shipping_address"])
+  first.confirm(groups)
+
+  var next = Matcher(schema(billing), schema(shipping), memory: Memory(first.memory()))
+  expect next.propose().matches.any(found => found.pair == groups and found.status is :remembered)
+  expect leaves(next).sorted() == crossed("clear")
+  next.reject(groups)
+  expect leaves(next).sorted() == crossed("ambiguous")
 }
 
 test "or where the billing column is rejected, taken or unconvincing" {

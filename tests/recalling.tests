@@ -1,7 +1,7 @@
 // Which saved decisions are listed, and which are passed on.
 
 import colmatch { Matcher, Memory, Options, Pair, Unrecalled }
-import ./helpers { column, columns, mapping }
+import ./helpers { column, columns, leaves, mapping, schema }
 import ./months { after, confirmed_in_order, january, listed, respelled }
 
 test "a memory is passed on as it was saved, whether its columns are respelled or absent" {
@@ -32,6 +32,33 @@ test "columns of two formats that trade places are changed, in either schema" {
   backward = Matcher(named, traded, memory: confirmed_in_order(named, before))
   expect listed(backward) == ["email > col1 (changed)", "phone > col2 (changed)"]
   expect mapping(forward) == [] and mapping(backward) == []
+}
+
+const amounts = "discount, weight"
+
+fn saved_amounts() -> Memory {
+  confirmed_in_order(schema("Rabatt[(5.00)], Gewicht[0 kg]"), schema(amounts))
+}
+
+test "an amount in brackets and a zero with a word are recalled by how they're written" {
+  alike = Matcher(schema("Rabatt[(7.00)], Gewicht[5 kg]"), schema(amounts), memory: saved_amounts())
+  expect leaves(alike) == ["Rabatt > discount (remembered)", "Gewicht > weight (remembered)"]
+
+  plain = Matcher(schema("Rabatt[-5.00], Gewicht[0]"), schema(amounts), memory: saved_amounts())
+  expect plain.propose().matches.all(found => found.status is not :remembered)
+  expect listed(plain).sorted() == ["Gewicht > weight (changed)", "Rabatt > discount (changed)"]
+}
+
+test "a file with no fields matches nothing, and passes its memory on as it came" {
+  var first = Matcher(schema("Rabatt[(5.00)], Gewicht[0 kg]"), schema(amounts))
+  for id in 0..2 { first.confirm(Pair { source: id, target: id }) }
+
+  empty = Matcher([], schema(amounts), memory: Memory(first.memory()))
+  targets = empty.propose().unmatched_targets
+  expect targets.size == 2
+  expect targets.all(left => left.reason is :unconvincing and left.nearest.is_empty())
+  expect listed(empty).sorted() == ["Gewicht > weight (missing)", "Rabatt > discount (missing)"]
+  expect empty.memory() == first.memory()
 }
 
 fn survey() -> Memory {

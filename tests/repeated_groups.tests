@@ -1,12 +1,20 @@
 // Names that have a group more than once, as when a table that points to itself is flattened.
 
-import colmatch { Field }
+import colmatch { Field, Matcher, Options, english_synonyms }
 import ./drawing { Owner, Stem, Style, add_path }
-import ./helpers { Trial, schema }
+import ./helpers { Trial, leaves, schema }
 
 test "the name of the manager's manager isn't imported as the manager's" {
   trial = Trial(schema("name, manager_name, manager_manager_name"), schema(`name, manager{name}`))
   expect trial.leaves() == ["manager_name > manager.name (clear)", "name > name (clear)"]
+}
+
+test "nor is it where the columns have a synonym of the group" {
+  options = Options { synonyms: english_synonyms + [["boss", "manager"]] }
+  matcher = Matcher(schema("boss_boss_name, boss_name"), schema(`manager{name}`), options)
+  expect leaves(matcher) == ["boss_name > manager.name (clear)"]
+  [left] = matcher.propose().unmatched_sources else panic("one source is left")
+  expect left.field == 0 and left.reason == :outbid
 }
 
 test "a parent doesn't fill the grandparent's columns" {
