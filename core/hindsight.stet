@@ -6,22 +6,23 @@ import ./decisions { Decisions }
 import ./doubts
 import ./forecast { Forecast }
 import ./leads { Lead }
+import ./pair_sets { PairSet }
 import ./pairing { Pair }
 import ./placement { Placement }
 import ./preferences { Preference }
 import ./proposal { Cutoffs }
-import ./scores { Grid, Score, full }
+import ./scores { Grid, Score }
 import ./sides { End, Side }
 
 pub type Hindsight {
-  // Has a 1 for each pair whose fuller name goes to another field.
-  lost: Grid,
-  // Has a 1 for each pair that wins over a free bare name only by a group further out, or over a
-  // free field further out.
-  doubtful: Grid,
-  // Each has a 1 for the pairs that give a field of its side a winner in one of the leads.
-  source_winners: Grid,
-  target_winners: Grid,
+  // The pairs whose fuller name goes to another field.
+  lost: PairSet,
+  // The pairs that win over a free bare name only by a group further out, or over a free field
+  // further out.
+  doubtful: PairSet,
+  // Each has the pairs that give a field of its side a winner in one of the leads.
+  source_winners: PairSet,
+  target_winners: PairSet,
   // The leads of the names that no other field takes.
   pub readonly leads: List<Lead> = [],
   // For the pair with each bare name that's free, the pair that wins over it.
@@ -34,13 +35,13 @@ pub type Hindsight {
 }
 
 pub fn Hindsight.new(clues: Clues) -> Hindsight {
-  blank = Grid(clues.names.rows, clues.names.columns)
+  blank = PairSet(clues.names.rows, clues.names.columns)
   Hindsight { lost: blank, doubtful: blank, source_winners: blank, target_winners: blank }
 }
 
 // Whether all of a preference's fuller names go to other fields.
 pub fn Hindsight.has_lost(self, preference: Preference) -> Bool {
-  preference.pairs(preference.fuller).all(pair => @lost.at(pair.source, pair.target) == 1)
+  preference.pairs(preference.fuller).all(pair => @lost.has(pair))
 }
 
 // Returns whether these scores showed anything new.
@@ -62,7 +63,7 @@ pub fn Hindsight.learn(
   found = leads.find(scores, cutoffs.threshold, placement, clues, decisions)
   if not has_rivals and found.is_empty() { return false }
   forecast = Forecast(scores, decisions, cutoffs.threshold)
-  if mark(edit @lost, lost_pairs(placement, scores, forecast)) { return true }
+  if @lost.add_all(lost_pairs(placement, scores, forecast)) { return true }
 
   // A name isn't taken by a pair that loses on its signs itself, or two mistakes would excuse each
   // other. So the first forecast leaves those out.
@@ -90,7 +91,7 @@ pub fn Hindsight.learn(
     }
   }
 
-  mark(edit @doubtful, winners)
+  @doubtful.add_all(winners)
 }
 
 // Grants the leads of the winners that no other field outbids, and returns whether any is new.
@@ -110,9 +111,9 @@ fn Hindsight.grant(edit self, found: [Lead], scores: Grid, forecast: Forecast) -
 
     pairs = winners.map(winner => lead.pair(winner))
     is_new = if lead.side is :source {
-      mark(edit @source_winners, pairs)
+      @source_winners.add_all(pairs)
     } else {
-      mark(edit @target_winners, pairs)
+      @target_winners.add_all(pairs)
     }
 
     if is_new {
@@ -139,29 +140,8 @@ fn lost_pairs(placement: Placement, scores: Grid, forecast: Forecast) -> List<Pa
   })
 }
 
-// Returns whether any of the pairs is new.
-fn mark(edit marks: Grid, pairs: [Pair]) -> Bool {
-  claim marks.is_as_large_as(old marks)
-  claim if result {
-    marks.total() > (old marks).total()
-  } else {
-    marks.total() == (old marks).total()
-  }
-
-  var is_any_new = false
-  for Pair { source, target } in pairs {
-    if marks.at(source, target) > 0 { continue }
-    marks.put(source, target, 1)
-    is_any_new = true
-  }
-
-  is_any_new
-}
-
 pub spec fn Hindsight.left_to_learn(self) -> Int {
   claim result >= 0
 
-  headroom(@lost) + headroom(@doubtful) + headroom(@source_winners) + headroom(@target_winners)
+  @lost.missing() + @doubtful.missing() + @source_winners.missing() + @target_winners.missing()
 }
-
-spec fn headroom(marks: Grid) -> Int { full * marks.rows * marks.columns - marks.total() }

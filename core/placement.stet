@@ -13,6 +13,7 @@ import ./hindsight { Hindsight }
 import ./leads { Lead }
 import ./meanings
 import ./moves { Move, Moves }
+import ./pair_sets { PairSet }
 import ./pairing { Pair }
 import ./preferences { Preference }
 import ./schema { FieldId }
@@ -36,12 +37,12 @@ pub type Placement {
   // The moves that are sure, and those that hang on a tie. Both kinds rank as moves.
   pub readonly moves: List<Move>,
   pub readonly tied_moves: List<Move>,
-  // Has a 1 for each pair that has its rank from a tied move.
-  tied: Grid,
+  // The pairs that have their rank from a tied move.
+  tied: PairSet,
   // The ranks once the ties are broken, if there are any.
   picked_ranks: Grid?,
-  // Has a 1 for each pair in the rival of a move.
-  close: Grid,
+  // The pairs in the rival of a move.
+  close: PairSet,
   // For a group and an extra level inside its counterpart, how well the two groups correspond.
   pub readonly bridges: Grid,
   sources: Groups,
@@ -170,55 +171,54 @@ fn overruled_groups(clues: Clues, decisions: Decisions) -> Set<Pair> {
   counterparts.overruled(clues, decisions, Set.of(leaving.map(bid => bid.groups)))
 }
 
-// Has a 1 for each of these pairs of groups, and for the pairs of the fields under them.
-fn pairs_within(groups: [Pair], clues: Clues) -> Grid {
+// Returns these pairs of groups, and the pairs of the fields under them.
+fn pairs_within(groups: [Pair], clues: Clues) -> PairSet {
   claim result.is_as_large_as(clues.names)
 
-  var within = Grid(clues.names.rows, clues.names.columns)
-  if groups.is_empty() { return within }
-  for pair in groups { within.put(pair.source, pair.target, 1) }
+  var within = PairSet(clues.names.rows, clues.names.columns)
+  if not within.add_all(groups) { return within }
   for source, a in clues.source.fields {
     for target, b in clues.target.fields {
-      is_within = a.parent is some(x) and within.at(x, target) == 1
-        or b.parent is some(y) and within.at(source, y) == 1
-      if is_within { within.put(source, target, 1) }
+      is_within = a.parent is some(x) and within.has(Pair { source: x, target })
+        or b.parent is some(y) and within.has(Pair { source, target: y })
+      if is_within { within.add(Pair { source, target }) }
     }
   }
 
   within
 }
 
-// Clears the marks of the pairs that have a 1 in `cleared`.
-fn without(marks: Grid, cleared: Grid) -> Grid {
+// Clears the marks of some pairs.
+fn without(marks: Grid, cleared: PairSet) -> Grid {
   require cleared.is_as_large_as(marks)
   claim result.is_as_large_as(marks)
 
   Grid.filled_by(marks.rows, marks.columns, (source, target) => {
-    if cleared.at(source, target) == 1 { 0 } else { marks.at(source, target) }
+    if cleared.has(Pair { source, target }) { 0 } else { marks.at(source, target) }
   })
 }
 
-// Has a 1 for the pairs of the tied moves, and for those that keep a field under one in its home.
+// Returns the pairs of the tied moves, and those that keep a field under one in its home.
 fn tied_pairs(
   found: Moves,
   sources: Groups,
   targets: Groups,
   clues: Clues,
   decisions: Decisions,
-) -> Grid {
+) -> PairSet {
   claim result.is_as_large_as(clues.names)
 
-  if found.tied.is_empty() { return Grid(clues.names.rows, clues.names.columns) }
+  var tied = PairSet(clues.names.rows, clues.names.columns)
+  if not tied.add_all(found.tied.flat_map(move => move.pairs())) { return tied }
 
-  source_follows = followers(:source, found, clues, decisions)
-  target_follows = followers(:target, found, clues, decisions)
-  var tied = Grid.filled_by(clues.names.rows, clues.names.columns, (source, target) => {
-    is_tied = source_follows[source] and sources.is_home(source, target)
-      or target_follows[target] and targets.is_home(target, source)
-    if is_tied { 1 } else { 0 }
-  })
-
-  for pair in found.tied.flat_map(move => move.pairs()) { tied.put(pair.source, pair.target, 1) }
+  target_followers = followers(:target, found, clues, decisions)
+  for source, source_follows in followers(:source, found, clues, decisions) {
+    for target, target_follows in target_followers {
+      is_tied = source_follows and sources.is_home(source, target)
+        or target_follows and targets.is_home(target, source)
+      if is_tied { tied.add(Pair { source, target }) }
+    }
+  }
 
   tied
 }
@@ -244,14 +244,14 @@ fn followers(side: Side, found: Moves, clues: Clues, decisions: Decisions) -> Li
 }
 
 // The pairs of the tied moves that weren't picked come last.
-fn picked_ranks(ranks: Grid, tied: Grid, found: Moves, clues: Clues) -> Grid {
+fn picked_ranks(ranks: Grid, tied: PairSet, found: Moves, clues: Clues) -> Grid {
   require ranks.is_as_large_as(clues.names) and tied.is_as_large_as(ranks)
 
   picked = pairs_within(found.picked.map(move => move.groups), clues)
   var order = Grid.filled_by(ranks.rows, ranks.columns, (source, target) => {
     rank = ranks.at(source, target)
-    if tied.at(source, target) == 0 { return rank }
-    if picked.at(source, target) == 1 { min(rank, home_rank) } else { 0 }
+    if not tied.has(Pair { source, target }) { return rank }
+    if picked.has(Pair { source, target }) { min(rank, home_rank) } else { 0 }
   })
 
   for pair in found.picked.flat_map(move => move.pairs()) {
@@ -262,7 +262,7 @@ fn picked_ranks(ranks: Grid, tied: Grid, found: Moves, clues: Clues) -> Grid {
 }
 
 // A tied move may not happen, so it outranks nothing.
-fn outranked_pairs(ranks: Grid, tied: Grid, contests: [Contest], strays: [Pair]) -> Grid {
+fn outranked_pairs(ranks: Grid, tied: PairSet, contests: [Contest], strays: [Pair]) -> Grid {
   require tied.is_as_large_as(ranks)
   claim result.is_as_large_as(ranks)
 
@@ -270,7 +270,7 @@ fn outranked_pairs(ranks: Grid, tied: Grid, contests: [Contest], strays: [Pair])
   for contest in contests {
     pairs = contest.pairs()
     highest = pairs
-        .filter(pair => tied.at(pair.source, pair.target) == 0)
+        .filter(pair => not tied.has(pair))
         .map(pair => ranks.at(pair.source, pair.target))
         .filter(is_well_placed)
         .max()
@@ -320,10 +320,10 @@ pub fn Placement.prefers(self, side: Side, field: FieldId, one: FieldId, other: 
 }
 
 // Whether a pair lies in two groups that a move was only just chosen over.
-pub fn Placement.is_close(self, pair: Pair) -> Bool { @close.at(pair.source, pair.target) == 1 }
+pub fn Placement.is_close(self, pair: Pair) -> Bool { @close.has(pair) }
 
 // Whether a pair's rank depends on a move that hangs on a tie.
-pub fn Placement.is_tied(self, pair: Pair) -> Bool { @tied.at(pair.source, pair.target) == 1 }
+pub fn Placement.is_tied(self, pair: Pair) -> Bool { @tied.has(pair) }
 
 // A pair's rank once ties between moves are broken. That depends on the order of the fields, so it
 // may only decide between equal scores.
@@ -334,10 +334,6 @@ pub fn Placement.picked_rank(self, pair: Pair) -> Score {
 
 // For claims, these answer for any pair.
 
-pub spec fn Placement.counts_as_tied(self, pair: Pair) -> Bool {
-  @tied.cell(pair.source, pair.target) == 1
-}
+pub spec fn Placement.counts_as_tied(self, pair: Pair) -> Bool { @tied.includes(pair) }
 
-pub spec fn Placement.counts_as_close(self, pair: Pair) -> Bool {
-  @close.cell(pair.source, pair.target) == 1
-}
+pub spec fn Placement.counts_as_close(self, pair: Pair) -> Bool { @close.includes(pair) }
