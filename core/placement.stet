@@ -14,15 +14,17 @@ import ./leads { Lead }
 import ./meanings
 import ./moves { Move, Moves }
 import ./pair_sets { PairSet }
+import ./pair_tables { PairTable }
 import ./pairing { Pair }
 import ./preferences { Preference }
+import ./ranks { Rank, footing_of, home_rank, lowest_rank, moved_rank }
 import ./schema { FieldId }
 import ./scores { Grid, Score }
 import ./sides { Side }
 import ./twins { Contest }
 
 pub type Placement {
-  pub readonly ranks: Grid,
+  pub readonly ranks: PairTable<Rank>,
   // Has a 1 for each pair that's outranked, or `by_name` if it only loses to a fuller name.
   outranked: Grid,
   // The pairs whose name means another field.
@@ -40,7 +42,7 @@ pub type Placement {
   // The pairs that have their rank from a tied move.
   tied: PairSet,
   // The ranks once the ties are broken, if there are any.
-  picked_ranks: Grid?,
+  picked_ranks: PairTable<Rank>?,
   // The pairs in the rival of a move.
   close: PairSet,
   // For a group and an extra level inside its counterpart, how well the two groups correspond.
@@ -50,27 +52,6 @@ pub type Placement {
 }
 
 const by_name = 2
-
-// Staying in the confirmed or moved groups counts for most. A pair has one rank, whichever of its
-// fields is asked, so pairs can't outrank each other in a circle.
-table rank_of(source_is_home: Bool, target_is_home: Bool, is_misplaced: Bool) -> Score {
-  true  | true  | false => home_rank
-  true  | true  | true  => 4
-  false | false | false => 1
-  false | false | true  => 0
-  _     | _     | false => 3
-  _     | _     | true  => 2
-}
-
-pub const home_rank = 5
-
-// The pairs of a move come above all those.
-const moved_rank = 7
-
-// How many of a pair's two fields stay in their home, or 3 for the pairs of a move.
-pub fn homes_kept(rank: Score) -> Int { rank / 2 }
-
-fn is_well_placed(rank: Score) -> Bool { rank % 2 == 1 }
 
 pub fn Placement.new(clues: Clues, decided: Decisions, hindsight: Hindsight) -> Placement {
   from clues
@@ -96,23 +77,22 @@ pub fn Placement.new(clues: Clues, decided: Decisions, hindsight: Hindsight) -> 
 
   sources = Groups(:source, clues, decisions, forward, backward, moved, hindsight.leads)
   targets = Groups(:target, clues, decisions, backward, forward, moved, hindsight.leads)
-  var ranks = Grid.filled_by(clues.names.rows, clues.names.columns, (source, target) => {
-    rank_of(sources.is_home(source, target), targets.is_home(target, source), false)
+  var ranks = PairTable(clues.names.rows, clues.names.columns, lowest_rank)
+  ranks.update((pair, _) => {
+    Pair { source, target } = pair
+    Rank { footing: footing_of(sources.is_home(source, target), targets.is_home(target, source)) }
   })
 
   contests = twins.contests(clues, decisions)
   for contest in contests {
     groups = if contest.side is :source { sources } else { targets }
     for twin in groups.misplaced(contest.field, contest.twins) {
-      Pair { source, target } = contest.pair(twin)
-      rank = rank_of(sources.is_home(source, target), targets.is_home(target, source), true)
-      ranks.put(source, target, rank)
+      pair = contest.pair(twin)
+      ranks.put(pair, Rank { ..ranks.at(pair), is_well_placed: false })
     }
   }
 
-  for pair in possible.flat_map(move => move.pairs()) {
-    ranks.put(pair.source, pair.target, moved_rank)
-  }
+  for pair in possible.flat_map(move => move.pairs()) { ranks.put(pair, moved_rank) }
 
   strays = sources.counterparts.strays + targets.counterparts.strays
   tied = tied_pairs(found, sources, targets, clues, decisions)
@@ -244,39 +224,48 @@ fn followers(side: Side, found: Moves, clues: Clues, decisions: Decisions) -> Li
 }
 
 // The pairs of the tied moves that weren't picked come last.
-fn picked_ranks(ranks: Grid, tied: PairSet, found: Moves, clues: Clues) -> Grid {
-  require ranks.is_as_large_as(clues.names) and tied.is_as_large_as(ranks)
+fn picked_ranks(
+  ranks: PairTable<Rank>,
+  tied: PairSet,
+  found: Moves,
+  clues: Clues,
+) -> PairTable<Rank> {
+  require ranks.is_as_large_as(clues.names) and tied.is_as_large_as(clues.names)
 
   picked = pairs_within(found.picked.map(move => move.groups), clues)
-  var order = Grid.filled_by(ranks.rows, ranks.columns, (source, target) => {
-    rank = ranks.at(source, target)
-    if not tied.has(Pair { source, target }) { return rank }
-    if picked.has(Pair { source, target }) { min(rank, home_rank) } else { 0 }
+  var order = copy ranks
+  order.update((pair, rank) => {
+    if not tied.has(pair) { return rank }
+    if not picked.has(pair) { return lowest_rank }
+    if rank.is_above(home_rank) { home_rank } else { rank }
   })
 
-  for pair in found.picked.flat_map(move => move.pairs()) {
-    order.put(pair.source, pair.target, moved_rank)
-  }
+  for pair in found.picked.flat_map(move => move.pairs()) { order.put(pair, moved_rank) }
 
   order
 }
 
 // A tied move may not happen, so it outranks nothing.
-fn outranked_pairs(ranks: Grid, tied: PairSet, contests: [Contest], strays: [Pair]) -> Grid {
-  require tied.is_as_large_as(ranks)
-  claim result.is_as_large_as(ranks)
+fn outranked_pairs(
+  ranks: PairTable<Rank>,
+  tied: PairSet,
+  contests: [Contest],
+  strays: [Pair],
+) -> Grid {
+  require tied.rows == ranks.rows and tied.columns == ranks.columns
+  claim result.rows == ranks.rows and result.columns == ranks.columns
 
   var outranked = Grid(ranks.rows, ranks.columns)
   for contest in contests {
     pairs = contest.pairs()
     highest = pairs
         .filter(pair => not tied.has(pair))
-        .map(pair => ranks.at(pair.source, pair.target))
-        .filter(is_well_placed)
-        .max()
+        .map(pair => ranks.at(pair))
+        .filter(rank => rank.is_well_placed)
+        .max_by(rank => rank.position())
       else continue
     for pair in pairs {
-      if ranks.at(pair.source, pair.target) < highest { outranked.put(pair.source, pair.target, 1) }
+      if highest.is_above(ranks.at(pair)) { outranked.put(pair.source, pair.target, 1) }
     }
   }
 
@@ -327,9 +316,9 @@ pub fn Placement.is_tied(self, pair: Pair) -> Bool { @tied.has(pair) }
 
 // A pair's rank once ties between moves are broken. That depends on the order of the fields, so it
 // may only decide between equal scores.
-pub fn Placement.picked_rank(self, pair: Pair) -> Score {
-  ranks = @picked_ranks else return @ranks.at(pair.source, pair.target)
-  ranks.at(pair.source, pair.target)
+pub fn Placement.picked_rank(self, pair: Pair) -> Rank {
+  ranks = @picked_ranks else return @ranks.at(pair)
+  ranks.at(pair)
 }
 
 // For claims, these answer for any pair.

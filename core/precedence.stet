@@ -12,8 +12,8 @@ import ./leads { Lead }
 import ./moves { Move }
 import ./names
 import ./pairing { Pair }
-import ./placement { home_rank, homes_kept }
 import ./preferences { Preference }
+import ./ranks { Rank, home_rank, lowest_rank, moved_rank }
 import ./schema { FieldId }
 import ./scores { Grid, Score, full }
 import ./sides { End, Side, ends }
@@ -54,7 +54,9 @@ pub fn tie_breaks(clues: Clues, flood: Flood, in_question: [Pair]) -> Grid {
   var order = Grid.filled_by(hints.rows, hints.columns, (source, target) => {
     pair = Pair { source, target }
     signs = if clues.has_same_signs(pair) { 50 } else { 0 }
-    100 * flood.placement.picked_rank(pair) + signs + 50 * hints.at(source, target) / names.agreeing
+    100 * flood.placement.picked_rank(pair).position()
+      + signs
+      + 50 * hints.at(source, target) / names.agreeing
   })
 
   for preference in flood.placement.preferences {
@@ -97,9 +99,9 @@ fn hints_in(clues: Clues) -> Grid {
 // fields doesn't matter.
 type Holding { clues: read Clues, flood: read Flood, threshold: Score, margin: Score, scores: Grid }
 
-// For each field of the other side, the highest score of a pair above this rank in which it's the
-// one best candidate. No pair that scores less can get that field.
-fn Holding.bids(self, side: Side, rank: Int = -1) -> List<Score> {
+// For each field of the other side, the highest score of a pair in which it's the one best
+// candidate, and that's above any rank that's given. No pair that scores less can get that field.
+fn Holding.bids(self, side: Side, rank: Rank? = none) -> List<Score> {
   claim @are_bids(result, side, rank)
 
   var bids = List<Score>.filled(side.other().schema(@clues).fields.size, 0)
@@ -111,7 +113,8 @@ fn Holding.bids(self, side: Side, rank: Int = -1) -> List<Score> {
       best.offer(@score(side.pair(field, other)), other)
     }
 
-    if best.score > best.second and @rank(side.pair(field, best.at)) > rank {
+    if best.score <= best.second { continue }
+    if rank is not some(least) or @rank(side.pair(field, best.at)).is_above(least) {
       bids[best.at] = max(bids[best.at], best.score)
     }
   }
@@ -159,7 +162,7 @@ fn Holding.by_fuller_names(edit self, preferences: [Preference], before: Holding
 }
 
 fn Holding.by_preference(edit self, preference: Preference, before: Holding, bids: [Score]) {
-  proved require before.are_bids(bids, preference.side, -1)
+  proved require before.are_bids(bids, preference.side, none)
   claim @scores.lowers(old @scores)
   claim @prefers(preference, before)
 
@@ -168,7 +171,7 @@ fn Holding.by_preference(edit self, preference: Preference, before: Holding, bid
   for at, fuller in preference.fuller {
     invariant every done in preference.fuller[..at] {
       best = before.held(side.pair(field, done))
-      before.is_wanted(side, done, -1, max(best + 1, @threshold)) or ceiling < best - @margin
+      before.is_wanted(side, done, none, max(best + 1, @threshold)) or ceiling < best - @margin
     }
 
     score = before.score(side.pair(field, fuller))
@@ -280,24 +283,38 @@ fn Holding.best_rival(self, pair: Pair) -> Score {
 
 fn Holding.by_twins(edit self) {
   claim @scores.lowers(old @scores)
-  claim @prefers_better_twins(-1)
+  claim @prefers_better_twins(none)
 
-  if @flood.placement.contests.is_empty() { return }
-
-  var rank = @flood.placement.ranks.highest() + 1
-  while rank > 0 {
+  var next: Rank? = moved_rank
+  while next is some(rank) {
     // The higher ranks go first, since the lower ones have to stay below where those end up.
-    invariant @prefers_better_twins(rank - 1)
+    invariant @prefers_better_twins(next)
 
-    rank -= 1
-    @by_rank(rank)
+    decreases if next is some(left) { left.position() + 1 } else { 0 }
+
+    if @has_twin_of(rank) { @by_rank(rank) }
+    next = rank.next_below()
   }
 }
 
-fn Holding.by_rank(edit self, rank: Score) {
+fn Holding.has_twin_of(self, rank: Rank) -> Bool {
+  claim result or every contest in @flood.placement.contests {
+    every twin in contest.twins { @ranked(contest.pair(twin)) != rank }
+  }
+
+  for contest in @flood.placement.contests {
+    for twin in contest.twins {
+      if @rank(contest.pair(twin)) == rank { return true }
+    }
+  }
+
+  false
+}
+
+fn Holding.by_rank(edit self, rank: Rank) {
   proved require @prefers_better_twins(rank)
   claim @scores.lowers(old @scores)
-  claim @prefers_better_twins(rank - 1)
+  claim @prefers_better_twins(rank.next_below())
 
   contests = @flood.placement.contests
   for_targets = @bids(:source, rank)
@@ -319,7 +336,7 @@ fn Holding.by_rank(edit self, rank: Score) {
 }
 
 // A twin that's sure to go to another field holds nothing back.
-fn Holding.by_groups(edit self, contest: Contest, rank: Score, bids: [Score]) {
+fn Holding.by_groups(edit self, contest: Contest, rank: Rank, bids: [Score]) {
   proved require @are_bids(bids, contest.side, rank)
   claim @scores.lowers(old @scores) and @keeps_all_but(old self, rank)
   claim @is_settled_by_groups(contest, rank)
@@ -328,21 +345,21 @@ fn Holding.by_groups(edit self, contest: Contest, rank: Score, bids: [Score]) {
   for at, twin in contest.twins {
     invariant every done in contest.twins[..at] {
       high = contest.pair(done)
-      @ranked(high) <= rank
+      not outranks(@ranked(high), rank)
         or @is_wanted(contest.side, done, rank, @held(high) + 1)
         or ceiling <= @held(high) - @lead_over(high, rank)
     }
 
     pair = contest.pair(twin)
-    if @rank(pair) <= rank or @score(pair) < bids[twin] { continue }
+    if rank.is_at_least(@rank(pair)) or @score(pair) < bids[twin] { continue }
 
     // The names of groups settle the choice, but only a confirmation or a move puts it beyond
     // doubt.
     is_tied = @flood.placement.is_tied(pair)
     below = if is_tied { @score(pair) } else { @score(pair) - 1 }
-    lead = if not is_tied and homes_kept(@rank(pair)) > homes_kept(rank) { @margin } else { 0 }
+    lead = if not is_tied and @rank(pair).has_better_footing_than(rank) { @margin } else { 0 }
     ceiling = min(ceiling, below - lead)
-    if @rank(pair) >= home_rank { at_home = max(at_home else 0, below) }
+    if @rank(pair).is_at_least(home_rank) { at_home = max(at_home else 0, below) }
   }
 
   for at, twin in contest.twins {
@@ -362,7 +379,7 @@ fn Holding.by_groups(edit self, contest: Contest, rank: Score, bids: [Score]) {
   }
 }
 
-fn Holding.by_signs(edit self, contest: Contest, rank: Score) {
+fn Holding.by_signs(edit self, contest: Contest, rank: Rank) {
   claim @scores.lowers(old @scores) and @keeps_all_but(old self, rank)
   claim every pair: Pair {
     if @clues.signs_agree(pair) { @held(pair) == (old self).held(pair) }
@@ -380,7 +397,9 @@ fn Holding.by_signs(edit self, contest: Contest, rank: Score) {
     invariant every done in contest.twins[..at] { @stands_in(contest, done, rank, rivals) }
 
     pair = contest.pair(twin)
-    if @rank(pair) >= rank and @clues.has_same_signs(pair) { rivals.add(@standing(contest, twin)) }
+    if @rank(pair).is_at_least(rank) and @clues.has_same_signs(pair) {
+      rivals.add(@standing(contest, twin))
+    }
   }
 
   for at, twin in contest.twins {
@@ -445,4 +464,4 @@ fn Holding.hold(edit self, pair: Pair, ceiling: Int) {
 
 fn Holding.score(self, pair: Pair) -> Score { @scores.at(pair.source, pair.target) }
 
-fn Holding.rank(self, pair: Pair) -> Score { @flood.placement.ranks.at(pair.source, pair.target) }
+fn Holding.rank(self, pair: Pair) -> Rank { @flood.placement.ranks.at(pair) }

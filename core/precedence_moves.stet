@@ -190,7 +190,7 @@ fn Holding.by_ties(edit self) {
   before = copy self
   for contest in placement.contests {
     other = contest.side.other().schema(@clues)
-    pairs = contest.pairs().filter(pair => placement.is_tied(pair) and homes_kept(@rank(pair)) >= 2)
+    pairs = contest.pairs().filter(pair => placement.is_tied(pair) and @rank(pair).is_at_home())
 
     // Only the best of each group counts, since a sign may hold another below it.
     var bests = Map<FieldId?, Score>()

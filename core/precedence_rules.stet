@@ -17,13 +17,18 @@ pub spec fn is_held_back(
     and holding.keeps_doubts(holding)
     and holding.keeps_outer_doubts(holding)
     and holding.prefers_moves(holding)
-    and holding.prefers_better_twins(-1)
+    and holding.prefers_better_twins(none)
 }
 
 spec fn Holding.held(self, pair: Pair) -> Int { @scores.cell(pair.source, pair.target) }
 
-spec fn Holding.ranked(self, pair: Pair) -> Int {
-  @flood.placement.ranks.cell(pair.source, pair.target)
+spec fn Holding.ranked(self, pair: Pair) -> Rank {
+  @flood.placement.ranks.cell(pair) else lowest_rank
+}
+
+spec fn outranks(rank: Rank, other: Rank) -> Bool {
+  Int(rank.footing) > Int(other.footing)
+    or rank.footing == other.footing and rank.is_well_placed and not other.is_well_placed
 }
 
 // Whether a pair is at least this far below a score, or at 0.
@@ -31,14 +36,16 @@ spec fn Holding.trails(self, pair: Pair, score: Int, lead: Int) -> Bool {
   @held(pair) <= max(score - lead, 0)
 }
 
-// Whether some field has a pair above this rank with a candidate, that scores at least this much.
-spec fn Holding.is_wanted(self, side: Side, candidate: FieldId, rank: Int, score: Int) -> Bool {
+// Whether some field has a pair with a candidate that scores at least this much, and is above any
+// rank that's given.
+spec fn Holding.is_wanted(self, side: Side, candidate: FieldId, rank: Rank?, score: Int) -> Bool {
   any field: FieldId {
-    @ranked(side.pair(field, candidate)) > rank and @held(side.pair(field, candidate)) >= score
+    pair = side.pair(field, candidate)
+    (rank is not some(least) or outranks(@ranked(pair), least)) and @held(pair) >= score
   }
 }
 
-spec fn Holding.are_bids(self, bids: [Score], side: Side, rank: Int) -> Bool {
+spec fn Holding.are_bids(self, bids: [Score], side: Side, rank: Rank?) -> Bool {
   every candidate, bid in bids { bid == 0 or @is_wanted(side, candidate, rank, bid) }
 }
 
@@ -58,7 +65,7 @@ spec fn Holding.prefers(self, preference: Preference, rivals: Holding) -> Bool {
   Preference { side, field, .. } = preference
   every fuller in preference.fuller {
     score = rivals.held(side.pair(field, fuller))
-    rivals.is_wanted(side, fuller, -1, max(score + 1, @threshold))
+    rivals.is_wanted(side, fuller, none, max(score + 1, @threshold))
       or every barer in preference.barer {
         @is_in_doubt(preference, barer) or @trails(side.pair(field, barer), score, @margin + 1)
       }
@@ -171,16 +178,18 @@ spec fn Holding.gives_way(self, lock: Lock, other: FieldId, score: Int) -> Bool 
     or @trails(rival, score, lead)
 }
 
-// Whether every twin above this rank gives way to those with a better group, or better signs.
-spec fn Holding.prefers_better_twins(self, above: Int) -> Bool {
+// Whether every twin gives way to those with a better group, or better signs. If a rank is given,
+// that's only said of the twins above it.
+spec fn Holding.prefers_better_twins(self, above: Rank?) -> Bool {
   every contest in @flood.placement.contests {
-    every rank in above + 1..=full {
-      @is_settled_by_groups(contest, rank) and @is_settled_by_signs(contest, rank)
+    every rank: Rank {
+      above is some(least) and not outranks(rank, least)
+        or @is_settled_by_groups(contest, rank) and @is_settled_by_signs(contest, rank)
     }
   }
 }
 
-spec fn Holding.is_settled_by_groups(self, contest: Contest, rank: Int) -> Bool {
+spec fn Holding.is_settled_by_groups(self, contest: Contest, rank: Rank) -> Bool {
   every worse in contest.twins {
     every better in contest.twins {
       if @ranked(contest.pair(worse)) == rank { @yields_by_groups(contest, worse, better) }
@@ -188,7 +197,7 @@ spec fn Holding.is_settled_by_groups(self, contest: Contest, rank: Int) -> Bool 
   }
 }
 
-spec fn Holding.is_settled_by_signs(self, contest: Contest, rank: Int) -> Bool {
+spec fn Holding.is_settled_by_signs(self, contest: Contest, rank: Rank) -> Bool {
   every worse in contest.twins {
     every better in contest.twins {
       if @ranked(contest.pair(worse)) == rank { @yields_by_signs(contest, worse, better) }
@@ -203,15 +212,15 @@ spec fn Holding.is_settled_by_signs(self, contest: Contest, rank: Int) -> Bool {
 spec fn Holding.yields_by_groups(self, contest: Contest, worse: FieldId, better: FieldId) -> Bool {
   low = contest.pair(worse)
   high = contest.pair(better)
-  @ranked(high) <= @ranked(low)
+  not outranks(@ranked(high), @ranked(low))
     or @flood.placement.counts_as_close(low)
     or @is_wanted(contest.side, better, @ranked(low), @held(high) + 1)
     or @trails(low, @held(high), @lead_over(high, @ranked(low)))
 }
 
-spec fn Holding.lead_over(self, pair: Pair, rank: Int) -> Int {
+spec fn Holding.lead_over(self, pair: Pair, rank: Rank) -> Int {
   if @flood.placement.counts_as_tied(pair) { return 0 }
-  if @ranked(pair) / 2 > rank / 2 { @margin + 1 } else { 1 }
+  if Int(@ranked(pair).footing) > Int(rank.footing) { @margin + 1 } else { 1 }
 }
 
 // A twin with other signs is more than the margin below a convincing one beside it that has the
@@ -222,7 +231,7 @@ spec fn Holding.yields_by_signs(self, contest: Contest, worse: FieldId, better: 
   applies = @group_of(contest, worse) == @group_of(contest, better)
     and @clues.signs_agree(high)
     and not @clues.signs_agree(low)
-    and @ranked(high) >= @ranked(low)
+    and not outranks(@ranked(low), @ranked(high))
     and @held(high) >= @threshold
 
   not applies or @trails(low, @held(high), @margin + 1)
@@ -237,16 +246,16 @@ spec fn Holding.stands_in(
   self,
   contest: Contest,
   twin: FieldId,
-  rank: Int,
+  rank: Rank,
   rivals: Set<Standing>,
 ) -> Bool {
   pair = contest.pair(twin)
-  @ranked(pair) < rank or not @clues.signs_agree(pair) or any rival in rivals {
+  outranks(rank, @ranked(pair)) or not @clues.signs_agree(pair) or any rival in rivals {
     rival.group == @group_of(contest, twin) and rival.held == @held(pair)
   }
 }
 
 // Whether the pairs of every other rank have kept their scores.
-spec fn Holding.keeps_all_but(self, before: Holding, rank: Int) -> Bool {
+spec fn Holding.keeps_all_but(self, before: Holding, rank: Rank) -> Bool {
   every pair: Pair { @ranked(pair) == rank or @held(pair) == before.held(pair) }
 }

@@ -57,14 +57,6 @@ pub fn Grid.put(edit self, row: Size, column: Size, score: Score) {
   @cells[row * @columns + column] = u16(score)
 }
 
-pub fn Grid.highest(self) -> Score {
-  claim every row: Size {
-    every column: Size { @cell(row, column) <= result }
-  }
-
-  @cells.max() else 0
-}
-
 // The claims are written in these terms.
 
 // A cell's score, or 0 if there's no such cell.
