@@ -16,6 +16,7 @@ import ./core/schema
 import ./core/scores
 import ./core/scoring { Scoring }
 import ./core/synonyms { Synonyms }
+import ./core/tie_breaks
 
 pub type Kind = schema.Kind
 pub type Field = schema.Field
@@ -265,7 +266,11 @@ fn Matcher.findings(self) -> Findings {
   Findings {
     clues: @clues,
     scores: questions.raise_rivals(scored.held, asked, @cutoffs.margin),
-    tie_breaks: precedence.tie_breaks(@clues, scored.flood, asked.map(question => question.winner)),
+    tie_breaks: tie_breaks.find(
+      @clues,
+      scored.flood.placement,
+      asked.map(question => question.winner),
+    ),
     scoring: scored,
     questions: asked,
     decisions: in_force,

@@ -10,7 +10,6 @@ import ./evidence { Evidence }
 import ./flooding { Best, Flood }
 import ./leads { Lead }
 import ./moves { Move }
-import ./names
 import ./pairing { Pair }
 import ./preferences { Preference }
 import ./ranks { Rank, home_rank, lowest_rank, moved_rank }
@@ -43,56 +42,6 @@ pub fn hold_back(clues: Clues, flood: Flood, threshold: Score, margin: Score) ->
     holding.by_outer_doubts()
     if holding.scores == before { return before }
   }
-}
-
-// Returns which of two pairs goes first if their scores are equal, as they may be at 0. That's by
-// rank, then by signs, and then by a hint in the names of their groups. A fuller name goes before
-// the bare one in any case. With no margin, a rival is raised level with a match that's in
-// question, so those come first of all.
-pub fn tie_breaks(clues: Clues, flood: Flood, in_question: [Pair]) -> Grid {
-  hints = hints_in(clues)
-  var order = Grid.filled_by(hints.rows, hints.columns, (source, target) => {
-    pair = Pair { source, target }
-    signs = if clues.has_same_signs(pair) { 50 } else { 0 }
-    100 * flood.placement.picked_rank(pair).position()
-      + signs
-      + 50 * hints.at(source, target) / names.agreeing
-  })
-
-  for preference in flood.placement.preferences {
-    last = preference.pairs(preference.barer).map(pair => order.at(pair.source, pair.target)).max()
-      else continue
-    for pair in preference.pairs(preference.fuller) {
-      order.put(
-        pair.source,
-        pair.target,
-        max(order.at(pair.source, pair.target), min(last + 1, full)),
-      )
-    }
-  }
-
-  for pair in in_question { order.put(pair.source, pair.target, full) }
-
-  order
-}
-
-// For each pair, the best likeness of name among its groups that falls short of agreeing, as that
-// of "billing_info" and "billing_details" does. A field that's a group counts as one of its own.
-fn hints_in(clues: Clues) -> Grid {
-  var hints = Grid(clues.names.rows, clues.names.columns)
-  for source, a in clues.source.fields {
-    if a.parent is none and a.children.is_empty() { continue }
-    for target, b in clues.target.fields {
-      name = clues.names.at(source, target)
-      are_groups = not a.children.is_empty() and not b.children.is_empty()
-      var hint = if are_groups and name < names.agreeing { name } else { 0 }
-      if a.parent is some(parent) { hint = max(hint, hints.at(parent, target)) }
-      if b.parent is some(parent) { hint = max(hint, hints.at(source, parent)) }
-      hints.put(source, target, hint)
-    }
-  }
-
-  hints
 }
 
 // A rule that can lower the pairs that it goes by reads them from a copy, so that the order of the
