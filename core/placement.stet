@@ -25,8 +25,8 @@ import ./twins { Contest }
 
 pub type Placement {
   pub readonly ranks: PairTable<Rank>,
-  // Has a 1 for each pair that's outranked, or `by_name` if it only loses to a fuller name.
-  outranked: Grid,
+  // Why each pair is outranked, if it is.
+  setbacks: PairTable<Setback?>,
   // The pairs whose name means another field.
   pub readonly barred: Set<Pair>,
   pub readonly contests: List<Contest>,
@@ -51,7 +51,15 @@ pub type Placement {
   targets: Groups,
 }
 
-const by_name = 2
+// Why a pair does nothing for its parents and siblings.
+type Setback =
+  // It has a well-placed twin of higher rank, or it's a stray pair of groups. A misplaced twin
+  // doesn't count, since another field is likely to take it.
+  | worse_place
+  // It only loses to a preferred name, other than that of a group further out.
+  | worse_name
+  // Its name means another field.
+  | barred
 
 pub fn Placement.new(clues: Clues, decided: Decisions, hindsight: Hindsight) -> Placement {
   from clues
@@ -96,29 +104,29 @@ pub fn Placement.new(clues: Clues, decided: Decisions, hindsight: Hindsight) -> 
 
   strays = sources.counterparts.strays + targets.counterparts.strays
   tied = tied_pairs(found, sources, targets, clues, decisions)
-  var outranked = outranked_pairs(ranks, tied, contests, strays)
-
-  // The flooding takes a move and its rivals for equals, so the scores say how close they are.
   close = pairs_within(found.rivals, clues)
-  if not found.rivals.is_empty() { outranked = without(outranked, close) }
-
   preferences = sources.preferences + targets.preferences
+
+  var setbacks = setbacks_by_place(contests, strays, ranks, tied, close)
   for preference in preferences {
     if preference.is_further_out or hindsight.has_lost(preference) { continue }
-    for Pair { source, target } in preference.pairs(preference.barer) {
-      if outranked.at(source, target) == 0 { outranked.put(source, target, by_name) }
+    for pair in preference.pairs(preference.barer) {
+      if setbacks.at(pair) is none { setbacks.put(pair, :worse_name) }
     }
   }
 
   // If it's in doubt which of two groups is meant, so are the matches of their fields.
   doubted =
     hindsight.doubts.keys().filter(pair => not clues.source.fields[pair.source].children.is_empty())
-  if not doubted.is_empty() { outranked = without(outranked, pairs_within(doubted, clues)) }
+  if not doubted.is_empty() {
+    in_doubt = pairs_within(doubted, clues)
+    setbacks.update((pair, setback) => if in_doubt.has(pair) { none } else { setback })
+  }
 
-  for pair in barred { outranked.put(pair.source, pair.target, 1) }
+  for pair in barred { setbacks.put(pair, :barred) }
 
   Placement {
-    outranked,
+    setbacks,
     barred,
     bridges,
     picked_ranks: if found.tied.is_empty() {
@@ -166,16 +174,6 @@ fn pairs_within(groups: [Pair], clues: Clues) -> PairSet {
   }
 
   within
-}
-
-// Clears the marks of some pairs.
-fn without(marks: Grid, cleared: PairSet) -> Grid {
-  require cleared.is_as_large_as(marks)
-  claim result.is_as_large_as(marks)
-
-  Grid.filled_by(marks.rows, marks.columns, (source, target) => {
-    if cleared.has(Pair { source, target }) { 0 } else { marks.at(source, target) }
-  })
 }
 
 // Returns the pairs of the tied moves, and those that keep a field under one in its home.
@@ -245,17 +243,19 @@ fn picked_ranks(
   order
 }
 
-// A tied move may not happen, so it outranks nothing.
-fn outranked_pairs(
-  ranks: PairTable<Rank>,
-  tied: PairSet,
+// A tied move may not happen, so it outranks nothing. And the flooding takes a move and its close
+// rivals for equals, so that the scores say how close they are.
+fn setbacks_by_place(
   contests: [Contest],
   strays: [Pair],
-) -> Grid {
+  ranks: PairTable<Rank>,
+  tied: PairSet,
+  close: PairSet,
+) -> PairTable<Setback?> {
   require tied.rows == ranks.rows and tied.columns == ranks.columns
   claim result.rows == ranks.rows and result.columns == ranks.columns
 
-  var outranked = Grid(ranks.rows, ranks.columns)
+  var setbacks = PairTable<Setback?>(ranks.rows, ranks.columns, none)
   for contest in contests {
     pairs = contest.pairs()
     highest = pairs
@@ -265,13 +265,17 @@ fn outranked_pairs(
         .max_by(rank => rank.position())
       else continue
     for pair in pairs {
-      if highest.is_above(ranks.at(pair)) { outranked.put(pair.source, pair.target, 1) }
+      if highest.is_above(ranks.at(pair)) and not close.has(pair) {
+        setbacks.put(pair, :worse_place)
+      }
     }
   }
 
-  for pair in strays { outranked.put(pair.source, pair.target, 1) }
+  for pair in strays {
+    if not close.has(pair) { setbacks.put(pair, :worse_place) }
+  }
 
-  outranked
+  setbacks
 }
 
 // Takes the better of what each side finds.
@@ -290,16 +294,14 @@ fn bridges_between(clues: Clues, sources: Counterparts, targets: Counterparts) -
   bridges
 }
 
-// Whether a pair has a well-placed twin of higher rank, loses to a name that spells out its field's
-// own group, is barred, or is a stray pair of groups. A misplaced twin doesn't count here, since
-// another field is likely to take it.
+// Whether a pair has any setback.
 pub fn Placement.is_outranked(self, source: FieldId, target: FieldId) -> Bool {
-  @outranked.at(source, target) > 0
+  @setbacks.at(Pair { source, target }) is not none
 }
 
-// Whether only a fuller name outranks a pair.
+// Whether only a preferred name outranks a pair.
 pub fn Placement.is_outranked_by_name(self, pair: Pair) -> Bool {
-  @outranked.at(pair.source, pair.target) == by_name
+  @setbacks.at(pair) == :worse_name
 }
 
 // Whether the rules for groups prefer one of a field's candidates to another.

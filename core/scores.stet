@@ -30,10 +30,6 @@ pub inline fn Grid.filled_by(rows: Size, columns: Size, score: fn(Size, Size) ->
   grid
 }
 
-pub fn Grid.is_as_large_as(self, other: Grid) -> Bool {
-  @rows == other.rows and @columns == other.columns
-}
-
 pub fn Grid.at(self, row: Size, column: Size) -> Score {
   require row < @rows and column < @columns
   claim never panics
