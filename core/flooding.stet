@@ -102,7 +102,7 @@ pub fn Flood.floor(self, pair: Pair) -> Score? {
 // A field in an extra level counts as lying in the group around that, unless it has a better twin.
 fn Flood.parent_score(self, pair: Pair, source_parent: FieldId, target_parent: FieldId) -> Score {
   direct = @earned.at(source_parent, target_parent)
-  bridged = @placement.bridges.at(source_parent, target_parent)
+  bridged = @placement.layout.bridges.at(source_parent, target_parent)
   if bridged > direct and not @placement.is_outranked(pair.source, pair.target) {
     bridged
   } else {

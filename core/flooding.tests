@@ -118,7 +118,7 @@ fn plain_evidence(
     bridged = if placement.is_outranked(pair.source, pair.target) {
       0
     } else {
-      placement.bridges.at(x, y)
+      placement.layout.bridges.at(x, y)
     }
 
     evidence.parent = max(last.at(x, y), bridged)

@@ -29,7 +29,7 @@ pub fn find(
   decisions = decided.without(placement.barred)
 
   // Where a group has moved counts for more than its signs.
-  moved = Set.of((placement.moves + placement.tied_moves).map(move => move.groups))
+  moved = Set.of(placement.layout.moves.possible().map(move => move.groups))
   var leads = List<Lead>()
   for side in Side.all {
     lots = lots_of(side.other(), clues)

@@ -26,6 +26,8 @@ pub data Moves {
   rivals: List<Pair>,
 }
 
+pub fn Moves.possible(self) -> List<Move> { @sure + @tied }
+
 // The bid with room for most fields goes first. After that it's by reason, by fit and by signs.
 pub fn choose(found: [Bid], clues: Clues, decisions: Decisions) -> Moves {
   var entries = found.map(bid => Entry(bid, clues, decisions))

@@ -1,5 +1,6 @@
 // Sets of pairs that may have most of the pairs there are, or that an inner loop asks about.
 
+import ./clues { Clues }
 import ./pairing { Pair }
 import ./scores { Grid }
 
@@ -11,6 +12,23 @@ pub fn PairSet.new(rows: Size, columns: Size) -> PairSet {
   claim result.rows == rows and result.columns == columns
 
   PairSet { rows, columns, members: List.filled(rows * columns, false) }
+}
+
+// Returns these pairs of groups, and the pairs of the fields under them.
+pub fn PairSet.within(groups: [Pair], clues: Clues) -> PairSet {
+  claim result.is_as_large_as(clues.names)
+
+  var within = PairSet(clues.names.rows, clues.names.columns)
+  if not within.add_all(groups) { return within }
+  for source, a in clues.source.fields {
+    for target, b in clues.target.fields {
+      is_within = a.parent is some(x) and within.has(Pair { source: x, target })
+        or b.parent is some(y) and within.has(Pair { source, target: y })
+      if is_within { within.add(Pair { source, target }) }
+    }
+  }
+
+  within
 }
 
 pub fn PairSet.is_as_large_as(self, grid: Grid) -> Bool {

@@ -413,4 +413,4 @@ fn Holding.hold(edit self, pair: Pair, ceiling: Int) {
 
 fn Holding.score(self, pair: Pair) -> Score { @scores.at(pair.source, pair.target) }
 
-fn Holding.rank(self, pair: Pair) -> Rank { @flood.placement.ranks.at(pair) }
+fn Holding.rank(self, pair: Pair) -> Rank { @flood.placement.ranking.ranks.at(pair) }

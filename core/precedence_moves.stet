@@ -7,7 +7,7 @@ fn Holding.by_moves(edit self) {
   claim @scores.lowers(old @scores)
   claim @prefers_moves(old self)
 
-  possible = @flood.placement.moves + @flood.placement.tied_moves
+  possible = @flood.placement.layout.moves.possible()
   if possible.is_empty() { return }
   before = copy self
 
@@ -186,7 +186,7 @@ fn Holding.by_ties(edit self) {
   claim @scores.lowers(old @scores)
 
   placement = @flood.placement
-  if placement.tied_moves.is_empty() { return }
+  if placement.layout.moves.tied.is_empty() { return }
   before = copy self
   for contest in placement.contests {
     other = contest.side.other().schema(@clues)

@@ -23,7 +23,7 @@ pub spec fn is_held_back(
 spec fn Holding.held(self, pair: Pair) -> Int { @scores.cell(pair.source, pair.target) }
 
 spec fn Holding.ranked(self, pair: Pair) -> Rank {
-  @flood.placement.ranks.cell(pair) else lowest_rank
+  @flood.placement.ranking.ranks.cell(pair) else lowest_rank
 }
 
 spec fn outranks(rank: Rank, other: Rank) -> Bool {
@@ -116,7 +116,8 @@ spec fn Holding.keeps_lead(self, lead: Lead, rivals: Holding) -> Bool {
 // outside the two groups. That's claimed of the groups' own pair, and of each that's the best for
 // both of its fields.
 spec fn Holding.prefers_moves(self, rivals: Holding) -> Bool {
-  every move in @flood.placement.moves + @flood.placement.tied_moves { @follows(move, rivals) }
+  found = @flood.placement.layout.moves
+  every move in found.sure + found.tied { @follows(move, rivals) }
 }
 
 spec fn Holding.follows(self, move: Move, rivals: Holding) -> Bool {

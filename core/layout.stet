@@ -1,0 +1,82 @@
+// Works out how the groups of the two schemas lie to each other: which correspond, and which have
+// moved.
+
+import ./bids
+import ./clues { Clues }
+import ./counterparts { Counterparts }
+import ./decisions { Decisions }
+import ./groups { Groups }
+import ./leads { Lead }
+import ./moves { Moves }
+import ./pairing { Pair }
+import ./scores { Grid }
+import ./sides { Side }
+
+pub data Layout {
+  moves: Moves,
+  // For a group and an extra level inside its counterpart, how well the two groups correspond.
+  bridges: Grid,
+  sources: Groups,
+  targets: Groups,
+}
+
+pub fn Layout.new(clues: Clues, decisions: Decisions, leads: [Lead]) -> Layout {
+  from clues
+
+  overruled = overruled_groups(clues, decisions)
+  var forward = Counterparts(:source, clues, decisions, overruled)
+  var backward = Counterparts(:target, clues, decisions, overruled)
+
+  // These ignore moves, so a field that has no room in its group's new place can still stay behind.
+  bridges = bridges_between(clues, forward, backward)
+
+  found = moves.choose(bids.find(clues, decisions, forward, backward), clues, decisions)
+  moved = Set.of(found.possible().map(move => move.groups))
+  if not moved.is_empty() {
+    forward = Counterparts(:source, clues, decisions, overruled, moved)
+    backward = Counterparts(:target, clues, decisions, overruled, moved)
+  }
+
+  Layout {
+    moves: found,
+    bridges,
+    sources: Groups(:source, clues, decisions, forward, backward, moved, leads),
+    targets: Groups(:target, clues, decisions, backward, forward, moved, leads),
+  }
+}
+
+// The other schema's groups, as the fields of one side see them.
+pub fn Layout.seen_from(self, side: Side) -> read Groups {
+  if side is :source { @sources } else { @targets }
+}
+
+// The pairs of groups whose names agree, but whose fields belong elsewhere.
+pub fn Layout.strays(self) -> List<Pair> {
+  @sources.counterparts.strays + @targets.counterparts.strays
+}
+
+// Returns the pairs of groups that were overruled, other than by fields that have moved out of
+// them.
+fn overruled_groups(clues: Clues, decisions: Decisions) -> Set<Pair> {
+  if counterparts.overruled(clues, decisions).is_empty() { return Set() }
+  forward = Counterparts(:source, clues, decisions, Set())
+  backward = Counterparts(:target, clues, decisions, Set())
+  leaving = bids.find(clues, decisions, forward, backward).filter(bid => bid.reason is :moved_out)
+  counterparts.overruled(clues, decisions, Set.of(leaving.map(bid => bid.groups)))
+}
+
+// Takes the better of what each side finds.
+fn bridges_between(clues: Clues, sources: Counterparts, targets: Counterparts) -> Grid {
+  require sources.fits(:source, clues) and targets.fits(:target, clues)
+
+  var bridges = sources.bridges(:source, clues, targets)
+  backward = targets.bridges(:target, clues, sources)
+  for target, field in clues.target.fields {
+    if field.children.is_empty() { continue }
+    for source in 0..bridges.rows {
+      bridges.put(source, target, max(bridges.at(source, target), backward.at(target, source)))
+    }
+  }
+
+  bridges
+}
