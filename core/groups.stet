@@ -120,10 +120,28 @@ pub fn Groups.is_home(self, field: FieldId, candidate: FieldId) -> Bool {
   @homes.has(field, candidate, group => @above.at(group, candidate) > 0)
 }
 
+// Which of a field's homes a candidate lies in, if any.
+pub fn Groups.home_around(self, field: FieldId, candidate: FieldId) -> FieldId? {
+  if not @is_home(field, candidate) { return none }
+  anchor = try @homes.anchors[field]
+  around = @side.other().schema(@clues).ancestors(candidate)
+  around.first_where(group => @counterparts.likeness.at(anchor.group, group) > 0)
+}
+
+// Whether a field, which has these groups around it, lies in a candidate's home.
+pub fn Groups.is_in_home_of(self, candidate: FieldId, field: FieldId, around: [FieldId]) -> Bool {
+  @opposite_homes.has(candidate, field, outer => @corresponds(outer, around))
+}
+
+// Whether it would, but that the candidate lies in a move that has no claim on the field.
+pub fn Groups.is_taken_along(self, candidate: FieldId, field: FieldId, around: [FieldId]) -> Bool {
+  @opposite_homes.leaves_out(candidate, field, outer => @corresponds(outer, around))
+}
+
 // The groups around a field, from the nearest outward. One that has moved is left out if a nearer
 // one corresponds to a group around its place, and none in it: the fields of "customer.order"
 // aren't the buyer's.
-fn Groups.around(self, field: FieldId) -> List<FieldId> {
+pub fn Groups.around(self, field: FieldId) -> List<FieldId> {
   var groups = List<FieldId>()
   for group in @side.schema(@clues).ancestors(field) {
     has_moved = @counterparts.has_any[group] and not @is_known[group]
@@ -144,7 +162,7 @@ fn Groups.corresponds(self, other: FieldId, groups: [FieldId]) -> Bool {
 }
 
 // Whether a candidate lies directly in a counterpart of the group around a field.
-fn Groups.is_direct(self, field: FieldId, candidate: FieldId) -> Bool {
+pub fn Groups.is_direct(self, field: FieldId, candidate: FieldId) -> Bool {
   @side.schema(@clues).fields[field].parent is some(group)
     and @side.other().schema(@clues).fields[candidate].parent is some(parent)
     and @counterparts.likeness.at(group, parent) >= same_name
@@ -155,89 +173,16 @@ pub fn Groups.known_above(self, group: FieldId, candidate: FieldId) -> Score {
   if @is_known[group] { @above.at(group, candidate) } else { 0 }
 }
 
-// Where one of a field's candidates lies.
-pub data Place {
-  // What would decide between twins, from the weightiest on: whether the two fields are a move, how
-  // many of them are in their homes, and then what `misplaced` goes by. Higher is better.
-  standing: (Bool, Int, Bool, List<Score>, Bool),
-  // Which of the field's homes it's in. There are several where a move hangs on a tie.
-  home: FieldId?,
-  // How well the field's own group is known to correspond to one around it.
-  known: Score,
+// A group's highest likeness to one around a candidate, even if that's by a move.
+pub fn Groups.likeness_above(self, group: FieldId, candidate: FieldId) -> Score {
+  @above.at(group, candidate)
 }
 
-pub fn Groups.place(self, field: FieldId, candidate: FieldId) -> Place {
-  groups = @around(field)
-  home = if @is_home(field, candidate) and @homes.anchors[field] is some(anchor) {
-    around = @side.other().schema(@clues).ancestors(candidate)
-    around.first_where(group => @counterparts.likeness.at(anchor.group, group) > 0)
-  } else {
-    none
-  }
-
-  is_candidate_home = @opposite_homes.has(candidate, field, outer => @corresponds(outer, groups))
-
-  Place {
-    standing: (
-      @moved.has(@side.pair(field, candidate)),
-      [home is not none, is_candidate_home].count(is_home => is_home),
-      home is not none,
-      groups.map(group => @above.at(group, candidate)),
-      @is_direct(field, candidate),
-    ),
-    home,
-    known: if groups.first() is some(group) { @known_above(group, candidate) } else { 0 },
-  }
+// Whether a field is a group that has moved to this candidate, or may have.
+pub fn Groups.is_move(self, field: FieldId, candidate: FieldId) -> Bool {
+  @moved.has(@side.pair(field, candidate))
 }
 
-// Whether a bare name that lies here doesn't give way to a fuller one in the other place.
-pub fn Place.shelters_from(self, other: Place) -> Bool {
-  // The "id" of `customer{id, customer_id}` is the customer's.
-  0 < other.known <= @known or @is_preferred_to(other)
-}
-
-// Whether the rules for groups may send a field here, and not to the other place.
-pub fn Place.is_preferred_to(self, other: Place) -> Bool {
-  // A group goes to one home with all of its fields, whichever that turns out to be.
-  if @home is not none and other.home is not none and @home != other.home { return true }
-  @standing > other.standing
-}
-
-// Returns the twins whose groups suit a field less well than another's do. Its home counts
-// first, and then the field's own groups do, from the nearest outward.
-pub fn Groups.misplaced(self, field: FieldId, twins: [FieldId]) -> List<FieldId> {
-  require field < @side.schema(@clues).fields.size
-
-  var sieve = Sieve { kept: twins, dropped: [] }
-  sieve.keep_highest(twin => if @is_home(field, twin) { 1 } else { 0 })
-
-  // A name such as "billing_city" says for itself which group it means.
-  sieve.keep_highest(twin => @side.name_likeness(@clues, field, twin))
-
-  groups = @around(field)
-  for group in groups {
-    if sieve.kept.size <= 1 { break }
-    sieve.keep_highest(twin => @above.at(group, twin))
-  }
-
-  // Of two counterparts, the one that another group's move takes along is the worse.
-  sieve.keep_highest(twin => {
-    if @opposite_homes.leaves_out(twin, field, outer => @corresponds(outer, groups)) {
-      0
-    } else {
-      1
-    }
-  })
-
-  // Last, a twin that's directly in the counterpart of the field's group beats one further down.
-  sieve.keep_highest(twin => if @is_direct(field, twin) { 1 } else { 0 })
-  sieve.dropped
-}
-
-type Sieve { kept: List<FieldId>, dropped: List<FieldId> }
-
-fn Sieve.keep_highest(edit self, merit: fn(FieldId) -> Score) {
-  highest = @kept.map(merit).max()
-  @dropped.append(@kept.filter(twin => merit(twin) != highest))
-  @kept.retain(twin => merit(twin) == highest)
+pub fn Groups.name_likeness(self, field: FieldId, candidate: FieldId) -> Score {
+  @side.name_likeness(@clues, field, candidate)
 }

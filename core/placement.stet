@@ -13,6 +13,7 @@ import ./meanings
 import ./pair_sets { PairSet }
 import ./pair_tables { PairTable }
 import ./pairing { Pair }
+import ./places { Yardstick }
 import ./preferences { Preference }
 import ./ranking { Ranking }
 import ./ranks { Rank }
@@ -140,8 +141,8 @@ pub fn Placement.is_outranked_by_name(self, pair: Pair) -> Bool {
 
 // Whether the rules for groups prefer one of a field's candidates to another.
 pub fn Placement.prefers(self, side: Side, field: FieldId, one: FieldId, other: FieldId) -> Bool {
-  groups = @layout.seen_from(side)
-  groups.place(field, one).standing > groups.place(field, other).standing
+  yardstick = Yardstick(@layout.seen_from(side), field, :any_candidates)
+  yardstick.place(one).is_better_than(yardstick.place(other))
 }
 
 // Whether a pair lies in two groups that a move was only just chosen over.

@@ -4,9 +4,10 @@
 
 import ./clues { Clues }
 import ./decisions { Decisions }
-import ./groups { Groups, Place }
+import ./groups { Groups }
 import ./names
 import ./pairing { Pair }
+import ./places { Place, Yardstick }
 import ./repeats { Repeats }
 import ./schema { FieldId }
 import ./scores { full }
@@ -36,7 +37,8 @@ pub fn of_field(
   groups: Groups,
 ) -> List<Preference> {
   parent = side.schema(clues).fields[field].parent else return []
-  chooser = Chooser { side, field, parent, clues, groups }
+  yardstick = Yardstick(groups, field, :any_candidates)
+  chooser = Chooser { side, field, parent, clues, groups, yardstick }
   by_variants = side.variants(clues)[parent].flat_map(variants => {
     candidates = variants.filter(variant => is_candidate(variant, side, field, clues, decisions))
     chooser.by_own_group(candidates) + chooser.by_groups_further_out(candidates)
@@ -63,7 +65,14 @@ pub fn is_candidate(
 }
 
 // A field that has several variants of its name to choose from.
-type Chooser { side: Side, field: FieldId, parent: FieldId, clues: read Clues, groups: read Groups }
+type Chooser {
+  side: Side,
+  field: FieldId,
+  parent: FieldId,
+  clues: read Clues,
+  groups: read Groups,
+  yardstick: Yardstick,
+}
 
 fn Chooser.by_own_group(self, candidates: [Variant]) -> List<Preference> {
   if not candidates.any(variant => variant.group == @parent) { return [] }
@@ -71,7 +80,7 @@ fn Chooser.by_own_group(self, candidates: [Variant]) -> List<Preference> {
   var by_merit = Map<(Merit, Place), List<FieldId>>()
   for Variant { field, group } in candidates {
     merit = @merit(field, if group == @parent { group } else { none })
-    by_merit.get_or_insert((merit, @groups.place(@field, field)), []).push(field)
+    by_merit.get_or_insert((merit, @yardstick.place(field)), []).push(field)
   }
 
   var preferences = List<Preference>()
@@ -149,7 +158,7 @@ fn Chooser.equals_among(
   decisions: Decisions,
 ) -> Map<(Merit, Place), List<FieldId>> {
   candidates = ids.filter(id => decisions.is_open(@side.pair(@field, id)))
-  candidates.group_by(id => (@merit(id, none), @groups.place(@field, id)))
+  candidates.group_by(id => (@merit(id, none), @yardstick.place(id)))
 }
 
 // Whether a name that spells out a group further out can mean the field. It can't under the

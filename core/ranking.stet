@@ -7,6 +7,7 @@ import ./moves { Moves }
 import ./pair_sets { PairSet }
 import ./pair_tables { PairTable }
 import ./pairing { Pair }
+import ./places { Yardstick }
 import ./ranks { Rank, footing_of, home_rank, lowest_rank, moved_rank }
 import ./sides { Side }
 import ./twins { Contest }
@@ -48,7 +49,8 @@ fn ranks_in(layout: Layout, contests: [Contest], clues: Clues) -> PairTable<Rank
   })
 
   for contest in contests {
-    for twin in layout.seen_from(contest.side).misplaced(contest.field, contest.twins) {
+    yardstick = Yardstick(layout.seen_from(contest.side), contest.field, :twins)
+    for twin in yardstick.misplaced(contest.twins) {
       pair = contest.pair(twin)
       ranks.put(pair, Rank { ..ranks.at(pair), is_well_placed: false })
     }
