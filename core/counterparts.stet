@@ -105,14 +105,14 @@ pub fn Counterparts.fits(self, side: Side, clues: Clues) -> Bool {
     and @likeness.columns == side.other().schema(clues).fields.size
 }
 
-// Where a group goes to a fuller name, or to one with its own signs, its fields have to go there
-// too.
-pub fn Counterparts.follow(edit self, field: FieldId, better: [FieldId], worse: [FieldId]) {
+// Makes some of a group's counterparts correspond less well than any of the better ones, and
+// returns whether that changed anything.
+pub fn Counterparts.demote(edit self, group: FieldId, worse: [FieldId], better: [FieldId]) -> Bool {
   least =
-    better.map(group => @likeness.at(field, group)).filter(score => score > 0).min() else return
-  for group in worse {
-    @likeness.put(field, group, min(@likeness.at(field, group), least - 1))
-  }
+    better.map(id => @likeness.at(group, id)).filter(score => score > 0).min() else return false
+  too_high = worse.filter(id => @likeness.at(group, id) >= least)
+  for id in too_high { @likeness.put(group, id, least - 1) }
+  not too_high.is_empty()
 }
 
 // An extra level is a group with no counterpart, inside one that has one. Returns how well each of

@@ -4,9 +4,7 @@ import ./clues { Clues }
 import ./counterparts { Counterparts, same_name }
 import ./decisions { Decisions }
 import ./homes { Homes }
-import ./leads { Lead }
 import ./pairing { Pair }
-import ./preferences { Preference }
 import ./schema { FieldId }
 import ./scores { Grid, Score }
 import ./sides { Side }
@@ -17,6 +15,8 @@ pub type Groups {
   side: Side,
   clues: read Clues,
   moved: Set<Pair>,
+  // This side's groups that have moved.
+  movers: Set<FieldId>,
   pub readonly counterparts: Counterparts,
   // Which groups have a counterpart by name or by confirmation. A move doesn't count, since a few
   // shared names don't show that the "id" beside "buyer_id" is the buyer's.
@@ -31,7 +31,6 @@ pub type Groups {
   // For each of this side's groups, its highest likeness to an ancestor of each of the other's
   // fields.
   above: Grid,
-  pub readonly preferences: List<Preference> = [],
 }
 
 pub fn Groups.new(
@@ -41,7 +40,6 @@ pub fn Groups.new(
   counterparts: Counterparts,
   opposite: Counterparts,
   moved: Set<Pair>,
-  leads: [Lead],
 ) -> Groups {
   from clues
 
@@ -55,6 +53,7 @@ pub fn Groups.new(
     side,
     clues,
     moved,
+    movers,
     counterparts,
     is_known,
     has_equal: List.filled_by(own.fields.size, id => {
@@ -73,35 +72,37 @@ pub fn Groups.new(
     above: Grid(own.fields.size, other.fields.size),
   }
 
-  leads_of = leads.filter(lead => lead.side == side).group_by(lead => lead.field)
-  for field in 0..own.fields.size {
-    // A field comes after its groups, so their rows are finished.
-    for preference in preferences.of_field(side, field, clues, decisions, groups) {
-      groups.counterparts.follow(field, preference.fuller, preference.barer)
-      groups.preferences.push(preference)
-    }
-
-    if not counterparts.has_any[field] { continue }
-    for lead in leads_of.get(field) else [] {
-      groups.counterparts.follow(field, lead.winners, lead.losers)
-    }
-
-    // The place that a group has moved to may hold the counterpart of one that it has left, and
-    // ends where that begins.
-    left: List<FieldId> = if movers.has(field) { own.ancestors(field) } else { [] }
-    for id, node in other.fields {
-      parent = node.parent else continue
-      likeness = groups.counterparts.likeness.at(field, parent)
-      is_left = opposite.has_any[parent] and opposite.leads[parent].all(outer => left.has(outer))
-      groups.above.put(
-        field,
-        id,
-        if is_left { likeness } else { max(likeness, groups.above.at(field, parent)) },
-      )
-    }
+  for group, has_any in counterparts.has_any {
+    if has_any { groups.fill_above(group) }
   }
 
   groups
+}
+
+fn Groups.fill_above(edit self, group: FieldId) {
+  // The place that a group has moved to may hold the counterpart of one that it has left, and ends
+  // where that begins.
+  left: List<FieldId> = if @movers.has(group) { @side.schema(@clues).ancestors(group) } else { [] }
+  for id, node in @side.other().schema(@clues).fields {
+    parent = node.parent else continue
+    likeness = @counterparts.likeness.at(group, parent)
+    is_left = @opposite.has_any[parent] and @opposite.leads[parent].all(outer => left.has(outer))
+    @above.put(group, id, if is_left { likeness } else { max(likeness, @above.at(group, parent)) })
+  }
+}
+
+// Some of a group's candidates, and those that they beat by their names or their signs.
+pub data Choice { winners: [FieldId], losers: [FieldId] }
+
+// Where a group goes to a preferred name, or to one with its own signs, its fields have to go there
+// too.
+pub fn Groups.follow(edit self, group: FieldId, choices: [Choice]) {
+  var has_changed = false
+  for Choice { winners, losers } in choices {
+    if @counterparts.demote(group, losers, winners) { has_changed = true }
+  }
+
+  if has_changed { @fill_above(group) }
 }
 
 fn has_only_fuller_names(group: FieldId, side: Side, clues: Clues, found: Counterparts) -> Bool {

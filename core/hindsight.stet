@@ -128,7 +128,7 @@ fn Hindsight.grant(edit self, found: [Lead], scores: Grid, forecast: Forecast) -
 // The pairs with the fuller names that kept a bare one from counting, and then went to other
 // fields.
 fn lost_pairs(placement: Placement, scores: Grid, forecast: Forecast) -> List<Pair> {
-  placement.preferences.flat_map(preference => {
+  placement.layout.preferences.flat_map(preference => {
     fuller = preference.pairs(preference.fuller)
     are_lost = not preference.is_further_out
       and preference.pairs(preference.barer).any(pair => placement.is_outranked_by_name(pair))

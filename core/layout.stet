@@ -1,14 +1,15 @@
 // Works out how the groups of the two schemas lie to each other: which correspond, and which have
-// moved.
+// moved. The preferred names are found here too, since a group's fields follow it to its own.
 
 import ./bids
 import ./clues { Clues }
 import ./counterparts { Counterparts }
 import ./decisions { Decisions }
-import ./groups { Groups }
+import ./groups { Choice, Groups }
 import ./leads { Lead }
 import ./moves { Moves }
 import ./pairing { Pair }
+import ./preferences { Preference }
 import ./scores { Grid }
 import ./sides { Side }
 
@@ -18,6 +19,7 @@ pub data Layout {
   bridges: Grid,
   sources: Groups,
   targets: Groups,
+  preferences: List<Preference>,
 }
 
 pub fn Layout.new(clues: Clues, decisions: Decisions, leads: [Lead]) -> Layout {
@@ -37,12 +39,40 @@ pub fn Layout.new(clues: Clues, decisions: Decisions, leads: [Lead]) -> Layout {
     backward = Counterparts(:target, clues, decisions, overruled, moved)
   }
 
-  Layout {
-    moves: found,
-    bridges,
-    sources: Groups(:source, clues, decisions, forward, backward, moved, leads),
-    targets: Groups(:target, clues, decisions, backward, forward, moved, leads),
+  var sources = Groups(:source, clues, decisions, forward, backward, moved)
+  var targets = Groups(:target, clues, decisions, backward, forward, moved)
+  preferred = follow_names(edit sources, :source, clues, decisions, leads)
+    + follow_names(edit targets, :target, clues, decisions, leads)
+
+  Layout { moves: found, bridges, sources, targets, preferences: preferred }
+}
+
+// Returns the preferences of one side's fields, and has each group follow its own. Those depend on
+// where the groups around a field have gone, so the two are done together, from the top down.
+fn follow_names(
+  edit groups: Groups,
+  side: Side,
+  clues: Clues,
+  decisions: Decisions,
+  leads: [Lead],
+) -> List<Preference> {
+  leads_of = leads.filter(lead => lead.side == side).group_by(lead => lead.field)
+  var found = List<Preference>()
+  for field in 0..side.schema(clues).fields.size {
+    own = preferences.of_field(side, field, clues, decisions, groups)
+    if groups.counterparts.has_any[field] {
+      by_signs = leads_of.get(field) else []
+      groups.follow(
+        field,
+        own.map(each => Choice { winners: each.fuller, losers: each.barer })
+          + by_signs.map(each => Choice { winners: each.winners, losers: each.losers }),
+      )
+    }
+
+    found.append(own)
   }
+
+  found
 }
 
 // The other schema's groups, as the fields of one side see them.

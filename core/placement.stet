@@ -27,7 +27,6 @@ pub type Placement {
   pub readonly layout: Layout,
   pub readonly contests: List<Contest>,
   pub readonly ranking: Ranking,
-  pub readonly preferences: List<Preference>,
   // Why each pair is outranked, if it is.
   setbacks: PairTable<Setback?>,
   pub readonly leads: List<Lead>,
@@ -57,10 +56,9 @@ pub fn Placement.new(clues: Clues, decided: Decisions, hindsight: Hindsight) -> 
   layout = Layout(clues, decisions, hindsight.leads)
   contests = twins.contests(clues, decisions)
   ranking = Ranking(layout, contests, clues, decisions)
-  preferences = layout.sources.preferences + layout.targets.preferences
 
   var setbacks = setbacks_by_place(contests, layout.strays(), ranking)
-  set_back_by_name(edit setbacks, preferences, hindsight)
+  set_back_by_name(edit setbacks, layout.preferences, hindsight)
   lift_where_in_doubt(edit setbacks, hindsight, clues)
   for pair in barred { setbacks.put(pair, :barred) }
 
@@ -69,7 +67,6 @@ pub fn Placement.new(clues: Clues, decided: Decisions, hindsight: Hindsight) -> 
     layout,
     contests,
     ranking,
-    preferences,
     setbacks,
     leads: hindsight.leads,
     doubts: hindsight.doubts,

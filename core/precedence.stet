@@ -36,7 +36,7 @@ pub fn hold_back(clues: Clues, flood: Flood, threshold: Score, margin: Score) ->
     before = copy holding.scores
     holding.by_moves()
     holding.by_ties()
-    holding.by_fuller_names(flood.placement.preferences, copy holding)
+    holding.by_fuller_names(flood.placement.layout.preferences, copy holding)
     holding.by_leads()
     holding.by_doubts()
     holding.by_outer_doubts()
@@ -84,7 +84,7 @@ fn Holding.by_meanings(edit self) {
 fn Holding.start_by_fuller_names(edit self) {
   claim @scores.lowers(old @scores)
 
-  preferences = @flood.placement.preferences
+  preferences = @flood.placement.layout.preferences
   if preferences.is_empty() { return }
   var trial = copy self
   trial.by_fuller_names(preferences, self)

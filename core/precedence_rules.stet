@@ -58,7 +58,7 @@ spec fn Holding.keeps_meanings(self) -> Bool {
 // another field has a better and convincing pair with the fuller one. This leaves out a free bare
 // name that only a group further out beats.
 spec fn Holding.prefers_fuller_names(self, rivals: Holding) -> Bool {
-  every preference in @flood.placement.preferences { @prefers(preference, rivals) }
+  every preference in @flood.placement.layout.preferences { @prefers(preference, rivals) }
 }
 
 spec fn Holding.prefers(self, preference: Preference, rivals: Holding) -> Bool {

@@ -17,7 +17,7 @@ pub fn find(clues: Clues, placement: Placement, in_question: [Pair]) -> Grid {
     weigh(placement.picked_rank(pair), clues.has_same_signs(pair), hints.at(source, target))
   })
 
-  for preference in placement.preferences {
+  for preference in placement.layout.preferences {
     last = preference.pairs(preference.barer).map(pair => order.at(pair.source, pair.target)).max()
       else continue
     for Pair { source, target } in preference.pairs(preference.fuller) {
