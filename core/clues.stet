@@ -5,10 +5,11 @@ import ./kinship { Kinship }
 import ./names
 import ./nesting { Nesting }
 import ./pairing { Pair }
+import ./readings { Reading }
 import ./repeats { Repeats }
 import ./schema { Schema }
 import ./scores { Grid }
-import ./spelling { Reading, Variants }
+import ./spelling { Variants }
 import ./synonyms { Synonyms }
 import ./values
 import ./words
@@ -36,21 +37,18 @@ pub type Clues {
 } where names.rows == source.fields.size and names.columns == target.fields.size
 
 pub fn Clues.new(take source: Schema, take target: Schema, synonyms: Synonyms) -> Clues {
-  likeness = names.compare(source, target, synonyms)
-  readings: List<Reading> = [
-    Reading(source, target, Synonyms([])),
-    Reading(source, target, synonyms),
-  ]
+  read_names = readings.both(source, target, synonyms)
+  likeness = names.compare(source, target, read_names, synonyms)
   Clues {
-    source_repeats: repeats.find(:source, source, target, readings, likeness),
-    target_repeats: repeats.find(:target, target, source, readings, likeness),
+    source_repeats: repeats.find(:source, source, target, read_names, likeness),
+    target_repeats: repeats.find(:target, target, source, read_names, likeness),
     names: likeness,
     values: values.compare(source, target),
-    readings,
-    source_variants: spelling.variants(source, target, synonyms),
-    target_variants: spelling.variants(target, source, synonyms),
-    source_nestings: nesting.find(source, target, synonyms),
-    target_nestings: nesting.find(target, source, synonyms),
+    readings: read_names,
+    source_variants: spelling.variants(:source, source, target, read_names),
+    target_variants: spelling.variants(:target, target, source, read_names),
+    source_nestings: nesting.find(:source, source, read_names),
+    target_nestings: nesting.find(:target, target, read_names),
     kinship: Kinship(source, target, synonyms),
     exactness: Exactness(source, target),
     source_signs: source.fields.map(field => words.signs(field.name)),

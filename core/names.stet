@@ -2,9 +2,9 @@
 
 import ./numbering
 import ./phrasing { Phrasing }
+import ./readings { Reading, Wording }
 import ./schema { FieldId, Schema }
 import ./scores { Grid, Score, full, scaled }
-import ./spelling
 import ./synonyms { Synonyms }
 import ./words
 
@@ -22,33 +22,15 @@ const renumbered: Score = 225
 
 type WordId = Size
 
-type Name {
-  // The words run together, which makes "firstname" the same name as "first_name".
-  letters: Text,
+// The distinct words in the names of one schema, and which of them each field has.
+type Vocabulary { words: List<List<Char>>, of_field: List<List<WordId>> }
 
-  // The same, after those of the field's group in each of its forms, as in "customerid".
-  with_group: List<Text>,
+fn Vocabulary.new(wording: Wording) -> Vocabulary {
+  claim result.of_field.size == wording.names.size
 
-  // The words, after synonyms have been replaced.
-  words: List<WordId>,
-}
-
-// The names of one schema, and the distinct words in them.
-type Wording { names: List<Name>, vocabulary: List<List<Char>> }
-
-fn Wording.new(schema: Schema, synonyms: Synonyms) -> Wording {
-  claim result.names.size == schema.fields.size
-
-  var names = List<Name>(), ids = Map<Text, WordId>()
-  compounds = spelling.compounds(schema, synonyms)
-  for id, field in schema.fields {
-    parts = words.split(field.name)
-    var name = Name { letters: words.run_together(parts), with_group: compounds[id], words: [] }
-    for word in synonyms.rewrite(parts) { name.words.push(ids.get_or_insert(word, ids.size)) }
-    names.push(name)
-  }
-
-  Wording { names, vocabulary: ids.map((word, _) => word.char_list()) }
+  var ids = Map<List<Char>, WordId>()
+  of_field = wording.names.map(name => name.words.map(word => ids.get_or_insert(word, ids.size)))
+  Vocabulary { words: ids.keys(), of_field }
 }
 
 // For each field of one schema and each word of the other, how well the word is echoed in the
@@ -56,19 +38,19 @@ fn Wording.new(schema: Schema, synonyms: Synonyms) -> Wording {
 type Echoes { in_name: Grid, in_ancestors: Grid }
   where in_name.rows == in_ancestors.rows and in_name.columns == in_ancestors.columns
 
-fn Echoes.new(schema: Schema, own: Wording, other: Wording) -> Echoes {
-  require own.names.size == schema.fields.size
+fn Echoes.new(schema: Schema, own: Vocabulary, other: Vocabulary) -> Echoes {
+  require own.of_field.size == schema.fields.size
 
-  width = other.vocabulary.size
-  likeness = Grid.filled_by(own.vocabulary.size, width, (a, b) => {
-    words.likeness(own.vocabulary[a], other.vocabulary[b])
+  width = other.words.size
+  likeness = Grid.filled_by(own.words.size, width, (a, b) => {
+    words.likeness(own.words[a], other.words[b])
   })
 
-  var in_name = Grid(own.names.size, width), in_ancestors = Grid(own.names.size, width)
+  var in_name = Grid(own.of_field.size, width), in_ancestors = Grid(own.of_field.size, width)
   for id, field in schema.fields {
     for word in 0..width {
       var best: Score = 0
-      for own_word in own.names[id].words { best = max(best, likeness.at(own_word, word)) }
+      for own_word in own.of_field[id] { best = max(best, likeness.at(own_word, word)) }
       in_name.put(id, word, best)
 
       // A parent's number is lower than its child's, so its rows are finished.
@@ -91,9 +73,9 @@ type Amount = Int where 0 <= it <= 1 << 50
 
 // A word that names one of the field's ancestors isn't missed. That's how "billing_city" comes to
 // match the "city" inside "billing", while "billing_zip" gains nothing.
-fn Echoes.coverage(self, field: FieldId, name: Name) -> Coverage {
+fn Echoes.coverage(self, field: FieldId, name: [WordId]) -> Coverage {
   var coverage = Coverage {}
-  for word in name.words {
+  for word in name {
     found = @in_name.at(field, word)
     wanted = max(found, full - @in_ancestors.at(field, word))
     coverage = Coverage {
@@ -118,17 +100,16 @@ fn shared_wording(a: Coverage, b: Coverage) -> Score {
 }
 
 // Returns a row for each source field, with a column for each target field.
-pub fn compare(source: Schema, target: Schema, synonyms: Synonyms) -> Grid {
+pub fn compare(source: Schema, target: Schema, readings: [Reading], synonyms: Synonyms) -> Grid {
   claim result.rows == source.fields.size and result.columns == target.fields.size
 
-  // Replacing a word loses its likeness to its own abbreviations, so both readings are tried.
-  literal = compare_with(source, target, Synonyms([]))
-  rewritten = compare_with(source, target, synonyms)
+  grids = readings.map(reading => compare_in(reading, source, target))
   (source_numbers, target_numbers) = (numbering.of_fields(source), numbering.of_fields(target))
   source_phrasings = source.fields.map(field => Phrasing(words.split(field.name), synonyms))
   target_phrasings = target.fields.map(field => Phrasing(words.split(field.name), synonyms))
-  Grid.filled_by(literal.rows, literal.columns, (a, b) => {
-    score = max(literal.at(a, b), rewritten.at(a, b))
+  Grid.filled_by(source.fields.size, target.fields.size, (a, b) => {
+    var score: Score = 0
+    for grid in grids { score = max(score, grid.at(a, b)) }
 
     // This comes first, since the caller may know that two numbers mean the same.
     if source_phrasings[a].means(target_phrasings[b]) { return max(score, reworded) }
@@ -137,21 +118,25 @@ pub fn compare(source: Schema, target: Schema, synonyms: Synonyms) -> Grid {
   })
 }
 
-fn compare_with(source: Schema, target: Schema, synonyms: Synonyms) -> Grid {
+fn compare_in(reading: Reading, source: Schema, target: Schema) -> Grid {
   claim result.rows == source.fields.size and result.columns == target.fields.size
 
-  source_wording = Wording(source, synonyms)
-  target_wording = Wording(target, synonyms)
-  in_source = Echoes(source, source_wording, target_wording)
-  in_target = Echoes(target, target_wording, source_wording)
+  source_words = Vocabulary(reading.source)
+  target_words = Vocabulary(reading.target)
+  in_source = Echoes(source, source_words, target_words)
+  in_target = Echoes(target, target_words, source_words)
 
   Grid.filled_by(source.fields.size, target.fields.size, (source_id, target_id) => {
-    a = source_wording.names[source_id]
-    b = target_wording.names[target_id]
+    a = reading.source.written[source_id]
+    b = reading.target.written[target_id]
     if a.letters.is_empty() or b.letters.is_empty() { return 0 }
     if a.letters == b.letters { return full }
     if b.with_group.has(a.letters) or a.with_group.has(b.letters) { return reworded }
-    shared = shared_wording(in_target.coverage(target_id, a), in_source.coverage(source_id, b))
+    shared = shared_wording(
+      in_target.coverage(target_id, source_words.of_field[source_id]),
+      in_source.coverage(source_id, target_words.of_field[target_id]),
+    )
+
     scaled(shared, reworded)
   })
 }

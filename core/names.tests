@@ -1,7 +1,12 @@
 import ./schema { Field }
 
+fn compared(source: Schema, target: Schema, groups: List<List<Text>> = []) -> Grid {
+  known = Synonyms(groups)
+  compare(source, target, readings.both(source, target, known), known)
+}
+
 fn score(a: Str, b: Str, groups: List<List<Text>> = []) -> Int {
-  compare(Schema([Field { name: a }]), Schema([Field { name: b }]), Synonyms(groups)).at(0, 0)
+  compared(Schema([Field { name: a }]), Schema([Field { name: b }]), groups).at(0, 0)
 }
 
 test "only the same name gets the full score" {
@@ -50,7 +55,7 @@ test "a flat name matches the nested field that its words lead to" {
     },
   ])
 
-  grid = compare(flat, nested, Synonyms([]))
+  grid = compared(flat, nested)
   expect grid.at(0, nested.find(["order", "billing", "city"])) == 900
   expect grid.at(0, nested.find(["order", "shipping", "city"])) == 599
   expect grid.at(0, nested.find(["order", "billing", "zip"])) == 0
@@ -58,11 +63,11 @@ test "a flat name matches the nested field that its words lead to" {
 
 test "a name may be run together with its group's" {
   nested = Schema([Field { name: "customer", children: [Field { name: "id" }] }])
-  expect compare(Schema([Field { name: "CUSTOMERID" }]), nested, Synonyms([])).at(0, 1) == 900
+  expect compared(Schema([Field { name: "CUSTOMERID" }]), nested).at(0, 1) == 900
 }
 
 test "names score the same from either side" (a: List<Field>, b: List<Field>) {
-  forward = compare(Schema(a), Schema(b), Synonyms([]))
-  backward = compare(Schema(b), Schema(a), Synonyms([]))
+  forward = compared(Schema(a), Schema(b))
+  backward = compared(Schema(b), Schema(a))
   expect forward == Grid.filled_by(forward.rows, forward.columns, (x, y) => backward.at(y, x))
 }

@@ -1,9 +1,9 @@
 // Finds the fields whose name is there again further out, as that of "order.lines.id" is in
 // "order.id", and says which of their groups the other schema's names point to.
 
+import ./readings { Name, Reading }
 import ./schema { FieldId, Schema }
-import ./spelling { Name, names_of }
-import ./synonyms { Synonyms }
+import ./sides { Side }
 import ./twins
 
 pub data Nesting {
@@ -14,31 +14,30 @@ pub data Nesting {
   named: Map<FieldId, FieldId> = Map(),
 }
 
-// Returns an entry for each of one schema's fields.
-pub fn find(own: Schema, other: Schema, synonyms: Synonyms) -> List<Nesting> {
+// Returns an entry for each of one side's fields.
+pub fn find(side: Side, own: Schema, readings: [Reading]) -> List<Nesting> {
   claim result.size == own.fields.size
 
-  // As when names are compared, both readings are tried.
-  readings = [Reading(own, other, Synonyms([])), Reading(own, other, synonyms)]
+  views = readings.map(reading => View(reading, side, own))
   var spellings = Map<FieldId, List<Spelling>>()
   var found = List<Nesting>()
   for field in 0..own.fields.size {
     groups = own.ancestors(field)
-    outer = Set.of(readings.flat_map(reading => reading.namesakes_outside(field, groups))).keys()
+    outer = Set.of(views.flat_map(view => view.namesakes_outside(field, groups))).keys()
     var named = Map<FieldId, FieldId>()
     for at, group in groups {
       if outer.is_empty() { break }
       if not spellings.has(group) {
-        spellings[group] = spellings_of(group, groups[at + 1..], readings)
+        spellings[group] = spellings_of(group, groups[at + 1..], views)
       }
 
-      is_in_own_name = readings.any(reading => reading.own[field].has_all(reading.own[group]))
+      is_in_own_name = views.any(view => view.own[field].has_all(view.own[group]))
       for spelling in spellings[group] {
-        if named.has(spelling.name) or not spelling.counts_for(field, is_in_own_name, readings) {
+        if named.has(spelling.name) or not spelling.counts_for(field, is_in_own_name, views) {
           continue
         }
 
-        named[spelling.name] = spelling.hint(field, group, groups[..at], readings) else group
+        named[spelling.name] = spelling.hint(field, group, groups[..at], views) else group
       }
     }
 
@@ -48,39 +47,41 @@ pub fn find(own: Schema, other: Schema, synonyms: Synonyms) -> List<Nesting> {
   found
 }
 
-// The names of both schemas, with or without their synonyms replaced.
-type Reading {
-  own: List<Name>,
-  other: List<Name>,
+// One reading as one side sees it, with the namesakes that it finds there.
+type View {
+  own: [Name],
+  other: [Name],
   // Namesakes have the same number, and so have children of the same names.
   numbers: List<Size> = [],
   // The fields directly in each group, or at the top, by their numbers.
   members: Map<(FieldId?, Size), List<FieldId>> = Map(),
 }
 
-fn Reading.new(own: Schema, other: Schema, synonyms: Synonyms) -> Reading {
-  var reading = Reading { own: names_of(own, synonyms), other: names_of(other, synonyms) }
+fn View.new(reading: Reading, side: Side, own: Schema) -> View {
+  from reading
+
+  var view = View { own: side.names(reading), other: side.other().names(reading) }
 
   var numbers = Map<(List<Size>, Text), Size>()
   for id, contents in twins.contents(own) {
-    name = reading.own[id]
+    name = view.own[id]
     parent = own.fields[id].parent
     number = numbers.get_or_insert((contents, name.letters), numbers.size)
-    reading.numbers.push(number)
-    reading.members.get_or_insert((parent, number), []).push(id)
+    view.numbers.push(number)
+    view.members.get_or_insert((parent, number), []).push(id)
 
     // "order.order_id" is the order's own "id" too.
-    if parent is some(group) and name.without(reading.own[group]) is some(rest) {
+    if parent is some(group) and name.without(view.own[group]) is some(rest) {
       short = numbers.get_or_insert((contents, rest.letters), numbers.size)
-      reading.members.get_or_insert((parent, short), []).push(id)
+      view.members.get_or_insert((parent, short), []).push(id)
     }
   }
 
-  reading
+  view
 }
 
 // `groups` has those around the field, from the nearest outward.
-fn Reading.namesakes_outside(self, field: FieldId, groups: [FieldId]) -> List<FieldId> {
+fn View.namesakes_outside(self, field: FieldId, groups: [FieldId]) -> List<FieldId> {
   var found = List<FieldId>()
   for at in 0..groups.size {
     found.extend(@members.get((groups.get(at + 1), @numbers[field])) else continue)
@@ -90,20 +91,20 @@ fn Reading.namesakes_outside(self, field: FieldId, groups: [FieldId]) -> List<Fi
 }
 
 // A name of the other schema that spells out a group in one of the readings, and what's left of it.
-type Spelling { name: FieldId, reading: Size, rest: Name, is_run_together: Bool }
+type Spelling { name: FieldId, view: Size, rest: Name, is_run_together: Bool }
 
 // A group that lies in others of its name is only spelled out with those, so "manager_name" doesn't
 // spell out "manager.manager".
-fn spellings_of(group: FieldId, around: [FieldId], readings: [Reading]) -> List<Spelling> {
+fn spellings_of(group: FieldId, around: [FieldId], views: [View]) -> List<Spelling> {
   var found = List<Spelling>()
-  for at, reading in readings {
-    label = reading.own[group]
-    namesakes = around.count(outer => reading.own[outer].letters == label.letters)
-    for id, name in reading.other {
+  for at, view in views {
+    label = view.own[group]
+    namesakes = around.count(outer => view.own[outer].letters == label.letters)
+    for id, name in view.other {
       rest = name.without(label) else continue
       if namesakes > 0 and name.without_any(label).times <= namesakes { continue }
       is_run_together = not name.has_more_than(label)
-      found.push(Spelling { name: id, reading: at, rest, is_run_together })
+      found.push(Spelling { name: id, view: at, rest, is_run_together })
     }
   }
 
@@ -112,11 +113,11 @@ fn spellings_of(group: FieldId, around: [FieldId], readings: [Reading]) -> List<
 
 // A name may only seem to spell out a field's group. Its letters may begin with the group's by
 // chance, or the group's words may be part of the field's own name, as in "order.lines.order_id".
-fn Spelling.counts_for(self, field: FieldId, is_in_own_name: Bool, readings: [Reading]) -> Bool {
-  if @rest.letters == readings[@reading].own[field].letters { return true }
+fn Spelling.counts_for(self, field: FieldId, is_in_own_name: Bool, views: [View]) -> Bool {
+  if @rest.letters == views[@view].own[field].letters { return true }
   not @is_run_together
     and not is_in_own_name
-    and readings.all(reading => reading.own[field].letters != reading.other[@name].letters)
+    and views.all(view => view.own[field].letters != view.other[@name].letters)
 }
 
 // The first of some nearer groups that a spare word belongs to, as "item" does in "order_item_id".
@@ -125,9 +126,9 @@ fn Spelling.hint(
   field: FieldId,
   spelled: FieldId,
   nearer: [FieldId],
-  readings: [Reading],
+  views: [View],
 ) -> FieldId? {
-  names = readings[@reading].own
+  names = views[@view].own
   if @rest.letters == names[field].letters { return none }
   spare = @rest.words.filter(word => not names[field].has(word))
   nearer.first_where(group => {

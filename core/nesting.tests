@@ -1,5 +1,5 @@
 import ./schema { Field }
-import ./synonyms
+import ./synonyms { Synonyms }
 
 fn group(name: Str, children: [Field]) -> Field { Field { name, children } }
 
@@ -8,8 +8,8 @@ fn plain(names: [Str]) -> List<Field> { names.map(name => Field { name }) }
 // What's found for the last field of a schema, as labels.
 fn of_last(fields: [Field], names: [Str] = []) -> (List<Text>, List<Text>) {
   own = Schema(fields)
-  Nesting { outer, named } =
-    find(own, Schema(plain(names)), Synonyms(synonyms.english))[own.fields.size - 1]
+  both = readings.both(own, Schema(plain(names)), Synonyms(synonyms.english))
+  Nesting { outer, named } = find(:source, own, both)[own.fields.size - 1]
   (
     outer.map(id => own.label(id)).sorted(),
     named.map((name, id) => "{names[name]}: {own.label(id)}").sorted(),

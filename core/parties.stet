@@ -5,8 +5,8 @@ import ./clues { Clues }
 import ./decisions { Decisions }
 import ./names
 import ./pairing { Pair }
+import ./readings { Name }
 import ./sides { Side }
-import ./spelling { Name }
 
 // Returns those of a pair's rivals for its field on one side whose names join the field's to such a
 // word, as "billing_city" does.
@@ -59,7 +59,7 @@ fn marks_of(pair: Pair, side: Side, clues: Clues, decisions: Decisions) -> List<
 fn partly_disagree(groups: Pair, clues: Clues) -> Bool {
   var is_any_shared = false
   for reading in clues.readings {
-    (a, b) = (reading.source[groups.source], reading.target[groups.target])
+    (a, b) = (reading.source.names[groups.source], reading.target.names[groups.target])
     if a.words.all(word => b.has(word)) or b.words.all(word => a.has(word)) { return false }
     if a.words.any(word => b.has(word)) { is_any_shared = true }
   }

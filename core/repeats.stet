@@ -2,10 +2,10 @@
 // "manager_manager_name" has for "manager.name".
 
 import ./names
+import ./readings { Name, Reading, Stripped }
 import ./schema { FieldId, Schema }
 import ./scores { Grid }
 import ./sides { Side }
-import ./spelling { Name, Reading, Stripped }
 import ./twins
 
 // Some names that have a group at least as often as a field's path does, and otherwise equal ones

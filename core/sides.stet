@@ -4,10 +4,11 @@ import ./clues { Clues }
 import ./kinship { NameId }
 import ./nesting { Nesting }
 import ./pairing { Pair, Pairing }
+import ./readings { Name, Reading }
 import ./repeats { Repeats }
 import ./schema { FieldId, Schema }
 import ./scores { Score }
-import ./spelling { Name, Reading, Variants }
+import ./spelling { Variants }
 
 pub type Side = source | target
 
@@ -20,7 +21,7 @@ pub fn Side.schema(self, clues: Clues) -> read Schema {
 }
 
 pub fn Side.names(self, reading: Reading) -> [Name] {
-  if self is :source { reading.source } else { reading.target }
+  if self is :source { reading.source.names } else { reading.target.names }
 }
 
 pub fn Side.repeats(self, clues: Clues) -> [List<Repeats>] {
