@@ -15,6 +15,7 @@ import ./core/recall { Recall }
 import ./core/schema
 import ./core/scores
 import ./core/scoring { Scoring }
+import ./core/sides { End }
 import ./core/synonyms { Synonyms }
 import ./core/tie_breaks
 
@@ -231,8 +232,8 @@ pub fn Matcher.propose(self) -> Proposal {
   // These hold whatever scores the flooding finds.
   spec findings = @findings()
   claim every found in result.matches { findings.describes(found) }
-  claim every left in result.unmatched_sources { findings.explains(left, :source(left.field)) }
-  claim every left in result.unmatched_targets { findings.explains(left, :target(left.field)) }
+  claim every left in result.unmatched_sources { findings.explains(left, End.source(left.field)) }
+  claim every left in result.unmatched_targets { findings.explains(left, End.target(left.field)) }
   claim findings.takes_the_best(result)
   claim every question in findings.questions {
     every found in result.matches { found.pair != question.winner or found.status is :ambiguous }

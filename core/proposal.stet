@@ -5,11 +5,12 @@ import ./decisions { Decisions }
 import ./evidence { Evidence }
 import ./pairing { Pair, Pairing }
 import ./questions { Question }
-import ./rivals { End }
+import ./rivals
 import ./schema { FieldId }
 import ./scores { Grid, Score }
 import ./scoring { Scoring }
 import ./selection
+import ./sides { End, Side }
 
 // Each list is in the order of its fields, and the matches in the order of their sources.
 pub data Proposal {
@@ -67,8 +68,8 @@ pub fn Findings.proposal(self) -> Proposal {
   }
 
   claim every found in result.matches { @describes(found) }
-  claim every left in result.unmatched_sources { @explains(left, :source(left.field)) }
-  claim every left in result.unmatched_targets { @explains(left, :target(left.field)) }
+  claim every left in result.unmatched_sources { @explains(left, End.source(left.field)) }
+  claim every left in result.unmatched_targets { @explains(left, End.target(left.field)) }
   claim @takes_the_best(result)
 
   mapping = selection.select(@scores, @tie_breaks, @decisions, @cutoffs.threshold)
@@ -85,8 +86,8 @@ pub fn Findings.proposal(self) -> Proposal {
 
   Proposal {
     matches,
-    unmatched_sources: @unmatched(mapping.target_of, id => :source(id)),
-    unmatched_targets: @unmatched(mapping.source_of, id => :target(id)),
+    unmatched_sources: @unmatched(mapping.target_of, :source),
+    unmatched_targets: @unmatched(mapping.source_of, :target),
   }
 }
 
@@ -119,8 +120,8 @@ fn Findings.matches(self, mapping: Pairing) -> List<Match> {
 fn Findings.match_of(self, pair: Pair) -> Match {
   claim result.pair == pair and @describes(result)
 
-  other_targets = @rivals_of(pair, :source(pair.source))
-  other_sources = @rivals_of(pair, :target(pair.target))
+  other_targets = @rivals_of(pair, End.source(pair.source))
+  other_sources = @rivals_of(pair, End.target(pair.target))
   Match {
     pair,
     status: @status(pair, other_targets, other_sources),
@@ -147,34 +148,35 @@ fn Findings.status(self, pair: Pair, other_targets: [Pair], other_sources: [Pair
   if is_close { :ambiguous } else { :clear }
 }
 
-fn Findings.unmatched(self, partners: [FieldId?], end: fn(FieldId) -> End) -> List<Unmatched> {
+fn Findings.unmatched(self, partners: [FieldId?], side: Side) -> List<Unmatched> {
   claim every field: FieldId {
     (any left in result { left.field == field })
       == (field < partners.size and partners[field] is none)
   }
 
   claim is_in_order(result, partners.size)
-  claim every left in result { @explains(left, end(left.field)) }
+  claim every left in result { @explains(left, End { side, field: left.field }) }
 
   var unmatched = List<Unmatched>()
   for field, partner in partners {
     if partner is not none { continue }
-    unmatched.push(@left_over(field, end(field)))
+    unmatched.push(@left_over(End { side, field }))
   }
 
   unmatched
 }
 
-fn Findings.left_over(self, field: FieldId, end: End) -> Unmatched {
-  claim result.field == field and @explains(result, end)
+fn Findings.left_over(self, end: End) -> Unmatched {
+  claim result.field == end.field and @explains(result, end)
 
+  field = end.field
   if @is_skipped(end) { return Unmatched { field, reason: :skipped, nearest: [] } }
   ranked = @ranked(end)
   Unmatched { field, reason: @reason(ranked), nearest: @shortlist(ranked) }
 }
 
-fn Findings.is_skipped(self, field: End) -> Bool {
-  field is :source(id) and @decisions.skipped.has(id)
+fn Findings.is_skipped(self, end: End) -> Bool {
+  end.side is :source and @decisions.skipped.has(end.field)
 }
 
 fn Findings.reason(self, ranked: [Pair]) -> Reason {
@@ -326,8 +328,8 @@ spec fn Findings.is_favorite(self, best: Pair, field: End) -> Bool {
 // Whether a match has the right score, runners-up and status.
 pub spec fn Findings.describes(self, found: Match) -> Bool {
   found.score == @score(found.pair)
-    and @lists(found.other_targets, :source(found.pair.source), found.pair)
-    and @lists(found.other_sources, :target(found.pair.target), found.pair)
+    and @lists(found.other_targets, End.source(found.pair.source), found.pair)
+    and @lists(found.other_sources, End.target(found.pair.target), found.pair)
     and (found.status is :confirmed | :remembered) == @decisions.confirmed.has(found.pair)
     and if @decisions.confirmed.has(found.pair) {
       (found.status is :confirmed) == @confirmed_by_hand.has(found.pair)

@@ -2,18 +2,8 @@
 
 import ./decisions { Decisions }
 import ./pairing { Pair }
-import ./schema { FieldId }
 import ./scores { Grid }
-
-// A field of either schema.
-pub type End = source(FieldId) | target(FieldId)
-
-pub spec fn End.is_in(self, pair: Pair) -> Bool {
-  match self {
-    :source(id) => pair.source == id
-    :target(id) => pair.target == id
-  }
-}
+import ./sides { End }
 
 // Whether these pairs are best first, and none is there twice.
 pub spec fn is_ranked(scores: Grid, pairs: [Pair]) -> Bool {
@@ -28,23 +18,23 @@ pub spec fn is_ranked(scores: Grid, pairs: [Pair]) -> Bool {
 
 // Returns the pairs that a field is in and that are still undecided, best first. Ties are in the
 // order of their fields.
-pub fn ranked(scores: Grid, decisions: Decisions, field: End) -> List<Pair> {
+pub fn ranked(scores: Grid, decisions: Decisions, end: End) -> List<Pair> {
   require scores.rows == decisions.source_kinds.size
   require scores.columns == decisions.target_kinds.size
   claim every pair: Pair {
-    result.has(pair) == (field.is_in(pair) and decisions.is_open(pair))
+    result.has(pair) == (end.is_in(pair) and decisions.is_open(pair))
   }
 
   claim is_ranked(scores, result)
 
-  var pairs = match field {
-    :source(source) => List.filled_by(scores.columns, target => Pair { source, target })
-    :target(target) => List.filled_by(scores.rows, source => Pair { source, target })
+  var pairs = match end.side {
+    :source => List.filled_by(scores.columns, target => Pair { source: end.field, target })
+    :target => List.filled_by(scores.rows, source => Pair { source, target: end.field })
   }
 
   prove every pair: Pair {
-    if field.is_in(pair) and decisions.confirmed.covers(pair) {
-      pairs[if field is :source(_) { pair.target } else { pair.source }] == pair
+    if end.is_in(pair) and decisions.confirmed.covers(pair) {
+      pairs[if end.side is :source { pair.target } else { pair.source }] == pair
     }
   }
 

@@ -71,3 +71,14 @@ pub data End { side: Side, field: FieldId }
 pub fn End.new(side: Side, pair: Pair) -> End { End { side, field: side.field(pair) } }
 
 pub fn ends(pair: Pair) -> [End; 2] { [End(:source, pair), End(:target, pair)] }
+
+pub fn End.source(field: FieldId) -> End { End { side: :source, field } }
+
+pub fn End.target(field: FieldId) -> End { End { side: :target, field } }
+
+pub spec fn End.is_in(self, pair: Pair) -> Bool {
+  match @side {
+    :source => pair.source == @field
+    :target => pair.target == @field
+  }
+}
