@@ -4,12 +4,13 @@
 pub module
 
 import ./core/clues { Clues }
+import ./core/cutoffs { Cutoffs }
 import ./core/decisions { Decisions }
 import ./core/evidence
 import ./core/memory
 import ./core/pairing
 import ./core/precedence
-import ./core/proposal { Cutoffs, Findings }
+import ./core/proposal { Findings }
 import ./core/questions
 import ./core/recall { Recall }
 import ./core/schema

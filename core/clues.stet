@@ -1,5 +1,6 @@
 // Two schemas, and the evidence about their fields that no decision can change.
 
+import ./evidence { Evidence, kind_likeness }
 import ./exactness { Exactness }
 import ./kinship { Kinship }
 import ./names
@@ -61,6 +62,15 @@ pub fn Clues.new(take source: Schema, take target: Schema, synonyms: Synonyms) -
 // The clues that there would be if no field had samples.
 pub fn Clues.without_samples(self) -> Clues {
   Clues { ..self, values: values.Comparison.blank(@names.rows, @names.columns) }
+}
+
+// What's known of a pair before any flooding.
+pub fn Clues.unaided(self, pair: Pair) -> Evidence {
+  Evidence {
+    name: @names.at(pair.source, pair.target),
+    kind: kind_likeness(@source.fields[pair.source].kind, @target.fields[pair.target].kind),
+    values: @values.at(pair.source, pair.target),
+  }
 }
 
 pub fn Clues.has_same_signs(self, pair: Pair) -> Bool {

@@ -2,13 +2,13 @@
 // "order.lines.id" doesn't mean "order_id", and nothing tells the two apart. Nor does anything say
 // whether "id" means "user.id" or "user.address.id".
 
+import ./appeal
 import ./clues { Clues }
 import ./decisions { Decisions }
 import ./evidence { Evidence }
 import ./forecast { Forecast }
-import ./meanings
-import ./moves { unaided }
 import ./nesting { Nesting }
+import ./outlines
 import ./pairing { Pair }
 import ./placement { Placement }
 import ./preferences { is_candidate }
@@ -16,7 +16,6 @@ import ./schema { FieldId }
 import ./scores { Score }
 import ./sides { End, Side }
 import ./spelling { Variant }
-import ./twins
 
 // Returns the pairs with the free bare names that a pair beats only by a group further out.
 pub fn bare_rivals(
@@ -42,7 +41,7 @@ pub fn doubles(placement: Placement, clues: Clues) -> Doubles {
   if placement.outer_doubts.is_empty() { return found }
   for side in Side.all {
     own = side.schema(clues)
-    outlines = twins.outlines(own)
+    numbers = outlines.numbered(own)
     var rivals = List.filled(own.fields.size, Set<FieldId>())
     for outer, winner in placement.outer_doubts {
       if side.field(outer) != side.field(winner) {
@@ -54,7 +53,7 @@ pub fn doubles(placement: Placement, clues: Clues) -> Doubles {
     for field, node in own.fields {
       parent = node.parent else continue
       namesakes = rivals[parent].keys().flat_map(group => {
-        own.fields[group].children.filter(id => outlines[id] == outlines[field])
+        own.fields[group].children.filter(id => numbers[id] == numbers[field])
       })
 
       rivals[field].extend(namesakes)
@@ -91,7 +90,7 @@ pub fn outer_rivals(
         and not placement.barred.has(rival)
         and not forecast.is_taken(End(side, rival))
         and not hints_at(winner, side, id, clues)
-        and meanings.suits_as_well(rival, winner, clues)
+        and appeal.suits_as_well(rival, winner, clues)
         and not wins_unaided(winner, rival, clues, margin)
         and not placement.prefers(side.other(), name, field, id)
     })
@@ -119,7 +118,7 @@ fn hints_at(pair: Pair, side: Side, rival: FieldId, clues: Clues) -> Bool {
 // A pair that has much better samples, or the better kind, wins by those. A better name doesn't
 // count.
 fn wins_unaided(winner: Pair, rival: Pair, clues: Clues, margin: Score) -> Bool {
-  (own, other) = (unaided(clues, winner), unaided(clues, rival))
+  (own, other) = (clues.unaided(winner), clues.unaided(rival))
   own.score() > Evidence { ..other, name: max(own.name, other.name) }.score() + margin
 }
 

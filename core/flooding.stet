@@ -13,7 +13,7 @@ import ./hindsight { Hindsight }
 import ./pairing { Pair }
 import ./placement { Placement }
 import ./schema { FieldId, Schema }
-import ./scores { Grid, Score, full }
+import ./scores { Best, Grid, Score, full }
 
 // The score of every pair, and what its children and siblings last passed to it.
 pub type Flood {
@@ -201,17 +201,6 @@ fn Flood.spread(edit self, sources: Family, targets: Family) {
       both = forward.mean_without(row, column) + backward.mean_without(column, row)
       @siblings.put(source, target, both / 2)
     }
-  }
-}
-
-// A member's highest score in the other family, where that is, and its next highest.
-pub data Best { score: Score = 0, at: Size = 0, second: Score = 0 }
-
-pub fn Best.offer(edit self, score: Score, at: Size) {
-  if score > @score {
-    self = Best { score, at, second: @score }
-  } else if score > @second {
-    @second = score
   }
 }
 

@@ -2,6 +2,7 @@
 // Nothing is ever unlearned, so that comes to an end.
 
 import ./clues { Clues }
+import ./cutoffs { Cutoffs }
 import ./decisions { Decisions }
 import ./doubts
 import ./forecast { Forecast }
@@ -10,7 +11,6 @@ import ./pair_sets { PairSet }
 import ./pairing { Pair }
 import ./placement { Placement }
 import ./preferences { Preference }
-import ./proposal { Cutoffs }
 import ./scores { Grid, Score }
 import ./sides { End, Side }
 

@@ -1,16 +1,16 @@
 // Gives a name with a field's own signs the lead over a similar one beside it that has others, as
 // "Disc %" has over "Discount $" for "Discount %". The very same names are twins, and need none.
 
+import ./appeal { Appeal }
 import ./clues { Clues }
 import ./decisions { Decisions }
 import ./kinship { NameId }
-import ./meanings
+import ./outlines
 import ./pairing { Pair }
 import ./placement { Placement }
 import ./schema { FieldId }
 import ./scores { Grid, Score }
 import ./sides { Side }
-import ./twins { Appeal }
 
 // Some of a field's candidates that have its own signs, and those with others that they beat.
 pub data Lead { side: Side, field: FieldId, winners: List<FieldId>, losers: List<FieldId> }
@@ -51,9 +51,9 @@ pub fn find(
             not clues.has_same_signs(pair) and decisions.is_open(pair) and not moved.has(pair)
           })
 
-        for _, equals in winners.group_by(id => Appeal(clues, side.pair(field, id), true)) {
+        for _, equals in winners.group_by(id => Appeal(clues, side.pair(field, id))) {
           losers = rivals.filter(id => {
-            meanings.suits_as_well(side.pair(field, equals[0]), side.pair(field, id), clues)
+            appeal.suits_as_well(side.pair(field, equals[0]), side.pair(field, id), clues)
           })
 
           if not losers.is_empty() { leads.push(Lead { side, field, winners: equals, losers }) }
@@ -72,7 +72,7 @@ type Lot { place: Size, name: NameId }
 fn lots_of(side: Side, clues: Clues) -> Map<Lot, List<FieldId>> {
   schema = side.schema(clues)
   var lots = Map<Lot, List<FieldId>>(), places = Map<(FieldId?, List<Size>), Size>()
-  for id, contents in twins.contents(schema) {
+  for id, contents in outlines.contents(schema) {
     name = side.signed_names(clues)[id] else continue
     place = places.get_or_insert((schema.fields[id].parent, contents), places.size)
     lots.get_or_insert(Lot { place, name }, []).push(id)

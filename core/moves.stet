@@ -3,7 +3,7 @@
 import ./bids { Bid }
 import ./clues { Clues }
 import ./decisions { Decisions }
-import ./evidence { Evidence, kind_likeness }
+import ./evidence { Evidence }
 import ./pairing { Pair }
 import ./scores { Score, full }
 import ./sides { End, ends }
@@ -211,7 +211,7 @@ fn Entry.new(bid: Bid, clues: Clues, decisions: Decisions) -> Entry {
   fields = bid.fields.filter(pair => decisions.is_open(pair) or decisions.confirmed.has(pair))
   var bests = Map<End, Score>()
   for pair in fields {
-    score = if decisions.confirmed.has(pair) { full } else { unaided(clues, pair).score() }
+    score = if decisions.confirmed.has(pair) { full } else { clues.unaided(pair).score() }
     for end in ends(pair) { bests[end] = max(bests.get(end) else 0, score) }
   }
 
@@ -220,21 +220,9 @@ fn Entry.new(bid: Bid, clues: Clues, decisions: Decisions) -> Entry {
 
   Entry {
     room: room_in(fields),
-    fit: Evidence { ..unaided(clues, bid.groups), children: bests.values().sum() / size }.score(),
+    fit: Evidence { ..clues.unaided(bid.groups), children: bests.values().sum() / size }.score(),
     other_signs: fields.count(pair => not clues.has_same_signs(pair)),
     bid: Bid { ..bid, fields },
-  }
-}
-
-// What's known of a pair before any flooding.
-pub fn unaided(clues: Clues, pair: Pair) -> Evidence {
-  Evidence {
-    name: clues.names.at(pair.source, pair.target),
-    kind: kind_likeness(
-      clues.source.fields[pair.source].kind,
-      clues.target.fields[pair.target].kind,
-    ),
-    values: clues.values.at(pair.source, pair.target),
   }
 }
 

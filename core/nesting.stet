@@ -1,10 +1,10 @@
 // Finds the fields whose name is there again further out, as that of "order.lines.id" is in
 // "order.id", and says which of their groups the other schema's names point to.
 
+import ./outlines
 import ./readings { Name, Reading }
 import ./schema { FieldId, Schema }
 import ./sides { Side }
-import ./twins
 
 pub data Nesting {
   // The field's namesakes that lie directly in a group further out around it, or at the top.
@@ -63,7 +63,7 @@ fn View.new(reading: Reading, side: Side, own: Schema) -> View {
   var view = View { own: side.names(reading), other: side.other().names(reading) }
 
   var numbers = Map<(List<Size>, Text), Size>()
-  for id, contents in twins.contents(own) {
+  for id, contents in outlines.contents(own) {
     name = view.own[id]
     parent = own.fields[id].parent
     number = numbers.get_or_insert((contents, name.letters), numbers.size)

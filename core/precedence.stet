@@ -7,15 +7,15 @@ part precedence_moves, precedence_rules
 
 import ./clues { Clues }
 import ./evidence { Evidence }
-import ./flooding { Best, Flood }
+import ./flooding { Flood }
 import ./leads { Lead }
 import ./moves { Move }
 import ./pairing { Pair }
 import ./preferences { Preference }
 import ./ranks { Rank, home_rank, lowest_rank, moved_rank }
 import ./schema { FieldId }
-import ./scores { Grid, Score, full }
-import ./sides { End, Side, ends }
+import ./scores { Best, Grid, Score, full }
+import ./sides { End, Side }
 import ./twins { Contest }
 
 // Returns the flood's scores, with each pair below those rivals, or at 0. It's lowered no further

@@ -2,6 +2,7 @@
 // group counts wherever the two lie, and that of a group further out only side by side. A name
 // that has a group too often loses to one that doesn't, as a bare name would.
 
+import ./appeal { Appeal }
 import ./clues { Clues }
 import ./decisions { Decisions }
 import ./groups { Groups }
@@ -13,7 +14,6 @@ import ./schema { FieldId }
 import ./scores { full }
 import ./sides { Side }
 import ./spelling { Variant }
-import ./twins { Appeal }
 
 // Some of a field's candidates, and those that they're preferred to.
 pub data Preference {
@@ -185,7 +185,7 @@ fn Chooser.can_be_meant_by(self, variant: Variant) -> Bool {
 
 fn Chooser.merit(self, candidate: FieldId, group: FieldId?) -> Merit {
   pair = @side.pair(@field, candidate)
-  Merit { group, appeal: Appeal(@clues, pair, true), has_same_signs: @clues.has_same_signs(pair) }
+  Merit { group, appeal: Appeal(@clues, pair), has_same_signs: @clues.has_same_signs(pair) }
 }
 
 // The nearest of the field's groups that a candidate spells out, and what else it has going for it.

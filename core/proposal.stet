@@ -1,6 +1,7 @@
 // Turns settled scores into what the caller is shown.
 
 import ./clues { Clues }
+import ./cutoffs { Cutoffs }
 import ./decisions { Decisions }
 import ./evidence { Evidence }
 import ./pairing { Pair, Pairing }
@@ -44,8 +45,6 @@ pub data Unmatched { field: FieldId, reason: Reason, nearest: List<Candidate> }
 // that no candidate reached the threshold. Otherwise those that did went to other fields, and it's
 // `ambiguous` if the best two are too close to call, or else `outbid`.
 pub type Reason = unconvincing | outbid | ambiguous | skipped
-
-pub data Cutoffs { threshold: Score, margin: Score, runners_up: Size }
 
 // All that a proposal is made from. The scores are the scoring's, after questions have raised some.
 pub data Findings {

@@ -4,13 +4,12 @@
 // changes no match, and can't make one clear. Lowering the winner instead could lose its match.
 
 import ./clues { Clues }
+import ./cutoffs { Cutoffs }
 import ./decisions { Decisions }
-import ./flooding { Best }
 import ./forecast { Forecast }
 import ./pairing { Pair }
 import ./parties
-import ./proposal { Cutoffs }
-import ./scores { Grid, Score }
+import ./scores { Best, Grid, Score }
 import ./scoring { Scoring }
 import ./sides { End, Side, ends }
 

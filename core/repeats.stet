@@ -2,11 +2,11 @@
 // "manager_manager_name" has for "manager.name".
 
 import ./names
+import ./outlines
 import ./readings { Name, Reading, Stripped }
 import ./schema { FieldId, Schema }
 import ./scores { Grid }
 import ./sides { Side }
-import ./twins
 
 // Some names that have a group at least as often as a field's path does, and otherwise equal ones
 // that have it more often.
@@ -20,7 +20,7 @@ pub fn find(
   readings: [Reading],
   likeness: Grid,
 ) -> List<List<Repeats>> {
-  contents = twins.contents(other)
+  contents = outlines.contents(other)
   var found = List.filled(own.fields.size, List<Repeats>())
   for group, node in own.fields {
     if node.children.is_empty() { continue }

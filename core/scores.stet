@@ -9,6 +9,17 @@ pub type Score = Int where 0 <= it <= full
 // Returns `share` thousandths of a score.
 pub fn scaled(score: Score, share: Score) -> Score { score * share / full }
 
+// The highest of some scores, where that is, and the next highest.
+pub data Best { score: Score = 0, at: Size = 0, second: Score = 0 }
+
+pub fn Best.offer(edit self, score: Score, at: Size) {
+  if score > @score {
+    self = Best { score, at, second: @score }
+  } else if score > @second {
+    @second = score
+  }
+}
+
 // There's a cell for every pair of fields, so they're kept small.
 type Cell = u16 where it <= full
 

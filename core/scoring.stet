@@ -1,12 +1,12 @@
 // Scores every pair: floods the evidence, and holds back the pairs that a rule is against.
 
 import ./clues { Clues }
+import ./cutoffs { Cutoffs }
 import ./decisions { Decisions }
 import ./flooding { Flood }
 import ./hindsight { Hindsight }
 import ./pairing { Pair }
 import ./precedence
-import ./proposal { Cutoffs }
 import ./scores { Grid, Score }
 
 pub data Scoring { flood: Flood, held: Grid }

@@ -1,9 +1,9 @@
 // Finds the names that spell out a group of the other schema, as "customer_id" does "customer".
 
+import ./outlines
 import ./readings { Name, Reading }
 import ./schema { FieldId, Schema }
 import ./sides { Side }
-import ./twins
 
 // A field, and the nearest group that its name spells out. That's none for a bare name.
 pub data Variant { field: FieldId, group: FieldId? }
@@ -30,7 +30,7 @@ fn variants_in(reading: Reading, side: Side, own: Schema, other: Schema) -> List
 
   names = side.other().names(reading)
   labels = side.names(reading)
-  contents = twins.contents(other)
+  contents = outlines.contents(other)
   bare = List<FieldId>
     .filled_by(names.size, id => id)
     .group_by(id => { (contents[id], names[id].letters) })
