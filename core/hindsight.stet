@@ -15,7 +15,7 @@ import ./scores { Grid, Score }
 import ./sides { End, Side }
 
 pub type Hindsight {
-  // The pairs whose fuller name goes to another field.
+  // The pairs whose preferred name goes to another field.
   lost: PairSet,
   // The pairs that win over a free bare name only by a group further out, or over a free field
   // further out.
@@ -39,9 +39,9 @@ pub fn Hindsight.new(clues: Clues) -> Hindsight {
   Hindsight { lost: blank, doubtful: blank, source_winners: blank, target_winners: blank }
 }
 
-// Whether all of a preference's fuller names go to other fields.
+// Whether all of a preference's winners go to other fields.
 pub fn Hindsight.has_lost(self, preference: Preference) -> Bool {
-  preference.pairs(preference.fuller).all(pair => @lost.has(pair))
+  preference.pairs(preference.winners).all(pair => @lost.has(pair))
 }
 
 // Returns whether these scores showed anything new.
@@ -125,18 +125,18 @@ fn Hindsight.grant(edit self, found: [Lead], scores: Grid, forecast: Forecast) -
   is_any_new
 }
 
-// The pairs with the fuller names that kept a bare one from counting, and then went to other
+// The pairs with the preferred names that kept another from counting, and then went to other
 // fields.
 fn lost_pairs(placement: Placement, scores: Grid, forecast: Forecast) -> List<Pair> {
   placement.layout.preferences.flat_map(preference => {
-    fuller = preference.pairs(preference.fuller)
-    are_lost = not preference.is_further_out
-      and preference.pairs(preference.barer).any(pair => placement.is_outranked_by_name(pair))
-      and fuller.all(pair => {
+    winners = preference.pairs(preference.winners)
+    are_lost = preference.ground is not :further_out
+      and preference.pairs(preference.losers).any(pair => placement.is_outranked_by_name(pair))
+      and winners.all(pair => {
         forecast.outbids(End(preference.side.other(), pair), scores.at(pair.source, pair.target))
       })
 
-    if are_lost { fuller } else { [] }
+    if are_lost { winners } else { [] }
   })
 }
 

@@ -64,7 +64,7 @@ fn follow_names(
       by_signs = leads_of.get(field) else []
       groups.follow(
         field,
-        own.map(each => Choice { winners: each.fuller, losers: each.barer })
+        own.map(each => Choice { winners: each.winners, losers: each.losers })
           + by_signs.map(each => Choice { winners: each.winners, losers: each.losers }),
       )
     }

@@ -110,8 +110,8 @@ fn set_back_by_name(
   hindsight: Hindsight,
 ) {
   for preference in preferences {
-    if preference.is_further_out or hindsight.has_lost(preference) { continue }
-    for pair in preference.pairs(preference.barer) {
+    if preference.ground is :further_out or hindsight.has_lost(preference) { continue }
+    for pair in preference.pairs(preference.losers) {
       if setbacks.at(pair) is none { setbacks.put(pair, :worse_name) }
     }
   }

@@ -1,7 +1,7 @@
-// Holds a pair below the rivals that take precedence over it: a fuller name, a field in the place
-// that its group has moved to, a twin with a better group or signs, or a similar name with better
-// signs. A pair with no such rival keeps its score, so none of these can stop a match that has no
-// better one. Only a pair whose name means another field is held down without a rival.
+// Holds a pair below the rivals that take precedence over it: a preferred name, a field in the
+// place that its group has moved to, a twin with a better group or signs, or a similar name with
+// better signs. A pair with no such rival keeps its score, so none of these can stop a match that
+// has no better one. Only a pair whose name means another field is held down without a rival.
 
 part precedence_moves, precedence_rules
 
@@ -26,7 +26,7 @@ pub fn hold_back(clues: Clues, flood: Flood, threshold: Score, margin: Score) ->
 
   var holding = Holding { clues, flood, threshold, margin, scores: flood.scores }
   holding.by_meanings()
-  holding.start_by_fuller_names()
+  holding.start_by_preferences()
 
   // Each rule can lower a pair that another holds something below.
   loop {
@@ -36,7 +36,7 @@ pub fn hold_back(clues: Clues, flood: Flood, threshold: Score, margin: Score) ->
     before = copy holding.scores
     holding.by_moves()
     holding.by_ties()
-    holding.by_fuller_names(flood.placement.layout.preferences, copy holding)
+    holding.by_preferences(flood.placement.layout.preferences, copy holding)
     holding.by_leads()
     holding.by_doubts()
     holding.by_outer_doubts()
@@ -81,19 +81,19 @@ fn Holding.by_meanings(edit self) {
 
 // A name that spells out a field's own group reaches bare names anywhere, so it mustn't hold those
 // back if another field will take it. That only shows once the other's bare names are held back.
-fn Holding.start_by_fuller_names(edit self) {
+fn Holding.start_by_preferences(edit self) {
   claim @scores.lowers(old @scores)
 
   preferences = @flood.placement.layout.preferences
   if preferences.is_empty() { return }
   var trial = copy self
-  trial.by_fuller_names(preferences, self)
-  @by_fuller_names(preferences.filter(each => each.is_further_out), copy self)
-  @by_fuller_names(preferences.filter(each => not each.is_further_out), trial)
+  trial.by_preferences(preferences, self)
+  @by_preferences(preferences.filter(each => each.ground is :further_out), copy self)
+  @by_preferences(preferences.filter(each => each.ground is not :further_out), trial)
 }
 
-// A fuller name that's sure to go to another field holds nothing back.
-fn Holding.by_fuller_names(edit self, preferences: [Preference], before: Holding) {
+// A preferred name that's sure to go to another field holds nothing back.
+fn Holding.by_preferences(edit self, preferences: [Preference], before: Holding) {
   proved require identical(before, Holding { ..self, scores: before.scores })
   claim @scores.lowers(old @scores)
   claim every preference in preferences { @prefers(preference, before) }
@@ -117,24 +117,24 @@ fn Holding.by_preference(edit self, preference: Preference, before: Holding, bid
 
   Preference { side, field, .. } = preference
   var ceiling: Int = full
-  for at, fuller in preference.fuller {
-    invariant every done in preference.fuller[..at] {
+  for at, winner in preference.winners {
+    invariant every done in preference.winners[..at] {
       best = before.held(side.pair(field, done))
       before.is_wanted(side, done, none, max(best + 1, @threshold)) or ceiling < best - @margin
     }
 
-    score = before.score(side.pair(field, fuller))
-    is_taken = bids[fuller] > score and bids[fuller] >= @threshold
+    score = before.score(side.pair(field, winner))
+    is_taken = bids[winner] > score and bids[winner] >= @threshold
     if not is_taken { ceiling = min(ceiling, score - @margin - 1) }
   }
 
-  for at, barer in preference.barer {
-    invariant every done in preference.barer[..at] {
+  for at, loser in preference.losers {
+    invariant every done in preference.losers[..at] {
       @is_in_doubt(preference, done) or @trails(side.pair(field, done), ceiling, 0)
     }
 
-    pair = side.pair(field, barer)
-    if not (preference.is_further_out and @flood.placement.doubts.has(pair)) {
+    pair = side.pair(field, loser)
+    if not (preference.ground is :further_out and @flood.placement.doubts.has(pair)) {
       @hold(pair, ceiling)
     }
   }

@@ -12,7 +12,7 @@ pub spec fn is_held_back(
 ) -> Bool {
   holding = Holding { clues, flood, threshold, margin, scores }
   holding.keeps_meanings()
-    and holding.prefers_fuller_names(holding)
+    and holding.keeps_preferences(holding)
     and holding.keeps_leads(holding)
     and holding.keeps_doubts(holding)
     and holding.keeps_outer_doubts(holding)
@@ -54,27 +54,27 @@ spec fn Holding.keeps_meanings(self) -> Bool {
   every pair in @flood.placement.barred { @trails(pair, @threshold, @margin + 1) }
 }
 
-// A bare name is more than the margin below a fuller one, as that scores in `rivals`, unless
-// another field has a better and convincing pair with the fuller one. This leaves out a free bare
-// name that only a group further out beats.
-spec fn Holding.prefers_fuller_names(self, rivals: Holding) -> Bool {
+// A name is more than the margin below one that's preferred, as that scores in `rivals`, unless
+// another field has a better and convincing pair with the preferred one. This leaves out a free
+// bare name that only a group further out beats.
+spec fn Holding.keeps_preferences(self, rivals: Holding) -> Bool {
   every preference in @flood.placement.layout.preferences { @prefers(preference, rivals) }
 }
 
 spec fn Holding.prefers(self, preference: Preference, rivals: Holding) -> Bool {
   Preference { side, field, .. } = preference
-  every fuller in preference.fuller {
-    score = rivals.held(side.pair(field, fuller))
-    rivals.is_wanted(side, fuller, none, max(score + 1, @threshold))
-      or every barer in preference.barer {
-        @is_in_doubt(preference, barer) or @trails(side.pair(field, barer), score, @margin + 1)
+  every winner in preference.winners {
+    score = rivals.held(side.pair(field, winner))
+    rivals.is_wanted(side, winner, none, max(score + 1, @threshold))
+      or every loser in preference.losers {
+        @is_in_doubt(preference, loser) or @trails(side.pair(field, loser), score, @margin + 1)
       }
   }
 }
 
-spec fn Holding.is_in_doubt(self, preference: Preference, barer: FieldId) -> Bool {
-  preference.is_further_out
-    and @flood.placement.doubts.has(preference.side.pair(preference.field, barer))
+spec fn Holding.is_in_doubt(self, preference: Preference, loser: FieldId) -> Bool {
+  preference.ground is :further_out
+    and @flood.placement.doubts.has(preference.side.pair(preference.field, loser))
 }
 
 // Such a bare name stays behind the name that beats it, but that doesn't lead all of its rivals by

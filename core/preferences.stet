@@ -1,6 +1,4 @@
-// Prefers a name that spells out a field's group to the bare name. The name of the field's own
-// group counts wherever the two lie, and that of a group further out only side by side. A name
-// that has a group too often loses to one that doesn't, as a bare name would.
+// Finds which of a field's candidates are preferred to others for how they name its groups.
 
 import ./appeal { Appeal }
 import ./clues { Clues }
@@ -19,11 +17,19 @@ import ./spelling { Variant }
 pub data Preference {
   side: Side,
   field: FieldId,
-  fuller: List<FieldId>,
-  barer: List<FieldId>,
-  // Whether the fuller names spell out a group other than the one directly around the field.
-  is_further_out: Bool,
+  winners: List<FieldId>,
+  losers: List<FieldId>,
+  ground: Ground,
 }
+
+// What the winners' names do better.
+pub type Ground =
+  // They spell out the group directly around the field. That counts wherever the names lie.
+  | own_group
+  // They spell out a group further out. That only counts side by side.
+  | further_out
+  // The losers have a group too often, and these have it less often.
+  | fewer_repeats
 
 pub fn Preference.pairs(self, candidates: [FieldId]) -> List<Pair> {
   candidates.map(candidate => @side.pair(@field, candidate))
@@ -77,28 +83,15 @@ type Chooser {
 fn Chooser.by_own_group(self, candidates: [Variant]) -> List<Preference> {
   if not candidates.any(variant => variant.group == @parent) { return [] }
 
-  var by_merit = Map<(Merit, Place), List<FieldId>>()
+  var equals = Map<(Merit, Place), List<FieldId>>()
   for Variant { field, group } in candidates {
     merit = @merit(field, if group == @parent { group } else { none })
-    by_merit.get_or_insert((merit, @yardstick.place(field)), []).push(field)
+    equals.get_or_insert((merit, @yardstick.place(field)), []).push(field)
   }
 
-  var preferences = List<Preference>()
-  for (better, here), fuller in by_merit {
-    for (worse, there), barer in by_merit {
-      if better.beats(worse) and not there.shelters_from(here) {
-        preferences.push(Preference {
-          side: @side,
-          field: @field,
-          fuller,
-          barer,
-          is_further_out: false,
-        })
-      }
-    }
-  }
-
-  preferences
+  @prefer(:own_group, equals, equals, ((better, here), (worse, there)) => {
+    better.beats(worse) and not there.shelters_from(here)
+  })
 }
 
 fn Chooser.by_groups_further_out(self, candidates: [Variant]) -> List<Preference> {
@@ -108,48 +101,25 @@ fn Chooser.by_groups_further_out(self, candidates: [Variant]) -> List<Preference
   other = @side.other().schema(@clues)
   var preferences = List<Preference>()
   for _, side_by_side in rest.group_by(variant => other.fields[variant.field].parent) {
-    var by_merit = Map<Merit, List<FieldId>>()
+    var equals = Map<Merit, List<FieldId>>()
     for variant in side_by_side {
       merit = @merit(variant.field, if @can_be_meant_by(variant) { variant.group } else { none })
-      by_merit.get_or_insert(merit, []).push(variant.field)
+      equals.get_or_insert(merit, []).push(variant.field)
     }
 
-    for better, fuller in by_merit {
-      for worse, barer in by_merit {
-        if better.beats(worse) {
-          preferences.push(Preference {
-            side: @side,
-            field: @field,
-            fuller,
-            barer,
-            is_further_out: true,
-          })
-        }
-      }
-    }
+    preferences.append(
+      @prefer(:further_out, equals, equals, (better, worse) => better.beats(worse))
+    )
   }
 
   preferences
 }
 
 fn Chooser.by_repeats(self, found: Repeats, decisions: Decisions) -> List<Preference> {
-  more = @equals_among(found.more, decisions)
-  var preferences = List<Preference>()
-  for (better, here), fuller in @equals_among(found.fewer, decisions) {
-    for (worse, there), barer in more {
-      if better.suits_as_well(worse) and not there.is_preferred_to(here) {
-        preferences.push(Preference {
-          side: @side,
-          field: @field,
-          fuller,
-          barer,
-          is_further_out: false,
-        })
-      }
-    }
-  }
-
-  preferences
+  (fewer, more) = (@equals_among(found.fewer, decisions), @equals_among(found.more, decisions))
+  @prefer(:fewer_repeats, fewer, more, ((better, here), (worse, there)) => {
+    better.suits_as_well(worse) and not there.is_preferred_to(here)
+  })
 }
 
 fn Chooser.equals_among(
@@ -159,6 +129,27 @@ fn Chooser.equals_among(
 ) -> Map<(Merit, Place), List<FieldId>> {
   candidates = ids.filter(id => decisions.is_open(@side.pair(@field, id)))
   candidates.group_by(id => (@merit(id, none), @yardstick.place(id)))
+}
+
+// Takes sets of equal candidates, each under what it has going for it. Returns a preference for
+// each of the contenders over each of the rivals that it beats.
+fn Chooser.prefer<K: Key>(
+  self,
+  ground: Ground,
+  contenders: Map<K, List<FieldId>>,
+  rivals: Map<K, List<FieldId>>,
+  beats: fn(K, K) -> Bool,
+) -> List<Preference> {
+  var preferences = List<Preference>()
+  for better, winners in contenders {
+    for worse, losers in rivals {
+      if beats(better, worse) {
+        preferences.push(Preference { side: @side, field: @field, winners, losers, ground })
+      }
+    }
+  }
+
+  preferences
 }
 
 // Whether a name that spells out a group further out can mean the field. It can't under the

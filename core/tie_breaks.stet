@@ -7,9 +7,9 @@ import ./placement { Placement }
 import ./ranks { Rank }
 import ./scores { Grid, Score, full }
 
-// Returns a number for each pair, and the higher goes first. A fuller name goes before the bare one
-// in any case. With no margin, a rival is raised level with a match that's in question, so those
-// come first of all.
+// Returns a number for each pair, and the higher goes first. A preferred name goes before those
+// that it beats in any case. With no margin, a rival is raised level with a match that's in
+// question, so those come first of all.
 pub fn find(clues: Clues, placement: Placement, in_question: [Pair]) -> Grid {
   hints = hints_in(clues)
   var order = Grid.filled_by(hints.rows, hints.columns, (source, target) => {
@@ -18,9 +18,9 @@ pub fn find(clues: Clues, placement: Placement, in_question: [Pair]) -> Grid {
   })
 
   for preference in placement.layout.preferences {
-    last = preference.pairs(preference.barer).map(pair => order.at(pair.source, pair.target)).max()
+    last = preference.pairs(preference.losers).map(pair => order.at(pair.source, pair.target)).max()
       else continue
-    for Pair { source, target } in preference.pairs(preference.fuller) {
+    for Pair { source, target } in preference.pairs(preference.winners) {
       order.put(source, target, max(order.at(source, target), min(last + 1, full)))
     }
   }
