@@ -26,8 +26,8 @@ pub type Clues {
   pub readonly source_variants: List<List<Variants>>,
   pub readonly target_variants: List<List<Variants>>,
   // For each field, the names that have one of its groups too often.
-  pub readonly source_repeats: List<List<Repeats>>,
-  pub readonly target_repeats: List<List<Repeats>>,
+  pub readonly source_repeats: List<Repeats>,
+  pub readonly target_repeats: List<Repeats>,
   // For each field, its namesakes further out.
   pub readonly source_nestings: List<Nesting>,
   pub readonly target_nestings: List<Nesting>,

@@ -11,7 +11,6 @@ import ./nesting { Nesting }
 import ./outlines
 import ./pairing { Pair }
 import ./placement { Placement }
-import ./preferences { is_candidate }
 import ./schema { FieldId }
 import ./scores { Score }
 import ./sides { End, Side }
@@ -133,11 +132,11 @@ fn bare_beside(pair: Pair, side: Side, clues: Clues, decisions: Decisions) -> Li
 
   other = side.other().schema(clues)
   sets.flat_map(variants => {
-    beside = variants.filter(variant => {
+    side_by_side = variants.filter(variant => {
       other.fields[variant.field].parent == other.fields[fuller].parent
-        and is_candidate(variant, side, field, clues, decisions)
     })
 
+    beside = spelling.candidates(side_by_side, side, field, clues, decisions)
     if not beside.any(variant => variant.field == fuller and variant.group is not none) {
       return []
     }

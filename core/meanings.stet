@@ -1,11 +1,11 @@
-// A name that spells out a group means the field directly in that group, if there's one. So
-// "order_id" means "order.id", and not "order.lines.id", wherever it lies and whatever else
-// "order.id" is matched with.
+// Where a field has a namesake further out, a name that spells out a group may mean just one of the
+// two. It's then barred from the other, wherever it lies and whatever else the one is matched with.
 
 import ./appeal
 import ./clues { Clues }
 import ./decisions { Decisions }
 import ./pairing { Pair }
+import ./schema { FieldId, Schema }
 import ./sides { Side }
 
 // Returns the open pairs whose name means another, otherwise equal field. Samples don't
@@ -16,23 +16,37 @@ pub fn barred(clues: Clues, decisions: Decisions) -> Set<Pair> {
     own = side.schema(clues)
     for field, nesting in side.nestings(clues) {
       for name, group in nesting.named {
-        inner = side.pair(field, name)
-        for id in nesting.outer {
-          outer = side.pair(id, name)
-          parent = own.fields[id].parent else continue
-          if parent == group {
-            if bars(outer, inner, clues, decisions) { pairs.add(inner) }
-          } else if own.fields[field].parent == group
-              and own.fields[parent].name == own.fields[group].name {
-            // "parent_parent_id" means "parent.parent.id", and not "parent.id".
-            if bars(inner, outer, clues, decisions) { pairs.add(outer) }
-          }
+        for outer in nesting.outer {
+          Meaning { meant, other } = meaning_of(group, field, outer, own) else continue
+          pair = side.pair(other, name)
+          if bars(side.pair(meant, name), pair, clues, decisions) { pairs.add(pair) }
         }
       }
     }
   }
 
   pairs
+}
+
+// Which of two namesakes a name means, and which it doesn't.
+type Meaning { meant: FieldId, other: FieldId }
+
+// A name means the field that's directly in the group that it spells out. Returns none if that
+// doesn't bar it from the other.
+fn meaning_of(group: FieldId, inner: FieldId, outer: FieldId, schema: Schema) -> Meaning? {
+  outer_group = try schema.fields[outer].parent
+
+  // "order_id" means "order.id", and not "order.lines.id".
+  if outer_group == group { return Meaning { meant: outer, other: inner } }
+
+  // "parent_parent_id" means "parent.parent.id", and not "parent.id". An outer field is only barred
+  // if its group has the same name, which makes the name seem to spell that out too.
+  is_repeated = schema.fields[outer_group].name == schema.fields[group].name
+  if schema.fields[inner].parent == group and is_repeated {
+    Meaning { meant: inner, other: outer }
+  } else {
+    none
+  }
 }
 
 // Whether the pair that a name means keeps it from another field.

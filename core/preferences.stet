@@ -4,12 +4,10 @@ import ./appeal { Appeal }
 import ./clues { Clues }
 import ./decisions { Decisions }
 import ./groups { Groups }
-import ./names
 import ./pairing { Pair }
 import ./places { Place, Yardstick }
-import ./repeats { Repeats }
+import ./repeats { Step }
 import ./schema { FieldId }
-import ./scores { full }
 import ./sides { Side }
 import ./spelling { Variant }
 
@@ -46,28 +44,12 @@ pub fn of_field(
   yardstick = Yardstick(groups, field, :any_candidates)
   chooser = Chooser { side, field, parent, clues, groups, yardstick }
   by_variants = side.variants(clues)[parent].flat_map(variants => {
-    candidates = variants.filter(variant => is_candidate(variant, side, field, clues, decisions))
+    candidates = spelling.candidates(variants, side, field, clues, decisions)
     chooser.by_own_group(candidates) + chooser.by_groups_further_out(candidates)
   })
 
-  by_variants + side.repeats(clues)[field].flat_map(found => chooser.by_repeats(found, decisions))
-}
-
-// Whether a variant is a form of a field's name, and the two could be paired.
-pub fn is_candidate(
-  variant: Variant,
-  side: Side,
-  field: FieldId,
-  clues: Clues,
-  decisions: Decisions,
-) -> Bool {
-  name = side.name_likeness(clues, field, variant.field)
-
-  // The group's words may be part of the field's own name.
-  if name == full and variant.group is not none { return false }
-  name >= names.like
-    and decisions.is_open(side.pair(field, variant.field))
-    and not side.repeats(clues)[field].any(found => found.more.has(variant.field))
+  steps = side.repeats(clues)[field].steps
+  by_variants + steps.flat_map(step => chooser.by_repeats(step, decisions))
 }
 
 // A field that has several variants of its name to choose from.
@@ -115,8 +97,8 @@ fn Chooser.by_groups_further_out(self, candidates: [Variant]) -> List<Preference
   preferences
 }
 
-fn Chooser.by_repeats(self, found: Repeats, decisions: Decisions) -> List<Preference> {
-  (fewer, more) = (@equals_among(found.fewer, decisions), @equals_among(found.more, decisions))
+fn Chooser.by_repeats(self, step: Step, decisions: Decisions) -> List<Preference> {
+  (fewer, more) = (@equals_among(step.fewer, decisions), @equals_among(step.more, decisions))
   @prefer(:fewer_repeats, fewer, more, ((better, here), (worse, there)) => {
     better.suits_as_well(worse) and not there.is_preferred_to(here)
   })

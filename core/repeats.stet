@@ -10,7 +10,13 @@ import ./sides { Side }
 
 // Some names that have a group at least as often as a field's path does, and otherwise equal ones
 // that have it more often.
-pub data Repeats { fewer: List<FieldId>, more: List<FieldId> }
+pub data Step { fewer: List<FieldId>, more: List<FieldId> }
+
+// All such names for one field.
+pub type Repeats { pub readonly steps: List<Step> = [] }
+
+// Whether a name has one of the field's groups too often, while another has it less often.
+pub fn Repeats.is_excessive(self, name: FieldId) -> Bool { @steps.any(step => step.more.has(name)) }
 
 // Returns an entry for each field of one side.
 pub fn find(
@@ -19,9 +25,9 @@ pub fn find(
   other: Schema,
   readings: [Reading],
   likeness: Grid,
-) -> List<List<Repeats>> {
+) -> List<Repeats> {
   contents = outlines.contents(other)
-  var found = List.filled(own.fields.size, List<Repeats>())
+  var found = List.filled(own.fields.size, Repeats {})
   for group, node in own.fields {
     if node.children.is_empty() { continue }
     for reading in readings {
@@ -43,7 +49,7 @@ pub fn find(
               and wording.words.all(word => series.rest.has(word) or not others[id].has(word))
           })
 
-          for repeats in steps(suitable) { found[field].push_unique(repeats) }
+          for step in steps(suitable) { found[field].steps.push_unique(step) }
         }
       }
     }
@@ -87,9 +93,9 @@ fn times_in_path(
   most
 }
 
-fn steps(series: [(FieldId, Size)]) -> List<Repeats> {
+fn steps(series: [(FieldId, Size)]) -> List<Step> {
   series.group_by(((_, times)) => times).filter_map((least, fewer) => {
     more = series.filter_map(((id, times)) => if times > least { id } else { none })
-    if more.is_empty() { none } else { Repeats { fewer: fewer.map(((id, _)) => id), more } }
+    if more.is_empty() { none } else { Step { fewer: fewer.map(((id, _)) => id), more } }
   })
 }

@@ -24,7 +24,7 @@ pub fn Side.names(self, reading: Reading) -> [Name] {
   if self is :source { reading.source.names } else { reading.target.names }
 }
 
-pub fn Side.repeats(self, clues: Clues) -> [List<Repeats>] {
+pub fn Side.repeats(self, clues: Clues) -> [Repeats] {
   if self is :source { clues.source_repeats } else { clues.target_repeats }
 }
 

@@ -1,8 +1,12 @@
 // Finds the names that spell out a group of the other schema, as "customer_id" does "customer".
 
+import ./clues { Clues }
+import ./decisions { Decisions }
+import ./names
 import ./outlines
 import ./readings { Name, Reading }
 import ./schema { FieldId, Schema }
+import ./scores { full }
 import ./sides { Side }
 
 // A field, and the nearest group that its name spells out. That's none for a bare name.
@@ -28,12 +32,12 @@ type Stem { rest: Name, group: FieldId }
 fn variants_in(reading: Reading, side: Side, own: Schema, other: Schema) -> List<List<Variants>> {
   claim result.size == own.fields.size
 
-  names = side.other().names(reading)
+  others = side.other().names(reading)
   labels = side.names(reading)
   contents = outlines.contents(other)
   bare = List<FieldId>
-    .filled_by(names.size, id => id)
-    .group_by(id => { (contents[id], names[id].letters) })
+    .filled_by(others.size, id => id)
+    .group_by(id => { (contents[id], others[id].letters) })
 
   var stems = List.filled(own.fields.size, Map<FieldId, Stem>())
   var found = List.filled(own.fields.size, List<Variants>())
@@ -41,7 +45,7 @@ fn variants_in(reading: Reading, side: Side, own: Schema, other: Schema) -> List
     if node.children.is_empty() { continue }
     if node.parent is some(parent) { stems[group] = stems[parent] }
     label = labels[group]
-    for field, name in names {
+    for field, name in others {
       // A name may spell out several groups, as "order_customer_id" does.
       further = if stems[group].get(field) is some(stem) { stem.rest.without(label) } else { none }
       rest = further else name.without(label) else continue
@@ -61,4 +65,28 @@ fn variants_in(reading: Reading, side: Side, own: Schema, other: Schema) -> List
   }
 
   found
+}
+
+// Returns the variants that are forms of a field's name, and that it could be paired with.
+pub fn candidates(
+  set: [Variant],
+  side: Side,
+  field: FieldId,
+  clues: Clues,
+  decisions: Decisions,
+) -> List<Variant> {
+  set.filter(variant => {
+    variant.is_form_of(field, side, clues) and decisions.is_open(side.pair(field, variant.field))
+  })
+}
+
+// A form of a field's name is like it, and any group that it spells out is one that it rightly
+// adds. "order_id" adds none to the very same name in "order.order_id", and "manager_manager_name"
+// adds one too many to "manager.name".
+fn Variant.is_form_of(self, field: FieldId, side: Side, clues: Clues) -> Bool {
+  likeness = side.name_likeness(clues, field, @field)
+  only_seems_to_add = likeness == full and @group is not none
+  likeness >= names.like
+    and not only_seems_to_add
+    and not side.repeats(clues)[field].is_excessive(@field)
 }
