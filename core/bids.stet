@@ -80,17 +80,20 @@ fn View.moves(self) -> List<Bid> {
   // Where each group may have moved to, or the groups around it.
   var places = List.filled(own.fields.size, List<FieldId>())
   for group, node in own.fields {
-    if not @own.is_lone[group] or @own.leads[group].is_empty() { continue }
+    if not @own.is_lone[group] or @own.nearest[group].is_empty() { continue }
     if node.parent is some(parent) { places[group] = places[parent] }
-    lead_of = @nearest_above(Set.of(@own.leads[group] + places[group]))
-    at_home = node.children.map(field => @like_named(field).filter(id => lead_of[id] is not none))
+    lies_under = @nearest_above(Set.of(@own.nearest[group] + places[group]))
+    at_home =
+      node.children.map(field => @like_named(field).filter(id => lies_under[id] is not none))
     for place, fields in @places_for(group) {
-      reason: Reason = if lead_of[place] is none { :moved_out } else { :moved_within }
+      reason: Reason = if lies_under[place] is none { :moved_out } else { :moved_within }
       bid = Bid { side: @side, groups: @side.pair(group, place), reason, fields }
 
       // The outer group's counterpart may itself be inside the place.
       elsewhere = at_home.count(ids => {
-        ids.any(id => not spans.covers(place, id) or lead_of[id] is some(lead) and lead > place)
+        ids.any(
+          id => not spans.covers(place, id) or lies_under[id] is some(outer) and outer > place
+        )
       })
 
       if bid.count() < max(2, 2 * elsewhere) { continue }
@@ -139,7 +142,7 @@ fn View.respecting_homes(self, moves: [Bid]) -> List<Bid> {
 fn View.extra_levels(self, places: Set<FieldId>) -> List<Bid> {
   other = @side.other().schema(@clues)
   var bids = List<Bid>()
-  for group in Set.of(places.keys().flat_map(place => @other.leads[place])) {
+  for group in Set.of(places.keys().flat_map(place => @other.nearest[place])) {
     placed = Set.of(@side.schema(@clues).fields[group].children.filter(field => {
       @like_named(field).any(id => {
         other.fields[id].parent is some(parent) and @own.likeness.at(group, parent) > 0
@@ -147,7 +150,7 @@ fn View.extra_levels(self, places: Set<FieldId>) -> List<Bid> {
     }))
 
     for place, pairs in @places_for(group) {
-      if not places.has(place) or not @other.leads[place].has(group) { continue }
+      if not places.has(place) or not @other.nearest[place].has(group) { continue }
       fields = pairs.filter(pair => not placed.has(@side.field(pair)))
       bids.push(Bid { side: @side, groups: @side.pair(group, place), reason: :extra_level, fields })
     }
@@ -159,9 +162,9 @@ fn View.extra_levels(self, places: Set<FieldId>) -> List<Bid> {
 fn View.renamings(self) -> List<Bid> {
   var bids = List<Bid>()
   for group, is_lone in @own.is_lone {
-    if not is_lone or not @own.leads[group].is_empty() { continue }
+    if not is_lone or not @own.nearest[group].is_empty() { continue }
     for place, fields in @places_for(group) {
-      if not @other.leads[place].is_empty() { continue }
+      if not @other.nearest[place].is_empty() { continue }
       bids.push(Bid { side: @side, groups: @side.pair(group, place), reason: :renamed, fields })
     }
   }

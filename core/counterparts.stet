@@ -23,13 +23,13 @@ pub data Counterparts {
   // Whether each is a group that has no counterpart, and wasn't confirmed as a plain field either.
   is_lone: List<Bool>,
   // For each group, its counterparts, or else those of its nearest ancestor that has any.
-  leads: List<List<FieldId>>,
+  nearest: List<List<FieldId>>,
   // The pairs of groups whose names agree, but whose fields belong elsewhere.
   strays: List<Pair> = [],
 }
   where has_any.size == likeness.rows
     and is_lone.size == likeness.rows
-    and leads.size == likeness.rows
+    and nearest.size == likeness.rows
 
 pub fn Counterparts.new(
   side: Side,
@@ -49,12 +49,12 @@ pub fn Counterparts.new(
     likeness: Grid(own.fields.size, other.fields.size),
     has_any: List.filled(own.fields.size, false),
     is_lone: List.filled(own.fields.size, false),
-    leads: List.filled(own.fields.size, List<FieldId>()),
+    nearest: List.filled(own.fields.size, List<FieldId>()),
   }
 
   for group, field in own.fields {
     if field.children.is_empty() { continue }
-    outer = if field.parent is some(parent) { found.leads[parent] } else { [] }
+    outer = if field.parent is some(parent) { found.nearest[parent] } else { [] }
     search = Search { spans, held: held[group] }
 
     var counterparts = List<FieldId>()
@@ -67,7 +67,7 @@ pub fn Counterparts.new(
         name = clues.names.at(pair.source, pair.target)
         if name < names.agreeing or not decisions.confirmed.has_room_for(pair) { continue }
         if overruled.has(pair) { continue }
-        is_stray = not outer.any(lead => spans.covers(lead, candidate))
+        is_stray = not outer.any(counterpart => spans.covers(counterpart, candidate))
           and search.is_stray(
             candidate,
             node.parent,
@@ -82,7 +82,7 @@ pub fn Counterparts.new(
 
         if name < same_name and search.has_fuller_rival(candidate) { continue }
 
-        // Of two names that are alike but for their signs, the one with the same has the lead.
+        // Of two names that are alike but for their signs, the one with the same is better.
         likeness = if clues.has_same_signs(pair) { name } else { name - 1 }
       }
 
@@ -93,7 +93,7 @@ pub fn Counterparts.new(
     found.has_any[group] = not counterparts.is_empty()
     found.is_lone[group] =
       counterparts.is_empty() and side.partners(decisions.confirmed)[group] is none
-    found.leads[group] = if counterparts.is_empty() { outer } else { counterparts }
+    found.nearest[group] = if counterparts.is_empty() { outer } else { counterparts }
   }
 
   found
@@ -194,9 +194,9 @@ fn Search.is_stray(
   name: Score,
   left: [FieldId],
 ) -> Bool {
-  left.any(lead => {
-    is_beside = parent is not some(shared) or @spans.covers(shared, lead)
-    @held[lead] >= @held[candidate] and not (is_beside and name >= same_name)
+  left.any(counterpart => {
+    is_beside = parent is not some(shared) or @spans.covers(shared, counterpart)
+    @held[counterpart] >= @held[candidate] and not (is_beside and name >= same_name)
   })
 }
 

@@ -86,7 +86,7 @@ fn Groups.fill_above(edit self, group: FieldId) {
   for id, node in @side.other().schema(@clues).fields {
     parent = node.parent else continue
     likeness = @counterparts.likeness.at(group, parent)
-    is_left = @opposite.has_any[parent] and @opposite.leads[parent].all(outer => left.has(outer))
+    is_left = @opposite.has_any[parent] and @opposite.nearest[parent].all(outer => left.has(outer))
     @above.put(group, id, if is_left { likeness } else { max(likeness, @above.at(group, parent)) })
   }
 }
@@ -107,7 +107,7 @@ pub fn Groups.follow(edit self, group: FieldId, choices: [Choice]) {
 
 fn has_only_fuller_names(group: FieldId, side: Side, clues: Clues, found: Counterparts) -> Bool {
   variants = Set.of(side.variants(clues)[group].flat_map(variants => variants))
-  found.leads[group].all(field => {
+  found.nearest[group].all(field => {
     found.likeness.at(group, field) < same_name and variants.has(Variant { field, group })
   })
 }
@@ -147,8 +147,8 @@ pub fn Groups.around(self, field: FieldId) -> List<FieldId> {
   for group in @side.schema(@clues).ancestors(field) {
     has_moved = @counterparts.has_any[group] and not @is_known[group]
     is_left = has_moved and groups.any(nearer => {
-      @counterparts.leads[group].any(place => @known_above(nearer, place) > 0)
-        and @counterparts.leads[nearer].all(lead => @above.at(group, lead) == 0)
+      @counterparts.nearest[group].any(place => @known_above(nearer, place) > 0)
+        and @counterparts.nearest[nearer].all(counterpart => @above.at(group, counterpart) == 0)
     })
 
     if not is_left { groups.push(group) }

@@ -6,13 +6,13 @@ import ./cutoffs { Cutoffs }
 import ./decisions { Decisions }
 import ./doubts
 import ./forecast { Forecast }
-import ./leads { Lead }
 import ./pair_sets { PairSet }
 import ./pairing { Pair }
 import ./placement { Placement }
 import ./preferences { Preference }
 import ./scores { Grid, Score }
 import ./sides { End, Side }
+import ./sign_wins { SignWin }
 
 pub type Hindsight {
   // The pairs whose preferred name goes to another field.
@@ -20,11 +20,11 @@ pub type Hindsight {
   // The pairs that win over a free bare name only by a group further out, or over a free field
   // further out.
   doubtful: PairSet,
-  // Each has the pairs that give a field of its side a winner in one of the leads.
+  // Each has the pairs that give a field of its side a winner in one of the sign wins.
   source_winners: PairSet,
   target_winners: PairSet,
-  // The leads of the names that no other field takes.
-  pub readonly leads: List<Lead> = [],
+  // The sign wins of the names that no other field takes.
+  pub readonly sign_wins: List<SignWin> = [],
   // For the pair with each bare name that's free, the pair that wins over it.
   pub readonly doubts: Map<Pair, Pair> = Map(),
   // The same for the pair with each free field further out.
@@ -60,7 +60,7 @@ pub fn Hindsight.learn(
       or side.nestings(clues).any(nesting => not nesting.outer.is_empty())
   })
 
-  found = leads.find(scores, cutoffs.threshold, placement, clues, decisions)
+  found = sign_wins.find(scores, cutoffs.threshold, placement, clues, decisions)
   if not has_rivals and found.is_empty() { return false }
   forecast = Forecast(scores, decisions, cutoffs.threshold)
   if @lost.add_all(lost_pairs(placement, scores, forecast)) { return true }
@@ -68,7 +68,7 @@ pub fn Hindsight.learn(
   // A name isn't taken by a pair that loses on its signs itself, or two mistakes would excuse each
   // other. So the first forecast leaves those out.
   if not found.is_empty() {
-    losers = Set.of(found.flat_map(lead => lead.losers.map(loser => lead.pair(loser))))
+    losers = Set.of(found.flat_map(win => win.losers.map(loser => win.pair(loser))))
     trial = Forecast(scores, decisions.without(losers), cutoffs.threshold)
     if @grant(found, scores, trial) or @grant(found, scores, forecast) { return true }
   }
@@ -94,8 +94,8 @@ pub fn Hindsight.learn(
   @doubtful.add_all(winners)
 }
 
-// Grants the leads of the winners that no other field outbids, and returns whether any is new.
-fn Hindsight.grant(edit self, found: [Lead], scores: Grid, forecast: Forecast) -> Bool {
+// Grants the wins of the names that no other field outbids, and returns whether any is new.
+fn Hindsight.grant(edit self, found: [SignWin], scores: Grid, forecast: Forecast) -> Bool {
   claim if result {
     @left_to_learn() < (old self).left_to_learn()
   } else {
@@ -103,21 +103,21 @@ fn Hindsight.grant(edit self, found: [Lead], scores: Grid, forecast: Forecast) -
   }
 
   var is_any_new = false
-  for lead in found {
-    winners = lead.winners.filter(winner => {
-      pair = lead.pair(winner)
-      not forecast.outbids(End(lead.side.other(), pair), scores.at(pair.source, pair.target))
+  for win in found {
+    winners = win.winners.filter(winner => {
+      pair = win.pair(winner)
+      not forecast.outbids(End(win.side.other(), pair), scores.at(pair.source, pair.target))
     })
 
-    pairs = winners.map(winner => lead.pair(winner))
-    is_new = if lead.side is :source {
+    pairs = winners.map(winner => win.pair(winner))
+    is_new = if win.side is :source {
       @source_winners.add_all(pairs)
     } else {
       @target_winners.add_all(pairs)
     }
 
     if is_new {
-      @leads.push(Lead { ..lead, winners })
+      @sign_wins.push(SignWin { ..win, winners })
       is_any_new = true
     }
   }

@@ -105,7 +105,7 @@ fn owners(
   List.filled_by(fields.size, id => {
     parent = fields[id].parent else return List<FieldId>()
     holds = counterparts.holders_of(id, names.agreeing, side, clues, decisions)
-    holding = found.leads[parent].filter(group => holds[group] == 1)
-    if holding.is_empty() { found.leads[parent] } else { holding }
+    holding = found.nearest[parent].filter(group => holds[group] == 1)
+    if holding.is_empty() { found.nearest[parent] } else { holding }
   })
 }

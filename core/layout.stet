@@ -6,12 +6,12 @@ import ./clues { Clues }
 import ./counterparts { Counterparts }
 import ./decisions { Decisions }
 import ./groups { Choice, Groups }
-import ./leads { Lead }
 import ./moves { Moves }
 import ./pairing { Pair }
 import ./preferences { Preference }
 import ./scores { Grid }
 import ./sides { Side }
+import ./sign_wins { SignWin }
 
 pub data Layout {
   moves: Moves,
@@ -22,7 +22,7 @@ pub data Layout {
   preferences: List<Preference>,
 }
 
-pub fn Layout.new(clues: Clues, decisions: Decisions, leads: [Lead]) -> Layout {
+pub fn Layout.new(clues: Clues, decisions: Decisions, wins: [SignWin]) -> Layout {
   from clues
 
   overruled = overruled_groups(clues, decisions)
@@ -41,8 +41,8 @@ pub fn Layout.new(clues: Clues, decisions: Decisions, leads: [Lead]) -> Layout {
 
   var sources = Groups(:source, clues, decisions, forward, backward, moved)
   var targets = Groups(:target, clues, decisions, backward, forward, moved)
-  preferred = follow_names(edit sources, :source, clues, decisions, leads)
-    + follow_names(edit targets, :target, clues, decisions, leads)
+  preferred = follow_names(edit sources, :source, clues, decisions, wins)
+    + follow_names(edit targets, :target, clues, decisions, wins)
 
   Layout { moves: found, bridges, sources, targets, preferences: preferred }
 }
@@ -54,14 +54,14 @@ fn follow_names(
   side: Side,
   clues: Clues,
   decisions: Decisions,
-  leads: [Lead],
+  wins: [SignWin],
 ) -> List<Preference> {
-  leads_of = leads.filter(lead => lead.side == side).group_by(lead => lead.field)
+  wins_of = wins.filter(win => win.side == side).group_by(win => win.field)
   var found = List<Preference>()
   for field in 0..side.schema(clues).fields.size {
     own = preferences.of_field(side, field, clues, decisions, groups)
     if groups.counterparts.has_any[field] {
-      by_signs = leads_of.get(field) else []
+      by_signs = wins_of.get(field) else []
       groups.follow(
         field,
         own.map(each => Choice { winners: each.winners, losers: each.losers })

@@ -8,7 +8,6 @@ import ./clues { Clues }
 import ./decisions { Decisions }
 import ./hindsight { Hindsight }
 import ./layout { Layout }
-import ./leads { Lead }
 import ./meanings
 import ./pair_sets { PairSet }
 import ./pair_tables { PairTable }
@@ -19,6 +18,7 @@ import ./ranking { Ranking }
 import ./ranks { Rank }
 import ./schema { FieldId }
 import ./sides { Side }
+import ./sign_wins { SignWin }
 import ./twins { Contest }
 
 pub type Placement {
@@ -29,7 +29,7 @@ pub type Placement {
   pub readonly ranking: Ranking,
   // Why each pair is outranked, if it is.
   setbacks: PairTable<Setback?>,
-  pub readonly leads: List<Lead>,
+  pub readonly sign_wins: List<SignWin>,
   // For a pair with a free bare name, the one that wins over it only by a group further out.
   pub readonly doubts: Map<Pair, Pair>,
   // The same for a pair with a free field further out, and the one with its namesake further in.
@@ -53,7 +53,7 @@ pub fn Placement.new(clues: Clues, decided: Decisions, hindsight: Hindsight) -> 
   barred = meanings.barred(clues, decided)
   decisions = decided.without(barred)
 
-  layout = Layout(clues, decisions, hindsight.leads)
+  layout = Layout(clues, decisions, hindsight.sign_wins)
   contests = twins.contests(clues, decisions)
   ranking = Ranking(layout, contests, clues, decisions)
 
@@ -68,7 +68,7 @@ pub fn Placement.new(clues: Clues, decided: Decisions, hindsight: Hindsight) -> 
     contests,
     ranking,
     setbacks,
-    leads: hindsight.leads,
+    sign_wins: hindsight.sign_wins,
     doubts: hindsight.doubts,
     outer_doubts: hindsight.outer_doubts,
   }

@@ -8,7 +8,6 @@ part precedence_moves, precedence_rules
 import ./clues { Clues }
 import ./evidence { Evidence }
 import ./flooding { Flood }
-import ./leads { Lead }
 import ./moves { Move }
 import ./pairing { Pair }
 import ./preferences { Preference }
@@ -16,6 +15,7 @@ import ./ranks { Rank, home_rank, lowest_rank, moved_rank }
 import ./schema { FieldId }
 import ./scores { Best, Grid, Score, full }
 import ./sides { End, Side }
+import ./sign_wins { SignWin }
 import ./twins { Contest }
 
 // Returns the flood's scores, with each pair below those rivals, or at 0. It's lowered no further
@@ -37,7 +37,7 @@ pub fn hold_back(clues: Clues, flood: Flood, threshold: Score, margin: Score) ->
     holding.by_moves()
     holding.by_ties()
     holding.by_preferences(flood.placement.layout.preferences, copy holding)
-    holding.by_leads()
+    holding.by_sign_wins()
     holding.by_doubts()
     holding.by_outer_doubts()
     if holding.scores == before { return before }
@@ -142,35 +142,35 @@ fn Holding.by_preference(edit self, preference: Preference, before: Holding, bid
 
 // A name with other signs stays more than the margin below a similar one with the field's own, so
 // long as that's convincing.
-fn Holding.by_leads(edit self) {
+fn Holding.by_sign_wins(edit self) {
   claim @scores.lowers(old @scores)
-  claim @keeps_leads(old self)
+  claim @keeps_sign_wins(old self)
 
-  granted = @flood.placement.leads
+  granted = @flood.placement.sign_wins
   if granted.is_empty() { return }
   before = copy self
-  for lead in granted { @by_lead(lead, before) }
+  for win in granted { @by_sign_win(win, before) }
 }
 
-fn Holding.by_lead(edit self, lead: Lead, before: Holding) {
+fn Holding.by_sign_win(edit self, win: SignWin, before: Holding) {
   claim @scores.lowers(old @scores)
-  claim @keeps_lead(lead, before)
+  claim @keeps_sign_win(win, before)
 
   var ceiling: Int = full
-  for at, winner in lead.winners {
-    invariant every done in lead.winners[..at] {
-      best = before.held(lead.pair(done))
+  for at, winner in win.winners {
+    invariant every done in win.winners[..at] {
+      best = before.held(win.pair(done))
       best < @threshold or ceiling < best - @margin
     }
 
-    score = before.score(lead.pair(winner))
+    score = before.score(win.pair(winner))
     if score >= @threshold { ceiling = min(ceiling, score - @margin - 1) }
   }
 
-  for at, loser in lead.losers {
-    invariant every done in lead.losers[..at] { @trails(lead.pair(done), ceiling, 0) }
+  for at, loser in win.losers {
+    invariant every done in win.losers[..at] { @trails(win.pair(done), ceiling, 0) }
 
-    @hold(lead.pair(loser), ceiling)
+    @hold(win.pair(loser), ceiling)
   }
 }
 

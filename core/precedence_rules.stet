@@ -13,7 +13,7 @@ pub spec fn is_held_back(
   holding = Holding { clues, flood, threshold, margin, scores }
   holding.keeps_meanings()
     and holding.keeps_preferences(holding)
-    and holding.keeps_leads(holding)
+    and holding.keeps_sign_wins(holding)
     and holding.keeps_doubts(holding)
     and holding.keeps_outer_doubts(holding)
     and holding.prefers_moves(holding)
@@ -98,17 +98,16 @@ spec fn Holding.is_challenged(self, winner: Pair, loser: Pair, rivals: Holding) 
   }
 }
 
-// A name with other signs is more than the margin below a similar one that has the lead, if that's
-// convincing in `rivals`.
-spec fn Holding.keeps_leads(self, rivals: Holding) -> Bool {
-  every lead in @flood.placement.leads { @keeps_lead(lead, rivals) }
+// A name with other signs is more than the margin below a similar one that wins by its own, if
+// that's convincing in `rivals`.
+spec fn Holding.keeps_sign_wins(self, rivals: Holding) -> Bool {
+  every win in @flood.placement.sign_wins { @keeps_sign_win(win, rivals) }
 }
 
-spec fn Holding.keeps_lead(self, lead: Lead, rivals: Holding) -> Bool {
-  every winner in lead.winners {
-    score = rivals.held(lead.pair(winner))
-    score < @threshold
-      or every loser in lead.losers { @trails(lead.pair(loser), score, @margin + 1) }
+spec fn Holding.keeps_sign_win(self, win: SignWin, rivals: Holding) -> Bool {
+  every winner in win.winners {
+    score = rivals.held(win.pair(winner))
+    score < @threshold or every loser in win.losers { @trails(win.pair(loser), score, @margin + 1) }
   }
 }
 

@@ -41,9 +41,9 @@ pub fn Room.left_behind(
   var left = List<FieldId>()
   for outer in @side.schema(@clues).ancestors(group) {
     if not found.has_any[outer] { continue }
-    if found.leads[outer].any(home => @spans.covers(home, place)) { break }
+    if found.nearest[outer].any(home => @spans.covers(home, place)) { break }
     if not @homes.has((group, outer)) {
-      @homes[(group, outer)] = found.leads[outer].filter(home => @suffices(group, outer, home))
+      @homes[(group, outer)] = found.nearest[outer].filter(home => @suffices(group, outer, home))
     }
 
     left.extend(@homes[(group, outer)])

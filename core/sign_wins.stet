@@ -1,5 +1,6 @@
-// Gives a name with a field's own signs the lead over a similar one beside it that has others, as
-// "Disc %" has over "Discount $" for "Discount %". The very same names are twins, and need none.
+// Finds where a name with a field's own signs wins over a similar one beside it that has others, as
+// "Disc %" does over "Discount $" for "Discount %". The very same names are twins, and don't need
+// it.
 
 import ./appeal { Appeal }
 import ./clues { Clues }
@@ -13,24 +14,24 @@ import ./scores { Grid, Score }
 import ./sides { Side }
 
 // Some of a field's candidates that have its own signs, and those with others that they beat.
-pub data Lead { side: Side, field: FieldId, winners: List<FieldId>, losers: List<FieldId> }
+pub data SignWin { side: Side, field: FieldId, winners: List<FieldId>, losers: List<FieldId> }
 
-pub fn Lead.pair(self, candidate: FieldId) -> Pair { @side.pair(@field, candidate) }
+pub fn SignWin.pair(self, candidate: FieldId) -> Pair { @side.pair(@field, candidate) }
 
-// Returns the leads that convincing candidates have, whether or not those are free.
+// Returns the wins that convincing candidates have, whether or not those are free.
 pub fn find(
   scores: Grid,
   threshold: Score,
   placement: Placement,
   clues: Clues,
   decided: Decisions,
-) -> List<Lead> {
+) -> List<SignWin> {
   if not clues.kinship.has_any() { return [] }
   decisions = decided.without(placement.barred)
 
   // Where a group has moved counts for more than its signs.
   moved = Set.of(placement.layout.moves.possible().map(move => move.groups))
-  var leads = List<Lead>()
+  var wins = List<SignWin>()
   for side in Side.all {
     lots = lots_of(side.other(), clues)
     for field, signed in side.signed_names(clues) {
@@ -56,13 +57,13 @@ pub fn find(
             appeal.suits_as_well(side.pair(field, equals[0]), side.pair(field, id), clues)
           })
 
-          if not losers.is_empty() { leads.push(Lead { side, field, winners: equals, losers }) }
+          if not losers.is_empty() { wins.push(SignWin { side, field, winners: equals, losers }) }
         }
       }
     }
   }
 
-  leads
+  wins
 }
 
 // Fields that have one name with any signs. Those with the same `place` lie side by side, and have
