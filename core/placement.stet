@@ -15,7 +15,7 @@ import ./pairing { Pair }
 import ./places { Yardstick }
 import ./preferences { Preference }
 import ./ranking { Ranking }
-import ./ranks { Rank }
+import ./ranks { Rank, lowest_rank }
 import ./schema { FieldId }
 import ./sides { Side }
 import ./sign_wins { SignWin }
@@ -82,14 +82,15 @@ fn setbacks_by_place(contests: [Contest], strays: [Pair], ranking: Ranking) -> P
   Ranking { ranks, tied, close, .. } = ranking
   var setbacks = PairTable<Setback?>(ranks.rows, ranks.columns, none)
   for contest in contests {
-    pairs = contest.pairs()
-    highest = pairs
-        .filter(pair => not tied.has(pair))
-        .map(pair => ranks.at(pair))
-        .filter(rank => rank.is_well_placed)
-        .max_by(rank => rank.position())
-      else continue
-    for pair in pairs {
+    var highest = lowest_rank
+    for twin in contest.twins {
+      pair = contest.pair(twin)
+      rank = ranks.at(pair)
+      if rank.is_well_placed and rank.is_above(highest) and not tied.has(pair) { highest = rank }
+    }
+
+    for twin in contest.twins {
+      pair = contest.pair(twin)
       if highest.is_above(ranks.at(pair)) and not close.has(pair) {
         setbacks.put(pair, :worse_place)
       }

@@ -56,7 +56,7 @@ pub fn Yardstick.new(groups: Groups, field: FieldId, compared: Compared) -> Yard
 }
 
 // Higher is better.
-fn Yardstick.measure(self, candidate: FieldId, criterion: Criterion) -> Int {
+inline fn Yardstick.measure(self, candidate: FieldId, criterion: Criterion) -> Int {
   Yardstick { groups, field, around, .. } = self
   match criterion {
     :is_move => one_if(groups.is_move(field, candidate))

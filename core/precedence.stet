@@ -11,7 +11,7 @@ import ./flooding { Flood }
 import ./moves { Move }
 import ./pairing { Pair }
 import ./preferences { Preference }
-import ./ranks { Rank, home_rank, lowest_rank, moved_rank }
+import ./ranks { Rank, home_rank, lowest_rank, moved_rank, rank_count }
 import ./schema { FieldId }
 import ./scores { Best, Grid, Score, full }
 import ./sides { End, Side }
@@ -50,7 +50,7 @@ type Holding { clues: read Clues, flood: read Flood, threshold: Score, margin: S
 
 // For each field of the other side, the highest score of a pair in which it's the one best
 // candidate, and that's above any rank that's given. No pair that scores less can get that field.
-fn Holding.bids(self, side: Side, rank: Rank? = none) -> List<Score> {
+inline fn Holding.bids(self, side: Side, rank: Rank? = none) -> List<Score> {
   claim @are_bids(result, side, rank)
 
   var bids = List<Score>.filled(side.other().schema(@clues).fields.size, 0)
@@ -234,6 +234,7 @@ fn Holding.by_twins(edit self) {
   claim @scores.lowers(old @scores)
   claim @prefers_better_twins(none)
 
+  is_in_use = @twin_ranks()
   var next: Rank? = moved_rank
   while next is some(rank) {
     // The higher ranks go first, since the lower ones have to stay below where those end up.
@@ -241,23 +242,24 @@ fn Holding.by_twins(edit self) {
 
     decreases if next is some(left) { left.position() + 1 } else { 0 }
 
-    if @has_twin_of(rank) { @by_rank(rank) }
+    if is_in_use[rank.position()] { @by_rank(rank) }
     next = rank.next_below()
   }
 }
 
-fn Holding.has_twin_of(self, rank: Rank) -> Bool {
-  claim result or every contest in @flood.placement.contests {
-    every twin in contest.twins { @ranked(contest.pair(twin)) != rank }
+// Says of each rank, by its position, whether any twin has it.
+fn Holding.twin_ranks(self) -> List<Bool> {
+  claim result.size == rank_count
+  claim every contest in @flood.placement.contests {
+    every twin in contest.twins { result[@ranked(contest.pair(twin)).position()] }
   }
 
+  var is_in_use = List.filled(rank_count, false)
   for contest in @flood.placement.contests {
-    for twin in contest.twins {
-      if @rank(contest.pair(twin)) == rank { return true }
-    }
+    for twin in contest.twins { is_in_use[@rank(contest.pair(twin)).position()] = true }
   }
 
-  false
+  is_in_use
 }
 
 fn Holding.by_rank(edit self, rank: Rank) {

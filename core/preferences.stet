@@ -41,14 +41,16 @@ pub fn of_field(
   groups: Groups,
 ) -> List<Preference> {
   parent = side.schema(clues).fields[field].parent else return []
+  (sets, steps) = (side.variants(clues)[parent], side.repeats(clues)[field].steps)
+  if sets.is_empty() and steps.is_empty() { return [] }
+
   yardstick = Yardstick(groups, field, :any_candidates)
   chooser = Chooser { side, field, parent, clues, groups, yardstick }
-  by_variants = side.variants(clues)[parent].flat_map(variants => {
+  by_variants = sets.flat_map(variants => {
     candidates = spelling.candidates(variants, side, field, clues, decisions)
     chooser.by_own_group(candidates) + chooser.by_groups_further_out(candidates)
   })
 
-  steps = side.repeats(clues)[field].steps
   by_variants + steps.flat_map(step => chooser.by_repeats(step, decisions))
 }
 

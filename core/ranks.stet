@@ -13,6 +13,8 @@ pub const lowest_rank = Rank { footing: :away, is_well_placed: false }
 pub const home_rank = Rank { footing: :both_at_home }
 pub const moved_rank = Rank { footing: :moved }
 
+pub const rank_count = moved_rank.position() + 1
+
 pub table footing_of(source_is_home: Bool, target_is_home: Bool) -> Footing {
   true  | true  => :both_at_home
   false | false => :away
