@@ -2,7 +2,8 @@
 
 import colmatch { Field, Matcher, Memory, Options }
 import ../core/sketches { Sketches, fields_of }
-import ./helpers { Trial, column, evidence_for, leaves, mapping, schema }
+import ./helpers { column, evidence_for, leaves, mapping, schema }
+import ./trials { Trial }
 
 test "the discount isn't imported as the shipping charge" {
   zero = each("0.00", "$0.00", "0,00", "1.00")

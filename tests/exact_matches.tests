@@ -3,7 +3,8 @@
 import colmatch { Field, Matcher, Memory, Options, Pair, Score }
 import random { Rng }
 import ./drawing { add_path, pair_at }
-import ./helpers { Cutoffs, Trial, column, leaves, schema, shown_score }
+import ./helpers { Cutoffs, column, leaves, schema, shown_score }
+import ./trials { Trial }
 
 const currencies = "from_currency[EUR; EUR; GBP], to_currency[USD; NOK; USD]"
 const exchanged = "from_currency[USD], to_currency[EUR]"

@@ -1,11 +1,11 @@
 // A field's bare name, and one that spells out its group as well.
 
-import colmatch { Field, Match, Matcher, Options, Pair, Score }
+import colmatch { Field, Match, Matcher, Options, Score }
 import ./drawing { Owner, Stem, Style, add_path, pair_at }
 import ./helpers {
-  Cutoffs, column, expect_clear, free_score, leaves, mapping, shown_score, record, schema, turned,
-  wrapped,
+  Cutoffs, column, free_score, leaves, mapping, record, schema, shown_score, turned,
 }
+import ./trials { expect_clear }
 
 const nested = `date, customer{id, name}`
 const table_row = "id, date, customer_id, customer_name"

@@ -2,44 +2,30 @@
 
 import colmatch { Matcher, Options }
 import ./drawing { Owner, Style }
-import ./helpers { column, expect_clear, leaves, mapping, record, schema, turned }
+import ./helpers { column, leaves, mapping, record, schema }
+import ./trials { doubted_between, expect_clear }
 
 const order = `order{order_number, lines{id, sku, qty}}`
 const line_row = "id, order_id, sku, qty"
 
 const customer = `customer{details{id, name}}`
 
-// Expects a field of a to get the fuller name of b, from either side, with the bare one next.
-fn expect_doubt(a: Str, b: Str, field: Str, fuller: Str, bare: Str, options: Options = Options {}) {
-  is_mirrored = each(false, true)
-  (source, target) = if is_mirrored { (b, a) } else { (a, b) }
-  matcher = Matcher(schema(source), schema(target), options)
-  own = if is_mirrored { matcher.target() } else { matcher.source() }
-  other = if is_mirrored { matcher.source() } else { matcher.target() }
-  found = matcher.propose().matches
-      .first_where(each => own.label(turned(each.pair, is_mirrored).source) == field)
-    else panic("the field is matched")
-
-  next = if is_mirrored { found.other_sources[0] } else { found.other_targets[0] }
-  expect other.label(turned(found.pair, is_mirrored).target) == fuller
-  expect found.status == :ambiguous
-  expect other.label(turned(next.pair, is_mirrored).target) == bare
-}
-
 test "a line's id isn't imported as the order's without asking" {
   options = Options { margin: each(50, 0, 1) }
-  expect_doubt(order, line_row, "order.lines.id", "order_id", "id", options)
+  expect doubted_between("order.lines.id", order, line_row, options) == ["order_id", "id"]
 
   found = leaves(Matcher(schema(order), schema(line_row)))
   expect found[1..] == ["order.lines.sku > sku (clear)", "order.lines.qty > qty (clear)"]
 }
 
 test "nor is an address's id imported as the user's" {
-  expect_doubt(`user{address{id, city}}`, "id, user_id, city", "user.address.id", "user_id", "id")
+  expect doubted_between("user.address.id", `user{address{id, city}}`, "id, user_id, city")
+    == ["user_id", "id"]
 }
 
 test "the input can't tell that from an id in an extra level" {
-  expect_doubt(customer, "id, customer_id, name", "customer.details.id", "customer_id", "id")
+  expect doubted_between("customer.details.id", customer, "id, customer_id, name")
+    == ["customer_id", "id"]
 }
 
 test "the bare name is clear once the fuller one is rejected" {
@@ -91,7 +77,8 @@ test "but not if only the order of the fields gives the bare one away" {
 
 test "the bare name comes before that of a group still further out" {
   field = "shop.order.lines.id"
-  expect_doubt(`shop{order{lines{id}}}`, "id, shop_id, order_id", field, "order_id", "id")
+  expect doubted_between(field, `shop{order{lines{id}}}`, "id, shop_id, order_id")
+    == ["order_id", "id"]
 }
 
 test "the doubt stays where another rule holds the bare name far down" {
@@ -119,26 +106,16 @@ test "the fields of a group that's in doubt go with it, and are in doubt too" {
   own = `customer{a, b, c, details{address{street, city}}}`
   other = `row{a, b, c}, address{street, city}, customer_address{street, city}`
   field = each("", ".street", ".city")
-  expect_doubt(
-    own,
-    other,
-    "customer.details.address{field}",
-    "customer_address{field}",
-    "address{field}",
-  )
+  expect doubted_between("customer.details.address{field}", own, other)
+    == ["customer_address{field}", "address{field}"]
 }
 
 test "the customer's address isn't imported as the row's own without asking" {
   own = `customer{details{address{street, city}}}`
   other = `address{street, city}, customer_address{street, city}`
   field = each("", ".street", ".city")
-  expect_doubt(
-    own,
-    other,
-    "customer.details.address{field}",
-    "customer_address{field}",
-    "address{field}",
-  )
+  expect doubted_between("customer.details.address{field}", own, other)
+    == ["customer_address{field}", "address{field}"]
 }
 
 test "a group further out has no lead once it's confirmed, even as a fuller name" {
@@ -184,6 +161,7 @@ test "whatever a field holds, the name of a group further out wins and is asked 
   place = if is_in_row { "row." } else { "" }
   for part in parts {
     field = "{levels.join(".")}.{part}"
-    expect_doubt(own, other, field, "{place}{style.join(owner, part.name)}", "{place}{part}")
+    expect doubted_between(field, own, other)
+      == ["{place}{style.join(owner, part.name)}", "{place}{part}"]
   }
 }

@@ -1,6 +1,4 @@
-import colmatch {
-  Evidence, Field, Kind, Matcher, Options, Pair, Proposal, Score, Status, Unmatched,
-}
+import colmatch { Evidence, Field, Kind, Matcher, Options, Pair, Proposal, Score, Unmatched }
 
 pub fn column(name: Str, samples: [Str] = [], kind: Kind = :text) -> Field {
   Field { name, kind, samples: samples.map(sample => copy sample) }
@@ -45,8 +43,8 @@ pub fn schema(text: Str) -> List<Field> {
 }
 
 // The same fields in the opposite order, at every level.
-pub fn mirrored(fields: [Field]) -> List<Field> {
-  fields.reversed().map(field => Field { ..field, children: mirrored(field.children) })
+pub fn in_reverse(fields: [Field]) -> List<Field> {
+  fields.reversed().map(field => Field { ..field, children: in_reverse(field.children) })
 }
 
 // Returns the proposed matches, each as "source > target".
@@ -64,62 +62,6 @@ pub fn leaves(matcher: Matcher) -> List<Text> {
     .map(found => {
       "{source.label(found.pair.source)} > {matcher.target().label(found.pair.target)} ({found.status})"
     })
-}
-
-// Expects just these clear matches of plain fields, from either side, after confirming these
-// top-level groups as their namesakes.
-pub fn expect_clear(a: Str, b: Str, pairs: [(Text, Text)], confirmed: [Str] = []) {
-  var forward = Matcher(schema(a), schema(b)), backward = Matcher(schema(b), schema(a))
-  for group in confirmed {
-    forward.confirm(forward.pair([group], [group]))
-    backward.confirm(backward.pair([group], [group]))
-  }
-
-  expect leaves(forward).sorted() == pairs.map(((x, y)) => "{x} > {y} (clear)").sorted()
-  expect leaves(backward).sorted() == pairs.map(((x, y)) => "{y} > {x} (clear)").sorted()
-}
-
-// A matcher for two schemas that names their fields by label, those of `a` first, whichever of the
-// two is the source.
-pub data Trial { matcher: Matcher, is_exchanged: Bool }
-
-// The test is run with either schema as the source, and with the fields of each in either order.
-pub fn Trial.new(a: [Field], b: [Field], options: Options = Options {}) -> Trial {
-  (own, other) = (each(copy a, mirrored(a)), each(copy b, mirrored(b)))
-  is_exchanged = each(false, true)
-  matcher = if is_exchanged { Matcher(other, own, options) } else { Matcher(own, other, options) }
-  Trial { matcher, is_exchanged }
-}
-
-pub fn Trial.pair(self, from: Str, to: Str) -> Pair {
-  (own, other) = (from.split('.').list(), to.split('.').list())
-  if @is_exchanged { @matcher.pair(other, own) } else { @matcher.pair(own, other) }
-}
-
-pub fn Trial.confirm(edit self, from: Str, to: Str) { @matcher.confirm(@pair(from, to)) }
-
-pub fn Trial.reject(edit self, from: Str, to: Str) { @matcher.reject(@pair(from, to)) }
-
-pub data Outcome { from: Text, to: Text, status: Status, is_plain: Bool }
-
-pub fn Trial.outcomes(self) -> List<Outcome> {
-  own = if @is_exchanged { @matcher.target() } else { @matcher.source() }
-  other = if @is_exchanged { @matcher.source() } else { @matcher.target() }
-  @matcher.propose().matches.map(found => {
-    Pair { source, target } = turned(found.pair, @is_exchanged)
-    Outcome {
-      from: own.label(source),
-      to: other.label(target),
-      status: found.status,
-      is_plain: own.fields[source].children.is_empty(),
-    }
-  })
-}
-
-// Returns the matches of the plain fields of `a`, sorted, as "from > to (status)".
-pub fn Trial.leaves(self) -> List<Text> {
-  plain = @outcomes().filter(found => found.is_plain)
-  plain.map(found => "{found.from} > {found.to} ({found.status})").sorted()
 }
 
 pub fn turned(pair: Pair, is_mirrored: Bool) -> Pair {

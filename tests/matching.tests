@@ -1,4 +1,4 @@
-import colmatch { Field, Matcher, Options }
+import colmatch { Matcher, Options }
 import ./helpers { column, columns, ids, mapping, record, schema }
 
 test "names alone are enough" {

@@ -1,4 +1,4 @@
-// Plays a sender's files month after month, beside a plain model of the ticket's rules.
+// Plays a sender's files month after month, beside a plain model of the rules for a memory.
 
 import colmatch { Field, Kind, Matcher, Memory, Obstacle, Options, Pair, Refusal }
 import random { Rng }

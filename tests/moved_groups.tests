@@ -2,9 +2,9 @@
 
 import colmatch { Field, Matcher, Options, Pair }
 import ./helpers {
-  Cutoffs, column, columns, expect_clear, free_score, leaves, mapping, record, schema, turned,
-  wrapped,
+  Cutoffs, column, columns, free_score, leaves, mapping, record, schema, turned, wrapped,
 }
+import ./trials { expect_clear }
 
 const orders = `order{number, date, buyer{id, name, email}}`
 const tables = `order{id, date}, customer{id, name, email}`

@@ -2,9 +2,8 @@
 
 import colmatch { Field, Matcher, Options }
 import ./drawing { Owner, Stem, Style, add_path, pair_at }
-import ./helpers {
-  Cutoffs, column, expect_clear, free_score, leaves, mapping, record, schema, shown_score,
-}
+import ./helpers { Cutoffs, column, free_score, leaves, mapping, record, schema, shown_score }
+import ./trials { expect_clear }
 
 const employee = `employee{name, email, manager{name, email}}`
 const order = `order{id, date, lines{id, sku, qty}}`

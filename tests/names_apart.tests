@@ -1,7 +1,8 @@
 // A field's bare name, and one somewhere else that spells out the field's own group.
 
 import colmatch { Matcher }
-import ./helpers { expect_clear, leaves, mapping, schema }
+import ./helpers { leaves, mapping, schema }
+import ./trials { expect_clear }
 
 const billing = `billing{street, city}`
 const addresses = `billing_street, billing_city, shipping{street, city}`

@@ -1,7 +1,8 @@
 // Names that differ in their numbers.
 
 import colmatch { Field, Matcher, Options, Pair }
-import ./helpers { column, evidence_for, expect_clear, mapping, schema, turned, wrapped }
+import ./helpers { column, evidence_for, mapping, schema, turned, wrapped }
+import ./trials { expect_clear }
 
 test "one question's answers aren't imported as another's" {
   expect_clear("Q1_1, Q11, Q1_11, Q11_1", "q11.1, q1.11, q11, q1.1", [

@@ -1,7 +1,7 @@
 // Schemas whose scores once depended on the order of their fields. test/shuffled.stet draws more.
 
 import colmatch { Field, Matcher, Options }
-import ./helpers { leaves, mirrored, schema, turned }
+import ./helpers { in_reverse, leaves, schema, turned }
 
 // Each candidate pair with its score, as "field of a > field of b: score".
 fn all_scores(a: [Field], b: [Field], is_exchanged: Bool) -> List<Text> {
@@ -24,8 +24,8 @@ fn all_scores(a: [Field], b: [Field], is_exchanged: Bool) -> List<Text> {
 }
 
 fn expect_steady(a: Str, b: Str) {
-  source = each(schema(a), mirrored(schema(a)))
-  target = each(schema(b), mirrored(schema(b)))
+  source = each(schema(a), in_reverse(schema(a)))
+  target = each(schema(b), in_reverse(schema(b)))
   expect all_scores(source, target, each(false, true)) == all_scores(schema(a), schema(b), false)
 }
 

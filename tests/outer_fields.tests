@@ -2,31 +2,20 @@
 
 import colmatch { Field, Matcher, Options }
 import ./drawing { Owner, Stem, Style, add_path, pair_at }
-import ./helpers { Cutoffs, column, expect_clear, leaves, record, schema, turned }
+import ./helpers { Cutoffs, column, leaves, record, schema, turned }
+import ./trials { doubted_between, expect_clear }
 
 const user = `user{id, name, address{id, street, city}}`
 const user_row = "id, name, street, city"
 
-// Expects a name of b to be ambiguous between two fields of a, from either side.
-fn expect_doubt(a: Str, b: Str, name: Str, fields: [Text], options: Options = Options {}) {
-  is_mirrored = each(false, true)
-  (source, target) = if is_mirrored { (b, a) } else { (a, b) }
-  matcher = Matcher(schema(source), schema(target), options)
-  own = if is_mirrored { matcher.target() } else { matcher.source() }
-  other = if is_mirrored { matcher.source() } else { matcher.target() }
-  found = matcher.propose().matches
-      .first_where(each => other.label(turned(each.pair, is_mirrored).target) == name)
-    else panic("the name is matched")
-
-  next = if is_mirrored { found.other_targets[0] } else { found.other_sources[0] }
-  labels = [found.pair, next.pair].map(pair => own.label(turned(pair, is_mirrored).source))
-  expect found.status == :ambiguous
-  expect labels.sorted() == fields.sorted()
+// Expects a name of b to be ambiguous between two fields of a, whichever of them is proposed.
+fn expect_either(a: Str, b: Str, name: Str, fields: [Text], options: Options = Options {}) {
+  expect doubted_between(name, b, a, options).sorted() == fields.sorted()
 }
 
 test "the address's id isn't imported as the user's without asking" {
   options = Options { margin: each(50, 0, 1) }
-  expect_doubt(user, user_row, "id", ["user.id", "user.address.id"], options)
+  expect_either(user, user_row, "id", ["user.id", "user.address.id"], options)
 
   found = leaves(Matcher(schema(user), schema(user_row)))
   expect found.has("user.name > name (clear)")
@@ -43,7 +32,7 @@ test "rejecting either of the two leaves the other clear" {
 
 test "nor is the manager's name imported as the employee's without asking" {
   field = each("name", "email")
-  expect_doubt(`employee{name, email, manager{name, email}}`, "name, email", field, [
+  expect_either(`employee{name, email, manager{name, email}}`, "name, email", field, [
     "employee.{field}",
     "employee.manager.{field}",
   ])
@@ -51,7 +40,7 @@ test "nor is the manager's name imported as the employee's without asking" {
 
 test "the outer field may be at the top, or a synonym" {
   outer = each("phone", "tel")
-  expect_doubt("{outer}, address\{tel, street, city}", `row{phone, street, city}`, "row.phone", [
+  expect_either("{outer}, address\{tel, street, city}", `row{phone, street, city}`, "row.phone", [
     outer,
     "address.tel",
   ])
@@ -60,7 +49,7 @@ test "the outer field may be at the top, or a synonym" {
 test "the outer field counts though only the inner one has the very same name" {
   (outer, inner) = each(("user_id", "id"), ("tel", "phone"))
   own = "user\{{outer}, address\{{inner}, street, city}}"
-  expect_doubt(own, "{inner}, street, city", inner, ["user.{outer}", "user.address.{inner}"])
+  expect_either(own, "{inner}, street, city", inner, ["user.{outer}", "user.address.{inner}"])
 }
 
 test "but not if the name has a word of the inner field's group" {
@@ -72,8 +61,8 @@ test "but not if the name has a word of the inner field's group" {
 test "a match that's barely convincing is asked about, and isn't lost" {
   fields: List<Text> = ["user.phone", "user.address.phone"]
   own = `user{phone, name, address{phone, street, city}}`
-  expect_doubt(own, "phone_no, street, city", "phone_no", fields)
-  expect_doubt(own, "phone, street, city", "phone", fields, Options { threshold: 650 })
+  expect_either(own, "phone_no, street, city", "phone_no", fields)
+  expect_either(own, "phone, street, city", "phone", fields, Options { threshold: 650 })
 }
 
 test "the doubt raises the outer field, and leaves the matches their scores" {
@@ -106,10 +95,15 @@ test "nor where that rule is for a fuller name that's too weak to be proposed" {
 }
 
 test "a name that spells out a group around both fields doesn't tell them apart" {
-  expect_doubt(`user{details{id, address{id, street, city}}}`, "user_id, street, city", "user_id", [
-    "user.details.id",
-    "user.details.address.id",
-  ])
+  expect_either(
+    `user{details{id, address{id, street, city}}}`,
+    "user_id, street, city",
+    "user_id",
+    [
+      "user.details.id",
+      "user.details.address.id",
+    ],
+  )
 }
 
 test "the inner field is clear under its group's counterpart" {

@@ -2,7 +2,8 @@
 
 import colmatch { Field, Matcher, Memory, Options }
 import ./drawing { Owner, Stem, Style, add_path }
-import ./helpers { Cutoffs, Trial, free_score, leaves, schema }
+import ./helpers { Cutoffs, free_score, leaves, schema }
+import ./trials { Trial }
 
 const billing = `billing_address{street, city}`
 const shipping = `billing_street, billing_city, shipping_address{street, city}`
@@ -93,7 +94,7 @@ test "no field goes clearly to another party while its own party's column is fre
   var trial = Trial(a, b, options)
   if own.is_in_order and other.is_in_order and each(false, true) { trial.confirm("order", "order") }
 
-  (proposal, outcomes) = (trial.matcher.propose(), trial.outcomes())
+  (proposal, outcomes) = (trial.propose(), trial.outcomes())
   for stem in Stem.all {
     style = styles[Int(stem)] else continue
     from = own.path(group, stem.text).join(".")

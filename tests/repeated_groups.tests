@@ -2,7 +2,8 @@
 
 import colmatch { Field, Matcher, Options, english_synonyms }
 import ./drawing { Owner, Stem, Style, add_path }
-import ./helpers { Trial, leaves, schema }
+import ./helpers { leaves, schema }
+import ./trials { Trial }
 
 test "the name of the manager's manager isn't imported as the manager's" {
   trial = Trial(schema("name, manager_name, manager_manager_name"), schema(`name, manager{name}`))

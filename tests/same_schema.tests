@@ -3,7 +3,7 @@
 
 import colmatch { Field, Matcher }
 import ./drawing { add_path }
-import ./helpers { mirrored }
+import ./helpers { in_reverse }
 
 type Level = order | customer | address | lines | customer_address
 type Levels = List<Level> where it.size <= 3
@@ -18,7 +18,7 @@ test "each field goes to itself in a reordered copy of its schema" (leaves: Leav
     add_path(edit fields, levels.map(level => copy level.name) + [copy word.name], [])
   }
 
-  matcher = Matcher(fields, mirrored(fields))
+  matcher = Matcher(fields, in_reverse(fields))
   proposal = matcher.propose()
   expect proposal.unmatched_sources.is_empty()
   for found in proposal.matches {

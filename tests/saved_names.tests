@@ -1,7 +1,7 @@
 // Names that a memory has to tell apart, though they score alike.
 
 import colmatch { Matcher }
-import ./helpers { column, columns, leaves, schema }
+import ./helpers { column, leaves, schema }
 import ./months { confirmed_in_order, listed }
 
 test "other comparisons and decimals aren't remembered as last month's" {

@@ -1,8 +1,8 @@
 // Plays generated wizard sessions, and checks each proposal against the spec's words.
 
-import colmatch { Candidate, Field, Kind, Matcher, Options, Pair, Proposal, Reason, Score }
+import colmatch { Candidate, Field, Matcher, Options, Pair, Proposal, Reason, Score }
 import ../core/sketches { FewKinds, Sketches, fields_of }
-import ./helpers { mirrored }
+import ./helpers { in_reverse }
 
 // The numbers pick among the fields that exist. An answer may begin by skipping one.
 type Answer { source: u8, target: u8, is_right: Bool, skip: u8? }
@@ -176,7 +176,7 @@ test "clear matches don't depend on the order of fields or of schemas" (a: Sketc
   source = fields_of(a)
   target = fields_of(b)
   expected = clear_matches(source, target)
-  expect clear_matches(mirrored(source), target) == expected
+  expect clear_matches(in_reverse(source), target) == expected
   expect clear_matches(target, source).map(((x, y, score)) => (y, x, score)).sorted() == expected
 }
 

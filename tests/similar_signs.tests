@@ -1,9 +1,8 @@
 // A name with other signs, beside a similar one that has the field's own.
 
 import colmatch { Field, Matcher, Options, Pair }
-import ./helpers {
-  Cutoffs, column, evidence_for, expect_clear, free_score, leaves, schema, turned, wrapped,
-}
+import ./helpers { Cutoffs, column, evidence_for, free_score, leaves, schema, turned, wrapped }
+import ./trials { expect_clear }
 
 test "a percentage isn't imported as an amount" {
   right = each("Disc %", "Discounts %")

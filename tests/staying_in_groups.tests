@@ -3,7 +3,8 @@
 import colmatch { Field, Matcher }
 import random { Rng }
 import ./drawing { add_path }
-import ./helpers { Trial, mapping, schema }
+import ./helpers { mapping, schema }
+import ./trials { Trial }
 
 const deep_billing = `billing{details{name, address{street, city}}}, shipping{name, street, city}`
 
@@ -19,10 +20,6 @@ const in_own_groups: List<Text> = [
   "shipping.street > shipping.recipient.address.street",
 ]
 
-fn pairs_in(trial: Trial) -> List<Text> {
-  trial.outcomes().map(found => "{found.from} > {found.to}")
-}
-
 test "billing and shipping don't trade their fields once both are confirmed" {
   var trial = Trial(schema(deep_billing), schema(deep_shipping))
   for group in ["billing", "shipping"] { trial.confirm(group, group) }
@@ -30,20 +27,19 @@ test "billing and shipping don't trade their fields once both are confirmed" {
 }
 
 test "nor before, and each group goes to its namesake" {
-  found = pairs_in(Trial(schema(deep_billing), schema(deep_shipping)))
+  found = Trial(schema(deep_billing), schema(deep_shipping)).mapping()
   for pair in in_own_groups + ["billing > billing", "shipping > shipping"] {
     expect found.has(pair)
   }
 }
 
 test "nor where only a group further out has room" {
-  found = pairs_in(
-    Trial(
-      schema(`billing{zip, details{city}}, shipping{address{info{zip, city}}}`),
-      schema(`billing{address{zip, city}}, shipping{zip, address{city}}`),
-    )
+  trial = Trial(
+    schema(`billing{zip, details{city}}, shipping{address{info{zip, city}}}`),
+    schema(`billing{address{zip, city}}, shipping{zip, address{city}}`),
   )
 
+  found = trial.mapping()
   expect found.has("billing.zip > billing.address.zip")
   expect found.has("billing.details.city > billing.address.city")
   expect found.has("shipping.address.info.zip > shipping.zip")
@@ -56,7 +52,7 @@ test "nor for a level of the same name in the other party" {
     schema(`billing{info{name}, street}, shipping{recipient{address{name, street}}}`),
   )
 
-  expect pairs_in(trial).has("billing.info.address.street > billing.street")
+  expect trial.mapping().has("billing.info.address.street > billing.street")
 }
 
 test "nor once I skip a field" {
@@ -103,7 +99,7 @@ test "nor does the buyer take the order's date where the order lies in the custo
     schema(`customer{name, email, order{date}}, archive{order{year}}`),
   )
 
-  expect pairs_in(trial).has("order.date > customer.order.date")
+  expect trial.mapping().has("order.date > customer.order.date")
 }
 
 test "a subgroup keeps its fields wherever the customer lies" {
@@ -113,7 +109,7 @@ test "a subgroup keeps its fields wherever the customer lies" {
   )
 
   trial = Trial(schema("order\{address\{city, zip}, buyer\{name, email, {buyer}}}"), schema(target))
-  expect pairs_in(trial).has("order.address.zip > {order}.address.zip")
+  expect trial.mapping().has("order.address.zip > {order}.address.zip")
 }
 
 test "a moved group takes along a subgroup that's named like the group that it has left" {
@@ -197,6 +193,6 @@ test "a move takes no field outside the moved group from its own group's counter
 
   var trial = Trial(a, b)
   if rng.below(4) == 0 { trial.confirm("order", "order") }
-  found = pairs_in(trial)
+  found = trial.mapping()
   for label in staying { expect found.has("{label} > {label}") }
 }
