@@ -1,6 +1,6 @@
 // What the drawn tests build their names and schemas from.
 
-import colmatch { Field, Matcher, Pair }
+import colmatch { Field }
 import ./helpers { column, record }
 
 // A group's name, and other ways to write it.
@@ -49,11 +49,4 @@ pub fn add_path(edit fields: List<Field>, path: [Text], samples: [Str]) {
 
   edit field = fields.first_where(each => each.name == path[0]) else panic("it's just been added")
   if path.size > 1 { add_path(edit field.children, path[1..], samples) }
-}
-
-// The pair of the fields with these paths, of which the first is in the target if it's mirrored.
-pub fn pair_at(matcher: Matcher, own: [Text], other: [Text], is_mirrored: Bool) -> Pair {
-  a: List<Str> = own.map(name => name[..])
-  b: List<Str> = other.map(name => name[..])
-  if is_mirrored { matcher.pair(b, a) } else { matcher.pair(a, b) }
 }

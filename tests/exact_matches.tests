@@ -2,7 +2,7 @@
 
 import colmatch { Field, Matcher, Memory, Options, Pair, Score }
 import random { Rng }
-import ./drawing { add_path, pair_at }
+import ./drawing { add_path }
 import ./helpers { Cutoffs, column, leaves, schema, shown_score }
 import ./trials { Trial }
 
@@ -155,17 +155,17 @@ test "no clear match beats an exact one only by samples" (seed: u32, cutoffs: Cu
   var rng = random.new(seed)
   (a, b) = (draw(edit rng), draw(edit rng))
   options = each(Options { runners_up: 999 }, cutoffs.options())
-  var sampled = Matcher(fields_of(a, true), fields_of(b, true), options)
-  var unsampled = Matcher(fields_of(a, false), fields_of(b, false), options)
+  var sampled = Trial.as_given(fields_of(a, true), fields_of(b, true), options)
+  var unsampled = Trial.as_given(fields_of(a, false), fields_of(b, false), options)
   for _ in 0..rng.below(3) {
-    source = rng.below(sampled.source().fields.size)
-    pair = Pair { source, target: rng.below(sampled.target().fields.size) }
-    sampled.confirm(pair) catch _ { continue }
-    unsampled.confirm(pair)
+    source = rng.below(sampled.a().fields.size)
+    pair = Pair { source, target: rng.below(sampled.b().fields.size) }
+    sampled.confirm_pair(pair) catch _ { continue }
+    unsampled.confirm_pair(pair)
   }
 
   exact = a.flat_map(x => {
-    b.filter(y => y.words == x.words).map(y => pair_at(sampled, x.path, y.path, false))
+    b.filter(y => y.words == x.words).map(y => sampled.pair_at(x.path, y.path))
   })
 
   by_names = unsampled.propose()

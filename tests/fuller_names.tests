@@ -1,11 +1,9 @@
 // A field's bare name, and one that spells out its group as well.
 
 import colmatch { Field, Match, Matcher, Options, Score }
-import ./drawing { Owner, Stem, Style, add_path, pair_at }
-import ./helpers {
-  Cutoffs, column, free_score, leaves, mapping, record, schema, shown_score, turned,
-}
-import ./trials { expect_clear }
+import ./drawing { Owner, Stem, Style, add_path }
+import ./helpers { Cutoffs, column, free_score, leaves, mapping, record, schema, shown_score }
+import ./trials { Trial, expect_clear }
 
 const nested = `date, customer{id, name}`
 const table_row = "id, date, customer_id, customer_name"
@@ -115,8 +113,8 @@ type Nesteds = List<Nested> where it.size <= 5
 type Flat { owner: Owner?, stem: Stem, place: Place, style: Style }
 type Flats = List<Flat> where it.size <= 6
 
-fn Nested.path(self) -> List<Str> {
-  var path = List<Str>()
+fn Nested.path(self) -> List<Text> {
+  var path = List<Text>()
   if @place is not :top { path.push(@place.name) }
   if @owner is some(owner) { path.push(owner.text) }
   if @has_level and @owner is not none { path.push("details") }
@@ -155,31 +153,17 @@ test "no field gets its bare name while one that spells out its group is free" (
 
   samples: List<Str> = if answers.size % 3 == 1 { ["1001", "1002"] } else { [] }
   var a = List<Field>(), b = List<Field>()
-  for field in fields {
-    add_path(edit a, field.path().map(name => copy name), samples)
-  }
-
+  for field in fields { add_path(edit a, field.path(), samples) }
   for flat in flats { add_path(edit b, flat.path(), samples) }
 
-  is_mirrored = each(false, true)
   options = each(Options {}, Options { threshold: cutoffs.0, margin: cutoffs.1 })
-  var matcher = if is_mirrored { Matcher(b, a, options) } else { Matcher(a, b, options) }
-  pair_of = fields.map(field => flats.map(flat => {
-    path = flat.path()
-    names: List<Str> = path.map(name => name[..])
-    if is_mirrored { matcher.pair(names, field.path()) } else { matcher.pair(field.path(), names) }
-  }))
-
+  var trial = Trial.in_order(a, b, options)
+  pair_of = fields.map(field => flats.map(flat => trial.pair_at(field.path(), flat.path())))
   for (field, flat, is_right) in answers.first_items(2) {
-    pair = pair_of[field % fields.size][flat % flats.size]
-    if is_right {
-      matcher.confirm(pair) catch _ {}
-    } else {
-      matcher.reject(pair) catch _ {}
-    }
+    trial.answer(pair_of[field % fields.size][flat % flats.size], is_right)
   }
 
-  matches = matcher.propose().matches
+  matches = trial.propose().matches
   for row, field in fields {
     // The owner's name means the field that's directly in it, if there's one.
     if field.has_level and fields.has(Nested { ..field, has_level: false }) { continue }
@@ -192,22 +176,22 @@ test "no field gets its bare name while one that spells out its group is free" (
           and plain.stem == field.stem
           and fuller.stem == field.stem
           and (plain.place == fuller.place or field.counts_apart(plain))
-        if not are_rivals or matcher.is_rejected(pair_of[row][y]) { continue }
+        if not are_rivals or trial.is_rejected(pair_of[row][y]) { continue }
 
         // Only a group's own name counts when it's run together with the field's.
         if fuller.style is :run_together and field.has_level { continue }
 
-        wanted = turned(pair_of[row][y], is_mirrored).target
-        is_free = not matches.any(found => turned(found.pair, is_mirrored).target == wanted)
+        wanted = pair_of[row][y].target
+        is_free = not matches.any(found => found.pair.target == wanted)
         for found in matches.filter(found => found.status is not :confirmed) {
           expect not (found.pair == pair_of[row][x] and is_free)
           if found.pair != pair_of[row][y] { continue }
 
           // The owner is a group further out, and only decides for sure if the bare name isn't
           // free.
-          if field.has_level and not matcher.is_rejected(pair_of[row][x]) {
-            plain_id = turned(pair_of[row][x], is_mirrored).target
-            taker = matches.first_where(each => turned(each.pair, is_mirrored).target == plain_id)
+          if field.has_level and not trial.is_rejected(pair_of[row][x]) {
+            plain_id = pair_of[row][x].target
+            taker = matches.first_where(each => each.pair.target == plain_id)
             if taker is none { expect found.status == :ambiguous }
             if taker is not some(other) or may_hang_on_a_tie(other) { continue }
           }
@@ -258,15 +242,12 @@ test "a fuller name wins wherever it lies, unless the groups prefer the bare nam
     add_path(edit b, path, [])
   }
 
-  is_mirrored = each(false, true)
   options = each(Options { runners_up: 999 }, cutoffs.options())
-  var matcher = if is_mirrored { Matcher(b, a, options) } else { Matcher(a, b, options) }
+  var trial = Trial.in_order(a, b, options)
 
   // The owner corresponds to its synonym, unless it's confirmed as the product.
   is_confirmed = (bare is :stranger or fuller is :stranger) and each(false, true)
-  if is_confirmed {
-    matcher.confirm(pair_at(matcher, group, ["product"], is_mirrored))
-  }
+  if is_confirmed { trial.confirm_pair(trial.pair_at(group, ["product"])) }
 
   is_sheltered = if is_confirmed {
     bare is :stranger
@@ -275,9 +256,9 @@ test "a fuller name wins wherever it lies, unless the groups prefer the bare nam
       or is_in_order and bare.has("order") and not fuller.has("order") and not fuller.has("kin")
   }
 
-  proposal = matcher.propose()
-  bare_pair = pair_at(matcher, group + [stem.text], bare_path, is_mirrored)
-  fuller_pair = pair_at(matcher, group + [stem.text], fuller_path, is_mirrored)
+  proposal = trial.propose()
+  bare_pair = trial.pair_at(group + [stem.text], bare_path)
+  fuller_pair = trial.pair_at(group + [stem.text], fuller_path)
   score = shown_score(proposal, fuller_pair)
   if is_sheltered {
     expect shown_score(proposal, bare_pair) == free_score(proposal, bare_pair)
@@ -292,7 +273,6 @@ type Spelled { owner: Owner, styles: [Style?; 3], is_in_row: Bool }
 
 test "bare names that lose do no more for their group than unlike names would" (drawn: Spelled) {
   Spelled { owner, styles, is_in_row } = drawn
-  is_mirrored = each(false, true)
   row: List<Text> = if is_in_row { ["row"] } else { [] }
   scores = [true, false].map(has_bare_names => {
     var a = List<Field>(), b = List<Field>()
@@ -305,8 +285,8 @@ test "bare names that lose do no more for their group than unlike names would" (
     }
 
     options = Options { runners_up: 999 }
-    matcher = if is_mirrored { Matcher(b, a, options) } else { Matcher(a, b, options) }
-    shown_score(matcher.propose(), pair_at(matcher, [owner.text], ["product"], is_mirrored))
+    trial = Trial.in_order(a, b, options)
+    shown_score(trial.propose(), trial.pair_at([owner.text], ["product"]))
   })
 
   expect scores[0] <= scores[1]

@@ -64,10 +64,6 @@ pub fn leaves(matcher: Matcher) -> List<Text> {
     })
 }
 
-pub fn turned(pair: Pair, is_mirrored: Bool) -> Pair {
-  if is_mirrored { Pair { source: pair.target, target: pair.source } } else { pair }
-}
-
 pub fn ids(unmatched: [Unmatched]) -> List<Int> { unmatched.map(each => Int(each.field)) }
 
 // Any threshold and margin, with every candidate listed.

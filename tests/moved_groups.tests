@@ -1,10 +1,8 @@
 // Groups that have moved, and have another name.
 
 import colmatch { Field, Matcher, Options, Pair }
-import ./helpers {
-  Cutoffs, column, columns, free_score, leaves, mapping, record, schema, turned, wrapped,
-}
-import ./trials { expect_clear }
+import ./helpers { Cutoffs, column, columns, free_score, leaves, mapping, record, schema, wrapped }
+import ./trials { Trial, expect_clear }
 
 const orders = `order{number, date, buyer{id, name, email}}`
 const tables = `order{id, date}, customer{id, name, email}`
@@ -356,7 +354,7 @@ fn Story.levels(self) -> List<Str> {
   if @has_level { ["payload"] } else { [] }
 }
 
-fn Story.matcher(self, is_mirrored: Bool, is_confirmed: Bool, options: Options) -> Matcher {
+fn Story.trial(self, is_confirmed: Bool, options: Options) -> Trial {
   a = [record("order", [column("date")] + wrapped(@levels(), [@buyer.group("buyer", "weight")]))]
   var inside = columns(["date"] + @kept().map(word => word.text)), outside = List<Field>()
   for at, place in @places {
@@ -365,9 +363,9 @@ fn Story.matcher(self, is_mirrored: Bool, is_confirmed: Bool, options: Options) 
   }
 
   b = rotated([record("order", rotated(inside, @turn))] + outside, @turn / 8)
-  var matcher = if is_mirrored { Matcher(b, a, options) } else { Matcher(a, b, options) }
-  if is_confirmed { matcher.confirm(matcher.pair(["order"], ["order"])) }
-  matcher
+  var trial = Trial.in_order(a, b, options)
+  if is_confirmed { trial.confirm("order", "order") }
+  trial
 }
 
 // How many of the buyer's fields each place has, or 0 if the buyer can't have moved there. A place
@@ -386,20 +384,17 @@ fn Story.counts(self) -> List<Int> {
 }
 
 test "a moved group stays together, and any other stays under the confirmed group" (story: Story) {
-  is_mirrored = each(false, true)
   is_confirmed = each(false, true)
-  matcher = story.matcher(is_mirrored, is_confirmed, Options {})
+  trial = story.trial(is_confirmed, Options {})
   Story { buyer, places, .. } = story
   words = story.words()
   counts = story.counts()
 
-  own = if is_mirrored { matcher.target() } else { matcher.source() }
-  other = if is_mirrored { matcher.source() } else { matcher.target() }
   var paths = Map<Word, List<Text>>(), clear = Set<Word>()
-  for found in matcher.propose().matches {
-    pair = turned(found.pair, is_mirrored)
-    word = words.first_where(each => buyer.name(each) == own.fields[pair.source].name) else continue
-    paths[word] = other.path(pair.target)
+  for found in trial.propose().matches {
+    name = trial.a().fields[found.pair.source].name
+    word = words.first_where(each => buyer.name(each) == name) else continue
+    paths[word] = trial.b().path(found.pair.target)
     if found.status is :clear { clear.add(word) }
   }
 
@@ -427,13 +422,13 @@ test "a moved group stays together, and any other stays under the confirmed grou
 }
 
 // The pair of the buyer's field for a word and that of a place, if both have one.
-fn Story.pair(self, matcher: Matcher, is_mirrored: Bool, word: Word, at: Size) -> Pair? {
+fn Story.pair(self, trial: Trial, word: Word, at: Size) -> Pair? {
   Place { layout, is_inside } = @places[at]
   if not @buyer.has(word) or not layout.has(word) { return none }
   from: List<Str> = ["order"] + @levels() + ["buyer", @buyer.name(word)]
   path: List<Str> = ["order", place_names[at], layout.name(word)]
   to = path[if is_inside { 0 } else { 1 }..]
-  if is_mirrored { matcher.pair(to, from) } else { matcher.pair(from, to) }
+  trial.pair(from.join("."), to.join("."))
 }
 
 test "whatever the cutoffs, a moved group's convincing pairs stay together" (
@@ -450,11 +445,10 @@ test "whatever the cutoffs, a moved group's convincing pairs stay together" (
   most = max(counts[0], counts[1])
   if most == 0 { return }
 
-  is_mirrored = each(false, true)
-  matcher = story.matcher(is_mirrored, each(false, true), cutoffs.options())
-  proposal = matcher.propose()
+  trial = story.trial(each(false, true), cutoffs.options())
+  proposal = trial.propose()
   wanted = List.filled_by(2, at => {
-    pairs = Word.all.filter_map(word => story.pair(matcher, is_mirrored, word, at))
+    pairs = Word.all.filter_map(word => story.pair(trial, word, at))
     pairs.filter(pair => free_score(proposal, pair) >= cutoffs.threshold)
   })
 

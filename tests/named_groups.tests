@@ -1,9 +1,9 @@
 // A name that spells out a group, where that group and a subgroup each have the field.
 
 import colmatch { Field, Matcher, Options }
-import ./drawing { Owner, Stem, Style, add_path, pair_at }
+import ./drawing { Owner, Stem, Style, add_path }
 import ./helpers { Cutoffs, column, free_score, leaves, mapping, record, schema, shown_score }
-import ./trials { expect_clear }
+import ./trials { Trial, expect_clear }
 
 const employee = `employee{name, email, manager{name, email}}`
 const order = `order{id, date, lines{id, sku, qty}}`
@@ -250,20 +250,17 @@ test "a name that spells out a group means the field directly in it" (
     add_path(edit b, place + ["{neighbor}"], [])
   }
 
-  is_mirrored = each(false, true)
   options = each(Options { runners_up: 999 }, cutoffs.options())
-  var matcher = if is_mirrored { Matcher(b, a, options) } else { Matcher(a, b, options) }
-  if fate is :confirmed_elsewhere {
-    matcher.confirm(pair_at(matcher, outer, elsewhere, is_mirrored))
-  }
+  var trial = Trial.in_order(a, b, options)
+  if fate is :confirmed_elsewhere { trial.confirm_pair(trial.pair_at(outer, elsewhere)) }
 
-  if fate is :rejected { matcher.reject(pair_at(matcher, outer, name, is_mirrored)) }
+  if fate is :rejected { trial.reject_pair(trial.pair_at(outer, name)) }
   if not place.is_empty() and each(false, true) {
-    matcher.confirm(pair_at(matcher, subgroup, place, is_mirrored))
+    trial.confirm_pair(trial.pair_at(subgroup, place))
   }
 
-  proposal = matcher.propose()
-  inner_pair = pair_at(matcher, inner, name, is_mirrored)
+  proposal = trial.propose()
+  inner_pair = trial.pair_at(inner, name)
   score = shown_score(proposal, inner_pair)
   if fate is :rejected | :missing {
     expect score == free_score(proposal, inner_pair)
@@ -272,7 +269,7 @@ test "a name that spells out a group means the field directly in it" (
 
   // Nothing scores less than 0, which a threshold of 0 finds convincing.
   expect options.threshold == 0 or proposal.matches.all(found => found.pair != inner_pair)
-  outer_pair = pair_at(matcher, outer, name, is_mirrored)
+  outer_pair = trial.pair_at(outer, name)
   found = proposal.matches.first_where(each => each.pair == outer_pair)
   if found is some(matched) { expect score <= max(matched.score - options.margin - 1, 0) }
   if fate is :free {
@@ -280,5 +277,5 @@ test "a name that spells out a group means the field directly in it" (
     if options.threshold == 400 and in_outer == in_name { expect found is not none }
   }
 
-  matcher.confirm(inner_pair)
+  trial.confirm_pair(inner_pair)
 }

@@ -1,8 +1,8 @@
 // Names that differ in their numbers.
 
 import colmatch { Field, Matcher, Options, Pair }
-import ./helpers { column, evidence_for, mapping, schema, turned, wrapped }
-import ./trials { expect_clear }
+import ./helpers { column, evidence_for, mapping, schema, wrapped }
+import ./trials { Trial, expect_clear }
 
 test "one question's answers aren't imported as another's" {
   expect_clear("Q1_1, Q11, Q1_11, Q11_1", "q11.1, q1.11, q11, q1.1", [
@@ -81,17 +81,8 @@ fn Style.name(self, stem: Str, numbers: [Number]) -> Text {
 
 // How alike the wording of a name is to that of the last field of a schema, from either side.
 fn wording(name: Str, fields: [Field]) -> Int {
-  is_mirrored = each(false, true)
-  flat = [column(name)]
-  options = Options { runners_up: 9 }
-  matcher = if is_mirrored {
-    Matcher(fields, flat, options)
-  } else {
-    Matcher(flat, fields, options)
-  }
-
-  last = max(matcher.source().fields.size, matcher.target().fields.size) - 1
-  evidence_for(matcher.propose(), turned(Pair { source: 0, target: last }, is_mirrored)).name
+  trial = Trial.in_order([column(name)], fields, Options { runners_up: 9 })
+  evidence_for(trial.propose(), Pair { source: 0, target: trial.b().fields.size - 1 }).name
 }
 
 // What the wording of Q1 and Q2 counts for.

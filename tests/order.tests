@@ -1,32 +1,28 @@
 // Schemas whose scores once depended on the order of their fields. test/shuffled.stet draws more.
 
-import colmatch { Field, Matcher, Options }
-import ./helpers { in_reverse, leaves, schema, turned }
+import colmatch { Matcher, Options }
+import ./helpers { leaves, schema }
+import ./trials { Trial }
 
 // Each candidate pair with its score, as "field of a > field of b: score".
-fn all_scores(a: [Field], b: [Field], is_exchanged: Bool) -> List<Text> {
-  options = Options { runners_up: 99 }
-  matcher = if is_exchanged { Matcher(b, a, options) } else { Matcher(a, b, options) }
-  proposal = matcher.propose()
+fn all_scores(trial: Trial) -> List<Text> {
+  proposal = trial.propose()
   others = proposal.matches.flat_map(found => found.other_targets)
     + proposal.unmatched_sources.flat_map(left => left.nearest)
   scored = proposal.matches.map(found => (found.pair, found.score))
     + others.map(other => (other.pair, other.score))
 
-  own = if is_exchanged { matcher.target() } else { matcher.source() }
-  other = if is_exchanged { matcher.source() } else { matcher.target() }
   lines = scored.map(((pair, score)) => {
-    from_a = turned(pair, is_exchanged)
-    "{own.label(from_a.source)} > {other.label(from_a.target)}: {score}"
+    "{trial.a().label(pair.source)} > {trial.b().label(pair.target)}: {score}"
   })
 
   lines.sorted()
 }
 
 fn expect_steady(a: Str, b: Str) {
-  source = each(schema(a), in_reverse(schema(a)))
-  target = each(schema(b), in_reverse(schema(b)))
-  expect all_scores(source, target, each(false, true)) == all_scores(schema(a), schema(b), false)
+  options = Options { runners_up: 99 }
+  expect all_scores(Trial(schema(a), schema(b), options))
+    == all_scores(Trial.as_given(schema(a), schema(b), options))
 }
 
 test "a tie between two places changes no score" {

@@ -1,9 +1,9 @@
 // A bare name, where a subgroup and a group around it each have the field.
 
 import colmatch { Field, Matcher, Options }
-import ./drawing { Owner, Stem, Style, add_path, pair_at }
-import ./helpers { Cutoffs, column, leaves, record, schema, turned }
-import ./trials { doubted_between, expect_clear }
+import ./drawing { Owner, Stem, Style, add_path }
+import ./helpers { Cutoffs, column, leaves, record, schema }
+import ./trials { Trial, doubted_between, expect_clear }
 
 const user = `user{id, name, address{id, street, city}}`
 const user_row = "id, name, street, city"
@@ -212,22 +212,15 @@ test "no match is clear while an otherwise equal field further out is free" (
   for field in fields { add_path(edit a, field.path(), []) }
   for flat in flats { add_path(edit b, flat.path(), []) }
 
-  is_mirrored = each(false, true)
   options = each(Options {}, cutoffs.options())
-  var matcher = if is_mirrored { Matcher(b, a, options) } else { Matcher(a, b, options) }
-  pair_of =
-    fields.map(field => flats.map(flat => pair_at(matcher, field.path(), flat.path(), is_mirrored)))
+  var trial = Trial.in_order(a, b, options)
+  pair_of = fields.map(field => flats.map(flat => trial.pair_at(field.path(), flat.path())))
   for (field, flat, is_right) in answers.first_items(2) {
-    pair = pair_of[field % fields.size][flat % flats.size]
-    if is_right {
-      matcher.confirm(pair) catch _ {}
-    } else {
-      matcher.reject(pair) catch _ {}
-    }
+    trial.answer(pair_of[field % fields.size][flat % flats.size], is_right)
   }
 
-  matches = matcher.propose().matches
-  matched = matches.map(found => turned(found.pair, is_mirrored).source)
+  matches = trial.propose().matches
+  matched = matches.map(found => found.pair.source)
   for row, inner in fields {
     for at, flat in flats {
       if not matches.any(found => found.pair == pair_of[row][at] and found.status is :clear) {
@@ -236,8 +229,7 @@ test "no match is clear while an otherwise equal field further out is free" (
 
       for other, field in fields {
         pair = pair_of[other][at]
-        is_free =
-          not matcher.is_rejected(pair) and not matched.has(turned(pair, is_mirrored).source)
+        is_free = not trial.is_rejected(pair) and not matched.has(pair.source)
         expect not (is_free and field.rivals(inner, flat))
       }
     }
@@ -277,13 +269,12 @@ test "however the two fields are spelled, the inner one isn't clear" (
     add_path(edit b, place + ["{neighbor}"], [])
   }
 
-  is_mirrored = each(false, true)
   options = each(Options {}, cutoffs.options())
-  matcher = if is_mirrored { Matcher(b, a, options) } else { Matcher(a, b, options) }
-  matches = matcher.propose().matches
-  outer_id = turned(pair_at(matcher, [owner.text, outer], name, is_mirrored), is_mirrored).source
-  if matches.any(found => turned(found.pair, is_mirrored).source == outer_id) { return }
+  trial = Trial.in_order(a, b, options)
+  matches = trial.propose().matches
+  outer_id = trial.pair_at([owner.text, outer], name).source
+  if matches.any(found => found.pair.source == outer_id) { return }
 
-  inner_pair = pair_at(matcher, inner, name, is_mirrored)
+  inner_pair = trial.pair_at(inner, name)
   expect not matches.any(found => found.pair == inner_pair and found.status is :clear)
 }

@@ -2,7 +2,8 @@
 
 import colmatch { Evidence, Field, Matcher, Options }
 import ../core/sketches { Sketches, fields_of }
-import ./helpers { Cutoffs, columns, evidence_for, leaves, record, schema, turned, wrapped }
+import ./helpers { Cutoffs, columns, evidence_for, leaves, record, schema, wrapped }
+import ./trials { Trial }
 
 const user = `user{geo{lat, lng}, address{geo{lat, lng}, street, city}}`
 const user_row = `geo{lat, lng}, street, city`
@@ -58,7 +59,7 @@ test "a field of the group is clear if the outer one is rejected for its name" {
 // beside the address's other fields.
 type Repeat { fields: Sketches, is_in_user: Bool, is_in_row: Bool, is_renamed: Bool }
 
-fn Repeat.matcher(self, is_mirrored: Bool, options: Options) -> Matcher {
+fn Repeat.trial(self, options: Options) -> Trial {
   contents: List<Field> = columns(["lat"]) + fields_of(@fields)
   neighbors = columns(["street", "zip"])
   group = record("geo", contents)
@@ -69,12 +70,12 @@ fn Repeat.matcher(self, is_mirrored: Bool, options: Options) -> Matcher {
 
   partner = record(if @is_renamed { "position" } else { "geo" }, contents)
   once = wrapped(if @is_in_row { ["row"] } else { [] }, [partner] + neighbors)
-  if is_mirrored { Matcher(once, twice, options) } else { Matcher(twice, once, options) }
+  Trial.in_order(twice, once, options)
 }
 
 test "every candidate's evidence adds up to its score" (drawn: Repeat, cutoffs: Cutoffs) {
   options = each(Options { runners_up: 999 }, cutoffs.options())
-  proposal = drawn.matcher(each(false, true), options).propose()
+  proposal = drawn.trial(options).propose()
   others = proposal.matches.flat_map(found => found.other_targets)
     + proposal.unmatched_sources.flat_map(left => left.nearest)
 
@@ -86,15 +87,13 @@ test "no field is clear while it's in doubt whose group is meant" (
   drawn: Repeat,
   cutoffs: Cutoffs,
 ) {
-  is_mirrored = each(false, true)
-  matcher = drawn.matcher(is_mirrored, each(Options {}, cutoffs.options()))
-  own = if is_mirrored { matcher.target() } else { matcher.source() }
+  trial = drawn.trial(each(Options {}, cutoffs.options()))
   user_path: List<Str> = if drawn.is_in_user { ["user"] } else { [] }
-  outer = own.find(user_path + ["geo"])
-  inner = own.find(user_path + ["address", "geo"])
+  outer = trial.a().find(user_path + ["geo"])
+  inner = trial.a().find(user_path + ["address", "geo"])
 
-  matches = matcher.propose().matches
-  statuses = Map.of(matches, found => (Int(turned(found.pair, is_mirrored).source), found.status))
+  matches = trial.propose().matches
+  statuses = Map.of(matches, found => (Int(found.pair.source), found.status))
   if statuses.get(inner) != :ambiguous or statuses.has(outer) { return }
 
   // The two groups number their fields alike.

@@ -1,7 +1,8 @@
 // Names that are alike but for their signs.
 
 import colmatch { Field, Matcher, Options, Pair, Score }
-import ./helpers { column, columns, leaves, mapping, record, turned, wrapped }
+import ./helpers { column, columns, leaves, mapping, record, wrapped }
+import ./trials { Trial }
 
 test "a rate isn't swapped with an amount" {
   matcher = Matcher(
@@ -144,20 +145,19 @@ test "no field gets other signs while an equal candidate with its own is free" (
     targets.insert(at % 2 * targets.size, Column { ..drawn[at % drawn.size], sign, style })
   }
 
-  is_mirrored = each(false, true)
   a = sources.map(each => each.field())
   b = targets.map(each => each.field())
   options = Options { threshold: each(0, 400, threshold) }
-  var matcher = if is_mirrored { Matcher(b, a, options) } else { Matcher(a, b, options) }
+  var trial = Trial.in_order(a, b, options)
   for (source, target) in rejections.first_items(4) {
-    matcher.reject(turned(Pair { source: source % a.size, target: target % b.size }, is_mirrored))
+    trial.reject_pair(Pair { source: source % a.size, target: target % b.size })
   }
 
-  pairs = matcher.propose().matches.map(found => turned(found.pair, is_mirrored))
+  pairs = trial.propose().matches.map(found => found.pair)
   for pair in pairs {
     for target, other in targets {
       is_free = not pairs.any(taken => taken.target == target)
-        and not matcher.is_rejected(turned(Pair { ..pair, target }, is_mirrored))
+        and not trial.is_rejected(Pair { ..pair, target })
 
       expect not (is_free and targets[pair.target].gives_way_to(other, sources[pair.source].sign))
     }

@@ -1,8 +1,8 @@
 // A name with other signs, beside a similar one that has the field's own.
 
 import colmatch { Field, Matcher, Options, Pair }
-import ./helpers { Cutoffs, column, evidence_for, free_score, leaves, schema, turned, wrapped }
-import ./trials { expect_clear }
+import ./helpers { Cutoffs, column, evidence_for, free_score, leaves, schema, wrapped }
+import ./trials { Trial, expect_clear }
 
 test "a percentage isn't imported as an amount" {
   right = each("Disc %", "Discounts %")
@@ -141,15 +141,14 @@ test "such a candidate is the clear match, and changes nothing if it can't be ha
   ]
   if fate is :confirmed_elsewhere | :outbid { a.push(b[1]) }
 
-  is_mirrored = each(false, true)
   options = each(Options { runners_up: 99 }, cutoffs.options())
-  var matcher = if is_mirrored { Matcher(b, a, options) } else { Matcher(a, b, options) }
+  var trial = Trial.in_order(a, b, options)
   wrong_pair = Pair { source: 0, target: 0 }
-  right_pair = turned(Pair { source: 0, target: 1 }, is_mirrored)
-  if fate is :rejected { matcher.reject(right_pair) }
-  if fate is :confirmed_elsewhere { matcher.confirm(Pair { source: 1, target: 1 }) }
+  right_pair = Pair { source: 0, target: 1 }
+  if fate is :rejected { trial.reject_pair(right_pair) }
+  if fate is :confirmed_elsewhere { trial.confirm_pair(Pair { source: 1, target: 1 }) }
 
-  proposal = matcher.propose()
+  proposal = trial.propose()
   if fate is :free and free_score(proposal, right_pair) >= options.threshold {
     [found] = proposal.matches else panic("the field is matched")
     expect found.pair == right_pair and found.evidence.ceiling is none
