@@ -2,6 +2,7 @@
 
 import colmatch { Field, Matcher, Options, Status }
 import ./helpers { Cutoffs, column, columns, free_score, leaves, mapping, record, wrapped }
+import ./trials { Trial }
 
 // A group with a street and a city, inside these extra levels.
 fn place(name: Str, levels: [Str] = [], cities: [Str] = []) -> Field {
@@ -26,14 +27,10 @@ test "an extra level doesn't send billing to shipping" {
     [place("billing", levels), place("shipping", levels)],
   )
 
-  forward = mapping(Matcher(flat, deep))
-  backward = mapping(Matcher(deep, flat))
+  found = Trial.in_order(flat, deep).mapping()
   for group in ["billing", "shipping"] {
-    expect forward.has("{group} > {group}") or forward.has("{group} > {group}.{path}")
-    for field in ["street", "city"] {
-      expect forward.has("{group}.{field} > {group}.{path}.{field}")
-      expect backward.has("{group}.{path}.{field} > {group}.{field}")
-    }
+    expect found.has("{group} > {group}") or found.has("{group} > {group}.{path}")
+    for field in ["street", "city"] { expect found.has("{group}.{field} > {group}.{path}.{field}") }
   }
 }
 
@@ -230,14 +227,9 @@ test "groups that were rejected don't correspond, whatever their names" {
 test "an extra level doesn't weaken a match that's barely convincing" {
   flat = [record("order", columns(["qty", "weight"]))]
   deep = [record("order", wrapped(["line", "details"], columns(["quantity", "colour"])))]
-  var forward = Matcher(flat, deep), backward = Matcher(deep, flat)
-  if each(false, true) {
-    confirm_groups(edit forward, [("order", "order")])
-    confirm_groups(edit backward, [("order", "order")])
-  }
-
-  expect leaves(forward) == ["order.qty > order.line.details.quantity (clear)"]
-  expect leaves(backward) == ["order.line.details.quantity > order.qty (clear)"]
+  var trial = Trial.in_order(flat, deep)
+  if each(false, true) { trial.confirm("order", "order") }
+  expect trial.leaves() == ["order.qty > order.line.details.quantity (clear)"]
 }
 
 test "a weak match survives unlike extra levels on both sides" {

@@ -49,21 +49,13 @@ test "the inner field gets the name once the outer one is rejected for it" {
 }
 
 test "a table of lines points at its order" {
-  line = `line{order_id, sku, qty}`
-  var forward = Matcher(schema(order), schema(line))
-  var backward = Matcher(schema(line), schema(order))
-  if each(false, true) {
-    forward.confirm(forward.pair(["order", "lines"], ["line"]))
-    backward.confirm(backward.pair(["line"], ["order", "lines"]))
-  }
-
-  pairs: List<(Str, Str)> = [
-    ("order.id", "order_id"),
-    ("order.lines.sku", "sku"),
-    ("order.lines.qty", "qty"),
+  var trial = Trial.in_order(schema(order), schema(`line{order_id, sku, qty}`))
+  if each(false, true) { trial.confirm("order.lines", "line") }
+  expect trial.leaves() == [
+    "order.id > line.order_id (clear)",
+    "order.lines.qty > line.qty (clear)",
+    "order.lines.sku > line.sku (clear)",
   ]
-  expect leaves(forward) == pairs.map(((x, y)) => "{x} > line.{y} (clear)")
-  expect leaves(backward) == pairs.map(((x, y)) => "line.{y} > {x} (clear)")
 }
 
 test "so does one that the lines have moved to" {

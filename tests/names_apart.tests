@@ -2,7 +2,7 @@
 
 import colmatch { Matcher }
 import ./helpers { leaves, mapping, schema }
-import ./trials { expect_clear }
+import ./trials { Trial, expect_clear }
 
 const billing = `billing{street, city}`
 const addresses = `billing_street, billing_city, shipping{street, city}`
@@ -44,14 +44,9 @@ test "bare names that lose are no reason to match their group" {
     (customer, tables, "product"),
   )
 
-  var forward = Matcher(schema(own), schema(other)), backward = Matcher(schema(other), schema(own))
-  if own == order and each(false, true) {
-    forward.confirm(forward.pair(["order"], ["order"]))
-    backward.confirm(backward.pair(["order"], ["order"]))
-  }
-
-  expect not mapping(forward).any(line => line.contains("> {stranger}"))
-  expect not mapping(backward).any(line => line.starts_with(stranger))
+  var trial = Trial.in_order(schema(own), schema(other))
+  if own == order and each(false, true) { trial.confirm("order", "order") }
+  expect not trial.outcomes().any(found => found.to.starts_with(stranger))
 }
 
 test "the bare names win in the group that was confirmed" {

@@ -24,17 +24,15 @@ test "raising the outer group doesn't change the evidence of its fields" {
 test "the address's position isn't imported as the user's without asking" {
   // With no margin the two groups tie, and the one that comes first is proposed.
   (margin, group) = each((50, "user.address.geo"), (1, "user.address.geo"), (0, "user.geo"))
-  options = Options { margin }
-  forward = leaves(Matcher(schema(user), schema(user_row), options))
-  backward = leaves(Matcher(schema(user_row), schema(user), options))
-  expect forward == [
+  expected: List<Text> = [
     "{group}.lat > geo.lat (ambiguous)",
     "{group}.lng > geo.lng (ambiguous)",
     "user.address.street > street (clear)",
     "user.address.city > city (clear)",
   ]
 
-  expect backward[..2] == ["geo.lat > {group}.lat (ambiguous)", "geo.lng > {group}.lng (ambiguous)"]
+  trial = Trial.in_order(schema(user), schema(user_row), Options { margin })
+  expect trial.leaves() == expected.sorted()
 }
 
 test "an answer about the group ends the doubt about its fields" {

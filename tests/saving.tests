@@ -3,6 +3,7 @@
 import colmatch { Matcher, Memory, NotAMemory, Pair }
 import ./helpers { column, columns, mapping, schema }
 import ./months { january }
+import ./trials { Trial }
 
 const nothing_saved = `{"colmatch_memory":[]}`
 
@@ -57,11 +58,10 @@ test "other samples of the same formats give the same text" {
 
 test "a decision isn't saved if either path fits several fields" {
   repeated = schema(each("id, id", "Q1_1, q1.1", `a{id}, A{ID}`))
-  other = schema("x, y")
-  var matcher = if each(false, true) { Matcher(repeated, other) } else { Matcher(other, repeated) }
+  var trial = Trial.in_order(repeated, schema("x, y"))
   pair = Pair { source: 1, target: 1 }
-  if each(false, true) { matcher.confirm(pair) } else { matcher.reject(pair) }
-  expect matcher.memory() == nothing_saved
+  if each(false, true) { trial.confirm_pair(pair) } else { trial.reject_pair(pair) }
+  expect trial.memory() == nothing_saved
 }
 
 test "a memory that's cut short at either end is refused" {

@@ -3,6 +3,7 @@
 import colmatch { Candidate, Field, Matcher, Options, Pair, Proposal, Reason, Score }
 import ../core/sketches { FewKinds, Sketches, fields_of }
 import ./helpers { in_reverse }
+import ./trials { Trial }
 
 // The numbers pick among the fields that exist. An answer may begin by skipping one.
 type Answer { source: u8, target: u8, is_right: Bool, skip: u8? }
@@ -157,16 +158,11 @@ test "every proposal of a session is sound" (
   expect replayed.propose() == matcher.propose()
 }
 
-fn clear_matches(source: [Field], target: [Field]) -> List<(Text, Text, Int)> {
-  matcher = Matcher(source, target)
-  matcher.propose().matches
+fn clear_matches(trial: Trial) -> List<(Text, Text, Int)> {
+  trial.propose().matches
     .filter(found => found.status is :clear)
     .map(found => {
-      (
-        matcher.source().label(found.pair.source),
-        matcher.target().label(found.pair.target),
-        Int(found.score),
-      )
+      (trial.a().label(found.pair.source), trial.b().label(found.pair.target), Int(found.score))
     })
     .sorted()
 }
@@ -175,9 +171,8 @@ fn clear_matches(source: [Field], target: [Field]) -> List<(Text, Text, Int)> {
 test "clear matches don't depend on the order of fields or of schemas" (a: Sketches, b: Sketches) {
   source = fields_of(a)
   target = fields_of(b)
-  expected = clear_matches(source, target)
-  expect clear_matches(in_reverse(source), target) == expected
-  expect clear_matches(target, source).map(((x, y, score)) => (y, x, score)).sorted() == expected
+  expected = clear_matches(Trial.as_given(source, target))
+  expect clear_matches(Trial.in_order(each(copy source, in_reverse(source)), target)) == expected
 }
 
 test "any names, kinds and samples can be matched" (source: List<Field>, target: List<Field>) {

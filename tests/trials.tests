@@ -77,10 +77,11 @@ pub fn Trial.memory(self) -> Text { @matcher.memory() }
 
 pub fn Trial.propose(self) -> Proposal {
   proposal = @matcher.propose()
+
+  // Tests that sort the matches would hide it if those weren't in the order of their sources.
+  expect proposal.matches.map(found => found.pair.source).is_sorted()
   if not @is_exchanged { return proposal }
 
-  // Sorting them again would hide it if the matches weren't in the order of their sources.
-  expect proposal.matches.map(found => found.pair.source).is_sorted()
   matches = proposal.matches.map(found => Match {
     ..found,
     pair: @turned(found.pair),
