@@ -1,5 +1,7 @@
 // Proposes which fields of two nested schemas correspond, from their names, sample values and
 // structure, and revises its proposal as the user confirms and rejects pairs and skips fields.
+//
+// core/README.md follows the steps from `Matcher.new` to a proposal.
 
 pub module
 

@@ -1,6 +1,10 @@
 // Finds the matches that the input can't settle. "customer.details.id" means "customer_id", but
 // "order.lines.id" doesn't mean "order_id", and nothing tells the two apart. Nor does anything say
 // whether "id" means "user.id" or "user.address.id".
+//
+// A doubt about two groups passes to their fields, and a winner may have to be lowered. So these
+// are found inside the scoring, which is then worked out again. One that only has to raise a rival
+// of a finished match belongs in questions.stet.
 
 import ./appeal
 import ./clues { Clues }

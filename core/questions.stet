@@ -2,6 +2,7 @@
 //
 // This comes after every other rule, and only raises a rival until it's too close to call. So it
 // changes no match, and can't make one clear. Lowering the winner instead could lose its match.
+// Those that the other rules have to know about are in doubts.stet, which is part of the scoring.
 
 import ./clues { Clues }
 import ./cutoffs { Cutoffs }
